@@ -1,0 +1,31 @@
+const flood = 0
+const move = 1
+const wedding = 2
+
+const life: List<Clue> = [
+  Clue { event: move, anchor: wedding, gap: Span { last: 0 } },
+  Clue { event: wedding, anchor: flood, gap: Span.exactly(3) },
+  Clue { event: flood, gap: Span.between(1950, 1959) },
+  Clue { event: move, gap: Span { first: 1960 } },
+]
+
+test "clues narrow events in both directions, and leave the others open" {
+  expect narrow(4, life).map(range => range.years)
+    == [Span.between(1957, 1959), Span.between(1960, 1962), Span.between(1960, 1962), Span {}]
+}
+
+test "events that are only tied to each other have no years" {
+  expect narrow(3, life[..2]).all(range => range.years.is_unbounded())
+}
+
+test "a range's support leads from the event to the calendar, for each end" {
+  expect support(narrow(4, life), life, flood) == [1, 0, 3, 2]
+  expect support(narrow(4, life[..3]), life[..3], wedding) == [1, 2]
+  expect support(narrow(4, life), life, 3).is_empty()
+}
+
+test "a chain that's told backward is followed to its end" {
+  var clues = List.filled_by(49, at => Clue { event: at, anchor: at + 1, gap: Span.exactly(1) })
+  clues.push(Clue { event: 49, gap: Span.exactly(1900) })
+  expect narrow(50, clues)[0].years == Span.exactly(1949)
+}

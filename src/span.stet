@@ -1,0 +1,45 @@
+// A run of whole years, which is either a range of dates or a gap between two events.
+
+// Both ends are included. An end that's none is open.
+pub data Span { first: Int? = none, last: Int? = none }
+
+pub fn Span.between(first: Int, last: Int) -> Span { Span { first, last } }
+
+pub fn Span.exactly(year: Int) -> Span { Span.between(year, year) }
+
+pub spec fn Span.has(self, year: Int) -> Bool {
+  (if @first is some(first) { first <= year }) and (if @last is some(last) { year <= last })
+}
+
+pub fn Span.is_unbounded(self) -> Bool { @first is none and @last is none }
+
+// Returns the years that are `gap` away from one of these.
+pub fn Span.plus(self, gap: Span) -> Span {
+  Span { first: add_ends(@first, gap.first), last: add_ends(@last, gap.last) }
+}
+
+fn add_ends(a: Int?, b: Int?) -> Int? { (try a) + (try b) }
+
+// Returns the same gap, measured from its other end.
+pub fn Span.negated(self) -> Span {
+  Span { first: @last.map(last => -last), last: @first.map(first => -first) }
+}
+
+pub fn Span.starts_after(self, other: Span) -> Bool {
+  first = @first else return false
+  first > (other.first else return true)
+}
+
+pub fn Span.ends_before(self, other: Span) -> Bool {
+  last = @last else return false
+  last < (other.last else return true)
+}
+
+pub fn Span.covers(self, other: Span) -> Bool {
+  not @starts_after(other) and not @ends_before(other)
+}
+
+expect Span.between(1950, 1952).plus(Span { first: 3 }) == Span { first: 1953 }
+expect Span { first: 3 }.negated() == Span { last: -3 }
+expect Span { last: 1952 }.covers(Span.exactly(1952))
+expect not Span.exactly(1952).covers(Span { last: 1952 })
