@@ -1,5 +1,7 @@
 // Narrows each event to a range of years, from clues that agree with each other.
-import ./clue { Clue }
+part ranges_proof
+
+import ./clue { Clue, Life, agree, allow, is_possible, is_true_of }
 import ./span { Span }
 
 // An event's years, and the position of the clue that set each end.
@@ -15,6 +17,12 @@ fn Range.tighten(edit self, allowed: Span, clue: Size) -> Bool {
 
 // Narrows the events at both ends of a clue, and returns whether either changed.
 fn apply(edit ranges: [Range], clue: Clue, at: Size) -> Bool {
+  claim every life: Life {
+    if is_true_of(clue, life) and include(old ranges, life) { include(ranges, life) }
+  }
+
+  claim result or (ranges == old ranges and is_settled(ranges, clue))
+
   anchor = clue.anchor else return ranges[clue.event].tighten(clue.gap, at)
   forward = ranges[anchor].years.plus(clue.gap)
   backward = ranges[clue.event].years.plus(clue.gap.negated())
@@ -24,8 +32,20 @@ fn apply(edit ranges: [Range], clue: Clue, at: Size) -> Bool {
 
 // Applies every clue once, and returns whether any range changed.
 fn sweep(edit ranges: [Range], clues: [Clue]) -> Bool {
+  claim every life: Life {
+    if allow(clues, life) and include(old ranges, life) { include(ranges, life) }
+  }
+
+  claim result or every clue in clues { is_settled(ranges, clue) }
+
   var is_changed = false
   for at, clue in clues {
+    invariant every life: Life {
+      if allow(clues, life) and include(old ranges, life) { include(ranges, life) }
+    }
+
+    invariant is_changed or every done in clues[..at] { is_settled(ranges, done) }
+
     if apply(edit ranges, clue, at) { is_changed = true }
   }
 
@@ -34,11 +54,44 @@ fn sweep(edit ranges: [Range], clues: [Clue]) -> Bool {
 
 // Returns a range for each event. The clues mustn't conflict.
 pub fn narrow(event_count: Size, clues: [Clue]) -> List<Range> {
+  claim result.size == event_count
+
+  // A range has every year that the clues allow, and no other.
+  claim every event in 0..event_count {
+    every year: Int {
+      if agree(clues, event_count) {
+        result[event].years.has(year) == is_possible(clues, event_count, event, year)
+      }
+    }
+  }
+
+  // If the speaker remembered rightly, the year that something really happened is never ruled out.
+  claim every life: Life {
+    if life.years.size == event_count and allow(clues, life) { include(result, life) }
+  }
+
   var ranges = List.filled(event_count, Range {})
 
   // Each sweep carries a date at least one link further, and no chain visits an event twice.
   for _ in 0..event_count + 1 {
-    if not sweep(edit ranges, clues) { return ranges }
+    invariant ranges.size == event_count
+    invariant every life: Life {
+      if life.years.size == event_count and allow(clues, life) { include(ranges, life) }
+    }
+
+    if not sweep(edit ranges, clues) {
+      prove every event in 0..event_count {
+        every year: Int {
+          if agree(clues, event_count) {
+            ranges[event].years.has(year) == is_possible(clues, event_count, event, year)
+          }
+        }
+      } by {
+        settled_ranges_are_exact(ranges, clues, event, year)
+      }
+
+      return ranges
+    }
   }
 
   panic("clues that conflict were narrowed together")

@@ -1,0 +1,78 @@
+// Why the ranges are exact. Narrowing never loses a life that the clues allow. And once nothing is
+// left to narrow, such a life can be slid along until an event is in any year of its range.
+part of ranges
+
+// Whether each of a life's years is within its event's range.
+pub spec fn include(ranges: [Range], life: Life) -> Bool {
+  life.years.size == ranges.size
+    and every event, range in ranges { range.years.has(life.years[event]) }
+}
+
+// Whether each end of `later` is at least `gap` past the same end of `earlier`.
+spec fn keeps_gap(earlier: Span, later: Span, gap: Int) -> Bool {
+  (if earlier.first is some(low) { later.first is some(high) and high - low >= gap })
+    and (if later.last is some(high) { earlier.last is some(low) and high - low >= gap })
+}
+
+// Whether the clue has nothing left to narrow.
+spec fn is_settled(ranges: [Range], clue: Clue) -> Bool {
+  own = ranges.get(clue.event)?.years else return false
+  anchor = clue.anchor else return clue.gap.covers(own)
+  other = ranges.get(anchor)?.years else return false
+  (if clue.gap.first is some(least) { keeps_gap(other, own, least) })
+    and (if clue.gap.last is some(most) { keeps_gap(own, other, -most) })
+}
+
+spec fn nearest_in(span: Span, year: Int) -> Int {
+  raised = if span.first is some(first) { max(first, year) } else { year }
+  if span.last is some(last) { min(last, raised) } else { raised }
+}
+
+// Moves a whole life by some years, with each event stopping at the end of its range.
+spec fn shifted(life: Life, years: Int, ranges: [Range]) -> Life {
+  events = range_list(0, min(life.years.size, ranges.size))
+  Life { years: events.map(event => nearest_in(ranges[event].years, life.years[event] + years)) }
+}
+
+proof fn shifting_keeps_clue(ranges: [Range], clue: Clue, life: Life, years: Int) {
+  require life.years.size == ranges.size,
+    is_settled(ranges, clue),
+    is_true_of(clue, life),
+    include(ranges, life)
+  claim is_true_of(clue, shifted(life, years, ranges))
+}
+
+proof fn shifting_reaches(ranges: [Range], clues: [Clue], life: Life, event: Int, year: Int) {
+  require allow(clues, life),
+    include(ranges, life),
+    every clue in clues { is_settled(ranges, clue) }
+  require 0 <= event < ranges.size, ranges[event].years.has(year)
+  claim is_possible(clues, ranges.size, event, year)
+
+  spec moved = shifted(life, year - life.years[event], ranges)
+  prove every clue in clues { is_true_of(clue, moved) } by {
+    shifting_keeps_clue(ranges, clue, life, year - life.years[event])
+  }
+
+  prove moved.years.size == ranges.size and allow(clues, moved) and moved.years[event] == year
+}
+
+proof fn settled_ranges_are_exact(ranges: [Range], clues: [Clue], event: Int, year: Int) {
+  require every life: Life {
+    if life.years.size == ranges.size and allow(clues, life) { include(ranges, life) }
+  }
+
+  require every clue in clues { is_settled(ranges, clue) }
+  require 0 <= event < ranges.size
+  claim if agree(clues, ranges.size) {
+    ranges[event].years.has(year) == is_possible(clues, ranges.size, event, year)
+  }
+
+  prove every life: Life {
+    if life.years.size == ranges.size and allow(clues, life) and ranges[event].years.has(year) {
+      is_possible(clues, ranges.size, event, year)
+    }
+  } by {
+    shifting_reaches(ranges, clues, life, event, year)
+  }
+}
