@@ -9,6 +9,22 @@ pub fn Clue.other_than(self, event: Size) -> Size? {
   if event == @event { @anchor } else { @event }
 }
 
+// Returns just what the clue says about which event came first, as a gap in places and not years.
+// Two events can share a year, but each can't be before the other.
+pub fn Clue.as_order(self) -> Clue {
+  gap = if @anchor is none or @gap == Span.exactly(0) {
+    Span {}
+  } else if @gap.first is some(least) and least >= 0 {
+    Span { first: 1 }
+  } else if @gap.last is some(most) and most <= 0 {
+    Span { last: -1 }
+  } else {
+    Span {}
+  }
+
+  Clue { ..self, gap }
+}
+
 // One way that things might have happened: a year for each event.
 pub spec data Life { years: List<Int> }
 
