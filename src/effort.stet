@@ -1,6 +1,6 @@
 // Finding every conflict is NP-hard, so each search has a number of steps after which it gives up.
 
-pub type Effort { pub readonly steps_left: Size }
+pub unique type Effort { pub readonly steps_left: Size }
 
 pub data TooTangled {}
 

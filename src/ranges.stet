@@ -2,7 +2,7 @@
 part ranges_proof
 
 import ./clue { Clue, Life, agree, allow, is_possible, is_true_of }
-import ./span { Span }
+import ./span { End, Span }
 
 // An event's years, and the position of the clue that set each end.
 pub data Range { years: Span = Span {}, first_by: Size? = none, last_by: Size? = none }
@@ -97,18 +97,20 @@ pub fn narrow(event_count: Size, clues: [Clue]) -> List<Range> {
   panic("clues that conflict were narrowed together")
 }
 
-// Returns the positions of the clues that give an event its range. For each end, they're a chain
-// that leads from the event to a calendar year.
-pub fn support(ranges: [Range], clues: [Clue], event: Size) -> List<Size> {
-  var found = Set<Size>()
-  for is_first in [true, false] {
-    var link: Size? = event
-    while link is some(current) {
-      at = (if is_first { ranges[current].first_by } else { ranges[current].last_by }) else break
-      found.add(at)
-      link = clues[at].other_than(current)
-    }
+// Returns the positions of the clues that set one end of a range, from the event to a calendar
+// year.
+pub fn chain(ranges: [Range], clues: [Clue], event: Size, end: End) -> List<Size> {
+  var found = List<Size>(), link: Size? = event
+  while link is some(current) {
+    at = (if end is :first { ranges[current].first_by } else { ranges[current].last_by }) else break
+    found.push(at)
+    link = clues[at].other_than(current)
   }
 
-  found.keys()
+  found
+}
+
+// Returns the positions of the clues that give an event its range.
+pub fn support(ranges: [Range], clues: [Clue], event: Size) -> List<Size> {
+  Set.of(End.all.flat_map(end => chain(ranges, clues, event, end))).keys()
 }

@@ -39,6 +39,46 @@ pub fn Span.covers(self, other: Span) -> Bool {
   not @starts_after(other) and not @ends_before(other)
 }
 
+pub type End = first | last
+
+// Returns the years of this span that are past one end of `other`, if there are any.
+pub fn Span.beyond(self, other: Span, end: End) -> Span? {
+  outside = match end {
+    :first => Span { last: (try other.first) - 1 }
+    :last => Span { first: (try other.last) + 1 }
+  }
+
+  first = if outside.starts_after(self) { outside.first } else { @first }
+  last = if outside.ends_before(self) { outside.last } else { @last }
+  if first is some(low) and last is some(high) and low > high { return none }
+  Span { first, last }
+}
+
+// Returns the same years in as few spans as possible, earliest first.
+pub fn merged(take spans: List<Span>) -> List<Span> {
+  spans.sort_with((a, b) => b.starts_after(a))
+  var joined = List<Span>()
+  for span in spans {
+    if edit joined.last() is some(previous) and not previous.leaves_gap_before(span) {
+      if previous.ends_before(span) { previous.last = span.last }
+    } else {
+      joined.push(span)
+    }
+  }
+
+  joined
+}
+
+fn Span.leaves_gap_before(self, later: Span) -> Bool {
+  @last is some(last) and later.first is some(first) and last + 1 < first
+}
+
+expect Span { first: 1 }.beyond(Span.exactly(5), :first) == Span.between(1, 4)
+expect Span { last: 5 }.beyond(Span.exactly(5), :last) is none
+
+expect merged([Span { first: 5 }, Span.exactly(3), Span.exactly(7), Span { last: 2 }])
+  == [Span { last: 3 }, Span { first: 5 }]
+
 expect Span.between(1950, 1952).plus(Span { first: 3 }) == Span { first: 1953 }
 expect Span { first: 3 }.negated() == Span { last: -3 }
 expect Span { last: 1952 }.covers(Span.exactly(1952))

@@ -1,0 +1,137 @@
+import random
+import ./ranges
+import ./samples { dated, earlier, random_clues, thicket, years_after }
+import ./span { Span, merged }
+
+const hasty = Patience { conflict_steps: 100_000, dating_steps: 1_000_000 }
+
+fn years_of(event_count: Size, clues: [Clue]) -> List<List<Span>> {
+  date_events(event_count, clues).dates.map(date => date.years())
+}
+
+fn either(a: Int, b: Int) -> List<Span> { [Span.exactly(a), Span.exactly(b)] }
+
+test "both sides of a conflict carry on to the events that depend on it" {
+  expect years_of(3, [dated(0, 1952), years_after(1, 3, 0), dated(0, 1950)])
+    == [either(1950, 1952), either(1953, 1955), []]
+}
+
+test "a date is only disputed if a conflict makes a difference to it" {
+  dating = date_events(2, [dated(0, 1950), dated(0, 1952), earlier(0, 1), dated(1, 1960)])
+  expect dating.dates[0] is :disputed(_)
+  expect dating.dates[1] == :agreed(Version { years: Span.exactly(1960), support: [3] })
+}
+
+test "a memory isn't outvoted" {
+  expect years_of(1, List.filled(5, dated(0, 1950)) + [dated(0, 1952)]) == [either(1950, 1952)]
+}
+
+test "any one of a conflict's clues may be the mistaken one" {
+  expect years_of(2, [earlier(0, 1), dated(0, 1957), dated(1, 1955)])
+    == [[Span { last: 1955 }, Span.exactly(1957)], [Span.exactly(1955), Span { first: 1957 }]]
+}
+
+test "forty conflicts around one birth are all worked out, though they have 2^40 readings" {
+  var clues: List<Clue> = [dated(0, 1931)]
+  for age in 1..=40 { clues += [years_after(age, age, 0), dated(age, 1930 + age)] }
+  expect years_of(41, clues) == List.filled_by(41, age => merged(either(1930 + age, 1931 + age)))
+}
+
+test "a tangle gets no dates, and doesn't affect events that aren't tied to it" {
+  dating = date_events(31, thicket(30) + [dated(29, 1800), dated(30, 1950)], hasty)
+  expect not dating.has_every_conflict and dating.dates[..30].all(date => date is :tangled)
+  expect dating.dates[30].years() == [Span.exactly(1950)]
+}
+
+test "an event with too many versions gets none of them" {
+  var clues: List<Clue> = [dated(0, 1900)]
+  for at in 0..30 {
+    clues += [years_after(at + 1, 1, at), years_after(at + 1, 2, at)]
+  }
+
+  expect date_events(31, clues, hasty).dates[30] is :tangled
+
+  // With ten conflicts in a row they're all found, and it's dating that runs out of steps.
+  dating = date_events(11, clues[..21], Patience { dating_steps: 50_000 })
+  expect dating.has_every_conflict and dating.dates[10] is :tangled
+  expect dating.dates[2].years() == [Span.between(1902, 1904)]
+}
+
+// The model tries every life of three events, with every year and every order within a year. Since
+// no clue reaches further than 2, no range ends beyond 6, and a life within 7 + 4 shows each year
+// to 7.
+const checked_years = 7
+const tried_years = 11
+const orders = [[0, 1, 2], [0, 2, 1], [1, 0, 2], [1, 2, 0], [2, 0, 1], [2, 1, 0]]
+
+fn is_in(span: Span, year: Int) -> Bool { (span.first else -99) <= year <= (span.last else 99) }
+
+fn holds(clue: Clue, years: [Int], places: [Int]) -> Bool {
+  anchor = clue.anchor else return is_in(clue.gap, years[clue.event])
+  (can_precede, can_follow) = ((clue.gap.first else -99) < 0, (clue.gap.last else 99) > 0)
+  follows = (years[clue.event], places[clue.event]) > (years[anchor], places[anchor])
+  is_in(clue.gap, years[clue.event] - years[anchor])
+    and (can_precede == can_follow or follows == can_follow)
+}
+
+// Returns each event and year from the lives that no other life beats by making more clues true.
+fn model_years(clues: [Clue]) -> Set<(Int, Int)> {
+  width = 2 * tried_years + 1
+  var lives_by_truths = Map<Int, List<[Int; 3]>>()
+  for number in 0..width.pow(3) {
+    years = [
+      number % width - tried_years,
+      number / width % width - tried_years,
+      number / width / width - tried_years,
+    ]
+
+    for places in orders {
+      var truths = 0
+      for clue in clues {
+        truths = 2 * truths + if holds(clue, years, places) { 1 } else { 0 }
+      }
+
+      lives_by_truths.get_or_insert(truths, []).push(years)
+    }
+  }
+
+  var allowed = Set<(Int, Int)>()
+  for truths, lives in lives_by_truths {
+    if lives_by_truths.any((other, _) => other != truths and (other & truths) == truths) {
+      continue
+    }
+
+    for years in lives {
+      for event, year in years { allowed.add((event, year)) }
+    }
+  }
+
+  allowed
+}
+
+test "the years are those that trying every life gives" (seed: u64) {
+  clues = random_clues(seed, 3, 8)
+  allowed = model_years(clues)
+  for event, date in date_events(3, clues).dates {
+    for year in -checked_years..=checked_years {
+      is_shown = date is :undated or date.versions().any(version => is_in(version.years, year))
+      expect is_shown == allowed.has((event, year))
+    }
+  }
+}
+
+test "telling the clues in another order, or one of them twice, changes no years" (seed: u64) {
+  clues = random_clues(seed, 5, 14)
+  var retold = clues + [clues[0]], rng = random.new(seed)
+  rng.shuffle(edit retold)
+  expect years_of(5, retold) == years_of(5, clues)
+}
+
+test "each version's support gives its years without any other clue" (seed: u64) {
+  clues = random_clues(seed, 5, 12)
+  for event, date in date_events(5, clues).dates {
+    for version in date.versions() {
+      expect ranges.narrow(5, version.support.map(at => clues[at]))[event].years == version.years
+    }
+  }
+}
