@@ -1,0 +1,133 @@
+// Reads a tagged transcript. README.md describes the format.
+import ./clue { Clue }
+import ./paragraphs { Paragraph, Tag }
+import ./phrase
+
+// `events` are the ones that it tells of, without repeats.
+pub data Passage { words: Text, events: List<Size> = [] }
+
+// A clue, with where it came from. `wording` is the tag's, and `quote` is a part of the passage.
+pub data Remark { clue: Clue, passage: Size, wording: Text, quote: Text? }
+
+pub data Interview {
+  title: Text? = none,
+  event_titles: List<Text> = [],
+  passages: List<Passage> = [],
+  remarks: List<Remark> = [],
+}
+
+pub data Mistake { line_number: Size, message: Text }
+pub data BadTags { mistakes: List<Mistake> }
+
+// Fails with every mistake that it finds, since a skipped clue would give wrong dates.
+pub fn parse(text: Str) -> Interview {
+  found = paragraphs.split(text.trim_prefix("\u{feff}").lines().map(line => copy line))
+  var parser = Parser {}, mistakes = List<Mistake>()
+
+  // Events are read first, so that a clue can name one that's declared further down.
+  for tag in found.flat_map(paragraph => paragraph.tags) {
+    if first_word(tag.text).0 == "@event" {
+      parser.declare(tag) catch e { mistakes.push(e) }
+    }
+  }
+
+  for paragraph in found {
+    passage = parser.add_passage(paragraph)
+    for tag in paragraph.tags {
+      parser.apply(tag, passage) catch e { mistakes.push(e) }
+    }
+  }
+
+  if not mistakes.is_empty() {
+    fail BadTags { mistakes: mistakes.sorted_by(mistake => mistake.line_number) }
+  }
+
+  parser.interview
+}
+
+type Parser { interview: Interview = Interview {}, events_by_name: Map<Text, Size> = Map() }
+
+fn mistake_in(tag: Tag, message: Str) -> Mistake {
+  Mistake { line_number: tag.line_number, message }
+}
+
+// Returns the first word and the rest.
+fn first_word(text: Str) -> (Str, Str) {
+  word = text.words().first() else ""
+  (word, text.trim().trim_prefix(word).trim())
+}
+
+fn Parser.declare(edit self, tag: Tag) {
+  (name, title) = first_word(first_word(tag.text).1)
+  if name.bytes.all(byte => byte.is_digit()) or name.has('"') or name.has(',') {
+    fail mistake_in(tag, "an event needs a name that isn't a number, and has no comma or quote")
+  }
+
+  if @events_by_name.has(name) {
+    fail mistake_in(tag, "there's already an event named {name}")
+  }
+
+  @events_by_name[name] = @interview.event_titles.size
+  @interview.event_titles.push(if title.is_empty() { name } else { title })
+}
+
+// Returns the new passage's position, or none if the paragraph has only tags.
+fn Parser.add_passage(edit self, paragraph: Paragraph) -> Size? {
+  if paragraph.speech.is_empty() { return none }
+  @interview.passages.push(Passage { words: paragraph.speech.join("\n") })
+  @interview.passages.size - 1
+}
+
+fn Parser.apply(edit self, tag: Tag, passage: Size?) {
+  (keyword, rest) = first_word(tag.text)
+  match keyword {
+    "@event" | "@note" => {}
+    "@title" if @interview.title is none => @interview.title = rest
+    "@title" => fail mistake_in(tag, "there's already a title")
+    "@about" if passage is some(at) => @add_subjects(tag, rest, at)
+    "@clue" if passage is some(at) => @add_remark(tag, rest, at)
+    "@about" | "@clue" =>
+      fail mistake_in(tag, "{keyword} has to touch its passage, with no blank line between them")
+    else => fail mistake_in(tag, "{keyword} isn't @title, @event, @about, @clue or @note")
+  }
+}
+
+fn Parser.event_named(self, name: Str, tag: Tag) -> Size {
+  @events_by_name.get(name) else fail mistake_in(tag, "no @event is named {name}")
+}
+
+fn Parser.add_subjects(edit self, tag: Tag, text: Str, passage: Size) {
+  names = text.replace(",", " ")
+  if names.is_blank() { fail mistake_in(tag, "@about needs the name of an event") }
+  for name in names.words() {
+    @interview.passages[passage].events.push_unique(@event_named(name, tag))
+  }
+}
+
+fn Parser.add_remark(edit self, tag: Tag, text: Str, passage: Size) {
+  (wording, quoted) = text.cut('"')
+  (name, rest) = first_word(wording)
+  meaning = phrase.parse(rest.words().list()) else fail mistake_in(
+    tag,
+    "expected a clue such as: flood in 1952, or: barn 3 years after flood",
+  )
+
+  var clue = Clue { event: @event_named(name, tag), gap: meaning.gap }
+  if meaning.anchor is some(anchor) { clue.anchor = @event_named(anchor, tag) }
+  if clue.anchor == clue.event { fail mistake_in(tag, "{name} can't be dated from itself") }
+
+  words = @interview.passages[passage].words
+  quote: Text? = if quoted is some(after_mark) { quote_from(words, after_mark, tag) } else { none }
+  @interview.remarks.push(Remark { clue, passage, wording: wording.trim(), quote })
+  @interview.passages[passage].events.push_unique(clue.event)
+}
+
+// A tag mustn't put words in the speaker's mouth.
+fn quote_from(words: Str, after_mark: Str, tag: Tag) -> Text {
+  quote = after_mark.strip_suffix("\"") else fail mistake_in(tag, "the quote has to end the line")
+  if quote.is_blank() or not words.replace("\n", " ").contains(quote) {
+    fail mistake_in(tag, "the passage doesn't say \"{quote}\"")
+  }
+
+  quote
+}
