@@ -1,7 +1,7 @@
 // An interview with its dates worked out, and the two orders in which it can be read.
 import ./dating { Date }
 import ./disputes { Dispute }
-import ./interview { Interview, Passage }
+import ./interview { Interview, Passage, Remark }
 import ./loops
 import ./versions
 
@@ -111,4 +111,17 @@ pub fn Story.tellings(self, event: Size) -> List<Size> {
 
 pub fn Story.is_dated(self, stop: Stop) -> Bool {
   stop.event is some(event) and @dates[event] is :agreed(_) | :disputed(_)
+}
+
+pub fn Story.remarks_where(self, is_wanted: fn(Remark) -> Bool) -> List<Size> {
+  var found = List<Size>()
+  for at, remark in @interview.remarks {
+    if is_wanted(remark) { found.push(at) }
+  }
+
+  found
+}
+
+pub fn Story.dispute_with(self, remark: Size) -> Size? {
+  @disputes.find_where(dispute => dispute.remarks.has(remark))
 }

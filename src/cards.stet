@@ -1,0 +1,125 @@
+// A scrolling column of cards, one of which is selected. A card that's taller than the column is
+// scrolled through before the selection moves on, so that all of a long passage can be read.
+import extra/term_ui as ui
+import extra/tui { Frame, Run }
+import ./wording { agreed }
+
+pub type Row = List<Run>
+
+pub type Move = step(Int) | pick(Size)
+
+// How many rows of a tall card are above the top. Any other card is shown from its start.
+pub data Scroll { card: Size = 0, rows: Size = 0 }
+
+const gutter = 2
+const to_the_end = 1 << 48
+
+// Draws the cards, and returns the move that the reader asks for, if any. `card` is given a
+// position and a width.
+pub fn show(
+  count: Size,
+  selected: Size,
+  edit scroll: Scroll,
+  card: fn(Size, Size) -> List<Row>,
+) -> Move? {
+  var move: Move? = none
+  ui.with_size((columns, rows) => {
+    hidden_rows = if scroll.card == selected { scroll.rows } else { 0 }
+    layout = lay_out(count, selected, hidden_rows, rows, at => card(at, max(columns - gutter, 1)))
+    ui.canvas((edit frame) => layout.draw(edit frame))
+    ui.on_event(event => {
+      request = layout.request_for(event) else return false
+      (move, scroll) = (request.move, Scroll { card: selected, rows: request.scroll })
+      true
+    })
+  })
+
+  move
+}
+
+// Returns the card that's selected after a move.
+pub fn Move.from(self, selected: Size, count: Size) -> Size {
+  match self {
+    :step(cards) => (selected + cards).clamp(0, count - 1)
+    :pick(card) => card
+  }
+}
+
+data Line { card: Size?, runs: Row = [] }
+
+data Layout { lines: List<Line>, selected: Size, scroll: Size, max_scroll: Size }
+
+// Centers the selected card, and fills the rest of the height with its neighbors.
+fn lay_out(
+  count: Size,
+  selected: Size,
+  wanted_scroll: Size,
+  height: Size,
+  card: fn(Size) -> List<Row>,
+) -> Layout {
+  own = lines_of(selected, card(selected))
+  spare = max(height - own.size, 0)
+  var above = List<Line>(), below = List<Line>()
+  for at in reverse 0..selected {
+    if above.size >= spare { break }
+    above = lines_of(at, card(at)) + [Line { card: none }] + above
+  }
+
+  for at in selected + 1..count {
+    if below.size >= spare { break }
+    below.push(Line { card: none })
+    below.append(lines_of(at, card(at)))
+  }
+
+  max_scroll = max(own.size - height, 0)
+  scroll = min(wanted_scroll, max_scroll)
+  lines = above.last_items(max(spare / 2, spare - below.size)) + own[scroll..] + below
+  Layout { lines: lines.first_items(height), selected, scroll, max_scroll }
+}
+
+fn lines_of(card: Size, rows: [Row]) -> List<Line> { rows.map(runs => Line { card, runs }) }
+
+fn Layout.draw(self, edit frame: Frame) {
+  for row, line in @lines {
+    if line.card == @selected { frame.put(0, row, "▌", agreed) }
+    frame.put_row(gutter, row, line.runs)
+  }
+
+  if @scroll > 0 { frame.put(0, 0, "↑", agreed) }
+  if @scroll < @max_scroll { frame.put(0, frame.rows - 1, "↓", agreed) }
+}
+
+data Request { scroll: Size = 0, move: Move? = none }
+
+fn Layout.request_for(self, event: tui.Event) -> Request? {
+  page_rows = max(@lines.size - 1, 1)
+
+  // A page goes only as far as the furthest card in sight, so that none is skipped.
+  in_sight = @lines.filter_map(line => line.card)
+  (first, last) = (in_sight.first() else @selected, in_sight.last() else @selected)
+  match event {
+    :key(:down | :char('j'), :plain) => @down(1, 1)
+    :key(:up | :char('k'), :plain) => @up(1, 1)
+    :key(:page_down | :char(' '), :plain) => @down(page_rows, max(last - @selected, 1))
+    :key(:page_up | :char('b'), :plain) => @up(page_rows, max(@selected - first, 1))
+    :key(:home | :char('g'), :plain) => Request { move: :step(-to_the_end) }
+    :key(:end | :char('G'), :plain) => Request { move: :step(to_the_end) }
+    :mouse(mouse) => match mouse.act {
+      :scroll_down => @down(1, 1)
+      :scroll_up => @up(1, 1)
+      :press(:left) => Request { move: :pick(try @lines.get(mouse.row)?.card) }
+      else => none
+    }
+    else => none
+  }
+}
+
+fn Layout.down(self, rows: Size, cards: Size) -> Request {
+  if @scroll < @max_scroll { return Request { scroll: min(@scroll + rows, @max_scroll) } }
+  Request { scroll: @scroll, move: :step(cards) }
+}
+
+fn Layout.up(self, rows: Size, cards: Size) -> Request {
+  if @scroll > 0 { return Request { scroll: max(@scroll - rows, 0) } }
+  Request { move: :step(-cards) }
+}

@@ -1,0 +1,57 @@
+// Draws the passages. The speaker's words get rows of their own, apart from all that's said of
+// them.
+import extra/tui { Run, Style, StyledRange }
+import ./app { App }
+import ./cards { Row, Scroll }
+import ./story { Story }
+import ./wording { date_run, disputed, muted, passage_label, run, strong }
+
+// In told order there's a card for each passage. In lived order there's one for each stop, so a
+// passage that tells of two events is found at both.
+pub fn show(edit app: App, edit scroll: Scroll) {
+  is_told = app.order is :told
+  count = if is_told { app.story.interview.passages.size } else { app.stops().size }
+  selected = if is_told { app.stop().passage } else { app.position }
+  match cards.show(count, selected, edit scroll, (at, width) => card(app, at, width)) else return {
+    :step(stops) => app.step(stops)
+    :pick(at) => if is_told { app.go_to_passage(at) } else { app.go_to(app.stops()[at]) }
+  }
+}
+
+fn card(app: App, at: Size, width: Size) -> List<Row> {
+  story = app.story.value
+  passage = if app.order is :told { at } else { app.stops()[at].passage }
+  events = story.interview.passages[passage].events.filter(
+    event => app.order is :told or app.stops()[at].event == event
+  )
+  remarks = story.remarks_where(remark => remark.passage == passage)
+
+  var heading: List<Run> = [run("{passage_label(passage)} ", muted)]
+  if events.is_empty() { heading.push(date_run(:undated)) }
+  for place, event in events {
+    if place > 0 { heading.push(run(" · ", muted)) }
+    style = if app.stop().event == event { strong } else { muted }
+    heading += [run("{story.interview.event_titles[event]}, ", style), date_run(story.dates[event])]
+  }
+
+  tui.wrap(heading + conflict_flags(story, remarks), width) + words(story, passage, remarks, width)
+}
+
+// Names each dispute that any of these remarks is in.
+pub fn conflict_flags(story: Story, remarks: [Size]) -> List<Run> {
+  involved = Set.of(remarks.filter_map(remark => story.dispute_with(remark)))
+  involved.map(dispute => run("  ! conflict {dispute + 1}", disputed))
+}
+
+// Wraps a passage's words, with what these remarks quote underlined.
+pub fn words(story: Story, passage: Size, remarks: [Size], width: Size) -> List<Row> {
+  text = story.interview.passages[passage].words
+  one_line = text.replace("\n", " ")
+  underlines = remarks.filter_map(remark => {
+    quote = try story.interview.remarks[remark].quote
+    start = one_line.bytes.find_bytes(quote) else panic("a quote is checked when it's read")
+    StyledRange { start, end: start + quote.size, style: Style { underline: true } }
+  })
+
+  tui.wrap(tui.styled_runs(text, underlines), width)
+}
