@@ -2,8 +2,9 @@
 import extra/term_ui as ui
 import ./app { App }
 import ./cards { Scroll }
+import ./chart
 import ./transcript
-import ./wording { muted, strong }
+import ./wording { strong }
 
 pub type Viewer { app: App, scroll: Scroll = Scroll {} }
 
@@ -17,8 +18,13 @@ pub fn show(edit viewer: Viewer) {
 }
 
 fn Viewer.reading_screen(edit self) {
-  ui.panel("In the order {@app.order.name}", width: :fill, border_style: muted, () => {
-    transcript.show(edit @app, edit @scroll)
+  ui.row(() => {
+    ui.panel(
+      "In the order {@app.order.name}",
+      width: :fill,
+      () => transcript.show(edit @app, edit @scroll),
+    )
+    ui.panel("The time told about", width: :fill, () => chart.show(edit @app))
   })
 
   if ui.is_pressed(:char('o'), help: "order") {

@@ -69,3 +69,8 @@ test "no keys break a screen of any size" (choices: List<u8>, columns: u8, rows:
   var terminal = open(sample, (columns % 130, rows % 40))
   for choice in choices.first_items(40) { _ = terminal.press("{keys[choice % keys.size]}") }
 }
+
+test "a click on the chart or the transcript selects that passage" {
+  expect screen_after("\x1b[<0;70;9M").contains("▌ ¶4 The flood")
+  expect screen_after("\x1b[<0;10;7M").contains("▌ ¶2 The strike")
+}
