@@ -36,3 +36,27 @@ pub fn App.switch_order(edit self) {
   @order = if @order is :told { :lived } else { :told }
   @go_to(stop)
 }
+
+pub type Direction = forward | backward
+
+// Goes to another telling of the current event, if there is one.
+pub fn App.go_to_return(edit self, direction: Direction) {
+  event = @stop().event else return
+  @position = @seek(direction, stop => stop.event == event) else return
+}
+
+pub fn App.go_to_undated(edit self) {
+  @position = @seek(:forward, stop => not @story.value.is_dated(stop)) else return
+}
+
+// Returns the position of the nearest other stop that's wanted, going around at either end.
+fn App.seek(self, direction: Direction, is_wanted: fn(Stop) -> Bool) -> Size? {
+  stops = @stops()
+  for distance in 1..stops.size {
+    offset = if direction is :forward { distance } else { stops.size - distance }
+    position = (@position + offset) % stops.size
+    if is_wanted(stops[position]) { return position }
+  }
+
+  none
+}

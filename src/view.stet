@@ -3,6 +3,7 @@ import extra/term_ui as ui
 import ./app { App }
 import ./cards { Scroll }
 import ./chart
+import ./episodes
 import ./transcript
 import ./wording { strong }
 
@@ -27,8 +28,13 @@ fn Viewer.reading_screen(edit self) {
     ui.panel("The time told about", width: :fill, () => chart.show(edit @app))
   })
 
-  if ui.is_pressed(:char('o'), help: "order") {
-    @app.switch_order()
-    @scroll = Scroll {}
-  }
+  ui.column(padding: (1, 0), () => episodes.show_current(@app.story.value, @app.stop()))
+  ui.separator()
+
+  before = (@app.order, @app.position)
+  if ui.is_pressed(:char('o'), help: "order") { @app.switch_order() }
+  if ui.is_pressed(:char('n'), help: "returns") { @app.go_to_return(:forward) }
+  if ui.is_pressed(:char('p')) { @app.go_to_return(:backward) }
+  if ui.is_pressed(:char('u'), help: "undated") { @app.go_to_undated() }
+  if (@app.order, @app.position) != before { @scroll = Scroll {} }
 }

@@ -74,3 +74,14 @@ test "a click on the chart or the transcript selects that passage" {
   expect screen_after("\x1b[<0;70;9M").contains("▌ ¶4 The flood")
   expect screen_after("\x1b[<0;10;7M").contains("▌ ¶2 The strike")
 }
+
+test "n and p go around every return to an episode, in either order" {
+  expect passages_visited(each("jjj", "jjjo"), "nnnpp") == [4, 17, 3, 17, 4]
+  expect screen_after("jjj").contains("Told in 3 passages: ¶3 ¶4 ¶17")
+  expect passages_visited("", "np") == [1, 1]
+}
+
+test "u goes around the passages that have no event, or an event with no date" {
+  expect passages_visited("", "uuu") == [8, 14, 1]
+  expect passages_visited("og", "uuuu") == [8, 1, 14, 8]
+}

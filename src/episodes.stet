@@ -1,0 +1,32 @@
+// Sums up an event: its years, and each passage that tells of it.
+import extra/term_ui as ui
+import extra/tui { Run, Style }
+import ./story { Stop, Story }
+import ./wording { date_run, muted, passage_label, run, strong }
+
+pub fn heading(story: Story, event: Size) -> List<Run> {
+  [run("{story.interview.event_titles[event]}, ", strong), date_run(story.dates[event])]
+}
+
+// Shows the event that the reader is at, in two rows.
+pub fn show_current(story: Story, stop: Stop) {
+  if stop.event is some(event) {
+    ui.styled_text(heading(story, event), wraps: false)
+    ui.styled_text(tellings(story, event, stop.passage), wraps: false)
+  } else {
+    ui.label("Undated", style: strong)
+    ui.label("This passage isn't tagged with an event.", style: muted)
+  }
+}
+
+fn tellings(story: Story, event: Size, current: Size?) -> List<Run> {
+  passages = story.tellings(event)
+  if passages.is_empty() { return [run("No passage tells of it.", muted)] }
+
+  var runs: List<Run> = [run("Told in {passages.size.with_noun("passage", "passages")}:", muted)]
+  for passage in passages {
+    runs += [run(" "), run(passage_label(passage), Style { reverse: passage == current })]
+  }
+
+  runs
+}
