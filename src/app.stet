@@ -30,6 +30,11 @@ pub fn App.go_to_passage(edit self, passage: Size) {
   @go_to(Stop { passage, event: @story.interview.passages[passage].events.first() })
 }
 
+pub fn App.go_to_remark(edit self, at: Size) {
+  remark = @story.interview.remarks[at]
+  @go_to(Stop { passage: remark.passage, event: remark.clue.event })
+}
+
 // Changes the order, and stays on the same words.
 pub fn App.switch_order(edit self) {
   stop = @stop()

@@ -4,19 +4,37 @@ import ./app { App }
 import ./cards { Scroll }
 import ./chart
 import ./episodes
+import ./evidence
 import ./transcript
 import ./wording { strong }
 
-pub type Viewer { app: App, scroll: Scroll = Scroll {} }
+type Screen = reading | evidence(event: Size)
+
+pub type Viewer {
+  app: App,
+  screen: Screen = :reading,
+  selected: Size = 0,  // The card that's selected, on any screen but the first.
+  scroll: Scroll = Scroll {},
+}
 
 pub fn Viewer.new(take app: App) -> Viewer { Viewer { app } }
 
 pub fn show(edit viewer: Viewer) {
   ui.label(" {viewer.app.story.interview.title else "Told Order, Lived Order"}", style: strong)
-  viewer.reading_screen()
+  match viewer.screen {
+    :reading => viewer.reading_screen()
+    :evidence(event) => viewer.evidence_screen(event)
+  }
+
+  if viewer.screen is not :reading and ui.is_pressed(:escape, help: "back") {
+    viewer.open(:reading)
+  }
+
   if ui.is_pressed(:char('q'), help: "quit") { ui.quit() }
   ui.key_help()
 }
+
+fn Viewer.open(edit self, screen: Screen) { (@screen, @selected, @scroll) = (screen, 0, Scroll {}) }
 
 fn Viewer.reading_screen(edit self) {
   ui.row(() => {
@@ -37,4 +55,22 @@ fn Viewer.reading_screen(edit self) {
   if ui.is_pressed(:char('p')) { @app.go_to_return(:backward) }
   if ui.is_pressed(:char('u'), help: "undated") { @app.go_to_undated() }
   if (@app.order, @app.position) != before { @scroll = Scroll {} }
+  if @app.stop().event is some(event) { @offer_evidence(event) }
 }
+
+fn Viewer.offer_evidence(edit self, event: Size) {
+  if ui.is_pressed(:char('w'), help: "why") { @open(:evidence(event)) }
+}
+
+fn Viewer.evidence_screen(edit self, event: Size) {
+  page("Why this date?", () => {
+    @read_remark(evidence.show(@app.story.value, event, edit @selected, edit @scroll) else return)
+  })
+}
+
+fn Viewer.read_remark(edit self, remark: Size) {
+  @app.go_to_remark(remark)
+  @open(:reading)
+}
+
+fn page(title: Str, contents: fn()) { ui.panel(title, height: :fill, padding: (1, 0), contents) }

@@ -85,3 +85,21 @@ test "u goes around the passages that have no event, or an event with no date" {
   expect passages_visited("", "uuu") == [8, 14, 1]
   expect passages_visited("og", "uuuu") == [8, 1, 14, 8]
 }
+
+test "w shows the chain of remarks behind a date, and Enter goes to one" {
+  screen = screen_after("jjw")
+  expect screen.contains("Support for 1958–1960") and screen.contains("eight, ten years by then")
+  expect screen.contains("¶2 strike in 1968") and screen.contains("Summer of sixty-eight")
+  expect passages_visited("jjw", "j\rj") == [3, 2, 3]
+  expect screen_after("jjwj\x1b") == screen_after("jj")
+}
+
+test "each side of a disputed date has its own support" {
+  screen = screen_after("jjjw")
+  expect screen.contains("Support for 1947") and screen.contains("Support for 1949")
+}
+
+test "an undated event still shows the remarks that name it" {
+  expect screen_after("uw").contains("No clue names it.")
+  expect screen_after("w", "@event a\n@event b\nHm.\n@clue a before b").contains("¶1 a before b")
+}

@@ -1,0 +1,71 @@
+// Shows the remarks behind an event's date, each with its passage.
+import extra/term_ui as ui
+import extra/tui { Run }
+import ./cards { Row, Scroll }
+import ./dating { Date }
+import ./episodes
+import ./story { Story }
+import ./transcript
+import ./wording { agreed, disputed, muted, passage_label, run, span_text, strong }
+
+// A remark in a list. The first of each section has a heading.
+pub data Citation { remark: Size, heading: Run? = none }
+
+// Returns the remark that the reader chose to go to, if any.
+pub fn show(story: Story, event: Size, edit selected: Size, edit scroll: Scroll) -> Size? {
+  ui.styled_text(episodes.heading(story, event))
+  ui.text(explanation(story.dates[event]), style: muted)
+  ui.separator()
+  show_citations(story, citations(story, event), edit selected, edit scroll)
+}
+
+table explanation(date: Date) -> Str {
+  :agreed(_)   => "Each remark leads on to the next, until one names a year."
+  :disputed(_) => "Memories disagree, so these are the years that any side allows."
+  :undated     => "The clues rule out no year."
+  :tangled     => "Its clues are tied to too many conflicts to work through. Settle some first."
+}
+
+fn citations(story: Story, event: Size) -> List<Citation> {
+  date = story.dates[event]
+  style = if date is :disputed(_) { disputed } else { agreed }
+  cited = date.versions().flat_map(
+    version => section(run("Support for {span_text(version.years)}", style), version.support)
+  )
+  used = Set.of(cited.map(citation => citation.remark))
+  naming = story.remarks_where(remark => remark.clue.event == event or remark.clue.anchor == event)
+  cited + section(run("Other remarks that name it", muted), naming.filter(at => not used.has(at)))
+}
+
+fn section(heading: Run, remarks: [Size]) -> List<Citation> {
+  var found = remarks.map(remark => Citation { remark })
+  if edit found.first() is some(first) { first.heading = heading }
+  found
+}
+
+// Returns the remark that the reader chose to go to, if any.
+pub fn show_citations(
+  story: Story,
+  list: [Citation],
+  edit selected: Size,
+  edit scroll: Scroll,
+) -> Size? {
+  if list.is_empty() {
+    ui.label("No clue names it.")
+    return none
+  }
+
+  move = cards.show(list.size, selected, edit scroll, (at, width) => card(story, list[at], width))
+  if move is some(wanted) { selected = wanted.from(selected, list.size) }
+  if ui.is_pressed(:enter, help: "go to passage") { list[selected].remark } else { none }
+}
+
+fn card(story: Story, citation: Citation, width: Size) -> List<Row> {
+  remark = story.interview.remarks[citation.remark]
+  label: List<Run> = [run("{passage_label(remark.passage)} ", muted), run(remark.wording, strong)]
+
+  var rows = List<Row>()
+  if citation.heading is some(heading) { rows += tui.wrap([heading], width) }
+  rows += tui.wrap(label + transcript.conflict_flags(story, [citation.remark]), width)
+  rows + transcript.words(story, remark.passage, [citation.remark], width)
+}
