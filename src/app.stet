@@ -65,3 +65,13 @@ fn App.seek(self, direction: Direction, is_wanted: fn(Stop) -> Bool) -> Size? {
 
   none
 }
+
+// Returns a dispute that the current passage is in, or else one that its event's date rests on.
+pub fn App.nearest_dispute(self) -> Size? {
+  var remarks = @story.value.remarks_where(remark => remark.passage == @stop().passage)
+  if @stop().event is some(event) {
+    remarks += @story.dates[event].versions().flat_map(version => version.support)
+  }
+
+  remarks.filter_map(remark => @story.value.dispute_with(remark)).first()
+}

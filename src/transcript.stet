@@ -40,7 +40,9 @@ fn card(app: App, at: Size, width: Size) -> List<Row> {
 // Names each dispute that any of these remarks is in.
 pub fn conflict_flags(story: Story, remarks: [Size]) -> List<Run> {
   involved = Set.of(remarks.filter_map(remark => story.dispute_with(remark)))
-  involved.map(dispute => run("  ! conflict {dispute + 1}", disputed))
+
+  // The spaces within a flag don't break, so that it stays on one row.
+  involved.map(dispute => run(" \u{a0}!\u{a0}conflict\u{a0}{dispute + 1}", disputed))
 }
 
 // Wraps a passage's words, with what these remarks quote underlined.

@@ -3,12 +3,13 @@ import extra/term_ui as ui
 import ./app { App }
 import ./cards { Scroll }
 import ./chart
+import ./disagreement
 import ./episodes
 import ./evidence
 import ./transcript
 import ./wording { strong }
 
-type Screen = reading | evidence(event: Size)
+type Screen = reading | evidence(event: Size) | conflict(dispute: Size)
 
 pub type Viewer {
   app: App,
@@ -20,14 +21,25 @@ pub type Viewer {
 pub fn Viewer.new(take app: App) -> Viewer { Viewer { app } }
 
 pub fn show(edit viewer: Viewer) {
-  ui.label(" {viewer.app.story.interview.title else "Told Order, Lived Order"}", style: strong)
+  ui.row(gap: 2, padding: (1, 0), () => {
+    story = viewer.app.story.value
+    ui.label(story.interview.title else "Told Order, Lived Order", style: strong, width: :fill)
+    ui.styled_text([disagreement.tally(story)], wraps: false)
+  })
+
   match viewer.screen {
     :reading => viewer.reading_screen()
     :evidence(event) => viewer.evidence_screen(event)
+    :conflict(dispute) => viewer.conflict_screen(dispute)
   }
 
   if viewer.screen is not :reading and ui.is_pressed(:escape, help: "back") {
     viewer.open(:reading)
+  }
+
+  can_show_conflicts = viewer.screen is not :conflict(_) and viewer.app.story.disputes.size > 0
+  if can_show_conflicts and ui.is_pressed(:char('c'), help: "conflicts") {
+    viewer.open(:conflict(viewer.app.nearest_dispute() else 0))
   }
 
   if ui.is_pressed(:char('q'), help: "quit") { ui.quit() }
@@ -66,6 +78,20 @@ fn Viewer.evidence_screen(edit self, event: Size) {
   page("Why this date?", () => {
     @read_remark(evidence.show(@app.story.value, event, edit @selected, edit @scroll) else return)
   })
+}
+
+fn Viewer.conflict_screen(edit self, at: Size) {
+  count = @app.story.disputes.size
+  page("Conflict {at + 1} of {count}", () => {
+    story = @app.story.value
+    @read_remark(
+      disagreement.show(story, story.disputes[at], edit @selected, edit @scroll) else return
+    )
+  })
+
+  if count == 1 { return }
+  if ui.is_pressed(:char('n'), help: "next") { @open(:conflict((at + 1) % count)) }
+  if ui.is_pressed(:char('p')) { @open(:conflict((at + count - 1) % count)) }
 }
 
 fn Viewer.read_remark(edit self, remark: Size) {

@@ -103,3 +103,21 @@ test "an undated event still shows the remarks that name it" {
   expect screen_after("uw").contains("No clue names it.")
   expect screen_after("w", "@event a\n@event b\nHm.\n@clue a before b").contains("¶1 a before b")
 }
+
+test "c shows conflicting memories together, with their passages" {
+  screen = screen_after("c")
+  expect screen.contains("Remarks in ¶4, ¶5, ¶13 can't all be right: they miss by 2 years.")
+  expect screen.contains(
+    each("That was forty-seven", "three years after the flood", "June of fifty-two")
+  )
+  expect passages_visited("c", "G\r") == [1, 13]
+}
+
+test "c opens the conflict that the reader is at, and n goes to the others" {
+  text = "@event a\n@event b\nOne.\n@clue a in 1950\n@clue a in 1951\n\n"
+    + "Two.\n@clue b before a\n@clue b after a"
+  expect screen_after("", text).contains("! 2 conflicts")
+  expect screen_after("jc", text).contains("an event would come before itself")
+  expect screen_after("jcn", text).contains("can't both be right: they miss by 1 year.")
+  expect screen_after("c", "Hm.").contains("no conflicts")
+}

@@ -1,0 +1,48 @@
+// Shows memories that conflict, together with their passages.
+import extra/term_ui as ui
+import extra/tui { Run }
+import ./cards { Scroll }
+import ./conflicts { Conflict }
+import ./disputes { Dispute }
+import ./episodes
+import ./evidence { Citation }
+import ./story { Story }
+import ./wording { disputed, muted, passage_label, run }
+
+// Returns the remark that the reader chose to go to, if any.
+pub fn show(story: Story, dispute: Dispute, edit selected: Size, edit scroll: Scroll) -> Size? {
+  current = dispute.remarks[selected]
+  involving = dispute.conflicts.filter(conflict => conflict.clues.has(current))
+  smallest = involving.min_by(conflict => conflict.clues.size) else panic("it's in a conflict")
+  var summary = describe(story, smallest)
+  if involving.size > 1 {
+    summary.add(" The selected remark is in {involving.size} such sets.")
+  }
+
+  ui.column(height: :at_most(3), () => ui.text(summary, style: disputed))
+  ui.styled_text(episodes.heading(story, story.interview.remarks[current].clue.event))
+  ui.separator()
+  citations = dispute.remarks.map(remark => Citation { remark })
+  evidence.show_citations(story, citations, edit selected, edit scroll)
+}
+
+fn describe(story: Story, conflict: Conflict) -> Text {
+  var labels = conflict.clues.map(at => passage_label(story.interview.remarks[at].passage))
+  labels.dedup()
+  how_many = if conflict.clues.size == 2 { "both" } else { "all" }
+  reason = match conflict.fault {
+    :misses_by(years) => "they miss by {years.with_noun("year", "years")}"
+    :circular_order => "an event would come before itself"
+  }
+
+  "Remarks in {labels.join(", ")} can't {how_many} be right: {reason}."
+}
+
+pub fn tally(story: Story) -> Run {
+  count = story.disputes.size.with_noun("conflict", "conflicts")
+  if not story.has_every_conflict {
+    return run("! at least {count}, too tangled to finish", disputed)
+  }
+
+  if story.disputes.is_empty() { run("no conflicts", muted) } else { run("! {count}", disputed) }
+}
