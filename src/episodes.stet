@@ -1,6 +1,7 @@
 // Sums up an event: its years, and each passage that tells of it.
 import extra/term_ui as ui
 import extra/tui { Run, Style }
+import ./cards { Scroll }
 import ./story { Stop, Story }
 import ./wording { date_run, muted, passage_label, run, strong }
 
@@ -17,6 +18,16 @@ pub fn show_current(story: Story, stop: Stop) {
     ui.label("Undated", style: strong)
     ui.label("This passage isn't tagged with an event.", style: muted)
   }
+}
+
+// Lists every event in lived order, including those that are only mentioned.
+pub fn show_all(story: Story, edit selected: Size, edit scroll: Scroll) {
+  events = story.events_as_lived
+  move = cards.show(events.size, selected, edit scroll, (at, width) => {
+    tui.wrap(heading(story, events[at]) + [run("   ")] + tellings(story, events[at], none), width)
+  })
+
+  if move is some(wanted) { selected = wanted.from(selected, events.size) }
 }
 
 fn tellings(story: Story, event: Size, current: Size?) -> List<Run> {

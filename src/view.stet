@@ -6,10 +6,12 @@ import ./chart
 import ./disagreement
 import ./episodes
 import ./evidence
+import ./help
+import ./story { Stop }
 import ./transcript
 import ./wording { strong }
 
-type Screen = reading | evidence(event: Size) | conflict(dispute: Size)
+type Screen = reading | evidence(event: Size) | conflict(dispute: Size) | events | help
 
 pub type Viewer {
   app: App,
@@ -31,6 +33,8 @@ pub fn show(edit viewer: Viewer) {
     :reading => viewer.reading_screen()
     :evidence(event) => viewer.evidence_screen(event)
     :conflict(dispute) => viewer.conflict_screen(dispute)
+    :events => viewer.events_screen()
+    :help => page("Keys", () => help.show(edit viewer.scroll))
   }
 
   if viewer.screen is not :reading and ui.is_pressed(:escape, help: "back") {
@@ -42,6 +46,9 @@ pub fn show(edit viewer: Viewer) {
     viewer.open(:conflict(viewer.app.nearest_dispute() else 0))
   }
 
+  can_show_events = viewer.screen is not :events and viewer.app.story.dates.size > 0
+  if can_show_events and ui.is_pressed(:char('e'), help: "events") { viewer.open_events() }
+  if ui.is_pressed(:char('?'), help: "keys") { viewer.open(:help) }
   if ui.is_pressed(:char('q'), help: "quit") { ui.quit() }
   ui.key_help()
 }
@@ -92,6 +99,24 @@ fn Viewer.conflict_screen(edit self, at: Size) {
   if count == 1 { return }
   if ui.is_pressed(:char('n'), help: "next") { @open(:conflict((at + 1) % count)) }
   if ui.is_pressed(:char('p')) { @open(:conflict((at + count - 1) % count)) }
+}
+
+fn Viewer.open_events(edit self) {
+  current: Size? = if @screen is :evidence(event) { event } else { @app.stop().event }
+  @open(:events)
+  @selected = @app.story.events_as_lived.find_where(event => event == current) else 0
+}
+
+fn Viewer.events_screen(edit self) {
+  page("Events, as lived", () => episodes.show_all(@app.story.value, edit @selected, edit @scroll))
+  event = @app.story.events_as_lived[@selected]
+  if @app.story.value.tellings(event).first() is some(passage)
+      and ui.is_pressed(:enter, help: "read") {
+    @app.go_to(Stop { passage, event })
+    @open(:reading)
+  }
+
+  @offer_evidence(event)
 }
 
 fn Viewer.read_remark(edit self, remark: Size) {

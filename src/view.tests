@@ -121,3 +121,18 @@ test "c opens the conflict that the reader is at, and n goes to the others" {
   expect screen_after("jcn", text).contains("can't both be right: they miss by 1 year.")
   expect screen_after("c", "Hm.").contains("no conflicts")
 }
+
+test "e lists the events as they were lived, and Enter reads one" {
+  expect screen_after("e").contains("Leaving school, 1943–1944   Told in 1 passage: ¶7")
+  expect passages_visited("ejjj", "\rn") == [3, 4]
+}
+
+test "an event that's only mentioned is listed, with its evidence" {
+  text = "@event a\n@event war\nHm.\n@clue a in 1950\n@clue a 5 years after war"
+  expect screen_after("ek\r", text).contains("▌ war, 1945   No passage tells of it.")
+  expect screen_after("ekw", text).contains("Support for 1945")
+}
+
+test "? explains the keys" {
+  expect screen_after("?").contains("Go to the next undated passage")
+}
