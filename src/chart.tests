@@ -30,3 +30,7 @@ test "bars cover just the years that are allowed, at a column for each year" {
 test "passages are listed though nothing has a year" {
   expect chart_of("")[..3] == ["     Nothing is dated yet.", "", " ¶1  undated"]
 }
+
+test "a bar that fills the chart still has its title" {
+  expect chart_of("@clue a in 1950-1970")[2] == "•¶1  ■■ a ■■■■■■■■■■■■■■■■"
+}
