@@ -5,6 +5,9 @@
   that some *reading* allows, where a reading keeps clues until no other can be added without a
   conflict. So a flood that's put in both 1950 and 1952 is "1950 or 1952", and never 1951. Five remarks
   don't outvote one.
+- **What if there are too many conflicts to work through?** Being exact then takes exponential time.
+  Here the program says that it gave up, and shows no years for those events (see README.md). That's
+  the one case in which rule 2 isn't fully met.
 - **Can "before the wedding" be in the wedding's year?** Here it can. "Before 1950" ends at 1949.
 - **How long is "two winters after"?** Here it's one or two calendar years, since a winter spans New
   Year and we don't know the month that it's counted from. Other seasons count in the same way.
@@ -20,3 +23,19 @@
 6. Every passage can be reached and read to its end, in either order, whether it's dated or not.
 
 ## Other rules
+- A file with a mistaken tag isn't opened, since a skipped clue would change dates. Every mistake is
+  listed with its line, and the exit code is 1, as it is for a file with no passages.
+- `@about` and `@clue` belong to the passage that they touch, with no blank line between.
+- A clue's quote has to be in its passage word for word. Its first occurrence is underlined.
+- To begin a line of speech with `@`, put a space before it.
+- A control character in speech is drawn as `?`.
+- Two events that are each said to be before the other conflict, though they could share a year.
+  `0 years after` means the same year, and says nothing about order.
+- Sets of conflicting clues that share a clue are shown, and counted, as one conflict.
+- An event is undated if no year is ruled out, even when that's because its clues conflict.
+- Lived order goes by the middle of each range, with an open end taken as the edge of the chart, and
+  then by undisputed clues about what came first. Ranges that overlap may really have been in the other
+  order. Events with no date come next, and passages with no event last.
+- A passage that tells of several events has a row in the chart for each, and comes up at each in lived
+  order.
+- A column of the chart may stand for several years. The exact years are in the text.
