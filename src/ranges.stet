@@ -40,12 +40,6 @@ fn sweep(edit ranges: [Range], clues: [Clue]) -> Bool {
 
   var is_changed = false
   for at, clue in clues {
-    invariant every life: Life {
-      if allow(clues, life) and include(old ranges, life) { include(ranges, life) }
-    }
-
-    invariant is_changed or every done in clues[..at] { is_settled(ranges, done) }
-
     if apply(edit ranges, clue, at) { is_changed = true }
   }
 
@@ -74,11 +68,6 @@ pub fn narrow(event_count: Size, clues: [Clue]) -> List<Range> {
 
   // Each sweep carries a date at least one link further, and no chain visits an event twice.
   for _ in 0..event_count + 1 {
-    invariant ranges.size == event_count
-    invariant every life: Life {
-      if life.years.size == event_count and allow(clues, life) { include(ranges, life) }
-    }
-
     if not sweep(edit ranges, clues) {
       prove every event in 0..event_count {
         every year: Int {

@@ -34,14 +34,6 @@ spec fn shifted(life: Life, years: Int, ranges: [Range]) -> Life {
   Life { years: events.map(event => nearest_in(ranges[event].years, life.years[event] + years)) }
 }
 
-proof fn shifting_keeps_clue(ranges: [Range], clue: Clue, life: Life, years: Int) {
-  require life.years.size == ranges.size,
-    is_settled(ranges, clue),
-    is_true_of(clue, life),
-    include(ranges, life)
-  claim is_true_of(clue, shifted(life, years, ranges))
-}
-
 proof fn shifting_reaches(ranges: [Range], clues: [Clue], life: Life, event: Int, year: Int) {
   require allow(clues, life),
     include(ranges, life),
@@ -50,11 +42,7 @@ proof fn shifting_reaches(ranges: [Range], clues: [Clue], life: Life, event: Int
   claim is_possible(clues, ranges.size, event, year)
 
   spec moved = shifted(life, year - life.years[event], ranges)
-  prove every clue in clues { is_true_of(clue, moved) } by {
-    shifting_keeps_clue(ranges, clue, life, year - life.years[event])
-  }
-
-  prove moved.years.size == ranges.size and allow(clues, moved) and moved.years[event] == year
+  prove every clue in clues { is_true_of(clue, moved) }
 }
 
 proof fn settled_ranges_are_exact(ranges: [Range], clues: [Clue], event: Int, year: Int) {

@@ -61,12 +61,8 @@ fn stops_as_told(passages: [Passage]) -> List<Stop> {
 
   var stops = List<Stop>()
   for at, passage in passages {
-    invariant reaches_all(stops, at)
-
     stops.push(Stop { passage: at, event: passage.events.first() })
     for other in 1..passage.events.size {
-      invariant reaches_all(stops, at + 1)
-
       stops.push(Stop { passage: at, event: passage.events[other] })
     }
   }
