@@ -101,16 +101,17 @@ fn Scale.draw_date(self, edit frame: Frame, row: Int, date: Date, title: Run) {
     if span.last is none { frame.put(last, row, "▶", style) }
   }
 
-  @draw_title(edit frame, row, years, title)
+  @draw_title(edit frame, row, years, title, style)
 }
 
 // The title goes beside the bars, or inside one that's unbroken and leaves no room for it.
-fn Scale.draw_title(self, edit frame: Frame, row: Int, years: [Span], title: Run) {
+fn Scale.draw_title(self, edit frame: Frame, row: Int, years: [Span], title: Run, bar: Style) {
   (start, end) = (@columns(years[0]).0, @columns(years[years.size - 1]).1)
   (room_before, room_after) = (max(start - @left, 0), max(frame.columns - end - 2, 0))
   width = tui.display_width(title.text)
   if years.size == 1 and max(room_before, room_after) < width < end - start - 4 {
-    frame.put(start + 2, row, " {title.text} ", title.style)
+    // It's filled with the bar's color, or it would look like a gap in the years.
+    frame.put(start + 2, row, " {title.text} ", Style { ..bar, reverse: true })
   } else if room_after >= min(width, room_before) {
     frame.put(end + 2, row, tui.truncate(title.text, room_after), title.style)
   } else {
