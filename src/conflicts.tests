@@ -1,4 +1,6 @@
-import ./samples { dated, earlier, members, random_clues, thicket, years_after }
+import random
+import ./model
+import ./samples { dated, earlier, random_clues, remembered, thicket, years_after }
 
 fn all_conflicts(clues: [Clue]) -> List<Conflict> {
   findings = find(31, clues, Effort(100_000))
@@ -37,43 +39,38 @@ test "a search that gives up says so, and keeps what it found" {
   expect not findings.is_complete and not findings.conflicts.is_empty()
 }
 
-// The Floyd-Warshall test, which has nothing in common with the search.
-fn add_up(event_count: Size, clues: [Clue]) -> Bool {
-  size = event_count + 1
-  var most = List.filled(size * size, 1_000_000)
-  for clue in clues {
-    (a, b) = (clue.anchor else event_count, clue.event)
-    if clue.gap.last is some(last) { most[a * size + b] = min(most[a * size + b], last) }
-    if clue.gap.first is some(first) { most[b * size + a] = min(most[b * size + a], -first) }
-  }
-
-  for via in 0..size {
-    for a in 0..size {
-      for b in 0..size {
-        most[a * size + b] = min(most[a * size + b], most[a * size + via] + most[via * size + b])
-      }
-
-      if most[a * size + a] < 0 { return false }
-    }
-  }
-
-  true
-}
-
 test "finds the same conflicts as trying every set of clues" (seed: u64) {
   event_count = 2 + Int(seed % 5)
   clues = random_clues(seed, event_count, 11)
-  agrees = List.filled_by(1 << clues.size, mask => {
-    chosen = members(mask).map(at => clues[at])
-    add_up(event_count, chosen) and add_up(event_count, chosen.map(clue => clue.as_order()))
-  })
-
-  var expected = List<List<Size>>()
-  for mask, is_agreed in agrees {
-    if not is_agreed and members(mask).all(at => agrees[mask - (1 << at)]) {
-      expected.push(members(mask))
-    }
-  }
-
+  expected = model.sets_of(event_count, clues).conflicts
   expect all_conflicts(clues).map(conflict => conflict.clues).sorted() == expected.sorted()
+}
+
+// There are too many sets of these to try them all. But if a conflict was missed, some way of
+// leaving out a clue from each one that was found still doesn't fit together.
+test "in a longer interview, each conflict is real, and settling them all leaves none" (seed: u64) {
+  var rng = random.new(seed)
+  clues = remembered(seed, 16, 36, 5)
+  findings = find(16, clues, Effort(20_000_000))
+  expect findings.is_complete
+
+  var found = findings.conflicts
+  for _ in 0..5 {
+    rng.shuffle(edit found)
+    var left_out = List<Size>()
+    for conflict in found {
+      if conflict.clues.any(at => left_out.has(at)) { continue }
+      mistaken = conflict.clues[rng.below(conflict.clues.size)]
+      expect not model.fit_together(16, conflict.clues.map(at => clues[at]))
+      expect model.fit_together(
+        16,
+        conflict.clues.filter(at => at != mistaken).map(at => clues[at]),
+      )
+      left_out.push(mistaken)
+    }
+
+    var rest = copy clues
+    for at in left_out.sorted().reversed() { _ = rest.remove(at) }
+    expect model.fit_together(16, rest)
+  }
 }

@@ -1,6 +1,7 @@
 import random
+import ./model { is_in }
 import ./ranges
-import ./samples { dated, earlier, random_clues, thicket, years_after }
+import ./samples { Drawn, dated, earlier, random_clues, small_interview, thicket, years_after }
 import ./span { Span, merged }
 
 const hasty = Patience { conflict_steps: 100_000, dating_steps: 1_000_000 }
@@ -64,8 +65,6 @@ const checked_years = 7
 const tried_years = 11
 const orders = [[0, 1, 2], [0, 2, 1], [1, 0, 2], [1, 2, 0], [2, 0, 1], [2, 1, 0]]
 
-fn is_in(span: Span, year: Int) -> Bool { (span.first else -99) <= year <= (span.last else 99) }
-
 fn holds(clue: Clue, years: [Int], places: [Int]) -> Bool {
   anchor = clue.anchor else return is_in(clue.gap, years[clue.event])
   (can_precede, can_follow) = ((clue.gap.first else -99) < 0, (clue.gap.last else 99) > 0)
@@ -117,6 +116,33 @@ test "the years are those that trying every life gives" (seed: u64) {
       is_shown = date is :undated or date.versions().any(version => is_in(version.years, year))
       expect is_shown == allowed.has((event, year))
     }
+  }
+}
+
+test "conflicts, years and kinds of date are those that trying every set of clues gives" (
+  seed: u64,
+) {
+  Drawn { event_count, clues } = small_interview(seed)
+  (dating, sets) = (date_events(event_count, clues), model.sets_of(event_count, clues))
+  expect dating.has_every_conflict
+  expect dating.conflicts.map(conflict => conflict.clues).sorted() == sets.conflicts.sorted()
+
+  by_reading = sets.readings.map(kept => model.years_by_only(event_count, clues, kept))
+  always_kept = sets.readings[0].filter(at => sets.readings.all(kept => kept.has(at)))
+  undisputed = model.years_by_only(event_count, clues, always_kept)
+  for event, date in dating.dates {
+    (allowed, shown) = (by_reading.map(spans => spans[event]), date.years())
+    years = model.telling_years(allowed + shown + [undisputed[event]])
+    possible = years.filter(year => allowed.any(span => is_in(span, year)))
+    if possible == years {
+      expect date is :undated
+      continue
+    }
+
+    expect years.filter(year => shown.any(span => is_in(span, year))) == possible
+    if date is :disputed(versions) { expect versions.all(version => allowed.has(version.years)) }
+    expect (date is :agreed(_))
+      == (years.filter(year => is_in(undisputed[event], year)) == possible)
   }
 }
 

@@ -50,3 +50,56 @@ pub fn thicket(event_count: Size) -> List<Clue> {
 
   clues
 }
+
+// Returns clues of every kind about a made-up life. The last `slip_count` are a few years out.
+pub fn remembered(seed: u64, event_count: Size, clue_count: Size, slip_count: Size) -> List<Clue> {
+  var rng = random.new(seed), clues = List<Clue>()
+  life = List.filled_by(event_count, _ => 1930 + rng.below(min(2 * event_count, 60)))
+  for at in 0..clue_count {
+    (event, other) = (rng.below(event_count), rng.below(event_count))
+    anchor: Size? = if other == event or rng.below(4) == 0 { none } else { other }
+    slip = if at < clue_count - slip_count { 0 } else { [-4, -3, -2, 2, 3, 4][rng.below(6)] }
+    years = life[event] - (anchor.map(known => life[known]) else 0) + slip
+    gap = match rng.below(6) {
+      0 => Span.exactly(years)
+      1 => Span { first: years - rng.below(3) }
+      2 => Span { last: years + rng.below(3) }
+      3 if anchor is not none and years > 0 => Span { first: 0 }
+      3 if anchor is not none and years < 0 => Span { last: 0 }
+      else => Span.between(years - rng.below(3), years + rng.below(3))
+    }
+
+    clues.push(Clue { event, anchor, gap })
+  }
+
+  rng.shuffle(edit clues)
+  clues
+}
+
+pub data Drawn { event_count: Size, clues: List<Clue> }
+
+// Few enough clues to try every set of them. With more events than that can tie together, they
+// fall into several groups, whose events and clues are mixed up with each other's.
+pub fn small_interview(seed: u64) -> Drawn {
+  var rng = random.new(seed)
+  event_count = 2 + rng.below(8)
+  clues = match rng.below(3) {
+    0 => random_clues(seed, event_count, 11)
+    1 => remembered(seed, event_count, 11, rng.below(5))
+    else => interleaved(random_clues(seed, 3, 5), remembered(seed, 3, 5, 2), edit rng)
+  }
+
+  Drawn { event_count: max(event_count, 6), clues }
+}
+
+// Gives the even events to one set of clues, and the odd events to the other.
+fn interleaved(even: [Clue], odd: [Clue], edit rng: random.Rng) -> List<Clue> {
+  var clues = even.map(clue => renumbered(clue, [4, 0, 2]))
+  clues += odd.map(clue => renumbered(clue, [1, 5, 3]))
+  rng.shuffle(edit clues)
+  clues
+}
+
+pub fn renumbered(clue: Clue, numbers: [Size]) -> Clue {
+  Clue { event: numbers[clue.event], anchor: clue.anchor.map(at => numbers[at]), gap: clue.gap }
+}
