@@ -1,7 +1,10 @@
 import random
 import ./model { is_in }
 import ./ranges
-import ./samples { Drawn, dated, earlier, random_clues, small_interview, thicket, years_after }
+import ./samples {
+  Drawn, dated, earlier, random_clues, remembered, renumbered, small_interview, thicket,
+  years_after,
+}
 import ./span { Span, merged }
 
 const hasty = Patience { conflict_steps: 100_000, dating_steps: 1_000_000 }
@@ -160,4 +163,59 @@ test "each version's support gives its years without any other clue" (seed: u64)
       expect ranges.narrow(5, version.support.map(at => clues[at]))[event].years == version.years
     }
   }
+}
+
+// Returns the ways in which `hurried` fell short of `patient`, and checks that it says nothing
+// else.
+fn shortfalls(hurried: Dating, patient: Dating) -> List<Shortfall> {
+  expect patient.has_every_conflict and not patient.dates.has(:tangled)
+  expect hurried.conflicts.all(conflict => patient.conflicts.has(conflict))
+  if hurried.has_every_conflict { expect hurried.conflicts == patient.conflicts }
+  for event, date in hurried.dates { expect date is :tangled or date == patient.dates[event] }
+
+  var found = List<Shortfall>()
+  if hurried.conflicts != patient.conflicts { found.push(:missed_conflicts) }
+  if hurried.dates.has(:tangled) and hurried.dates.any(date => date is :disputed(_)) {
+    found.push(if hurried.has_every_conflict { :dated_some } else { :dated_other_groups })
+  }
+
+  found
+}
+
+type Shortfall = missed_conflicts | dated_some | dated_other_groups
+
+// Cuts each search short at every stage, from before its first step to after its last.
+fn shortfalls_at_any_patience(event_count: Size, clues: [Clue]) -> List<Shortfall> {
+  patient = date_events(event_count, clues)
+  var found = List<Shortfall>(), steps = 0
+  while steps < 200_000 {
+    for patience in [Patience { conflict_steps: steps }, Patience { dating_steps: steps }] {
+      found += shortfalls(date_events(event_count, clues, patience), patient)
+    }
+
+    steps += 1 + steps / 2
+  }
+
+  found
+}
+
+// A small group of events, which is soon worked out, beside a larger one.
+fn two_groups(seed: u64) -> List<Clue> {
+  small = remembered(seed, 6, 10, 3).map(clue => renumbered(clue, [12, 13, 14, 15, 16, 17]))
+  remembered(seed, 12, 24, 4) + small
+}
+
+test "a search that runs out of steps gives each event its exact date or none" (seed: u64) {
+  Drawn { event_count, clues } = small_interview(seed)
+  _ = shortfalls_at_any_patience(event_count, clues)
+  _ = shortfalls_at_any_patience(18, two_groups(seed))
+}
+
+test "the drawn interviews do run out of steps part of the way through, in each search" {
+  var found = List<Shortfall>()
+  for seed in 0..10 {
+    found += shortfalls_at_any_patience(18, two_groups(u64(seed)))
+  }
+
+  expect Shortfall.all.all(shortfall => found.has(shortfall))
 }
