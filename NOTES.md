@@ -32,6 +32,8 @@
 - Two events that are each said to be before the other conflict, though they could share a year.
   `0 years after` means the same year, and says nothing about order.
 - Sets of conflicting clues that share a clue are shown, and counted, as one conflict.
+- Which events are too tangled to date doesn't depend on the order of the passages or of the `@event`
+  lines. Renaming an event or repeating a clue can change it.
 - An event is undated if no year is ruled out, even when that's because its clues conflict.
 - Lived order goes by the middle of each range, with an open end taken as the edge of the chart, and
   then by undisputed clues about what came first. Ranges that overlap may really have been in the other

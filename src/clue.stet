@@ -9,6 +9,11 @@ pub fn Clue.other_than(self, event: Size) -> Size? {
   if event == @event { @anchor } else { @event }
 }
 
+// Returns the same clue, for events that have been given new numbers.
+pub fn Clue.renumbered(self, numbers: [Size]) -> Clue {
+  Clue { event: numbers[@event], anchor: @anchor.map(anchor => numbers[anchor]), gap: @gap }
+}
+
 // Returns just what the clue says about which event came first, as a gap in places and not years.
 // Two events can share a year, but each can't be before the other.
 pub fn Clue.as_order(self) -> Clue {

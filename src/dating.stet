@@ -1,9 +1,9 @@
 // Dates every event, and finds every conflict. Groups of events that no clue ties together are
 // worked out separately, so that a tangle in one costs the others nothing.
-import graph { UnionFind }
 import ./clue { Clue }
 import ./conflicts { Conflict }
 import ./effort { Effort, TooTangled }
+import ./groups { Group }
 import ./ranges
 import ./span { Span }
 import ./versions { Search, Version, without, years_in }
@@ -36,44 +36,16 @@ pub data Dating {
   has_every_conflict: Bool = true,
 }
 
-pub fn date_events(event_count: Size, clues: [Clue], patience: Patience = Patience {}) -> Dating {
-  var dating = Dating { dates: List.filled(event_count, Date.tangled) }
-  for group in groups(event_count, clues) { dating.add_group(group, patience) }
+pub fn date_events(event_names: [Text], clues: [Clue], patience: Patience = Patience {}) -> Dating {
+  var dating = Dating { dates: List.filled(event_names.size, Date.tangled) }
+  for group in groups.split(event_names, clues) { dating.add_group(group, patience) }
   dating
 }
-
-// `clues` refer to events by their places in `events`, and `sources` has their original positions.
-data Group { events: List<Size> = [], clues: List<Clue> = [], sources: List<Size> = [] }
-
-fn groups(event_count: Size, clues: [Clue]) -> List<Group> {
-  var ties = UnionFind.new()
-  for clue in clues {
-    if clue.anchor is some(anchor) { _ = ties.union(clue.event, anchor) }
-  }
-
-  var by_root = Map<Size, Group>(), places = List<Size>()
-  for event in 0..event_count {
-    edit group = by_root.get_or_insert(ties.find(event), Group {})
-    places.push(group.events.size)
-    group.events.push(event)
-  }
-
-  for at, clue in clues {
-    edit group = by_root.get_or_insert(ties.find(clue.event), Group {})
-    anchor = clue.anchor.map(event => places[event])
-    group.clues.push(Clue { event: places[clue.event], anchor, gap: clue.gap })
-    group.sources.push(at)
-  }
-
-  by_root.values()
-}
-
-fn Group.sources_of(self, clues: [Size]) -> List<Size> { clues.map(at => @sources[at]) }
 
 fn Dating.add_group(edit self, group: Group, patience: Patience) {
   findings = conflicts.find(group.events.size, group.clues, Effort(patience.conflict_steps))
   for conflict in findings.conflicts {
-    @conflicts.push(Conflict { ..conflict, clues: group.sources_of(conflict.clues) })
+    @conflicts.push(Conflict { ..conflict, clues: group.sources_of(conflict.clues).sorted() })
   }
 
   // The events stay tangled, since any date might take sides in a conflict that wasn't found.
@@ -82,22 +54,25 @@ fn Dating.add_group(edit self, group: Group, patience: Patience) {
     return
   }
 
-  for place, date in group.dates(findings.conflicts, patience.dating_steps) {
+  for place, date in dates_of(group, findings.conflicts, patience.dating_steps) {
     @dates[group.events[place]] = date
   }
 }
 
-fn Group.dates(self, found: [Conflict], steps: Size) -> List<Date> {
-  undisputed = without(@clues, found.flat_map(conflict => conflict.clues))
-  agreed = ranges.narrow(@events.size, undisputed)
-  var search = Search(@events.size, @clues, found), steps_left: Int = steps, dates = List<Date>()
-  for event in 0..@events.size {
+fn dates_of(group: Group, found: [Conflict], steps: Size) -> List<Date> {
+  undisputed = without(group.clues, found.flat_map(conflict => conflict.clues))
+  agreed = ranges.narrow(group.events.size, undisputed)
+  var search = Search(group.events.size, group.clues, found)
+  var steps_left: Int = steps
+  var dates = List<Date>()
+  for event in 0..group.events.size {
     // A hard event can have more than an equal share, but none gets less.
-    share = max(steps_left / 4, steps / @events.size)
+    share = max(steps_left / 4, steps / group.events.size)
     var effort = Effort(share)
-    date = @date_from(
+    date = date_from(
+      group,
       search.versions(event, edit effort),
-      Version(agreed, @clues, event),
+      Version(agreed, group.clues, event),
     ) catch TooTangled(_) {
       :tangled
     }
@@ -109,13 +84,13 @@ fn Group.dates(self, found: [Conflict], steps: Size) -> List<Date> {
   dates
 }
 
-fn Group.date_from(self, versions: [Version], agreed: Version) -> Date {
+fn date_from(group: Group, versions: [Version], agreed: Version) -> Date {
   years = years_in(versions)
   if years == [Span {}] { return :undated }
-  if years == [agreed.years] { return :agreed(@with_sources(agreed)) }
-  :disputed(versions.map(version => @with_sources(version)))
+  if years == [agreed.years] { return :agreed(with_sources(group, agreed)) }
+  :disputed(versions.map(version => with_sources(group, version)))
 }
 
-fn Group.with_sources(self, version: Version) -> Version {
-  Version { ..version, support: @sources_of(version.support) }
+fn with_sources(group: Group, version: Version) -> Version {
+  Version { ..version, support: group.sources_of(version.support) }
 }

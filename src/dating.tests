@@ -2,7 +2,7 @@ import random
 import ./model { is_in }
 import ./ranges
 import ./samples {
-  Drawn, dated, earlier, random_clues, remembered, renumbered, small_interview, thicket,
+  Drawn, dated, earlier, named, random_clues, remembered, renumbered, small_interview, thicket,
   years_after,
 }
 import ./span { Span, merged }
@@ -10,7 +10,7 @@ import ./span { Span, merged }
 const hasty = Patience { conflict_steps: 100_000, dating_steps: 1_000_000 }
 
 fn years_of(event_count: Size, clues: [Clue]) -> List<List<Span>> {
-  date_events(event_count, clues).dates.map(date => date.years())
+  date_events(named(event_count), clues).dates.map(date => date.years())
 }
 
 fn either(a: Int, b: Int) -> List<Span> { [Span.exactly(a), Span.exactly(b)] }
@@ -21,7 +21,7 @@ test "both sides of a conflict carry on to the events that depend on it" {
 }
 
 test "a date is only disputed if a conflict makes a difference to it" {
-  dating = date_events(2, [dated(0, 1950), dated(0, 1952), earlier(0, 1), dated(1, 1960)])
+  dating = date_events(named(2), [dated(0, 1950), dated(0, 1952), earlier(0, 1), dated(1, 1960)])
   expect dating.dates[0] is :disputed(_)
   expect dating.dates[1] == :agreed(Version { years: Span.exactly(1960), support: [3] })
 }
@@ -42,7 +42,7 @@ test "forty conflicts around one birth are all worked out, though they have 2^40
 }
 
 test "a tangle gets no dates, and doesn't affect events that aren't tied to it" {
-  dating = date_events(31, thicket(30) + [dated(29, 1800), dated(30, 1950)], hasty)
+  dating = date_events(named(31), thicket(30) + [dated(29, 1800), dated(30, 1950)], hasty)
   expect not dating.has_every_conflict and dating.dates[..30].all(date => date is :tangled)
   expect dating.dates[30].years() == [Span.exactly(1950)]
 }
@@ -53,10 +53,10 @@ test "an event with too many versions gets none of them" {
     clues += [years_after(at + 1, 1, at), years_after(at + 1, 2, at)]
   }
 
-  expect date_events(31, clues, hasty).dates[30] is :tangled
+  expect date_events(named(31), clues, hasty).dates[30] is :tangled
 
   // With ten conflicts in a row they're all found, and it's dating that runs out of steps.
-  dating = date_events(11, clues[..21], Patience { dating_steps: 50_000 })
+  dating = date_events(named(11), clues[..21], Patience { dating_steps: 50_000 })
   expect dating.has_every_conflict and dating.dates[10] is :tangled
   expect dating.dates[2].years() == [Span.between(1902, 1904)]
 }
@@ -114,7 +114,7 @@ fn model_years(clues: [Clue]) -> Set<(Int, Int)> {
 test "the years are those that trying every life gives" (seed: u64) {
   clues = random_clues(seed, 3, 8)
   allowed = model_years(clues)
-  for event, date in date_events(3, clues).dates {
+  for event, date in date_events(named(3), clues).dates {
     for year in -checked_years..=checked_years {
       is_shown = date is :undated or date.versions().any(version => is_in(version.years, year))
       expect is_shown == allowed.has((event, year))
@@ -126,7 +126,7 @@ test "conflicts, years and kinds of date are those that trying every set of clue
   seed: u64,
 ) {
   Drawn { event_count, clues } = small_interview(seed)
-  (dating, sets) = (date_events(event_count, clues), model.sets_of(event_count, clues))
+  (dating, sets) = (date_events(named(event_count), clues), model.sets_of(event_count, clues))
   expect dating.has_every_conflict
   expect dating.conflicts.map(conflict => conflict.clues).sorted() == sets.conflicts.sorted()
 
@@ -158,7 +158,7 @@ test "telling the clues in another order, or one of them twice, changes no years
 
 test "each version's support gives its years without any other clue" (seed: u64) {
   clues = random_clues(seed, 5, 12)
-  for event, date in date_events(5, clues).dates {
+  for event, date in date_events(named(5), clues).dates {
     for version in date.versions() {
       expect ranges.narrow(5, version.support.map(at => clues[at]))[event].years == version.years
     }
@@ -186,11 +186,11 @@ type Shortfall = missed_conflicts | dated_some | dated_other_groups
 
 // Cuts each search short at every stage, from before its first step to after its last.
 fn shortfalls_at_any_patience(event_count: Size, clues: [Clue]) -> List<Shortfall> {
-  patient = date_events(event_count, clues)
+  patient = date_events(named(event_count), clues)
   var found = List<Shortfall>(), steps = 0
   while steps < 200_000 {
     for patience in [Patience { conflict_steps: steps }, Patience { dating_steps: steps }] {
-      found += shortfalls(date_events(event_count, clues, patience), patient)
+      found += shortfalls(date_events(named(event_count), clues, patience), patient)
     }
 
     steps += 1 + steps / 2
@@ -218,4 +218,42 @@ test "the drawn interviews do run out of steps part of the way through, in each 
   }
 
   expect Shortfall.all.all(shortfall => found.has(shortfall))
+}
+
+// Returns all that's said of each event, with the clues themselves in place of their positions.
+fn findings_by_name(
+  names: [Text],
+  clues: [Clue],
+  patience: Patience,
+) -> (Map<Text, Text>, Set<List<Text>>, Bool) {
+  dating = date_events(names, clues, patience)
+  wordings = clues.map(
+    clue => "{names[clue.event]} {clue.anchor.map(at => names[at][..]) else ""} {clue.gap}"
+  )
+  var dates = Map<Text, Text>()
+  for event, date in dating.dates {
+    support = date.versions().map(version => version.support.map(at => wordings[at]))
+    dates[names[event]] = "{date is :tangled} {date.years()} {support}"
+  }
+
+  found = dating.conflicts.map(conflict => conflict.clues.map(at => wordings[at]).sorted())
+  (dates, Set.of(found), dating.has_every_conflict)
+}
+
+test "the order of telling and of declaring changes nothing, even if a search gives up" (
+  seed: u64,
+) {
+  (names, clues) = (named(18), two_groups(seed))
+  var rng = random.new(seed), numbers = List.filled_by(18, event => Size(event))
+  rng.shuffle(edit numbers)
+  var redeclared = copy names, retold = clues.map(clue => renumbered(clue, numbers))
+  for event, number in numbers { redeclared[number] = names[event] }
+  rng.shuffle(edit retold)
+
+  for steps in [30, 100, 300, 1000, 3000, 10_000, 1_000_000] {
+    for patience in [Patience { conflict_steps: steps }, Patience { dating_steps: 10 * steps }] {
+      expect findings_by_name(redeclared, retold, patience)
+        == findings_by_name(names, clues, patience)
+    }
+  }
 }

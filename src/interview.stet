@@ -11,6 +11,7 @@ pub data Remark { clue: Clue, passage: Size, wording: Text, quote: Text? }
 
 pub data Interview {
   title: Text? = none,
+  event_names: List<Text> = [],
   event_titles: List<Text> = [],
   passages: List<Passage> = [],
   remarks: List<Remark> = [],
@@ -68,6 +69,7 @@ fn Parser.declare(edit self, tag: Tag) {
   }
 
   @events_by_name[name] = @interview.event_titles.size
+  @interview.event_names.push(name)
   @interview.event_titles.push(if title.is_empty() { name } else { title })
 }
 

@@ -27,6 +27,7 @@ test "passages, events and remarks are read, wherever the events are declared" {
     @event barn
     """)
   expect interview.title == "Ida" and interview.event_titles == ["The move west", "barn"]
+  expect interview.event_names == ["move", "barn"]
   expect interview.passages == [
     Passage { words: "The barn burned two winters\nafter we moved.", events: [1] },
     Passage { words: "Shall I go on?" },

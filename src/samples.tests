@@ -3,6 +3,8 @@ import random
 import ./clue { Clue }
 import ./span { Span }
 
+pub fn named(event_count: Size) -> List<Text> { List.filled_by(event_count, event => "e{event}") }
+
 pub fn dated(event: Size, year: Int) -> Clue { Clue { event, gap: Span.exactly(year) } }
 
 pub fn years_after(event: Size, years: Int, anchor: Size) -> Clue {

@@ -35,7 +35,7 @@ spec fn reaches_all(stops: [Stop], passage_count: Int) -> Bool {
 }
 
 pub fn Story.new(take source: Interview) -> Story {
-  found = dating.date_events(source.event_titles.size, source.remarks.map(remark => remark.clue))
+  found = dating.date_events(source.event_names, source.remarks.map(remark => remark.clue))
   era = era_of(found.dates)
   told = stops_as_told(source.passages)
   events_as_lived = order_events(source, found, era)
