@@ -18,7 +18,7 @@
 1. An event's range has every year that the clues allow, and no other.
 2. Memories that can't all be right are shown together, with their passages.
 3. No memory wins because it was told first, last or more often.
-4. The remarks shown for a date are enough to give that date.
+4. The remarks shown for a date are enough to give that date, and none of them could be left out.
 5. The speaker's words are never changed.
 6. Every passage can be reached and read to its end, in either order, whether it's dated or not.
 

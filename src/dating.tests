@@ -1,6 +1,5 @@
 import random
 import ./model { is_in }
-import ./ranges
 import ./samples {
   Drawn, dated, earlier, named, random_clues, remembered, renumbered, small_interview, thicket,
   years_after,
@@ -156,11 +155,17 @@ test "telling the clues in another order, or one of them twice, changes no years
   expect years_of(5, retold) == years_of(5, clues)
 }
 
-test "each version's support gives its years without any other clue" (seed: u64) {
-  clues = random_clues(seed, 5, 12)
-  for event, date in date_events(named(5), clues).dates {
-    for version in date.versions() {
-      expect ranges.narrow(5, version.support.map(at => clues[at]))[event].years == version.years
+test "each version's support gives its years, and needs every one of its clues" (seed: u64) {
+  for clues in [random_clues(seed, 5, 12), remembered(seed, 12, 30, Size(seed % 3))] {
+    for event, date in date_events(named(12), clues).dates {
+      for version in date.versions() {
+        expect model.fit_together(12, version.support.map(at => clues[at]))
+        expect model.years_by_only(12, clues, version.support)[event] == version.years
+        for place in 0..version.support.size {
+          rest = version.support[..place] + version.support[place + 1..]
+          expect model.years_by_only(12, clues, rest)[event] != version.years
+        }
+      }
     }
   }
 }

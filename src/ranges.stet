@@ -7,6 +7,10 @@ import ./span { End, Span }
 // An event's years, and the position of the clue that set each end.
 pub data Range { years: Span = Span {}, first_by: Size? = none, last_by: Size? = none }
 
+pub fn Range.set_by(self, end: End) -> Size? {
+  if end is :first { @first_by } else { @last_by }
+}
+
 // Cuts the range down to `allowed`, and returns whether that changed it.
 fn Range.tighten(edit self, allowed: Span, clue: Size) -> Bool {
   is_changed = not allowed.covers(@years)
@@ -84,22 +88,4 @@ pub fn narrow(event_count: Size, clues: [Clue]) -> List<Range> {
   }
 
   panic("clues that conflict were narrowed together")
-}
-
-// Returns the positions of the clues that set one end of a range, from the event to a calendar
-// year.
-pub fn chain(ranges: [Range], clues: [Clue], event: Size, end: End) -> List<Size> {
-  var found = List<Size>(), link: Size? = event
-  while link is some(current) {
-    at = (if end is :first { ranges[current].first_by } else { ranges[current].last_by }) else break
-    found.push(at)
-    link = clues[at].other_than(current)
-  }
-
-  found
-}
-
-// Returns the positions of the clues that give an event its range.
-pub fn support(ranges: [Range], clues: [Clue], event: Size) -> List<Size> {
-  Set.of(End.all.flat_map(end => chain(ranges, clues, event, end))).keys()
 }

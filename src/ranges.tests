@@ -18,12 +18,6 @@ test "events that are only tied to each other have no years" {
   expect narrow(3, life[..2]).all(range => range.years.is_unbounded())
 }
 
-test "a range's support leads from the event to the calendar, for each end" {
-  expect support(narrow(4, life), life, flood) == [1, 0, 3, 2]
-  expect support(narrow(4, life[..3]), life[..3], wedding) == [1, 2]
-  expect support(narrow(4, life), life, 3).is_empty()
-}
-
 test "a chain that's told backward is followed to its end" {
   var clues = List.filled_by(49, at => Clue { event: at, anchor: at + 1, gap: Span.exactly(1) })
   clues.push(Clue { event: 49, gap: Span.exactly(1900) })

@@ -41,6 +41,10 @@ pub fn Span.covers(self, other: Span) -> Bool {
 
 pub type End = first | last
 
+pub fn Span.at(self, end: End) -> Int? {
+  if end is :first { @first } else { @last }
+}
+
 // Returns the years of this span that are past one end of `other`, if there are any.
 pub fn Span.beyond(self, other: Span, end: End) -> Span? {
   outside = match end {

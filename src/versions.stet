@@ -3,6 +3,7 @@
 //
 // There can be far too many readings to list. So this tries one, and then looks for earlier or
 // later years only in readings that lack a clue which that end of the range rested on.
+import ./chains
 import ./clue { Clue }
 import ./conflicts { Conflict }
 import ./effort { Effort }
@@ -17,7 +18,7 @@ const max_known_readings = 256
 pub data Version { years: Span, support: List<Size> }
 
 pub fn Version.new(found: [Range], clues: [Clue], event: Size) -> Version {
-  Version { years: found[event].years, support: ranges.support(found, clues, event) }
+  Version { years: found[event].years, support: chains.support(found, clues, event) }
 }
 
 pub fn years_in(versions: [Version]) -> List<Span> {
@@ -64,7 +65,7 @@ pub fn Search.versions(edit self, event: Size, edit effort: Effort) -> List<Vers
 
       // Each question keeps the clues that those before it lack, so that none overlap.
       var kept = copy question.kept
-      for clue in ranges.chain(found, @clues, event, end) {
+      for clue in chains.chain(found, @clues, event, end) {
         if not @rivalries.is_disputed(clue) or kept.has(clue) { continue }
         questions.push(Question { years: further, kept, unwanted: question.unwanted + [clue] })
         kept.push(clue)

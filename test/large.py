@@ -65,3 +65,7 @@ play("thicket.txt", 31, ["e0 in 1900", "e29 in 1920"] + thicket + ["e30 in 1975"
 
 doubts = [f"e{a + 1} {gap} years after e{a}" for a in range(19) for gap in (2, 4)]
 play("doubts.txt", 20, ["e0 in 1900"] + doubts, [("", "19 conflicts"), ("jw", "Support for 1904")])
+
+# The two ends of each date come by different chains, which are as long as the interview allows.
+links = [f"e{a + 1} at {side} 1 year after e{a}" for a in range(999) for side in ("least", "most")]
+play("ladder.txt", 1000, ["e0 in 1000"] + links, [("", "no conflicts"), ("Gkw", "Support for 1999")])
