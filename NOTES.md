@@ -32,6 +32,8 @@
 - Two events that are each said to be before the other conflict, though they could share a year.
   `0 years after` means the same year, and says nothing about order.
 - Sets of conflicting clues that share a clue are shown, and counted, as one conflict.
+- A conflict's summary names up to six passages, and counts them if there are more. Above a list of
+  remarks, a date is cut short at two rows. The transcript and the list of events have all of it.
 - Which events are too tangled to date doesn't depend on the order of the passages or of the `@event`
   lines. Renaming an event or repeating a clue can change it.
 - An event is undated if no year is ruled out, even when that's because its clues conflict.

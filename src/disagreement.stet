@@ -9,6 +9,9 @@ import ./evidence { Citation }
 import ./story { Story }
 import ./wording { disputed, muted, passage_label, run }
 
+// Naming more passages than this could crowd out the reason for a conflict.
+const max_named_passages = 6
+
 // Returns the remark that the reader chose to go to, if any.
 pub fn show(story: Story, dispute: Dispute, edit selected: Size, edit scroll: Scroll) -> Size? {
   current = dispute.remarks[selected]
@@ -20,7 +23,7 @@ pub fn show(story: Story, dispute: Dispute, edit selected: Size, edit scroll: Sc
   }
 
   ui.column(height: :at_most(3), () => ui.text(summary, style: disputed))
-  ui.styled_text(episodes.heading(story, story.interview.remarks[current].clue.event))
+  episodes.show_heading(story, story.interview.remarks[current].clue.event)
   ui.separator()
   citations = dispute.remarks.map(remark => Citation { remark })
   evidence.show_citations(story, citations, edit selected, edit scroll)
@@ -29,13 +32,19 @@ pub fn show(story: Story, dispute: Dispute, edit selected: Size, edit scroll: Sc
 fn describe(story: Story, conflict: Conflict) -> Text {
   var labels = conflict.clues.map(at => passage_label(story.interview.remarks[at].passage))
   labels.dedup()
+  passages = if labels.size > max_named_passages {
+    "{labels.size} passages"
+  } else {
+    labels.join(", ")
+  }
+
   how_many = if conflict.clues.size == 2 { "both" } else { "all" }
   reason = match conflict.fault {
     :misses_by(years) => "they miss by {years.with_noun("year", "years")}"
     :circular_order => "an event would come before itself"
   }
 
-  "Remarks in {labels.join(", ")} can't {how_many} be right: {reason}."
+  "Remarks in {passages} can't {how_many} be right: {reason}."
 }
 
 pub fn tally(story: Story) -> Run {

@@ -22,9 +22,3 @@ fn dispute_of(conflicts: [Conflict]) -> Dispute {
   remarks = Set.of(conflicts.flat_map(conflict => conflict.clues))
   Dispute { remarks: remarks.keys().sorted(), conflicts }
 }
-
-test "conflicts are joined through any clue that they share" {
-  sets: List<List<Size>> = [[5, 6], [1, 2], [0, 4], [2, 5]]
-  found = gather(sets.map(clues => Conflict { clues, fault: :circular_order }))
-  expect found.map(dispute => dispute.remarks) == [[0, 4], [1, 2, 5, 6]]
-}

@@ -5,8 +5,13 @@ import ./cards { Scroll }
 import ./story { Stop, Story }
 import ./wording { date_run, muted, passage_label, run, strong }
 
-pub fn heading(story: Story, event: Size) -> List<Run> {
+fn heading(story: Story, event: Size) -> List<Run> {
   [run("{story.interview.event_titles[event]}, ", strong), date_run(story.dates[event])]
+}
+
+// A date can have enough sides to fill the screen, so this is cut short to leave room below it.
+pub fn show_heading(story: Story, event: Size) {
+  ui.column(height: :at_most(2), () => ui.styled_text(heading(story, event)))
 }
 
 // Shows the event that the reader is at, in two rows.

@@ -13,7 +13,7 @@ pub data Citation { remark: Size, heading: Run? = none }
 
 // Returns the remark that the reader chose to go to, if any.
 pub fn show(story: Story, event: Size, edit selected: Size, edit scroll: Scroll) -> Size? {
-  ui.styled_text(episodes.heading(story, event))
+  episodes.show_heading(story, event)
   ui.text(explanation(story.dates[event]), style: muted)
   ui.separator()
   show_citations(story, citations(story, event), edit selected, edit scroll)

@@ -122,6 +122,68 @@ test "c opens the conflict that the reader is at, and n goes to the others" {
   expect screen_after("c", "Hm.").contains("no conflicts")
 }
 
+// Has a passage for each clue. The words are w0. w1. and so on, and every ninth passage is long.
+fn interview_with(event_count: Size, clues: [Text]) -> (Text, Size) {
+  var text = List.filled_by(event_count, event => "@event e{event}\n").join(""), word_count = 0
+  for at, clue in clues {
+    text.add("\n")
+    for _ in 0..if at % 9 == 8 { 150 } else { 2 } {
+      text.add("w{word_count}. ")
+      word_count += 1
+    }
+
+    text.add("\n@clue {clue}\n")
+  }
+
+  (text, word_count)
+}
+
+// Returns all that was on the screen while `key` was pressed until it did no more.
+fn Terminal.read_on(edit self, key: Str) -> Text {
+  var seen = @press("").text()
+  loop {
+    before = (@viewer.app.position, @viewer.selected, @viewer.scroll)
+    seen.add(@press(key).text())
+    if (@viewer.app.position, @viewer.selected, @viewer.scroll) == before { return seen }
+  }
+}
+
+// One loop of 45 remarks, which misses by a year.
+fn long_way_round() -> List<Text> {
+  links = List.filled_by(43, event => "e{event + 1} 1 year after e{event}")
+  links + ["e0 in 1900", "e43 in 1944"]
+}
+
+// 45 different years for one event.
+fn many_guesses() -> List<Text> { List.filled_by(45, guess => "e0 in {1900 + 2 * guess}") }
+
+test "a conflict, or a date's support, can be read to its end though it doesn't fit" {
+  clues = if each(true, false) { long_way_round() } else { many_guesses() }
+  (text, word_count) = interview_with(44, clues)
+  var terminal = open(text, each((80, 24), (60, 14)))
+  _ = terminal.press(each("c", "w"))
+  seen = terminal.read_on(each("j", " "))
+  for at, clue in clues { expect seen.contains("¶{at + 1} {clue}") }
+  for number in 0..word_count { expect seen.contains("w{number}.") }
+
+  _ = terminal.press("\r")
+  expect terminal.viewer.screen is :reading and terminal.viewer.app.stop().passage >= 43
+}
+
+test "the list of events has every side of a date that's too long for a heading" {
+  var terminal = open(interview_with(1, many_guesses()).0, (60, 14))
+  expect terminal.press("w").text().contains("…")
+  _ = terminal.press("e")
+  seen = terminal.read_on("j")
+  for guess in 0..45 { expect seen.contains("{1900 + 2 * guess}") }
+}
+
+test "a conflict says what's wrong, however many passages it has" {
+  var terminal = open(interview_with(44, long_way_round()).0, each((80, 24), (60, 14)))
+  words = terminal.press("c").text().replace("│", " ").words().list().join(" ")
+  expect words.contains("Remarks in 45 passages can't all be right: they miss by 1 year.")
+}
+
 test "e lists the events as they were lived, and Enter reads one" {
   expect screen_after("e").contains("Leaving school, 1943–1944   Told in 1 passage: ¶7")
   expect passages_visited("ejjj", "\rn") == [3, 4]
