@@ -80,7 +80,13 @@ fn era_of(dates: [Date]) -> Era? {
 // with no date go last.
 fn order_events(source: Interview, found: dating.Dating, era: Era?) -> List<Size> {
   orders = source.remarks.map(remark => remark.clue.as_order())
-  undisputed = versions.without(orders, found.conflicts.flat_map(conflict => conflict.clues))
+  var undisputed = versions.without(orders, found.conflicts.flat_map(conflict => conflict.clues))
+
+  // In a conflict that wasn't found, whichever side was told first would win.
+  if not found.has_every_conflict {
+    undisputed.retain(clue => found.dates[clue.event] is not :tangled)
+  }
+
   turns = loops.rough_years(found.dates.size, undisputed)
   middles = found.dates.map(date => doubled_middle(date, try era))
   events = List.filled_by(found.dates.size, event => Size(event))

@@ -1,4 +1,7 @@
 import random
+import ./clue { Clue }
+import ./model
+import ./samples { earlier, named, remembered, small_interview }
 
 const sample: Str = embed "sample.txt"
 
@@ -52,4 +55,68 @@ test "a dated event never follows one that it's rightly said to be before" (seed
   for (a, b) in pairs {
     expect lived.filter(event => event == a or event == b) == [a, b]
   }
+}
+
+// Has a passage for each clue, and then one with no event.
+fn interview_of(event_count: Size, clues: [Clue]) -> Interview {
+  var text = named(event_count).map(name => "@event {name}\n").join("")
+  for clue in clues { text.add("\nHm.\n@clue e{clue.event} in 1950\n") }
+  var parsed = interview.parse("{text}\nThat's all.")
+  for at, clue in clues { parsed.remarks[at].clue = clue }
+  parsed
+}
+
+// Returns twice the middle of each event's years, or none if it has no date.
+fn middles_in(story: Story) -> List<Int?> {
+  story.dates.map(date => {
+    era = try story.era
+    spans = date.versions().map(version => version.years)
+    (firsts, lasts) = (spans.filter_map(span => span.first), spans.filter_map(span => span.last))
+    first = if firsts.size < spans.size { era.first } else { try firsts.min() }
+    first + if lasts.size < spans.size { era.last } else { try lasts.max() }
+  })
+}
+
+fn check_lived_order(event_count: Size, clues: [Clue]) {
+  story = Story(interview_of(event_count, clues))
+  (lived, middles) = (story.events_as_lived, middles_in(story))
+  expect lived.sorted() == List.filled_by(event_count, event => Size(event))
+  expect lived.map(event => middles[event] else Int.max_value()).is_sorted()
+
+  // No event follows one that an undisputed clue puts it before, unless just one has a date.
+  for at, clue in clues {
+    (a, b) = model.sequence_in(clue) else continue
+    if story.dispute_with(at) is none and (middles[a] is none) == (middles[b] is none) {
+      expect lived.filter(event => event == a or event == b) == [a, b]
+    }
+  }
+
+  stops = lived.flat_map(event => story.stops(:told).filter(stop => stop.event == event))
+  expect story.stops(:lived) == stops + [Stop { passage: clues.size, event: none }]
+}
+
+test "lived order follows the years and undisputed clues, among conflicts and gaps" (seed: u64) {
+  drawn = small_interview(seed)
+  check_lived_order(drawn.event_count, drawn.clues)
+  check_lived_order(12, remembered(seed, 12, 22, 3))
+}
+
+test "lived order doesn't depend on the order of telling, even if the search gives up" (seed: u64) {
+  drawn = small_interview(seed)
+  var retold = copy drawn.clues, rng = random.new(seed)
+  rng.shuffle(edit retold)
+  patience = dating.Patience { conflict_steps: each(0, 30, 1_000_000) }
+  expect lived_with(drawn.event_count, retold, patience)
+    == lived_with(drawn.event_count, drawn.clues, patience)
+}
+
+test "of two events that are each said to be first, the one that's told first doesn't win" {
+  hurried = dating.Patience { conflict_steps: 0 }
+  expect lived_with(2, [earlier(0, 1), earlier(1, 0)], hurried)
+    == lived_with(2, [earlier(1, 0), earlier(0, 1)], hurried)
+}
+
+fn lived_with(event_count: Size, clues: [Clue], patience: dating.Patience) -> List<Size> {
+  found = dating.date_events(named(event_count), clues, patience)
+  order_events(interview_of(event_count, clues), found, era_of(found.dates))
 }
