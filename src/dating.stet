@@ -37,12 +37,16 @@ pub data Dating {
 }
 
 pub fn date_events(event_names: [Text], clues: [Clue], patience: Patience = Patience {}) -> Dating {
+  claim result.dates.size == event_names.size
+
   var dating = Dating { dates: List.filled(event_names.size, Date.tangled) }
   for group in groups.split(event_names, clues) { dating.add_group(group, patience) }
   dating
 }
 
 fn Dating.add_group(edit self, group: Group, patience: Patience) {
+  claim @dates.size == old @dates.size
+
   findings = conflicts.find(group.events.size, group.clues, Effort(patience.conflict_steps))
   for conflict in findings.conflicts {
     @conflicts.push(Conflict { ..conflict, clues: group.sources_of(conflict.clues).sorted() })

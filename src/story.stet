@@ -26,7 +26,17 @@ pub type Story {
   // No passage is missing from either order, whether or not it has a date.
   claim reaches_all(@told, @interview.passages.size)
   claim reaches_all(@lived, @interview.passages.size)
+  // A passage has a stop for each event that it tells of, and for no other.
+  claim has_each_telling(@told, @interview.passages)
+    and has_only_tellings(@told, @interview.passages)
+  claim has_each_telling(@lived, @interview.passages)
+    and has_only_tellings(@lived, @interview.passages)
   claim is_permutation(@told, @lived)
+  claim every passage in @interview.passages {
+    every event in passage.events { event < @dates.size }
+  }
+  // Told order is the file's.
+  claim @told.sorted((a, b) => a.passage < b.passage)
 
 spec fn reaches_all(stops: [Stop], passage_count: Int) -> Bool {
   every passage in 0..passage_count {
@@ -34,7 +44,33 @@ spec fn reaches_all(stops: [Stop], passage_count: Int) -> Bool {
   }
 }
 
+spec fn has_each_telling(stops: [Stop], passages: [Passage]) -> Bool {
+  every at, passage in passages {
+    every event in passage.events {
+      any stop in stops { stop.passage == at and stop.event == event }
+    }
+  }
+}
+
+spec fn has_only_tellings(stops: [Stop], passages: [Passage]) -> Bool {
+  every stop in stops {
+    passages.get(stop.passage) is some(passage)
+      and if stop.event is some(event) {
+        passage.events.has(event)
+      } else {
+        passage.events.size == 0
+      }
+  }
+}
+
 pub fn Story.new(take source: Interview) -> Story {
+  require every passage in source.passages {
+    every event in passage.events { event < source.event_names.size }
+  }
+
+  // Dating an interview changes nothing in it.
+  claim result.interview == source
+
   found = dating.date_events(source.event_names, source.remarks.map(remark => remark.clue))
   era = era_of(found.dates)
   told = stops_as_told(source.passages)
@@ -58,6 +94,8 @@ pub fn Story.new(take source: Interview) -> Story {
 
 fn stops_as_told(passages: [Passage]) -> List<Stop> {
   claim reaches_all(result, passages.size)
+  claim has_each_telling(result, passages) and has_only_tellings(result, passages)
+  claim result.sorted((a, b) => a.passage < b.passage)
 
   var stops = List<Stop>()
   for at, passage in passages {
@@ -108,10 +146,20 @@ pub fn Story.stops(self, order: Order) -> [Stop] {
 
 // Returns the passages that tell of an event.
 pub fn Story.tellings(self, event: Size) -> List<Size> {
+  // Every return to an episode is listed, and nothing else is.
+  claim every at, passage in @interview.passages { result.has(at) == passage.events.has(event) }
+  claim every at in result { at < @interview.passages.size }
+
   @told.filter(stop => stop.event == event).map(stop => stop.passage)
 }
 
+pub spec fn has_years(stop: Stop, dates: [Date]) -> Bool {
+  stop.event is some(event) and event < dates.size and dates[event] is not :undated | :tangled
+}
+
 pub fn Story.is_dated(self, stop: Stop) -> Bool {
+  claim result == has_years(stop, @dates)
+
   stop.event is some(event) and @dates[event] is :agreed(_) | :disputed(_)
 }
 
