@@ -1,6 +1,8 @@
 // Reads a tagged transcript. README.md describes the format.
+part interview_proof
+
 import ./clue { Clue }
-import ./paragraphs { Paragraph, Tag }
+import ./paragraphs { Paragraph, Tag, are_made_of, blocks_in, speech_of, spoken }
 import ./phrase
 
 // `events` are the ones that it tells of, without repeats.
@@ -22,7 +24,13 @@ pub data BadTags { mistakes: List<Mistake> }
 
 // Fails with every mistake that it finds, since a skipped clue would give wrong dates.
 pub fn parse(text: Str) -> Interview {
-  found = paragraphs.split(text.trim_prefix("\u{feff}").lines().map(line => copy line))
+  // The passages are the speech of the paragraphs, and each has the clues of its own paragraph.
+  claim if succeeds { is_read_from(result, paragraphs_in(text)) }
+
+  // A remark's passage tells of its event, so the reader can go to it there.
+  claim if succeeds { has_remarks_in_place(result) }
+
+  found = paragraphs_in(text)
   var parser = Parser {}, mistakes = List<Mistake>()
 
   // Events are read first, so that a clue can name one that's declared further down.
@@ -32,11 +40,11 @@ pub fn parse(text: Str) -> Interview {
     }
   }
 
-  for paragraph in found {
-    passage = parser.add_passage(paragraph)
-    for tag in paragraph.tags {
-      parser.apply(tag, passage) catch e { mistakes.push(e) }
-    }
+  for at, paragraph in found {
+    invariant has_remarks_in_place(parser.interview)
+    invariant if mistakes.is_empty() { is_read_from(parser.interview, found[..at]) }
+
+    parser.add_paragraph(paragraph, edit mistakes)
   }
 
   if not mistakes.is_empty() {
@@ -44,6 +52,13 @@ pub fn parse(text: Str) -> Interview {
   }
 
   parser.interview
+}
+
+fn paragraphs_in(text: Str) -> List<Paragraph> {
+  spec lines = text.trim_prefix("\u{feff}").lines()
+  claim speech_of(result) == spoken(lines) and are_made_of(result, blocks_in(lines))
+
+  paragraphs.split(text.trim_prefix("\u{feff}").lines().map(line => copy line))
 }
 
 type Parser { interview: Interview = Interview {}, events_by_name: Map<Text, Size> = Map() }
@@ -73,6 +88,38 @@ fn Parser.declare(edit self, tag: Tag) {
   @interview.event_titles.push(if title.is_empty() { name } else { title })
 }
 
+fn Parser.add_paragraph(edit self, paragraph: Paragraph, edit mistakes: List<Mistake>) {
+  proved require has_remarks_in_place(@interview)
+  spec before = old @interview
+  claim has_remarks_in_place(@interview) and mistakes.size >= old mistakes.size
+  claim words_of(@interview)
+    == words_of(before)
+      + if paragraph.speech.size == 0 { [] } else { [paragraph.speech.join("\n")] }
+  claim every at in 0..before.passages.size {
+    wordings_at(@interview.remarks, at) == wordings_at(before.remarks, at)
+  }
+
+  claim if mistakes.size == old mistakes.size {
+    wordings_at(@interview.remarks, before.passages.size) == wordings_in(paragraph.tags)
+  }
+
+  passage = @add_passage(paragraph)
+  spec words = words_of(@interview)
+  for done, tag in paragraph.tags {
+    invariant has_remarks_in_place(@interview) and mistakes.size >= old mistakes.size
+    invariant words_of(@interview) == words
+    invariant every at in 0..before.passages.size {
+      wordings_at(@interview.remarks, at) == wordings_at(before.remarks, at)
+    }
+
+    invariant if mistakes.size == old mistakes.size {
+      wordings_at(@interview.remarks, before.passages.size) == wordings_in(paragraph.tags[..done])
+    }
+
+    @apply(tag, passage) catch e { mistakes.push(e) }
+  }
+}
+
 // Returns the new passage's position, or none if the paragraph has only tags.
 fn Parser.add_passage(edit self, paragraph: Paragraph) -> Size? {
   if paragraph.speech.is_empty() { return none }
@@ -81,6 +128,17 @@ fn Parser.add_passage(edit self, paragraph: Paragraph) -> Size? {
 }
 
 fn Parser.apply(edit self, tag: Tag, passage: Size?) {
+  claim words_of(@interview) == words_of(old @interview)
+  claim if has_remarks_in_place(old @interview) { has_remarks_in_place(@interview) }
+  claim if succeeds and first_word(tag.text).0 == "@clue" {
+    @interview.remarks.last() is some(added)
+      and @interview.remarks == old @interview.remarks + [added]
+      and added.passage == passage
+      and added.wording == first_word(tag.text).1.cut('"').0.trim()
+  } else {
+    @interview.remarks == old @interview.remarks
+  }
+
   (keyword, rest) = first_word(tag.text)
   match keyword {
     "@event" | "@note" => {}

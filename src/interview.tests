@@ -1,3 +1,4 @@
+import random
 import ./span { Span }
 
 fn mistakes_in(text: Str) -> List<Text> {
@@ -43,6 +44,33 @@ test "passages, events and remarks are read, wherever the events are declared" {
   ]
 }
 
+test "an interview that's written out reads back the same" (seed: u64) {
+  var rng = random.new(seed), text = "", passages = List<Passage>(), remarks = List<Remark>()
+  for passage in 0..rng.below(6) {
+    var speech = List<Text>(), events = List<Size>()
+    for line in 0..=rng.below(3) {
+      for _ in 0..rng.below(3) {
+        (event, year) = (rng.below(3), 1900 + rng.below(99))
+        wording = "e{event} in {year}"
+        kind = rng.below(3)
+        text.add(["@clue {wording}\n", "@about e{event}\n", "@note {wording}\n"][kind])
+        if kind < 2 { events.push_unique(event) }
+        clue = Clue { event, gap: Span.exactly(year) }
+        if kind == 0 { remarks.push(Remark { clue, passage, wording, quote: none }) }
+      }
+
+      speech.push("{["", " @clue ", "\t“", "né "][rng.below(4)]}{passage}.{line} ")
+      text.add("{speech[line]}\n")
+    }
+
+    passages.push(Passage { words: speech.join("\n"), events })
+    text.add(["\n", " \t\n\n", "\n@note Apart.\n\n"][rng.below(3)])
+  }
+
+  interview = parse("{text}@event e0\n@event e1\n@event e2")
+  expect interview.passages == passages and interview.remarks == remarks
+}
+
 test "spacing and marks in speech are kept, in a file from Windows too" {
   interview = parse("\u{feff}@title T\r\n  Well…  \"né\"\t[sic] \r\n @home\r\n")
   expect interview.passages == [Passage { words: "  Well…  \"né\"\t[sic] \n @home" }]
@@ -64,6 +92,8 @@ test "each kind of mistake is reported with its line" {
   )
   expect mistakes_in("@event flood\nIt rained.\n{tag}") == ["3: {message}"]
 }
+
+expect mistakes_in("@title A\n@title B") == ["2: there's already a title"]
 
 test "all mistakes are reported, in order" {
   expect mistakes_in("Words.\n\n@about a\n@event a\n@event a") == [
