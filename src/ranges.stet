@@ -1,5 +1,5 @@
 // Narrows each event to a range of years, from clues that agree with each other.
-part ranges_proof
+part ranges_proof, sweeps_proof
 
 import ./clue { Clue, Life, agree, allow, is_possible, is_true_of }
 import ./span { End, Span }
@@ -26,12 +26,14 @@ fn apply(edit ranges: [Range], clue: Clue, at: Size) -> Bool {
   }
 
   claim result or (ranges == old ranges and is_settled(ranges, clue))
+  claim if is_settled(old ranges, clue) { not result }
+  claim is_applied(old ranges, ranges, clue)
 
   anchor = clue.anchor else return ranges[clue.event].tighten(clue.gap, at)
-  forward = ranges[anchor].years.plus(clue.gap)
-  backward = ranges[clue.event].years.plus(clue.gap.negated())
-  has_event_changed = ranges[clue.event].tighten(forward, at)
-  ranges[anchor].tighten(backward, at) or has_event_changed
+  from_anchor = ranges[anchor].years.plus(clue.gap)
+  from_event = ranges[clue.event].years.plus(clue.gap.negated())
+  has_event_changed = ranges[clue.event].tighten(from_anchor, at)
+  ranges[anchor].tighten(from_event, at) or has_event_changed
 }
 
 // Applies every clue once, and returns whether any range changed.
@@ -41,10 +43,24 @@ fn sweep(edit ranges: [Range], clues: [Clue]) -> Bool {
   }
 
   claim result or every clue in clues { is_settled(ranges, clue) }
+  claim if every clue in clues { is_settled(old ranges, clue) } { not result }
+  claim every sweeps: Size {
+    if is_on_course(old ranges, clues, sweeps, 0) { is_on_course(ranges, clues, sweeps + 1, 0) }
+  }
 
   var is_changed = false
   for at, clue in clues {
+    invariant every sweeps: Size {
+      if is_on_course(old ranges, clues, sweeps, 0) { is_on_course(ranges, clues, sweeps, at) }
+    }
+
+    spec before = ranges
     if apply(edit ranges, clue, at) { is_changed = true }
+    prove every sweeps: Size {
+      if is_on_course(before, clues, sweeps, at) { is_on_course(ranges, clues, sweeps, at + 1) }
+    } by {
+      stays_on_course(before, ranges, clues, sweeps, at)
+    }
   }
 
   is_changed
@@ -68,11 +84,28 @@ pub fn narrow(event_count: Size, clues: [Clue]) -> List<Range> {
     if life.years.size == event_count and allow(clues, life) { include(result, life) }
   }
 
+  // It only gives up if the clues really do conflict.
+  claim before stop_at_conflict() { not agree(clues, event_count) }
+
   var ranges = List.filled(event_count, Range {})
 
   // Each sweep carries a date at least one link further, and no chain visits an event twice.
-  for _ in 0..event_count + 1 {
+  for sweeps in 0..event_count + 1 {
+    invariant is_on_course(ranges, clues, sweeps, 0)
+    invariant sweeps <= event_count or not agree(clues, event_count)
+
+    prove every life: Life {
+      every clue in clues {
+        if sweeps == event_count and life.years.size == event_count and allow(clues, life) {
+          is_settled(ranges, clue)
+        }
+      }
+    } by {
+      is_settled_in_the_end(ranges, clues, life, clue)
+    }
+
     if not sweep(edit ranges, clues) {
+      if ranges.any(range => range.years.is_empty()) { stop_at_conflict() }
       prove every event in 0..event_count {
         every year: Int {
           if agree(clues, event_count) {
@@ -87,5 +120,8 @@ pub fn narrow(event_count: Size, clues: [Clue]) -> List<Range> {
     }
   }
 
-  panic("clues that conflict were narrowed together")
+  stop_at_conflict()
 }
+
+// Only a conflict that the search missed could lead here, and it's better to stop than to misdate.
+fn stop_at_conflict() -> never { panic("clues that conflict were narrowed together") }

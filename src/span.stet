@@ -13,6 +13,10 @@ pub spec fn Span.has(self, year: Int) -> Bool {
 
 pub fn Span.is_unbounded(self) -> Bool { @first is none and @last is none }
 
+pub fn Span.is_empty(self) -> Bool {
+  @first is some(first) and @last is some(last) and first > last
+}
+
 // Returns the years that are `gap` away from one of these.
 pub fn Span.plus(self, gap: Span) -> Span {
   Span { first: add_ends(@first, gap.first), last: add_ends(@last, gap.last) }
@@ -54,8 +58,8 @@ pub fn Span.beyond(self, other: Span, end: End) -> Span? {
 
   first = if outside.starts_after(self) { outside.first } else { @first }
   last = if outside.ends_before(self) { outside.last } else { @last }
-  if first is some(low) and last is some(high) and low > high { return none }
-  Span { first, last }
+  years = Span { first, last }
+  if years.is_empty() { none } else { years }
 }
 
 // Returns the same years in as few spans as possible, earliest first.
