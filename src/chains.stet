@@ -1,10 +1,15 @@
 // Finds the clues behind a range. Each end has a chain of them, from the event to a calendar year.
-import ./clue { Clue }
-import ./ranges { Range }
-import ./span { End }
+part chains_proof
+
+import ./clue { Clue, Life, is_true_of }
+import ./ranges { Range, are_traced, gives }
+import ./span { End, Span }
 
 // Returns the positions of clues that give an event its range, and that are all needed for it.
 pub fn support(found: [Range], clues: [Clue], event: Size) -> List<Size> {
+  // With just these clues, the event can't be in any year outside its range.
+  claim if are_traced(found, clues) { pin_down(result, clues, event, found[event].years) }
+
   // A clue can only be spared if one chain could borrow more from the other.
   to_first = chain_reusing(found, clues, event, :first, chain(found, clues, event, :last))
   to_last = chain_reusing(found, clues, event, :last, to_first)
@@ -22,8 +27,24 @@ pub fn chain(
   end: End,
   detours: Detours = Map(),
 ) -> List<Size> {
+  require event < found.size
+  claim if are_traced(found, clues) and are_sound(detours, found, clues, end) {
+    hold_end(result, clues, event, found[event].years, end)
+  }
+
   var links = List<Size>(), next: Size? = event
   while next is some(current) {
+    invariant every life: Life {
+      if are_traced(found, clues)
+          and are_sound(detours, found, clues, end)
+          and are_true_of(links, clues, life)
+          and (if next is some(other) {
+            other < found.size and is_admitted(other, life, found[other].years, end)
+          }) {
+        event < found.size and is_admitted(event, life, found[event].years, end)
+      }
+    }
+
     at = (detours.get(current) else found[current].set_by(end)) else break
     links.push(at)
     next = clues[at].other_than(current)
@@ -40,6 +61,9 @@ fn chain_reusing(
   end: End,
   shown: [Size],
 ) -> List<Size> {
+  claim event < found.size
+  claim if are_traced(found, clues) { hold_end(result, clues, event, found[event].years, end) }
+
   own = chain(found, clues, event, end)
   if own.is_empty() or shown.is_empty() or own == shown { return own }
   chain(
@@ -64,9 +88,13 @@ fn stops_on(links: [Size], clues: [Clue], event: Size) -> List<Size?> {
 
 // Leads each event to the furthest of `stops` that it can reach by the clues in `shown`.
 fn detours_from(stops: [Size?], shown: [Size], found: [Range], clues: [Clue], end: End) -> Detours {
+  claim are_sound(result, found, clues, end)
+
   // For each event, and the calendar, the events that it can date and the clues that do it.
   var dates = Map<Size?, List<(Size, Size)>>()
   for at in shown {
+    invariant every _, steps in dates { all_give(steps, found, clues, end) }
+
     for side in [some(clues[at].event), clues[at].anchor] {
       if side is some(event) and sets_end(found, clues[at], event, end) {
         dates.get_or_insert(clues[at].other_than(event), []).push((event, at))
@@ -76,8 +104,13 @@ fn detours_from(stops: [Size?], shown: [Size], found: [Range], clues: [Clue], en
 
   var detours = Detours(), reached = Set<Size?>(), waiting = copy stops
   while waiting.pop() is some(known) {
+    invariant every _, steps in dates { all_give(steps, found, clues, end) }
+    invariant are_sound(detours, found, clues, end)
+
     reached.add(known)
     for (event, at) in dates.swap_remove(known) else [] {
+      invariant are_sound(detours, found, clues, end)
+
       if not reached.add(event) { continue }
       detours[event] = at
       waiting.push(event)
@@ -89,6 +122,10 @@ fn detours_from(stops: [Size?], shown: [Size], found: [Range], clues: [Clue], en
 
 // Whether the clue gives an event this end of its range, from the range at the clue's other side.
 fn sets_end(found: [Range], clue: Clue, event: Size, end: End) -> Bool {
+  claim if result and (event == clue.event or event == clue.anchor) {
+    gives(found, clue, event, end)
+  }
+
   gap = if event == clue.event { clue.gap } else { clue.gap.negated() }
   allowed = if clue.other_than(event) is some(other) { found[other].years.plus(gap) } else { gap }
   allowed.at(end) is some(year) and found[event].years.at(end) == year

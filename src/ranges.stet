@@ -27,7 +27,7 @@ fn apply(edit ranges: [Range], clue: Clue, at: Size) -> Bool {
 
   claim result or (ranges == old ranges and is_settled(ranges, clue))
   claim if is_settled(old ranges, clue) { not result }
-  claim is_applied(old ranges, ranges, clue)
+  claim is_applied(old ranges, ranges, clue) and is_noted(old ranges, ranges, clue, at)
 
   anchor = clue.anchor else return ranges[clue.event].tighten(clue.gap, at)
   from_anchor = ranges[anchor].years.plus(clue.gap)
@@ -44,6 +44,7 @@ fn sweep(edit ranges: [Range], clues: [Clue]) -> Bool {
 
   claim result or every clue in clues { is_settled(ranges, clue) }
   claim if every clue in clues { is_settled(old ranges, clue) } { not result }
+  claim if are_traced(old ranges, clues) { are_traced(ranges, clues) }
   claim every sweeps: Size {
     if is_on_course(old ranges, clues, sweeps, 0) { is_on_course(ranges, clues, sweeps + 1, 0) }
   }
@@ -68,7 +69,7 @@ fn sweep(edit ranges: [Range], clues: [Clue]) -> Bool {
 
 // Returns a range for each event. The clues mustn't conflict.
 pub fn narrow(event_count: Size, clues: [Clue]) -> List<Range> {
-  claim result.size == event_count
+  claim result.size == event_count and are_traced(result, clues)
 
   // A range has every year that the clues allow, and no other.
   claim every event in 0..event_count {

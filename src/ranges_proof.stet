@@ -64,3 +64,50 @@ proof fn settled_ranges_are_exact(ranges: [Range], clues: [Clue], event: Int, ye
     shifting_reaches(ranges, clues, life, event, year)
   }
 }
+
+// Returns one end of a span, with a sign that makes a greater number a tighter limit.
+spec fn tightness(span: Span, end: End) -> Int? {
+  if end is :first { span.first } else { -(try span.last) }
+}
+
+// Whether the clue, with the range at its other side, is enough for one end of an event's range.
+pub spec fn gives(ranges: [Range], clue: Clue, event: Int, end: End) -> Bool {
+  needed = tightness(ranges.get(event)?.years else Span {}, end) else return false
+  anchor = clue.anchor
+    else return event == clue.event and tightness(clue.gap, end) is some(given) and given >= needed
+
+  if event != clue.event and event != anchor { return false }
+  if anchor == clue.event { return true }
+  (other, side) = if event == clue.event { (anchor, end) } else { (clue.event, opposite(end)) }
+  start = tightness(ranges.get(other)?.years else Span {}, end) else return false
+  tightness(clue.gap, side) is some(gap) and start + gap >= needed
+}
+
+spec fn opposite(end: End) -> End {
+  if end is :first { :last } else { :first }
+}
+
+// Whether each end of each range has a note of a clue that gives it.
+pub spec fn are_traced(ranges: [Range], clues: [Clue]) -> Bool {
+  every event, range in ranges {
+    every end: End {
+      match range.set_by(end) {
+        some(at) => at < clues.size and gives(ranges, clues[at], event, end)
+        none => range.years.at(end) is none
+      }
+    }
+  }
+}
+
+// Whether each end is as it was, or has been tightened by this clue and has a note of that.
+spec fn is_noted(before: [Range], after: [Range], clue: Clue, at: Int) -> Bool {
+  before.size == after.size and every event, range in after {
+    every end: End {
+      (was, now) = (tightness(before[event].years, end), tightness(range.years, end))
+      (now == was and range.set_by(end) == before[event].set_by(end))
+        or (range.set_by(end) == at
+          and gives(after, clue, event, end)
+          and if was is some(limit) { limit <= (now else limit) })
+    }
+  }
+}

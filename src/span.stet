@@ -49,6 +49,13 @@ pub fn Span.at(self, end: End) -> Int? {
   if end is :first { @first } else { @last }
 }
 
+// Whether one end of the span lets this year through.
+pub spec fn Span.admits(self, end: End, year: Int) -> Bool {
+  if @at(end) is some(limit) {
+    if end is :first { limit <= year } else { year <= limit }
+  }
+}
+
 // Returns the years of this span that are past one end of `other`, if there are any.
 pub fn Span.beyond(self, other: Span, end: End) -> Span? {
   outside = match end {

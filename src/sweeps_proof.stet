@@ -24,8 +24,7 @@ spec fn forward(clue: Clue, life: Life, end: End) -> Link {
 spec fn backward(clue: Clue, life: Life, end: End) -> Link {
   anchor = clue.anchor else return Link { from: none, to: clue.event, adds: none }
   years = year_of(clue.event, life) - year_of(anchor, life)
-  opposite = if end is :first { End.last } else { End.first }
-  Link { from: clue.event, to: anchor, adds: slack(clue.gap, opposite, years) }
+  Link { from: clue.event, to: anchor, adds: slack(clue.gap, opposite(end), years) }
 }
 
 spec fn year_of(event: Int, life: Life) -> Int { life.years.get(event) else 0 }
