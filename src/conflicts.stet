@@ -9,6 +9,7 @@ pub type Fault =
 
 // Clues that can't all be true, though they can if any one is left out. Their positions are sorted.
 pub data Conflict { clues: List<Size>, fault: Fault }
+  where clues.size >= 2 and every at in 1..clues.size { clues[at - 1] < clues[at] }
 
 // `is_complete` is false if the effort ran out, so that there may be more conflicts.
 pub data Findings { conflicts: List<Conflict>, is_complete: Bool }

@@ -1,21 +1,42 @@
 // A *reading* keeps clues until no other can be added without a conflict. This module finds one
 // that has some given clues and lacks others.
+part reading_proof
+
 import ./conflicts { Conflict }
 import ./effort { Effort }
 
 // All of the conflicts, and for each clue, the positions of those that it's in.
-pub type Rivalries { conflicts: [Conflict], of_clue: List<List<Size>> }
+pub type Rivalries { pub readonly conflicts: [Conflict], of_clue: List<List<Size>> }
+  claim is_index(@of_clue, @conflicts)
 
 pub fn Rivalries.new(clue_count: Size, conflicts: [Conflict]) -> Rivalries {
+  claim result.conflicts == conflicts
+
   var of_clue = List.filled(clue_count, List<Size>())
   for at, conflict in conflicts {
-    for clue in conflict.clues { of_clue[clue].push(at) }
+    invariant is_index(of_clue, conflicts[..at])
+
+    spec before = of_clue
+    for done, clue in conflict.clues {
+      invariant of_clue.size == before.size
+        and every member in conflict.clues[..done] { member < of_clue.size }
+      invariant every other, listed in of_clue {
+        listed
+          == if conflict.clues[..done].has(other) { before[other] + [at] } else { before[other] }
+      }
+
+      of_clue[clue].push(at)
+    }
   }
 
   Rivalries { conflicts, of_clue }
 }
 
-pub fn Rivalries.is_disputed(self, clue: Size) -> Bool { not @of_clue[clue].is_empty() }
+pub fn Rivalries.is_disputed(self, clue: Size) -> Bool {
+  claim result == any conflict in @conflicts { conflict.clues.has(clue) }
+
+  not @of_clue[clue].is_empty()
+}
 
 type Standing =
   | open
@@ -28,14 +49,86 @@ type Draft { standings: List<Standing>, missing: List<Int> }
 
 // Returns false if the clue can't be kept.
 fn Draft.keep(edit self, clue: Size, rivalries: Rivalries) -> Bool {
+  proved require is_valid(self, rivalries)
+  claim is_valid(self, rivalries) and clue < @standings.size
+  claim result == (old @standings[clue] is :open | :kept)
+  claim if result { has_kept(old @standings, @standings, clue) } else { self == old self }
+
   if @standings[clue] is not :open { return @standings[clue] is :kept }
   @standings[clue] = :kept
-  for conflict in rivalries.of_clue[clue] {
+  for done, conflict in rivalries.of_clue[clue] {
+    invariant has_kept(old @standings, @standings, clue) and @missing.size == old @missing.size
+    invariant has_reasons(@standings, rivalries.conflicts)
+    invariant every at, missing in @missing {
+      if rivalries.of_clue[clue][..done].has(at) {
+        is_up_to_date(missing, @standings, rivalries.conflicts[at])
+      } else {
+        missing == old @missing[at]
+      }
+    }
+
+    proof keeping_counts(old @standings, @standings, clue, rivalries.conflicts[conflict])
+    spec before = @standings
     @missing[conflict] -= 1
     if @missing[conflict] > 1 { continue }
-    for rival in rivalries.conflicts[conflict].clues {
-      if @standings[rival] is not :kept { @standings[rival] = :ruled_out }
+    rule_out_rest(edit @standings, rivalries.conflicts[conflict])
+    prove every other in rivalries.conflicts {
+      count_missing(@standings, other) == count_missing(before, other)
+    } by {
+      count_same(
+        other.clues,
+        member => not is_kept(@standings, member),
+        member => not is_kept(before, member),
+      )
     }
+
+    prove every rival in rivalries.conflicts[conflict].clues {
+      if not is_kept(@standings, rival) {
+        is_last_of(rivalries.conflicts[conflict], rival, @standings)
+      }
+    } by {
+      one_is_last(@standings, rivalries.conflicts[conflict], rival)
+    }
+  }
+
+  prove every at, conflict in rivalries.conflicts {
+    is_up_to_date(@missing[at], @standings, conflict)
+  } by {
+    keeping_counts(old @standings, @standings, clue, conflict)
+  }
+
+  true
+}
+
+fn rule_out_rest(edit standings: [Standing], conflict: Conflict) {
+  claim every rival in conflict.clues { rival < standings.size }
+  claim every clue, standing in standings {
+    standing
+      == if conflict.clues.has(clue) and old standings[clue] is not :kept {
+        Standing.ruled_out
+      } else {
+        old standings[clue]
+      }
+  }
+
+  for rival in conflict.clues {
+    if standings[rival] is not :kept { standings[rival] = :ruled_out }
+  }
+}
+
+// Keeps each of the clues but `except`, and returns false if it can't.
+fn Draft.keep_all(edit self, clues: [Size], except: Size?, rivalries: Rivalries) -> Bool {
+  proved require is_valid(self, rivalries)
+  claim is_valid(self, rivalries)
+  claim every reading: Reading {
+    if leads_to(old @standings, reading, rivalries.conflicts)
+        and every clue in clues { clue == except or not reading.left_out.has(clue) } {
+      result and leads_to(@standings, reading, rivalries.conflicts)
+    }
+  }
+
+  for clue in clues {
+    if clue != except and not @keep(clue, rivalries) { return false }
   }
 
   true
@@ -43,17 +136,53 @@ fn Draft.keep(edit self, clue: Size, rivalries: Rivalries) -> Bool {
 
 // Returns the conflicts that might still rule out the clue.
 fn Draft.ways_to_rule_out(self, clue: Size, rivalries: Rivalries) -> List<Size> {
-  rivalries.of_clue[clue].filter(conflict => {
+  proved require is_valid(self, rivalries)
+  claim every at in result { at < rivalries.conflicts.size }
+  claim every reading: Reading {
+    if leads_to(@standings, reading, rivalries.conflicts) and reading.left_out.has(clue) {
+      any at in result { rules_out(rivalries.conflicts[at], clue, reading.left_out) }
+    }
+  }
+
+  ways = rivalries.of_clue[clue].filter(conflict => {
     rivalries.conflicts[conflict].clues.all(
       rival => rival == clue or @standings[rival] is :open | :kept
     )
   })
+
+  prove every reading: Reading {
+    every at, conflict in rivalries.conflicts {
+      if leads_to(@standings, reading, rivalries.conflicts)
+          and rules_out(conflict, clue, reading.left_out) {
+        ways.has(at)
+      }
+    }
+  } by {
+    prove rivalries.of_clue[clue].has(at)
+    prove every rival in conflict.clues { rival == clue or @standings[rival] is :open | :kept }
+  }
+
+  ways
 }
 
 // Keeps more clues until every unwanted one is ruled out, or returns none if that can't be done.
 fn rule_out_unwanted(draft: Draft, rivalries: Rivalries, edit effort: Effort) -> Draft? {
+  proved require is_valid(draft, rivalries)
+  claim if succeeds and result is some(found) {
+    is_valid(found, rivalries) and not found.standings.has(:unwanted)
+  }
+
+  claim if succeeds and result is none {
+    every reading: Reading { not leads_to(draft.standings, reading, rivalries.conflicts) }
+  }
+
   var choices = List<(Size, List<Size>)>()
   for clue, standing in draft.standings {
+    invariant choices.size > 0 or not draft.standings[..clue].has(:unwanted)
+    invariant every choice in choices {
+      covers_every_way(choice.0, choice.1, draft.standings, rivalries.conflicts)
+    }
+
     if standing is :unwanted {
       choices.push((clue, draft.ways_to_rule_out(clue, rivalries)))
     }
@@ -61,11 +190,12 @@ fn rule_out_unwanted(draft: Draft, rivalries: Rivalries, edit effort: Effort) ->
 
   // The clue with the fewest ways goes first, to reach a dead end as early as possible.
   (clue, ways) = choices.min_by(choice => choice.1.size) else return draft
-  for conflict in ways {
+  for done, conflict in ways {
+    invariant covers_every_way(clue, ways[done..], draft.standings, rivalries.conflicts)
+
     effort.spend(draft.standings.size + draft.missing.size)
     var next = copy draft
-    rivals = rivalries.conflicts[conflict].clues
-    if not rivals.all(rival => rival == clue or next.keep(rival, rivalries)) { continue }
+    if not next.keep_all(rivalries.conflicts[conflict].clues, clue, rivalries) { continue }
     if rule_out_unwanted(next, rivalries, edit effort) is some(found) { return found }
   }
 
@@ -79,18 +209,46 @@ pub fn find(
   unwanted: [Size],
   edit effort: Effort,
 ) -> List<Size>? {
+  claim if succeeds and result is some(left_out) { is_reading(left_out, rivalries.conflicts) }
+  claim if succeeds and result is none {
+    every reading: Reading {
+      not (is_reading(reading.left_out, rivalries.conflicts) and answers(reading, kept, unwanted))
+    }
+  }
+
   effort.spend(rivalries.conflicts.size)
   var draft = Draft {
     standings: List.filled(rivalries.of_clue.size, Standing.open),
     missing: rivalries.conflicts.map(conflict => Int(conflict.clues.size)),
   }
 
-  for clue in unwanted { draft.standings[clue] = :unwanted }
-  if not kept.all(clue => draft.keep(clue, rivalries)) { return none }
+  for clue in unwanted {
+    invariant every at, standing in draft.standings {
+      standing is :open or (standing is :unwanted and unwanted.has(at))
+    }
+
+    draft.standings[clue] = :unwanted
+  }
+
+  prove every conflict in rivalries.conflicts {
+    count_missing(draft.standings, conflict) == conflict.clues.size
+  }
+
+  prove every reading: Reading {
+    if is_reading(reading.left_out, rivalries.conflicts) and answers(reading, kept, unwanted) {
+      leads_to(draft.standings, reading, rivalries.conflicts)
+    }
+  }
+
+  if not draft.keep_all(kept, none, rivalries) { return none }
   draft = try rule_out_unwanted(draft, rivalries, edit effort)
 
   var left_out = List<Size>()
   for clue in 0..rivalries.of_clue.size {
+    invariant is_valid(draft, rivalries) and not draft.standings.has(:unwanted)
+    invariant every at in left_out { at < clue and is_ruled_out(draft.standings, at) }
+    invariant every at in 0..clue { is_kept(draft.standings, at) or left_out.has(at) }
+
     if not draft.keep(clue, rivalries) { left_out.push(clue) }
   }
 
