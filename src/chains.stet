@@ -7,6 +7,8 @@ import ./span { End, Span }
 
 // Returns the positions of clues that give an event its range, and that are all needed for it.
 pub fn support(found: [Range], clues: [Clue], event: Size) -> List<Size> {
+  claim every at in result { at < clues.size }
+
   // With just these clues, the event can't be in any year outside its range.
   claim if are_traced(found, clues) { pin_down(result, clues, event, found[event].years) }
 
@@ -28,6 +30,7 @@ pub fn chain(
   detours: Detours = Map(),
 ) -> List<Size> {
   require event < found.size
+  claim every at in result { at < clues.size }
   claim if are_traced(found, clues) and are_sound(detours, found, clues, end) {
     hold_end(result, clues, event, found[event].years, end)
   }
@@ -61,7 +64,7 @@ fn chain_reusing(
   end: End,
   shown: [Size],
 ) -> List<Size> {
-  claim event < found.size
+  claim event < found.size and every at in result { at < clues.size }
   claim if are_traced(found, clues) { hold_end(result, clues, event, found[event].years, end) }
 
   own = chain(found, clues, event, end)

@@ -59,3 +59,35 @@ pub spec fn is_possible(clues: [Clue], event_count: Int, event: Int, year: Int) 
       and life.years[event] == year
   }
 }
+
+// Whether the clues only name events that exist.
+pub spec fn are_within(clues: [Clue], event_count: Int) -> Bool {
+  every clue in clues {
+    clue.event < event_count and (clue.anchor else clue.event) < event_count
+  }
+}
+
+// Whether all of the clues are true of a life, apart from those that are left out.
+pub spec fn allow_without(clues: [Clue], left_out: [Int], life: Life) -> Bool {
+  every at, clue in clues { left_out.has(at) or is_true_of(clue, life) }
+}
+
+pub spec fn agree_without(clues: [Clue], left_out: [Int], event_count: Int) -> Bool {
+  any life: Life {
+    life.years.size == event_count and allow_without(clues, left_out, life)
+  }
+}
+
+pub spec fn is_possible_without(
+  clues: [Clue],
+  left_out: [Int],
+  event_count: Int,
+  event: Int,
+  year: Int,
+) -> Bool {
+  any life: Life {
+    life.years.size == event_count
+      and allow_without(clues, left_out, life)
+      and life.years.get(event) == year
+  }
+}

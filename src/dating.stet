@@ -1,12 +1,11 @@
 // Dates every event, and finds every conflict. Groups of events that no clue ties together are
 // worked out separately, so that a tangle in one costs the others nothing.
-import ./clue { Clue }
+import ./clue { Clue, are_within }
 import ./conflicts { Conflict }
 import ./effort { Effort, TooTangled }
 import ./groups { Group }
-import ./ranges
 import ./span { Span }
-import ./versions { Search, Version, without, years_in }
+import ./versions { Search, Version, narrow_without, years_in }
 
 // How long each group's two searches may go on. These come to a second or two.
 pub data Patience { conflict_steps: Size = 20_000_000, dating_steps: Size = 1_000_000_000 }
@@ -45,6 +44,7 @@ pub fn date_events(event_names: [Text], clues: [Clue], patience: Patience = Pati
 }
 
 fn Dating.add_group(edit self, group: Group, patience: Patience) {
+  proved require are_within(group.clues, group.events.size)
   claim @dates.size == old @dates.size
 
   findings = conflicts.find(group.events.size, group.clues, Effort(patience.conflict_steps))
@@ -64,8 +64,10 @@ fn Dating.add_group(edit self, group: Group, patience: Patience) {
 }
 
 fn dates_of(group: Group, found: [Conflict], steps: Size) -> List<Date> {
-  undisputed = without(group.clues, found.flat_map(conflict => conflict.clues))
-  agreed = ranges.narrow(group.events.size, undisputed)
+  proved require are_within(group.clues, group.events.size)
+
+  disputed = found.flat_map(conflict => conflict.clues)
+  agreed = narrow_without(group.events.size, group.clues, disputed)
   var search = Search(group.events.size, group.clues, found)
   var steps_left: Int = steps
   var dates = List<Date>()

@@ -58,6 +58,10 @@ pub spec fn Span.admits(self, end: End, year: Int) -> Bool {
 
 // Returns the years of this span that are past one end of `other`, if there are any.
 pub fn Span.beyond(self, other: Span, end: End) -> Span? {
+  claim every year: Int {
+    (result is some(years) and years.has(year)) == (@has(year) and not other.admits(end, year))
+  }
+
   outside = match end {
     :first => Span { last: (try other.first) - 1 }
     :last => Span { first: (try other.last) + 1 }
@@ -69,11 +73,22 @@ pub fn Span.beyond(self, other: Span, end: End) -> Span? {
   if years.is_empty() { none } else { years }
 }
 
+pub spec fn any_has(spans: [Span], year: Int) -> Bool {
+  any span in spans { span.has(year) }
+}
+
 // Returns the same years in as few spans as possible, earliest first.
 pub fn merged(take spans: List<Span>) -> List<Span> {
+  claim every year: Int { any_has(result, year) == any_has(old spans, year) }
+
   spans.sort_with((a, b) => b.starts_after(a))
   var joined = List<Span>()
-  for span in spans {
+  for at, span in spans {
+    invariant every year: Int { any_has(joined, year) == any_has(spans[..at], year) }
+    invariant if joined.last() is some(previous) {
+      every later in spans[at..] { not previous.starts_after(later) }
+    }
+
     if edit joined.last() is some(previous) and not previous.leaves_gap_before(span) {
       if previous.ends_before(span) { previous.last = span.last }
     } else {

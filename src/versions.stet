@@ -3,13 +3,18 @@
 //
 // There can be far too many readings to list. So this tries one, and then looks for earlier or
 // later years only in readings that lack a clue which that end of the range rested on.
-import ./chains
-import ./clue { Clue }
+part versions_proof
+
+import ./chains { are_true_of, hold_end, pin_down }
+import ./clue {
+  Clue, Life, agree, agree_without, allow, allow_without, are_within, is_possible,
+  is_possible_without,
+}
 import ./conflicts { Conflict }
 import ./effort { Effort }
-import ./ranges { Range }
-import ./reading { Rivalries }
-import ./span { End, Span, merged }
+import ./ranges { Range, are_traced }
+import ./reading { Reading, Rivalries, answers, is_reading }
+import ./span { End, Span, any_has, merged }
 
 const steps_to_narrow_clue = 20
 const max_known_readings = 256
@@ -18,23 +23,37 @@ const max_known_readings = 256
 pub data Version { years: Span, support: List<Size> }
 
 pub fn Version.new(found: [Range], clues: [Clue], event: Size) -> Version {
+  claim event < found.size and result.years == found[event].years
+  claim if are_traced(found, clues) { pin_down(result.support, clues, event, result.years) }
+
   Version { years: found[event].years, support: chains.support(found, clues, event) }
 }
 
 pub fn years_in(versions: [Version]) -> List<Span> {
+  claim every year: Int { any_has(result, year) == any_allows(versions, year) }
+
   merged(versions.map(version => version.years))
 }
 
 pub type Search {
-  event_count: Size,
-  clues: [Clue],
-  rivalries: Rivalries,
+  pub readonly event_count: Size,
+  pub readonly clues: [Clue],
+  pub readonly rivalries: Rivalries,
   // The ranges that have been worked out, by the clues that were left out.
   known: Map<List<Size>, List<Range>> = Map(),
 }
+  claim are_within(@clues, @event_count)
+  claim every left_out, found in @known {
+    are_ranges_without(found, @clues, left_out, @event_count)
+  }
 
 // `conflicts` has to have all of the clues' conflicts.
 pub fn Search.new(event_count: Size, clues: [Clue], conflicts: [Conflict]) -> Search {
+  proved require are_within(clues, event_count)
+  claim result.event_count == event_count
+    and result.clues == clues
+    and result.rivalries.conflicts == conflicts
+
   Search { event_count, clues, rivalries: Rivalries(clues.size, conflicts) }
 }
 
@@ -43,46 +62,159 @@ data Question { years: Span = Span {}, kept: List<Size> = [], unwanted: List<Siz
 
 // Returns enough versions to account for every year that any reading allows, earliest first.
 pub fn Search.versions(edit self, event: Size, edit effort: Effort) -> List<Version> {
+  claim identical(self, Search { ..old self, known: @known })
+
+  // Each version is just what some reading allows, and its support is enough to give it.
+  claim if succeeds {
+    are_from_readings(result, @clues, @rivalries.conflicts, @event_count, event)
+  }
+
+  // No year that any reading allows is missing.
+  claim if succeeds {
+    every reading: Reading {
+      every year: Int {
+        if is_allowed_by(reading, @clues, @rivalries.conflicts, @event_count, event, year) {
+          any_allows(result, year)
+        }
+      }
+    }
+  }
+
   var versions = List<Version>(), questions: List<Question> = [Question {}]
   while questions.pop() is some(question) {
+    invariant identical(self, Search { ..old self, known: @known })
+    invariant are_from_readings(versions, @clues, @rivalries.conflicts, @event_count, event)
+    invariant accounts_for_all(
+      versions, questions, @clues, @rivalries.conflicts, @event_count, event,
+    )
+
     if is_covered(question.years, versions) { continue }
     left_out = reading.find(@rivalries, question.kept, question.unwanted, edit effort) else continue
     if not @known.has(left_out) {
       effort.spend(steps_to_narrow_clue * @clues.size)
       if @known.size == max_known_readings { @known.clear() }
-      @known[left_out] = ranges.narrow(@event_count, without(@clues, left_out))
+      @known[left_out] = narrow_without(@event_count, @clues, left_out)
     }
 
     found = @known.get(left_out) else panic("it was just added")
     years = found[event].years
-    if not is_covered(years, versions) {
-      versions.retain(version => not years.covers(version.years))
-      versions.push(Version(found, @clues, event))
-    }
-
-    for end in End.all {
-      further = question.years.beyond(years, end) else continue
-
-      // Each question keeps the clues that those before it lack, so that none overlap.
-      var kept = copy question.kept
-      for clue in chains.chain(found, @clues, event, end) {
-        if not @rivalries.is_disputed(clue) or kept.has(clue) { continue }
-        questions.push(Question { years: further, kept, unwanted: question.unwanted + [clue] })
-        kept.push(clue)
-      }
-    }
+    prove is_range_in(
+      years,
+      Reading { left_out },
+      @clues,
+      @rivalries.conflicts,
+      @event_count,
+      event,
+    )
+    if not is_covered(years, versions) { add(edit versions, Version(found, @clues, event)) }
+    questions += question.past(:first, found, @clues, event, @rivalries)
+    questions += question.past(:last, found, @clues, event, @rivalries)
   }
 
   versions.sort_with((a, b) => b.years.starts_after(a.years))
   versions
 }
 
+// Adds a version, in place of any that it covers.
+fn add(edit versions: List<Version>, take added: Version) {
+  claim every version in versions { version == old added or (old versions).has(version) }
+  claim every year: Int {
+    any_allows(versions, year) == (any_allows(old versions, year) or (old added).years.has(year))
+  }
+
+  versions.retain(version => not added.years.covers(version.years))
+  versions.push(added)
+}
+
+// Returns the questions that are left about the years past one end of the range that was found.
+fn Question.past(
+  self,
+  end: End,
+  found: [Range],
+  clues: [Clue],
+  event: Size,
+  rivalries: Rivalries,
+) -> List<Question> {
+  proved require are_traced(found, clues) and event < found.size
+  claim every reading: Reading {
+    every year: Int {
+      if is_allowed_by(reading, clues, rivalries.conflicts, found.size, event, year)
+          and @asks(reading, year)
+          and not found[event].years.admits(end, year) {
+        any_asks(result, reading, year)
+      }
+    }
+  }
+
+  further = @years.beyond(found[event].years, end) else return []
+  links = chains.chain(found, clues, event, end)
+
+  // Each question keeps the clues that those before it lack, so that none overlap.
+  var questions = List<Question>(), kept = copy @kept
+  for done, clue in links {
+    invariant every reading: Reading {
+      if is_reading(reading.left_out, rivalries.conflicts) and answers(reading, @kept, @unwanted) {
+        (answers(reading, kept, @unwanted) and answers(reading, links[..done], []))
+          or any question in questions {
+            question.years == further and answers(reading, question.kept, question.unwanted)
+          }
+      }
+    }
+
+    if not rivalries.is_disputed(clue) or kept.has(clue) { continue }
+    questions.push(Question { years: further, kept, unwanted: @unwanted + [clue] })
+    kept.push(clue)
+  }
+
+  // A reading that has the whole chain can't get past this end.
+  prove every reading: Reading {
+    every life: Life {
+      if answers(reading, links, []) and allow_without(clues, reading.left_out, life) {
+        are_true_of(links, clues, life)
+      }
+    }
+  }
+
+  questions
+}
+
 fn is_covered(years: Span, versions: [Version]) -> Bool {
+  claim every year: Int {
+    if result and years.has(year) { any_allows(versions, year) }
+  }
+
   years_in(versions).any(span => span.covers(years))
+}
+
+pub fn narrow_without(event_count: Size, clues: [Clue], left_out: [Size]) -> List<Range> {
+  proved require are_within(clues, event_count)
+  claim are_ranges_without(result, clues, left_out, event_count)
+
+  rest = without(clues, left_out)
+  prove every life: Life {
+    if life.years.size == event_count { allow(rest, life) == allow_without(clues, left_out, life) }
+  }
+
+  found = ranges.narrow(event_count, rest)
+  prove are_traced(found, clues)
+  prove agree(rest, event_count) == agree_without(clues, left_out, event_count)
+  prove every event in 0..event_count {
+    every year: Int {
+      is_possible(rest, event_count, event, year)
+        == is_possible_without(clues, left_out, event_count, event, year)
+    }
+  }
+
+  found
 }
 
 // Makes some clues say nothing, which leaves the others in their positions.
 pub fn without(clues: [Clue], left_out: [Size]) -> List<Clue> {
+  claim result.size == clues.size
+  claim every at, clue in clues {
+    result[at] == if left_out.has(at) { Clue { ..clue, gap: Span {} } } else { clue }
+  }
+
   var rest = copy clues
   for at in left_out { rest[at].gap = Span {} }
   rest

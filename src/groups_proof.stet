@@ -1,0 +1,32 @@
+// What it means for a group to stand for some of an interview's events.
+part of groups
+
+// Whether `own` says of places in `events` just what `clue` says of the events themselves.
+pub spec fn is_renumbered(own: Clue, events: [Size], clue: Clue) -> Bool {
+  own.gap == clue.gap and events.get(own.event) == clue.event and match own.anchor {
+    some(place) => place < events.size and clue.anchor == events[place]
+    none => clue.anchor is none
+  }
+}
+
+// Whether the group has just the clues that name any of its events, each once.
+pub spec fn Group.is_part_of(self, clues: [Clue], event_count: Int) -> Bool {
+  @events.all_distinct(event => event)
+    and @sources.all_distinct(source => source)
+    and @clues.size == @sources.size
+    and are_within(@clues, @events.size)
+    and (every event in @events { event < event_count })
+    and (every at, source in @sources {
+      source < clues.size and is_renumbered(@clues[at], @events, clues[source])
+    })
+    and every at, clue in clues {
+      if @events.has(clue.event) or @events.has(clue.anchor else clue.event) { @sources.has(at) }
+    }
+}
+
+proof fn is_shuffled(order: [Size], count: Int) {
+  require order.size == count, order.all_distinct(at => at), every at in order { at < count }
+  claim every at in 0..count { order.has(at) }
+
+  pigeonhole_in_range(order, at => at, 0, count)
+}

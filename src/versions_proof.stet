@@ -1,0 +1,96 @@
+// The terms for claiming that an event's versions have just the years that the readings allow.
+part of versions
+
+pub spec fn any_allows(versions: [Version], year: Int) -> Bool {
+  any version in versions { version.years.has(year) }
+}
+
+// Whether these are just the years that the rest of the clues allow, supposing that they agree.
+pub spec fn is_range_without(
+  years: Span,
+  clues: [Clue],
+  left_out: [Int],
+  event_count: Int,
+  event: Int,
+) -> Bool {
+  if agree_without(clues, left_out, event_count) {
+    every year: Int {
+      years.has(year) == is_possible_without(clues, left_out, event_count, event, year)
+    }
+  }
+}
+
+pub spec fn are_ranges_without(
+  found: [Range],
+  clues: [Clue],
+  left_out: [Int],
+  event_count: Int,
+) -> Bool {
+  found.size == event_count and are_traced(found, clues) and every event, range in found {
+    is_range_without(range.years, clues, left_out, event_count, event)
+  }
+}
+
+pub spec fn is_range_in(
+  years: Span,
+  reading: Reading,
+  clues: [Clue],
+  conflicts: [Conflict],
+  event_count: Int,
+  event: Int,
+) -> Bool {
+  is_reading(reading.left_out, conflicts)
+    and is_range_without(years, clues, reading.left_out, event_count, event)
+}
+
+pub spec fn are_from_readings(
+  versions: [Version],
+  clues: [Clue],
+  conflicts: [Conflict],
+  event_count: Int,
+  event: Int,
+) -> Bool {
+  every version in versions {
+    pin_down(version.support, clues, event, version.years) and any reading: Reading {
+      is_range_in(version.years, reading, clues, conflicts, event_count, event)
+    }
+  }
+}
+
+pub spec fn is_allowed_by(
+  reading: Reading,
+  clues: [Clue],
+  conflicts: [Conflict],
+  event_count: Int,
+  event: Int,
+  year: Int,
+) -> Bool {
+  is_reading(reading.left_out, conflicts)
+    and is_possible_without(clues, reading.left_out, event_count, event, year)
+}
+
+spec fn Question.asks(self, reading: Reading, year: Int) -> Bool {
+  @years.has(year) and answers(reading, @kept, @unwanted)
+}
+
+spec fn any_asks(questions: [Question], reading: Reading, year: Int) -> Bool {
+  any question in questions { question.asks(reading, year) }
+}
+
+// Whether each year that a reading allows is in a version, or is still to be asked about.
+spec fn accounts_for_all(
+  versions: [Version],
+  questions: [Question],
+  clues: [Clue],
+  conflicts: [Conflict],
+  event_count: Int,
+  event: Int,
+) -> Bool {
+  every reading: Reading {
+    every year: Int {
+      if is_allowed_by(reading, clues, conflicts, event_count, event, year) {
+        any_allows(versions, year) or any_asks(questions, reading, year)
+      }
+    }
+  }
+}
