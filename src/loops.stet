@@ -1,5 +1,7 @@
 // Finds the loops of clues that don't add up. These are the simple negative cycles of a graph whose
 // nodes are the events, with one more for the calendar.
+part walk_proof
+
 import ./clue { Clue }
 import ./effort { Effort }
 
@@ -55,11 +57,15 @@ pub type Loops = Map<List<Size>, Int>
 
 // Adds every loop to `found`. If the effort runs out, that has the ones that were reached.
 pub fn find(event_count: Size, clues: [Clue], edit found: Loops, edit effort: Effort) {
+  proved require found.size == 0
+
   // Measuring each edge against the rough years leaves every loop's total as it was, and makes all
   // but a few edges positive or zero.
   years = rough_years(event_count, clues)
   var edges_from = List.filled(years.size, List<Edge>())
   for edge in edges_of(event_count, clues) {
+    invariant edges_from.size == years.size and is_graph(edges_from)
+
     edges_from[edge.from].push(Edge { ..edge, most: edge.most + years[edge.from] - years[edge.to] })
   }
 
@@ -70,10 +76,19 @@ pub fn find(event_count: Size, clues: [Clue], edit found: Loops, edit effort: Ef
 }
 
 // A node on the path of a depth-first walk.
-data Visit { node: Size, edges_tried: Size = 0, undo_size: Size, has_met_loop: Bool = false }
+data Visit {
+  node: Size,
+  total: Int,
+  edges_tried: Size = 0,
+  undo_size: Size,
+  has_met_loop: Bool = false,
+  totals_before: ProofOnly<List<Int>>,
+}
 
 type Walk {
   path: List<Visit> = [],
+  // The edges between the path's nodes.
+  trail: List<Edge> = [],
   place_in_path: List<Size?>,
   // A node is only worth visiting with a running total that's lower than this.
   total_to_beat: List<Int>,
@@ -82,45 +97,134 @@ type Walk {
 
 fn Walk.enter(edit self, node: Size, total: Int) {
   @place_in_path[node] = @path.size
-  @path.push(Visit { node, undo_size: @undo.size })
+  @path.push(Visit {
+    node,
+    total,
+    undo_size: @undo.size,
+    totals_before: proof_only(@total_to_beat),
+  })
+
   @undo.push((node, replace(edit @total_to_beat[node], total)))
 }
 
 // A visit that met no loop leaves its totals behind, so that a dead end is only explored once. One
 // that met a loop takes them back, since another way to the same nodes may be another loop.
-fn Walk.leave(edit self) {
+fn Walk.leave(edit self, graph: ProofOnly<[List<Edge>]>) {
+  proved require is_graph(graph) and @is_valid(graph) and @path.size > 0
+  proved require @path[@path.size - 1].edges_tried >= graph[@path[@path.size - 1].node].size
+  claim @path.size == 0 or @is_valid(graph)
+  claim every cycle: Route {
+    if (old self).is_heading_for(cycle, graph) { @is_heading_for(cycle, graph) }
+  }
+
   visit = @path.pop() else panic("the walk has ended")
+  _ = @trail.pop()
   @place_in_path[visit.node] = none
   if not visit.has_met_loop { return }
-  for (node, total) in @undo.split_off(visit.undo_size).reversed() { @total_to_beat[node] = total }
+  rewind(edit @total_to_beat, edit @undo, visit.undo_size)
   if edit @path.last() is some(previous) { previous.has_met_loop = true }
 }
 
+fn rewind(edit totals: [Int], edit undo: List<(Size, Int)>, size: Size) {
+  claim undo.size == min(size, old undo.size)
+  claim every earlier in 0..=size {
+    rewound(totals, undo, earlier) == rewound(old totals, old undo, earlier)
+  }
+
+  while undo.size > size and undo.pop() is some((node, total)) {
+    invariant undo.size >= min(size, old undo.size)
+    invariant every earlier in 0..=size {
+      rewound(totals, undo, earlier) == rewound(old totals, old undo, earlier)
+    }
+
+    totals[node] = total
+  }
+}
+
+// Tries the next edge from the end of the path, and returns any loop that it closes, with how many
+// years that misses by.
+fn Walk.follow(edit self, edge: Edge, graph: ProofOnly<[List<Edge>]>) -> (List<Size>, Int)? {
+  proved require is_graph(graph) and @is_valid(graph) and @path.size > 0
+  proved require graph[@path[@path.size - 1].node].get(@path[@path.size - 1].edges_tried) == edge
+  claim @is_valid(graph)
+  claim if result is some((clues, _)) { is_loop(clues, graph) }
+  claim every cycle: Route {
+    if is_falling_cycle(cycle.edges, graph) and (old self).is_heading_for(cycle, graph) {
+      @is_heading_for(cycle, graph) or (result is some((clues, _)) and are_on(clues, cycle.edges))
+    }
+  }
+
+  top = @path.size - 1
+  total = @path[top].total + edge.most
+  shortfall = @total_to_beat[edge.to] - total
+  prove every cycle: Route {
+    if is_falling_cycle(cycle.edges, graph)
+        and cycle.edges.get(top) == edge
+        and cycle.edges[..top] == @trail
+        and cycle.edges[0].from == @path[0].node {
+      shortfall > 0
+        and @place_in_path[edge.to] == if top + 1 == cycle.edges.size { some(0) } else { none }
+    }
+  } by {
+    cycle_is_followed(self, cycle.edges, graph)
+  }
+
+  spec before = self
+  @path[top].edges_tried += 1
+  if shortfall <= 0 { return none }
+  if @place_in_path[edge.to] is some(place) {
+    @path[top].has_met_loop = true
+    clues = (@trail[place..].map(step => step.clue) + [edge.clue]).sorted()
+    prove is_loop(clues, graph) by { closes_loop(before, edge, place, clues, graph) }
+    return (clues, shortfall)
+  }
+
+  @trail.push(edge)
+  @enter(edge.to, total)
+  prove @total_to_beat.with_item_at(edge.to, before.total_to_beat[edge.to]) == before.total_to_beat
+  prove @undo[..@undo.size - 1] == before.undo
+  prove every size in 0..=before.undo.size {
+    rewound(@total_to_beat, @undo, size) == rewound(before.total_to_beat, before.undo, size)
+  }
+
+  none
+}
+
 fn walk_from(start: Size, edges_from: [List<Edge>], edit found: Loops, edit effort: Effort) {
+  proved require is_graph(edges_from) and are_loops(found, edges_from)
+  claim are_loops(found, edges_from)
+  claim every clues, _ in old found { found.has(clues) }
+  claim if succeeds {
+    every cycle: Route {
+      if is_falling_cycle(cycle.edges, edges_from) and cycle.edges[0].from == start {
+        has_loop_on(found, cycle.edges)
+      }
+    }
+  }
+
   var walk = Walk {
     place_in_path: List.filled(edges_from.size, none),
     total_to_beat: List.filled(edges_from.size, 0),
   }
 
   walk.enter(start, 0)
-  while edit walk.path.last() is some(visit) {
+  while walk.path.last() is some(visit) {
+    invariant walk.path.size == 0 or walk.is_valid(edges_from)
+    invariant are_loops(found, edges_from) and every clues, _ in old found { found.has(clues) }
+    invariant every cycle: Route {
+      if is_falling_cycle(cycle.edges, edges_from) and cycle.edges[0].from == start {
+        has_loop_on(found, cycle.edges) or walk.is_heading_for(cycle, edges_from)
+      }
+    }
+
     effort.spend(1)
     edge = edges_from[visit.node].get(visit.edges_tried) else {
-      walk.leave()
+      walk.leave(proof_only(edges_from))
       continue
     }
 
-    visit.edges_tried += 1
-    total = walk.total_to_beat[edge.from] + edge.most
-    shortfall = walk.total_to_beat[edge.to] - total
-    if shortfall <= 0 { continue }
-    if walk.place_in_path[edge.to] is some(place) {
-      visit.has_met_loop = true
-      clues = walk.path[place..].map(step => edges_from[step.node][step.edges_tried - 1].clue)
-      found[clues.sorted()] = shortfall
-      effort.spend(clues.size)
-    } else {
-      walk.enter(edge.to, total)
-    }
+    (clues, shortfall) = walk.follow(edge, proof_only(edges_from)) else continue
+    found[clues] = shortfall
+    effort.spend(clues.size)
   }
 }
