@@ -1,7 +1,7 @@
 // Finds the clues behind a range. Each end has a chain of them, from the event to a calendar year.
 part chains_proof
 
-import ./clue { Clue, Life, is_true_of }
+import ./clue { Clue, Life, are_true_of }
 import ./ranges { Range, are_traced, gives }
 import ./span { End, Span }
 

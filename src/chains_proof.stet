@@ -20,10 +20,6 @@ spec fn is_admitted(event: Int, life: Life, years: Span, end: End) -> Bool {
   if life.years.get(event) is some(year) { years.admits(end, year) }
 }
 
-pub spec fn are_true_of(chosen: [Size], clues: [Clue], life: Life) -> Bool {
-  every at in chosen { at < clues.size and is_true_of(clues[at], life) }
-}
-
 spec fn are_sound(detours: Detours, found: [Range], clues: [Clue], end: End) -> Bool {
   every event, at in detours { at < clues.size and gives(found, clues[at], event, end) }
 }

@@ -67,6 +67,14 @@ pub spec fn are_within(clues: [Clue], event_count: Int) -> Bool {
   }
 }
 
+// Whether the clues at these positions are all true of a life.
+pub spec fn are_true_of(chosen: [Size], clues: [Clue], life: Life) -> Bool {
+  every at in chosen { at < clues.size and is_true_of(clues[at], life) }
+}
+
+// Some of the clues, known by the positions of the others.
+pub spec data Selection { left_out: List<Int> }
+
 // Whether all of the clues are true of a life, apart from those that are left out.
 pub spec fn allow_without(clues: [Clue], left_out: [Int], life: Life) -> Bool {
   every at, clue in clues { left_out.has(at) or is_true_of(clue, life) }

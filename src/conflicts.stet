@@ -1,5 +1,5 @@
 // Finds the memories that can't all be right.
-import ./clue { Clue }
+import ./clue { Clue, are_within }
 import ./effort { Effort, TooTangled }
 import ./loops { Loops }
 
@@ -16,6 +16,8 @@ pub data Findings { conflicts: List<Conflict>, is_complete: Bool }
 
 // Returns the conflicts, with those that have the fewest clues first.
 pub fn find(event_count: Size, clues: [Clue], take effort: Effort) -> Findings {
+  proved require are_within(clues, event_count)
+
   var in_years = Loops(), in_order = Loops()
   is_complete = {
     loops.find(event_count, clues, edit in_years, edit effort)

@@ -1,16 +1,23 @@
 // Finds the loops of clues that don't add up. These are the simple negative cycles of a graph whose
 // nodes are the events, with one more for the calendar.
-part walk_proof
+part loops_proof, walk_proof
 
-import ./clue { Clue }
+import ./clue {
+  Clue, Life, Selection, agree_without, allow_without, are_true_of, are_within, is_true_of,
+}
 import ./effort { Effort }
+import ./span { End }
 
 // The year of `to` is at most `most` after the year of `from`.
 data Edge { from: Size, to: Size, most: Int, clue: Size }
 
 fn edges_of(event_count: Size, clues: [Clue]) -> List<Edge> {
+  claim are_edges_of(result, clues, event_count)
+
   var edges = List<Edge>()
   for at, clue in clues {
+    invariant are_edges_of(edges, clues[..at], event_count)
+
     anchor = clue.anchor else event_count
     if clue.gap.last is some(most) {
       edges.push(Edge { from: anchor, to: clue.event, most, clue: at })
@@ -26,6 +33,8 @@ fn edges_of(event_count: Size, clues: [Clue]) -> List<Edge> {
 
 // Returns a year for each node. They fit all of the clues if those agree, and otherwise most.
 pub fn rough_years(event_count: Size, clues: [Clue]) -> List<Int> {
+  claim result.size == event_count + 1
+
   var years = List.filled(event_count + 1, 0)
   var kept = List.filled(event_count + 1, List<Edge>())
   for edge in edges_of(event_count, clues) {
@@ -57,22 +66,75 @@ pub type Loops = Map<List<Size>, Int>
 
 // Adds every loop to `found`. If the effort runs out, that has the ones that were reached.
 pub fn find(event_count: Size, clues: [Clue], edit found: Loops, edit effort: Effort) {
-  proved require found.size == 0
+  proved require found.size == 0 and are_within(clues, event_count)
+
+  // A loop's clues can't all be true.
+  claim every members, _ in found { are_at_odds(members, clues, event_count) }
+
+  // None is missed, since any clues that have no whole loop among them agree.
+  claim if succeeds {
+    every selection: Selection {
+      if breaks_all(selection.left_out, found) {
+        agree_without(clues, selection.left_out, event_count)
+      }
+    }
+  }
 
   // Measuring each edge against the rough years leaves every loop's total as it was, and makes all
   // but a few edges positive or zero.
   years = rough_years(event_count, clues)
-  var edges_from = List.filled(years.size, List<Edge>())
-  for edge in edges_of(event_count, clues) {
-    invariant edges_from.size == years.size and is_graph(edges_from)
-
-    edges_from[edge.from].push(Edge { ..edge, most: edge.most + years[edge.from] - years[edge.to] })
+  edges_from = measured(edges_of(event_count, clues), years)
+  spec base = Years { of: years }
+  proof is_graph_for_clues(edges_from, edges_of(event_count, clues), base, clues)
+  prove every members: List<Size> {
+    if is_loop(members, edges_from) { are_at_odds(members, clues, event_count) }
+  } by {
+    loop_is_at_odds(members, edges_from, base, clues)
   }
 
   // A negative loop has a node from which its running total is negative all the way around.
   for start, edges in edges_from {
+    invariant are_loops(found, edges_from)
+    invariant every cycle: Route {
+      if is_falling_cycle(cycle.edges, edges_from) and cycle.edges[0].from < start {
+        has_loop_on(found, cycle.edges)
+      }
+    }
+
+    prove every cycle: Route {
+      if is_falling_cycle(cycle.edges, edges_from) {
+        total_of(cycle.edges[..1]) < 0 and cycle.edges[0].most < 0
+      }
+    }
+
     if edges.any(edge => edge.most < 0) { walk_from(start, edges_from, edit found, edit effort) }
   }
+
+  prove every selection: Selection {
+    if breaks_all(selection.left_out, found) {
+      agree_without(clues, selection.left_out, event_count)
+    }
+  } by {
+    prove has_no_falling_cycle(edges_from, selection.left_out)
+    the_rest_agree(edges_from, selection.left_out, base, clues)
+  }
+}
+
+// Returns the edges from each node, less the gap that `years` has between their ends.
+fn measured(edges: [Edge], years: [Int]) -> List<List<Edge>> {
+  claim result.size == years.size
+    and is_graph(result)
+    and is_measured(result, edges, Years { of: years })
+
+  var edges_from = List.filled(years.size, List<Edge>())
+  for done, edge in edges {
+    invariant edges_from.size == years.size and is_graph(edges_from)
+    invariant is_measured(edges_from, edges[..done], Years { of: years })
+
+    edges_from[edge.from].push(Edge { ..edge, most: edge.most + years[edge.from] - years[edge.to] })
+  }
+
+  edges_from
 }
 
 // A node on the path of a depth-first walk.

@@ -2,6 +2,7 @@
 // that has some given clues and lacks others.
 part reading_proof
 
+import ./clue { Selection }
 import ./conflicts { Conflict }
 import ./effort { Effort }
 
@@ -120,7 +121,7 @@ fn rule_out_rest(edit standings: [Standing], conflict: Conflict) {
 fn Draft.keep_all(edit self, clues: [Size], except: Size?, rivalries: Rivalries) -> Bool {
   proved require is_valid(self, rivalries)
   claim is_valid(self, rivalries)
-  claim every reading: Reading {
+  claim every reading: Selection {
     if leads_to(old @standings, reading, rivalries.conflicts)
         and every clue in clues { clue == except or not reading.left_out.has(clue) } {
       result and leads_to(@standings, reading, rivalries.conflicts)
@@ -138,7 +139,7 @@ fn Draft.keep_all(edit self, clues: [Size], except: Size?, rivalries: Rivalries)
 fn Draft.ways_to_rule_out(self, clue: Size, rivalries: Rivalries) -> List<Size> {
   proved require is_valid(self, rivalries)
   claim every at in result { at < rivalries.conflicts.size }
-  claim every reading: Reading {
+  claim every reading: Selection {
     if leads_to(@standings, reading, rivalries.conflicts) and reading.left_out.has(clue) {
       any at in result { rules_out(rivalries.conflicts[at], clue, reading.left_out) }
     }
@@ -150,7 +151,7 @@ fn Draft.ways_to_rule_out(self, clue: Size, rivalries: Rivalries) -> List<Size> 
     )
   })
 
-  prove every reading: Reading {
+  prove every reading: Selection {
     every at, conflict in rivalries.conflicts {
       if leads_to(@standings, reading, rivalries.conflicts)
           and rules_out(conflict, clue, reading.left_out) {
@@ -173,7 +174,7 @@ fn rule_out_unwanted(draft: Draft, rivalries: Rivalries, edit effort: Effort) ->
   }
 
   claim if succeeds and result is none {
-    every reading: Reading { not leads_to(draft.standings, reading, rivalries.conflicts) }
+    every reading: Selection { not leads_to(draft.standings, reading, rivalries.conflicts) }
   }
 
   var choices = List<(Size, List<Size>)>()
@@ -211,7 +212,7 @@ pub fn find(
 ) -> List<Size>? {
   claim if succeeds and result is some(left_out) { is_reading(left_out, rivalries.conflicts) }
   claim if succeeds and result is none {
-    every reading: Reading {
+    every reading: Selection {
       not (is_reading(reading.left_out, rivalries.conflicts) and answers(reading, kept, unwanted))
     }
   }
@@ -234,7 +235,7 @@ pub fn find(
     count_missing(draft.standings, conflict) == conflict.clues.size
   }
 
-  prove every reading: Reading {
+  prove every reading: Selection {
     if is_reading(reading.left_out, rivalries.conflicts) and answers(reading, kept, unwanted) {
       leads_to(draft.standings, reading, rivalries.conflicts)
     }

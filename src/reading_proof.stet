@@ -1,8 +1,6 @@
 // What a reading is, and why the search finds one whenever there is one.
 part of reading
 
-pub spec data Reading { left_out: List<Int> }
-
 // No conflict is kept whole, and no clue is left out unless it would complete one.
 pub spec fn is_reading(left_out: [Int], conflicts: [Conflict]) -> Bool {
   (every conflict in conflicts {
@@ -19,7 +17,7 @@ pub spec fn rules_out(conflict: Conflict, clue: Int, left_out: [Int]) -> Bool {
 }
 
 // Whether a reading has all of `kept`, and none of `unwanted`.
-pub spec fn answers(reading: Reading, kept: [Size], unwanted: [Size]) -> Bool {
+pub spec fn answers(reading: Selection, kept: [Size], unwanted: [Size]) -> Bool {
   (every clue in kept { not reading.left_out.has(clue) })
     and every clue in unwanted { reading.left_out.has(clue) }
 }
@@ -87,7 +85,7 @@ spec fn has_kept(before: [Standing], after: [Standing], clue: Int) -> Bool {
 }
 
 // Whether a draft could grow into this reading.
-spec fn leads_to(standings: [Standing], reading: Reading, conflicts: [Conflict]) -> Bool {
+spec fn leads_to(standings: [Standing], reading: Selection, conflicts: [Conflict]) -> Bool {
   is_reading(reading.left_out, conflicts) and every clue, standing in standings {
     match standing {
       :kept => not reading.left_out.has(clue)
@@ -133,7 +131,7 @@ spec fn covers_every_way(
   standings: [Standing],
   conflicts: [Conflict],
 ) -> Bool {
-  every reading: Reading {
+  every reading: Selection {
     if leads_to(standings, reading, conflicts) {
       any at in ways {
         at < conflicts.size and rules_out(conflicts[at], clue, reading.left_out)

@@ -5,15 +5,15 @@
 // later years only in readings that lack a clue which that end of the range rested on.
 part versions_proof
 
-import ./chains { are_true_of, hold_end, pin_down }
+import ./chains { hold_end, pin_down }
 import ./clue {
-  Clue, Life, agree, agree_without, allow, allow_without, are_within, is_possible,
-  is_possible_without,
+  Clue, Life, Selection, agree, agree_without, allow, allow_without, are_true_of, are_within,
+  is_possible, is_possible_without,
 }
 import ./conflicts { Conflict }
 import ./effort { Effort }
 import ./ranges { Range, are_traced }
-import ./reading { Reading, Rivalries, answers, is_reading }
+import ./reading { Rivalries, answers, is_reading }
 import ./span { End, Span, any_has, merged }
 
 const steps_to_narrow_clue = 20
@@ -71,7 +71,7 @@ pub fn Search.versions(edit self, event: Size, edit effort: Effort) -> List<Vers
 
   // No year that any reading allows is missing.
   claim if succeeds {
-    every reading: Reading {
+    every reading: Selection {
       every year: Int {
         if is_allowed_by(reading, @clues, @rivalries.conflicts, @event_count, event, year) {
           any_allows(result, year)
@@ -100,7 +100,7 @@ pub fn Search.versions(edit self, event: Size, edit effort: Effort) -> List<Vers
     years = found[event].years
     prove is_range_in(
       years,
-      Reading { left_out },
+      Selection { left_out },
       @clues,
       @rivalries.conflicts,
       @event_count,
@@ -136,7 +136,7 @@ fn Question.past(
   rivalries: Rivalries,
 ) -> List<Question> {
   proved require are_traced(found, clues) and event < found.size
-  claim every reading: Reading {
+  claim every reading: Selection {
     every year: Int {
       if is_allowed_by(reading, clues, rivalries.conflicts, found.size, event, year)
           and @asks(reading, year)
@@ -152,7 +152,7 @@ fn Question.past(
   // Each question keeps the clues that those before it lack, so that none overlap.
   var questions = List<Question>(), kept = copy @kept
   for done, clue in links {
-    invariant every reading: Reading {
+    invariant every reading: Selection {
       if is_reading(reading.left_out, rivalries.conflicts) and answers(reading, @kept, @unwanted) {
         (answers(reading, kept, @unwanted) and answers(reading, links[..done], []))
           or any question in questions {
@@ -167,7 +167,7 @@ fn Question.past(
   }
 
   // A reading that has the whole chain can't get past this end.
-  prove every reading: Reading {
+  prove every reading: Selection {
     every life: Life {
       if answers(reading, links, []) and allow_without(clues, reading.left_out, life) {
         are_true_of(links, clues, life)

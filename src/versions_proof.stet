@@ -33,7 +33,7 @@ pub spec fn are_ranges_without(
 
 pub spec fn is_range_in(
   years: Span,
-  reading: Reading,
+  reading: Selection,
   clues: [Clue],
   conflicts: [Conflict],
   event_count: Int,
@@ -51,14 +51,14 @@ pub spec fn are_from_readings(
   event: Int,
 ) -> Bool {
   every version in versions {
-    pin_down(version.support, clues, event, version.years) and any reading: Reading {
+    pin_down(version.support, clues, event, version.years) and any reading: Selection {
       is_range_in(version.years, reading, clues, conflicts, event_count, event)
     }
   }
 }
 
 pub spec fn is_allowed_by(
-  reading: Reading,
+  reading: Selection,
   clues: [Clue],
   conflicts: [Conflict],
   event_count: Int,
@@ -69,11 +69,11 @@ pub spec fn is_allowed_by(
     and is_possible_without(clues, reading.left_out, event_count, event, year)
 }
 
-spec fn Question.asks(self, reading: Reading, year: Int) -> Bool {
+spec fn Question.asks(self, reading: Selection, year: Int) -> Bool {
   @years.has(year) and answers(reading, @kept, @unwanted)
 }
 
-spec fn any_asks(questions: [Question], reading: Reading, year: Int) -> Bool {
+spec fn any_asks(questions: [Question], reading: Selection, year: Int) -> Bool {
   any question in questions { question.asks(reading, year) }
 }
 
@@ -86,7 +86,7 @@ spec fn accounts_for_all(
   event_count: Int,
   event: Int,
 ) -> Bool {
-  every reading: Reading {
+  every reading: Selection {
     every year: Int {
       if is_allowed_by(reading, clues, conflicts, event_count, event, year) {
         any_allows(versions, year) or any_asks(questions, reading, year)
