@@ -17,6 +17,17 @@ pub fn Clue.renumbered(self, numbers: [Size]) -> Clue {
 // Returns just what the clue says about which event came first, as a gap in places and not years.
 // Two events can share a year, but each can't be before the other.
 pub fn Clue.as_order(self) -> Clue {
+  claim result.event == @event and result.anchor == @anchor
+
+  // It takes a side just if the years can go one way, and can't go the other.
+  spec can_precede = @anchor is none or @gap.admits(:first, -1)
+  spec can_follow = @anchor is none or @gap.admits(:last, 1)
+  claim if not @gap.is_empty() {
+    result.gap.has(-1) == (can_precede or not can_follow)
+      and result.gap.has(0) == (can_precede == can_follow)
+      and result.gap.has(1) == (can_follow or not can_precede)
+  }
+
   gap = if @anchor is none or @gap == Span.exactly(0) {
     Span {}
   } else if @gap.first is some(least) and least >= 0 {

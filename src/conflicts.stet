@@ -1,7 +1,8 @@
 // Finds the memories that can't all be right.
-import ./clue { Clue, are_within }
+import ./clue { Clue, Selection, agree_without, are_within }
 import ./effort { Effort, TooTangled }
-import ./loops { Loops }
+import ./loops { Loops, breaks_all }
+import ./meaning { are_at_odds, fit_without, orders_in }
 
 pub type Fault =
   | misses_by(Int)  // The years are this far from adding up.
@@ -14,9 +15,35 @@ pub data Conflict { clues: List<Size>, fault: Fault }
 // `is_complete` is false if the effort ran out, so that there may be more conflicts.
 pub data Findings { conflicts: List<Conflict>, is_complete: Bool }
 
+pub spec fn is_real(conflict: Conflict, clues: [Clue], event_count: Int) -> Bool {
+  are_at_odds(
+    conflict.clues,
+    if conflict.fault is :circular_order { orders_in(clues) } else { clues },
+    event_count,
+  )
+}
+
+// Whether a clue of each conflict is left out.
+pub spec fn break_all(left_out: [Int], conflicts: [Conflict]) -> Bool {
+  every conflict in conflicts {
+    any clue in conflict.clues { left_out.has(clue) }
+  }
+}
+
+// Whether any clues that can't all be right have the whole of one of these conflicts among them.
+pub spec fn are_complete(conflicts: [Conflict], clues: [Clue], event_count: Int) -> Bool {
+  every selection: Selection {
+    if break_all(selection.left_out, conflicts) {
+      fit_without(clues, selection.left_out, event_count)
+    }
+  }
+}
+
 // Returns the conflicts, with those that have the fewest clues first.
 pub fn find(event_count: Size, clues: [Clue], take effort: Effort) -> Findings {
   proved require are_within(clues, event_count)
+  claim every conflict in result.conflicts { is_real(conflict, clues, event_count) }
+  claim if result.is_complete { are_complete(result.conflicts, clues, event_count) }
 
   var in_years = Loops(), in_order = Loops()
   is_complete = {
@@ -27,10 +54,26 @@ pub fn find(event_count: Size, clues: [Clue], take effort: Effort) -> Findings {
     false
   }
 
+  spec all_in_order = in_order
   in_order.retain((members, _) => not in_years.has(members))
   var conflicts =
     in_years.map((members, years) => Conflict { clues: members, fault: :misses_by(years) })
   conflicts += in_order.map((members, _) => Conflict { clues: members, fault: :circular_order })
   conflicts.sort_by(conflict => (conflict.clues.size, conflict.clues[..]))
+  prove every members, _ in in_years {
+    any conflict in conflicts { conflict.clues == members }
+  }
+
+  prove every members, _ in in_order {
+    any conflict in conflicts { conflict.clues == members }
+  }
+
+  prove every members, _ in all_in_order { in_years.has(members) or in_order.has(members) }
+  prove every selection: Selection {
+    if break_all(selection.left_out, conflicts) {
+      breaks_all(selection.left_out, in_years) and breaks_all(selection.left_out, all_in_order)
+    }
+  }
+
   Findings { conflicts, is_complete }
 }

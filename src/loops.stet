@@ -6,6 +6,7 @@ import ./clue {
   Clue, Life, Selection, agree_without, allow_without, are_true_of, are_within, is_true_of,
 }
 import ./effort { Effort }
+import ./meaning { are_at_odds }
 import ./span { End }
 
 // The year of `to` is at most `most` after the year of `from`.

@@ -3,13 +3,6 @@
 // given the lowest total of any route to it, and those years fit every edge.
 part of loops
 
-// Whether the clues at these positions can't all be true.
-pub spec fn are_at_odds(members: [Size], clues: [Clue], event_count: Int) -> Bool {
-  every life: Life {
-    not (life.years.size == event_count and are_true_of(members, clues, life))
-  }
-}
-
 pub spec fn breaks_all(left_out: [Int], found: Loops) -> Bool {
   every members, _ in found {
     any clue in members { left_out.has(clue) }

@@ -2,9 +2,10 @@
 // that has some given clues and lacks others.
 part reading_proof
 
-import ./clue { Selection }
-import ./conflicts { Conflict }
+import ./clue { Clue, Life, Selection, allow_without, are_true_of }
+import ./conflicts { Conflict, are_complete, break_all, is_real }
 import ./effort { Effort }
+import ./meaning { all_but, fit_without, is_reading, orders_in }
 
 // All of the conflicts, and for each clue, the positions of those that it's in.
 pub type Rivalries { pub readonly conflicts: [Conflict], of_clue: List<List<Size>> }
@@ -210,10 +211,10 @@ pub fn find(
   unwanted: [Size],
   edit effort: Effort,
 ) -> List<Size>? {
-  claim if succeeds and result is some(left_out) { is_reading(left_out, rivalries.conflicts) }
+  claim if succeeds and result is some(left_out) { settles(left_out, rivalries.conflicts) }
   claim if succeeds and result is none {
     every reading: Selection {
-      not (is_reading(reading.left_out, rivalries.conflicts) and answers(reading, kept, unwanted))
+      not (settles(reading.left_out, rivalries.conflicts) and answers(reading, kept, unwanted))
     }
   }
 
@@ -236,7 +237,7 @@ pub fn find(
   }
 
   prove every reading: Selection {
-    if is_reading(reading.left_out, rivalries.conflicts) and answers(reading, kept, unwanted) {
+    if settles(reading.left_out, rivalries.conflicts) and answers(reading, kept, unwanted) {
       leads_to(draft.standings, reading, rivalries.conflicts)
     }
   }

@@ -1,14 +1,11 @@
-// What a reading is, and why the search finds one whenever there is one.
+// How conflicts decide what's a reading, and why the search finds one whenever there is one.
 part of reading
 
 // No conflict is kept whole, and no clue is left out unless it would complete one.
-pub spec fn is_reading(left_out: [Int], conflicts: [Conflict]) -> Bool {
-  (every conflict in conflicts {
-    any clue in conflict.clues { left_out.has(clue) }
-  })
-    and every clue in left_out {
-      any conflict in conflicts { rules_out(conflict, clue, left_out) }
-    }
+pub spec fn settles(left_out: [Int], conflicts: [Conflict]) -> Bool {
+  break_all(left_out, conflicts) and every clue in left_out {
+    any conflict in conflicts { rules_out(conflict, clue, left_out) }
+  }
 }
 
 pub spec fn rules_out(conflict: Conflict, clue: Int, left_out: [Int]) -> Bool {
@@ -86,7 +83,7 @@ spec fn has_kept(before: [Standing], after: [Standing], clue: Int) -> Bool {
 
 // Whether a draft could grow into this reading.
 spec fn leads_to(standings: [Standing], reading: Selection, conflicts: [Conflict]) -> Bool {
-  is_reading(reading.left_out, conflicts) and every clue, standing in standings {
+  settles(reading.left_out, conflicts) and every clue, standing in standings {
     match standing {
       :kept => not reading.left_out.has(clue)
       :unwanted => reading.left_out.has(clue)
@@ -137,5 +134,57 @@ spec fn covers_every_way(
         at < conflicts.size and rules_out(conflicts[at], clue, reading.left_out)
       }
     }
+  }
+}
+
+pub spec fn are_the_conflicts(conflicts: [Conflict], clues: [Clue], event_count: Int) -> Bool {
+  are_complete(conflicts, clues, event_count)
+    and every conflict in conflicts { is_real(conflict, clues, event_count) }
+}
+
+proof fn fitting_breaks_all(
+  left_out: [Int],
+  conflicts: [Conflict],
+  clues: [Clue],
+  event_count: Int,
+) {
+  require are_the_conflicts(conflicts, clues, event_count)
+  claim fit_without(clues, left_out, event_count) == break_all(left_out, conflicts)
+
+  spec selection = Selection { left_out }
+  prove if break_all(selection.left_out, conflicts) {
+    fit_without(clues, selection.left_out, event_count)
+  }
+
+  prove every conflict in conflicts {
+    every life: Life {
+      if every clue in conflict.clues { not left_out.has(clue) } {
+        (if allow_without(clues, left_out, life) { are_true_of(conflict.clues, clues, life) })
+          and if allow_without(orders_in(clues), left_out, life) {
+            are_true_of(conflict.clues, orders_in(clues), life)
+          }
+      }
+    }
+  }
+}
+
+// So a search that only looks at the conflicts finds just the readings.
+pub proof fn settling_is_reading(
+  left_out: [Int],
+  conflicts: [Conflict],
+  clues: [Clue],
+  event_count: Int,
+) {
+  require are_the_conflicts(conflicts, clues, event_count)
+  claim settles(left_out, conflicts) == is_reading(left_out, clues, event_count)
+
+  fitting_breaks_all(left_out, conflicts, clues, event_count)
+  prove every clue in left_out {
+    if break_all(left_out, conflicts) {
+      fit_without(clues, all_but(left_out, clue), event_count)
+        != any conflict in conflicts { rules_out(conflict, clue, left_out) }
+    }
+  } by {
+    fitting_breaks_all(all_but(left_out, clue), conflicts, clues, event_count)
   }
 }

@@ -13,7 +13,7 @@ import ./clue {
 import ./conflicts { Conflict }
 import ./effort { Effort }
 import ./ranges { Range, are_traced }
-import ./reading { Rivalries, answers, is_reading }
+import ./reading { Rivalries, answers, settles }
 import ./span { End, Span, any_has, merged }
 
 const steps_to_narrow_clue = 20
@@ -153,7 +153,7 @@ fn Question.past(
   var questions = List<Question>(), kept = copy @kept
   for done, clue in links {
     invariant every reading: Selection {
-      if is_reading(reading.left_out, rivalries.conflicts) and answers(reading, @kept, @unwanted) {
+      if settles(reading.left_out, rivalries.conflicts) and answers(reading, @kept, @unwanted) {
         (answers(reading, kept, @unwanted) and answers(reading, links[..done], []))
           or any question in questions {
             question.years == further and answers(reading, question.kept, question.unwanted)

@@ -39,7 +39,7 @@ pub spec fn is_range_in(
   event_count: Int,
   event: Int,
 ) -> Bool {
-  is_reading(reading.left_out, conflicts)
+  settles(reading.left_out, conflicts)
     and is_range_without(years, clues, reading.left_out, event_count, event)
 }
 
@@ -65,7 +65,7 @@ pub spec fn is_allowed_by(
   event: Int,
   year: Int,
 ) -> Bool {
-  is_reading(reading.left_out, conflicts)
+  settles(reading.left_out, conflicts)
     and is_possible_without(clues, reading.left_out, event_count, event, year)
 }
 

@@ -49,11 +49,16 @@ spec fn Years.fit(self, edge: Edge) -> Bool { @at(edge.to) <= @at(edge.from) + e
 
 // Whether any years would break an edge of one of these clues.
 spec fn is_loop(clues: [Size], graph: [List<Edge>]) -> Bool {
-  every years: Years {
+  (every clue in clues {
     any edges in graph {
-      any edge in edges { clues.has(edge.clue) and not years.fit(edge) }
+      any edge in edges { edge.clue == clue }
     }
-  }
+  })
+    and every years: Years {
+      any edges in graph {
+        any edge in edges { clues.has(edge.clue) and not years.fit(edge) }
+      }
+    }
 }
 
 spec fn are_loops(found: Loops, graph: [List<Edge>]) -> Bool {
@@ -212,6 +217,8 @@ proof fn closes_loop(walk: Walk, edge: Edge, place: Int, clues: [Size], graph: [
   require edge.from == walk.path[top].node, edge.to == walk.path[place].node
   require walk.path[top].total + edge.most < walk.path[place].total
   require clues.has(edge.clue), every at in place..top { clues.has(walk.trail[at].clue) }
+
+  require are_on(clues, walk.trail + [edge])
 
   claim is_loop(clues, graph)
 
