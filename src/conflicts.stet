@@ -39,6 +39,16 @@ pub spec fn are_complete(conflicts: [Conflict], clues: [Clue], event_count: Int)
   }
 }
 
+pub proof fn the_rest_fit(
+  selection: Selection,
+  conflicts: [Conflict],
+  clues: [Clue],
+  event_count: Int,
+) {
+  require are_complete(conflicts, clues, event_count), break_all(selection.left_out, conflicts)
+  claim fit_without(clues, selection.left_out, event_count)
+}
+
 // Returns the conflicts, with those that have the fewest clues first.
 pub fn find(event_count: Size, clues: [Clue], take effort: Effort) -> Findings {
   proved require are_within(clues, event_count)

@@ -1,7 +1,7 @@
 // Dates every event, and finds every conflict. Groups of events that no clue ties together are
 // worked out separately, so that a tangle in one costs the others nothing.
-import ./clue { Clue, are_within }
-import ./conflicts { Conflict }
+import ./clue { Clue, Selection, are_within }
+import ./conflicts { Conflict, are_complete, the_rest_fit }
 import ./effort { Effort, TooTangled }
 import ./groups { Group }
 import ./span { Span }
@@ -65,8 +65,10 @@ fn Dating.add_group(edit self, group: Group, patience: Patience) {
 
 fn dates_of(group: Group, found: [Conflict], steps: Size) -> List<Date> {
   proved require are_within(group.clues, group.events.size)
+  proved require are_complete(found, group.clues, group.events.size)
 
   disputed = found.flat_map(conflict => conflict.clues)
+  proof the_rest_fit(Selection { left_out: disputed }, found, group.clues, group.events.size)
   agreed = narrow_without(group.events.size, group.clues, disputed)
   var search = Search(group.events.size, group.clues, found)
   var steps_left: Int = steps

@@ -67,16 +67,15 @@ fn sweep(edit ranges: [Range], clues: [Clue]) -> Bool {
   is_changed
 }
 
-// Returns a range for each event. The clues mustn't conflict.
+// Returns a range for each event.
 pub fn narrow(event_count: Size, clues: [Clue]) -> List<Range> {
+  proved require agree(clues, event_count)
   claim result.size == event_count and are_traced(result, clues)
 
   // A range has every year that the clues allow, and no other.
   claim every event in 0..event_count {
     every year: Int {
-      if agree(clues, event_count) {
-        result[event].years.has(year) == is_possible(clues, event_count, event, year)
-      }
+      result[event].years.has(year) == is_possible(clues, event_count, event, year)
     }
   }
 
@@ -85,15 +84,14 @@ pub fn narrow(event_count: Size, clues: [Clue]) -> List<Range> {
     if life.years.size == event_count and allow(clues, life) { include(result, life) }
   }
 
-  // It only gives up if the clues really do conflict.
-  claim before stop_at_conflict() { not agree(clues, event_count) }
+  claim run_out_of_sweeps never called
 
   var ranges = List.filled(event_count, Range {})
 
   // Each sweep carries a date at least one link further, and no chain visits an event twice.
   for sweeps in 0..event_count + 1 {
     invariant is_on_course(ranges, clues, sweeps, 0)
-    invariant sweeps <= event_count or not agree(clues, event_count)
+    invariant sweeps <= event_count
 
     prove every life: Life {
       every clue in clues {
@@ -106,12 +104,9 @@ pub fn narrow(event_count: Size, clues: [Clue]) -> List<Range> {
     }
 
     if not sweep(edit ranges, clues) {
-      if ranges.any(range => range.years.is_empty()) { stop_at_conflict() }
       prove every event in 0..event_count {
         every year: Int {
-          if agree(clues, event_count) {
-            ranges[event].years.has(year) == is_possible(clues, event_count, event, year)
-          }
+          ranges[event].years.has(year) == is_possible(clues, event_count, event, year)
         }
       } by {
         settled_ranges_are_exact(ranges, clues, event, year)
@@ -121,8 +116,7 @@ pub fn narrow(event_count: Size, clues: [Clue]) -> List<Range> {
     }
   }
 
-  stop_at_conflict()
+  run_out_of_sweeps()
 }
 
-// Only a conflict that the search missed could lead here, and it's better to stop than to misdate.
-fn stop_at_conflict() -> never { panic("clues that conflict were narrowed together") }
+fn run_out_of_sweeps() -> never { panic("clues that conflict were narrowed together") }

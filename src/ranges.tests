@@ -1,6 +1,3 @@
-import sim
-import tasks
-
 const flood = 0
 const move = 1
 const wedding = 2
@@ -25,13 +22,4 @@ test "a chain that's told backward is followed to its end" {
   var clues = List.filled_by(49, at => Clue { event: at, anchor: at + 1, gap: Span.exactly(1) })
   clues.push(Clue { event: 49, gap: Span.exactly(1900) })
   expect narrow(50, clues)[0].years == Span.exactly(1949)
-}
-
-test "clues that conflict stop the program, and don't give an event years that can't be" {
-  wrong = each(
-    Clue { event: flood, gap: Span.exactly(1960) },
-    Clue { event: flood, anchor: move, gap: Span.exactly(1) },
-  )
-  sim.allow_panics(1)
-  expect tasks.isolated(() => narrow(4, life + [wrong])) fails tasks.StopReport { .. }
 }

@@ -7,10 +7,10 @@ part versions_proof
 
 import ./chains { hold_end, pin_down }
 import ./clue {
-  Clue, Life, Selection, agree, agree_without, allow, allow_without, are_true_of, are_within,
-  is_possible, is_possible_without,
+  Clue, Life, Selection, agree_without, allow, allow_without, are_true_of, are_within, is_possible,
+  is_possible_without,
 }
-import ./conflicts { Conflict }
+import ./conflicts { Conflict, are_complete, the_rest_fit }
 import ./effort { Effort }
 import ./ranges { Range, are_traced }
 import ./reading { Rivalries, answers, settles }
@@ -43,13 +43,13 @@ pub type Search {
   known: Map<List<Size>, List<Range>> = Map(),
 }
   claim are_within(@clues, @event_count)
+    and are_complete(@rivalries.conflicts, @clues, @event_count)
   claim every left_out, found in @known {
     are_ranges_without(found, @clues, left_out, @event_count)
   }
 
-// `conflicts` has to have all of the clues' conflicts.
 pub fn Search.new(event_count: Size, clues: [Clue], conflicts: [Conflict]) -> Search {
-  proved require are_within(clues, event_count)
+  proved require are_within(clues, event_count) and are_complete(conflicts, clues, event_count)
   claim result.event_count == event_count
     and result.clues == clues
     and result.rivalries.conflicts == conflicts
@@ -93,6 +93,7 @@ pub fn Search.versions(edit self, event: Size, edit effort: Effort) -> List<Vers
     if not @known.has(left_out) {
       effort.spend(steps_to_narrow_clue * @clues.size)
       if @known.size == max_known_readings { @known.clear() }
+      proof the_rest_fit(Selection { left_out }, @rivalries.conflicts, @clues, @event_count)
       @known[left_out] = narrow_without(@event_count, @clues, left_out)
     }
 
@@ -187,7 +188,7 @@ fn is_covered(years: Span, versions: [Version]) -> Bool {
 }
 
 pub fn narrow_without(event_count: Size, clues: [Clue], left_out: [Size]) -> List<Range> {
-  proved require are_within(clues, event_count)
+  proved require are_within(clues, event_count) and agree_without(clues, left_out, event_count)
   claim are_ranges_without(result, clues, left_out, event_count)
 
   rest = without(clues, left_out)
@@ -197,7 +198,6 @@ pub fn narrow_without(event_count: Size, clues: [Clue], left_out: [Size]) -> Lis
 
   found = ranges.narrow(event_count, rest)
   prove are_traced(found, clues)
-  prove agree(rest, event_count) == agree_without(clues, left_out, event_count)
   prove every event in 0..event_count {
     every year: Int {
       is_possible(rest, event_count, event, year)

@@ -5,7 +5,7 @@ pub spec fn any_allows(versions: [Version], year: Int) -> Bool {
   any version in versions { version.years.has(year) }
 }
 
-// Whether these are just the years that the rest of the clues allow, supposing that they agree.
+// Whether these are just the years that the rest of the clues allow.
 pub spec fn is_range_without(
   years: Span,
   clues: [Clue],
@@ -13,10 +13,8 @@ pub spec fn is_range_without(
   event_count: Int,
   event: Int,
 ) -> Bool {
-  if agree_without(clues, left_out, event_count) {
-    every year: Int {
-      years.has(year) == is_possible_without(clues, left_out, event_count, event, year)
-    }
+  every year: Int {
+    years.has(year) == is_possible_without(clues, left_out, event_count, event, year)
   }
 }
 
