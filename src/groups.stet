@@ -1,8 +1,14 @@
 // Splits the events into groups that no clue ties together.
-part groups_proof
+part apart_proof, groups_proof
 
 import graph { UnionFind }
-import ./clue { Clue, are_within }
+import ./clue {
+  Clue, Life, Selection, agree_without, allow_without, are_within, is_possible_without, is_true_of,
+}
+import ./meaning {
+  all_but, filled_out, filling_makes_reading, fit_without, is_reading, no_clues_fit, orders_in,
+  some_reading_allows,
+}
 
 // `clues` refer to events by their places in `events`, and `sources` has their original positions.
 pub data Group { events: List<Size> = [], clues: List<Clue> = [], sources: List<Size> = [] }

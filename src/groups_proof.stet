@@ -9,19 +9,24 @@ pub spec fn is_renumbered(own: Clue, events: [Size], clue: Clue) -> Bool {
   }
 }
 
-// Whether the group has just the clues that name any of its events, each once.
-pub spec fn Group.is_part_of(self, clues: [Clue], event_count: Int) -> Bool {
+// Whether `own` are just the clues that name any of the group's events, each once.
+spec fn Group.has_share(self, own: [Clue], clues: [Clue], event_count: Int) -> Bool {
   @events.all_distinct(event => event)
     and @sources.all_distinct(source => source)
-    and @clues.size == @sources.size
-    and are_within(@clues, @events.size)
+    and own.size == @sources.size
+    and are_within(own, @events.size)
+    and are_within(clues, event_count)
     and (every event in @events { event < event_count })
     and (every at, source in @sources {
-      source < clues.size and is_renumbered(@clues[at], @events, clues[source])
+      source < clues.size and is_renumbered(own[at], @events, clues[source])
     })
     and every at, clue in clues {
       if @events.has(clue.event) or @events.has(clue.anchor else clue.event) { @sources.has(at) }
     }
+}
+
+pub spec fn Group.is_part_of(self, clues: [Clue], event_count: Int) -> Bool {
+  @has_share(@clues, clues, event_count)
 }
 
 proof fn is_shuffled(order: [Size], count: Int) {

@@ -20,6 +20,7 @@ pub spec fn is_reading(left_out: [Int], clues: [Clue], event_count: Int) -> Bool
 pub spec fn all_but(positions: [Int], unwanted: Int) -> [Int] {
   claim every at in positions { result.has(at) == (at != unwanted) }
   claim every at in result { positions.has(at) }
+  claim if positions.has(unwanted) { result.size < positions.size }
 
   positions.filter(at => at != unwanted)
 }
@@ -38,17 +39,32 @@ pub spec fn are_at_odds(members: [Size], clues: [Clue], event_count: Int) -> Boo
   }
 }
 
-pub proof fn fewer_clues_fit(clues: [Clue], left_out: [Int], more: [Int], event_count: Int) {
-  require every at in 0..clues.size {
-    if left_out.has(at) { more.has(at) }
-  }
+pub proof fn no_clues_fit(clues: [Clue], event_count: Size) {
+  claim fit_without(clues, range_list(0, clues.size), event_count)
 
-  claim if fit_without(clues, left_out, event_count) { fit_without(clues, more, event_count) }
+  spec life = Life { years: range_list(0, event_count) }
+  prove every at in 0..clues.size { range_list(0, clues.size).has(at) }
+  prove allow_without(clues, range_list(0, clues.size), life)
+    and allow_without(orders_in(clues), range_list(0, clues.size), life)
+}
 
-  prove every life: Life {
-    (if allow_without(clues, left_out, life) { allow_without(clues, more, life) })
-      and if allow_without(orders_in(clues), left_out, life) {
-        allow_without(orders_in(clues), more, life)
-      }
+// Takes clues back for as long as they fit.
+pub spec fn filled_out(left_out: [Int], clues: [Clue], event_count: Int) -> [Int] {
+  decreases left_out.size
+
+  at = left_out.find_where(clue => fit_without(clues, all_but(left_out, clue), event_count))
+    else return left_out
+  filled_out(all_but(left_out, left_out[at]), clues, event_count)
+}
+
+pub proof fn filling_makes_reading(left_out: [Int], clues: [Clue], event_count: Int) {
+  require fit_without(clues, left_out, event_count)
+  decreases left_out.size
+  claim is_reading(filled_out(left_out, clues, event_count), clues, event_count)
+  claim every clue in filled_out(left_out, clues, event_count) { left_out.has(clue) }
+
+  if left_out.find_where(clue => fit_without(clues, all_but(left_out, clue), event_count))
+      is some(at) {
+    filling_makes_reading(all_but(left_out, left_out[at]), clues, event_count)
   }
 }
