@@ -34,7 +34,7 @@ spec fn Group.drops_more(self, own: [Int], left_out: [Int]) -> Bool {
 }
 
 // Whether `left_out` has all that `own` has within the group, and all that `others` has outside it.
-spec fn Group.drops_both(
+pub spec fn Group.drops_both(
   self,
   left_out: [Int],
   own: [Int],

@@ -1,11 +1,20 @@
 // Dates every event, and finds every conflict. Groups of events that no clue ties together are
 // worked out separately, so that a tangle in one costs the others nothing.
-import ./clue { Clue, Selection, are_within }
-import ./conflicts { Conflict, are_complete, the_rest_fit }
+part dating_proof
+
+import ./chains { pin_down }
+import ./clue { Clue, Life, Selection, are_true_of, are_within, is_possible_without, is_true_of }
+import ./conflicts { Conflict, are_complete, break_all, is_real, the_rest_fit }
 import ./effort { Effort, TooTangled }
-import ./groups { Group }
-import ./span { Span }
-import ./versions { Search, Version, narrow_without, years_in }
+import ./groups { Group, group_allows_the_same, orders_are_shared, part_is_true, whole_fits }
+import ./meaning {
+  are_at_odds, fit_without, is_reading, no_clues_fit, orders_in, some_reading_allows,
+}
+import ./reading { are_the_conflicts, settles, settling_is_reading }
+import ./span { Span, any_has }
+import ./versions {
+  Search, Version, any_allows, are_from_readings, is_allowed_by, narrow_without, years_in,
+}
 
 // How long each group's two searches may go on. These come to a second or two.
 pub data Patience { conflict_steps: Size = 20_000_000, dating_steps: Size = 1_000_000_000 }
@@ -27,7 +36,13 @@ pub fn Date.versions(self) -> List<Version> {
 }
 
 // Returns the years, earliest first, or nothing if the event has no date.
-pub fn Date.years(self) -> List<Span> { years_in(@versions()) }
+pub fn Date.years(self) -> List<Span> {
+  claim every year: Int {
+    any_has(result, year) == (self is not :undated and @allows(year))
+  }
+
+  years_in(@versions())
+}
 
 pub data Dating {
   dates: List<Date>,
@@ -38,19 +53,55 @@ pub data Dating {
 pub fn date_events(event_names: [Text], clues: [Clue], patience: Patience = Patience {}) -> Dating {
   claim result.dates.size == event_names.size
 
+  // Unless it's too tangled, an event has every year that some reading allows, and no other.
+  claim every event, date in result.dates { date.is_exact(clues, event_names.size, event) }
+
+  // The remarks that support a range keep the event within it, with no help from any other.
+  claim every event, date in result.dates { date.is_supported(clues, event) }
+
+  // A conflict's clues can't all be right. Unless it says otherwise, no conflict is missing.
+  claim every conflict in result.conflicts { is_real(conflict, clues, event_names.size) }
+  claim if result.has_every_conflict { are_complete(result.conflicts, clues, event_names.size) }
+
   var dating = Dating { dates: List.filled(event_names.size, Date.tangled) }
-  for group in groups.split(event_names, clues) { dating.add_group(group, patience) }
+  parts = groups.split(event_names, clues)
+  proof nothing_is_searched(clues, event_names.size)
+  for done, group in parts {
+    invariant dating.dates.size == event_names.size and dating.is_right(clues)
+    invariant if dating.has_every_conflict {
+      are_complete_for(parts[..done], dating.conflicts, clues, event_names.size)
+    }
+
+    spec before = dating
+    dating.add_group(group, patience, proof_only(clues))
+    prove if dating.has_every_conflict {
+      are_complete_for(parts[..done] + [group], dating.conflicts, clues, event_names.size)
+    } by {
+      one_more_is_searched(
+        parts[..done],
+        group,
+        before.conflicts,
+        dating.conflicts,
+        clues,
+        event_names.size,
+      )
+    }
+  }
+
+  prove every at in 0..clues.size { is_searched(at, parts) }
   dating
 }
 
-fn Dating.add_group(edit self, group: Group, patience: Patience) {
-  proved require are_within(group.clues, group.events.size)
-  claim @dates.size == old @dates.size
+fn Dating.add_group(edit self, group: Group, patience: Patience, clues: ProofOnly<[Clue]>) {
+  proved require clues.size <= Size.max_items()
+    and group.is_part_of(clues, @dates.size)
+    and @is_right(clues)
+  claim @dates.size == old @dates.size and @is_right(clues)
+  claim every conflict in old @conflicts { @conflicts.has(conflict) }
+  claim if @has_every_conflict { old @has_every_conflict and cover(@conflicts, group) }
 
   findings = conflicts.find(group.events.size, group.clues, Effort(patience.conflict_steps))
-  for conflict in findings.conflicts {
-    @conflicts.push(Conflict { ..conflict, clues: group.sources_of(conflict.clues).sorted() })
-  }
+  @conflicts += conflicts_with_sources(group, findings.conflicts, clues, proof_only(@dates.size))
 
   // The events stay tangled, since any date might take sides in a conflict that wasn't found.
   if not findings.is_complete {
@@ -59,13 +110,72 @@ fn Dating.add_group(edit self, group: Group, patience: Patience) {
   }
 
   for place, date in dates_of(group, findings.conflicts, patience.dating_steps) {
+    invariant @dates.size == old @dates.size and @is_right(clues)
+
+    proof date_holds_outside(date, group, place, clues, @dates.size)
     @dates[group.events[place]] = date
   }
 }
 
+fn conflicts_with_sources(
+  group: Group,
+  found: [Conflict],
+  clues: ProofOnly<[Clue]>,
+  event_count: ProofOnly<Size>,
+) -> List<Conflict> {
+  proved require clues.size <= Size.max_items() and group.is_part_of(clues, event_count)
+  proved require every conflict in found { is_real(conflict, group.clues, group.events.size) }
+  claim every conflict in result { is_real(conflict, clues, event_count) }
+  claim if are_complete(found, group.clues, group.events.size) { cover(result, group) }
+
+  var listed = List<Conflict>()
+  for done, conflict in found {
+    invariant listed.size == done
+    invariant every at, other in listed {
+      is_real(other, clues, event_count) and are_sources(other.clues, found[at].clues, group)
+    }
+
+    members = group.sources_of(conflict.clues).sorted()
+    prove are_sources(members, conflict.clues, group)
+    proof orders_are_shared(group, clues, event_count)
+    proof odds_hold_outside(members, conflict.clues, group, group.clues, clues, event_count)
+    proof odds_hold_outside(
+      members,
+      conflict.clues,
+      group,
+      orders_in(group.clues),
+      orders_in(clues),
+      event_count,
+    )
+    listed.push(Conflict { clues: members, fault: conflict.fault })
+  }
+
+  prove every selection: Selection {
+    if are_complete(found, group.clues, group.events.size)
+        and break_all(selection.left_out, listed) {
+      fit_without(group.clues, group.own_positions(selection.left_out), group.events.size)
+    }
+  } by {
+    prove every at, conflict in found {
+      any clue in listed[at].clues { selection.left_out.has(clue) }
+    }
+
+    the_rest_fit(
+      Selection { left_out: group.own_positions(selection.left_out) },
+      found,
+      group.clues,
+      group.events.size,
+    )
+  }
+
+  listed
+}
+
 fn dates_of(group: Group, found: [Conflict], steps: Size) -> List<Date> {
   proved require are_within(group.clues, group.events.size)
-  proved require are_complete(found, group.clues, group.events.size)
+  proved require are_the_conflicts(found, group.clues, group.events.size)
+  claim result.size == group.events.size
+    and every place, date in result { date.is_right_in(group, place) }
 
   disputed = found.flat_map(conflict => conflict.clues)
   proof the_rest_fit(Selection { left_out: disputed }, found, group.clues, group.events.size)
@@ -74,14 +184,19 @@ fn dates_of(group: Group, found: [Conflict], steps: Size) -> List<Date> {
   var steps_left: Int = steps
   var dates = List<Date>()
   for event in 0..group.events.size {
+    invariant dates.size == event and every place, date in dates { date.is_right_in(group, place) }
+    invariant search.event_count == group.events.size
+      and search.clues == group.clues
+      and search.rivalries.conflicts == found
+
     // A hard event can have more than an equal share, but none gets less.
     share = max(steps_left / 4, steps / group.events.size)
     var effort = Effort(share)
-    date = date_from(
-      group,
-      search.versions(event, edit effort),
-      Version(agreed, group.clues, event),
-    ) catch TooTangled(_) {
+    date = {
+      versions = search.versions(event, edit effort)
+      proof versions_are_exact(versions, found, group.clues, group.events.size, event)
+      date_from(group, versions, Version(agreed, group.clues, event))
+    } catch TooTangled(_) {
       :tangled
     }
 
@@ -93,6 +208,12 @@ fn dates_of(group: Group, found: [Conflict], steps: Size) -> List<Date> {
 }
 
 fn date_from(group: Group, versions: [Version], agreed: Version) -> Date {
+  claim result is not :tangled
+    and every year: Int { result.allows(year) == any_allows(versions, year) }
+  claim every version in result.listed() {
+    is_copy(version, agreed, group) or any own in versions { is_copy(version, own, group) }
+  }
+
   years = years_in(versions)
   if years == [Span {}] { return :undated }
   if years == [agreed.years] { return :agreed(with_sources(group, agreed)) }
@@ -100,5 +221,7 @@ fn date_from(group: Group, versions: [Version], agreed: Version) -> Date {
 }
 
 fn with_sources(group: Group, version: Version) -> Version {
+  claim is_copy(result, version, group)
+
   Version { ..version, support: group.sources_of(version.support) }
 }

@@ -10,7 +10,7 @@ pub spec fn is_renumbered(own: Clue, events: [Size], clue: Clue) -> Bool {
 }
 
 // Whether `own` are just the clues that name any of the group's events, each once.
-spec fn Group.has_share(self, own: [Clue], clues: [Clue], event_count: Int) -> Bool {
+pub spec fn Group.has_share(self, own: [Clue], clues: [Clue], event_count: Int) -> Bool {
   @events.all_distinct(event => event)
     and @sources.all_distinct(source => source)
     and own.size == @sources.size

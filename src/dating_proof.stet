@@ -1,0 +1,223 @@
+// What it means for a date to be right, and why what's found in a group is right for the interview.
+part of dating
+
+pub spec fn Date.listed(self) -> [Version] {
+  match self {
+    :agreed(version) => [version]
+    :disputed(versions) => versions
+    :undated | :tangled => []
+  }
+}
+
+pub spec fn Date.allows(self, year: Int) -> Bool { self is :undated or any_allows(@listed(), year) }
+
+pub spec fn Date.is_exact(self, clues: [Clue], event_count: Int, event: Int) -> Bool {
+  self is :tangled or every year: Int {
+    @allows(year) == some_reading_allows(clues, event_count, event, year)
+  }
+}
+
+pub spec fn Date.is_supported(self, clues: [Clue], event: Int) -> Bool {
+  every version in @listed() {
+    (every at in version.support { at < clues.size })
+      and pin_down(version.support, clues, event, version.years)
+  }
+}
+
+pub spec fn Dating.is_right(self, clues: [Clue]) -> Bool {
+  (every conflict in @conflicts { is_real(conflict, clues, @dates.size) })
+    and every event, date in @dates {
+      date.is_exact(clues, @dates.size, event) and date.is_supported(clues, event)
+    }
+}
+
+// Whether `sources` are the interview's positions for just these clues of the group.
+spec fn are_sources(sources: [Size], own: [Size], group: Group) -> Bool {
+  (every at in own { at < group.sources.size and sources.has(group.sources[at]) })
+    and every source in sources {
+      any at in own { group.sources.get(at) == source }
+    }
+}
+
+spec fn is_copy(version: Version, own: Version, group: Group) -> Bool {
+  version.years == own.years and are_sources(version.support, own.support, group)
+}
+
+spec fn Date.is_right_in(self, group: Group, place: Int) -> Bool {
+  @is_exact(group.clues, group.events.size, place) and every version in @listed() {
+    any own: Version {
+      is_copy(version, own, group) and pin_down(own.support, group.clues, place, own.years)
+    }
+  }
+}
+
+proof fn versions_are_exact(
+  versions: [Version],
+  found: [Conflict],
+  clues: [Clue],
+  event_count: Int,
+  event: Int,
+) {
+  require are_the_conflicts(found, clues, event_count),
+    are_from_readings(versions, clues, found, event_count, event)
+  require every reading: Selection {
+    every year: Int {
+      if is_allowed_by(reading, clues, found, event_count, event, year) {
+        any_allows(versions, year)
+      }
+    }
+  }
+
+  claim every year: Int {
+    any_allows(versions, year) == some_reading_allows(clues, event_count, event, year)
+  }
+
+  prove every reading: Selection {
+    settles(reading.left_out, found) == is_reading(reading.left_out, clues, event_count)
+  } by {
+    settling_is_reading(reading.left_out, found, clues, event_count)
+  }
+}
+
+proof fn sources_are_true(
+  sources: [Size],
+  own: [Size],
+  group: Group,
+  own_clues: [Clue],
+  clues: [Clue],
+  life: Life,
+) {
+  require group.has_share(own_clues, clues, life.years.size), are_sources(sources, own, group)
+  claim if are_true_of(sources, clues, life) {
+    are_true_of(own, own_clues, group.part_of_life(life))
+  }
+
+  part_is_true(group, own_clues, clues, life)
+}
+
+proof fn odds_hold_outside(
+  sources: [Size],
+  own: [Size],
+  group: Group,
+  own_clues: [Clue],
+  clues: [Clue],
+  event_count: Int,
+) {
+  require group.has_share(own_clues, clues, event_count), are_sources(sources, own, group)
+  claim if are_at_odds(own, own_clues, group.events.size) {
+    are_at_odds(sources, clues, event_count)
+  }
+
+  prove every life: Life {
+    if life.years.size == event_count and are_true_of(sources, clues, life) {
+      are_true_of(own, own_clues, group.part_of_life(life))
+    }
+  } by {
+    sources_are_true(sources, own, group, own_clues, clues, life)
+  }
+}
+
+proof fn date_holds_outside(
+  date: Date,
+  group: Group,
+  place: Int,
+  clues: [Clue],
+  event_count: Size,
+) {
+  require group.is_part_of(clues, event_count),
+    0 <= place < group.events.size,
+    date.is_right_in(group, place)
+  claim date.is_exact(clues, event_count, group.events[place])
+    and date.is_supported(clues, group.events[place])
+
+  prove every year: Int {
+    some_reading_allows(group.clues, group.events.size, place, year)
+      == some_reading_allows(clues, event_count, group.events[place], year)
+  } by {
+    group_allows_the_same(group, clues, event_count, place, year)
+  }
+
+  prove every version in date.listed() {
+    every own: Version {
+      every life: Life {
+        if is_copy(version, own, group) and are_true_of(version.support, clues, life) {
+          are_true_of(own.support, group.clues, group.part_of_life(life))
+        }
+      }
+    }
+  }
+}
+
+// Whether breaking all of these conflicts is enough to make the group's clues fit.
+spec fn cover(conflicts: [Conflict], group: Group) -> Bool {
+  every selection: Selection {
+    if break_all(selection.left_out, conflicts) {
+      fit_without(group.clues, group.own_positions(selection.left_out), group.events.size)
+    }
+  }
+}
+
+spec fn is_searched(clue: Int, searched: [Group]) -> Bool {
+  any group in searched {
+    any source in group.sources { source == clue }
+  }
+}
+
+spec fn keeps_only(selection: Selection, searched: [Group], clue_count: Int) -> Bool {
+  every at in 0..clue_count { selection.left_out.has(at) or is_searched(at, searched) }
+}
+
+// Whether no conflict is missing among the clues of these groups.
+spec fn are_complete_for(
+  searched: [Group],
+  conflicts: [Conflict],
+  clues: [Clue],
+  event_count: Int,
+) -> Bool {
+  every selection: Selection {
+    if break_all(selection.left_out, conflicts) and keeps_only(selection, searched, clues.size) {
+      fit_without(clues, selection.left_out, event_count)
+    }
+  }
+}
+
+proof fn nothing_is_searched(clues: [Clue], event_count: Size) {
+  claim are_complete_for([], [], clues, event_count)
+
+  no_clues_fit(clues, event_count)
+}
+
+proof fn one_more_is_searched(
+  searched: [Group],
+  group: Group,
+  before: [Conflict],
+  after: [Conflict],
+  clues: [Clue],
+  event_count: Int,
+) {
+  require group.is_part_of(clues, event_count),
+    are_complete_for(searched, before, clues, event_count)
+  require cover(after, group), every conflict in before { after.has(conflict) }
+  claim are_complete_for(searched + [group], after, clues, event_count)
+
+  prove every selection: Selection {
+    if break_all(selection.left_out, after)
+        and keeps_only(selection, searched + [group], clues.size) {
+      fit_without(clues, selection.left_out, event_count)
+    }
+  } by {
+    spec others = Selection {
+      left_out: selection.left_out + group.sources.map(source => Int(source)),
+    }
+
+    prove break_all(others.left_out, before) and keeps_only(others, searched, clues.size)
+    whole_fits(
+      group,
+      clues,
+      event_count,
+      group.own_positions(selection.left_out),
+      others.left_out,
+      selection.left_out,
+    )
+  }
+}
