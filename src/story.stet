@@ -1,8 +1,13 @@
 // An interview with its dates worked out, and the two orders in which it can be read.
+part story_proof
+
+import ./clue { Clue, Selection }
+import ./conflicts { break_all, is_real }
 import ./dating { Date }
-import ./disputes { Dispute }
+import ./disputes { Dispute, lists_all_sides }
 import ./interview { Interview, Passage, Remark }
 import ./loops
+import ./meaning { fit_without }
 import ./versions
 
 pub type Order = told | lived
@@ -23,6 +28,23 @@ pub type Story {
   told: List<Stop>,
   lived: List<Stop>,
 }
+  // The dates that the screens show are exact and supported, for the interview's own remarks.
+  claim @dates.size == @interview.event_names.size
+  claim every event, date in @dates {
+    date.is_exact(clues_in(@interview), @dates.size, event)
+      and date.is_supported(clues_in(@interview), event)
+  }
+  // Remarks that can't all be right are in a dispute, unless the story says that some may be
+  // missing.
+  claim if @has_every_conflict {
+    shows_every_conflict(@disputes, clues_in(@interview), @dates.size)
+  }
+  // A dispute lists just the remarks of its conflicts, and those really can't all be right.
+  claim every dispute in @disputes {
+    lists_all_sides(dispute) and every conflict in dispute.conflicts {
+      is_real(conflict, clues_in(@interview), @dates.size)
+    }
+  }
   // No passage is missing from either order, whether or not it has a date.
   claim reaches_all(@told, @interview.passages.size)
   claim reaches_all(@lived, @interview.passages.size)
@@ -37,31 +59,6 @@ pub type Story {
   }
   // Told order is the file's.
   claim @told.sorted((a, b) => a.passage < b.passage)
-
-spec fn reaches_all(stops: [Stop], passage_count: Int) -> Bool {
-  every passage in 0..passage_count {
-    any stop in stops { stop.passage == passage }
-  }
-}
-
-spec fn has_each_telling(stops: [Stop], passages: [Passage]) -> Bool {
-  every at, passage in passages {
-    every event in passage.events {
-      any stop in stops { stop.passage == at and stop.event == event }
-    }
-  }
-}
-
-spec fn has_only_tellings(stops: [Stop], passages: [Passage]) -> Bool {
-  every stop in stops {
-    passages.get(stop.passage) is some(passage)
-      and if stop.event is some(event) {
-        passage.events.has(event)
-      } else {
-        passage.events.size == 0
-      }
-  }
-}
 
 pub fn Story.new(take source: Interview) -> Story {
   require every passage in source.passages {

@@ -1,5 +1,4 @@
 import random
-import ./clue { Clue }
 import ./model
 import ./samples { earlier, named, remembered, small_interview }
 
