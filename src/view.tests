@@ -1,4 +1,5 @@
 // A Session runs the view with no terminal.
+import random
 import extra/tui { Frame }
 import ./interview
 import ./story { Story }
@@ -62,6 +63,31 @@ test "scrolling shows every word of long passages, in either order" {
   key = each("j", " ")
   for _ in 0..100 { seen.add(terminal.press(key).text()) }
   for number in 0..300 { expect seen.contains("w{number}.") }
+}
+
+test "the wheel scrolls through a long passage, and back to its start" {
+  words = List.filled_by(150, number => "w{number}.")
+  var terminal = open(words.join(" "), (60, 14))
+  start = terminal.press("").text()
+  down = terminal.read_on("\x1b[<65;10;5M")
+  up = terminal.read_on(each("\x1b[<64;10;5M", "k", "b"))
+  expect words.all(word => down.contains(word) and up.contains(word))
+  expect terminal.press("").text() == start
+}
+
+test "every passage of a drawn interview can be read, in either order" (seed: u64) {
+  var rng = random.new(seed), clues = List<Text>()
+  for _ in 0..=rng.below(10) {
+    (a, b) = (rng.below(5), 1 + rng.below(4))
+    clue = if rng.below(3) == 0 { "e{a} in {1950 + b}" } else { "e{a} after e{(a + b) % 5}" }
+    clues.push(if rng.below(3) == 0 { "{clue}\n@about e{b}" } else { clue })
+  }
+
+  (text, word_count) = interview_with(5, clues)
+  var terminal = open("{text}\nw{word_count}.", (50 + rng.below(50), 12 + rng.below(15)))
+  _ = terminal.press(["", "og"][rng.below(2)])
+  seen = terminal.read_on(["j", " "][rng.below(2)])
+  for number in 0..=word_count { expect seen.contains("w{number}.") }
 }
 
 test "no keys break a screen of any size" (choices: List<u8>, columns: u8, rows: u8) {

@@ -34,3 +34,5 @@ pub fn date_run(date: Date) -> Run {
 
 expect span_text(Span.between(1950, 1952)) == "1950–1952"
 expect span_text(Span { last: 1952 }) == "up to 1952"
+expect span_text(Span { first: 1952 }) == "1952 onward"
+expect date_run(:tangled).text == "too tangled to date"
