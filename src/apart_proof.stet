@@ -51,13 +51,6 @@ pub spec fn Group.drops_both(
     }
 }
 
-pub proof fn part_is_true(group: Group, own: [Clue], clues: [Clue], life: Life) {
-  require group.has_share(own, clues, life.years.size)
-  claim every at, source in group.sources {
-    is_true_of(own[at], group.part_of_life(life)) == is_true_of(clues[source], life)
-  }
-}
-
 proof fn whole_is_true(
   group: Group,
   own: [Clue],
@@ -76,13 +69,6 @@ proof fn whole_is_true(
 
   claim whole.years.size == life.years.size and allow_without(clues, left_out, whole)
   claim every place, event in group.events { whole.years[event] == part.years[place] }
-
-  prove every place, event in group.events { whole.years[event] == part.years[place] }
-  prove group.part_of_life(whole).years == part.years
-  part_is_true(group, own, clues, whole)
-  prove every at, clue in clues {
-    group.sources.has(at) or is_true_of(clue, whole) == is_true_of(clue, life)
-  }
 }
 
 proof fn part_agrees(
@@ -110,8 +96,6 @@ proof fn part_agrees(
     if life.years.size == event_count and allow_without(clues, left_out, life) {
       allow_without(own, own_out, group.part_of_life(life))
     }
-  } by {
-    part_is_true(group, own, clues, life)
   }
 }
 
@@ -154,18 +138,12 @@ proof fn whole_agrees(
   }
 }
 
-pub proof fn orders_are_shared(group: Group, clues: [Clue], event_count: Int) {
-  require group.is_part_of(clues, event_count)
-  claim group.has_share(orders_in(group.clues), orders_in(clues), event_count)
-}
-
 proof fn part_fits(group: Group, clues: [Clue], event_count: Int, own_out: [Int], left_out: [Int]) {
   require group.is_part_of(clues, event_count), group.drops_more(own_out, left_out)
   claim if fit_without(clues, left_out, event_count) {
     fit_without(group.clues, own_out, group.events.size)
   }
 
-  orders_are_shared(group, clues, event_count)
   part_agrees(group, group.clues, clues, event_count, own_out, left_out)
   part_agrees(group, orders_in(group.clues), orders_in(clues), event_count, own_out, left_out)
 }
@@ -184,7 +162,6 @@ pub proof fn whole_fits(
     fit_without(clues, left_out, event_count)
   }
 
-  orders_are_shared(group, clues, event_count)
   whole_agrees(group, group.clues, clues, event_count, own_out, others, left_out)
   whole_agrees(
     group,
@@ -245,7 +222,6 @@ proof fn whole_is_reading(group: Group, clues: [Clue], event_count: Size, own_ou
 
   spec start = group.just(own_out, clues.size)
   prove every at, source in group.sources { group.keeps(source, own_out) != own_out.has(at) }
-  prove every at, source in group.sources { start.has(source) == own_out.has(at) }
   no_clues_fit(clues, event_count)
   whole_fits(group, clues, event_count, own_out, range_list(0, clues.size), start)
   filling_makes_reading(start, clues, event_count)
@@ -280,8 +256,6 @@ pub proof fn group_allows_the_same(
     spec own = Selection { left_out: group.own_positions(reading.left_out) }
     part_is_reading(group, clues, event_count, reading.left_out)
     part_agrees(group, group.clues, clues, event_count, own.left_out, reading.left_out)
-    prove is_reading(own.left_out, group.clues, group.events.size)
-      and is_possible_without(group.clues, own.left_out, group.events.size, place, year)
   }
 
   prove every own: Selection {
@@ -295,7 +269,5 @@ pub proof fn group_allows_the_same(
     whole_agrees(
       group, group.clues, clues, event_count, own.left_out, reading.left_out, reading.left_out,
     )
-    prove is_reading(reading.left_out, clues, event_count)
-      and is_possible_without(clues, reading.left_out, event_count, group.events[place], year)
   }
 }

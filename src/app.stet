@@ -73,10 +73,6 @@ pub fn App.go_to_undated(edit self) {
     }
   }
 
-  prove every stop in @stops() {
-    if stop.event is some(event) { event < @story.dates.size }
-  }
-
   @position = @seek(:forward, stop => not @story.value.is_dated(stop)) else return
 }
 

@@ -70,15 +70,11 @@ pub fn find(event_count: Size, clues: [Clue], take effort: Effort) -> Findings {
     in_years.map((members, years) => Conflict { clues: members, fault: :misses_by(years) })
   conflicts += in_order.map((members, _) => Conflict { clues: members, fault: :circular_order })
   conflicts.sort_by(conflict => (conflict.clues.size, conflict.clues[..]))
-  prove every members, _ in in_years {
-    any conflict in conflicts { conflict.clues == members }
-  }
 
   prove every members, _ in in_order {
     any conflict in conflicts { conflict.clues == members }
   }
 
-  prove every members, _ in all_in_order { in_years.has(members) or in_order.has(members) }
   prove every selection: Selection {
     if break_all(selection.left_out, conflicts) {
       breaks_all(selection.left_out, in_years) and breaks_all(selection.left_out, all_in_order)

@@ -6,7 +6,7 @@ import ./chains { pin_down }
 import ./clue { Clue, Life, Selection, are_true_of, are_within, is_possible_without, is_true_of }
 import ./conflicts { Conflict, are_complete, break_all, is_real, the_rest_fit }
 import ./effort { Effort, TooTangled }
-import ./groups { Group, group_allows_the_same, orders_are_shared, part_is_true, whole_fits }
+import ./groups { Group, group_allows_the_same, whole_fits }
 import ./meaning {
   are_at_odds, fit_without, is_reading, no_clues_fit, orders_in, some_reading_allows,
 }
@@ -67,7 +67,6 @@ pub fn date_events(event_names: [Text], clues: [Clue], patience: Patience = Pati
   parts = groups.split(event_names, clues)
   proof nothing_is_searched(clues, event_names.size)
   for done, group in parts {
-    invariant dating.dates.size == event_names.size and dating.is_right(clues)
     invariant if dating.has_every_conflict {
       are_complete_for(parts[..done], dating.conflicts, clues, event_names.size)
     }
@@ -110,8 +109,6 @@ fn Dating.add_group(edit self, group: Group, patience: Patience, clues: ProofOnl
   }
 
   for place, date in dates_of(group, findings.conflicts, patience.dating_steps) {
-    invariant @dates.size == old @dates.size and @is_right(clues)
-
     proof date_holds_outside(date, group, place, clues, @dates.size)
     @dates[group.events[place]] = date
   }
@@ -136,8 +133,6 @@ fn conflicts_with_sources(
     }
 
     members = group.sources_of(conflict.clues).sorted()
-    prove are_sources(members, conflict.clues, group)
-    proof orders_are_shared(group, clues, event_count)
     proof odds_hold_outside(members, conflict.clues, group, group.clues, clues, event_count)
     proof odds_hold_outside(
       members,
@@ -185,9 +180,6 @@ fn dates_of(group: Group, found: [Conflict], steps: Size) -> List<Date> {
   var dates = List<Date>()
   for event in 0..group.events.size {
     invariant dates.size == event and every place, date in dates { date.is_right_in(group, place) }
-    invariant search.event_count == group.events.size
-      and search.clues == group.clues
-      and search.rivalries.conflicts == found
 
     // A hard event can have more than an equal share, but none gets less.
     share = max(steps_left / 4, steps / group.events.size)

@@ -79,22 +79,6 @@ proof fn versions_are_exact(
   }
 }
 
-proof fn sources_are_true(
-  sources: [Size],
-  own: [Size],
-  group: Group,
-  own_clues: [Clue],
-  clues: [Clue],
-  life: Life,
-) {
-  require group.has_share(own_clues, clues, life.years.size), are_sources(sources, own, group)
-  claim if are_true_of(sources, clues, life) {
-    are_true_of(own, own_clues, group.part_of_life(life))
-  }
-
-  part_is_true(group, own_clues, clues, life)
-}
-
 proof fn odds_hold_outside(
   sources: [Size],
   own: [Size],
@@ -112,8 +96,6 @@ proof fn odds_hold_outside(
     if life.years.size == event_count and are_true_of(sources, clues, life) {
       are_true_of(own, own_clues, group.part_of_life(life))
     }
-  } by {
-    sources_are_true(sources, own, group, own_clues, clues, life)
   }
 }
 

@@ -41,7 +41,6 @@ pub fn parse(text: Str) -> Interview {
   }
 
   for at, paragraph in found {
-    invariant has_remarks_in_place(parser.interview)
     invariant if mistakes.is_empty() { is_read_from(parser.interview, found[..at]) }
 
     parser.add_paragraph(paragraph, edit mistakes)

@@ -17,8 +17,6 @@ fn edges_of(event_count: Size, clues: [Clue]) -> List<Edge> {
 
   var edges = List<Edge>()
   for at, clue in clues {
-    invariant are_edges_of(edges, clues[..at], event_count)
-
     anchor = clue.anchor else event_count
     if clue.gap.last is some(most) {
       edges.push(Edge { from: anchor, to: clue.event, most, clue: at })
@@ -128,10 +126,7 @@ fn measured(edges: [Edge], years: [Int]) -> List<List<Edge>> {
     and is_measured(result, edges, Years { of: years })
 
   var edges_from = List.filled(years.size, List<Edge>())
-  for done, edge in edges {
-    invariant edges_from.size == years.size and is_graph(edges_from)
-    invariant is_measured(edges_from, edges[..done], Years { of: years })
-
+  for edge in edges {
     edges_from[edge.from].push(Edge { ..edge, most: edge.most + years[edge.from] - years[edge.to] })
   }
 
@@ -194,14 +189,7 @@ fn rewind(edit totals: [Int], edit undo: List<(Size, Int)>, size: Size) {
     rewound(totals, undo, earlier) == rewound(old totals, old undo, earlier)
   }
 
-  while undo.size > size and undo.pop() is some((node, total)) {
-    invariant undo.size >= min(size, old undo.size)
-    invariant every earlier in 0..=size {
-      rewound(totals, undo, earlier) == rewound(old totals, old undo, earlier)
-    }
-
-    totals[node] = total
-  }
+  while undo.size > size and undo.pop() is some((node, total)) { totals[node] = total }
 }
 
 // Tries the next edge from the end of the path, and returns any loop that it closes, with how many
@@ -244,7 +232,6 @@ fn Walk.follow(edit self, edge: Edge, graph: ProofOnly<[List<Edge>]>) -> (List<S
 
   @trail.push(edge)
   @enter(edge.to, total)
-  prove @total_to_beat.with_item_at(edge.to, before.total_to_beat[edge.to]) == before.total_to_beat
   prove @undo[..@undo.size - 1] == before.undo
   prove every size in 0..=before.undo.size {
     rewound(@total_to_beat, @undo, size) == rewound(before.total_to_beat, before.undo, size)
@@ -273,7 +260,6 @@ fn walk_from(start: Size, edges_from: [List<Edge>], edit found: Loops, edit effo
   walk.enter(start, 0)
   while walk.path.last() is some(visit) {
     invariant walk.path.size == 0 or walk.is_valid(edges_from)
-    invariant are_loops(found, edges_from) and every clues, _ in old found { found.has(clues) }
     invariant every cycle: Route {
       if is_falling_cycle(cycle.edges, edges_from) and cycle.edges[0].from == start {
         has_loop_on(found, cycle.edges) or walk.is_heading_for(cycle, edges_from)

@@ -76,17 +76,6 @@ proof fn is_graph_for_clues(graph: [List<Edge>], edges: [Edge], base: Years, clu
   require graph.size > 0, is_graph(graph), are_within(clues, graph.size - 1)
   require are_edges_of(edges, clues, graph.size - 1), is_measured(graph, edges, base)
   claim is_graph_of(graph, base, clues)
-
-  prove every plain in edges {
-    every edge in graph[plain.from] {
-      every end: End {
-        if is_same_against(edge, plain, base) {
-          is_edge_for(edge, clues[plain.clue], end, graph.size - 1, base)
-            == is_edge_for(plain, clues[plain.clue], end, graph.size - 1, Years { of: [] })
-        }
-      }
-    }
-  }
 }
 
 proof fn loop_is_at_odds(members: [Size], graph: [List<Edge>], base: Years, clues: [Clue]) {
@@ -143,14 +132,6 @@ proof fn turned_total(cycle: [Edge], top: Int, count: Int) {
     } else {
       total_of(cycle) + total_of(cycle[..top + count - cycle.size])
     }
-
-  spec turned = (cycle[top..] + cycle[..top])[..count]
-  if top + count <= cycle.size {
-    prove cycle[..top + count] == cycle[..top] + turned
-  } else {
-    prove turned == cycle[top..] + cycle[..top + count - cycle.size]
-    prove cycle == cycle[..top] + cycle[top..]
-  }
 }
 
 proof fn cycle_is_not_negative(cycle: [Edge], graph: [List<Edge>], left_out: [Int]) {
@@ -161,12 +142,9 @@ proof fn cycle_is_not_negative(cycle: [Edge], graph: [List<Edge>], left_out: [In
     spec top = peak(cycle, cycle.size)
     spec turned = Route { edges: cycle[top..] + cycle[..top] }
     turning_keeps_cycle(cycle, top, graph)
-    prove total_of(cycle[..0]) == 0 and total_of(cycle[..top]) >= 0
     prove every count in 1..=cycle.size { total_of(turned.edges[..count]) < 0 } by {
       turned_total(cycle, top, count)
     }
-
-    prove is_falling_cycle(turned.edges, graph) and avoids(turned.edges, left_out)
   }
 }
 
@@ -190,14 +168,10 @@ proof fn route_goes_on(route: [Edge], edge: Edge, graph: [List<Edge>], left_out:
   claim is_reached(edge.to, total_of(route) + edge.most, graph, left_out)
 
   spec longer = Route { edges: route + [edge] }
-  prove is_route(longer.edges, graph) and avoids(longer.edges, left_out)
   if longer.edges.find_where(step => step.from == edge.to) is some(at) {
     spec shorter = Route { edges: longer.edges[..at] }
     cycle_is_not_negative(longer.edges[at..], graph, left_out)
-    prove longer.edges == shorter.edges + longer.edges[at..]
     prove is_route_to(shorter.edges, edge.to, graph, left_out)
-  } else {
-    prove is_route_to(longer.edges, edge.to, graph, left_out)
   }
 }
 

@@ -43,7 +43,6 @@ pub proof fn no_clues_fit(clues: [Clue], event_count: Size) {
   claim fit_without(clues, range_list(0, clues.size), event_count)
 
   spec life = Life { years: range_list(0, event_count) }
-  prove every at in 0..clues.size { range_list(0, clues.size).has(at) }
   prove allow_without(clues, range_list(0, clues.size), life)
     and allow_without(orders_in(clues), range_list(0, clues.size), life)
 }

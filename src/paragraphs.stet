@@ -18,7 +18,6 @@ pub fn split(lines: [Text]) -> List<Paragraph> {
     invariant every i, paragraph in paragraphs { is_made_of(paragraph, blocks_in(lines[..at])[i]) }
     invariant is_made_of(current, blocks_in(lines[..at])[paragraphs.size])
 
-    prove line.is_blank() == is_blank(line) and line.starts_with("@") == is_tag(line)
     if line.is_blank() {
       paragraphs.push(replace(edit current, Paragraph {}))
     } else if line.starts_with("@") {

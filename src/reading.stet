@@ -16,8 +16,6 @@ pub fn Rivalries.new(clue_count: Size, conflicts: [Conflict]) -> Rivalries {
 
   var of_clue = List.filled(clue_count, List<Size>())
   for at, conflict in conflicts {
-    invariant is_index(of_clue, conflicts[..at])
-
     spec before = of_clue
     for done, clue in conflict.clues {
       invariant of_clue.size == before.size
@@ -60,7 +58,6 @@ fn Draft.keep(edit self, clue: Size, rivalries: Rivalries) -> Bool {
   @standings[clue] = :kept
   for done, conflict in rivalries.of_clue[clue] {
     invariant has_kept(old @standings, @standings, clue) and @missing.size == old @missing.size
-    invariant has_reasons(@standings, rivalries.conflicts)
     invariant every at, missing in @missing {
       if rivalries.of_clue[clue][..done].has(at) {
         is_up_to_date(missing, @standings, rivalries.conflicts[at])

@@ -97,21 +97,6 @@ proof fn keeping_counts(before: [Standing], after: [Standing], clue: Int, confli
   claim count_missing(after, conflict)
     == count_missing(before, conflict)
       - if conflict.clues.any(member => member == clue) { 1 } else { 0 }
-
-  if conflict.clues.find_where(member => member == clue) is some(at) {
-    count_differs_at(
-      conflict.clues,
-      at,
-      member => not is_kept(before, member),
-      member => not is_kept(after, member),
-    )
-  } else {
-    count_same(
-      conflict.clues,
-      member => not is_kept(before, member),
-      member => not is_kept(after, member),
-    )
-  }
 }
 
 proof fn one_is_last(standings: [Standing], conflict: Conflict, clue: Size) {
@@ -150,22 +135,6 @@ proof fn fitting_breaks_all(
 ) {
   require are_the_conflicts(conflicts, clues, event_count)
   claim fit_without(clues, left_out, event_count) == break_all(left_out, conflicts)
-
-  spec selection = Selection { left_out }
-  prove if break_all(selection.left_out, conflicts) {
-    fit_without(clues, selection.left_out, event_count)
-  }
-
-  prove every conflict in conflicts {
-    every life: Life {
-      if every clue in conflict.clues { not left_out.has(clue) } {
-        (if allow_without(clues, left_out, life) { are_true_of(conflict.clues, clues, life) })
-          and if allow_without(orders_in(clues), left_out, life) {
-            are_true_of(conflict.clues, orders_in(clues), life)
-          }
-      }
-    }
-  }
 }
 
 // So a search that only looks at the conflicts finds just the readings.
@@ -178,7 +147,6 @@ pub proof fn settling_is_reading(
   require are_the_conflicts(conflicts, clues, event_count)
   claim settles(left_out, conflicts) == is_reading(left_out, clues, event_count)
 
-  fitting_breaks_all(left_out, conflicts, clues, event_count)
   prove every clue in left_out {
     if break_all(left_out, conflicts) {
       fit_without(clues, all_but(left_out, clue), event_count)

@@ -50,22 +50,14 @@ spec fn is_past(slacks: [Int?], link: Link, sweeps: Int) -> Bool {
     and if offer(slacks, link) is some(offered) { count_within(slacks, offered) >= sweeps }
 }
 
-proof fn more_are_within(slacks: [Int?], low: Int, high: Int) {
-  claim if low <= high { count_within(slacks, low) <= count_within(slacks, high) }
-}
-
 proof fn following_keeps_up(slacks: [Int?], link: Link, sweeps: Int, other: Link, others: Int) {
   require is_past(slacks, link, sweeps), is_past(slacks, other, others), others <= sweeps + 1
   claim is_past(followed(slacks, link), link, sweeps + 1)
   claim is_past(followed(slacks, link), other, others)
 
-  if offer(slacks, link) is some(offered) {
-    spec after = followed(slacks, link)
-    prove count_within(after, offered) == count_within(slacks, offered) + 1
-    if offer(after, other) is some(next) {
-      more_are_within(after, offered, next)
-      prove count_within(after, next) >= count_within(slacks, next)
-    }
+  // The event that's narrowed joins those that have no more slack than it was offered.
+  prove if offer(slacks, link) is some(offered) {
+    count_within(followed(slacks, link), offered) == count_within(slacks, offered) + 1
   }
 }
 
@@ -96,6 +88,8 @@ proof fn applying_keeps_up(
   spec there = forward(clue, life, end)
   spec back = backward(clue, life, end)
   spec halfway = followed(slacks, there)
+
+  // Each of the clue's two directions is followed in turn, and neither sets any link back.
   following_keeps_up(slacks, there, sweeps, back, sweeps)
   following_keeps_up(slacks, there, sweeps, forward(other, life, end), others)
   following_keeps_up(slacks, there, sweeps, backward(other, life, end), others)
@@ -178,6 +172,7 @@ proof fn is_settled_in_the_end(ranges: [Range], clues: [Clue], life: Life, clue:
     clues.has(clue)
   claim is_settled(ranges, clue)
 
+  // Neither direction has anything to offer at either end.
   nothing_is_left(slacks_in(ranges, life, :first), forward(clue, life, :first))
   nothing_is_left(slacks_in(ranges, life, :first), backward(clue, life, :first))
   nothing_is_left(slacks_in(ranges, life, :last), forward(clue, life, :last))

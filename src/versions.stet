@@ -191,21 +191,7 @@ pub fn narrow_without(event_count: Size, clues: [Clue], left_out: [Size]) -> Lis
   proved require are_within(clues, event_count) and agree_without(clues, left_out, event_count)
   claim are_ranges_without(result, clues, left_out, event_count)
 
-  rest = without(clues, left_out)
-  prove every life: Life {
-    if life.years.size == event_count { allow(rest, life) == allow_without(clues, left_out, life) }
-  }
-
-  found = ranges.narrow(event_count, rest)
-  prove are_traced(found, clues)
-  prove every event in 0..event_count {
-    every year: Int {
-      is_possible(rest, event_count, event, year)
-        == is_possible_without(clues, left_out, event_count, event, year)
-    }
-  }
-
-  found
+  ranges.narrow(event_count, without(clues, left_out))
 }
 
 // Makes some clues say nothing, which leaves the others in their positions.

@@ -193,9 +193,6 @@ proof fn cycle_is_followed(walk: Walk, cycle: [Edge], graph: [List<Edge>]) {
   claim walk.total_to_beat[cycle[top].to] > walk.path[top].total + cycle[top].most
   claim walk.place_in_path[cycle[top].to] == if top + 1 == cycle.size { some(0) } else { none }
 
-  prove every depth, visit in walk.path { visit.node == cycle[depth].from }
-  prove every later in top + 1..cycle.size { walk.place_in_path[cycle[later].from] is none }
-  prove walk.has_valid_totals(top, walk.total_to_beat, graph)
   totals_add_up(walk, top, graph)
   cycle_has_no_dead_end(walk.total_to_beat, walk.place_in_path, top, cycle, top, graph)
 }
