@@ -1,5 +1,6 @@
 import random
 import ./model
+import ./span { Span }
 import ./samples { dated, earlier, random_clues, remembered, thicket, years_after }
 
 fn all_conflicts(clues: [Clue]) -> List<Conflict> {
@@ -44,6 +45,21 @@ test "finds the same conflicts as trying every set of clues" (seed: u64) {
   clues = random_clues(seed, event_count, 11)
   expected = model.sets_of(event_count, clues).conflicts
   expect all_conflicts(clues).map(conflict => conflict.clues).sorted() == expected.sorted()
+}
+
+fn adds_up_with_leeway(clues: [Clue], years: Int) -> Bool {
+  loosened = Clue { ..clues[0], gap: clues[0].gap.plus(Span.between(-years, years)) }
+  model.years_by(6, [loosened] + clues[1..]) is not none
+}
+
+test "a conflict misses by the fewest years that a clue would have to give" (seed: u64) {
+  clues = random_clues(seed, 2 + Int(seed % 5), 11)
+  for conflict in all_conflicts(clues) {
+    involved = conflict.clues.map(at => clues[at])
+    years = if conflict.fault is :misses_by(missed) { missed } else { 0 }
+    expect adds_up_with_leeway(involved, years)
+    if conflict.fault is :misses_by(_) { expect not adds_up_with_leeway(involved, years - 1) }
+  }
 }
 
 // There are too many sets of these to try them all. But if a conflict was missed, some way of
