@@ -7,7 +7,8 @@
   don't outvote one.
 - **What if there are too many conflicts to work through?** Being exact then takes exponential time.
   Here the program says that it gave up, and shows no years for those events (see README.md). That's
-  the one case in which rule 2 isn't fully met.
+  the one case in which rules 1 and 2 aren't fully met. Repeating a disputed clue makes more conflicts,
+  so it can tip an event into having no years, though never into having different ones.
 - **Can "before the wedding" be in the wedding's year?** Here it can. "Before 1950" ends at 1949.
 - **How long is "two winters after"?** Here it's one or two calendar years, since a winter spans New
   Year and we don't know the month that it's counted from. Other seasons count in the same way.
@@ -35,7 +36,7 @@
 - A conflict's summary names up to six passages, and counts them if there are more. Above a list of
   remarks, a date is cut short at two rows. The transcript and the list of events have all of it.
 - Which events are too tangled to date doesn't depend on the order of the passages or of the `@event`
-  lines. Renaming an event or repeating a clue can change it.
+  lines. Renaming an event can change it.
 - An event is undated if no year is ruled out, even when that's because its clues conflict.
 - Lived order goes by the middle of each range, with an open end taken as the edge of the chart, and
   then by undisputed clues about what came first. Ranges that overlap may really have been in the other

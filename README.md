@@ -66,15 +66,35 @@ cause, it may stop after a few seconds. Those events then say "too tangled to da
 guess, and the top row says if there may be conflicts that it didn't reach.
 
 ## What's proved, and what's tested
-Proved:
-- Given clues that agree, the ranges that narrowing returns have every year that the clues allow, and
-  no other. That it always returns is only tested.
-- Splitting the file's lines into passages keeps every line of speech unchanged, once and in order.
-- Every passage, dated or not, is in both the told order and the lived order.
+The proofs cover interviews of any size. They start from the clues as they were read, and stop at the
+story that the screens draw from. They don't show that the program always finishes, or never panics.
 
-Only tested:
-- That every conflict is found, and that disputed years are exact and don't depend on the order or
-  number of remarks. Both are compared with brute force on small random interviews.
-- That the remarks shown for a date are enough to give it.
-- Reading tags, sorting into lived order, the keys, and all that's drawn, including that the words on
-  the screen are the file's and that a long passage can be read to its end.
+Proved:
+- **Years.** Unless it's too tangled to date, an event has every year that some way of keeping clues
+  allows, and no other. So those years can't depend on which memory was told first, last or more often.
+- **Conflicts.** The remarks in a conflict really can't all be right. Unless the search says that it
+  gave up, any remarks that can't all be right include a whole conflict, and all of that conflict's
+  remarks are listed together. Narrowing is never given clues that conflict, and never runs out of passes.
+- **Support.** The remarks that support a range keep the event within it, with no help from any other.
+- **Words.** If a file is accepted, its passages are its lines of speech, unchanged, once and in order.
+  Each passage has just the `@clue` tags of its own paragraph, and tells of the events that they date.
+- **Reaching passages.** Every passage is in both orders, at each event that it tells of, and told order
+  is the file's. An event's list of passages has all that tell of it, and no other. Going to the next or
+  previous return, or to the next undated passage, skips none. Changing the order keeps the place.
+
+Checked on every call, and not proved: that a conflict has two or more different clues, that a disputed
+date has a range, and that a passage only names events that exist.
+
+Only tested, against brute force or a plain version on small drawn interviews:
+- That the searches finish on ordinary interviews. Calling every event too tangled would meet the proofs.
+  Which events are too tangled doesn't depend on the order of telling.
+- Whether a date is labeled agreed, disputed or undated.
+- That a conflict has no bystander, how many years it misses by, and that conflicts which share a
+  remark are shown as one.
+- That a range's support has no needless remark, and allows all of the range.
+- Sorting into lived order, and the chart's bars and ticks at any scale.
+
+Only tested, on examples and some drawn input:
+- What a tag means, including `@about` and quotes, and which files are refused.
+- The keys and all that's drawn, including that the words and years on the screen are the story's, and
+  that a long passage or conflict can be read to its end.
