@@ -99,7 +99,7 @@ fn Draft.keep(edit self, clue: Size, rivalries: Rivalries) -> Bool {
   true
 }
 
-fn rule_out_rest(edit standings: [Standing], conflict: Conflict) {
+inline fn rule_out_rest(edit standings: [Standing], conflict: Conflict) {
   claim every rival in conflict.clues { rival < standings.size }
   claim every clue, standing in standings {
     standing
@@ -116,7 +116,7 @@ fn rule_out_rest(edit standings: [Standing], conflict: Conflict) {
 }
 
 // Keeps each of the clues but `except`, and returns false if it can't.
-fn Draft.keep_all(edit self, clues: [Size], except: Size?, rivalries: Rivalries) -> Bool {
+inline fn Draft.keep_all(edit self, clues: [Size], except: Size?, rivalries: Rivalries) -> Bool {
   proved require is_valid(self, rivalries)
   claim is_valid(self, rivalries)
   claim every reading: Selection {
