@@ -3,6 +3,7 @@
 import fcntl
 import os
 import pty
+import random
 import re
 import select
 import struct
@@ -69,3 +70,17 @@ play("doubts.txt", 20, ["e0 in 1900"] + doubts, [("", "19 conflicts"), ("jw", "S
 # The two ends of each date come by different chains, which are as long as the interview allows.
 links = [f"e{a + 1} at {side} 1 year after e{a}" for a in range(999) for side in ("least", "most")]
 play("ladder.txt", 1000, ["e0 in 1000"] + links, [("", "no conflicts"), ("Gkw", "Support for 1999")])
+
+
+def shuffled_events(count, seed):
+    """Real names don't sort in the order that clues lead from one to the next."""
+    return random.Random(seed).sample([f"e{event}" for event in range(count)], count)
+
+
+def in_a_row(events, gap):
+    return [f"{later} {gap} after {earlier}" for earlier, later in zip(events, events[1:])]
+
+
+events = shuffled_events(500, 1)
+chain = [f"{events[0]} in 1000"] + in_a_row(events, "2 years") + in_a_row(events[:17], "4 years")
+play("chain.txt", 500, chain, [("", "16 conflicts"), ("jw", "Support for 1004")])
