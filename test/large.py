@@ -84,3 +84,20 @@ def in_a_row(events, gap):
 events = shuffled_events(500, 1)
 chain = [f"{events[0]} in 1000"] + in_a_row(events, "2 years") + in_a_row(events[:17], "4 years")
 play("chain.txt", 500, chain, [("", "16 conflicts"), ("jw", "Support for 1004")])
+
+
+def drawn_tangle(seed):
+    """A long row of events, with a few slips along it, or dated at both ends and a year out."""
+    rng = random.Random(seed)
+    events = shuffled_events(rng.randrange(800, 1200), seed)
+    clues = [f"{events[0]} in 1000"] + in_a_row(events, "1 year")
+    if seed % 2:
+        clues += rng.sample(in_a_row(events, "3 years"), 20) + in_a_row(events, "at most 9 years")
+    else:
+        clues.append(f"{events[-1]} in {1000 + len(events)}")
+    return len(events), clues
+
+
+# Whichever part of the search an interview makes slow, it has to stop in time and show something.
+for seed in range(2):
+    play(f"drawn{seed}.txt", *drawn_tangle(seed), [("", "In the order told")])
