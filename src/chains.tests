@@ -1,3 +1,4 @@
+import ./effort { Effort }
 import ./samples { dated, years_after }
 import ./span { Span }
 
@@ -13,7 +14,8 @@ const life: List<Clue> = [
 ]
 
 fn support_in(clues: [Clue], event: Size) -> List<Size> {
-  support(ranges.narrow(4, clues), clues, event)
+  var effort = Effort(1000)
+  support(ranges.narrow(4, clues, edit effort), clues, event)
 }
 
 test "a range's support leads from the event to the calendar, for each end" {

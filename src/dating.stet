@@ -16,7 +16,7 @@ import ./versions {
   Search, Version, any_allows, are_from_readings, is_allowed_by, narrow_without, years_in,
 }
 
-// How long each group's two searches may go on. These come to a second or two.
+// How long each group's two searches may go on. These come to a few seconds.
 pub data Patience { conflict_steps: Size = 20_000_000, dating_steps: Size = 1_000_000_000 }
 
 pub type Date =
@@ -174,7 +174,16 @@ fn dates_of(group: Group, found: [Conflict], steps: Size) -> List<Date> {
 
   disputed = found.flat_map(conflict => conflict.clues)
   proof the_rest_fit(Selection { left_out: disputed }, found, group.clues, group.events.size)
-  agreed = narrow_without(group.events.size, group.clues, disputed)
+  var first_effort = Effort(steps)
+  agreed = narrow_without(
+    group.events.size,
+    group.clues,
+    disputed,
+    edit first_effort,
+  ) catch TooTangled(_) {
+    return List.filled(group.events.size, Date.tangled)
+  }
+
   var search = Search(group.events.size, group.clues, found)
   var steps_left: Int = steps
   var dates = List<Date>()

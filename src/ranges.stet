@@ -2,7 +2,10 @@
 part ranges_proof, sweeps_proof
 
 import ./clue { Clue, Life, agree, allow, is_possible, is_true_of }
+import ./effort { Effort }
 import ./span { End, Span }
+
+const steps_to_apply_clue = 5
 
 // An event's years, and the position of the clue that set each end.
 pub data Range { years: Span = Span {}, first_by: Size? = none, last_by: Size? = none }
@@ -68,20 +71,22 @@ fn sweep(edit ranges: [Range], clues: [Clue]) -> Bool {
 }
 
 // Returns a range for each event.
-pub fn narrow(event_count: Size, clues: [Clue]) -> List<Range> {
+pub fn narrow(event_count: Size, clues: [Clue], edit effort: Effort) -> List<Range> {
   proved require agree(clues, event_count)
-  claim result.size == event_count and are_traced(result, clues)
+  claim if succeeds { result.size == event_count and are_traced(result, clues) }
 
   // A range has every year that the clues allow, and no other.
-  claim every event in 0..event_count {
-    every year: Int {
-      result[event].years.has(year) == is_possible(clues, event_count, event, year)
+  claim if succeeds {
+    every event in 0..event_count {
+      every year: Int {
+        result[event].years.has(year) == is_possible(clues, event_count, event, year)
+      }
     }
   }
 
   // If the speaker remembered rightly, the year that something really happened is never ruled out.
   claim every life: Life {
-    if life.years.size == event_count and allow(clues, life) { include(result, life) }
+    if succeeds and life.years.size == event_count and allow(clues, life) { include(result, life) }
   }
 
   claim run_out_of_sweeps never called
@@ -103,6 +108,7 @@ pub fn narrow(event_count: Size, clues: [Clue]) -> List<Range> {
       is_settled_in_the_end(ranges, clues, life, clue)
     }
 
+    effort.spend(steps_to_apply_clue * clues.size)
     if not sweep(edit ranges, clues) {
       prove every event in 0..event_count {
         every year: Int {

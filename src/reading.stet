@@ -215,7 +215,7 @@ pub fn find(
     }
   }
 
-  effort.spend(rivalries.conflicts.size)
+  effort.spend(rivalries.of_clue.size + rivalries.conflicts.size)
   var draft = Draft {
     standings: List.filled(rivalries.of_clue.size, Standing.open),
     missing: rivalries.conflicts.map(conflict => Int(conflict.clues.size)),

@@ -16,7 +16,6 @@ import ./ranges { Range, are_traced }
 import ./reading { Rivalries, answers, settles }
 import ./span { End, Span, any_has, merged }
 
-const steps_to_narrow_clue = 20
 const max_known_readings = 256
 
 // An event's range in one reading, and the positions of the clues that give it.
@@ -91,10 +90,9 @@ pub fn Search.versions(edit self, event: Size, edit effort: Effort) -> List<Vers
     if is_covered(question.years, versions) { continue }
     left_out = reading.find(@rivalries, question.kept, question.unwanted, edit effort) else continue
     if not @known.has(left_out) {
-      effort.spend(steps_to_narrow_clue * @clues.size)
       if @known.size == max_known_readings { @known.clear() }
       proof the_rest_fit(Selection { left_out }, @rivalries.conflicts, @clues, @event_count)
-      @known[left_out] = narrow_without(@event_count, @clues, left_out)
+      @known[left_out] = narrow_without(@event_count, @clues, left_out, edit effort)
     }
 
     found = @known.get(left_out) else panic("it was just added")
@@ -187,11 +185,16 @@ fn is_covered(years: Span, versions: [Version]) -> Bool {
   years_in(versions).any(span => span.covers(years))
 }
 
-pub fn narrow_without(event_count: Size, clues: [Clue], left_out: [Size]) -> List<Range> {
+pub fn narrow_without(
+  event_count: Size,
+  clues: [Clue],
+  left_out: [Size],
+  edit effort: Effort,
+) -> List<Range> {
   proved require are_within(clues, event_count) and agree_without(clues, left_out, event_count)
-  claim are_ranges_without(result, clues, left_out, event_count)
+  claim if succeeds { are_ranges_without(result, clues, left_out, event_count) }
 
-  ranges.narrow(event_count, without(clues, left_out))
+  ranges.narrow(event_count, without(clues, left_out), edit effort)
 }
 
 // Makes some clues say nothing, which leaves the others in their positions.
