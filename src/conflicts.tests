@@ -90,3 +90,13 @@ test "in a longer interview, each conflict is real, and settling them all leaves
     expect model.fit_together(16, rest)
   }
 }
+
+// Two remarks that disagree about an event which no other clue names.
+fn quarrel(event: Size, anchor: Size, years_apart: Int) -> List<Clue> {
+  [years_after(event, 2, anchor), years_after(event, 2 + years_apart, anchor)]
+}
+
+test "many clues that agree don't slow the search between two separate conflicts" {
+  clues = thicket(29) + quarrel(29, 0, 3) + quarrel(30, 28, 3)
+  expect all_conflicts(clues).size == 2
+}
