@@ -100,3 +100,18 @@ test "many clues that agree don't slow the search between two separate conflicts
   clues = thicket(29) + quarrel(29, 0, 3) + quarrel(30, 28, 3)
   expect all_conflicts(clues).size == 2
 }
+
+// The proofs let the search give up whenever it likes. It shouldn't, if there's little to find.
+test "a few conflicts are all found, however many other clues tie them together" (seed: u64) {
+  var rng = random.new(seed), expected = List<List<Size>>()
+  event_count = 20 + rng.below(60)
+  var clues = remembered(seed, event_count, (2 + rng.below(4)) * event_count, 0)
+  for extra in 0..=rng.below(6) {
+    expected.push([clues.size, clues.size + 1])
+    clues += quarrel(event_count + extra, rng.below(event_count), 1 + rng.below(10))
+  }
+
+  findings = find(event_count + expected.size, clues, Effort(20_000_000))
+  expect findings.is_complete
+  expect findings.conflicts.map(conflict => conflict.clues) == expected
+}
