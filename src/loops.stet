@@ -139,7 +139,8 @@ data Visit {
   total: Int,
   edges_tried: Size = 0,
   undo_size: Size,
-  has_met_loop: Bool = false,
+  // The earliest place in the path that a loop has led back to from here, or else this visit's own.
+  loops_back_to: Size,
   totals_before: ProofOnly<List<Int>>,
 }
 
@@ -159,18 +160,21 @@ fn Walk.enter(edit self, node: Size, total: Int) {
     node,
     total,
     undo_size: @undo.size,
+    loops_back_to: @path.size,
     totals_before: proof_only(@total_to_beat),
   })
 
   @undo.push((node, replace(edit @total_to_beat[node], total)))
 }
 
-// A visit that met no loop leaves its totals behind, so that a dead end is only explored once. One
-// that met a loop takes them back, since another way to the same nodes may be another loop.
+// A visit leaves its totals behind, so that a dead end is only explored once. But if a loop led
+// back to an earlier node of the path, it takes them back, since another way here may be another
+// loop. A loop that's wholly beyond the visit is the same whichever way it's reached.
 fn Walk.leave(edit self, graph: ProofOnly<[List<Edge>]>) {
-  proved require is_graph(graph) and @is_valid(graph) and @path.size > 0
+  proved require is_graph(graph) and @is_valid(graph) and @is_open(graph) and @path.size > 0
   proved require @path[@path.size - 1].edges_tried >= graph[@path[@path.size - 1].node].size
   claim @path.size == 0 or @is_valid(graph)
+  claim @is_open(graph)
   claim every cycle: Route {
     if (old self).is_heading_for(cycle, graph) { @is_heading_for(cycle, graph) }
   }
@@ -178,9 +182,18 @@ fn Walk.leave(edit self, graph: ProofOnly<[List<Edge>]>) {
   visit = @path.pop() else panic("the walk has ended")
   _ = @trail.pop()
   @place_in_path[visit.node] = none
-  if not visit.has_met_loop { return }
-  rewind(edit @total_to_beat, edit @undo, visit.undo_size)
-  if edit @path.last() is some(previous) { previous.has_met_loop = true }
+  if visit.loops_back_to < @path.size { rewind(edit @total_to_beat, edit @undo, visit.undo_size) }
+  if edit @path.last() is some(previous) {
+    previous.loops_back_to = min(previous.loops_back_to, visit.loops_back_to)
+  }
+
+  prove every cycle: Route {
+    if @path.size > 0 and is_sought(cycle.edges, @path[0].node, graph) {
+      @is_open_to(cycle.edges, graph)
+    }
+  } by {
+    leaving_stays_open(old self, self, cycle.edges, graph)
+  }
 }
 
 fn rewind(edit totals: [Int], edit undo: List<(Size, Int)>, size: Size) {
@@ -195,9 +208,9 @@ fn rewind(edit totals: [Int], edit undo: List<(Size, Int)>, size: Size) {
 // Tries the next edge from the end of the path, and returns any loop that it closes, with how many
 // years that misses by.
 fn Walk.follow(edit self, edge: Edge, graph: ProofOnly<[List<Edge>]>) -> (List<Size>, Int)? {
-  proved require is_graph(graph) and @is_valid(graph) and @path.size > 0
+  proved require is_graph(graph) and @is_valid(graph) and @is_open(graph) and @path.size > 0
   proved require graph[@path[@path.size - 1].node].get(@path[@path.size - 1].edges_tried) == edge
-  claim @is_valid(graph)
+  claim @is_valid(graph) and @is_open(graph)
   claim if result is some((clues, _)) { is_loop(clues, graph) }
   claim every cycle: Route {
     if is_falling_cycle(cycle.edges, graph) and (old self).is_heading_for(cycle, graph) {
@@ -222,11 +235,26 @@ fn Walk.follow(edit self, edge: Edge, graph: ProofOnly<[List<Edge>]>) -> (List<S
 
   spec before = self
   @path[top].edges_tried += 1
-  if shortfall <= 0 { return none }
+  if shortfall <= 0 {
+    prove every cycle: Route {
+      if before.is_open_to(cycle.edges, graph) { @is_open_to(cycle.edges, graph) }
+    } by {
+      turning_back_stays_open(before, self, edge, cycle.edges, graph)
+    }
+
+    return none
+  }
+
   if @place_in_path[edge.to] is some(place) {
-    @path[top].has_met_loop = true
+    @path[top].loops_back_to = min(@path[top].loops_back_to, place)
     clues = (@trail[place..].map(step => step.clue) + [edge.clue]).sorted()
     prove is_loop(clues, graph) by { closes_loop(before, edge, place, clues, graph) }
+    prove every cycle: Route {
+      if before.is_open_to(cycle.edges, graph) { @is_open_to(cycle.edges, graph) }
+    } by {
+      turning_back_stays_open(before, self, edge, cycle.edges, graph)
+    }
+
     return (clues, shortfall)
   }
 
@@ -235,6 +263,12 @@ fn Walk.follow(edit self, edge: Edge, graph: ProofOnly<[List<Edge>]>) -> (List<S
   prove @undo[..@undo.size - 1] == before.undo
   prove every size in 0..=before.undo.size {
     rewound(@total_to_beat, @undo, size) == rewound(before.total_to_beat, before.undo, size)
+  }
+
+  prove every cycle: Route {
+    if before.is_open_to(cycle.edges, graph) { @is_open_to(cycle.edges, graph) }
+  } by {
+    entering_stays_open(before, self, cycle.edges, graph)
   }
 
   none
@@ -260,6 +294,7 @@ fn walk_from(start: Size, edges_from: [List<Edge>], edit found: Loops, edit effo
   walk.enter(start, 0)
   while walk.path.last() is some(visit) {
     invariant walk.path.size == 0 or walk.is_valid(edges_from)
+    invariant walk.is_open(edges_from)
     invariant every cycle: Route {
       if is_falling_cycle(cycle.edges, edges_from) and cycle.edges[0].from == start {
         has_loop_on(found, cycle.edges) or walk.is_heading_for(cycle, edges_from)

@@ -74,25 +74,6 @@ spec fn rewound(totals: [Int], undo: [(Size, Int)], size: Int) -> [Int] {
   rewound(earlier, undo[..undo.size - 1], size)
 }
 
-// Whether following the edge with this running total would be no gain.
-spec fn is_beaten(edge: Edge, total: Int, totals: [Int]) -> Bool {
-  edge.to < totals.size and totals[edge.to] <= total + edge.most
-}
-
-// Whether each node that was left behind, apart from the path as far as `depth`, is a dead end.
-spec fn has_only_dead_ends(
-  totals: [Int],
-  places: [Size?],
-  depth: Int,
-  graph: [List<Edge>],
-) -> Bool {
-  totals.size == graph.size and places.size == graph.size and every node, total in totals {
-    total == 0
-      or (total < 0 and places[node] is some(place) and place <= depth)
-      or (total < 0 and every edge in graph[node] { is_beaten(edge, total, totals) })
-  }
-}
-
 // The totals that the visit at this depth would go on with, if the ones after it were taken back.
 spec fn Walk.totals_at(self, depth: Int) -> [Int] {
   if @path.get(depth + 1) is some(next) { next.totals_before } else { @total_to_beat }
@@ -118,14 +99,10 @@ spec fn Walk.has_valid_path(self, graph: [List<Edge>]) -> Bool {
 
 spec fn Walk.has_valid_totals(self, depth: Int, totals: [Int], graph: [List<Edge>]) -> Bool {
   visit = @path.get(depth) else return false
-  edges = graph.get(visit.node) else return false
-  finished = if depth + 1 < @path.size { visit.edges_tried - 1 } else { visit.edges_tried }
-  has_only_dead_ends(totals, @place_in_path, depth, graph)
-    and (every at, earlier in @path { at > depth or totals.get(earlier.node) == earlier.total })
-    and (visit.has_met_loop
-      or every at, edge in edges { at >= finished or is_beaten(edge, visit.total, totals) })
+  totals.size == graph.size
     and visit.totals_before.size == totals.size
-    and every node, total in totals { total <= visit.totals_before[node] }
+    and (every total in totals { total <= 0 })
+    and (every at, earlier in @path { at > depth or totals.get(earlier.node) == earlier.total })
 }
 
 spec fn Walk.has_valid_undo(self) -> Bool {
@@ -163,24 +140,259 @@ proof fn totals_add_up(walk: Walk, depth: Int, graph: [List<Edge>]) {
   if depth > 0 { totals_add_up(walk, depth - 1, graph) }
 }
 
-// A dead end on the rest of the cycle would lead on to its start, with a total below zero.
-proof fn cycle_has_no_dead_end(
-  totals: [Int],
-  places: [Size?],
+// The cycle's running total, after the edge at this position.
+spec fn total_after(cycle: [Edge], at: Int) -> Int {
+  total_of(cycle[..(at + 1).clamp(0, cycle.size)])
+}
+
+// Whether the cycle, from the edge at `at` on, runs into the path as far as `depth`: either with no
+// lower a total than the path had there, or at a place from `loops_back_to` on.
+spec fn runs_into(path: [Visit], depth: Int, loops_back_to: Int, cycle: [Edge], at: Int) -> Bool {
+  any later, edge in cycle {
+    later >= at and any place, visit in path {
+      place <= depth
+        and visit.node == edge.to
+        and (visit.total <= total_after(cycle, later) or place >= loops_back_to)
+    }
+  }
+}
+
+// Whether the totals only stop the cycle where it would go on to run into the path anyway.
+spec fn stops_fairly(totals: [Int], path: [Visit], depth: Int, cycle: [Edge]) -> Bool {
+  every at, edge in cycle {
+    if totals.get(edge.to) is some(total) and total <= total_after(cycle, at) {
+      runs_into(path, depth, depth + 1, cycle, at)
+    }
+  }
+}
+
+// Whether the cycle runs into the path after any edge of it that this visit has finished with.
+spec fn accounts_for_tries(path: [Visit], depth: Int, cycle: [Edge], graph: [List<Edge>]) -> Bool {
+  visit = path.get(depth) else return false
+  edges = graph.get(visit.node) else return false
+  finished = if depth + 1 < path.size { visit.edges_tried - 1 } else { visit.edges_tried }
+  every at, edge in cycle {
+    every tried, other in edges {
+      if tried < finished and other == edge and visit.total + edge.most <= total_after(cycle, at) {
+        runs_into(path, depth, visit.loops_back_to, cycle, at)
+      }
+    }
+  }
+}
+
+// Whether nothing that the walk has left behind would turn it away from the cycle.
+spec fn Walk.is_open_to(self, cycle: [Edge], graph: [List<Edge>]) -> Bool {
+  every depth in 0..@path.size {
+    stops_fairly(@totals_at(depth), @path, depth, cycle)
+      and accounts_for_tries(@path, depth, cycle, graph)
+  }
+}
+
+spec fn is_sought(cycle: [Edge], start: Int, graph: [List<Edge>]) -> Bool {
+  is_falling_cycle(cycle, graph) and cycle[0].from == start
+}
+
+spec fn Walk.is_open(self, graph: [List<Edge>]) -> Bool {
+  every cycle: Route {
+    if @path.size > 0 and is_sought(cycle.edges, @path[0].node, graph) {
+      @is_open_to(cycle.edges, graph)
+    }
+  }
+}
+
+// Whether two paths have the same visits, as far as `count` of them.
+spec fn are_alike(a: [Visit], b: [Visit], count: Int) -> Bool {
+  count <= a.size and count <= b.size and every place, visit in a {
+    place >= count
+      or (visit.node == b[place].node
+        and visit.total == b[place].total
+        and visit.totals_before == b[place].totals_before
+        and (place == count - 1
+          or (visit.edges_tried == b[place].edges_tried
+            and visit.loops_back_to == b[place].loops_back_to)))
+  }
+}
+
+proof fn still_runs_into(a: [Visit], b: [Visit], count: Int, depth: Int, cycle: [Edge]) {
+  require are_alike(a, b, count), depth < count
+  claim every at in 0..cycle.size {
+    every back: Int {
+      if runs_into(a, depth, back, cycle, at) { runs_into(b, depth, back, cycle, at) }
+    }
+  }
+}
+
+// A step at the end of the path changes nothing for the visits before it.
+proof fn stays_open_below(
+  before: Walk,
+  after: Walk,
+  count: Int,
   depth: Int,
   cycle: [Edge],
-  at: Int,
   graph: [List<Edge>],
 ) {
-  require has_only_dead_ends(totals, places, depth, graph), is_falling_cycle(cycle, graph)
-  require 0 <= depth <= at < cycle.size, totals[cycle[0].from] == 0
-  require every later in depth + 1..cycle.size { places[cycle[later].from] is none }
-  decreases cycle.size - at
-  claim totals[cycle[at].to] > total_of(cycle[..at + 1])
+  require are_alike(before.path, after.path, count), 0 <= depth < count - 1
+  require before.is_open_to(cycle, graph)
+  claim stops_fairly(after.totals_at(depth), after.path, depth, cycle)
+  claim accounts_for_tries(after.path, depth, cycle, graph)
 
-  if at + 1 < cycle.size {
-    cycle_has_no_dead_end(totals, places, depth, cycle, at + 1, graph)
-    prove total_of(cycle[..at + 2]) == total_of(cycle[..at + 1]) + cycle[at + 1].most
+  still_runs_into(before.path, after.path, count, depth, cycle)
+  prove after.totals_at(depth) == before.totals_at(depth)
+  prove stops_fairly(before.totals_at(depth), before.path, depth, cycle)
+  prove accounts_for_tries(before.path, depth, cycle, graph)
+}
+
+// The edge was no gain, or closed a loop.
+proof fn turning_back_stays_open(
+  before: Walk,
+  after: Walk,
+  edge: Edge,
+  cycle: [Edge],
+  graph: [List<Edge>],
+) {
+  spec top = before.trail.size
+
+  require before.is_valid(graph), before.is_open_to(cycle, graph), edge.to < graph.size
+  require graph[before.path[top].node].get(before.path[top].edges_tried) == edge
+  require after.path.size == top + 1, are_alike(before.path, after.path, top + 1)
+  require after.total_to_beat == before.total_to_beat
+  require after.path[top].edges_tried == before.path[top].edges_tried + 1
+  require after.path[top].loops_back_to <= before.path[top].loops_back_to
+  require before.total_to_beat[edge.to] <= before.path[top].total + edge.most
+    or (before.place_in_path[edge.to] is some(place) and after.path[top].loops_back_to <= place)
+
+  claim after.is_open_to(cycle, graph)
+
+  still_runs_into(before.path, after.path, top + 1, top, cycle)
+  prove stops_fairly(before.total_to_beat, before.path, top, cycle)
+  prove accounts_for_tries(before.path, top, cycle, graph)
+  prove stops_fairly(after.total_to_beat, after.path, top, cycle)
+  prove every at, other in cycle {
+    if other == edge and before.path[top].total + edge.most <= total_after(cycle, at) {
+      runs_into(after.path, top, after.path[top].loops_back_to, cycle, at)
+    }
+  }
+
+  prove every at in 0..cycle.size {
+    if runs_into(before.path, top, before.path[top].loops_back_to, cycle, at) {
+      runs_into(after.path, top, after.path[top].loops_back_to, cycle, at)
+    }
+  }
+
+  prove accounts_for_tries(after.path, top, cycle, graph)
+  prove every depth in 0..top {
+    stops_fairly(after.totals_at(depth), after.path, depth, cycle)
+      and accounts_for_tries(after.path, depth, cycle, graph)
+  } by {
+    stays_open_below(before, after, top + 1, depth, cycle, graph)
+  }
+}
+
+proof fn entering_stays_open(before: Walk, after: Walk, cycle: [Edge], graph: [List<Edge>]) {
+  spec top = before.trail.size
+
+  require before.is_valid(graph), before.is_open_to(cycle, graph)
+  require after.path.size == top + 2, are_alike(before.path, after.path, top + 1)
+  require after.path[top].edges_tried == before.path[top].edges_tried + 1
+  require after.path[top].loops_back_to == before.path[top].loops_back_to
+  require after.path[top + 1].node < graph.size, after.path[top + 1].edges_tried == 0
+  require after.path[top + 1].totals_before == before.total_to_beat
+  require after.total_to_beat
+    == before.total_to_beat.with_item_at(after.path[top + 1].node, after.path[top + 1].total)
+
+  claim after.is_open_to(cycle, graph)
+
+  still_runs_into(before.path, after.path, top + 1, top, cycle)
+  prove stops_fairly(before.total_to_beat, before.path, top, cycle)
+  prove accounts_for_tries(before.path, top, cycle, graph)
+  prove stops_fairly(before.total_to_beat, after.path, top, cycle)
+  prove accounts_for_tries(after.path, top, cycle, graph)
+  prove stops_fairly(after.total_to_beat, after.path, top + 1, cycle)
+  prove accounts_for_tries(after.path, top + 1, cycle, graph)
+  prove every depth in 0..top {
+    stops_fairly(after.totals_at(depth), after.path, depth, cycle)
+      and accounts_for_tries(after.path, depth, cycle, graph)
+  } by {
+    stays_open_below(before, after, top + 1, depth, cycle, graph)
+  }
+}
+
+// A cycle that comes to a finished visit goes on by an edge that it tried, and never comes back.
+proof fn runs_on_past(walk: Walk, cycle: [Edge], at: Int, graph: [List<Edge>]) {
+  spec top = walk.trail.size
+
+  require walk.has_valid_path(graph), top > 0, is_sought(cycle, walk.path[0].node, graph)
+  require accounts_for_tries(walk.path, top, cycle, graph)
+  require walk.path[top].edges_tried >= graph[walk.path[top].node].size
+  require 0 <= at < cycle.size, cycle[at].to == walk.path[top].node
+  require walk.path[top].total <= total_after(cycle, at)
+
+  claim runs_into(walk.path, top - 1, walk.path[top].loops_back_to, cycle, at)
+
+  prove walk.path[top].node != walk.path[0].node
+  prove at + 1 < cycle.size
+  prove cycle[at + 1].from == walk.path[top].node
+  prove graph[walk.path[top].node].has(cycle[at + 1])
+  prove total_after(cycle, at + 1) == total_after(cycle, at) + cycle[at + 1].most
+  prove runs_into(walk.path, top, walk.path[top].loops_back_to, cycle, at + 1)
+  prove every later in at + 1..cycle.size { cycle[later].to != walk.path[top].node } by {
+    prove later + 1 == cycle.size or cycle[later].to == cycle[later + 1].from
+  }
+}
+
+proof fn leaving_stays_open(before: Walk, after: Walk, cycle: [Edge], graph: [List<Edge>]) {
+  spec top = before.trail.size
+
+  require before.is_valid(graph), top > 0, is_sought(cycle, before.path[0].node, graph)
+  require before.is_open_to(cycle, graph)
+  require before.path[top].edges_tried >= graph[before.path[top].node].size
+  require after.path.size == top, are_alike(before.path, after.path, top)
+  require after.path[top - 1].edges_tried == before.path[top - 1].edges_tried
+  require after.path[top - 1].loops_back_to
+    == min(before.path[top - 1].loops_back_to, before.path[top].loops_back_to)
+  require after.total_to_beat
+    == if before.path[top].loops_back_to < top {
+      before.path[top].totals_before
+    } else {
+      before.total_to_beat
+    }
+
+  claim after.is_open_to(cycle, graph)
+
+  spec left = before.path[top]
+  still_runs_into(before.path, after.path, top, top - 1, cycle)
+  prove stops_fairly(before.total_to_beat, before.path, top, cycle)
+  prove accounts_for_tries(before.path, top, cycle, graph)
+  prove stops_fairly(left.totals_before, before.path, top - 1, cycle)
+  prove accounts_for_tries(before.path, top - 1, cycle, graph)
+  prove every at, edge in cycle {
+    if edge.to == left.node and left.total <= total_after(cycle, at) {
+      runs_into(before.path, top - 1, left.loops_back_to, cycle, at)
+    }
+  } by {
+    runs_on_past(before, cycle, at, graph)
+  }
+
+  prove every at in 0..cycle.size {
+    if left.loops_back_to >= top and runs_into(before.path, top, top + 1, cycle, at) {
+      runs_into(before.path, top - 1, top, cycle, at)
+    }
+  }
+
+  prove stops_fairly(after.total_to_beat, after.path, top - 1, cycle)
+  prove every at in 0..cycle.size {
+    if runs_into(before.path, top - 1, left.loops_back_to, cycle, at)
+        or runs_into(before.path, top - 1, before.path[top - 1].loops_back_to, cycle, at) {
+      runs_into(after.path, top - 1, after.path[top - 1].loops_back_to, cycle, at)
+    }
+  }
+
+  prove accounts_for_tries(after.path, top - 1, cycle, graph)
+  prove every depth in 0..top - 1 {
+    stops_fairly(after.totals_at(depth), after.path, depth, cycle)
+      and accounts_for_tries(after.path, depth, cycle, graph)
+  } by {
+    stays_open_below(before, after, top, depth, cycle, graph)
   }
 }
 
@@ -189,12 +401,16 @@ proof fn cycle_is_followed(walk: Walk, cycle: [Edge], graph: [List<Edge>]) {
 
   require walk.is_valid(graph), is_falling_cycle(cycle, graph), top < cycle.size
   require cycle[..top] == walk.trail, cycle[0].from == walk.path[0].node
+  require walk.is_open_to(cycle, graph)
 
   claim walk.total_to_beat[cycle[top].to] > walk.path[top].total + cycle[top].most
   claim walk.place_in_path[cycle[top].to] == if top + 1 == cycle.size { some(0) } else { none }
 
   totals_add_up(walk, top, graph)
-  cycle_has_no_dead_end(walk.total_to_beat, walk.place_in_path, top, cycle, top, graph)
+  prove every place, visit in walk.path { visit.node == cycle[place].from }
+  prove total_after(cycle, top) == walk.path[top].total + cycle[top].most
+  prove not runs_into(walk.path, top, top + 1, cycle, top)
+  prove stops_fairly(walk.total_to_beat, walk.path, top, cycle)
 }
 
 proof fn trail_limits(walk: Walk, years: Years, place: Int, depth: Int, graph: [List<Edge>]) {
