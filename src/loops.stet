@@ -249,18 +249,12 @@ fn Walk.follow(edit self, edge: Edge, graph: ProofOnly<[List<Edge>]>) -> (List<S
     @path[top].loops_back_to = min(@path[top].loops_back_to, place)
     clues = (@trail[place..].map(step => step.clue) + [edge.clue]).sorted()
     prove is_loop(clues, graph) by { closes_loop(before, edge, place, clues, graph) }
-    prove every cycle: Route {
-      if before.is_open_to(cycle.edges, graph) { @is_open_to(cycle.edges, graph) }
-    } by {
-      turning_back_stays_open(before, self, edge, cycle.edges, graph)
-    }
 
     return (clues, shortfall)
   }
 
   @trail.push(edge)
   @enter(edge.to, total)
-  prove @undo[..@undo.size - 1] == before.undo
   prove every size in 0..=before.undo.size {
     rewound(@total_to_beat, @undo, size) == rewound(before.total_to_beat, before.undo, size)
   }

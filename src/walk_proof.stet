@@ -237,9 +237,6 @@ proof fn stays_open_below(
   claim accounts_for_tries(after.path, depth, cycle, graph)
 
   still_runs_into(before.path, after.path, count, depth, cycle)
-  prove after.totals_at(depth) == before.totals_at(depth)
-  prove stops_fairly(before.totals_at(depth), before.path, depth, cycle)
-  prove accounts_for_tries(before.path, depth, cycle, graph)
 }
 
 // The edge was no gain, or closed a loop.
@@ -264,22 +261,7 @@ proof fn turning_back_stays_open(
   claim after.is_open_to(cycle, graph)
 
   still_runs_into(before.path, after.path, top + 1, top, cycle)
-  prove stops_fairly(before.total_to_beat, before.path, top, cycle)
-  prove accounts_for_tries(before.path, top, cycle, graph)
-  prove stops_fairly(after.total_to_beat, after.path, top, cycle)
-  prove every at, other in cycle {
-    if other == edge and before.path[top].total + edge.most <= total_after(cycle, at) {
-      runs_into(after.path, top, after.path[top].loops_back_to, cycle, at)
-    }
-  }
 
-  prove every at in 0..cycle.size {
-    if runs_into(before.path, top, before.path[top].loops_back_to, cycle, at) {
-      runs_into(after.path, top, after.path[top].loops_back_to, cycle, at)
-    }
-  }
-
-  prove accounts_for_tries(after.path, top, cycle, graph)
   prove every depth in 0..top {
     stops_fairly(after.totals_at(depth), after.path, depth, cycle)
       and accounts_for_tries(after.path, depth, cycle, graph)
@@ -303,12 +285,6 @@ proof fn entering_stays_open(before: Walk, after: Walk, cycle: [Edge], graph: [L
   claim after.is_open_to(cycle, graph)
 
   still_runs_into(before.path, after.path, top + 1, top, cycle)
-  prove stops_fairly(before.total_to_beat, before.path, top, cycle)
-  prove accounts_for_tries(before.path, top, cycle, graph)
-  prove stops_fairly(before.total_to_beat, after.path, top, cycle)
-  prove accounts_for_tries(after.path, top, cycle, graph)
-  prove stops_fairly(after.total_to_beat, after.path, top + 1, cycle)
-  prove accounts_for_tries(after.path, top + 1, cycle, graph)
   prove every depth in 0..top {
     stops_fairly(after.totals_at(depth), after.path, depth, cycle)
       and accounts_for_tries(after.path, depth, cycle, graph)
@@ -330,11 +306,8 @@ proof fn runs_on_past(walk: Walk, cycle: [Edge], at: Int, graph: [List<Edge>]) {
   claim runs_into(walk.path, top - 1, walk.path[top].loops_back_to, cycle, at)
 
   prove walk.path[top].node != walk.path[0].node
-  prove at + 1 < cycle.size
   prove cycle[at + 1].from == walk.path[top].node
   prove graph[walk.path[top].node].has(cycle[at + 1])
-  prove total_after(cycle, at + 1) == total_after(cycle, at) + cycle[at + 1].most
-  prove runs_into(walk.path, top, walk.path[top].loops_back_to, cycle, at + 1)
   prove every later in at + 1..cycle.size { cycle[later].to != walk.path[top].node } by {
     prove later + 1 == cycle.size or cycle[later].to == cycle[later + 1].from
   }
@@ -361,10 +334,6 @@ proof fn leaving_stays_open(before: Walk, after: Walk, cycle: [Edge], graph: [Li
 
   spec left = before.path[top]
   still_runs_into(before.path, after.path, top, top - 1, cycle)
-  prove stops_fairly(before.total_to_beat, before.path, top, cycle)
-  prove accounts_for_tries(before.path, top, cycle, graph)
-  prove stops_fairly(left.totals_before, before.path, top - 1, cycle)
-  prove accounts_for_tries(before.path, top - 1, cycle, graph)
   prove every at, edge in cycle {
     if edge.to == left.node and left.total <= total_after(cycle, at) {
       runs_into(before.path, top - 1, left.loops_back_to, cycle, at)
@@ -379,7 +348,6 @@ proof fn leaving_stays_open(before: Walk, after: Walk, cycle: [Edge], graph: [Li
     }
   }
 
-  prove stops_fairly(after.total_to_beat, after.path, top - 1, cycle)
   prove every at in 0..cycle.size {
     if runs_into(before.path, top - 1, left.loops_back_to, cycle, at)
         or runs_into(before.path, top - 1, before.path[top - 1].loops_back_to, cycle, at) {
@@ -387,7 +355,6 @@ proof fn leaving_stays_open(before: Walk, after: Walk, cycle: [Edge], graph: [Li
     }
   }
 
-  prove accounts_for_tries(after.path, top - 1, cycle, graph)
   prove every depth in 0..top - 1 {
     stops_fairly(after.totals_at(depth), after.path, depth, cycle)
       and accounts_for_tries(after.path, depth, cycle, graph)
@@ -410,7 +377,6 @@ proof fn cycle_is_followed(walk: Walk, cycle: [Edge], graph: [List<Edge>]) {
   prove every place, visit in walk.path { visit.node == cycle[place].from }
   prove total_after(cycle, top) == walk.path[top].total + cycle[top].most
   prove not runs_into(walk.path, top, top + 1, cycle, top)
-  prove stops_fairly(walk.total_to_beat, walk.path, top, cycle)
 }
 
 proof fn trail_limits(walk: Walk, years: Years, place: Int, depth: Int, graph: [List<Edge>]) {
