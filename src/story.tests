@@ -30,6 +30,18 @@ test "events in one year follow what's said about their order" {
   ) == "b, a"
 }
 
+test "ages put events in order, though no year is known" {
+  expect titles_as_lived("""
+    @event wedding
+    @event school
+    @event birth
+    I married at twenty-two, and I'd left school at fourteen.
+    @clue wedding at age 22
+    @clue school at age 14
+    """)
+    == "birth, school, wedding"
+}
+
 test "a dated event never follows one that it's rightly said to be before" (seed: u64) {
   var rng = random.new(seed), life = List.filled_by(6, event => Size(event))
   var text = life.map(event => "@event e{event}\n").join("") + "Hm.\n", pairs = List<(Size, Size)>()
