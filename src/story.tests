@@ -102,6 +102,16 @@ fn check_lived_order(event_count: Size, clues: [Clue]) {
     }
   }
 
+  // Nor does it follow one that those clues put in a later year, however indirectly.
+  undisputed =
+    story.remarks_where(_ => true).filter(at => story.dispute_with(at) is none).map(at => clues[at])
+  for place, b in lived {
+    for a in lived[..place] {
+      if (middles[a] is none) != (middles[b] is none) { continue }
+      expect model.years_by(event_count, undisputed + [earlier(a, b)]) is not none
+    }
+  }
+
   stops = lived.flat_map(event => story.stops(:told).filter(stop => stop.event == event))
   expect story.stops(:lived) == stops + [Stop { passage: clues.size, event: none }]
 }
@@ -110,6 +120,7 @@ test "lived order follows the years and undisputed clues, among conflicts and ga
   drawn = small_interview(seed)
   check_lived_order(drawn.event_count, drawn.clues)
   check_lived_order(12, remembered(seed, 12, 22, 3))
+  check_lived_order(12, remembered(seed, 12, 22, 3).filter(clue => clue.anchor is not none))
 }
 
 test "lived order doesn't depend on the order of telling, even if the search gives up" (seed: u64) {
