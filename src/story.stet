@@ -111,21 +111,22 @@ fn era_of(dates: [Date]) -> Era? {
   Era { first: try ends.min(), last: try ends.max() }
 }
 
-// Sorts events by the middles of their ranges, and then by what's said to have come first. Those
-// with no date go last.
+// Sorts events by the middles of their ranges, then by the years between them, and then by what's
+// said to have come first. Those with no date go last.
 fn order_events(source: Interview, found: dating.Dating, era: Era?) -> List<Size> {
-  orders = source.remarks.map(remark => remark.clue.as_order())
-  var undisputed = versions.without(orders, found.conflicts.flat_map(conflict => conflict.clues))
+  clues = source.remarks.map(remark => remark.clue)
+  var undisputed = versions.without(clues, found.conflicts.flat_map(conflict => conflict.clues))
 
   // In a conflict that wasn't found, whichever side was told first would win.
   if not found.has_every_conflict {
     undisputed.retain(clue => found.dates[clue.event] is not :tangled)
   }
 
-  turns = loops.rough_years(found.dates.size, undisputed)
+  years = loops.rough_years(found.dates.size, undisputed)
+  turns = loops.rough_years(found.dates.size, undisputed.map(clue => clue.as_order()))
   middles = found.dates.map(date => doubled_middle(date, try era))
   events = List.filled_by(found.dates.size, event => Size(event))
-  events.sorted_by(event => (middles[event] else Int.max_value(), turns[event]))
+  events.sorted_by(event => (middles[event] else Int.max_value(), years[event], turns[event]))
 }
 
 // An open end counts as the edge of the era, which keeps "before" and "after" in order.
