@@ -93,6 +93,11 @@ test "each kind of mistake is reported with its line" {
   expect mistakes_in("@event flood\nIt rained.\n{tag}") == ["3: {message}"]
 }
 
+test "part of a word isn't a quote" {
+  expect mistakes_in("@event a\nI left at sixteen.\n@clue a in 1950 \"at six\"")
+    == [`3: the passage doesn't say "at six"`]
+}
+
 expect mistakes_in("@title A\n@title B") == ["2: there's already a title"]
 
 test "all mistakes are reported, in order" {
