@@ -1,3 +1,4 @@
+import random
 import ./interview
 
 test "a passage's rows join up to just what was said, at any width" (text: Str, width: u8) {
@@ -5,4 +6,33 @@ test "a passage's rows join up to just what was said, at any width" (text: Str, 
   story = Story(interview.parse("@event a\n{said}\n@clue a in 1950 \"in fifty\""))
   rows = words(story, 0, [0], Int(width) + 1)
   expect rows.flat_map(row => row.map(piece => piece.text)).join("") == said
+}
+
+// Returns the passage with brackets around what's underlined, or none if the quote is refused.
+fn underlined(said: Str, quote: Str) -> Text? {
+  parsed = interview.parse("@event a\n{said}\n@clue a in 1950 \"{quote}\"") catch _ { return none }
+  pieces = words(Story(parsed), 0, [0], 1000)[0]
+  pieces.map(piece => if piece.style.underline { "[{piece.text}]" } else { piece.text }).join("")
+}
+
+// Most of these are parts of others.
+const vocabulary = ["ten", "often", "tenth", "six", "sixteen", "né", "née", "é", "19", "1950"]
+
+test "a quote is accepted just if its words were said, and is underlined there" (seed: u64) {
+  var rng = random.new(seed)
+  said = List.filled_by(1 + rng.below(12), _ => vocabulary[rng.below(vocabulary.size)])
+  quoted = List.filled_by(1 + rng.below(2), _ => vocabulary[rng.below(vocabulary.size)])
+  var expected: Text? = none
+  for at in reverse 0..said.size {
+    if said[at..].first_items(quoted.size) != quoted { continue }
+    before = said[..at].map(word => "{word} ").join("")
+    after = said[at + quoted.size..].map(word => " {word}").join("")
+    expected = "({before}[{quoted.join(" ")}]{after})"
+  }
+
+  expect underlined("({said.join(" ")})", quoted.join(" ")) == expected
+}
+
+test "a quote can be anywhere in writing that has no spaces" {
+  expect underlined("我们是两年后搬家的", "两年后") == "我们是[两年后]搬家的"
 }
