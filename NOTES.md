@@ -27,7 +27,8 @@
 - A file with a mistaken tag isn't opened, since a skipped clue would change dates. Every mistake is
   listed with its line, and the exit code is 1, as it is for a file with no passages.
 - `@about` and `@clue` belong to the passage that they touch, with no blank line between.
-- A clue's quote has to be in its passage word for word. Its first occurrence is underlined.
+- A clue's quote has to be in its passage word for word, so "at six" isn't in "at sixteen". Its first
+  occurrence is underlined. In writing with no capitals, such as Chinese, it can begin or end anywhere.
 - To begin a line of speech with `@`, put a space before it.
 - A control character in speech is drawn as `?`.
 - Two events that are each said to be before the other conflict, though they could share a year.

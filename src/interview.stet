@@ -4,6 +4,7 @@ part interview_proof
 import ./clue { Clue }
 import ./paragraphs { Paragraph, Tag, are_made_of, blocks_in, speech_of, spoken }
 import ./phrase
+import ./quotes
 
 // `events` are the ones that it tells of, without repeats.
 pub data Passage { words: Text, events: List<Size> = [] }
@@ -184,7 +185,7 @@ fn Parser.add_remark(edit self, tag: Tag, text: Str, passage: Size) {
 // A tag mustn't put words in the speaker's mouth.
 fn quote_from(words: Str, after_mark: Str, tag: Tag) -> Text {
   quote = after_mark.strip_suffix("\"") else fail mistake_in(tag, "the quote has to end the line")
-  if quote.is_blank() or not words.replace("\n", " ").contains(quote) {
+  if quote.is_blank() or quotes.find(words, quote) is none {
     fail mistake_in(tag, "the passage doesn't say \"{quote}\"")
   }
 

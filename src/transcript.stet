@@ -3,6 +3,7 @@
 import extra/tui { Run, Style, StyledRange }
 import ./app { App }
 import ./cards { Row, Scroll }
+import ./quotes
 import ./story { Story }
 import ./wording { date_run, disputed, muted, passage_label, run, strong }
 
@@ -48,10 +49,9 @@ pub fn conflict_flags(story: Story, remarks: [Size]) -> List<Run> {
 // Wraps a passage's words, with what these remarks quote underlined.
 pub fn words(story: Story, passage: Size, remarks: [Size], width: Size) -> List<Row> {
   text = story.interview.passages[passage].words
-  one_line = text.replace("\n", " ")
   underlines = remarks.filter_map(remark => {
     quote = try story.interview.remarks[remark].quote
-    start = one_line.bytes.find_bytes(quote) else panic("a quote is checked when it's read")
+    start = quotes.find(text, quote) else panic("a quote is checked when it's read")
     StyledRange { start, end: start + quote.size, style: Style { underline: true } }
   })
 
