@@ -45,6 +45,13 @@ test "changing the order keeps the place" {
   expect screen_after("o").contains("In the order lived")
 }
 
+test "the place in a long passage is kept by a change of order, and by a look at its date" {
+  words = List.filled_by(300, number => "w{number}.").join(" ")
+  var terminal = open("@event a\nFirst.\n\n{words}\n@clue a in 1950", (100, 14))
+  expect terminal.press("j   ").text().contains("w190.")
+  expect terminal.press(each("o", "w\x1b")).text().contains("w190.")
+}
+
 test "the words that a clue quotes are underlined" {
   var terminal = open("@event a\nIt was in\nfifty, I think.\n@clue a in 1950 \"in fifty\"")
   runs = terminal.press("").runs().flat_map(row => row.filter(piece => piece.style.underline))
