@@ -97,6 +97,33 @@ test "every passage of a drawn interview can be read, in either order" (seed: u6
   for number in 0..=word_count { expect seen.contains("w{number}.") }
 }
 
+// Returns the speaker's words that are on the screen, if they're w0. w1. and so on.
+fn words_in(frame: Frame) -> List<Text> {
+  words = frame.text().replace("│", " ").words().map(word => copy word)
+  words.filter(word => word.starts_with("w") and word.ends_with("."))
+}
+
+test "wherever the reader is, looking at something else doesn't lose the place" (seed: u64) {
+  var rng = random.new(seed), text = "@event a {"long title ".repeat(rng.below(9))}\n@event b\n"
+  for number in 0..600 {
+    text.add("w{number}. ")
+    if number % 200 == 199 { text.add("\n@clue b in {2000 - number}\n@about a\n\n") }
+  }
+
+  var terminal = open(text, (60 + rng.below(30), 12 + rng.below(6)))
+  for _ in 0..rng.below(20) { _ = terminal.press(["j", "j", " ", "k", "o"][rng.below(5)]) }
+  start = terminal.press("")
+  for keys in ["w", "e", "c", "?", "ewc"] {
+    _ = terminal.press("{keys} j")
+    expect terminal.press("\x1b").text() == start.text()
+  }
+
+  // The passage's heading may be another height in the other order.
+  switched = words_in(terminal.press("o"))
+  is_past_heading = start.text().contains("│↑ w")
+  if is_past_heading { expect switched == words_in(start) }
+}
+
 test "no keys break a screen of any size" (choices: List<u8>, columns: u8, rows: u8) {
   keys = "jkjk gGbonpuwce?\r\x1b".char_list()
   var terminal = open(sample, (columns % 130, rows % 40))
