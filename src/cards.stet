@@ -8,8 +8,9 @@ pub type Row = List<Run>
 
 pub type Move = step(Int) | pick(Size)
 
-// How many rows of a tall card are above the top. Any other card is shown from its start.
-pub data Scroll { card: Size = 0, rows: Size = 0 }
+// How many rows of a tall card are still below the bottom, once it has been scrolled. They're
+// counted from that end since its heading can change. Any other card is shown from its start.
+pub data Scroll { card: Size = 0, rows_left: Size? = none }
 
 const gutter = 2
 const to_the_end = 1 << 48
@@ -24,12 +25,13 @@ pub fn show(
 ) -> Move? {
   var move: Move? = none
   ui.with_size((columns, rows) => {
-    hidden_rows = if scroll.card == selected { scroll.rows } else { 0 }
-    layout = lay_out(count, selected, hidden_rows, rows, at => card(at, max(columns - gutter, 1)))
+    rows_left = if scroll.card == selected { scroll.rows_left } else { none }
+    layout = lay_out(count, selected, rows_left, rows, at => card(at, max(columns - gutter, 1)))
     ui.canvas((edit frame) => layout.draw(edit frame))
     ui.on_event(event => {
       request = layout.request_for(event) else return false
-      (move, scroll) = (request.move, Scroll { card: selected, rows: request.scroll })
+      (move, scroll) = (request.move, Scroll { card: selected })
+      if request.scroll > 0 { scroll.rows_left = layout.max_scroll - request.scroll }
       true
     })
   })
@@ -53,7 +55,7 @@ data Layout { lines: List<Line>, selected: Size, scroll: Size, max_scroll: Size 
 fn lay_out(
   count: Size,
   selected: Size,
-  wanted_scroll: Size,
+  rows_left: Size?,
   height: Size,
   card: fn(Size) -> List<Row>,
 ) -> Layout {
@@ -72,7 +74,7 @@ fn lay_out(
   }
 
   max_scroll = max(own.size - height, 0)
-  scroll = min(wanted_scroll, max_scroll)
+  scroll = max(max_scroll - (rows_left else max_scroll), 0)
   lines = above.last_items(max(spare / 2, spare - below.size)) + own[scroll..] + below
   Layout { lines: lines.first_items(height), selected, scroll, max_scroll }
 }

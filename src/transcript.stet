@@ -12,11 +12,22 @@ import ./wording { date_run, disputed, muted, passage_label, run, strong }
 pub fn show(edit app: App, edit scroll: Scroll) {
   is_told = app.order is :told
   count = if is_told { app.story.interview.passages.size } else { app.stops().size }
-  selected = if is_told { app.stop().passage } else { app.position }
+  selected = selected_card(app)
   match cards.show(count, selected, edit scroll, (at, width) => card(app, at, width)) else return {
     :step(stops) => app.step(stops)
     :pick(at) => if is_told { app.go_to_passage(at) } else { app.go_to(app.stops()[at]) }
   }
+}
+
+fn selected_card(app: App) -> Size {
+  if app.order is :told { app.stop().passage } else { app.position }
+}
+
+// Changes the order, and stays as far through the passage as the reader was.
+pub fn switch_order(edit app: App, edit scroll: Scroll) {
+  rows_left = if scroll.card == selected_card(app) { scroll.rows_left } else { none }
+  app.switch_order()
+  scroll = Scroll { card: selected_card(app), rows_left }
 }
 
 fn card(app: App, at: Size, width: Size) -> List<Row> {

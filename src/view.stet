@@ -16,7 +16,9 @@ type Screen = reading | evidence(event: Size) | conflict(dispute: Size) | events
 pub type Viewer {
   app: App,
   screen: Screen = :reading,
-  selected: Size = 0,  // The card that's selected, on any screen but the first.
+  transcript_scroll: Scroll = Scroll {},
+  // These are for any screen but the first, and start afresh when one is opened.
+  selected: Size = 0,
   scroll: Scroll = Scroll {},
 }
 
@@ -60,7 +62,7 @@ fn Viewer.reading_screen(edit self) {
     ui.panel(
       "In the order {@app.order.name}",
       width: :fill,
-      () => transcript.show(edit @app, edit @scroll),
+      () => transcript.show(edit @app, edit @transcript_scroll),
     )
     ui.panel("The time told about", width: :fill, () => chart.show(edit @app))
   })
@@ -68,12 +70,15 @@ fn Viewer.reading_screen(edit self) {
   ui.column(padding: (1, 0), () => episodes.show_current(@app.story.value, @app.stop()))
   ui.separator()
 
-  before = (@app.order, @app.position)
-  if ui.is_pressed(:char('o'), help: "order") { @app.switch_order() }
+  if ui.is_pressed(:char('o'), help: "order") {
+    transcript.switch_order(edit @app, edit @transcript_scroll)
+  }
+
+  before = @app.position
   if ui.is_pressed(:char('n'), help: "returns") { @app.go_to_return(:forward) }
   if ui.is_pressed(:char('p')) { @app.go_to_return(:backward) }
   if ui.is_pressed(:char('u'), help: "undated") { @app.go_to_undated() }
-  if (@app.order, @app.position) != before { @scroll = Scroll {} }
+  if @app.position != before { @transcript_scroll = Scroll {} }
   if @app.stop().event is some(event) { @offer_evidence(event) }
 }
 
@@ -113,7 +118,7 @@ fn Viewer.events_screen(edit self) {
   if @app.story.value.tellings(event).first() is some(passage)
       and ui.is_pressed(:enter, help: "read") {
     @app.go_to(Stop { passage, event })
-    @open(:reading)
+    @read_from_top()
   }
 
   @offer_evidence(event)
@@ -121,6 +126,11 @@ fn Viewer.events_screen(edit self) {
 
 fn Viewer.read_remark(edit self, remark: Size) {
   @app.go_to_remark(remark)
+  @read_from_top()
+}
+
+fn Viewer.read_from_top(edit self) {
+  @transcript_scroll = Scroll {}
   @open(:reading)
 }
 

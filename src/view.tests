@@ -50,6 +50,7 @@ test "the place in a long passage is kept by a change of order, and by a look at
   var terminal = open("@event a\nFirst.\n\n{words}\n@clue a in 1950", (100, 14))
   expect terminal.press("j   ").text().contains("w190.")
   expect terminal.press(each("o", "w\x1b")).text().contains("w190.")
+  expect terminal.press(each("w\r", "e\r")).text().contains("w0.")
 }
 
 test "the words that a clue quotes are underlined" {
@@ -198,13 +199,17 @@ fn interview_with(event_count: Size, clues: [Text]) -> (Text, Size) {
   (text, word_count)
 }
 
+fn Terminal.place(self) -> (Size, Scroll, Size, Scroll) {
+  (@viewer.app.position, @viewer.transcript_scroll, @viewer.selected, @viewer.scroll)
+}
+
 // Returns all that was on the screen while `key` was pressed until it did no more.
 fn Terminal.read_on(edit self, key: Str) -> Text {
   var seen = @press("").text()
   loop {
-    before = (@viewer.app.position, @viewer.selected, @viewer.scroll)
+    before = @place()
     seen.add(@press(key).text())
-    if (@viewer.app.position, @viewer.selected, @viewer.scroll) == before { return seen }
+    if @place() == before { return seen }
   }
 }
 
