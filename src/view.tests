@@ -40,6 +40,11 @@ test "told order stops at each of a passage's events, and at both ends" {
   expect screen_after("j").contains("▌ ¶2 The strike, 1968")
 }
 
+test "a page is as long when its passages tell of several events" {
+  text = "@event a\n@event b\n@event c\n" + "\nHm.\n@about a b c\n".repeat(20)
+  expect screen_after(" ", text).contains("▌ ¶8 ")
+}
+
 test "changing the order keeps the place" {
   expect passages_visited("j", "ogjjoj") == [2, 6, 7, 12, 12, 13]
   expect screen_after("o").contains("In the order lived")
