@@ -130,6 +130,22 @@ test "wherever the reader is, looking at something else doesn't lose the place" 
   if is_past_heading { expect switched == words_in(start) }
 }
 
+test "a page goes to the furthest passage in sight, whatever each tells of" (seed: u64) {
+  var rng = random.new(seed), text = "@event a\n@event b\n@event c\n"
+  for number in 0..30 {
+    text.add("\nw{number}.\n{["", "@about a", "@about b a", "@about a b c"][rng.below(4)]}\n")
+  }
+
+  // At this width each passage takes three rows, and at these heights none is cut in half.
+  var terminal = open(text, (120, 15 + 6 * rng.below(3)))
+  for _ in 0..10 {
+    (in_sight, is_down) = (words_in(terminal.press("")), rng.below(3) > 0)
+    _ = terminal.press(if is_down { " " } else { "b" })
+    furthest = if is_down { in_sight.last() } else { in_sight.first() }
+    expect furthest == "w{terminal.viewer.app.stop().passage}."
+  }
+}
+
 test "no keys break a screen of any size" (choices: List<u8>, columns: u8, rows: u8) {
   keys = "jkjk gGbonpuwce?\r\x1b".char_list()
   var terminal = open(sample, (columns % 130, rows % 40))
