@@ -49,7 +49,7 @@ pub fn Move.from(self, selected: Size, count: Size) -> Size {
 
 data Line { card: Size?, runs: Row = [] }
 
-data Layout { lines: List<Line>, selected: Size, scroll: Size, max_scroll: Size }
+data Layout { lines: List<Line>, count: Size, selected: Size, scroll: Size, max_scroll: Size }
 
 // Centers the selected card, and fills the rest of the height with its neighbors.
 fn lay_out(
@@ -76,7 +76,7 @@ fn lay_out(
   max_scroll = max(own.size - height, 0)
   scroll = max(max_scroll - (rows_left else max_scroll), 0)
   lines = above.last_items(max(spare / 2, spare - below.size)) + own[scroll..] + below
-  Layout { lines: lines.first_items(height), selected, scroll, max_scroll }
+  Layout { lines: lines.first_items(height), count, selected, scroll, max_scroll }
 }
 
 fn lines_of(card: Size, rows: [Row]) -> List<Line> { rows.map(runs => Line { card, runs }) }
@@ -100,15 +100,15 @@ fn Layout.request_for(self, event: tui.Event) -> Request? {
   in_sight = @lines.filter_map(line => line.card)
   (first, last) = (in_sight.first() else @selected, in_sight.last() else @selected)
   match event {
-    :key(:down | :char('j'), :plain) => @down(1, 1)
-    :key(:up | :char('k'), :plain) => @up(1, 1)
-    :key(:page_down | :char(' '), :plain) => @down(page_rows, max(last - @selected, 1))
-    :key(:page_up | :char('b'), :plain) => @up(page_rows, max(@selected - first, 1))
+    :key(:down | :char('j'), :plain) => @down(1, :step(1))
+    :key(:up | :char('k'), :plain) => @up(1, :step(-1))
+    :key(:page_down | :char(' '), :plain) => @down(page_rows, @move_to(max(last, @selected + 1)))
+    :key(:page_up | :char('b'), :plain) => @up(page_rows, @move_to(min(first, @selected - 1)))
     :key(:home | :char('g'), :plain) => Request { move: :step(-to_the_end) }
     :key(:end | :char('G'), :plain) => Request { move: :step(to_the_end) }
     :mouse(mouse) => match mouse.act {
-      :scroll_down => @down(1, 1)
-      :scroll_up => @up(1, 1)
+      :scroll_down => @down(1, :step(1))
+      :scroll_up => @up(1, :step(-1))
       :press(:left) => Request { move: :pick(try @lines.get(mouse.row)?.card) }
       else => none
     }
@@ -116,12 +116,17 @@ fn Layout.request_for(self, event: tui.Event) -> Request? {
   }
 }
 
-fn Layout.down(self, rows: Size, cards: Size) -> Request {
-  if @scroll < @max_scroll { return Request { scroll: min(@scroll + rows, @max_scroll) } }
-  Request { scroll: @scroll, move: :step(cards) }
+// A step may be less than a card, so it's only used past either end.
+fn Layout.move_to(self, card: Int) -> Move {
+  if 0 <= card < @count { :pick(card) } else { :step(card - @selected) }
 }
 
-fn Layout.up(self, rows: Size, cards: Size) -> Request {
+fn Layout.down(self, rows: Size, move: Move) -> Request {
+  if @scroll < @max_scroll { return Request { scroll: min(@scroll + rows, @max_scroll) } }
+  Request { scroll: @scroll, move }
+}
+
+fn Layout.up(self, rows: Size, move: Move) -> Request {
   if @scroll > 0 { return Request { scroll: max(@scroll - rows, 0) } }
-  Request { move: :step(-cards) }
+  Request { move }
 }
