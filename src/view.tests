@@ -204,6 +204,13 @@ test "c opens the conflict that the reader is at, and n goes to the others" {
   expect screen_after("c", "Hm.").contains("no conflicts")
 }
 
+test "c on the why screen opens the conflict that it shows" {
+  text = "@event a\n@event b\nOne.\n@clue a in 1950\n@clue a in 1951\n\n"
+    + "Two.\n@clue b in 1960\n@clue b in 1961"
+  expect screen_after("ejw", text).contains("▌ ¶2 b in 1960")
+  expect screen_after("ejwc", text).contains("Conflict 2 of 2")
+}
+
 // Has a passage for each clue. The words are w0. w1. and so on, and every ninth passage is long.
 fn interview_with(event_count: Size, clues: [Text]) -> (Text, Size) {
   var text = List.filled_by(event_count, event => "@event e{event}\n").join(""), word_count = 0
