@@ -211,6 +211,23 @@ test "c on the why screen opens the conflict that it shows" {
   expect screen_after("ejwc", text).contains("Conflict 2 of 2")
 }
 
+test "from any screen, c opens the conflict behind what's selected" {
+  // Every event has a conflict of its own, and the last three are dated from the first three.
+  var clues = List<Text>()
+  for event in 0..3 {
+    year = 1900 + 20 * event
+    clues += ["e{event} in {year}", "e{event} in {year + 1}"]
+    clues += ["e{event + 3} 5 years after e{event}", "e{event + 3} 7 years after e{event}"]
+  }
+
+  // In lived order they're e0 e3 e1 e4 e2 e5, and so are their conflicts.
+  var terminal = open(interview_with(6, clues).0)
+  chosen = each(0..6)
+  _ = terminal.press("{each("", "G")}eg{"j".repeat(chosen)}")
+  (keys, expected) = each(("", chosen), ("w", chosen), ("\r", chosen), ("wj", chosen - chosen % 2))
+  expect terminal.press("{keys}c").text().contains("Conflict {expected + 1} of 6")
+}
+
 // Has a passage for each clue. The words are w0. w1. and so on, and every ninth passage is long.
 fn interview_with(event_count: Size, clues: [Text]) -> (Text, Size) {
   var text = List.filled_by(event_count, event => "@event e{event}\n").join(""), word_count = 0
