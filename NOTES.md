@@ -34,6 +34,7 @@
 - Two events that are each said to be before the other conflict, though they could share a year.
   `0 years after` means the same year, and says nothing about order.
 - Sets of conflicting clues that share a clue are shown, and counted, as one conflict.
+- `c` opens a conflict that's behind the selected passage, remark or event, or else the first.
 - A conflict's summary names up to six passages, and counts them if there are more. Above a list of
   remarks, a date is cut short at two rows. The transcript and the list of events have all of it.
 - Which events are too tangled to date doesn't depend on the order of the passages or of the `@event`

@@ -26,7 +26,7 @@ table explanation(date: Date) -> Str {
   :tangled     => "Its clues are tied to too many conflicts to work through. Settle some first."
 }
 
-fn citations(story: Story, event: Size) -> List<Citation> {
+pub fn citations(story: Story, event: Size) -> List<Citation> {
   date = story.dates[event]
   style = if date is :disputed(_) { disputed } else { agreed }
   cited = date.versions().flat_map(

@@ -5,7 +5,7 @@ import ./cards { Scroll }
 import ./chart
 import ./disagreement
 import ./episodes
-import ./evidence
+import ./evidence { Citation }
 import ./help
 import ./story { Stop }
 import ./transcript
@@ -45,7 +45,7 @@ pub fn show(edit viewer: Viewer) {
 
   can_show_conflicts = viewer.screen is not :conflict(_) and viewer.app.story.disputes.size > 0
   if can_show_conflicts and ui.is_pressed(:char('c'), help: "conflicts") {
-    viewer.open(:conflict(viewer.app.nearest_dispute() else 0))
+    viewer.open(:conflict(viewer.nearest_dispute() else 0))
   }
 
   can_show_events = viewer.screen is not :events and viewer.app.story.dates.size > 0
@@ -56,6 +56,22 @@ pub fn show(edit viewer: Viewer) {
 }
 
 fn Viewer.open(edit self, screen: Screen) { (@screen, @selected, @scroll) = (screen, 0, Scroll {}) }
+
+// Returns a dispute that's behind the selected remark or event, or else the reader's passage.
+fn Viewer.nearest_dispute(self) -> Size? {
+  story = @app.story.value
+  cited: List<Citation> = match @screen {
+    :evidence(event) => {
+      listed = evidence.citations(story, event)
+      listed[@selected..] + listed[..@selected]
+    }
+    :events => evidence.citations(story, story.events_as_lived[@selected])
+    else => []
+  }
+
+  cited.filter_map(citation => story.dispute_with(citation.remark)).first()
+    else @app.nearest_dispute()
+}
 
 fn Viewer.reading_screen(edit self) {
   ui.row(() => {
