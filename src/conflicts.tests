@@ -113,5 +113,11 @@ test "a few conflicts are all found, however many other clues tie them together"
 
   findings = find(event_count + expected.size, clues, Effort(20_000_000))
   expect findings.is_complete
-  expect findings.conflicts.map(conflict => conflict.clues) == expected
+  in_years = findings.conflicts.filter(conflict => conflict.fault is :misses_by(_))
+  expect in_years.map(conflict => conflict.clues) == expected
+
+  // The drawn clues add up, but may put two events of one year each before the other.
+  for conflict in findings.conflicts.filter(found => found.fault is :circular_order) {
+    expect not model.fit_together(event_count, conflict.clues.map(at => clues[at]))
+  }
 }
