@@ -5,10 +5,22 @@
   that some *reading* allows, where a reading keeps clues until no other can be added without a
   conflict. So a flood that's put in both 1950 and 1952 is "1950 or 1952", and never 1951. Five remarks
   don't outvote one.
-- **What if there are too many conflicts to work through?** Being exact then takes exponential time.
-  Here the program says that it gave up, and shows no years for those events (see README.md). That's
-  the one case in which rules 1 and 2 aren't fully met. Repeating a disputed clue makes more conflicts,
-  so it can tip an event into having no years, though never into having different ones.
+- **Is it acceptable that one wrong remark can leave most events with no years?** Being exact under
+  conflicts can take exponential time, so the program gives up, says so, and shows no years for those
+  events. That's the one case in which rules 1 and 2 aren't fully met, and it isn't rare. In drawn
+  interviews of 30 events and 90 clues, one remark that was ten years out did it in 11 of 12, and one
+  that was two to four years out in 2 of 12. With 20 events and 40 clues it never happened. Repeating a
+  disputed clue makes more conflicts, so it can tip an event into having no years, though never into
+  having different ones. The alternative is to show such an event's wider range from the undisputed
+  clues alone, marked as inexact.
+- **Should an event be "undated" when its memories conflict?** If it's put both before and after a
+  wedding in 1950, every year is allowed by one side. Here it's then undated, as is anything that's
+  counted from it, and it comes after the dated events. The alternative is "any year (disputed)".
+- **Is "in 1800s" a decade or a century?** Here it's 1800 to 1809, with no warning. The alternative is
+  to refuse it, and ask for a range.
+- **Should a line that only looks like a tag be refused?** Here an indented `@clue` is speech, and so is
+  one after a lone CR or a word processor's line break. It's shown as the speaker's words, and dates
+  nothing.
 - **Can "before the wedding" be in the wedding's year?** Here it can. "Before 1950" ends at 1949.
 - **How long is "two winters after"?** Here it's one or two calendar years, since a winter spans New
   Year and we don't know the month that it's counted from. Other seasons count in the same way.
@@ -30,7 +42,8 @@
 - A clue's quote has to be in its passage word for word, so "at six" isn't in "at sixteen". Its first
   occurrence is underlined. In writing with no capitals, such as Chinese, it can begin or end anywhere.
 - To begin a line of speech with `@`, put a space before it.
-- A control character in speech is drawn as `?`.
+- In speech, a tab is drawn as space, a word processor's line break starts a row, and marks of text
+  direction aren't drawn. Any other control character is drawn as `?`.
 - Two events that are each said to be before the other conflict, though they could share a year.
   `0 years after` means the same year, and says nothing about order.
 - Sets of conflicting clues that share a clue are shown, and counted, as one conflict.
@@ -39,7 +52,7 @@
   remarks, a date is cut short at two rows. The transcript and the list of events have all of it.
 - Which events are too tangled to date doesn't depend on the order of the passages or of the `@event`
   lines. Renaming an event can change it.
-- An event is undated if no year is ruled out, even when that's because its clues conflict.
+- An event is undated if no year is ruled out.
 - Lived order goes by the middle of each range, with an open end taken as the edge of the chart, and
   then by what undisputed clues imply about which came first. Ranges that overlap may really have been
   in the other order. Events with no date come next, in the order that those clues imply, and passages

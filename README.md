@@ -10,7 +10,7 @@ told about. It never writes to the file.
 
 | Key | What it does |
 |-|-|
-| ↓ ↑ or `j` `k`, Space `b`, `g` `G` | Moves by a step, by a page, or to either end. The mouse works too. |
+| ↓ ↑ or `j` `k`, Space `b`, `g` `G` | Moves by a step, by a page, or to either end. So do a click, and the wheel over the text. |
 | `o` | Switches between told order and lived order, and keeps your place |
 | `n` `p` | Goes to the next or previous return to this episode |
 | `u` | Goes to the next undated passage |
@@ -60,10 +60,13 @@ A count is a number of up to four digits, or a word from `one` to `twelve`.
 No side is chosen. An event gets every year that's allowed by some way of keeping clues until no more
 will fit, as in "1947 or 1949 (disputed)", and `w` shows the support for each.
 
-That search can be enormous. If events that are tied together have more than a hundred or so different
-sets of clues that can't all be right, which a few wrong dates in a densely cross-dated interview can
-cause, it may stop after a few seconds. Those events then say "too tangled to date" in place of a
-guess, and the top row says if there may be conflicts that it didn't reach.
+That search can be enormous, so for each group of events that clues tie together it stops after five or
+ten seconds. The events that it hasn't finished say "too tangled to date" in place of a guess, and the
+top row says if there may be conflicts that it didn't reach.
+
+One wrong remark can be enough, if other clues contradict it in hundreds of ways, as they often do when
+30 or more events have about three clues each. So can some 16 disputed gaps that are counted one from
+another. Press `c` to see the remarks that are involved.
 
 ## What's proved, and what's tested
 The proofs cover interviews of any size. They start from the clues as they were read, and stop at the
@@ -74,20 +77,20 @@ Proved:
   allows, and no other. So those years can't depend on which memory was told first, last or more often.
 - **Conflicts.** The remarks in a conflict really can't all be right. Unless the search says that it
   gave up, any remarks that can't all be right include a whole conflict, and all of that conflict's
-  remarks are listed together. Narrowing is never given clues that conflict, and never runs out of passes.
+  remarks are listed together. No range is worked out from clues that conflict.
 - **Support.** The remarks that support a range keep the event within it, with no help from any other.
 - **Words.** If a file is accepted, its passages are its lines of speech, unchanged, once and in order.
   Each passage has just the `@clue` tags of its own paragraph, and tells of the events that they date.
 - **Reaching passages.** Every passage is in both orders, at each event that it tells of, and told order
   is the file's. An event's list of passages has all that tell of it, and no other. Going to the next or
-  previous return, or to the next undated passage, skips none. Changing the order keeps the place.
+  previous return, or to the next undated passage, skips none. Changing the order keeps the passage.
 
 Checked on every call, and not proved: that a conflict has two or more different clues, that a disputed
 date has a range, and that a passage only names events that exist.
 
 Only tested, against brute force or a plain version on small drawn interviews:
-- That the searches finish on ordinary interviews. Calling every event too tangled would meet the proofs.
-  Which events are too tangled doesn't depend on the order of telling.
+- That the searches finish when there are only a few conflicts. Calling every event too tangled would
+  meet the proofs. Which events are too tangled doesn't depend on the order of telling.
 - Whether a date is labeled agreed, disputed or undated.
 - That a conflict has no bystander, how many years it misses by, and that conflicts which share a
   remark are shown as one.
@@ -96,5 +99,6 @@ Only tested, against brute force or a plain version on small drawn interviews:
 
 Only tested, on examples and some drawn input:
 - What a tag means, including `@about` and quotes, and which files are refused.
-- The keys and all that's drawn, including that the words and years on the screen are the story's, and
-  that a long passage or conflict can be read to its end.
+- The keys and all that's drawn, including that the words and years on the screen are the story's,
+  that a long passage or conflict can be read to its end, and that your place within a passage is kept.
+- That a search which can't finish stops in time.
