@@ -117,7 +117,8 @@ test "a few conflicts are all found, however many other clues tie them together"
   expect in_years.map(conflict => conflict.clues) == expected
 
   // The drawn clues add up, but may put two events of one year each before the other.
-  for conflict in findings.conflicts.filter(found => found.fault is :circular_order) {
-    expect not model.fit_together(event_count, conflict.clues.map(at => clues[at]))
-  }
+  in_order = findings.conflicts.filter(conflict => conflict.fault is :circular_order)
+  expect not in_order.any(
+    found => model.fit_together(event_count, found.clues.map(at => clues[at]))
+  )
 }
