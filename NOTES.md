@@ -1,18 +1,6 @@
 # Notes
 
 ## Open questions
-- **Which years do conflicting clues allow?** Taken all together, none. Here an event gets every year
-  that some *reading* allows, where a reading keeps clues until no other can be added without a
-  conflict. So a flood that's put in both 1950 and 1952 is "1950 or 1952", and never 1951. Five remarks
-  don't outvote one.
-- **Is it acceptable that one wrong remark can leave most events with no years?** Being exact under
-  conflicts can take exponential time, so the program gives up, says so, and shows no years for those
-  events. That's the one case in which rules 1 and 2 aren't fully met, and it isn't rare. In drawn
-  interviews of 30 events and 90 clues, one remark that was ten years out did it in 11 of 12, and one
-  that was two to four years out in 2 of 12. With 20 events and 40 clues it never happened. Repeating a
-  disputed clue makes more conflicts, so it can tip an event into having no years, though never into
-  having different ones. The alternative is to show such an event's wider range from the undisputed
-  clues alone, marked as inexact.
 - **Should an event be "undated" when its memories conflict?** If it's put both before and after a
   wedding in 1950, every year is allowed by one side. Here it's then undated, as is anything that's
   counted from it, and it comes after the dated events. The alternative is "any year (disputed)".
@@ -21,11 +9,6 @@
 - **Should a line that only looks like a tag be refused?** Here an indented `@clue` is speech, and so is
   one after a lone CR or a word processor's line break. It's shown as the speaker's words, and dates
   nothing.
-- **Can "before the wedding" be in the wedding's year?** Here it can. "Before 1950" ends at 1949.
-- **How long is "two winters after"?** Here it's one or two calendar years, since a winter spans New
-  Year and we don't know the month that it's counted from. Other seasons count in the same way.
-- **Is "three years after the flood" a return to the flood?** Here it isn't, unless the passage is also
-  tagged as being about the flood. It's listed among the remarks on the flood's date.
 
 ## Rules that must always hold
 1. An event's range has every year that the clues allow, and no other.
@@ -34,6 +17,8 @@
 4. The remarks shown for a date are enough to give that date, and none of them could be left out.
 5. The speaker's words are never changed.
 6. Every passage can be reached and read to its end, in either order, whether it's dated or not.
+7. When the screen says that the rest agree without a remark, they do. Which remarks it names doesn't
+   depend on the order of telling.
 
 ## Other rules
 - A file with a mistaken tag isn't opened, since a skipped clue would change dates. Every mistake is
@@ -44,12 +29,26 @@
 - To begin a line of speech with `@`, put a space before it.
 - In speech, a tab is drawn as space, a word processor's line break starts a row, and marks of text
   direction aren't drawn. Any other control character is drawn as `?`.
+- An event gets every year that some *reading* allows, where a reading keeps clues until no other can be
+  added without a conflict. So a flood that's put in both 1950 and 1952 is "1950 or 1952", and never
+  1951. Five remarks don't outvote one.
+- An event that's too tangled to date shows no years, and not an inexact range. A search that gives up,
+  and says so, is the one case in which rules 1 and 2 aren't fully met.
+- "Before the wedding" includes the wedding's year, and "two winters after" is one or two years.
+- Being counted from isn't a return. "Three years after the flood" is listed among the remarks on the
+  flood's date, but its passage only tells of the flood if it's tagged so.
 - Two events that are each said to be before the other conflict, though they could share a year.
   `0 years after` means the same year, and says nothing about order.
 - Sets of conflicting clues that share a clue are shown, and counted, as one conflict.
+- A *lead* is a remark without which the rest of its conflict's remarks agree. If the search for
+  conflicts gave up in its group of linked events, all of that group's other clues have to agree.
+- The conflicts screen names the leads' passages and marks the leads, unless every remark is one. That
+  changes no date and no list's order, and calls no remark wrong.
 - `c` opens a conflict that's behind the selected passage, remark or event, or else the first.
-- A conflict's summary names up to six passages, and counts them if there are more. Above a list of
-  remarks, a date is cut short at two rows. The transcript and the list of events have all of it.
+- A conflict's summary and its line of leads each name up to six passages, in told order, and count
+  them if there are more. Both fit at 80 by 24.
+- Above a list of remarks, a date is cut short at two rows. The transcript and the list of events have
+  all of it.
 - Which events are too tangled to date doesn't depend on the order of the passages or of the `@event`
   lines. Renaming an event can change it.
 - An event is undated if no year is ruled out.
