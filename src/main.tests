@@ -57,3 +57,34 @@ test "a file that's missing, empty or wrongly tagged is refused" {
   Env.arguments = [name]
   expect main() == 1 and Log.lines.any(line => line.contains(message))
 }
+
+// Returns the exit code, for a reader who quits at once.
+fn run_on(text: Str) -> u8 {
+  run_as_written()
+  Env.arguments = ["talk.txt"]
+  Fs.files["talk.txt"] = copy text.bytes
+  Stdin.after(1s, "q")
+  main()
+}
+
+const six_lines = "@event flood\n\nIt was fifty.\n@clue flood in 1950\n\nNo, fifty-two.\n"
+
+test "a tag that would pass for speech is refused" {
+  line = each(
+    "  @clue flood in 1952",
+    "\t@note unsure",
+    "Yes.\u{2028}@clue flood in 1952",
+    "Yes.\r@clue flood in 1952",
+  )
+  expect run_on(six_lines + line) == 1
+  expect Log.lines.size == 1 and Log.lines[0].contains("line 7: ")
+}
+
+test "any other word that begins with @ is speech after a space" {
+  expect run_on(six_lines + " @notebook") == 0 and Stdout.out.contains("@notebook")
+}
+
+test "speech that would vanish into a tag is refused" {
+  expect run_on("It rained.\n@note check\u{b}Then the water came in.") == 1
+  expect Log.lines.size == 1 and Log.lines[0].contains("line 2: ")
+}
