@@ -59,7 +59,7 @@ test "an interview that's written out reads back the same" (seed: u64) {
         if kind == 0 { remarks.push(Remark { clue, passage, wording, quote: none }) }
       }
 
-      speech.push("{["", " @clue ", "\t“", "né "][rng.below(4)]}{passage}.{line} ")
+      speech.push("{["", " @clues ", "\t“", "né "][rng.below(4)]}{passage}.{line} ")
       text.add("{speech[line]}\n")
     }
 
@@ -74,6 +74,56 @@ test "an interview that's written out reads back the same" (seed: u64) {
 test "spacing and marks in speech are kept, in a file from Windows too" {
   interview = parse("\u{feff}@title T\r\n  Well…  \"né\"\t[sic] \r\n @home\r\n")
   expect interview.passages == [Passage { words: "  Well…  \"né\"\t[sic] \n @home" }]
+}
+
+const sample: Str = embed "sample.txt"
+
+expect parse(sample.replace("\n", "\r\n")) == parse(sample)
+
+// What a transcriber sees as a line. A line of the file may hold several.
+type Row = tag | speech | blank
+
+const breaks = ["\r", "\u{b}", "\u{c}", "\u{85}", "\u{2028}", "\u{2029}"]
+const indents = [" ", "\t", "  \t ", "\u{a0}", "\u{3000}", "\u{2003} ", "\u{200b}", "\u{feff}"]
+const tags = ["@title I", "@event b", "@about\ta", "@clue a in 1950", "@note", "@note\u{a0}hm"]
+const sayings = ["Yes.", " @notebook", " @ home", " @Clue", " @titles", "I wrote @note on it."]
+
+fn one_of(choices: [Str], edit rng: random.Rng) -> Text { choices[rng.below(choices.size)] }
+
+fn Row.drawn(self, is_indented: Bool, edit rng: random.Rng) -> Text {
+  indent = if is_indented { one_of(indents, edit rng) } else { "" }
+  match self {
+    :tag => indent + one_of(tags, edit rng)
+    :speech => indent + one_of(sayings, edit rng)
+    :blank => indent
+  }
+}
+
+test "no indentation or line break makes a tag into speech, or hides speech" (seed: u64) {
+  var rng = random.new(seed), text = "@event a\nWell.\n", said = "Well.", unclear = List<Int>()
+  for line_number in 3..=3 + rng.below(3) {
+    // A line begins with a proper tag, an indented one or speech.
+    (is_note, first) = (rng.below(3) == 0, if rng.below(4) == 0 { Row.tag } else { :speech })
+    is_indented = first is :tag or rng.below(2) == 0
+    var line = if is_note { "@note check" } else { first.drawn(is_indented, edit rng) }
+    others = List.filled_by(rng.below(3), _ => Row.all[rng.below(3)])
+    for row in others {
+      line.add(one_of(breaks, edit rng))
+      line.add(row.drawn(rng.below(2) == 0, edit rng))
+    }
+
+    text.add("{line} {one_of(["\n", "\r\n"], edit rng)}")
+    if not is_note { said.add("\n{line} ") }
+    is_lost = if is_note { others.has(:speech) } else { first is :tag }
+    if is_lost or others.has(:tag) { unclear.push(line_number) }
+  }
+
+  interview = parse(text) catch e {
+    expect e.mistakes.map(mistake => Int(mistake.line_number)) == unclear
+    return
+  }
+
+  expect unclear.is_empty() and interview.passages == [Passage { words: said }]
 }
 
 test "each kind of mistake is reported with its line" {
