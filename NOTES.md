@@ -6,9 +6,6 @@
   counted from it, and it comes after the dated events. The alternative is "any year (disputed)".
 - **Is "in 1800s" a decade or a century?** Here it's 1800 to 1809, with no warning. The alternative is
   to refuse it, and ask for a range.
-- **Should a line that only looks like a tag be refused?** Here an indented `@clue` is speech, and so is
-  one after a lone CR or a word processor's line break. It's shown as the speaker's words, and dates
-  nothing.
 
 ## Rules that must always hold
 1. An event's range has every year that the clues allow, and no other.
@@ -19,6 +16,8 @@
 6. Every passage can be reached and read to its end, in either order, whether it's dated or not.
 7. When the screen says that the rest agree without a remark, they do. Which remarks it names doesn't
    depend on the order of telling.
+8. Indentation or a line break never turns a tag into the speaker's words, or hides the speaker's words
+   in a tag.
 
 ## Other rules
 - A file with a mistaken tag isn't opened, since a skipped clue would change dates. Every mistake is
@@ -26,7 +25,8 @@
 - `@about` and `@clue` belong to the passage that they touch, with no blank line between.
 - A clue's quote has to be in its passage word for word, so "at six" isn't in "at sixteen". Its first
   occurrence is underlined. In writing with no capitals, such as Chinese, it can begin or end anywhere.
-- To begin a line of speech with `@`, put a space before it.
+- Lines end, and are counted, at LF. A word processor's line breaks are U+000B, U+000C, U+0085, U+2028
+  and U+2029. Indentation is any kind of space, or a character that can't be seen.
 - In speech, a tab is drawn as space, a word processor's line break starts a row, and marks of text
   direction aren't drawn. Any other control character is drawn as `?`.
 - An event gets every year that some *reading* allows, where a reading keeps clues until no other can be

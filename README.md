@@ -24,6 +24,10 @@ told about. It never writes to the file.
 The file is UTF-8 text, with a blank line between passages. A line that begins with `@` is a tag, and
 any other is speech. Line breaks are kept, so a paragraph wraps best if it's on one line.
 
+A tag has to start its line and have it to itself. A file is refused if a tag is indented, or if only a
+lone CR or a word processor's line break separates it from other text. To begin a line of speech with
+any other word that starts with `@`, put a space before it.
+
     @title Ida Marsh
     @event move The move to Alder
     @event barn The barn fire

@@ -2,6 +2,7 @@
 part interview_proof
 
 import ./clue { Clue }
+import ./hidden
 import ./paragraphs { Paragraph, Tag, are_made_of, blocks_in, speech_of, spoken }
 import ./phrase
 import ./quotes
@@ -32,7 +33,7 @@ pub fn parse(text: Str) -> Interview {
   claim if succeeds { has_remarks_in_place(result) }
 
   found = paragraphs_in(text)
-  var parser = Parser {}, mistakes = List<Mistake>()
+  var parser = Parser {}, mistakes = hidden_in(text)
 
   // Events are read first, so that a clue can name one that's declared further down.
   for tag in found.flat_map(paragraph => paragraph.tags) {
@@ -48,17 +49,32 @@ pub fn parse(text: Str) -> Interview {
   }
 
   if not mistakes.is_empty() {
-    fail BadTags { mistakes: mistakes.sorted_by(mistake => mistake.line_number) }
+    // A tag with text hidden in it may not make sense either, but only the cause is reported.
+    mistakes.sort_by(mistake => mistake.line_number)
+    mistakes.dedup_by(mistake => mistake.line_number)
+    fail BadTags { mistakes }
   }
 
   parser.interview
+}
+
+fn lines_in(text: Str) -> List<Str> { text.trim_prefix("\u{feff}").lines() }
+
+fn hidden_in(text: Str) -> List<Mistake> {
+  var mistakes = List<Mistake>()
+  for at, line in lines_in(text) {
+    message = hidden.problem_in(line) else continue
+    mistakes.push(Mistake { line_number: at + 1, message })
+  }
+
+  mistakes
 }
 
 fn paragraphs_in(text: Str) -> List<Paragraph> {
   spec lines = text.trim_prefix("\u{feff}").lines()
   claim speech_of(result) == spoken(lines) and are_made_of(result, blocks_in(lines))
 
-  paragraphs.split(text.trim_prefix("\u{feff}").lines().map(line => copy line))
+  paragraphs.split(lines_in(text).map(line => copy line))
 }
 
 type Parser { interview: Interview = Interview {}, events_by_name: Map<Text, Size> = Map() }

@@ -139,8 +139,23 @@ test "each kind of mistake is reported with its line" {
     ("@clue flood after flood", "flood can't be dated from itself"),
     (`@clue flood in 1952 "It`, "the quote has to end the line"),
     (`@clue flood in 1952 "It poured"`, `the passage doesn't say "It poured"`),
+    (" @note", "an indented @note would be shown as speech: remove the space before it"),
+    (
+      "Yes.\r@about flood",
+      "@about after a CR or a word processor's line break would be shown as speech: "
+        + "put it at the start of an ordinary new line",
+    ),
   )
   expect mistakes_in("@event flood\nIt rained.\n{tag}") == ["3: {message}"]
+}
+
+test "any tag with text after a break is one mistake, among the file's others" {
+  tag = each("@title Ida", "@event b", "@about a", "@clue a in 1950", "@note")
+  expect mistakes_in("@event a\nHm.\n{tag}{each(breaks)}So it was.\n@about fire") == [
+    "3: text after a CR or a word processor's line break would be lost in this tag: "
+      + "replace the break with an ordinary new line",
+    "4: no @event is named fire",
+  ]
 }
 
 test "part of a word isn't a quote" {
