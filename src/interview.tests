@@ -158,6 +158,11 @@ test "any tag with text after a break is one mistake, among the file's others" {
   ]
 }
 
+test "a decade that could mean a century is refused, with both ranges to choose from" {
+  expect mistakes_in("@event sale\nHm.\n@clue sale in 1800s")
+    == ["3: 1800s could be a decade or a century: write 1800-1809 or 1800-1899"]
+}
+
 test "part of a word isn't a quote" {
   expect mistakes_in("@event a\nI left at sixteen.\n@clue a in 1950 \"at six\"")
     == [`3: the passage doesn't say "at six"`]
