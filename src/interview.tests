@@ -163,6 +163,24 @@ test "a decade that could mean a century is refused, with both ranges to choose 
     == ["3: 1800s could be a decade or a century: write 1800-1809 or 1800-1899"]
 }
 
+fn years_meant(years: Str) -> Span {
+  parse("@event a\nHm.\n@clue a in {years}").remarks[0].clue.gap
+}
+
+test "every decade has its ten years, or else is refused with two ranges that can be used" {
+  for first in 0..10_000 by 10 {
+    decade = "{first.zero_pad(4)}s"
+    if not decade.ends_with("00s") {
+      expect years_meant(decade) == Span.between(first, first + 9)
+      continue
+    }
+
+    message = mistakes_in("@event a\nHm.\n@clue a in {decade}").join("")
+    expect message.words().filter(word => word.has('-')).map(years_meant)
+      == [Span.between(first, first + 9), Span.between(first, first + 99)]
+  }
+}
+
 test "part of a word isn't a quote" {
   expect mistakes_in("@event a\nI left at sixteen.\n@clue a in 1950 \"at six\"")
     == [`3: the passage doesn't say "at six"`]
