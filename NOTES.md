@@ -4,8 +4,6 @@
 - **Should an event be "undated" when its memories conflict?** If it's put both before and after a
   wedding in 1950, every year is allowed by one side. Here it's then undated, as is anything that's
   counted from it, and it comes after the dated events. The alternative is "any year (disputed)".
-- **Is "in 1800s" a decade or a century?** Here it's 1800 to 1809, with no warning. The alternative is
-  to refuse it, and ask for a range.
 
 ## Rules that must always hold
 1. An event's range has every year that the clues allow, and no other.

@@ -58,7 +58,8 @@ This dates the fire to 1954–1955.
 | `two winters after move`, or any other season | 1 or 2 later, since the month isn't known |
 | `at age 14`, `at age 14-16` | 14 or 15, or 14 to 17, after the event named `birth` |
 
-A count is a number of up to four digits, or a word from `one` to `twelve`.
+A count is a number of up to four digits, or a word from `one` to `twelve`. A decade that ends in `00s`
+is refused, since it could mean a century: write `1800-1809` or `1800-1899`.
 
 ## When memories conflict
 No side is chosen. An event gets every year that's allowed by some way of keeping clues until no more

@@ -183,7 +183,8 @@ fn Parser.add_subjects(edit self, tag: Tag, text: Str, passage: Size) {
 fn Parser.add_remark(edit self, tag: Tag, text: Str, passage: Size) {
   (wording, quoted) = text.cut('"')
   (name, rest) = first_word(wording)
-  meaning = phrase.parse(rest.words().list()) else fail mistake_in(
+  parsed = phrase.parse(rest.words().list()) catch e { fail mistake_in(tag, e.message()) }
+  meaning = parsed else fail mistake_in(
     tag,
     "expected a clue such as: flood in 1952, or: barn 3 years after flood",
   )

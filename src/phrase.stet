@@ -4,6 +4,14 @@ import ./span { Span }
 // `anchor` is the name of an event. If there's none, `gap` has calendar years.
 pub data Phrase { anchor: Text? = none, gap: Span }
 
+// A word such as 1800s, which could mean a decade or a century. This has its first two digits.
+pub data UnclearDecade { hundreds: Text }
+
+pub fn UnclearDecade.message(self) -> Text {
+  first = "{@hundreds}00"
+  "{first}s could be a decade or a century: write {first}-{@hundreds}09 or {first}-{@hundreds}99"
+}
+
 // The event that ages are counted from.
 const birth = "birth"
 
@@ -59,6 +67,7 @@ fn in_years(amount: Span, unit: Str) -> Span? {
 fn calendar_years(word: Str) -> Span? {
   decade = word.strip_suffix("s") else return range_of(word, year)
   first = try year(decade)
+  if decade.strip_suffix("00") is some(hundreds) { fail UnclearDecade { hundreds } }
   if first % 10 == 0 { Span.between(first, first + 9) } else { none }
 }
 
