@@ -186,6 +186,54 @@ test "an undated event still shows the remarks that name it" {
   expect screen_after("w", "@event a\n@event b\nHm.\n@clue a before b").contains("¶1 a before b")
 }
 
+// Declares the events, and gives each clue a short passage.
+fn telling(events: Str, clues: [Text]) -> Text {
+  events.words().map(event => "@event {event}\n").join("")
+    + clues.map(clue => "\nHm.\n@clue {clue}\n").join("")
+}
+
+// Returns what a page says, without its borders or the ends of its rows.
+fn prose(screen: Str) -> Text {
+  screen.replace("│", " ").replace("▌", " ").replace("\u{a0}", " ").words().list().join(" ")
+}
+
+test "an event whose sides allow every year between them is disputed, and has no bar" {
+  text = telling("wedding move barn", [
+    "wedding in 1950",
+    "move before wedding",
+    "move after wedding",
+    "barn 2 years after move",
+  ])
+  screen = screen_after("u", text)
+  expect screen.contains("▌ ¶2 move, any year (disputed)")
+  expect screen.contains("¶4 barn, any year (disputed)")
+  expect screen.contains("¶4  barn, any year (disputed)") and not screen.contains("▒")
+  expect screen_after("e", text).count("any year (disputed)") == 2
+  expect passages_as_lived(text) == [1, 2, 3, 4]
+
+  why = prose(screen_after("uw", text))
+  expect why.contains("move, any year (disputed) Memories disagree")
+  expect why.contains("Support for up to 1950 ¶2 move before wedding ! conflict 1 Hm. ¶1 wedding")
+  expect why.contains("Support for 1950 onward ¶3 move after wedding ! conflict 1 Hm. ¶1 wedding")
+}
+
+fn passages_as_lived(text: Str) -> List<Int> {
+  Story(interview.parse(text)).stops(:lived).map(stop => stop.passage + 1)
+}
+
+test "an event is disputed though only one side rules out a year" {
+  (wedding, side) = each(("after 1950", "1951 onward ¶3"), ("before 1950", "up to 1949 ¶2"))
+  text = telling("wedding move", ["wedding {wedding}", "move before wedding", "move after wedding"])
+  why = prose(screen_after("uw", text))
+  expect why.contains("move, any year (disputed) Memories disagree")
+  expect why.contains("Support for {side}") and why.count("Support for") == 1
+}
+
+test "events stay undated if no side of their conflict rules out a year" {
+  text = telling("move barn", ["barn 2 years after move", "barn 7 years after move"])
+  expect screen_after("e", text).contains(each("! 1 conflict", "move, undated", "barn, undated"))
+}
+
 test "c shows conflicting memories together, with their passages" {
   screen = screen_after("c")
   expect screen.contains("Remarks in ¶4, ¶5, ¶13 can't all be right: they miss by 2 years.")
