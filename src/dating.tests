@@ -2,7 +2,7 @@ import random
 import ./model { is_in }
 import ./samples {
   Drawn, dated, earlier, named, random_clues, remembered, renumbered, small_interview, thicket,
-  years_after,
+  vague_clues, years_after,
 }
 import ./span { Span, merged }
 
@@ -125,6 +125,16 @@ test "conflicts, years and kinds of date are those that trying every set of clue
   seed: u64,
 ) {
   Drawn { event_count, clues } = small_interview(seed)
+  check_against_every_set(event_count, clues)
+}
+
+test "an event is undated just if no reading rules out a year" (seed: u64) {
+  for event_count in 2..=4 {
+    check_against_every_set(4, vague_clues(seed, event_count, 7))
+  }
+}
+
+fn check_against_every_set(event_count: Size, clues: [Clue]) {
   (dating, sets) = (date_events(named(event_count), clues), model.sets_of(event_count, clues))
   expect dating.has_every_conflict
   expect dating.conflicts.map(conflict => conflict.clues).sorted() == sets.conflicts.sorted()
@@ -136,13 +146,18 @@ test "conflicts, years and kinds of date are those that trying every set of clue
     (allowed, shown) = (by_reading.map(spans => spans[event]), date.years())
     years = model.telling_years(allowed + shown + [undisputed[event]])
     possible = years.filter(year => allowed.any(span => is_in(span, year)))
+    sides = date.versions().map(version => version.years)
+    expect sides.all(side => allowed.has(side) or date is :agreed(_))
+    expect (date is :undated) == allowed.all(span => span == Span {})
     if possible == years {
-      expect date is :undated
+      // It has no bar, but if any reading has a first year, or a last, then so has a side.
+      expect shown.is_empty() and date is not :agreed(_) | :disputed(_) | :tangled
+      expect sides.all(side => side.first is none) == allowed.all(span => span.first is none)
+      expect sides.all(side => side.last is none) == allowed.all(span => span.last is none)
       continue
     }
 
     expect years.filter(year => shown.any(span => is_in(span, year))) == possible
-    if date is :disputed(versions) { expect versions.all(version => allowed.has(version.years)) }
     expect (date is :agreed(_))
       == (years.filter(year => is_in(undisputed[event], year)) == possible)
   }
@@ -156,7 +171,8 @@ test "telling the clues in another order, or one of them twice, changes no years
 }
 
 test "each version's support gives its years, and needs every one of its clues" (seed: u64) {
-  for clues in [random_clues(seed, 5, 12), remembered(seed, 12, 30, Size(seed % 3))] {
+  lifelike = remembered(seed, 12, 30, Size(seed % 3))
+  for clues in [random_clues(seed, 5, 12), lifelike, vague_clues(seed, 4, 8)] {
     for event, date in date_events(named(12), clues).dates {
       for version in date.versions() {
         expect model.fit_together(12, version.support.map(at => clues[at]))
@@ -214,6 +230,7 @@ test "a search that runs out of steps gives each event its exact date or none" (
   Drawn { event_count, clues } = small_interview(seed)
   _ = shortfalls_at_any_patience(event_count, clues)
   _ = shortfalls_at_any_patience(18, two_groups(seed))
+  _ = shortfalls_at_any_patience(4, vague_clues(seed, 4, 8))
 }
 
 test "the drawn interviews do run out of steps part of the way through, in each search" {

@@ -33,6 +33,23 @@ pub fn random_clues(seed: u64, event_count: Size, max_clues: Size) -> List<Clue>
   clues
 }
 
+// Mostly says just which event came first, so that one side of a conflict often rules out no year.
+pub fn vague_clues(seed: u64, event_count: Size, clue_count: Size) -> List<Clue> {
+  var rng = random.new(seed)
+  List.filled_by(clue_count, at => {
+    event = rng.below(event_count)
+    other = (event + 1 + rng.below(event_count - 1)) % event_count
+    years = rng.below(3)
+    gap = match rng.below(5) {
+      0 => Span.exactly(years)
+      1 | 2 => Span { first: years }
+      else => Span { last: -years }
+    }
+
+    Clue { event, anchor: if at == 0 or rng.below(6) == 0 { none } else { other }, gap }
+  })
+}
+
 // Returns the positions of the bits that are set.
 pub fn members(mask: Int) -> List<Size> {
   var positions = List<Size>()
