@@ -1,9 +1,7 @@
 # Notes
 
 ## Open questions
-- **Should an event be "undated" when its memories conflict?** If it's put both before and after a
-  wedding in 1950, every year is allowed by one side. Here it's then undated, as is anything that's
-  counted from it, and it comes after the dated events. The alternative is "any year (disputed)".
+None.
 
 ## Rules that must always hold
 1. An event's range has every year that the clues allow, and no other.
@@ -49,7 +47,10 @@
   all of it.
 - Which events are too tangled to date doesn't depend on the order of the passages or of the `@event`
   lines. Renaming an event can change it.
-- An event is undated if no year is ruled out.
+- An event is undated if no reading rules out a year. If one does, but between them they allow every
+  year, it's "any year (disputed)". It then has no bar, and has no date for lived order or for `u`.
+- A side that rules out no year has no support to show. `w` then shows a side that has a first year, and
+  one that has a last, if there are any.
 - Lived order goes by the middle of each range, with an open end taken as the edge of the chart, and
   then by what undisputed clues imply about which came first. Ranges that overlap may really have been
   in the other order. Events with no date come next, in the order that those clues imply, and passages

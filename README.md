@@ -63,7 +63,8 @@ is refused, since it could mean a century: write `1800-1809` or `1800-1899`.
 
 ## When memories conflict
 No side is chosen. An event gets every year that's allowed by some way of keeping clues until no more
-will fit, as in "1947 or 1949 (disputed)", and `w` shows the support for each.
+will fit, as in "1947 or 1949 (disputed)", and `w` shows the support for each. If one side rules out a
+year, but between them they allow every one, the event reads "any year (disputed)", and `u` reaches it.
 
 That search can be enormous, so for each group of events that clues tie together it stops after five or
 ten seconds. The events that it hasn't finished say "too tangled to date" in place of a guess, and the
@@ -96,7 +97,7 @@ date has a range, and that a passage only names events that exist.
 Only tested, against brute force or a plain version on small drawn interviews:
 - That the searches finish when there are only a few conflicts. Calling every event too tangled would
   meet the proofs. Which events are too tangled doesn't depend on the order of telling.
-- Whether a date is labeled agreed, disputed or undated.
+- Whether a date is labeled agreed, disputed, "any year (disputed)" or undated.
 - That a conflict has no bystander, how many years it misses by, and that conflicts which share a
   remark are shown as one.
 - That a range's support has no needless remark, and allows all of the range.

@@ -56,6 +56,31 @@ pub fn chain(
   links
 }
 
+// Returns clues that set this end of every event's range that any chain can set. Each reaches a new
+// event, so they make no loop, and can't conflict.
+pub fn tree(event_count: Size, clues: [Clue], end: End) -> List<Size> {
+  // For each event, and last the calendar, the events that it can date and the clues that do it.
+  var dates = List.filled(event_count + 1, List<(Size, Size)>())
+  for at, clue in clues {
+    if clue.gap.at(end) is not none { dates[clue.anchor else event_count].push((clue.event, at)) }
+    if clue.anchor is some(anchor) and clue.gap.negated().at(end) is not none {
+      dates[clue.event].push((anchor, at))
+    }
+  }
+
+  var links = List<Size>(), reached = Set<Size>(), waiting = Deque<Size>()
+  waiting.push_back(event_count)
+  while waiting.pop_front() is some(known) {
+    for (event, at) in dates[known] {
+      if not reached.add(event) { continue }
+      links.push(at)
+      waiting.push_back(event)
+    }
+  }
+
+  links
+}
+
 // Returns a chain that follows the clues in `shown` wherever they give the same year.
 fn chain_reusing(
   found: [Range],

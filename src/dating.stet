@@ -22,7 +22,8 @@ pub data Patience { conflict_steps: Size = 20_000_000, dating_steps: Size = 1_00
 pub type Date =
   | agreed(Version)     // No conflict makes any difference to its years.
   | disputed(Versions)  // Its years rest on memories that conflict.
-  | undated             // No year is ruled out.
+  | any_year(Versions)  // Some side rules out a year, but between them they allow every one.
+  | undated             // No reading rules out a year.
   | tangled             // There were too many conflicts to work through.
 
 pub type Versions = List<Version> where it.size > 0
@@ -30,18 +31,18 @@ pub type Versions = List<Version> where it.size > 0
 pub fn Date.versions(self) -> List<Version> {
   match self {
     :agreed(version) => [version]
-    :disputed(versions) => versions
+    :disputed(versions) | :any_year(versions) => versions
     :undated | :tangled => []
   }
 }
 
-// Returns the years, earliest first, or nothing if the event has no date.
+// Returns the years, earliest first, or nothing if it could be any, or is too tangled.
 pub fn Date.years(self) -> List<Span> {
   claim every year: Int {
-    any_has(result, year) == (self is not :undated and @allows(year))
+    any_has(result, year) == (self is not :undated | :any_year(_) and @allows(year))
   }
 
-  years_in(@versions())
+  if self is :any_year(_) { [] } else { years_in(@versions()) }
 }
 
 pub data Dating {
@@ -216,9 +217,13 @@ fn date_from(group: Group, versions: [Version], agreed: Version) -> Date {
   }
 
   years = years_in(versions)
-  if years == [Span {}] { return :undated }
+  sides = versions.map(version => with_sources(group, version))
+  if years == [Span {}] {
+    return if sides.all(side => side.years.is_unbounded()) { :undated } else { :any_year(sides) }
+  }
+
   if years == [agreed.years] { return :agreed(with_sources(group, agreed)) }
-  :disputed(versions.map(version => with_sources(group, version)))
+  :disputed(sides)
 }
 
 fn with_sources(group: Group, version: Version) -> Version {

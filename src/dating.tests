@@ -151,7 +151,7 @@ fn check_against_every_set(event_count: Size, clues: [Clue]) {
     expect (date is :undated) == allowed.all(span => span == Span {})
     if possible == years {
       // It has no bar, but if any reading has a first year, or a last, then so has a side.
-      expect shown.is_empty() and date is not :agreed(_) | :disputed(_) | :tangled
+      expect shown.is_empty() and date is :any_year(_) | :undated
       expect sides.all(side => side.first is none) == allowed.all(span => span.first is none)
       expect sides.all(side => side.last is none) == allowed.all(span => span.last is none)
       continue

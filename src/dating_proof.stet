@@ -4,7 +4,7 @@ part of dating
 pub spec fn Date.listed(self) -> [Version] {
   match self {
     :agreed(version) => [version]
-    :disputed(versions) => versions
+    :disputed(versions) | :any_year(versions) => versions
     :undated | :tangled => []
   }
 }

@@ -22,6 +22,7 @@ pub fn show(story: Story, event: Size, edit selected: Size, edit scroll: Scroll)
 table explanation(date: Date) -> Str {
   :agreed(_)   => "Each remark leads on to the next, until one names a year."
   :disputed(_) => "Memories disagree, so these are the years that any side allows."
+  :any_year(_) => "Memories disagree, and what one side rules out, another allows."
   :undated     => "The clues rule out no year."
   :tangled     => "Its clues are tied to too many conflicts to work through. Settle some first."
 }

@@ -80,6 +80,7 @@ fn interview_of(event_count: Size, clues: [Clue]) -> Interview {
 // Returns twice the middle of each event's years, or none if it has no date.
 fn middles_in(story: Story) -> List<Int?> {
   story.dates.map(date => {
+    if date is :any_year(_) { return none }
     era = try story.era
     spans = date.versions().map(version => version.years)
     (firsts, lasts) = (spans.filter_map(span => span.first), spans.filter_map(span => span.last))

@@ -40,11 +40,17 @@ pub type Search {
   pub readonly rivalries: Rivalries,
   // The ranges that have been worked out, by the clues that were left out.
   known: Map<List<Size>, List<Range>> = Map(),
+  // The same for one or two readings, which between them give an event each end that any does.
+  bounding: Map<List<Size>, List<Range>> = Map(),
 }
   claim are_within(@clues, @event_count)
     and are_complete(@rivalries.conflicts, @clues, @event_count)
   claim every left_out, found in @known {
     are_ranges_without(found, @clues, left_out, @event_count)
+  }
+  claim every left_out, found in @bounding {
+    settles(left_out, @rivalries.conflicts)
+      and are_ranges_without(found, @clues, left_out, @event_count)
   }
 
 pub fn Search.new(event_count: Size, clues: [Clue], conflicts: [Conflict]) -> Search {
@@ -59,9 +65,10 @@ pub fn Search.new(event_count: Size, clues: [Clue], conflicts: [Conflict]) -> Se
 // Asks whether any of `years` is allowed by a reading that has `kept` and lacks `unwanted`.
 data Question { years: Span = Span {}, kept: List<Size> = [], unwanted: List<Size> = [] }
 
-// Returns enough versions to account for every year that any reading allows, earliest first.
+// Returns enough versions to account for every year that any reading allows, earliest first. If any
+// reading rules out a year, so does one of these.
 pub fn Search.versions(edit self, event: Size, edit effort: Effort) -> List<Version> {
-  claim identical(self, Search { ..old self, known: @known })
+  claim identical(self, Search { ..old self, known: @known, bounding: @bounding })
 
   // Each version is just what some reading allows, and its support is enough to give it.
   claim if succeeds {
@@ -81,7 +88,7 @@ pub fn Search.versions(edit self, event: Size, edit effort: Effort) -> List<Vers
 
   var versions = List<Version>(), questions: List<Question> = [Question {}]
   while questions.pop() is some(question) {
-    invariant identical(self, Search { ..old self, known: @known })
+    invariant identical(self, Search { ..old self, known: @known, bounding: @bounding })
     invariant are_from_readings(versions, @clues, @rivalries.conflicts, @event_count, event)
     invariant accounts_for_all(
       versions, questions, @clues, @rivalries.conflicts, @event_count, event,
@@ -110,8 +117,42 @@ pub fn Search.versions(edit self, event: Size, edit effort: Effort) -> List<Vers
     questions += question.past(:last, found, @clues, event, @rivalries)
   }
 
+  // A version with no ends covers all of the others, but mustn't hide that memories disagree.
+  if not @rivalries.conflicts.is_empty() and versions.any(version => version.years.is_unbounded()) {
+    @add_bounded(edit versions, event)
+  }
+
   versions.sort_with((a, b) => b.years.starts_after(a.years))
   versions
+}
+
+// Adds a version with a first year, and one with a last, if any reading has them.
+fn Search.add_bounded(edit self, edit versions: List<Version>, event: Size) {
+  proved require are_from_readings(versions, @clues, @rivalries.conflicts, @event_count, event)
+  claim identical(self, Search { ..old self, bounding: @bounding })
+  claim are_from_readings(versions, @clues, @rivalries.conflicts, @event_count, event)
+  claim every version in old versions { versions.has(version) }
+
+  if @bounding.is_empty() {
+    for end in End.all { @find_bounding(end) }
+  }
+
+  for left_out, found in @bounding {
+    years = found[event].years
+    if versions.any(version => version.years == years) { continue }
+    spec side = Selection { left_out }
+    prove is_range_in(years, side, @clues, @rivalries.conflicts, @event_count, event)
+    versions.push(Version(found, @clues, event))
+  }
+}
+
+fn Search.find_bounding(edit self, end: End) {
+  // There's nothing to search for, and giving up here would cost events the years that they have.
+  var effort = Effort(Size.max_items())
+  left_out = reading.find(@rivalries, chains.tree(@event_count, @clues, end), [], edit effort)
+    else panic("clues that make no loop can't conflict")
+  proof the_rest_fit(Selection { left_out }, @rivalries.conflicts, @clues, @event_count)
+  @bounding[left_out] = narrow_without(@event_count, @clues, left_out, edit effort)
 }
 
 // Adds a version, in place of any that it covers.

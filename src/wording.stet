@@ -27,6 +27,7 @@ pub fn date_run(date: Date) -> Run {
   match date {
     :agreed(_) => run(years, agreed)
     :disputed(_) => run("{years} (disputed)", disputed)
+    :any_year(_) => run("any year (disputed)", disputed)
     :undated => run("undated", muted)
     :tangled => run("too tangled to date", disputed)
   }
