@@ -83,3 +83,9 @@ pub fn find(event_count: Size, clues: [Clue], take effort: Effort) -> Findings {
 
   Findings { conflicts, is_complete }
 }
+
+// Returns those of the suspects without which the rest of `among` have no conflict.
+pub fn leads(event_count: Size, clues: [Clue], among: [Size], suspects: [Size]) -> List<Size> {
+  in_years = loops.leads(event_count, clues, among, suspects)
+  loops.leads(event_count, clues.map(clue => clue.as_order()), among, in_years)
+}

@@ -1,7 +1,7 @@
 import random
 import ./model
 import ./span { Span }
-import ./samples { dated, earlier, random_clues, remembered, thicket, years_after }
+import ./samples { dated, earlier, random_clues, remembered, thicket, vague_clues, years_after }
 
 fn all_conflicts(clues: [Clue]) -> List<Conflict> {
   findings = find(31, clues, Effort(100_000))
@@ -121,4 +121,17 @@ test "a few conflicts are all found, however many other clues tie them together"
   expect not in_order.any(
     found => model.fit_together(event_count, found.clues.map(at => clues[at]))
   )
+}
+
+test "the leads are those that leaving out each suspect in turn gives" (seed: u64) {
+  var rng = random.new(seed)
+  for clues in [random_clues(seed, 4, 8), vague_clues(seed, 5, 7), remembered(seed, 12, 30, 1)] {
+    var suspects = List.filled_by(clues.size, at => Size(at))
+    among = suspects.filter(_ => rng.below(8) > 0)
+    rng.shuffle(edit suspects)
+    expected = suspects.filter(
+      suspect => model.fit_together(12, among.filter(at => at != suspect).map(at => clues[at]))
+    )
+    expect leads(12, clues, among, suspects) == expected
+  }
 }

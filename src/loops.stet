@@ -1,6 +1,6 @@
 // Finds the loops of clues that don't add up. These are the simple negative cycles of a graph whose
 // nodes are the events, with one more for the calendar.
-part loops_proof, walk_proof
+part leads, loops_proof, walk_proof
 
 import ./clue {
   Clue, Life, Selection, agree_without, allow_without, are_true_of, are_within, is_true_of,
@@ -34,15 +34,24 @@ fn edges_of(event_count: Size, clues: [Clue]) -> List<Edge> {
 pub fn rough_years(event_count: Size, clues: [Clue]) -> List<Int> {
   claim result.size == event_count + 1
 
-  var years = List.filled(event_count + 1, 0)
-  var kept = List.filled(event_count + 1, List<Edge>())
-  for edge in edges_of(event_count, clues) {
-    moves = moves_to_fit(edge, kept, years) else continue
-    for node, year in moves { years[node] = year }
-    kept[edge.from].push(edge)
-  }
+  var fit = Fit(event_count)
+  for edge in edges_of(event_count, clues) { _ = fit.keep(edge) }
+  fit.years
+}
 
-  years
+// A year for each node, and the edges from each node that those years have been made to fit.
+type Fit { years: List<Int>, kept: List<List<Edge>> }
+
+fn Fit.new(event_count: Size) -> Fit {
+  Fit { years: List.filled(event_count + 1, 0), kept: List.filled(event_count + 1, List<Edge>()) }
+}
+
+// Returns false, and changes nothing, if no years fit this edge as well.
+fn Fit.keep(edit self, edge: Edge) -> Bool {
+  moves = moves_to_fit(edge, @kept, @years) else return false
+  for node, year in moves { @years[node] = year }
+  @kept[edge.from].push(edge)
+  true
 }
 
 // Returns the years that have to be earlier for one more edge to hold, or none if it can't.
