@@ -49,6 +49,8 @@ pub data Dating {
   dates: List<Date>,
   conflicts: List<Conflict> = [],
   has_every_conflict: Bool = true,
+  // The clues of each group in which the search for conflicts gave up.
+  unfinished: List<List<Size>> = [],
 }
 
 pub fn date_events(event_names: [Text], clues: [Clue], patience: Patience = Patience {}) -> Dating {
@@ -106,6 +108,7 @@ fn Dating.add_group(edit self, group: Group, patience: Patience, clues: ProofOnl
   // The events stay tangled, since any date might take sides in a conflict that wasn't found.
   if not findings.is_complete {
     @has_every_conflict = false
+    @unfinished.push(group.sources)
     return
   }
 

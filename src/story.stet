@@ -3,7 +3,7 @@ part story_proof
 
 import ./clue { Clue, Selection }
 import ./conflicts { break_all, is_real }
-import ./dating { Date }
+import ./dating { Date, Patience }
 import ./disputes { Dispute, lists_all_sides }
 import ./interview { Interview, Passage, Remark }
 import ./loops
@@ -25,6 +25,7 @@ pub type Story {
   pub readonly has_every_conflict: Bool,
   pub readonly era: Era?,
   pub readonly events_as_lived: List<Size>,
+  unfinished: List<List<Size>>,
   told: List<Stop>,
   lived: List<Stop>,
 }
@@ -60,7 +61,7 @@ pub type Story {
   // Told order is the file's.
   claim @told.sorted((a, b) => a.passage < b.passage)
 
-pub fn Story.new(take source: Interview) -> Story {
+pub fn Story.new(take source: Interview, patience: Patience = Patience {}) -> Story {
   require every passage in source.passages {
     every event in passage.events { event < source.event_names.size }
   }
@@ -68,7 +69,8 @@ pub fn Story.new(take source: Interview) -> Story {
   // Dating an interview changes nothing in it.
   claim result.interview == source
 
-  found = dating.date_events(source.event_names, source.remarks.map(remark => remark.clue))
+  found =
+    dating.date_events(source.event_names, source.remarks.map(remark => remark.clue), patience)
   era = era_of(found.dates)
   told = stops_as_told(source.passages)
   events_as_lived = order_events(source, found, era)
@@ -84,6 +86,7 @@ pub fn Story.new(take source: Interview) -> Story {
     has_every_conflict: found.has_every_conflict,
     era,
     events_as_lived,
+    unfinished: found.unfinished,
     told,
     lived,
   }
@@ -174,4 +177,16 @@ pub fn Story.remarks_where(self, is_wanted: fn(Remark) -> Bool) -> List<Size> {
 
 pub fn Story.dispute_with(self, remark: Size) -> Size? {
   @disputes.find_where(dispute => dispute.remarks.has(remark))
+}
+
+// Returns the remarks that would each end a dispute if left out alone, in told order.
+pub fn Story.leads(self, dispute: Dispute) -> List<Size> {
+  // A lead is in all of the dispute's conflicts, so any one of them has every suspect.
+  clues = @interview.remarks.map(remark => remark.clue)
+  conflicts.leads(@dates.size, clues, @remarks_at_stake(dispute), dispute.conflicts[0].clues)
+}
+
+// If the search gave up, any remark on the same group of events might belong to the dispute.
+fn Story.remarks_at_stake(self, dispute: Dispute) -> List<Size> {
+  @unfinished.first_where(group => group.has(dispute.remarks[0])) else dispute.remarks
 }

@@ -1,6 +1,7 @@
 import random
 import ./model
-import ./samples { earlier, named, remembered, small_interview }
+import ./samples { dated, earlier, named, remembered, small_interview, thicket }
+import ./span { Span }
 
 const sample: Str = embed "sample.txt"
 
@@ -142,4 +143,61 @@ test "of two events that are each said to be first, the one that's told first do
 fn lived_with(event_count: Size, clues: [Clue], patience: dating.Patience) -> List<Size> {
   found = dating.date_events(named(event_count), clues, patience)
   order_events(interview_of(event_count, clues), found, era_of(found.dates))
+}
+
+// Returns each remark of `among` without which the others fit together.
+fn model_leads(event_count: Size, clues: [Clue], among: [Size]) -> List<Size> {
+  among.filter(
+    lead => model.fit_together(event_count, among.filter(at => at != lead).map(at => clues[at]))
+  )
+}
+
+test "a dispute's leads are the remarks without which its others agree" (seed: u64) {
+  for clues in [small_interview(seed).clues, remembered(seed, 12, 22, 3)] {
+    story = Story(interview_of(12, clues))
+    expect story.disputes.map(dispute => story.leads(dispute))
+      == story.disputes.map(dispute => model_leads(12, clues, dispute.remarks))
+  }
+}
+
+test "if the search gave up, all of the group's other clues agree without a lead" (seed: u64) {
+  // The first six events are one group, with a slip or two. The last has a conflict of its own.
+  var clues = thicket(6), rng = random.new(seed)
+  for _ in 0..=rng.below(2) { clues.push(dated(rng.below(6), 1910 + rng.below(3))) }
+  clues += [dated(6, 1950), dated(6, 1950), dated(6, 1960)]
+  rng.shuffle(edit clues)
+  story = Story(interview_of(7, clues), Patience { conflict_steps: 20 + rng.below(100) })
+
+  // A slip about the first event only contradicts its own date, so that search may finish.
+  has_tangle = clues.any(clue => clue.anchor is none and 0 < clue.event < 6)
+  expect not (has_tangle and story.has_every_conflict) and story.dates[6] is :disputed(_)
+  for dispute in story.disputes {
+    is_last = clues[dispute.remarks[0]].event == 6
+    group = story.remarks_where(remark => (remark.clue.event == 6) == is_last)
+    expect story.leads(dispute) == model_leads(7, clues, group)
+  }
+}
+
+test "a tangle elsewhere doesn't cost two separate conflicts their leads" {
+  quarrels = [0, 1].flat_map(at => [1950, 1950, 1960].map(year => dated(Size(9 + at), year)))
+  tie = Clue { event: 9, anchor: 10, gap: Span.between(-50, 50) }
+  clues = quarrels + [tie] + thicket(9) + [dated(8, 1800)]
+  story = Story(interview_of(11, clues), Patience { conflict_steps: 500 })
+  expect not story.has_every_conflict
+  expect story.disputes.map(dispute => story.leads(dispute)) == [[2], [5], [7, clues.size - 1]]
+}
+
+fn leads_with(clues: [Clue], patience: Patience) -> List<Text> {
+  story = Story(interview_of(12, clues), patience)
+  story.disputes.flat_map(dispute => story.leads(dispute)).map(at => "{clues[at]}").sorted()
+}
+
+test "the leads don't depend on the order of telling, even if the search gives up" (seed: u64) {
+  clues = remembered(seed, 12, 36, 1 + Size(seed % 2))
+  var retold = copy clues, rng = random.new(seed)
+  rng.shuffle(edit retold)
+  for conflict_steps in [100, 1000, 10_000] {
+    patience = Patience { conflict_steps, dating_steps: 0 }
+    expect leads_with(retold, patience) == leads_with(clues, patience)
+  }
 }
