@@ -66,13 +66,17 @@ No side is chosen. An event gets every year that's allowed by some way of keepin
 will fit, as in "1947 or 1949 (disputed)", and `w` shows the support for each. If one side rules out a
 year, but between them they allow every one, the event reads "any year (disputed)", and `u` reaches it.
 
-That search can be enormous, so for each group of events that clues tie together it stops after five or
-ten seconds. The events that it hasn't finished say "too tangled to date" in place of a guess, and the
-top row says if there may be conflicts that it didn't reach.
+If some of a conflict's remarks, but not all, would each end it if left out alone, `c` says so, as in
+"The rest agree without one remark in ¶3", and marks them. That's a lead, and doesn't make them wrong.
+
+The search for years can be enormous, so for each group of events that clues tie together it stops after
+five or ten seconds. The events that it hasn't finished say "too tangled to date" in place of a guess,
+and the top row says if there may be conflicts that it didn't reach.
 
 One wrong remark can be enough, if other clues contradict it in hundreds of ways, as they often do when
 30 or more events have about three clues each. So can some 16 disputed gaps that are counted one from
-another. Press `c` to see the remarks that are involved.
+another. Press `c` to see the remarks that are involved. If there may be more conflicts, it names just
+the remarks without which all of that group's other clues agree.
 
 ## What's proved, and what's tested
 The proofs cover interviews of any size. They start from the clues as they were read, and stop at the

@@ -7,13 +7,25 @@ import ./disputes { Dispute }
 import ./episodes
 import ./evidence { Citation }
 import ./story { Story }
-import ./wording { disputed, muted, passage_label, run }
+import ./wording { agreed, disputed, muted, passage_label, run }
 
 // Naming more passages than this could crowd out the reason for a conflict.
 const max_named_passages = 6
 
+// If leaving out any one remark would do, naming them all wouldn't help.
+pub fn leads_to_name(story: Story, dispute: Dispute) -> List<Size> {
+  leads = story.leads(dispute)
+  if leads == dispute.remarks { [] } else { leads }
+}
+
 // Returns the remark that the reader chose to go to, if any.
-pub fn show(story: Story, dispute: Dispute, edit selected: Size, edit scroll: Scroll) -> Size? {
+pub fn show(
+  story: Story,
+  dispute: Dispute,
+  leads: [Size],
+  edit selected: Size,
+  edit scroll: Scroll,
+) -> Size? {
   current = dispute.remarks[selected]
   involving = dispute.conflicts.filter(conflict => conflict.clues.has(current))
   smallest = involving.min_by(conflict => conflict.clues.size) else panic("it's in a conflict")
@@ -23,21 +35,21 @@ pub fn show(story: Story, dispute: Dispute, edit selected: Size, edit scroll: Sc
   }
 
   ui.column(height: :at_most(3), () => ui.text(summary, style: disputed))
+  if not leads.is_empty() {
+    ui.text(
+      "The rest agree without one remark in {passages_of(story, leads, " or ")}.",
+      style: agreed,
+    )
+  }
+
   episodes.show_heading(story, story.interview.remarks[current].clue.event)
   ui.separator()
-  citations = dispute.remarks.map(remark => Citation { remark })
+  citations = dispute.remarks.map(remark => Citation { remark, is_lead: leads.has(remark) })
   evidence.show_citations(story, citations, edit selected, edit scroll)
 }
 
 fn describe(story: Story, conflict: Conflict) -> Text {
-  var labels = conflict.clues.map(at => passage_label(story.interview.remarks[at].passage))
-  labels.dedup()
-  passages = if labels.size > max_named_passages {
-    "{labels.size} passages"
-  } else {
-    labels.join(", ")
-  }
-
+  passages = passages_of(story, conflict.clues, ", ")
   how_many = if conflict.clues.size == 2 { "both" } else { "all" }
   reason = match conflict.fault {
     :misses_by(years) => "they miss by {years.with_noun("year", "years")}"
@@ -45,6 +57,12 @@ fn describe(story: Story, conflict: Conflict) -> Text {
   }
 
   "Remarks in {passages} can't {how_many} be right: {reason}."
+}
+
+fn passages_of(story: Story, remarks: [Size], separator: Str) -> Text {
+  var labels = remarks.map(at => passage_label(story.interview.remarks[at].passage))
+  labels.dedup()
+  if labels.size > max_named_passages { "{labels.size} passages" } else { labels.join(separator) }
 }
 
 pub fn tally(story: Story) -> Run {

@@ -9,7 +9,7 @@ import ./transcript
 import ./wording { agreed, disputed, muted, passage_label, run, span_text, strong }
 
 // A remark in a list. The first of each section has a heading.
-pub data Citation { remark: Size, heading: Run? = none }
+pub data Citation { remark: Size, heading: Run? = none, is_lead: Bool = false }
 
 // Returns the remark that the reader chose to go to, if any.
 pub fn show(story: Story, event: Size, edit selected: Size, edit scroll: Scroll) -> Size? {
@@ -68,5 +68,19 @@ fn card(story: Story, citation: Citation, width: Size) -> List<Row> {
   var rows = List<Row>()
   if citation.heading is some(heading) { rows += tui.wrap([heading], width) }
   rows += tui.wrap(label + transcript.conflict_flags(story, [citation.remark]), width)
+  if citation.is_lead {
+    add_mark(edit rows, run("the rest agree without this", agreed), width)
+  }
+
   rows + transcript.words(story, remark.passage, [citation.remark], width)
+}
+
+// The mark ends the last row if all of it fits there, and otherwise starts a new one.
+fn add_mark(edit rows: List<Row>, mark: Run, width: Size) {
+  ending: Row = [run("  "), mark]
+  if (rows[rows.size - 1] + ending).sum(piece => tui.display_width(piece.text)) <= width {
+    rows[rows.size - 1] += ending
+  } else {
+    rows += tui.wrap([mark], width)
+  }
 }

@@ -11,7 +11,12 @@ import ./story { Stop }
 import ./transcript
 import ./wording { strong }
 
-type Screen = reading | evidence(event: Size) | conflict(dispute: Size) | events | help
+type Screen =
+  | reading
+  | evidence(event: Size)
+  | conflict(dispute: Size, leads: List<Size>)
+  | events
+  | help
 
 pub type Viewer {
   app: App,
@@ -34,7 +39,7 @@ pub fn show(edit viewer: Viewer) {
   match viewer.screen {
     :reading => viewer.reading_screen()
     :evidence(event) => viewer.evidence_screen(event)
-    :conflict(dispute) => viewer.conflict_screen(dispute)
+    :conflict(dispute, leads) => viewer.conflict_screen(dispute, leads)
     :events => viewer.events_screen()
     :help => page("Keys", () => help.show(edit viewer.scroll))
   }
@@ -43,9 +48,9 @@ pub fn show(edit viewer: Viewer) {
     viewer.open(:reading)
   }
 
-  can_show_conflicts = viewer.screen is not :conflict(_) and viewer.app.story.disputes.size > 0
+  can_show_conflicts = viewer.screen is not :conflict(_, _) and viewer.app.story.disputes.size > 0
   if can_show_conflicts and ui.is_pressed(:char('c'), help: "conflicts") {
-    viewer.open(:conflict(viewer.nearest_dispute() else 0))
+    viewer.open_conflict(viewer.nearest_dispute() else 0)
   }
 
   can_show_events = viewer.screen is not :events and viewer.app.story.dates.size > 0
@@ -108,18 +113,24 @@ fn Viewer.evidence_screen(edit self, event: Size) {
   })
 }
 
-fn Viewer.conflict_screen(edit self, at: Size) {
+// The leads are worked out here, so that they slow neither opening the file nor each key.
+fn Viewer.open_conflict(edit self, at: Size) {
+  leads = disagreement.leads_to_name(@app.story.value, @app.story.disputes[at])
+  @open(:conflict(at, leads))
+}
+
+fn Viewer.conflict_screen(edit self, at: Size, leads: [Size]) {
   count = @app.story.disputes.size
   page("Conflict {at + 1} of {count}", () => {
     story = @app.story.value
     @read_remark(
-      disagreement.show(story, story.disputes[at], edit @selected, edit @scroll) else return
+      disagreement.show(story, story.disputes[at], leads, edit @selected, edit @scroll) else return
     )
   })
 
   if count == 1 { return }
-  if ui.is_pressed(:char('n'), help: "next") { @open(:conflict((at + 1) % count)) }
-  if ui.is_pressed(:char('p')) { @open(:conflict((at + count - 1) % count)) }
+  if ui.is_pressed(:char('n'), help: "next") { @open_conflict((at + 1) % count) }
+  if ui.is_pressed(:char('p')) { @open_conflict((at + count - 1) % count) }
 }
 
 fn Viewer.open_events(edit self) {

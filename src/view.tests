@@ -1,6 +1,7 @@
 // A Session runs the view with no terminal.
 import random
 import extra/tui { Frame }
+import ./dating { Patience }
 import ./interview
 import ./story { Story }
 
@@ -340,6 +341,78 @@ test "a conflict says what's wrong, however many passages it has" {
   var terminal = open(interview_with(44, long_way_round()).0, each((80, 24), (60, 14)))
   words = terminal.press("c").text().replace("│", " ").words().list().join(" ")
   expect words.contains("Remarks in 45 passages can't all be right: they miss by 1 year.")
+}
+
+const mark = "the rest agree without this"
+
+// Returns what a terminal of 80 by 24 says.
+fn small_page(keys: Str, text: Str) -> Text {
+  var terminal = open(text, (80, 24))
+  prose(terminal.press(keys).text())
+}
+
+test "the one remark that would end a conflict is named and marked, whichever is selected" {
+  text = telling("flood", ["flood in 1950", "flood in 1949-1951", "flood in 1960"])
+  screen = small_page(each("c", "cj", "cjj"), text)
+  expect screen.contains("The rest agree without one remark in ¶3. flood, 1950 or 1960 (disputed)")
+  expect screen.contains("¶3 flood in 1960 ! conflict 1 {mark}") and screen.count(mark) == 1
+}
+
+test "no remark is named if any would do, or if none would" {
+  clues: List<Text> = ["flood in 1950", "flood in 1952", "flood in 1954"]
+  screen = small_page("c", telling("flood", clues[..each(2, 3)]))
+  expect screen.contains("can't both be right") and not screen.contains("rest agree")
+}
+
+test "each of several leads is named and marked, and each conflict has its own" {
+  text = telling("move barn flood", [
+    "move in 1950",
+    "move in 1950",
+    "barn 2 years after move",
+    "barn in 1960",
+    "flood before barn",
+    "flood after barn",
+    "barn after flood",
+  ])
+  screen = small_page(each("c", "cnn"), text)
+  expect screen.contains("The rest agree without one remark in ¶3 or ¶4.")
+  expect screen.contains("¶3 barn 2 years after move ! conflict 1 {mark}")
+  expect screen.contains("¶4 barn in 1960 ! conflict 1 {mark}") and screen.count(mark) == 2
+  expect small_page(each("cn", "cp"), text).contains("The rest agree without one remark in ¶6.")
+  expect not small_page("jjw", text).contains(mark)
+}
+
+test "the leads' passages are each named once, and counted if there are more than six" {
+  (links, named) = each((5, "¶3 or ¶4 or ¶5 or ¶6 or ¶7 or ¶8"), (6, "7 passages"))
+  var clues: List<Text> = ["e0 in 1900", "e0 in 1900"]
+  clues += List.filled_by(links, event => "e{event + 1} 1 year after e{event}")
+  clues.push("e9 1 year after e{links}\n@clue e9 in 1950")
+  screen = small_page("cG", interview_with(10, clues).0)
+  expect screen.contains("is in 2 such sets. The rest agree without one remark in {named}.")
+}
+
+test "one remark that tangles thirty events is named, though the search gives up" {
+  var clues: List<Text> = ["e0 in 1950", "e1 in 1951"]
+  for event in 1..30 {
+    for gap in 1..=min(event, 3) { clues.push("e{event} {gap} years after e{event - gap}") }
+  }
+
+  // test/large.py tries this with the program's full patience.
+  parsed = interview.parse(interview_with(30, clues + ["e29 in 1989"]).0)
+  app = App.open(Story(parsed, Patience { conflict_steps: 10_000 })) else panic("it has passages")
+  var terminal = Terminal { viewer: Viewer(app), session: ui.Session.new((80, 24)) }
+  first = prose(terminal.press("c").text())
+  expect first.contains("too tangled to finish") and first.contains("they miss by 10 years.")
+  expect first.contains("The rest agree without one remark in ¶87.") and not first.contains(mark)
+  last = prose(terminal.press("G").text())
+  expect last.contains("such sets. The rest agree without one remark in ¶87.")
+  expect last.contains("¶87 e29 in 1989 ! conflict 1 {mark}") and last.count(mark) == 1
+}
+
+test "a lead's mark is in one piece, however long the remark is" {
+  name = "x".repeat(each(1..80))
+  var terminal = open(telling(name, [1950, 1950, 1960].map(year => "{name} in {year}")), (80, 24))
+  expect terminal.press("cG").text().count(mark) == 1
 }
 
 test "e lists the events as they were lived, and Enter reads one" {

@@ -20,6 +20,28 @@ play("thicket.txt", 31, ["e0 in 1900", "e29 in 1920"] + thicket + ["e30 in 1975"
     ("c", "they miss by 9 years"),
 ])
 
+# One slip contradicts the other clues in too many ways to list.
+steps = [f"e{a} {gap} years after e{a - gap}" for a in range(30) for gap in (1, 2, 3) if gap <= a]
+agreeing = ["e0 in 1950", "e1 in 1951"] + steps
+play("slip.txt", 30, agreeing + ["e29 in 1989"], [
+    ("", "too tangled to finish"),
+    ("c", "The rest agree without one remark in ¶87."),
+])
+
+# The same slip is at the end of a long chain, and every link of that is a lead.
+tail = [f"e{a + 1} 1 year after e{a}" for a in range(29, 1999)]
+play("tail.txt", 2000, agreeing + tail + ["e1999 in 3959"], [
+    ("", "too tangled to finish"),
+    ("c", "The rest agree without one remark in 1971 passages."),
+])
+
+# Each event has a conflict of its own, in which only one side rules out a year.
+either = [f"e{a} {side} e0" for a in range(1, 2000) for side in ("before", "after")]
+play("either.txt", 2000, ["e0 after 1950"] + either, [
+    ("", "any year (disputed)"),
+    ("uw", "Support for 1951 onward"),
+])
+
 doubts = [f"e{a + 1} {gap} years after e{a}" for a in range(19) for gap in (2, 4)]
 play("doubts.txt", 20, ["e0 in 1900"] + doubts, [("", "19 conflicts"), ("jw", "Support for 1904")])
 
