@@ -88,6 +88,9 @@ Proved:
 - **Conflicts.** The remarks in a conflict really can't all be right. Unless the search says that it
   gave up, any remarks that can't all be right include a whole conflict, and all of that conflict's
   remarks are listed together. No range is worked out from clues that conflict.
+- **Leads.** Without a lead, the rest of its conflict's remarks really do agree. The leads are just the
+  remarks without which all of the others at stake agree. That those are a whole group's if its search
+  gave up, and otherwise only the conflict's, is only tested.
 - **Support.** The remarks that support a range keep the event within it, with no help from any other.
 - **Words.** If a file is accepted, its passages are its lines of speech, unchanged, once and in order.
   Each passage has just the `@clue` tags of its own paragraph, and tells of the events that they date.
@@ -100,7 +103,8 @@ date has a range, and that a passage only names events that exist.
 
 Only tested, against brute force or a plain version on small drawn interviews:
 - That the searches finish when there are only a few conflicts. Calling every event too tangled would
-  meet the proofs. Which events are too tangled doesn't depend on the order of telling.
+  meet the proofs. Which events are too tangled, and which remarks are leads, doesn't depend on the
+  order of telling.
 - Whether a date is labeled agreed, disputed, "any year (disputed)" or undated.
 - That a conflict has no bystander, how many years it misses by, and that conflicts which share a
   remark are shown as one.
@@ -108,7 +112,9 @@ Only tested, against brute force or a plain version on small drawn interviews:
 - Sorting into lived order, and the chart's bars and ticks at any scale.
 
 Only tested, on examples and some drawn input:
-- What a tag means, including `@about` and quotes, and which files are refused.
-- The keys and all that's drawn, including that the words and years on the screen are the story's,
-  that a long passage or conflict can be read to its end, and that your place within a passage is kept.
+- What a tag means, including `@about` and quotes, and which files are refused. That includes
+  refusing a line that hides a tag in speech, or speech in a tag.
+- The keys and all that's drawn, including that the words, years and leads on the screen are the
+  story's, that a long passage or conflict can be read to its end, and that your place within a passage
+  is kept.
 - That a search which can't finish stops in time.

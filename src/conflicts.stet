@@ -2,7 +2,7 @@
 import ./clue { Clue, Selection, agree_without, are_within }
 import ./effort { Effort, TooTangled }
 import ./loops { Loops, breaks_all }
-import ./meaning { are_at_odds, fit_without, orders_in }
+import ./meaning { are_at_odds, fit_without, is_lead, orders_in }
 
 pub type Fault =
   | misses_by(Int)  // The years are this far from adding up.
@@ -86,6 +86,12 @@ pub fn find(event_count: Size, clues: [Clue], take effort: Effort) -> Findings {
 
 // Returns those of the suspects without which the rest of `among` have no conflict.
 pub fn leads(event_count: Size, clues: [Clue], among: [Size], suspects: [Size]) -> List<Size> {
+  proved require are_within(clues, event_count)
+  claim every lead in result { suspects.has(lead) }
+  claim every suspect in suspects {
+    result.has(suspect) == is_lead(suspect, among, clues, event_count)
+  }
+
   in_years = loops.leads(event_count, clues, among, suspects)
   loops.leads(event_count, clues.map(clue => clue.as_order()), among, in_years)
 }

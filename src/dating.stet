@@ -55,6 +55,7 @@ pub data Dating {
 
 pub fn date_events(event_names: [Text], clues: [Clue], patience: Patience = Patience {}) -> Dating {
   claim result.dates.size == event_names.size
+  claim are_within(clues, event_names.size)
 
   // Unless it's too tangled, an event has every year that some reading allows, and no other.
   claim every event, date in result.dates { date.is_exact(clues, event_names.size, event) }

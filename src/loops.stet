@@ -1,12 +1,12 @@
 // Finds the loops of clues that don't add up. These are the simple negative cycles of a graph whose
 // nodes are the events, with one more for the calendar.
-part leads, loops_proof, walk_proof
+part leads, leads_proof, loops_proof, walk_proof
 
 import ./clue {
   Clue, Life, Selection, agree_without, allow_without, are_true_of, are_within, is_true_of,
 }
 import ./effort { Effort }
-import ./meaning { are_at_odds }
+import ./meaning { are_at_odds, others_agree, others_are_true }
 import ./span { End }
 
 // The year of `to` is at most `most` after the year of `from`.
@@ -41,6 +41,7 @@ pub fn rough_years(event_count: Size, clues: [Clue]) -> List<Int> {
 
 // A year for each node, and the edges from each node that those years have been made to fit.
 type Fit { years: List<Int>, kept: List<List<Edge>> }
+  claim Years { of: @years }.fit_all(@kept)
 
 fn Fit.new(event_count: Size) -> Fit {
   Fit { years: List.filled(event_count + 1, 0), kept: List.filled(event_count + 1, List<Edge>()) }
@@ -48,6 +49,12 @@ fn Fit.new(event_count: Size) -> Fit {
 
 // Returns false, and changes nothing, if no years fit this edge as well.
 fn Fit.keep(edit self, edge: Edge) -> Bool {
+  claim every other: Edge {
+    @has(other) == ((old self).has(other) or (result and other == edge))
+  }
+
+  claim result or every years: Years { not (years.fit_all(@kept) and years.fit(edge)) }
+
   moves = moves_to_fit(edge, @kept, @years) else return false
   for node, year in moves { @years[node] = year }
   @kept[edge.from].push(edge)
@@ -56,14 +63,53 @@ fn Fit.keep(edit self, edge: Edge) -> Bool {
 
 // Returns the years that have to be earlier for one more edge to hold, or none if it can't.
 fn moves_to_fit(added: Edge, kept: [List<Edge>], years: [Int]) -> Map<Size, Int>? {
+  proved require Years { of: years }.fit_all(kept)
+  claim if result is some(found) {
+    every edge: Edge {
+      if edge == added or is_kept(edge, kept) {
+        moved(edge.to, found, years) <= moved(edge.from, found, years) + edge.most
+      }
+    }
+  } else {
+    every other: Years { not (other.fit_all(kept) and other.fit(added)) }
+  }
+
   var moves = Map<Size, Int>(), waiting = Deque<Edge>()
   waiting.push_back(added)
   while waiting.pop_front() is some(edge) {
+    invariant not moves.has(added.from)
+    invariant every next in waiting {
+      next == added or (is_kept(next, kept) and moves.has(next.from))
+    }
+
+    invariant every next: Edge {
+      if next == added or is_kept(next, kept) {
+        waiting.has(next)
+          or moved(next.to, moves, years) <= moved(next.from, moves, years) + next.most
+      }
+    }
+
+    // Each move is forced, counting from the start of the added edge.
+    invariant every other: Years {
+      if other.fit_all(kept) and other.fit(added) {
+        every node, year in moves {
+          other.at(node) - other.at(added.from) <= year - Years { of: years }.at(added.from)
+        }
+      }
+    }
+
     latest = (moves.get(edge.from) else years[edge.from]) + edge.most
     if (moves.get(edge.to) else years[edge.to]) <= latest { continue }
     if edge.to == added.from { return none }
     moves[edge.to] = latest
-    for next in kept[edge.to] { waiting.push_back(next) }
+    spec before = waiting
+    for done, next in kept[edge.to] {
+      invariant every other: Edge {
+        waiting.has(other) == (before.has(other) or kept[edge.to][..done].has(other))
+      }
+
+      waiting.push_back(next)
+    }
   }
 
   moves

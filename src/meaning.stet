@@ -1,6 +1,6 @@
 // What the clues allow when some of them conflict, said without reference to any search.
 import ./clue {
-  Clue, Life, Selection, agree_without, allow_without, are_true_of, is_possible_without,
+  Clue, Life, Selection, agree_without, allow_without, are_true_of, is_possible_without, is_true_of,
 }
 
 pub spec fn orders_in(clues: [Clue]) -> [Clue] { clues.map(clue => clue.as_order()) }
@@ -37,6 +37,24 @@ pub spec fn are_at_odds(members: [Size], clues: [Clue], event_count: Int) -> Boo
   (every at in members { at < clues.size }) and every life: Life {
     not (life.years.size == event_count and are_true_of(members, clues, life))
   }
+}
+
+pub spec fn others_are_true(among: [Size], spared: Int, clues: [Clue], life: Life) -> Bool {
+  every at in among {
+    if at != spared and clues.get(at) is some(clue) { is_true_of(clue, life) }
+  }
+}
+
+pub spec fn others_agree(among: [Size], spared: Int, clues: [Clue], event_count: Int) -> Bool {
+  any life: Life {
+    life.years.size == event_count and others_are_true(among, spared, clues, life)
+  }
+}
+
+// Whether the rest of `among` add up in years, and put no event before itself, without this clue.
+pub spec fn is_lead(clue: Int, among: [Size], clues: [Clue], event_count: Int) -> Bool {
+  others_agree(among, clue, clues, event_count)
+    and others_agree(among, clue, orders_in(clues), event_count)
 }
 
 pub proof fn no_clues_fit(clues: [Clue], event_count: Size) {

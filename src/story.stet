@@ -1,13 +1,13 @@
 // An interview with its dates worked out, and the two orders in which it can be read.
 part story_proof
 
-import ./clue { Clue, Selection }
+import ./clue { Clue, Selection, are_within }
 import ./conflicts { break_all, is_real }
 import ./dating { Date, Patience }
 import ./disputes { Dispute, lists_all_sides }
 import ./interview { Interview, Passage, Remark }
 import ./loops
-import ./meaning { fit_without }
+import ./meaning { fit_without, is_lead }
 import ./versions
 
 pub type Order = told | lived
@@ -31,6 +31,7 @@ pub type Story {
 }
   // The dates that the screens show are exact and supported, for the interview's own remarks.
   claim @dates.size == @interview.event_names.size
+  claim are_within(clues_in(@interview), @dates.size)
   claim every event, date in @dates {
     date.is_exact(clues_in(@interview), @dates.size, event)
       and date.is_supported(clues_in(@interview), event)
@@ -181,6 +182,19 @@ pub fn Story.dispute_with(self, remark: Size) -> Size? {
 
 // Returns the remarks that would each end a dispute if left out alone, in told order.
 pub fn Story.leads(self, dispute: Dispute) -> List<Size> {
+  spec at_stake = @remarks_at_stake(dispute)
+
+  // The rest really do agree without a lead, and they don't without any other remark.
+  claim every lead in result {
+    is_lead(lead, dispute.remarks, clues_in(@interview), @dates.size)
+  }
+
+  claim if @disputes.has(dispute) {
+    every remark: Size {
+      result.has(remark) == is_lead(remark, at_stake, clues_in(@interview), @dates.size)
+    }
+  }
+
   // A lead is in all of the dispute's conflicts, so any one of them has every suspect.
   clues = @interview.remarks.map(remark => remark.clue)
   conflicts.leads(@dates.size, clues, @remarks_at_stake(dispute), dispute.conflicts[0].clues)
@@ -188,5 +202,7 @@ pub fn Story.leads(self, dispute: Dispute) -> List<Size> {
 
 // If the search gave up, any remark on the same group of events might belong to the dispute.
 fn Story.remarks_at_stake(self, dispute: Dispute) -> List<Size> {
-  @unfinished.first_where(group => group.has(dispute.remarks[0])) else dispute.remarks
+  group =
+    @unfinished.first_where(clues => clues.has(dispute.remarks[0])) else return dispute.remarks
+  dispute.remarks + group
 }
