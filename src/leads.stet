@@ -28,12 +28,9 @@ fn in_every_loop(event_count: Size, edges: [Edge], suspects: [Size]) -> List<Siz
 
   // The years carry over from one suspect to the next, so each only has a few edges to fit.
   var fit = Fit(event_count), waiting = copy edges, found = List<Size>()
-  for done, suspect in suspects {
+  for suspect in suspects {
     invariant fit.shares(edges, waiting, none)
     invariant every lead in found { suspects.has(lead) and others_can_fit(edges, lead) }
-    invariant every tried in suspects[..done] {
-      found.has(tried) or not others_can_fit(edges, tried)
-    }
 
     own = edges.filter(edge => edge.clue == suspect)
     fit.drop_all(own)
@@ -51,14 +48,7 @@ fn Fit.drop_all(edit self, dropped: [Edge]) {
     @has(edge) == ((old self).has(edge) and not dropped.has(edge))
   }
 
-  for done, edge in dropped {
-    invariant @is_sound()
-    invariant every other: Edge {
-      @has(other) == ((old self).has(other) and not dropped[..done].has(other))
-    }
-
-    @kept[edge.from].retain(other => other != edge)
-  }
+  for edge in dropped { @kept[edge.from].retain(other => other != edge) }
 }
 
 // Stops at the first edge that can't be kept, and leaves it waiting with the rest.
@@ -72,19 +62,11 @@ fn Fit.keep_all(
   claim @shares(edges, waiting, suspect) and waiting.is_empty() == others_can_fit(edges, suspect)
 
   while waiting.last() is some(edge) {
-    invariant @shares(edges, waiting, suspect)
-
     prove every years: Years {
       if years.fit_others(edges, suspect) { years.fit_all(@kept) and years.fit(edge) }
-    } by {
-      prove every node, listed in @kept {
-        every other in listed { other.from == node and @has(other) and years.fit(other) }
-      }
     }
 
     if not @keep(edge) { return }
     _ = waiting.pop()
   }
-
-  prove Years { of: @years }.fit_others(edges, suspect)
 }

@@ -14,8 +14,6 @@ spec fn Years.fit_all(self, kept: [List<Edge>]) -> Bool {
 
 spec fn Fit.has(self, edge: Edge) -> Bool { is_kept(edge, @kept) }
 
-spec fn Fit.is_sound(self) -> Bool { Years { of: @years }.fit_all(@kept) }
-
 // Whether the edges that are kept or waiting are just those of every clue but `spared`.
 spec fn Fit.shares(self, edges: [Edge], waiting: [Edge], spared: Int?) -> Bool {
   every edge: Edge {

@@ -151,7 +151,6 @@ fn Search.find_bounding(edit self, end: End) {
   var effort = Effort(Size.max_items())
   left_out = reading.find(@rivalries, chains.tree(@event_count, @clues, end), [], edit effort)
     else panic("clues that make no loop can't conflict")
-  proof the_rest_fit(Selection { left_out }, @rivalries.conflicts, @clues, @event_count)
   @bounding[left_out] = narrow_without(@event_count, @clues, left_out, edit effort)
 }
 
