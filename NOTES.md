@@ -1,7 +1,9 @@
 # Notes
 
 ## Open questions
-None.
+- **Should two wrong remarks get a lead?** If the search gives up in a group that has a second conflict,
+  however small, no one remark makes all of its other clues agree. So none is named, and the screen
+  doesn't say why.
 
 ## Rules that must always hold
 1. An event's range has every year that the clues allow, and no other.
