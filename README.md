@@ -88,9 +88,9 @@ Proved:
 - **Conflicts.** The remarks in a conflict really can't all be right. Unless the search says that it
   gave up, any remarks that can't all be right include a whole conflict, and all of that conflict's
   remarks are listed together. No range is worked out from clues that conflict.
-- **Leads.** Without a lead, the rest of its conflict's remarks really do agree. The leads are just the
-  remarks without which all of the others at stake agree. That those are a whole group's if its search
-  gave up, and otherwise only the conflict's, is only tested.
+- **Leads.** Without a lead, the rest of its conflict's remarks really do agree. Of the remarks that are
+  compared, every one without which the others agree is a lead. Choosing those to compare, which are the
+  conflict's, or the whole group's if its search gave up, is only tested.
 - **Support.** The remarks that support a range keep the event within it, with no help from any other.
 - **Words.** If a file is accepted, its passages are its lines of speech, unchanged, once and in order.
   Each passage has just the `@clue` tags of its own paragraph, and tells of the events that they date.
