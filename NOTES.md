@@ -1,35 +1,54 @@
 # Notes
 
 ## Open questions
-- **Should two wrong remarks get a lead?** If the search gives up in a group that has a second conflict,
-  however small, no one remark makes all of its other clues agree. So none is named, and the screen
-  doesn't say why.
+- **Should a record clear a remark of a conflict?** Take the record `flood in 1948-1950`, and the clues
+  `flood in 1949`, `wedding 3 years after flood` and `wedding in 1940`. Every reading keeps the first,
+  but the three also clash among themselves. So it's in their conflict, and the flood is "1949
+  (disputed)".
+- **Should a record date an event in a tangle?** If the search for conflicts gives up, all of its group
+  is "too tangled to date", even an event that a record puts in one year.
 
 ## Rules that must always hold
-1. An event's range has every year that the clues allow, and no other.
-2. Memories that can't all be right are shown together, with their passages.
+1. An event has exactly the years that the records and the remarks that still count allow, whatever
+   their order in the file.
+2. Memories that still count, and can't all be right, are shown together, with their passages.
 3. No memory wins because it was told first, last or more often.
-4. The remarks shown for a date are enough to give that date, and none of them could be left out.
+4. The support shown for a date is enough to give that date, and none of it could be left out.
 5. The speaker's words are never changed.
 6. Every passage can be reached and read to its end, in either order, whether it's dated or not.
 7. When the screen says that the rest agree without a remark, they do. Which remarks it names doesn't
    depend on the order of telling.
 8. Indentation or a line break never turns a tag into the speaker's words, or hides the speaker's words
    in a tag.
+9. No event is ever given a year that the records rule out.
+10. A remark stops counting only by records or by `@aside`, and the reader can always find it, with its
+    words and the cause.
 
 ## Other rules
 - A file with a mistaken tag isn't opened, since a skipped clue would change dates. Every mistake is
   listed with its line, and the exit code is 1, as it is for a file with no passages.
 - `@about` and `@clue` belong to the passage that they touch, with no blank line between.
+- A record's source runs from the first `"` to the one that ends the line. A source or a reason is blank
+  if it has only spaces and characters that can't be seen.
+- Records that clash are refused along with the file's other mistakes, with a message for each line of
+  one set that has none needless.
+- A clue that's set aside still has to be well formed, and its quote has to be in its passage.
 - A clue's quote has to be in its passage word for word, so "at six" isn't in "at sixteen". Its first
   occurrence is underlined. In writing with no capitals, such as Chinese, it can begin or end anywhere.
 - Lines end, and are counted, at LF. A word processor's line breaks are U+000B, U+000C, U+0085, U+2028
   and U+2029. Indentation is any kind of space, or a character that can't be seen.
 - In speech, a tab is drawn as space, a word processor's line break starts a row, and marks of text
   direction aren't drawn. Any other control character is drawn as `?`.
-- An event gets every year that some *reading* allows, where a reading keeps clues until no other can be
-  added without a conflict. So a flood that's put in both 1950 and 1952 is "1950 or 1952", and never
-  1951. Five remarks don't outvote one.
+- An event gets every year that some *reading* allows, where a reading keeps all the records, and then
+  remarks until no other can be added without a conflict. So a flood that's put in both 1950 and 1952 is
+  "1950 or 1952", and never 1951. Five remarks don't outvote one.
+- Dates, support, conflicts, leads and the order of events are just what they'd be if the settled clues
+  were deleted, even where a search gives up. A remark that's set aside isn't also called overruled.
+- A passage's heading says "overruled" or "set aside" at each of its places in lived order.
+- `s` opens at the selected passage's first settled remark, or else at the top. An overruled remark is
+  followed by one set of records that's enough, with none needless, in the file's order.
+- "Not counted" has each settled remark that names the event, or any event that its support names. A
+  record that names the event, and isn't support, is among the other remarks.
 - An event that's too tangled to date shows no years, and not an inexact range. A search that gives up,
   and says so, is the one case in which rules 1 and 2 aren't fully met.
 - "Before the wedding" includes the wedding's year, and "two winters after" is one or two years.
@@ -37,9 +56,11 @@
   flood's date, but its passage only tells of the flood if it's tagged so.
 - Two events that are each said to be before the other conflict, though they could share a year.
   `0 years after` means the same year, and says nothing about order.
-- Sets of conflicting clues that share a clue are shown, and counted, as one conflict.
-- A *lead* is a remark without which the rest of its conflict's remarks agree. If the search for
-  conflicts gave up in its group of linked events, all of that group's other clues have to agree.
+- Sets of conflicting clues that share a remark are shown, and counted, as one conflict. Sharing only a
+  record doesn't join them. The records of all of those sets are listed after the remarks.
+- A *lead* is a remark without which the rest of its conflict's remarks and records agree. If the search
+  for conflicts gave up in its group of linked events, all of that group's other clues have to agree. If
+  no remark does that, the screen says "Leaving out one remark isn't enough." Pairs get no lead.
 - The conflicts screen names the leads' passages and marks the leads, unless every remark is one. That
   changes no date and no list's order, and calls no remark wrong.
 - `c` opens a conflict that's behind the selected passage, remark or event, or else the first.
