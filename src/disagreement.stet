@@ -13,8 +13,7 @@ import ./wording { agreed, disputed, muted, passage_label, run }
 const max_named_passages = 6
 
 // If leaving out any one remark would do, naming them all wouldn't help.
-pub fn leads_to_name(story: Story, dispute: Dispute) -> List<Size> {
-  leads = story.leads(dispute)
+fn leads_to_name(dispute: Dispute, leads: [Size]) -> List<Size> {
   if leads == dispute.remarks { [] } else { leads }
 }
 
@@ -35,16 +34,19 @@ pub fn show(
   }
 
   ui.column(height: :at_most(3), () => ui.text(summary, style: disputed))
-  if not leads.is_empty() {
+  named = leads_to_name(dispute, leads)
+  if not named.is_empty() {
     ui.text(
-      "The rest agree without one remark in {passages_of(story, leads, " or ")}.",
+      "The rest agree without one remark in {passages_of(story, named, " or ")}.",
       style: agreed,
     )
+  } else if leads.is_empty() and story.is_unfinished(dispute) {
+    ui.text("Leaving out one remark isn't enough.", style: disputed)
   }
 
   episodes.show_heading(story, story.interview.remarks[current].clue.event)
   ui.separator()
-  citations = dispute.remarks.map(remark => Citation { remark, is_lead: leads.has(remark) })
+  citations = dispute.remarks.map(remark => Citation { remark, is_lead: named.has(remark) })
   evidence.show_citations(story, citations, edit selected, edit scroll)
 }
 

@@ -200,6 +200,11 @@ pub fn Story.leads(self, dispute: Dispute) -> List<Size> {
   conflicts.leads(@dates.size, clues, @remarks_at_stake(dispute), dispute.conflicts[0].clues)
 }
 
+// Whether the search for conflicts gave up in the dispute's group of events.
+pub fn Story.is_unfinished(self, dispute: Dispute) -> Bool {
+  @unfinished.any(clues => clues.has(dispute.remarks[0]))
+}
+
 // If the search gave up, any remark on the same group of events might belong to the dispute.
 fn Story.remarks_at_stake(self, dispute: Dispute) -> List<Size> {
   group =

@@ -115,8 +115,7 @@ fn Viewer.evidence_screen(edit self, event: Size) {
 
 // The leads are worked out here, so that they slow neither opening the file nor each key.
 fn Viewer.open_conflict(edit self, at: Size) {
-  leads = disagreement.leads_to_name(@app.story.value, @app.story.disputes[at])
-  @open(:conflict(at, leads))
+  @open(:conflict(at, @app.story.value.leads(@app.story.disputes[at])))
 }
 
 fn Viewer.conflict_screen(edit self, at: Size, leads: [Size]) {

@@ -391,22 +391,49 @@ test "the leads' passages are each named once, and counted if there are more tha
   expect screen.contains("is in 2 such sets. The rest agree without one remark in {named}.")
 }
 
-test "one remark that tangles thirty events is named, though the search gives up" {
+// 86 clues that agree, and put thirty events in the years from 1950 to 1979.
+fn thirty_steps() -> List<Text> {
   var clues: List<Text> = ["e0 in 1950", "e1 in 1951"]
   for event in 1..30 {
     for gap in 1..=min(event, 3) { clues.push("e{event} {gap} years after e{event - gap}") }
   }
 
-  // test/large.py tries this with the program's full patience.
-  parsed = interview.parse(interview_with(30, clues + ["e29 in 1989"]).0)
-  app = App.open(Story(parsed, Patience { conflict_steps: 10_000 })) else panic("it has passages")
-  var terminal = Terminal { viewer: Viewer(app), session: ui.Session.new((80, 24)) }
+  clues
+}
+
+// test/large.py tries these with the program's full patience.
+fn open_hastily(text: Str, conflict_steps: Size = 10_000) -> Terminal {
+  story = Story(interview.parse(text), Patience { conflict_steps })
+  app = App.open(story) else panic("it has no passages")
+  Terminal { viewer: Viewer(app), session: ui.Session.new((80, 24)) }
+}
+
+test "one remark that tangles thirty events is named, though the search gives up" {
+  var terminal = open_hastily(interview_with(30, thirty_steps() + ["e29 in 1989"]).0)
   first = prose(terminal.press("c").text())
   expect first.contains("too tangled to finish") and first.contains("they miss by 10 years.")
   expect first.contains("The rest agree without one remark in ¶87.") and not first.contains(mark)
   last = prose(terminal.press("G").text())
   expect last.contains("such sets. The rest agree without one remark in ¶87.")
   expect last.contains("¶87 e29 in 1989 ! conflict 1 {mark}") and last.count(mark) == 1
+}
+
+const no_lead = "Leaving out one remark isn't enough."
+
+test "a tangle that no one remark would end says so, and a conflict in another group doesn't" {
+  guesses = [1950, 1952, 1954].map(year => "e30 in {year}")
+  clues = thirty_steps() + ["e29 in 1989", "e5 in 1900"] + guesses
+  var terminal = open_hastily(interview_with(31, clues).0)
+  tangle = prose(terminal.press("c").text())
+  expect tangle.contains(no_lead) and not tangle.contains("rest agree")
+  other = prose(terminal.press("p").text())
+  expect other.contains("¶89 e30 in 1950") and not other.contains(no_lead)
+}
+
+test "one remark is never said not to be enough if it is, wherever the search gives up" {
+  clues: List<Text> = ["flood in 1960", "flood in 1950", "flood in 1950"]
+  var terminal = open_hastily(telling("flood", clues[..each(2, 3)]), each(0..20))
+  expect not terminal.press("c").text().contains(no_lead)
 }
 
 test "a lead's mark is in one piece, however long the remark is" {
