@@ -9,6 +9,11 @@ pub fn Clue.other_than(self, event: Size) -> Size? {
   if event == @event { @anchor } else { @event }
 }
 
+// Returns a clue that says nothing, to stand in this one's place so that others keep theirs.
+pub fn Clue.silenced(self) -> Clue { Clue { ..self, gap: Span {} } }
+
+pub fn Clue.is_silent(self) -> Bool { @gap.is_unbounded() }
+
 // Returns the same clue, for events that have been given new numbers.
 pub fn Clue.renumbered(self, numbers: [Size]) -> Clue {
   Clue { event: numbers[@event], anchor: @anchor.map(anchor => numbers[anchor]), gap: @gap }

@@ -15,6 +15,7 @@ pub data Group { events: List<Size> = [], clues: List<Clue> = [], sources: List<
 
 // A group's events are sorted by name, and its clues by what they say. How far a search gets before
 // it gives up depends on their order, and it mustn't depend on the order of telling.
+// A clue that says nothing is in no group, so that it can't join two or cost a search any steps.
 pub fn split(event_names: [Text], clues: [Clue]) -> List<Group> {
   claim every group in result { group.is_part_of(clues, event_names.size) }
   claim every event in 0..event_names.size {
@@ -74,9 +75,10 @@ pub fn split(event_names: [Text], clues: [Clue]) -> List<Group> {
     }
 
     invariant every source in by_meaning[..done] {
-      by_root[roots[clues[source].event]].sources.has(source)
+      clues[source].is_silent() or by_root[roots[clues[source].event]].sources.has(source)
     }
 
+    if clues[at].is_silent() { continue }
     edit group = by_root[roots[clues[at].event]]
     group.clues.push(renumbered[at])
     group.sources.push(at)
@@ -103,7 +105,7 @@ fn roots_of(event_count: Size, clues: [Clue]) -> List<Size> {
       ties.smallest_in_set(tie.event) == ties.smallest_in_set(tie.anchor else tie.event)
     }
 
-    if clue.anchor is some(anchor) { _ = ties.union(clue.event, anchor) }
+    if not clue.is_silent() and clue.anchor is some(anchor) { _ = ties.union(clue.event, anchor) }
   }
 
   ties.labels(event_count)

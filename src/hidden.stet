@@ -2,7 +2,7 @@
 // end only at LF, but an editor shows other breaks just the same.
 import unicode
 
-const keywords = ["@title", "@event", "@about", "@clue", "@note"]
+const keywords = ["@title", "@event", "@about", "@clue", "@aside", "@note"]
 
 // Says what's hidden in the line, if anything is, and how to put it right.
 pub fn problem_in(line: Str) -> Text? {
@@ -31,5 +31,7 @@ fn first_visible_word(row: Str) -> Str {
   unindented = unicode.split_prefix_where(row, is_invisible).1
   unicode.split_prefix_where(unindented, c => not is_invisible(c)).0
 }
+
+pub fn is_all_invisible(text: Str) -> Bool { first_visible_word(text).is_empty() }
 
 fn is_invisible(c: Char) -> Bool { c.is_space() or unicode.is_default_ignorable(c) }

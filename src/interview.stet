@@ -11,7 +11,8 @@ import ./quotes
 pub data Passage { words: Text, events: List<Size> = [] }
 
 // A clue, with where it came from. `wording` is the tag's, and `quote` is a part of the passage.
-pub data Remark { clue: Clue, passage: Size, wording: Text, quote: Text? }
+// If it's set aside, `aside` has the reason.
+pub data Remark { clue: Clue, passage: Size, wording: Text, quote: Text?, aside: Text? = none }
 
 pub data Interview {
   title: Text? = none,
@@ -132,7 +133,7 @@ fn Parser.add_paragraph(edit self, paragraph: Paragraph, edit mistakes: List<Mis
       wordings_at(@interview.remarks, before.passages.size) == wordings_in(paragraph.tags[..done])
     }
 
-    @apply(tag, passage) catch e { mistakes.push(e) }
+    @apply(tag, paragraph, passage) catch e { mistakes.push(e) }
   }
 }
 
@@ -143,7 +144,7 @@ fn Parser.add_passage(edit self, paragraph: Paragraph) -> Size? {
   @interview.passages.size - 1
 }
 
-fn Parser.apply(edit self, tag: Tag, passage: Size?) {
+fn Parser.apply(edit self, tag: Tag, paragraph: Paragraph, passage: Size?) {
   claim words_of(@interview) == words_of(old @interview)
   claim if has_remarks_in_place(old @interview) { has_remarks_in_place(@interview) }
   claim if succeeds and first_word(tag.text).0 == "@clue" {
@@ -161,11 +162,26 @@ fn Parser.apply(edit self, tag: Tag, passage: Size?) {
     "@title" if @interview.title is none => @interview.title = rest
     "@title" => fail mistake_in(tag, "there's already a title")
     "@about" if passage is some(at) => @add_subjects(tag, rest, at)
-    "@clue" if passage is some(at) => @add_remark(tag, rest, at)
+    "@clue" if passage is some(at) => @add_remark(tag, rest, at, reason_below(tag, paragraph))
     "@about" | "@clue" =>
       fail mistake_in(tag, "{keyword} has to touch its passage, with no blank line between them")
-    else => fail mistake_in(tag, "{keyword} isn't @title, @event, @about, @clue or @note")
+    "@aside" => check_aside(tag, rest, paragraph)
+    else => fail mistake_in(tag, "{keyword} isn't @title, @event, @about, @clue, @aside or @note")
   }
+}
+
+// Returns the reason that an @aside on the next line gives, if there is one.
+fn reason_below(tag: Tag, paragraph: Paragraph) -> Text? {
+  (keyword, reason) = first_word(try paragraph.tag_on(tag.line_number + 1))
+  if keyword == "@aside" { reason } else { none }
+}
+
+fn check_aside(tag: Tag, reason: Str, paragraph: Paragraph) {
+  if not (paragraph.tag_on(tag.line_number - 1) is some(above) and first_word(above).0 == "@clue") {
+    fail mistake_in(tag, "@aside has to be on the line directly after a @clue")
+  }
+
+  if hidden.is_all_invisible(reason) { fail mistake_in(tag, "@aside needs a reason") }
 }
 
 fn Parser.event_named(self, name: Str, tag: Tag) -> Size {
@@ -180,7 +196,7 @@ fn Parser.add_subjects(edit self, tag: Tag, text: Str, passage: Size) {
   }
 }
 
-fn Parser.add_remark(edit self, tag: Tag, text: Str, passage: Size) {
+fn Parser.add_remark(edit self, tag: Tag, text: Str, passage: Size, take aside: Text?) {
   (wording, quoted) = text.cut('"')
   (name, rest) = first_word(wording)
   parsed = phrase.parse(rest.words().list()) catch e { fail mistake_in(tag, e.message()) }
@@ -195,7 +211,7 @@ fn Parser.add_remark(edit self, tag: Tag, text: Str, passage: Size) {
 
   words = @interview.passages[passage].words
   quote: Text? = if quoted is some(after_mark) { quote_from(words, after_mark, tag) } else { none }
-  @interview.remarks.push(Remark { clue, passage, wording: wording.trim(), quote })
+  @interview.remarks.push(Remark { clue, passage, wording: wording.trim(), quote, aside })
   @interview.passages[passage].events.push_unique(clue.event)
 }
 

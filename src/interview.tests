@@ -85,7 +85,17 @@ type Row = tag | speech | blank
 
 const breaks = ["\r", "\u{b}", "\u{c}", "\u{85}", "\u{2028}", "\u{2029}"]
 const indents = [" ", "\t", "  \t ", "\u{a0}", "\u{3000}", "\u{2003} ", "\u{200b}", "\u{feff}"]
-const tags = ["@title I", "@event b", "@about\ta", "@clue a in 1950", "@note", "@note\u{a0}hm"]
+
+const tags = [
+  "@title I",
+  "@event b",
+  "@about\ta",
+  "@clue a in 1950",
+  "@aside No",
+  "@note",
+  "@note\u{a0}hm",
+]
+
 const sayings = ["Yes.", " @notebook", " @ home", " @Clue", " @titles", "I wrote @note on it."]
 
 fn one_of(choices: [Str], edit rng: random.Rng) -> Text { choices[rng.below(choices.size)] }
@@ -131,7 +141,7 @@ test "each kind of mistake is reported with its line" {
     ("@event flood", "there's already an event named flood"),
     ("@event 1950", "an event needs a name that isn't a number, and has no comma or quote"),
     ("@event", "an event needs a name that isn't a number, and has no comma or quote"),
-    ("@abuot flood", "@abuot isn't @title, @event, @about, @clue or @note"),
+    ("@abuot flood", "@abuot isn't @title, @event, @about, @clue, @aside or @note"),
     ("@about", "@about needs the name of an event"),
     ("@about fire", "no @event is named fire"),
     ("@clue flood at age 9", "no @event is named birth"),
@@ -150,7 +160,7 @@ test "each kind of mistake is reported with its line" {
 }
 
 test "any tag with text after a break is one mistake, among the file's others" {
-  tag = each("@title Ida", "@event b", "@about a", "@clue a in 1950", "@note")
+  tag = each("@title Ida", "@event b", "@about a", "@clue a in 1950", "@aside No", "@note")
   expect mistakes_in("@event a\nHm.\n{tag}{each(breaks)}So it was.\n@about fire") == [
     "3: text after a CR or a word processor's line break would be lost in this tag: "
       + "replace the break with an ordinary new line",
@@ -197,6 +207,27 @@ test "all mistakes are reported, in order" {
 
 test "any text after a tag is read or refused, without a panic" (text: Str) {
   _ = mistakes_in(
-    "@event a\nWords.\n{each("@event", "@about", "@clue a", "@clue a in", "")} {text}"
+    "@event a\nWords.\n{each("@event", "@about", "@clue a", "@clue a in", "@aside", "")} {text}"
   )
+}
+
+test "@aside sets aside just the clue on the line above, which still tells of its event" {
+  interview = parse("@event a\n@clue a in 1950\n@aside  A \"slip\" \n@clue a in 1951\nHm.")
+  expect interview.remarks.map(remark => remark.aside else "") == [`A "slip"`, ""]
+  expect parse("@event a\nHm.\n@clue a in 1950\n@aside No").passages[0].events == [0]
+}
+
+test "@aside is refused anywhere but directly after a clue" {
+  between = each("Yes.", "", "@about a", "@note Hm", "@aside No")
+  expect mistakes_in("@event a\nHm.\n@clue a in 1950\n{between}\n@aside A slip")
+    == ["5: @aside has to be on the line directly after a @clue"]
+}
+
+test "@aside is refused without a reason that can be seen" {
+  expect mistakes_in("@event a\nHm.\n@clue a in 1950\n@aside{each("", " \t", " \u{a0}\u{200b}")}")
+    == ["4: @aside needs a reason"]
+}
+
+test "a clue that's set aside still has to make sense, and its @aside isn't blamed" {
+  expect mistakes_in("Hm.\n@clue a in 1950\n@aside A slip") == ["2: no @event is named a"]
 }

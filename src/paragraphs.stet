@@ -4,6 +4,12 @@ pub data Tag { line_number: Size, text: Text }
 
 pub data Paragraph { speech: List<Text> = [], tags: List<Tag> = [] }
 
+// Returns the text of the tag on this line of the file, if the paragraph has one there.
+pub fn Paragraph.tag_on(self, line_number: Int) -> Str? {
+  tag = try @tags.get(@tags.partition_point(earlier => earlier.line_number < line_number))
+  if tag.line_number == line_number { tag.text } else { none }
+}
+
 pub fn split(lines: [Text]) -> List<Paragraph> {
   // Every line that isn't blank or a tag is kept as it was written, once, and in its place.
   claim speech_of(result) == spoken(lines)

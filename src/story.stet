@@ -8,6 +8,7 @@ import ./disputes { Dispute, lists_all_sides }
 import ./interview { Interview, Passage, Remark }
 import ./loops
 import ./meaning { fit_without, is_lead }
+import ./settling { Settlement }
 import ./versions
 
 pub type Order = told | lived
@@ -25,6 +26,7 @@ pub type Story {
   pub readonly has_every_conflict: Bool,
   pub readonly era: Era?,
   pub readonly events_as_lived: List<Size>,
+  settlement: Settlement,
   unfinished: List<List<Size>>,
   told: List<Stop>,
   lived: List<Stop>,
@@ -70,11 +72,11 @@ pub fn Story.new(take source: Interview, patience: Patience = Patience {}) -> St
   // Dating an interview changes nothing in it.
   claim result.interview == source
 
-  found =
-    dating.date_events(source.event_names, source.remarks.map(remark => remark.clue), patience)
+  settlement = settling.settle(source)
+  found = dating.date_events(source.event_names, settlement.clues, patience)
   era = era_of(found.dates)
   told = stops_as_told(source.passages)
-  events_as_lived = order_events(source, found, era)
+  events_as_lived = order_events(settlement.clues, found, era)
 
   var places = List.filled(events_as_lived.size, 0)
   for place, event in events_as_lived { places[event] = place }
@@ -87,6 +89,7 @@ pub fn Story.new(take source: Interview, patience: Patience = Patience {}) -> St
     has_every_conflict: found.has_every_conflict,
     era,
     events_as_lived,
+    settlement,
     unfinished: found.unfinished,
     told,
     lived,
@@ -117,8 +120,7 @@ fn era_of(dates: [Date]) -> Era? {
 
 // Sorts events by the middles of their ranges, then by the years between them, and then by what's
 // said to have come first. Those with no date go last.
-fn order_events(source: Interview, found: dating.Dating, era: Era?) -> List<Size> {
-  clues = source.remarks.map(remark => remark.clue)
+fn order_events(clues: [Clue], found: dating.Dating, era: Era?) -> List<Size> {
   var undisputed = versions.without(clues, found.conflicts.flat_map(conflict => conflict.clues))
 
   // In a conflict that wasn't found, whichever side was told first would win.
@@ -196,8 +198,8 @@ pub fn Story.leads(self, dispute: Dispute) -> List<Size> {
   }
 
   // A lead is in all of the dispute's conflicts, so any one of them has every suspect.
-  clues = @interview.remarks.map(remark => remark.clue)
-  conflicts.leads(@dates.size, clues, @remarks_at_stake(dispute), dispute.conflicts[0].clues)
+  suspects = dispute.conflicts[0].clues
+  conflicts.leads(@dates.size, @settlement.clues, @remarks_at_stake(dispute), suspects)
 }
 
 // Whether the search for conflicts gave up in the dispute's group of events.

@@ -142,7 +142,7 @@ test "of two events that are each said to be first, the one that's told first do
 
 fn lived_with(event_count: Size, clues: [Clue], patience: dating.Patience) -> List<Size> {
   found = dating.date_events(named(event_count), clues, patience)
-  order_events(interview_of(event_count, clues), found, era_of(found.dates))
+  order_events(clues, found, era_of(found.dates))
 }
 
 // Returns each remark of `among` without which the others fit together.
@@ -199,5 +199,42 @@ test "the leads don't depend on the order of telling, even if the search gives u
   for conflict_steps in [100, 1000, 10_000] {
     patience = Patience { conflict_steps, dating_steps: 0 }
     expect leads_with(retold, patience) == leads_with(clues, patience)
+  }
+}
+
+// Returns all that a story has worked out, with the clues themselves in place of their positions.
+fn findings_in(story: Story) -> List<Text> {
+  clues = story.interview.remarks.map(remark => remark.clue)
+  var found: List<Text> = ["{story.has_every_conflict} {story.events_as_lived}"]
+  for date in story.dates {
+    sides = date.versions().map(side => "{side.years} {side.support.map(at => clues[at])}")
+    found.push("{date is :tangled} {date is :agreed(_)} {sides}")
+  }
+
+  for dispute in story.disputes {
+    found.push("{[dispute.remarks, story.leads(dispute)].map(list => list.map(at => clues[at]))}")
+  }
+
+  found
+}
+
+test "a settled remark counts as little as a deleted one, even if a search gives up" (seed: u64) {
+  var rng = random.new(seed)
+  for clues in [small_interview(seed).clues, remembered(seed, 12, 30, 6)] {
+    var settled = interview_of(12, clues)
+    for edit remark in settled.remarks {
+      if rng.below(3) == 0 { remark.aside = "Misheard" }
+    }
+
+    deleted = Interview {
+      ..settled,
+      remarks: settled.remarks.filter(remark => remark.aside is none),
+    }
+
+    for steps in [0, 30, 300, 3000, 1_000_000] {
+      for patience in [Patience { conflict_steps: steps }, Patience { dating_steps: 10 * steps }] {
+        expect findings_in(Story(settled, patience)) == findings_in(Story(deleted, patience))
+      }
+    }
   }
 }
