@@ -2,7 +2,7 @@
 // scrolled through before the selection moves on, so that all of a long passage can be read.
 import extra/term_ui as ui
 import extra/tui { Frame, Run }
-import ./wording { agreed }
+import ./wording { agreed, run }
 
 pub type Row = List<Run>
 
@@ -37,6 +37,16 @@ pub fn show(
   })
 
   move
+}
+
+// The mark ends the last row if all of it fits there, and otherwise starts a new one.
+pub fn add_mark(edit rows: List<Row>, mark: Run, width: Size) {
+  ending: Row = [run("  "), mark]
+  if tui.wrap(rows[rows.size - 1] + ending, width).size == 1 {
+    rows[rows.size - 1] += ending
+  } else {
+    rows += tui.wrap([mark], width)
+  }
 }
 
 // Returns the card that's selected after a move.

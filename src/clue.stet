@@ -9,6 +9,10 @@ pub fn Clue.other_than(self, event: Size) -> Size? {
   if event == @event { @anchor } else { @event }
 }
 
+pub fn Clue.events(self) -> List<Size> {
+  if @anchor is some(anchor) { [@event, anchor] } else { [@event] }
+}
+
 // Returns a clue that says nothing, to stand in this one's place so that others keep theirs.
 pub fn Clue.silenced(self) -> Clue { Clue { ..self, gap: Span {} } }
 

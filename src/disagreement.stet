@@ -7,7 +7,7 @@ import ./disputes { Dispute }
 import ./episodes
 import ./evidence { Citation }
 import ./story { Story }
-import ./wording { agreed, disputed, muted, passage_label, run }
+import ./wording { agreed, disputed, muted, passage_label, run, settled }
 
 // Naming more passages than this could crowd out the reason for a conflict.
 const max_named_passages = 6
@@ -67,7 +67,13 @@ fn passages_of(story: Story, remarks: [Size], separator: Str) -> Text {
   if labels.size > max_named_passages { "{labels.size} passages" } else { labels.join(separator) }
 }
 
-pub fn tally(story: Story) -> Run {
+pub fn tally(story: Story) -> List<Run> {
+  count = story.settled().size
+  if count == 0 { return [conflict_tally(story)] }
+  [conflict_tally(story), run(" · ", muted), run("{count} settled", settled)]
+}
+
+fn conflict_tally(story: Story) -> Run {
   count = story.disputes.size.with_noun("conflict", "conflicts")
   if not story.has_every_conflict {
     return run("! at least {count}, too tangled to finish", disputed)

@@ -1,12 +1,12 @@
 // Shows the remarks behind an event's date, each with its passage.
 import extra/term_ui as ui
 import extra/tui { Run }
-import ./cards { Row, Scroll }
+import ./cards { Row, Scroll, add_mark }
 import ./dating { Date }
 import ./episodes
 import ./story { Story }
 import ./transcript
-import ./wording { agreed, disputed, muted, passage_label, run, span_text, strong }
+import ./wording { agreed, disputed, muted, passage_label, run, settled, span_text, strong }
 
 // A remark in a list. The first of each section has a heading.
 pub data Citation { remark: Size, heading: Run? = none, is_lead: Bool = false }
@@ -35,7 +35,14 @@ pub fn citations(story: Story, event: Size) -> List<Citation> {
   )
   used = Set.of(cited.map(citation => citation.remark))
   naming = story.remarks_where(remark => remark.clue.event == event or remark.clue.anchor == event)
-  cited + section(run("Other remarks that name it", muted), naming.filter(at => not used.has(at)))
+  others = naming.filter(at => not used.has(at) and not story.is_settled(at))
+
+  remarks = story.interview.remarks
+  named = Set.of(cited.flat_map(citation => remarks[citation.remark].clue.events()) + [event])
+  uncounted = story.settled().filter(at => remarks[at].clue.events().any(other => named.has(other)))
+  cited
+    + section(run("Other remarks that name it", muted), others)
+    + section(run("Not counted", settled), uncounted)
 }
 
 fn section(heading: Run, remarks: [Size]) -> List<Citation> {
@@ -72,15 +79,9 @@ fn card(story: Story, citation: Citation, width: Size) -> List<Row> {
     add_mark(edit rows, run("the rest agree without this", agreed), width)
   }
 
-  rows + transcript.words(story, remark.passage, [citation.remark], width)
-}
-
-// The mark ends the last row if all of it fits there, and otherwise starts a new one.
-fn add_mark(edit rows: List<Row>, mark: Run, width: Size) {
-  ending: Row = [run("  "), mark]
-  if (rows[rows.size - 1] + ending).sum(piece => tui.display_width(piece.text)) <= width {
-    rows[rows.size - 1] += ending
-  } else {
-    rows += tui.wrap([mark], width)
+  if remark.aside is some(reason) {
+    add_mark(edit rows, run("set aside: {reason}", settled), width)
   }
+
+  rows + transcript.words(story, remark.passage, [citation.remark], width)
 }

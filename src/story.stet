@@ -178,6 +178,11 @@ pub fn Story.remarks_where(self, is_wanted: fn(Remark) -> Bool) -> List<Size> {
   found
 }
 
+pub fn Story.is_settled(self, remark: Size) -> Bool { @interview.remarks[remark].aside is not none }
+
+// Returns the remarks that no longer count, in told order.
+pub fn Story.settled(self) -> List<Size> { @remarks_where(_ => true).filter(at => @is_settled(at)) }
+
 pub fn Story.dispute_with(self, remark: Size) -> Size? {
   @disputes.find_where(dispute => dispute.remarks.has(remark))
 }

@@ -2,10 +2,10 @@
 // them.
 import extra/tui { Run, Style, StyledRange }
 import ./app { App }
-import ./cards { Row, Scroll }
+import ./cards { Row, Scroll, add_mark }
 import ./quotes
 import ./story { Story }
-import ./wording { date_run, disputed, muted, passage_label, run, strong }
+import ./wording { date_run, disputed, muted, passage_label, run, settled, strong }
 
 // In told order there's a card for each passage. In lived order there's one for each stop, so a
 // passage that tells of two events is found at both.
@@ -46,7 +46,12 @@ fn card(app: App, at: Size, width: Size) -> List<Row> {
     heading += [run("{story.interview.event_titles[event]}, ", style), date_run(story.dates[event])]
   }
 
-  tui.wrap(heading + conflict_flags(story, remarks), width) + words(story, passage, remarks, width)
+  var rows = tui.wrap(heading + conflict_flags(story, remarks), width)
+  if remarks.any(remark => story.interview.remarks[remark].aside is not none) {
+    add_mark(edit rows, run("set aside", settled), width)
+  }
+
+  rows + words(story, passage, remarks, width)
 }
 
 // Names each dispute that any of these remarks is in.

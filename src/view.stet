@@ -33,7 +33,7 @@ pub fn show(edit viewer: Viewer) {
   ui.row(gap: 2, padding: (1, 0), () => {
     story = viewer.app.story.value
     ui.label(story.interview.title else "Told Order, Lived Order", style: strong, width: :fill)
-    ui.styled_text([disagreement.tally(story)], wraps: false)
+    ui.styled_text(disagreement.tally(story), wraps: false)
   })
 
   match viewer.screen {

@@ -456,3 +456,58 @@ test "an event that's only mentioned is listed, with its evidence" {
 test "? explains the keys" {
   expect screen_after("?").contains("Go to the next undated passage")
 }
+
+fn corrected_sample() -> Text {
+  sample.replace("fifty-two\"\n", "fifty-two\"\n@aside She corrected this later\n")
+}
+
+// Returns what a page says on a terminal that's tall enough for all of it.
+fn whole_page(keys: Str, text: Str) -> Text {
+  var terminal = open(text, (80, 100))
+  prose(terminal.press(keys).text())
+}
+
+test "setting a remark aside ends its conflict, and its passage still tells of its event" {
+  expect small_page("e", corrected_sample()).contains(
+    each(
+      "no conflicts · 1 settled",
+      "The flood, 1947 Told",
+      "The wedding, 1950 Told in 2 passages: ¶5 ¶13",
+      "Meeting Tom, 1943–1950 Told",
+    )
+  )
+}
+
+test "the top row counts settled remarks beside conflicts, and only if there are any" {
+  text = telling("a", ["a in 1950", "a in 1951", "a in 1952\n@aside No", "a in 1953\n@aside No"])
+  expect small_page("", text).contains("! 1 conflict · 2 settled")
+  expect not screen_after("").contains("settled")
+}
+
+test "a passage's heading says that a remark is set aside, and its quote is still underlined" {
+  var terminal = open(corrected_sample(), (80, 24))
+  frame = terminal.press("jjjjjn{each("", "o")}")
+  expect frame.text().contains("▌ ¶13 The wedding, 1950  set aside")
+  expect frame.text().count("set aside") == 1
+  underlined = frame.runs().flat_map(row => row.filter(piece => piece.style.underline))
+  expect underlined.any(piece => piece.text == "June of fifty-two")
+}
+
+test "w ends with the settled remarks that name the event, or one that its support names" {
+  // These are meeting Tom, and the wedding.
+  why = whole_page(each("egjjw", "egjjjjw"), corrected_sample())
+  (counted, rest) = why.cut_text("Not counted ")
+  expect rest is some(ending)
+    and ending.starts_with("¶13 wedding in 1952 set aside: She corrected this later IDA: June")
+    and ending.count("¶") == 1
+  expect not counted.contains("¶13")
+
+  strike = whole_page("jw", corrected_sample())
+  expect strike.contains("The strike, 1968") and not strike.contains("Not counted")
+}
+
+test "an event whose only clue is set aside is undated, and u reaches its passage" {
+  text = telling("move flood", ["move in 1950", "flood in 1947\n@aside Another flood"])
+  expect screen_after("u", text).contains("▌ ¶2 flood, undated  set aside")
+  expect small_page("uw", text).contains("Not counted ¶2 flood in 1947 set aside: Another flood")
+}

@@ -8,6 +8,7 @@ pub const strong = Style { bold: true }
 pub const muted = Style { dim: true }
 pub const agreed = Style { color: :cyan }
 pub const disputed = Style { color: :yellow }
+pub const settled = Style { color: :magenta }
 
 pub fn run(text: Str, style: Style = plain) -> Run { Run { text, style } }
 
