@@ -3,6 +3,7 @@ import extra/term_ui as ui
 import ./app { App }
 import ./cards { Scroll }
 import ./chart
+import ./decisions
 import ./disagreement
 import ./episodes
 import ./evidence { Citation }
@@ -15,6 +16,7 @@ type Screen =
   | reading
   | evidence(event: Size)
   | conflict(dispute: Size, leads: List<Size>)
+  | settled
   | events
   | help
 
@@ -40,6 +42,7 @@ pub fn show(edit viewer: Viewer) {
     :reading => viewer.reading_screen()
     :evidence(event) => viewer.evidence_screen(event)
     :conflict(dispute, leads) => viewer.conflict_screen(dispute, leads)
+    :settled => viewer.settled_screen()
     :events => viewer.events_screen()
     :help => page("Keys", () => help.show(edit viewer.scroll))
   }
@@ -52,6 +55,9 @@ pub fn show(edit viewer: Viewer) {
   if can_show_conflicts and ui.is_pressed(:char('c'), help: "conflicts") {
     viewer.open_conflict(viewer.nearest_dispute() else 0)
   }
+
+  can_show_settled = viewer.screen is not :settled and viewer.app.story.value.settled().size > 0
+  if can_show_settled and ui.is_pressed(:char('s'), help: "settled") { viewer.open_settled() }
 
   can_show_events = viewer.screen is not :events and viewer.app.story.dates.size > 0
   if can_show_events and ui.is_pressed(:char('e'), help: "events") { viewer.open_events() }
@@ -70,6 +76,7 @@ fn Viewer.nearest_dispute(self) -> Size? {
       listed = evidence.citations(story, event)
       listed[@selected..] + listed[..@selected]
     }
+    :settled => evidence.citations(story, decisions.event_at(story, @selected))
     :events => evidence.citations(story, story.events_as_lived[@selected])
     else => []
   }
@@ -130,6 +137,19 @@ fn Viewer.conflict_screen(edit self, at: Size, leads: [Size]) {
   if count == 1 { return }
   if ui.is_pressed(:char('n'), help: "next") { @open_conflict((at + 1) % count) }
   if ui.is_pressed(:char('p')) { @open_conflict((at + count - 1) % count) }
+}
+
+fn Viewer.open_settled(edit self) {
+  @open(:settled)
+  @selected = decisions.first_in(@app.story.value, @app.stop().passage) else 0
+}
+
+fn Viewer.settled_screen(edit self) {
+  page("Settled remarks", () => {
+    @read_remark(decisions.show(@app.story.value, edit @selected, edit @scroll) else return)
+  })
+
+  @offer_evidence(decisions.event_at(@app.story.value, @selected))
 }
 
 fn Viewer.open_events(edit self) {

@@ -511,3 +511,37 @@ test "an event whose only clue is set aside is undated, and u reaches its passag
   expect screen_after("u", text).contains("▌ ¶2 flood, undated  set aside")
   expect small_page("uw", text).contains("Not counted ¶2 flood in 1947 set aside: Another flood")
 }
+
+test "s lists a remark that's set aside, with its reason and its passage" {
+  expect small_page("s", corrected_sample())
+    .contains("¶13 wedding in 1952 set aside: She corrected this later IDA: June of fifty-two")
+  expect small_page("s\r", corrected_sample()) == small_page("jjjjjn", corrected_sample())
+  expect small_page("js\x1b", corrected_sample()) == small_page("j", corrected_sample())
+}
+
+test "with nothing settled, s isn't offered" { expect screen_after("s") == screen_after("") }
+
+fn three_asides() -> Text {
+  telling("a b", [
+    "a in 1900\n@aside First",
+    "b in 1960\n@clue b in 1901\n@aside Second\n@clue a in 1902\n@aside Third",
+    "a in 1950\n@clue a in 1951\n@clue b in 1961",
+  ])
+}
+
+test "s opens at the passage's first settled remark, and w and c follow what's selected" {
+  (keys, entry, event, conflict) = each(
+    ("js", "¶2 b in 1901", "b, 1960–1961", 1),
+    ("jsj", "¶2 a in 1902", "a, 1950–1951", 2),
+    ("Gs", "¶1 a in 1900", "a, 1950–1951", 2),
+  )
+  expect screen_after(keys, three_asides()).contains("▌ {entry}")
+  why = screen_after("{keys}w", three_asides())
+  expect why.contains("Why this date?") and why.contains(event)
+  expect screen_after("{keys}c", three_asides()).contains("Conflict {conflict} of 2")
+}
+
+test "every key that's offered fits at 80 by 24" {
+  expect small_page("", three_asides())
+    .ends_with("o order n returns u undated w why c conflicts s settled e events ? keys q quit")
+}
