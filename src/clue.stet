@@ -1,8 +1,8 @@
-// What a remark says about a date. Events are known by their positions, counted from 0.
+// What a remark or a record says about a date. Events are known by their positions, counted from 0.
 import ./span { Span }
 
 // The event's year, less the anchor's, is within `gap`. With no anchor, `gap` has calendar years.
-pub data Clue { event: Size, anchor: Size? = none, gap: Span }
+pub data Clue { event: Size, anchor: Size? = none, gap: Span, is_record: Bool = false }
 
 // Returns the event that this clue relates `event` to, or none if that's the calendar.
 pub fn Clue.other_than(self, event: Size) -> Size? {
@@ -20,7 +20,7 @@ pub fn Clue.is_silent(self) -> Bool { @gap.is_unbounded() }
 
 // Returns the same clue, for events that have been given new numbers.
 pub fn Clue.renumbered(self, numbers: [Size]) -> Clue {
-  Clue { event: numbers[@event], anchor: @anchor.map(anchor => numbers[anchor]), gap: @gap }
+  Clue { ..self, event: numbers[@event], anchor: @anchor.map(anchor => numbers[anchor]) }
 }
 
 // Returns just what the clue says about which event came first, as a gap in places and not years.

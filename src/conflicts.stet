@@ -1,7 +1,7 @@
 // Finds the memories that can't all be right.
 import ./clue { Clue, Selection, agree_without, are_within }
 import ./effort { Effort, TooTangled }
-import ./loops { Loops, breaks_all }
+import ./loops { Loops, Overruled, breaks_all }
 import ./meaning { are_at_odds, fit_without, is_lead, orders_in }
 
 pub type Fault =
@@ -94,4 +94,14 @@ pub fn leads(event_count: Size, clues: [Clue], among: [Size], suspects: [Size]) 
 
   in_years = loops.leads(event_count, clues, among, suspects)
   loops.leads(event_count, clues.map(clue => clue.as_order()), among, in_years)
+}
+
+// Returns the remarks that can't be right given the records alone. Fails if the records clash.
+pub fn overruled(event_count: Size, clues: [Clue]) -> Overruled {
+  var found = loops.overruled(event_count, clues)
+  for remark, records in loops.overruled(event_count, clues.map(clue => clue.as_order())) {
+    if not found.has(remark) { found[remark] = records }
+  }
+
+  found
 }

@@ -1,7 +1,9 @@
 import random
 import ./model
 import ./span { Span }
-import ./samples { dated, earlier, random_clues, remembered, thicket, vague_clues, years_after }
+import ./samples {
+  dated, earlier, random_clues, recorded, remembered, thicket, vague_clues, years_after,
+}
 
 fn all_conflicts(clues: [Clue]) -> List<Conflict> {
   findings = find(31, clues, Effort(100_000))
@@ -133,5 +135,36 @@ test "the leads are those that leaving out each suspect in turn gives" (seed: u6
       suspect => model.fit_together(12, among.filter(at => at != suspect).map(at => clues[at]))
     )
     expect leads(12, clues, among, suspects) == expected
+  }
+}
+
+test "a remark is overruled by years that don't add up, or by the order of events" {
+  clues = [earlier(0, 1), years_after(2, 3, 0), dated(2, 1950), recorded(earlier(1, 0))]
+    + [dated(3, 1900), dated(0, 1949), dated(2, 1950)].map(recorded)
+  found = overruled(4, clues)
+  expect found.size == 2 and found.get(0) == [3] and found.get(1) == [5, 6]
+}
+
+test "records clash, or overrule a remark, just if they must, and none is needless" (seed: u64) {
+  var rng = random.new(seed)
+  for drawn in [random_clues(seed, 4, 12), vague_clues(seed, 5, 12), remembered(seed, 12, 50, 5)] {
+    for odds in 2..=4 {
+      check_overruled(drawn.map(clue => if rng.below(odds) == 0 { recorded(clue) } else { clue }))
+    }
+  }
+}
+
+fn check_overruled(clues: [Clue]) {
+  records = clues.filter(clue => clue.is_record)
+  found = overruled(12, clues) catch clash {
+    cited = clash.records.map(at => clues[at])
+    expect cited.all(clue => clue.is_record) and model.just_clash(12, cited)
+    return
+  }
+
+  for at, clue in clues {
+    expect found.has(at) != model.fit_together(12, records + [clue])
+    cited = (found.get(at) else continue).map(record => clues[record])
+    expect cited.all(record => record.is_record) and model.just_clash(12, cited + [clue])
   }
 }

@@ -66,7 +66,7 @@ fn Fit.keep_all(
       if years.fit_others(edges, suspect) { years.fit_all(@kept) and years.fit(edge) }
     }
 
-    if not @keep(edge) { return }
+    if @keep(edge) is :blocked(_) { return }
     _ = waiting.pop()
   }
 }

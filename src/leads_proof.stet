@@ -21,8 +21,8 @@ spec fn Fit.shares(self, edges: [Edge], waiting: [Edge], spared: Int?) -> Bool {
   }
 }
 
-spec fn moved(node: Size, moves: Map<Size, Int>, years: [Int]) -> Int {
-  moves.get(node) else years.get(node) else 0
+spec fn moved(node: Size, moves: Moves, years: [Int]) -> Int {
+  moves.get(node)?.year else years.get(node) else 0
 }
 
 spec fn Years.fit_others(self, edges: [Edge], spared: Int) -> Bool {

@@ -1,6 +1,6 @@
 // Finds the loops of clues that don't add up. These are the simple negative cycles of a graph whose
 // nodes are the events, with one more for the calendar.
-part leads, leads_proof, loops_proof, walk_proof
+part leads, leads_proof, loops_proof, overruling, walk_proof
 
 import ./clue {
   Clue, Life, Selection, agree_without, allow_without, are_true_of, are_within, is_true_of,
@@ -16,15 +16,19 @@ fn edges_of(event_count: Size, clues: [Clue]) -> List<Edge> {
   claim are_edges_of(result, clues, event_count)
 
   var edges = List<Edge>()
-  for at, clue in clues {
-    anchor = clue.anchor else event_count
-    if clue.gap.last is some(most) {
-      edges.push(Edge { from: anchor, to: clue.event, most, clue: at })
-    }
+  for at, clue in clues { edges += edges_for(event_count, clue, at) }
+  edges
+}
 
-    if clue.gap.first is some(least) {
-      edges.push(Edge { from: clue.event, to: anchor, most: -least, clue: at })
-    }
+fn edges_for(event_count: Size, clue: Clue, at: Size) -> List<Edge> {
+  var edges = List<Edge>()
+  anchor = clue.anchor else event_count
+  if clue.gap.last is some(most) {
+    edges.push(Edge { from: anchor, to: clue.event, most, clue: at })
+  }
+
+  if clue.gap.first is some(least) {
+    edges.push(Edge { from: clue.event, to: anchor, most: -least, clue: at })
   }
 
   edges
@@ -47,34 +51,43 @@ fn Fit.new(event_count: Size) -> Fit {
   Fit { years: List.filled(event_count + 1, 0), kept: List.filled(event_count + 1, List<Edge>()) }
 }
 
-// Returns false, and changes nothing, if no years fit this edge as well.
-fn Fit.keep(edit self, edge: Edge) -> Bool {
+// A node's new year, and the edge that forced it.
+data Move { year: Int, cause: Edge }
+
+type Moves = Map<Size, Move>
+
+type Outcome = kept | blocked(Moves)
+
+// Changes nothing if no years fit this edge as well.
+fn Fit.keep(edit self, edge: Edge) -> Outcome {
   claim every other: Edge {
-    @has(other) == ((old self).has(other) or (result and other == edge))
+    @has(other) == ((old self).has(other) or (result is :kept and other == edge))
   }
 
-  claim result or every years: Years { not (years.fit_all(@kept) and years.fit(edge)) }
+  claim result is :kept or every years: Years { not (years.fit_all(@kept) and years.fit(edge)) }
 
-  moves = moves_to_fit(edge, @kept, @years) else return false
-  for node, year in moves { @years[node] = year }
+  moves = moves_to_fit(edge, @kept, @years)
+  if moves.has(edge.from) { return :blocked(moves) }
+  for node, move in moves { @years[node] = move.year }
   @kept[edge.from].push(edge)
-  true
+  :kept
 }
 
-// Returns the years that have to be earlier for one more edge to hold, or none if it can't.
-fn moves_to_fit(added: Edge, kept: [List<Edge>], years: [Int]) -> Map<Size, Int>? {
+// Returns the years that have to be earlier for one more edge to hold. If it can't, they stop on
+// getting back to that edge's own start.
+fn moves_to_fit(added: Edge, kept: [List<Edge>], years: [Int]) -> Moves {
   proved require Years { of: years }.fit_all(kept)
-  claim if result is some(found) {
+  claim if not result.has(added.from) {
     every edge: Edge {
       if edge == added or is_kept(edge, kept) {
-        moved(edge.to, found, years) <= moved(edge.from, found, years) + edge.most
+        moved(edge.to, result, years) <= moved(edge.from, result, years) + edge.most
       }
     }
   } else {
     every other: Years { not (other.fit_all(kept) and other.fit(added)) }
   }
 
-  var moves = Map<Size, Int>(), waiting = Deque<Edge>()
+  var moves = Moves(), waiting = Deque<Edge>()
   waiting.push_back(added)
   while waiting.pop_front() is some(edge) {
     invariant not moves.has(added.from)
@@ -92,16 +105,16 @@ fn moves_to_fit(added: Edge, kept: [List<Edge>], years: [Int]) -> Map<Size, Int>
     // Each move is forced, counting from the start of the added edge.
     invariant every other: Years {
       if other.fit_all(kept) and other.fit(added) {
-        every node, year in moves {
-          other.at(node) - other.at(added.from) <= year - Years { of: years }.at(added.from)
+        every node, move in moves {
+          other.at(node) - other.at(added.from) <= move.year - Years { of: years }.at(added.from)
         }
       }
     }
 
-    latest = (moves.get(edge.from) else years[edge.from]) + edge.most
-    if (moves.get(edge.to) else years[edge.to]) <= latest { continue }
-    if edge.to == added.from { return none }
-    moves[edge.to] = latest
+    latest = (moves.get(edge.from)?.year else years[edge.from]) + edge.most
+    if (moves.get(edge.to)?.year else years[edge.to]) <= latest { continue }
+    moves[edge.to] = Move { year: latest, cause: edge }
+    if edge.to == added.from { return moves }
     spec before = waiting
     for done, next in kept[edge.to] {
       invariant every other: Edge {

@@ -52,6 +52,15 @@ pub fn fit_together(event_count: Size, clues: [Clue]) -> Bool {
   years_by(event_count, clues) is not none and years_by(event_count, turns) is not none
 }
 
+// Whether the clues don't fit together, though they do without any one.
+pub fn just_clash(event_count: Size, clues: [Clue]) -> Bool {
+  for at in 0..clues.size {
+    if not fit_together(event_count, clues[..at] + clues[at + 1..]) { return false }
+  }
+
+  not fit_together(event_count, clues)
+}
+
 // Each of these is a set of positions of clues.
 pub data Sets { readings: List<List<Size>> = [], conflicts: List<List<Size>> = [] }
 

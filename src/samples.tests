@@ -13,6 +13,8 @@ pub fn years_after(event: Size, years: Int, anchor: Size) -> Clue {
 
 pub fn earlier(event: Size, anchor: Size) -> Clue { Clue { event, anchor, gap: Span { last: 0 } } }
 
+pub fn recorded(clue: Clue) -> Clue { Clue { ..clue, is_record: true } }
+
 // Years and gaps are all from -2 to 2, so that clues often overlap, tie and conflict.
 pub fn random_clues(seed: u64, event_count: Size, max_clues: Size) -> List<Clue> {
   var rng = random.new(seed), clues = List<Clue>()
@@ -120,5 +122,5 @@ fn interleaved(even: [Clue], odd: [Clue], edit rng: random.Rng) -> List<Clue> {
 }
 
 pub fn renumbered(clue: Clue, numbers: [Size]) -> Clue {
-  Clue { event: numbers[clue.event], anchor: clue.anchor.map(at => numbers[at]), gap: clue.gap }
+  Clue { ..clue, event: numbers[clue.event], anchor: clue.anchor.map(at => numbers[at]) }
 }
