@@ -56,9 +56,9 @@ pub fn chain(
   links
 }
 
-// Returns clues that set this end of every event's range that any chain can set. Each reaches a new
-// event, so they make no loop, and can't conflict.
-pub fn tree(event_count: Size, clues: [Clue], end: End) -> List<Size> {
+// Returns a clue that sets this end of an event's range, for every event where any chain can. Each
+// reaches a new event, so they make no loop, and can't conflict among themselves.
+pub fn tree(event_count: Size, clues: [Clue], end: End) -> Map<Size, Size> {
   // For each event, and last the calendar, the events that it can date and the clues that do it.
   var dates = List.filled(event_count + 1, List<(Size, Size)>())
   for at, clue in clues {
@@ -68,14 +68,27 @@ pub fn tree(event_count: Size, clues: [Clue], end: End) -> List<Size> {
     }
   }
 
-  var links = List<Size>(), reached = Set<Size>(), waiting = Deque<Size>()
+  var links = Map<Size, Size>(), waiting = Deque<Size>()
   waiting.push_back(event_count)
   while waiting.pop_front() is some(known) {
     for (event, at) in dates[known] {
-      if not reached.add(event) { continue }
-      links.push(at)
+      if links.has(event) { continue }
+      links[event] = at
       waiting.push_back(event)
     }
+  }
+
+  links
+}
+
+// Returns a shortest chain that sets this end of an event's range, if there is one.
+pub fn shortest(event_count: Size, clues: [Clue], event: Size, end: End) -> List<Size>? {
+  set_by = tree(event_count, clues, end)
+  var links = List<Size>(), next: Size? = event
+  while next is some(current) {
+    at = try set_by.get(current)
+    links.push(at)
+    next = clues[at].other_than(current)
   }
 
   links

@@ -50,6 +50,11 @@ pub fn Clue.as_order(self) -> Clue {
   Clue { ..self, gap }
 }
 
+// Returns the positions of the clues that aren't records.
+pub fn remarks_in(clues: [Clue]) -> List<Size> {
+  List.filled_by(clues.size, at => Size(at)).filter(at => not clues[at].is_record)
+}
+
 // One way that things might have happened: a year for each event.
 pub spec data Life { years: List<Int> }
 

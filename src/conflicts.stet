@@ -12,6 +12,11 @@ pub type Fault =
 pub data Conflict { clues: List<Size>, fault: Fault }
   where clues.size >= 2 and every at in 1..clues.size { clues[at - 1] < clues[at] }
 
+// At least two are left, unless the records overrule a remark.
+pub fn Conflict.without_records(self, clues: [Clue]) -> Conflict {
+  Conflict { ..self, clues: @clues.filter(at => not clues[at].is_record) }
+}
+
 // `is_complete` is false if the effort ran out, so that there may be more conflicts.
 pub data Findings { conflicts: List<Conflict>, is_complete: Bool }
 

@@ -3,13 +3,16 @@
 part dating_proof
 
 import ./chains { pin_down }
-import ./clue { Clue, Life, Selection, are_true_of, are_within, is_possible_without, is_true_of }
+import ./clue {
+  Clue, Life, Selection, are_true_of, are_within, is_possible_without, is_true_of, remarks_in,
+}
 import ./conflicts { Conflict, are_complete, break_all, is_real, the_rest_fit }
 import ./effort { Effort, TooTangled }
 import ./groups { Group, group_allows_the_same, whole_fits }
 import ./meaning {
   are_at_odds, fit_without, is_reading, no_clues_fit, orders_in, some_reading_allows,
 }
+import ./ranges { Range }
 import ./reading { are_the_conflicts, settles, settling_is_reading }
 import ./span { Span, any_has }
 import ./versions {
@@ -53,6 +56,7 @@ pub data Dating {
   unfinished: List<List<Size>> = [],
 }
 
+// The records have to fit together, and so does each remark with them.
 pub fn date_events(event_names: [Text], clues: [Clue], patience: Patience = Patience {}) -> Dating {
   claim result.dates.size == event_names.size
   claim are_within(clues, event_names.size)
@@ -177,19 +181,16 @@ fn dates_of(group: Group, found: [Conflict], steps: Size) -> List<Date> {
   claim result.size == group.events.size
     and every place, date in result { date.is_right_in(group, place) }
 
-  disputed = found.flat_map(conflict => conflict.clues)
+  // Only a remark can give way, so the search for readings isn't told of a conflict's records.
+  rivals = found.map(conflict => conflict.without_records(group.clues))
+  disputed = rivals.flat_map(conflict => conflict.clues)
   proof the_rest_fit(Selection { left_out: disputed }, found, group.clues, group.events.size)
-  var first_effort = Effort(steps)
-  agreed = narrow_without(
-    group.events.size,
-    group.clues,
-    disputed,
-    edit first_effort,
-  ) catch TooTangled(_) {
-    return List.filled(group.events.size, Date.tangled)
-  }
+  agreed =
+    ranges_without(group, disputed, steps) else return List.filled(group.events.size, Date.tangled)
+  on_record = ranges_without(group, remarks_in(group.clues), steps)
+    else return List.filled(group.events.size, Date.tangled)
 
-  var search = Search(group.events.size, group.clues, found)
+  var search = Search(group.events.size, group.clues, rivals)
   var steps_left: Int = steps
   var dates = List<Date>()
   for event in 0..group.events.size {
@@ -201,7 +202,8 @@ fn dates_of(group: Group, found: [Conflict], steps: Size) -> List<Date> {
     date = {
       versions = search.versions(event, edit effort)
       proof versions_are_exact(versions, found, group.clues, group.events.size, event)
-      date_from(group, versions, Version(agreed, group.clues, event))
+      firmest = if on_record[event].years == agreed[event].years { on_record } else { agreed }
+      date_from(group, versions, Version(firmest, group.clues, event))
     } catch TooTangled(_) {
       :tangled
     }
@@ -211,6 +213,11 @@ fn dates_of(group: Group, found: [Conflict], steps: Size) -> List<Date> {
   }
 
   dates
+}
+
+fn ranges_without(group: Group, left_out: [Size], steps: Size) -> List<Range>? {
+  var effort = Effort(steps)
+  narrow_without(group.events.size, group.clues, left_out, edit effort) catch TooTangled(_) { none }
 }
 
 fn date_from(group: Group, versions: [Version], agreed: Version) -> Date {

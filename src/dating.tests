@@ -1,8 +1,8 @@
 import random
 import ./model { is_in }
 import ./samples {
-  Drawn, dated, earlier, named, random_clues, remembered, renumbered, small_interview, thicket,
-  vague_clues, years_after,
+  Drawn, dated, documented, earlier, named, random_clues, recorded, remembered, renumbered,
+  small_interview, thicket, vague_clues, years_after,
 }
 import ./span { Span, merged }
 
@@ -32,6 +32,25 @@ test "a memory isn't outvoted" {
 test "any one of a conflict's clues may be the mistaken one" {
   expect years_of(2, [earlier(0, 1), dated(0, 1957), dated(1, 1955)])
     == [[Span { last: 1955 }, Span.exactly(1957)], [Span.exactly(1955), Span { first: 1957 }]]
+}
+
+test "a record is never the mistaken one, and is the only support if it's enough" {
+  clues = [earlier(0, 1), dated(0, 1957), dated(1, 1955), recorded(dated(1, 1955))]
+  dates = date_events(named(2), clues).dates
+  expect dates[0].years() == [Span { last: 1955 }, Span.exactly(1957)]
+  expect dates[1] == :agreed(Version { years: Span.exactly(1955), support: [3] })
+}
+
+test "remarks that would rule out a year don't, if the records keep them apart" {
+  circle = [earlier(0, 1), earlier(1, 2), recorded(earlier(2, 0))]
+  var clues = circle[..] + [Clue { event: 0, gap: Span { first: 1950 } }]
+  expect date_events(named(5), clues).dates[1..3] is [:any_year(_), :undated]
+
+  // This is a longer way to give event 2 a first year.
+  clues += [years_after(3, 0, 4), years_after(2, 0, 3), earlier(5, 4), earlier(4, 5)]
+  clues.push(Clue { event: 5, gap: Span { first: 1900 } })
+  expect date_events(named(6), clues).dates[2] is :any_year(_)
+  check_against_every_set(6, clues)
 }
 
 test "forty conflicts around one birth are all worked out, though they have 2^40 readings" {
@@ -134,14 +153,24 @@ test "an event is undated just if no reading rules out a year" (seed: u64) {
   }
 }
 
+test "with records too, all is as trying every set that keeps them gives" (seed: u64) {
+  Drawn { event_count, clues } = small_interview(seed)
+  check_against_every_set(event_count, documented(seed, event_count, clues))
+  for vague_count in 3..=6 {
+    check_against_every_set(6, documented(seed, 6, vague_clues(seed, vague_count, 10)))
+  }
+}
+
 fn check_against_every_set(event_count: Size, clues: [Clue]) {
   (dating, sets) = (date_events(named(event_count), clues), model.sets_of(event_count, clues))
   expect dating.has_every_conflict
   expect dating.conflicts.map(conflict => conflict.clues).sorted() == sets.conflicts.sorted()
 
   by_reading = sets.readings.map(kept => model.years_by_only(event_count, clues, kept))
-  always_kept = sets.readings[0].filter(at => sets.readings.all(kept => kept.has(at)))
-  undisputed = model.years_by_only(event_count, clues, always_kept)
+  firm = sets.readings[0].filter(
+    at => clues[at].is_record or not sets.conflicts.any(conflict => conflict.has(at))
+  )
+  undisputed = model.years_by_only(event_count, clues, firm)
   for event, date in dating.dates {
     (allowed, shown) = (by_reading.map(spans => spans[event]), date.years())
     years = model.telling_years(allowed + shown + [undisputed[event]])
@@ -172,11 +201,14 @@ test "telling the clues in another order, or one of them twice, changes no years
 
 test "each version's support gives its years, and needs every one of its clues" (seed: u64) {
   lifelike = remembered(seed, 12, 30, Size(seed % 3))
-  for clues in [random_clues(seed, 5, 12), lifelike, vague_clues(seed, 4, 8)] {
+  plain = [random_clues(seed, 5, 12), lifelike, vague_clues(seed, 4, 8)]
+  for clues in plain + plain.map(remarks => documented(seed, 12, remarks)) {
+    on_record = model.years_by(12, clues.filter(clue => clue.is_record)) else panic("they add up")
     for event, date in date_events(named(12), clues).dates {
       for version in date.versions() {
         expect model.fit_together(12, version.support.map(at => clues[at]))
         expect model.years_by_only(12, clues, version.support)[event] == version.years
+        expect version.support.all(at => clues[at].is_record) == (version.years == on_record[event])
         for place in 0..version.support.size {
           rest = version.support[..place] + version.support[place + 1..]
           expect model.years_by_only(12, clues, rest)[event] != version.years
@@ -231,6 +263,8 @@ test "a search that runs out of steps gives each event its exact date or none" (
   _ = shortfalls_at_any_patience(event_count, clues)
   _ = shortfalls_at_any_patience(18, two_groups(seed))
   _ = shortfalls_at_any_patience(4, vague_clues(seed, 4, 8))
+  _ = shortfalls_at_any_patience(event_count, documented(seed, event_count, clues))
+  _ = shortfalls_at_any_patience(5, documented(seed, 5, vague_clues(seed, 5, 10)))
 }
 
 test "the drawn interviews do run out of steps part of the way through, in each search" {
@@ -265,7 +299,10 @@ fn findings_by_name(
 test "the order of telling and of declaring changes nothing, even if a search gives up" (
   seed: u64,
 ) {
-  (names, clues) = (named(18), two_groups(seed))
+  (names, remarks) = (named(18), two_groups(seed))
+
+  // Some remarks say just what a record does.
+  clues = if each(false, true) { documented(seed, 18, remarks + remarks[..4]) } else { remarks }
   var rng = random.new(seed), numbers = List.filled_by(18, event => Size(event))
   rng.shuffle(edit numbers)
   var redeclared = copy names, retold = clues.map(clue => renumbered(clue, numbers))

@@ -75,7 +75,8 @@ pub fn sets_of(event_count: Size, clues: [Clue]) -> Sets {
   }
 
   for mask, does_fit in fits {
-    if does_fit and members(fits.size - 1 - mask).all(at => not fits[mask + (1 << at)]) {
+    left_out = members(fits.size - 1 - mask)
+    if does_fit and left_out.all(at => not clues[at].is_record and not fits[mask + (1 << at)]) {
       sets.readings.push(members(mask))
     }
   }

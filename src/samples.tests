@@ -1,6 +1,7 @@
 // Clues for the tests of several modules.
 import random
 import ./clue { Clue }
+import ./model
 import ./span { Span }
 
 pub fn named(event_count: Size) -> List<Text> { List.filled_by(event_count, event => "e{event}") }
@@ -123,4 +124,22 @@ fn interleaved(even: [Clue], odd: [Clue], edit rng: random.Rng) -> List<Clue> {
 
 pub fn renumbered(clue: Clue, numbers: [Size]) -> Clue {
   Clue { ..clue, event: numbers[clue.event], anchor: clue.anchor.map(at => numbers[at]) }
+}
+
+// Makes records of about a third of the clues, which fit together.
+pub fn with_records(seed: u64, event_count: Size, take clues: List<Clue>) -> List<Clue> {
+  var rng = random.new(~seed), records = List<Clue>()
+  for edit clue in clues {
+    clue.is_record = rng.below(3) == 0 and model.fit_together(event_count, records + [clue])
+    if clue.is_record { records.push(clue) }
+  }
+
+  clues
+}
+
+// The same, without the remarks that those overrule.
+pub fn documented(seed: u64, event_count: Size, clues: [Clue]) -> List<Clue> {
+  mixed = with_records(seed, event_count, clues)
+  records = mixed.filter(clue => clue.is_record)
+  mixed.filter(clue => model.fit_together(event_count, records + [clue]))
 }

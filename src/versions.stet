@@ -17,6 +17,7 @@ import ./reading { Rivalries, answers, settles }
 import ./span { End, Span, any_has, merged }
 
 const max_known_readings = 256
+const steps_to_chain_clue = 20
 
 // An event's range in one reading, and the positions of the clues that give it.
 pub data Version { years: Span, support: List<Size> }
@@ -42,6 +43,8 @@ pub type Search {
   known: Map<List<Size>, List<Range>> = Map(),
   // The same for one or two readings, which between them give an event each end that any does.
   bounding: Map<List<Size>, List<Range>> = Map(),
+  // The ends for which records got in the way of that, so that each event needs its own reading.
+  awkward_ends: List<End> = [],
 }
   claim are_within(@clues, @event_count)
     and are_complete(@rivalries.conflicts, @clues, @event_count)
@@ -68,7 +71,12 @@ data Question { years: Span = Span {}, kept: List<Size> = [], unwanted: List<Siz
 // Returns enough versions to account for every year that any reading allows, earliest first. If any
 // reading rules out a year, so does one of these.
 pub fn Search.versions(edit self, event: Size, edit effort: Effort) -> List<Version> {
-  claim identical(self, Search { ..old self, known: @known, bounding: @bounding })
+  claim identical(self, Search {
+    ..old self,
+    known: @known,
+    bounding: @bounding,
+    awkward_ends: @awkward_ends,
+  })
 
   // Each version is just what some reading allows, and its support is enough to give it.
   claim if succeeds {
@@ -88,7 +96,13 @@ pub fn Search.versions(edit self, event: Size, edit effort: Effort) -> List<Vers
 
   var versions = List<Version>(), questions: List<Question> = [Question {}]
   while questions.pop() is some(question) {
-    invariant identical(self, Search { ..old self, known: @known, bounding: @bounding })
+    invariant identical(self, Search {
+      ..old self,
+      known: @known,
+      bounding: @bounding,
+      awkward_ends: @awkward_ends,
+    })
+
     invariant are_from_readings(versions, @clues, @rivalries.conflicts, @event_count, event)
     invariant accounts_for_all(
       versions, questions, @clues, @rivalries.conflicts, @event_count, event,
@@ -119,7 +133,7 @@ pub fn Search.versions(edit self, event: Size, edit effort: Effort) -> List<Vers
 
   // A version with no ends covers all of the others, but mustn't hide that memories disagree.
   if not @rivalries.conflicts.is_empty() and versions.any(version => version.years.is_unbounded()) {
-    @add_bounded(edit versions, event)
+    @add_bounded(edit versions, event, edit effort)
   }
 
   versions.sort_with((a, b) => b.years.starts_after(a.years))
@@ -127,13 +141,13 @@ pub fn Search.versions(edit self, event: Size, edit effort: Effort) -> List<Vers
 }
 
 // Adds a version with a first year, and one with a last, if any reading has them.
-fn Search.add_bounded(edit self, edit versions: List<Version>, event: Size) {
+fn Search.add_bounded(edit self, edit versions: List<Version>, event: Size, edit effort: Effort) {
   proved require are_from_readings(versions, @clues, @rivalries.conflicts, @event_count, event)
-  claim identical(self, Search { ..old self, bounding: @bounding })
+  claim identical(self, Search { ..old self, bounding: @bounding, awkward_ends: @awkward_ends })
   claim are_from_readings(versions, @clues, @rivalries.conflicts, @event_count, event)
   claim every version in old versions { versions.has(version) }
 
-  if @bounding.is_empty() {
+  if @bounding.is_empty() and @awkward_ends.is_empty() {
     for end in End.all { @find_bounding(end) }
   }
 
@@ -144,14 +158,46 @@ fn Search.add_bounded(edit self, edit versions: List<Version>, event: Size) {
     prove is_range_in(years, side, @clues, @rivalries.conflicts, @event_count, event)
     versions.push(Version(found, @clues, event))
   }
+
+  for end in @awkward_ends {
+    if versions.any(version => version.years.at(end) is not none) { continue }
+    left_out = @reading_with_end(event, end, edit effort) else continue
+    found = narrow_without(@event_count, @clues, left_out, edit effort)
+    versions.push(Version(found, @clues, event))
+  }
 }
 
 fn Search.find_bounding(edit self, end: End) {
   // There's nothing to search for, and giving up here would cost events the years that they have.
   var effort = Effort(Size.max_items())
-  left_out = reading.find(@rivalries, chains.tree(@event_count, @clues, end), [], edit effort)
-    else panic("clues that make no loop can't conflict")
-  @bounding[left_out] = narrow_without(@event_count, @clues, left_out, edit effort)
+  links = chains.tree(@event_count, @clues, end).values()
+  match reading.find(@rivalries, links, [], edit effort) {
+    some(left_out) =>
+      @bounding[left_out] = narrow_without(@event_count, @clues, left_out, edit effort)
+    none => @awkward_ends.push(end)
+  }
+}
+
+// Finds a reading with a chain that sets this end of an event's range, and returns what it lacks.
+fn Search.reading_with_end(self, event: Size, end: End, edit effort: Effort) -> List<Size>? {
+  // Here a question asks for a chain that has `kept`, and lacks `unwanted`.
+  var questions: List<Question> = [Question {}]
+  while questions.pop() is some(question) {
+    effort.spend(steps_to_chain_clue * (@clues.size + @rivalries.conflicts.size))
+    rest = without(@clues, question.unwanted)
+    links = Set.of(chains.shortest(@event_count, rest, event, end) else continue)
+    obstacle = @rivalries.conflicts.first_where(conflict => conflict.clues.all(at => links.has(at)))
+      else return reading.find(@rivalries, links.keys(), [], edit effort)
+
+    var kept = copy question.kept
+    for clue in obstacle.clues {
+      if kept.has(clue) { continue }
+      questions.push(Question { kept, unwanted: question.unwanted + [clue] })
+      kept.push(clue)
+    }
+  }
+
+  none
 }
 
 // Adds a version, in place of any that it covers.
