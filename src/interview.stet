@@ -2,6 +2,7 @@
 part interview_proof
 
 import ./clue { Clue }
+import ./conflicts
 import ./hidden
 import ./paragraphs { Paragraph, Tag, are_made_of, blocks_in, speech_of, spoken }
 import ./phrase
@@ -14,12 +15,16 @@ pub data Passage { words: Text, events: List<Size> = [] }
 // If it's set aside, `aside` has the reason.
 pub data Remark { clue: Clue, passage: Size, wording: Text, quote: Text?, aside: Text? = none }
 
+// A clue from a document, which belongs to no passage.
+pub data Record { clue: Clue, wording: Text, source: Text, line_number: Size }
+
 pub data Interview {
   title: Text? = none,
   event_names: List<Text> = [],
   event_titles: List<Text> = [],
   passages: List<Passage> = [],
   remarks: List<Remark> = [],
+  records: List<Record> = [],
 }
 
 pub data Mistake { line_number: Size, message: Text }
@@ -49,6 +54,7 @@ pub fn parse(text: Str) -> Interview {
     parser.add_paragraph(paragraph, edit mistakes)
   }
 
+  mistakes += clash_in(parser.interview)
   if not mistakes.is_empty() {
     // A tag with text hidden in it may not make sense either, but only the cause is reported.
     mistakes.sort_by(mistake => mistake.line_number)
@@ -69,6 +75,19 @@ fn hidden_in(text: Str) -> List<Mistake> {
   }
 
   mistakes
+}
+
+// Returns a mistake for each of one set of records that clash, if any do.
+fn clash_in(read: Interview) -> List<Mistake> {
+  clues = read.records.map(record => record.clue)
+  _ = conflicts.overruled(read.event_names.size, clues) catch clash {
+    return clash.records.map(at => Mistake {
+      line_number: read.records[at].line_number,
+      message: "this is one of a set of records that can't all be right",
+    })
+  }
+
+  []
 }
 
 fn paragraphs_in(text: Str) -> List<Paragraph> {
@@ -166,7 +185,11 @@ fn Parser.apply(edit self, tag: Tag, paragraph: Paragraph, passage: Size?) {
     "@about" | "@clue" =>
       fail mistake_in(tag, "{keyword} has to touch its passage, with no blank line between them")
     "@aside" => check_aside(tag, rest, paragraph)
-    else => fail mistake_in(tag, "{keyword} isn't @title, @event, @about, @clue, @aside or @note")
+    "@record" => @add_record(tag, rest)
+    else => fail mistake_in(
+      tag,
+      "{keyword} isn't @title, @event, @about, @clue, @aside, @record or @note",
+    )
   }
 }
 
@@ -196,8 +219,7 @@ fn Parser.add_subjects(edit self, tag: Tag, text: Str, passage: Size) {
   }
 }
 
-fn Parser.add_remark(edit self, tag: Tag, text: Str, passage: Size, take aside: Text?) {
-  (wording, quoted) = text.cut('"')
+fn Parser.clue_from(self, wording: Str, tag: Tag) -> Clue {
   (name, rest) = first_word(wording)
   parsed = phrase.parse(rest.words().list()) catch e { fail mistake_in(tag, e.message()) }
   meaning = parsed else fail mistake_in(
@@ -208,7 +230,28 @@ fn Parser.add_remark(edit self, tag: Tag, text: Str, passage: Size, take aside: 
   var clue = Clue { event: @event_named(name, tag), gap: meaning.gap }
   if meaning.anchor is some(anchor) { clue.anchor = @event_named(anchor, tag) }
   if clue.anchor == clue.event { fail mistake_in(tag, "{name} can't be dated from itself") }
+  clue
+}
 
+fn Parser.add_record(edit self, tag: Tag, text: Str) {
+  (wording, quoted) = text.cut('"')
+  source = (quoted else "").strip_suffix("\"") else ""
+  if hidden.is_all_invisible(source) {
+    fail mistake_in(tag, "a record has to end with its source, in quotes")
+  }
+
+  clue = Clue { ..@clue_from(wording, tag), is_record: true }
+  @interview.records.push(Record {
+    clue,
+    wording: wording.trim(),
+    source,
+    line_number: tag.line_number,
+  })
+}
+
+fn Parser.add_remark(edit self, tag: Tag, text: Str, passage: Size, take aside: Text?) {
+  (wording, quoted) = text.cut('"')
+  clue = @clue_from(wording, tag)
   words = @interview.passages[passage].words
   quote: Text? = if quoted is some(after_mark) { quote_from(words, after_mark, tag) } else { none }
   @interview.remarks.push(Remark { clue, passage, wording: wording.trim(), quote, aside })

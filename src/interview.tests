@@ -92,6 +92,7 @@ const tags = [
   "@about\ta",
   "@clue a in 1950",
   "@aside No",
+  "@record",
   "@note",
   "@note\u{a0}hm",
 ]
@@ -141,7 +142,7 @@ test "each kind of mistake is reported with its line" {
     ("@event flood", "there's already an event named flood"),
     ("@event 1950", "an event needs a name that isn't a number, and has no comma or quote"),
     ("@event", "an event needs a name that isn't a number, and has no comma or quote"),
-    ("@abuot flood", "@abuot isn't @title, @event, @about, @clue, @aside or @note"),
+    ("@abuot flood", "@abuot isn't @title, @event, @about, @clue, @aside, @record or @note"),
     ("@about", "@about needs the name of an event"),
     ("@about fire", "no @event is named fire"),
     ("@clue flood at age 9", "no @event is named birth"),
@@ -160,7 +161,15 @@ test "each kind of mistake is reported with its line" {
 }
 
 test "any tag with text after a break is one mistake, among the file's others" {
-  tag = each("@title Ida", "@event b", "@about a", "@clue a in 1950", "@aside No", "@note")
+  tag = each(
+    "@title Ida",
+    "@event b",
+    "@about a",
+    "@clue a in 1950",
+    "@aside No",
+    "@record",
+    "@note",
+  )
   expect mistakes_in("@event a\nHm.\n{tag}{each(breaks)}So it was.\n@about fire") == [
     "3: text after a CR or a word processor's line break would be lost in this tag: "
       + "replace the break with an ordinary new line",
@@ -207,7 +216,7 @@ test "all mistakes are reported, in order" {
 
 test "any text after a tag is read or refused, without a panic" (text: Str) {
   _ = mistakes_in(
-    "@event a\nWords.\n{each("@event", "@about", "@clue a", "@clue a in", "@aside", "")} {text}"
+    "@event a\nWords.\n{each("@event", "@about", "@clue a", "@clue a in", "@aside", "@record a in 1950", "")} {text}"
   )
 }
 
@@ -218,7 +227,7 @@ test "@aside sets aside just the clue on the line above, which still tells of it
 }
 
 test "@aside is refused anywhere but directly after a clue" {
-  between = each("Yes.", "", "@about a", "@note Hm", "@aside No")
+  between = each("Yes.", "", "@about a", "@note Hm", "@aside No", `@record a in 1950 "Deed"`)
   expect mistakes_in("@event a\nHm.\n@clue a in 1950\n{between}\n@aside A slip")
     == ["5: @aside has to be on the line directly after a @clue"]
 }
@@ -230,4 +239,48 @@ test "@aside is refused without a reason that can be seen" {
 
 test "a clue that's set aside still has to make sense, and its @aside isn't blamed" {
   expect mistakes_in("Hm.\n@clue a in 1950\n@aside A slip") == ["2: no @event is named a"]
+}
+
+test "a record can stand anywhere, and changes no passage" {
+  var lines: List<Text> = ["@event birth", "", "Well.", "Yes.", "", "@event sale"]
+  at = each(0..=6)
+  lines.insert(at, `@record sale at age 14  "The "Gazette", p. 4" `)
+  interview = parse(lines.join("\n"))
+  expect interview.passages == [Passage { words: "Well.\nYes." }] and interview.remarks.is_empty()
+  expect interview.records == [
+    Record {
+      clue: Clue { event: 1, anchor: 0, gap: Span.between(14, 15), is_record: true },
+      wording: "sale at age 14",
+      source: `The "Gazette", p. 4`,
+      line_number: at + 1,
+    },
+  ]
+}
+
+test "a record is refused unless it ends with a source that can be seen" {
+  source = each("", "Deed", `"`, `""`, `" "`, "\"\u{a0}\u{200b}\"", `"Deed`, `"Deed" p. 4`)
+  expect mistakes_in("@event a\n@record a in 1950 {source}")
+    == ["2: a record has to end with its source, in quotes"]
+}
+
+test "a record's wording is refused just as a clue's is" {
+  wording = each("fire in 1950", "a after fire", "a after a", "a in 52", "a in 1800s", "")
+  refusal = mistakes_in("@event a\nHm.\n@record {wording} \"Deed\"")
+  expect refusal.size == 1 and refusal == mistakes_in("@event a\nHm.\n@clue {wording}")
+}
+
+test "records that put an event before itself are refused, among the file's other mistakes" {
+  expect mistakes_in("""
+    @event a
+    @record a before b "Deed"
+    @record a in 1950 "Deed"
+    @record a in 1950
+    @record b before a "Will"
+    @event b
+    """)
+    == [
+      "2: this is one of a set of records that can't all be right",
+      "4: a record has to end with its source, in quotes",
+      "5: this is one of a set of records that can't all be right",
+    ]
 }

@@ -73,6 +73,8 @@ test "a tag that would pass for speech is refused" {
   line = each(
     "  @clue flood in 1952",
     "\t@note unsure",
+    " @aside A slip",
+    ` @record flood in 1949 "Gazette"`,
     "Yes.\u{2028}@clue flood in 1952",
     "Yes.\r@clue flood in 1952",
   )
@@ -87,4 +89,12 @@ test "any other word that begins with @ is speech after a space" {
 test "speech that would vanish into a tag is refused" {
   expect run_on("It rained.\n@note check\u{b}Then the water came in.") == 1
   expect Log.lines.size == 1 and Log.lines[0].contains("line 2: ")
+}
+
+test "records that clash are refused, with just their lines" {
+  records = ["1949", "1945-1955", "1950"].map(years => "@record flood in {years} \"Gazette\"\n")
+  expect run_on("@event flood\n{records.join("")}\nIt rained.") == 1
+  expect Log.lines.size == 2
+    and Log.lines[0].contains("line 2: ")
+    and Log.lines[1].contains("line 4: ")
 }
