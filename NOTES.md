@@ -77,7 +77,7 @@
 - Lived order goes by the middle of each range, with an open end taken as the edge of the chart, and
   then by what undisputed clues imply about which came first. Ranges that overlap may really have been
   in the other order. Events with no date come next, in the order that those clues imply, and passages
-  with no event last. If conflicts may have been missed, no clue puts the tangled events in order.
+  with no event last. If conflicts may have been missed, only records put the tangled events in order.
 - A passage that tells of several events has a row in the chart for each, and comes up at each in lived
   order.
 - A column of the chart may stand for several years. The exact years are in the text.

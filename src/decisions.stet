@@ -18,6 +18,6 @@ pub fn event_at(story: Story, selected: Size) -> Size {
 pub fn show(story: Story, edit selected: Size, edit scroll: Scroll) -> Size? {
   episodes.show_heading(story, event_at(story, selected))
   ui.separator()
-  citations = story.settled().map(remark => Citation { remark })
+  citations = story.settled().map(remark => Citation { clue: remark })
   evidence.show_citations(story, citations, edit selected, edit scroll)
 }

@@ -25,12 +25,14 @@ pub fn show(
   edit selected: Size,
   edit scroll: Scroll,
 ) -> Size? {
-  current = dispute.remarks[selected]
+  listed = dispute.remarks + dispute.records
+  current = listed[selected]
   involving = dispute.conflicts.filter(conflict => conflict.clues.has(current))
   smallest = involving.min_by(conflict => conflict.clues.size) else panic("it's in a conflict")
   var summary = describe(story, smallest)
   if involving.size > 1 {
-    summary.add(" The selected remark is in {involving.size} such sets.")
+    kind = if selected < dispute.remarks.size { "remark" } else { "record" }
+    summary.add(" The selected {kind} is in {involving.size} such sets.")
   }
 
   ui.column(height: :at_most(3), () => ui.text(summary, style: disputed))
@@ -44,21 +46,25 @@ pub fn show(
     ui.text("Leaving out one remark isn't enough.", style: disputed)
   }
 
-  episodes.show_heading(story, story.interview.remarks[current].clue.event)
+  episodes.show_heading(story, story.interview.clue_at(current).event)
   ui.separator()
-  citations = dispute.remarks.map(remark => Citation { remark, is_lead: named.has(remark) })
+  citations = listed.map(clue => Citation { clue, is_lead: named.has(clue) })
   evidence.show_citations(story, citations, edit selected, edit scroll)
 }
 
 fn describe(story: Story, conflict: Conflict) -> Text {
-  passages = passages_of(story, conflict.clues, ", ")
-  how_many = if conflict.clues.size == 2 { "both" } else { "all" }
+  remarks = conflict.clues.filter(clue => story.interview.record_at(clue) is none)
+  passages = passages_of(story, remarks, ", ")
+  how_many = if remarks.size == 2 { "both" } else { "all" }
   reason = match conflict.fault {
     :misses_by(years) => "they miss by {years.with_noun("year", "years")}"
     :circular_order => "an event would come before itself"
   }
 
-  "Remarks in {passages} can't {how_many} be right: {reason}."
+  summary = "Remarks in {passages} can't {how_many} be right: {reason}."
+  records = conflict.clues.size - remarks.size
+  if records == 0 { return summary }
+  "{summary} That rests on {records.with_noun("record", "records")}."
 }
 
 fn passages_of(story: Story, remarks: [Size], separator: Str) -> Text {

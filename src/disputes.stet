@@ -1,9 +1,9 @@
-// Gathers conflicts that share a clue, so that a reader sees all sides of a question at once.
+// Gathers conflicts that share a remark, so that a reader sees all sides of a question at once.
 import graph { UnionFind }
 import ./conflicts { Conflict }
 
-// `remarks` has the clues of all of the conflicts, in the order that they were told.
-pub data Dispute { remarks: List<Size>, conflicts: List<Conflict> }
+// `remarks` and `records` have the clues of all of the conflicts, each in the file's order.
+pub data Dispute { remarks: List<Size>, records: List<Size>, conflicts: List<Conflict> }
 
 pub spec fn lists_all_sides(dispute: Dispute) -> Bool {
   (every conflict in dispute.conflicts {
@@ -14,7 +14,8 @@ pub spec fn lists_all_sides(dispute: Dispute) -> Bool {
     }
 }
 
-pub fn gather(conflicts: [Conflict]) -> List<Dispute> {
+// Any clues after the first `remark_count` are records.
+pub fn gather(conflicts: [Conflict], remark_count: Size) -> List<Dispute> {
   // Every conflict is in a dispute that lists all of its remarks, and nothing is made up.
   claim every conflict in conflicts {
     any dispute in result { dispute.conflicts.has(conflict) }
@@ -26,7 +27,9 @@ pub fn gather(conflicts: [Conflict]) -> List<Dispute> {
 
   var overlaps = UnionFind.new(), by_root = Map<Size, List<Conflict>>()
   for conflict in conflicts {
-    for clue in conflict.clues { _ = overlaps.union(conflict.clues[0], clue) }
+    for clue in conflict.clues {
+      if clue < remark_count { _ = overlaps.union(conflict.clues[0], clue) }
+    }
   }
 
   for done, conflict in conflicts {
@@ -41,12 +44,18 @@ pub fn gather(conflicts: [Conflict]) -> List<Dispute> {
     by_root.get_or_insert(overlaps.find(conflict.clues[0]), []).push(conflict)
   }
 
-  by_root.map((_, group) => dispute_of(group)).sorted_by(dispute => dispute.remarks[0])
+  by_root
+    .map((_, group) => dispute_of(group, remark_count))
+    .sorted_by(dispute => dispute.remarks[0])
 }
 
-fn dispute_of(conflicts: [Conflict]) -> Dispute {
+fn dispute_of(conflicts: [Conflict], remark_count: Size) -> Dispute {
   claim result.conflicts == conflicts and lists_all_sides(result)
 
-  remarks = Set.of(conflicts.flat_map(conflict => conflict.clues))
-  Dispute { remarks: remarks.keys().sorted(), conflicts }
+  clues = Set.of(conflicts.flat_map(conflict => conflict.clues)).keys().sorted()
+  Dispute {
+    remarks: clues.filter(clue => clue < remark_count),
+    records: clues.filter(clue => clue >= remark_count),
+    conflicts,
+  }
 }

@@ -1,15 +1,16 @@
-// Shows the remarks behind an event's date, each with its passage.
+// Shows the remarks and records behind an event's date, each with its passage or its source.
 import extra/term_ui as ui
 import extra/tui { Run }
 import ./cards { Row, Scroll, add_mark }
 import ./dating { Date }
 import ./episodes
+import ./interview { Record }
 import ./story { Story }
 import ./transcript
 import ./wording { agreed, disputed, muted, passage_label, run, settled, span_text, strong }
 
-// A remark in a list. The first of each section has a heading.
-pub data Citation { remark: Size, heading: Run? = none, is_lead: Bool = false }
+// A remark or a record in a list. The first of each section has a heading.
+pub data Citation { clue: Size, heading: Run? = none, is_lead: Bool = false }
 
 // Returns the remark that the reader chose to go to, if any.
 pub fn show(story: Story, event: Size, edit selected: Size, edit scroll: Scroll) -> Size? {
@@ -33,20 +34,22 @@ pub fn citations(story: Story, event: Size) -> List<Citation> {
   cited = date.versions().flat_map(
     version => section(run("Support for {span_text(version.years)}", style), version.support)
   )
-  used = Set.of(cited.map(citation => citation.remark))
-  naming = story.remarks_where(remark => remark.clue.event == event or remark.clue.anchor == event)
+  used = Set.of(cited.map(citation => citation.clue))
+  source = story.interview
+  clues = List.filled_by(source.remarks.size + source.records.size, at => Size(at))
+  naming = clues.filter(at => source.clue_at(at).events().has(event))
   others = naming.filter(at => not used.has(at) and not story.is_settled(at))
 
-  remarks = story.interview.remarks
-  named = Set.of(cited.flat_map(citation => remarks[citation.remark].clue.events()) + [event])
-  uncounted = story.settled().filter(at => remarks[at].clue.events().any(other => named.has(other)))
+  named = Set.of(cited.flat_map(citation => source.clue_at(citation.clue).events()) + [event])
+  uncounted =
+    story.settled().filter(at => source.clue_at(at).events().any(other => named.has(other)))
   cited
     + section(run("Other remarks that name it", muted), others)
     + section(run("Not counted", settled), uncounted)
 }
 
-fn section(heading: Run, remarks: [Size]) -> List<Citation> {
-  var found = remarks.map(remark => Citation { remark })
+fn section(heading: Run, clues: [Size]) -> List<Citation> {
+  var found = clues.map(clue => Citation { clue })
   if edit found.first() is some(first) { first.heading = heading }
   found
 }
@@ -65,23 +68,39 @@ pub fn show_citations(
 
   move = cards.show(list.size, selected, edit scroll, (at, width) => card(story, list[at], width))
   if move is some(wanted) { selected = wanted.from(selected, list.size) }
-  if ui.is_pressed(:enter, help: "go to passage") { list[selected].remark } else { none }
+  chosen = list[selected].clue
+  has_passage = story.interview.record_at(chosen) is none
+  if has_passage and ui.is_pressed(:enter, help: "go to passage") { chosen } else { none }
 }
 
 fn card(story: Story, citation: Citation, width: Size) -> List<Row> {
-  remark = story.interview.remarks[citation.remark]
-  label: List<Run> = [run("{passage_label(remark.passage)} ", muted), run(remark.wording, strong)]
-
   var rows = List<Row>()
   if citation.heading is some(heading) { rows += tui.wrap([heading], width) }
-  rows += tui.wrap(label + transcript.conflict_flags(story, [citation.remark]), width)
+  rows + match story.interview.record_at(citation.clue) {
+    some(record) => record_rows(record, width)
+    none => remark_rows(story, citation, width)
+  }
+}
+
+// None of this is in the plain style, which is kept for speech.
+fn record_rows(record: Record, width: Size) -> List<Row> {
+  tui.wrap([run("Record ", agreed), run(record.wording, strong)], width)
+    + tui.wrap([run("Source: {record.source}", agreed)], width)
+}
+
+fn remark_rows(story: Story, citation: Citation, width: Size) -> List<Row> {
+  remark = story.interview.remarks[citation.clue]
+  label: List<Run> = [run("{passage_label(remark.passage)} ", muted), run(remark.wording, strong)]
+
+  var rows = tui.wrap(label + transcript.conflict_flags(story, [citation.clue]), width)
   if citation.is_lead {
     add_mark(edit rows, run("the rest agree without this", agreed), width)
   }
 
+  if story.is_overruled(citation.clue) { add_mark(edit rows, run("overruled", settled), width) }
   if remark.aside is some(reason) {
     add_mark(edit rows, run("set aside: {reason}", settled), width)
   }
 
-  rows + transcript.words(story, remark.passage, [citation.remark], width)
+  rows + transcript.words(story, remark.passage, [citation.clue], width)
 }

@@ -27,6 +27,11 @@ pub data Interview {
   records: List<Record> = [],
 }
 
+// Clues are known by their positions, which count the remarks and then the records.
+pub fn Interview.clue_at(self, at: Size) -> Clue { @record_at(at)?.clue else @remarks[at].clue }
+
+pub fn Interview.record_at(self, at: Size) -> read Record? { @records.get(at - @remarks.size) }
+
 pub data Mistake { line_number: Size, message: Text }
 pub data BadTags { mistakes: List<Mistake> }
 

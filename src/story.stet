@@ -85,7 +85,7 @@ pub fn Story.new(take source: Interview, patience: Patience = Patience {}) -> St
   Story {
     interview: source,
     dates: found.dates,
-    disputes: disputes.gather(found.conflicts),
+    disputes: disputes.gather(found.conflicts, source.remarks.size),
     has_every_conflict: found.has_every_conflict,
     era,
     events_as_lived,
@@ -121,11 +121,12 @@ fn era_of(dates: [Date]) -> Era? {
 // Sorts events by the middles of their ranges, then by the years between them, and then by what's
 // said to have come first. Those with no date go last.
 fn order_events(clues: [Clue], found: dating.Dating, era: Era?) -> List<Size> {
-  var undisputed = versions.without(clues, found.conflicts.flat_map(conflict => conflict.clues))
+  involved = found.conflicts.flat_map(conflict => conflict.without_records(clues).clues)
+  var undisputed = versions.without(clues, involved)
 
   // In a conflict that wasn't found, whichever side was told first would win.
   if not found.has_every_conflict {
-    undisputed.retain(clue => found.dates[clue.event] is not :tangled)
+    undisputed.retain(clue => clue.is_record or found.dates[clue.event] is not :tangled)
   }
 
   years = loops.rough_years(found.dates.size, undisputed)
@@ -178,7 +179,11 @@ pub fn Story.remarks_where(self, is_wanted: fn(Remark) -> Bool) -> List<Size> {
   found
 }
 
-pub fn Story.is_settled(self, remark: Size) -> Bool { @interview.remarks[remark].aside is not none }
+pub fn Story.is_settled(self, clue: Size) -> Bool {
+  @is_overruled(clue) or (@interview.remarks.get(clue) is some(remark) and remark.aside is not none)
+}
+
+pub fn Story.is_overruled(self, clue: Size) -> Bool { @settlement.overruled.has(clue) }
 
 // Returns the remarks that no longer count, in told order.
 pub fn Story.settled(self) -> List<Size> { @remarks_where(_ => true).filter(at => @is_settled(at)) }
@@ -189,7 +194,7 @@ pub fn Story.dispute_with(self, remark: Size) -> Size? {
 
 // Returns the remarks that would each end a dispute if left out alone, in told order.
 pub fn Story.leads(self, dispute: Dispute) -> List<Size> {
-  spec at_stake = @remarks_at_stake(dispute)
+  spec at_stake = @clues_at_stake(dispute)
 
   // The rest really do agree without a lead, and they don't without any other remark.
   claim every lead in result {
@@ -203,8 +208,8 @@ pub fn Story.leads(self, dispute: Dispute) -> List<Size> {
   }
 
   // A lead is in all of the dispute's conflicts, so any one of them has every suspect.
-  suspects = dispute.conflicts[0].clues
-  conflicts.leads(@dates.size, @settlement.clues, @remarks_at_stake(dispute), suspects)
+  suspects = dispute.conflicts[0].clues.filter(clue => clue < @interview.remarks.size)
+  conflicts.leads(@dates.size, @settlement.clues, @clues_at_stake(dispute), suspects)
 }
 
 // Whether the search for conflicts gave up in the dispute's group of events.
@@ -212,9 +217,9 @@ pub fn Story.is_unfinished(self, dispute: Dispute) -> Bool {
   @unfinished.any(clues => clues.has(dispute.remarks[0]))
 }
 
-// If the search gave up, any remark on the same group of events might belong to the dispute.
-fn Story.remarks_at_stake(self, dispute: Dispute) -> List<Size> {
-  group =
-    @unfinished.first_where(clues => clues.has(dispute.remarks[0])) else return dispute.remarks
-  dispute.remarks + group
+// If the search gave up, any clue on the same group of events might belong to the dispute.
+fn Story.clues_at_stake(self, dispute: Dispute) -> List<Size> {
+  own = dispute.remarks + dispute.records
+  group = @unfinished.first_where(clues => clues.has(dispute.remarks[0])) else return own
+  own + group
 }

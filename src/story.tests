@@ -238,3 +238,17 @@ test "a settled remark counts as little as a deleted one, even if a search gives
     }
   }
 }
+
+test "a record puts events in order, though it's listed in a conflict or is in a tangle" {
+  source = interview.parse("""
+    @event sale
+    @event move
+    @event war
+    @record sale after move "Deed"
+    Hm.
+    @clue sale before war
+    @clue war before move
+    """)
+  lived = Story(source, Patience { conflict_steps: each(0, 1000) }).events_as_lived
+  expect lived.filter(event => event < 2) == [1, 0]
+}

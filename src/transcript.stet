@@ -47,6 +47,10 @@ fn card(app: App, at: Size, width: Size) -> List<Row> {
   }
 
   var rows = tui.wrap(heading + conflict_flags(story, remarks), width)
+  if remarks.any(remark => story.is_overruled(remark)) {
+    add_mark(edit rows, run("overruled", settled), width)
+  }
+
   if remarks.any(remark => story.interview.remarks[remark].aside is not none) {
     add_mark(edit rows, run("set aside", settled), width)
   }

@@ -81,7 +81,7 @@ fn Viewer.nearest_dispute(self) -> Size? {
     else => []
   }
 
-  cited.filter_map(citation => story.dispute_with(citation.remark)).first()
+  cited.filter_map(citation => story.dispute_with(citation.clue)).first()
     else @app.nearest_dispute()
 }
 

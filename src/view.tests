@@ -545,3 +545,101 @@ test "every key that's offered fits at 80 by 24" {
   expect small_page("", three_asides())
     .ends_with("o order n returns u undated w why c conflicts s settled e events ? keys q quit")
 }
+
+const gazette = "Record flood in 1949 Source: County Gazette, 4 May 1949"
+
+fn documented_sample() -> Text {
+  sample.replace(
+    "lost fiddle\n",
+    "lost fiddle\n@record flood in 1949 \"County Gazette, 4 May 1949\"\n",
+  )
+}
+
+// Returns a line for each record, to go before an interview.
+fn citing(records: [Text]) -> Text {
+  records.map(record => "@record {record} \"Deed\"\n").join("")
+}
+
+test "a record overrules a remark, whose passage still tells of its event" {
+  events = whole_page("e", documented_sample())
+  expect not events.contains("disputed")
+    and events.contains(
+      each(
+        "no conflicts · 1 settled",
+        "The flood, 1949 Told in 3 passages: ¶3 ¶4 ¶17",
+        "The wedding, 1952 Told",
+        "The move to Alder, 1954 Told",
+      )
+    )
+  expect screen_after(each("jjjj", "jjjjo"), documented_sample())
+    .contains("▌ ¶4 The flood, 1949  overruled")
+}
+
+test "w shows a record alone as support, and the remark that it overrules as not counted" {
+  why = small_page("jjjw", documented_sample())
+  expect why.contains("Support for 1949 {gazette} Other remarks that name it ¶5 wedding")
+  expect why.contains("Not counted ¶4 flood in 1947 overruled INTERVIEWER:") and why.count("¶") == 2
+}
+
+test "Enter on a record does nothing, and none of it looks like speech" {
+  var terminal = open(documented_sample(), (80, 24))
+  before = terminal.press("jjjw")
+  expect terminal.press("\r").text() == before.text()
+    and not before.text().contains("go to passage")
+  speech = before.runs().flat_map(row => row.filter(piece => piece.style == tui.Style {}))
+  expect speech.any(piece => piece.text.contains("On a roof?"))
+  expect not speech.any(piece => piece.text.contains("1949"))
+}
+
+fn two_quarrels(move: Int) -> Text {
+  citing(["flood in 1949"]) + telling("flood wedding move", [
+    "wedding 3 years after flood",
+    "wedding in 1950",
+    "move 1 year after flood",
+    "move in {move}",
+  ])
+}
+
+test "two conflicts that share only a record each list it last, and name no lead" {
+  text = two_quarrels(1948)
+  (keys, listed) = each(
+    ("c", "¶1 wedding 3 years after flood ! conflict 1 Hm. ¶2 wedding in 1950 ! conflict 1 Hm."),
+    ("cnG\r", "¶3 move 1 year after flood ! conflict 2 Hm. ¶4 move in 1948 ! conflict 2 Hm."),
+  )
+  screen = small_page(keys, text)
+  expect screen.contains("{listed} Record flood in 1949 Source: Deed")
+  expect screen.contains("can't both be right: they miss by 2 years. That rests on 1 record.")
+  expect screen.contains("! 2 conflicts") and not screen.contains(each("settled", "rest agree"))
+  expect small_page("e", text).contains(
+    each("flood, 1949 No", "wedding, 1950 or 1952 (disputed)", "move, 1948 or 1950 (disputed)")
+  )
+}
+
+test "they're one conflict if their remarks also clash among themselves" {
+  screen = small_page("cG", two_quarrels(1955))
+  expect screen.contains("Conflict 1 of 1") and screen.count("! conflict 1") == 4
+  expect screen.contains("The selected record is in 2 such sets. flood, 1949 ─")
+}
+
+test "a record is never a lead, though the rest would agree without it" {
+  text = citing(["a in 1949"]) + telling("a b", ["b in 1950", "b in 1950", "b 3 years after a"])
+  screen = small_page("c", text)
+  expect screen.contains("The rest agree without one remark in ¶3.") and screen.count(mark) == 1
+}
+
+test "a record can overrule a remark about order, and date nothing" {
+  text = citing(["move after wedding"]) + telling("move wedding", ["move before wedding"])
+  expect small_page("e", text)
+    .contains(each("no conflicts · 1 settled", "move, undated", "wedding, undated"))
+  expect small_page("w", text).contains("Record move after wedding Source: Deed Not counted ¶1")
+}
+
+test "settling the remark that tangles thirty events leaves nothing to search" {
+  (record, aside) = each((citing(["e29 in 1979"]), ""), (citing([]), "\n@aside A slip"))
+  text = record + interview_with(30, thirty_steps() + ["e29 in 1989{aside}"]).0
+  var terminal = open_hastily(text, 0)
+  expect terminal.press("").text().contains("no conflicts · 1 settled")
+  _ = terminal.press("e")
+  seen = terminal.read_on("j")
+  for event in 0..30 { expect seen.contains("e{event}, {1950 + event}   Told") }
+}
