@@ -7,17 +7,17 @@ import ./story { Story }
 
 // Returns the place in the list of a passage's first settled remark.
 pub fn first_in(story: Story, passage: Size) -> Size? {
-  story.settled().find_where(remark => story.interview.remarks[remark].passage == passage)
+  story.settled_with_records().find_where(at => story.interview.remarks.get(at)?.passage == passage)
 }
 
 pub fn event_at(story: Story, selected: Size) -> Size {
-  story.interview.remarks[story.settled()[selected]].clue.event
+  story.interview.clue_at(story.settled_with_records()[selected]).event
 }
 
 // Returns the remark that the reader chose to go to, if any.
 pub fn show(story: Story, edit selected: Size, edit scroll: Scroll) -> Size? {
   episodes.show_heading(story, event_at(story, selected))
   ui.separator()
-  citations = story.settled().map(remark => Citation { clue: remark })
+  citations = story.settled_with_records().map(clue => Citation { clue })
   evidence.show_citations(story, citations, edit selected, edit scroll)
 }

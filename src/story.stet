@@ -188,6 +188,17 @@ pub fn Story.is_overruled(self, clue: Size) -> Bool { @settlement.overruled.has(
 // Returns the remarks that no longer count, in told order.
 pub fn Story.settled(self) -> List<Size> { @remarks_where(_ => true).filter(at => @is_settled(at)) }
 
+// The same, with each one that's overruled followed by the records that overrule it.
+pub fn Story.settled_with_records(self) -> List<Size> {
+  var listed = List<Size>()
+  for remark in @settled() {
+    listed.push(remark)
+    if @settlement.overruled.get(remark) is some(records) { listed.extend(records) }
+  }
+
+  listed
+}
+
 pub fn Story.dispute_with(self, remark: Size) -> Size? {
   @disputes.find_where(dispute => dispute.remarks.has(remark))
 }

@@ -148,8 +148,10 @@ test "a page goes to the furthest passage in sight, whatever each tells of" (see
 }
 
 test "no keys break a screen of any size" (choices: List<u8>, columns: u8, rows: u8) {
-  keys = "jkjk gGbonpuwce?\r\x1b".char_list()
-  var terminal = open(sample, (columns % 130, rows % 40))
+  keys = "jkjk gGbonpuwcse?\r\x1b".char_list()
+  settled = two_quarrels(1948) + "@clue flood in 1900\n@clue move in 1900\n@aside A slip"
+  var terminal =
+    open(if each(false, true) { settled[..] } else { sample }, (columns % 130, rows % 40))
   for choice in choices.first_items(40) { _ = terminal.press("{keys[choice % keys.size]}") }
 }
 
@@ -642,4 +644,53 @@ test "settling the remark that tangles thirty events leaves nothing to search" {
   _ = terminal.press("e")
   seen = terminal.read_on("j")
   for event in 0..30 { expect seen.contains("e{event}, {1950 + event}   Told") }
+}
+
+test "s follows an overruled remark with its record, where Enter does nothing" {
+  screen = small_page(each("s", "sj\r"), documented_sample())
+  expect screen.contains("¶4 flood in 1947 overruled INTERVIEWER: On a roof?")
+  expect screen.contains("hear the cattle. {gazette}")
+}
+
+test "s shows just the records that are needed, and w explains the selected one's event" {
+  text = citing(["birth in 1929", "school in 1945"])
+    + telling("birth school sale", ["school at age 14", "school at age 15"])
+    + citing(["sale in 1970"])
+  screen = small_page("s", text)
+  expect screen.contains(
+    "¶1 school at age 14 overruled Hm. Record birth in 1929 Source: Deed Record school in 1945"
+  )
+  expect screen.contains("1 settled") and not screen.contains(each("¶2", "sale"))
+  expect small_page("sjw", text).contains("Support for 1929 Record birth in 1929")
+  expect small_page("e", text).contains("sale, 1970 No passage tells of it.")
+}
+
+test "five remarks don't outvote a record, and one that's also set aside is just that" {
+  (aside, first) = each(("", "overruled"), ("\n@aside A slip", "set aside: A slip"))
+  clues = List.filled_by(5, at => "flood in 1947{if at == 0 { aside } else { "" }}")
+  screen = whole_page("s", citing(["flood in 1948-1950"]) + telling("flood", clues))
+  expect screen.contains("no conflicts · 5 settled") and screen.contains("flood, 1948–1950 ─")
+  expect screen.contains("¶1 flood in 1947 {first} Hm.") and screen.count("¶1") == 1
+  expect screen.count(each("overruled", "Record")) == if aside.is_empty() { 5 } else { 4 }
+}
+
+test "a heading says both, wherever its passage comes up, and s opens there after any records" {
+  text = citing(["a in 1950", "b in 1960"])
+    + telling("a b", ["a in 1900", "a in 1901\n@clue b in 1902\n@aside No"])
+  (keys, dates) = each(("j", "a, 1950 · b, 1960"), ("jo", "a, 1950"), ("oG", "b, 1960"))
+  expect screen_after(keys, text).contains("▌ ¶2 {dates}  overruled  set aside")
+  expect screen_after("{keys}s", text).contains("▌ ¶2 a in 1901  overruled")
+}
+
+test "a long source or reason can be read whole at 80 by 24, wherever it's listed" {
+  words = List.filled_by(each(8, 500), number => "w{number}.")
+  long = words.join(each(" ", "\t"))
+  (source, reason, keys) =
+    each((long[..], "No", each("w", "s", "c")), ("Deed", long[..], each("w", "s")))
+  text = "@record a in 1950 \"{source}\"\n"
+    + telling("a b", ["a in 1900", "a in 1901\n@aside {reason}", "b after a", "b in 1940"])
+  var terminal = open(text, (80, 24))
+  _ = terminal.press(keys)
+  seen = terminal.read_on("j")
+  expect words.all(word => seen.contains(word))
 }
