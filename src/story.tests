@@ -1,6 +1,6 @@
 import random
 import ./model
-import ./samples { dated, earlier, named, remembered, small_interview, thicket }
+import ./samples { dated, earlier, named, remembered, small_interview, thicket, with_records }
 import ./span { Span }
 
 const sample: Str = embed "sample.txt"
@@ -69,12 +69,16 @@ test "a dated event never follows one that it's rightly said to be before" (seed
   }
 }
 
-// Has a passage for each clue, and then one with no event.
+// Has a passage for each remark, and then one with no event.
 fn interview_of(event_count: Size, clues: [Clue]) -> Interview {
+  remarks = clues.filter(clue => not clue.is_record)
   var text = named(event_count).map(name => "@event {name}\n").join("")
-  for clue in clues { text.add("\nHm.\n@clue e{clue.event} in 1950\n") }
+  for clue in remarks { text.add("\nHm.\n@clue e{clue.event} in 1950\n") }
   var parsed = interview.parse("{text}\nThat's all.")
-  for at, clue in clues { parsed.remarks[at].clue = clue }
+  for at, clue in remarks { parsed.remarks[at].clue = clue }
+  parsed.records = clues
+    .filter(clue => clue.is_record)
+    .map(clue => interview.Record { clue, wording: "", source: "", line_number: 1 })
   parsed
 }
 
@@ -202,9 +206,13 @@ test "the leads don't depend on the order of telling, even if the search gives u
   }
 }
 
+fn clues_of(source: Interview) -> List<Clue> {
+  source.remarks.map(remark => remark.clue) + source.records.map(record => record.clue)
+}
+
 // Returns all that a story has worked out, with the clues themselves in place of their positions.
 fn findings_in(story: Story) -> List<Text> {
-  clues = story.interview.remarks.map(remark => remark.clue)
+  clues = clues_of(story.interview)
   var found: List<Text> = ["{story.has_every_conflict} {story.events_as_lived}"]
   for date in story.dates {
     sides = date.versions().map(side => "{side.years} {side.support.map(at => clues[at])}")
@@ -212,29 +220,62 @@ fn findings_in(story: Story) -> List<Text> {
   }
 
   for dispute in story.disputes {
-    found.push("{[dispute.remarks, story.leads(dispute)].map(list => list.map(at => clues[at]))}")
+    for listed in [dispute.remarks + dispute.records, story.leads(dispute)] {
+      found.push("{listed.map(at => clues[at])}")
+    }
   }
 
   found
 }
 
-test "a settled remark counts as little as a deleted one, even if a search gives up" (seed: u64) {
-  var rng = random.new(seed)
-  for clues in [small_interview(seed).clues, remembered(seed, 12, 30, 6)] {
-    var settled = interview_of(12, clues)
-    for edit remark in settled.remarks {
+// Interviews of twelve events, with some records, and some remarks set aside.
+fn edited_interviews(seed: u64) -> List<Interview> {
+  var rng = random.new(seed), found = List<Interview>()
+  for clues in [
+    small_interview(seed).clues,
+    remembered(seed, 12, 30, 6),
+    remembered(seed, 5, 16, 6),
+  ] {
+    var source = interview_of(12, with_records(seed, 12, clues))
+    for edit remark in source.remarks {
       if rng.below(3) == 0 { remark.aside = "Misheard" }
     }
 
+    found += [source, Interview { ..source, records: [] }]
+  }
+
+  found
+}
+
+fn model_counts(remark: Remark, source: Interview) -> Bool {
+  records = source.records.map(record => record.clue)
+  remark.aside is none and model.fit_together(12, records + [remark.clue])
+}
+
+test "a settled remark counts as little as a deleted one, even if a search gives up" (seed: u64) {
+  for settled in edited_interviews(seed) {
     deleted = Interview {
       ..settled,
-      remarks: settled.remarks.filter(remark => remark.aside is none),
+      remarks: settled.remarks.filter(remark => model_counts(remark, settled)),
     }
 
     for steps in [0, 30, 300, 3000, 1_000_000] {
       for patience in [Patience { conflict_steps: steps }, Patience { dating_steps: 10 * steps }] {
         expect findings_in(Story(settled, patience)) == findings_in(Story(deleted, patience))
       }
+    }
+  }
+}
+
+test "just the remarks that don't count are listed, and leads agree with every record" (seed: u64) {
+  for source in edited_interviews(seed) {
+    (story, clues) = (Story(source), clues_of(source))
+    expect story.settled() == story.remarks_where(remark => not model_counts(remark, source))
+
+    records = List.filled_by(source.records.size, at => Size(source.remarks.size + at))
+    for dispute in story.disputes {
+      expect story.leads(dispute)
+        == model_leads(12, clues, dispute.remarks + records).filter(at => not records.has(at))
     }
   }
 }

@@ -28,6 +28,14 @@ play("slip.txt", 30, agreeing + ["e29 in 1989"], [
     ("c", "The rest agree without one remark in ¶87."),
 ])
 
+settled = [("", "no conflicts · 1 settled"), ("eG", "e29, 1979")]
+play("aside.txt", 30, agreeing + ["e29 in 1989\n@aside A slip"], settled)
+play("overruled.txt", 30, agreeing + ["e29 in 1989"], settled, records=["e29 in 1979"])
+play("slips.txt", 30, agreeing + ["e29 in 1989", "e5 in 1900"], [
+    ("", "too tangled to finish"),
+    ("c", "Leaving out one remark isn't enough."),
+])
+
 # The same slip is at the end of a long chain, and every link of that is a lead.
 tail = [f"e{a + 1} 1 year after e{a}" for a in range(29, 1999)]
 play("tail.txt", 2000, agreeing + tail + ["e1999 in 3959"], [
@@ -48,3 +56,16 @@ play("doubts.txt", 20, ["e0 in 1900"] + doubts, [("", "19 conflicts"), ("jw", "S
 # The two ends of each date come by different chains, which are as long as the interview allows.
 links = [f"e{a + 1} at {side} 1 year after e{a}" for a in range(999) for side in ("least", "most")]
 play("ladder.txt", 1000, ["e0 in 1000"] + links, [("", "no conflicts"), ("Gkw", "Support for 1999")])
+
+# Records that agree in countless ways overrule a remark without a search.
+play("archive.txt", 30, ["e29 in 1989"], settled, records=["e0 in 1950"] + thicket)
+
+# Each event has a wrong remark, which takes the whole chain of records up to there to overrule.
+deeds = ["e0 in 1000"] + [f"e{a + 1} 1 year after e{a}" for a in range(1999)]
+guesses = [f"e{a} in {1000 + a + slip}" for a in range(2000) for slip in (0, 0, 0, 0, 5)]
+play("deeds.txt", 2000, guesses, records=deeds, steps=[
+    ("", "no conflicts · 2000 settled"),
+    ("sG", "Record e1999 1 year after e1998"),
+    ("w", "Support for 2999"),
+    ("G", "e1999 in 3004 overruled"),
+])
