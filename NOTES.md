@@ -5,8 +5,6 @@
   `flood in 1949`, `wedding 3 years after flood` and `wedding in 1940`. Every reading keeps the first,
   but the three also clash among themselves. So it's in their conflict, and the flood is "1949
   (disputed)".
-- **Should a record date an event in a tangle?** If the search for conflicts gives up, all of its group
-  is "too tangled to date", even an event that a record puts in one year.
 
 ## Rules that must always hold
 1. An event has exactly the years that the records and the remarks that still count allow, whatever
@@ -50,7 +48,8 @@
 - "Not counted" has each settled remark that names the event, or any event that its support names. A
   record that names the event, and isn't support, is among the other remarks.
 - An event that's too tangled to date shows no years, and not an inexact range. A search that gives up,
-  and says so, is the one case in which rules 1 and 2 aren't fully met.
+  and says so, is the one case in which rules 1 and 2 aren't fully met. An event that records
+  alone put in one year has that year even in a tangle.
 - "Before the wedding" includes the wedding's year, and "two winters after" is one or two years.
 - Being counted from isn't a return. "Three years after the flood" is listed among the remarks on the
   flood's date, but its passage only tells of the flood if it's tagged so.

@@ -6,7 +6,7 @@ import ./chains { pin_down }
 import ./clue {
   Clue, Life, Selection, are_true_of, are_within, is_possible_without, is_true_of, remarks_in,
 }
-import ./conflicts { Conflict, are_complete, break_all, is_real, the_rest_fit }
+import ./conflicts { Conflict, Findings, are_complete, break_all, is_real, the_rest_fit }
 import ./effort { Effort, TooTangled }
 import ./groups { Group, group_allows_the_same, whole_fits }
 import ./meaning {
@@ -110,14 +110,12 @@ fn Dating.add_group(edit self, group: Group, patience: Patience, clues: ProofOnl
   findings = conflicts.find(group.events.size, group.clues, Effort(patience.conflict_steps))
   @conflicts += conflicts_with_sources(group, findings.conflicts, clues, proof_only(@dates.size))
 
-  // The events stay tangled, since any date might take sides in a conflict that wasn't found.
   if not findings.is_complete {
     @has_every_conflict = false
     @unfinished.push(group.sources)
-    return
   }
 
-  for place, date in dates_of(group, findings.conflicts, patience.dating_steps) {
+  for place, date in dates_of(group, findings, patience.dating_steps) {
     proof date_holds_outside(date, group, place, clues, @dates.size)
     @dates[group.events[place]] = date
   }
@@ -175,40 +173,49 @@ fn conflicts_with_sources(
   listed
 }
 
-fn dates_of(group: Group, found: [Conflict], steps: Size) -> List<Date> {
+fn dates_of(group: Group, findings: Findings, steps: Size) -> List<Date> {
   proved require are_within(group.clues, group.events.size)
-  proved require are_the_conflicts(found, group.clues, group.events.size)
+  proved require if findings.is_complete {
+    are_the_conflicts(findings.conflicts, group.clues, group.events.size)
+  }
+
   claim result.size == group.events.size
     and every place, date in result { date.is_right_in(group, place) }
 
-  // Only a remark can give way, so the search for readings isn't told of a conflict's records.
-  rivals = found.map(conflict => conflict.without_records(group.clues))
-  disputed = rivals.flat_map(conflict => conflict.clues)
-  proof the_rest_fit(Selection { left_out: disputed }, found, group.clues, group.events.size)
-  agreed =
-    ranges_without(group, disputed, steps) else return List.filled(group.events.size, Date.tangled)
   on_record = ranges_without(group, remarks_in(group.clues), steps)
     else return List.filled(group.events.size, Date.tangled)
+  var dates = List.filled_by(group.events.size, event => date_on_record(group, on_record, event))
+
+  // The others stay tangled, since any date might take sides in a conflict that wasn't found.
+  if not findings.is_complete { return dates }
+
+  // Only a remark can give way, so the search for readings isn't told of a conflict's records.
+  rivals = findings.conflicts.map(conflict => conflict.without_records(group.clues))
+  disputed = rivals.flat_map(conflict => conflict.clues)
+  proof the_rest_fit(Selection { left_out: disputed }, rivals, group.clues, group.events.size)
+  agreed = ranges_without(group, disputed, steps) else return dates
 
   var search = Search(group.events.size, group.clues, rivals)
   var steps_left: Int = steps
-  var dates = List<Date>()
   for event in 0..group.events.size {
-    invariant dates.size == event and every place, date in dates { date.is_right_in(group, place) }
+    invariant dates.size == group.events.size
+      and every place, date in dates { date.is_right_in(group, place) }
+
+    if dates[event] is not :tangled { continue }
 
     // A hard event can have more than an equal share, but none gets less.
     share = max(steps_left / 4, steps / group.events.size)
     var effort = Effort(share)
     date = {
       versions = search.versions(event, edit effort)
-      proof versions_are_exact(versions, found, group.clues, group.events.size, event)
+      proof versions_are_exact(versions, rivals, group.clues, group.events.size, event)
       firmest = if on_record[event].years == agreed[event].years { on_record } else { agreed }
       date_from(group, versions, Version(firmest, group.clues, event))
     } catch TooTangled(_) {
       :tangled
     }
 
-    dates.push(date)
+    dates[event] = date
     steps_left -= share - effort.steps_left
   }
 
@@ -218,6 +225,13 @@ fn dates_of(group: Group, found: [Conflict], steps: Size) -> List<Date> {
 fn ranges_without(group: Group, left_out: [Size], steps: Size) -> List<Range>? {
   var effort = Effort(steps)
   narrow_without(group.events.size, group.clues, left_out, edit effort) catch TooTangled(_) { none }
+}
+
+// An event that the records put in one year needs no search. Any other is tangled until it has one.
+fn date_on_record(group: Group, on_record: [Range], event: Size) -> Date {
+  years = on_record[event].years
+  if years.first is none or years.first != years.last { return :tangled }
+  :agreed(with_sources(group, Version(on_record, group.clues, event)))
 }
 
 fn date_from(group: Group, versions: [Version], agreed: Version) -> Date {

@@ -65,6 +65,13 @@ test "a tangle gets no dates, and doesn't affect events that aren't tied to it" 
   expect dating.dates[30].years() == [Span.exactly(1950)]
 }
 
+test "an event that records put in one year has that year, even in a tangle" {
+  records = [dated(3, 1903), years_after(5, 2, 3), Clue { event: 7, gap: Span.between(1900, 1909) }]
+  dating = date_events(named(30), thicket(30) + [dated(29, 1800)] + records.map(recorded), hasty)
+  expect not dating.has_every_conflict and dating.dates.count(date => date is :tangled) == 28
+  expect dating.dates[5] is :agreed(version) and version.years == Span.exactly(1905)
+}
+
 test "an event with too many versions gets none of them" {
   var clues: List<Clue> = [dated(0, 1900)]
   for at in 0..30 {

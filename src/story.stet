@@ -121,10 +121,11 @@ fn era_of(dates: [Date]) -> Era? {
 // Sorts events by the middles of their ranges, then by the years between them, and then by what's
 // said to have come first. Those with no date go last.
 fn order_events(clues: [Clue], found: dating.Dating, era: Era?) -> List<Size> {
-  involved = found.conflicts.flat_map(conflict => conflict.without_records(clues).clues)
-  var undisputed = versions.without(clues, involved)
-
   // In a conflict that wasn't found, whichever side was told first would win.
+  var doubtful = found.conflicts.flat_map(conflict => conflict.clues)
+  for group in found.unfinished { doubtful.extend(group) }
+  doubtful.retain(at => not clues[at].is_record)
+  var undisputed = versions.without(clues, doubtful)
   if not found.has_every_conflict {
     undisputed.retain(clue => clue.is_record or found.dates[clue.event] is not :tangled)
   }

@@ -1,6 +1,8 @@
 import random
 import ./model
-import ./samples { dated, earlier, named, remembered, small_interview, thicket, with_records }
+import ./samples {
+  dated, documented, earlier, named, recorded, remembered, small_interview, thicket, with_records,
+}
 import ./span { Span }
 
 const sample: Str = embed "sample.txt"
@@ -131,17 +133,24 @@ test "lived order follows the years and undisputed clues, among conflicts and ga
 
 test "lived order doesn't depend on the order of telling, even if the search gives up" (seed: u64) {
   drawn = small_interview(seed)
-  var retold = copy drawn.clues, rng = random.new(seed)
+  clues = if each(false, true) {
+    documented(seed, drawn.event_count, drawn.clues)
+  } else {
+    drawn.clues
+  }
+
+  var retold = copy clues, rng = random.new(seed)
   rng.shuffle(edit retold)
   patience = dating.Patience { conflict_steps: each(0, 30, 1_000_000) }
   expect lived_with(drawn.event_count, retold, patience)
-    == lived_with(drawn.event_count, drawn.clues, patience)
+    == lived_with(drawn.event_count, clues, patience)
 }
 
 test "of two events that are each said to be first, the one that's told first doesn't win" {
   hurried = dating.Patience { conflict_steps: 0 }
-  expect lived_with(2, [earlier(0, 1), earlier(1, 0)], hurried)
-    == lived_with(2, [earlier(1, 0), earlier(0, 1)], hurried)
+  records = [dated(0, 1950), dated(1, 1950)].first_items(each(0, 2)).map(recorded)
+  expect lived_with(2, records + [earlier(0, 1), earlier(1, 0)], hurried)
+    == lived_with(2, records + [earlier(1, 0), earlier(0, 1)], hurried)
 }
 
 fn lived_with(event_count: Size, clues: [Clue], patience: dating.Patience) -> List<Size> {
