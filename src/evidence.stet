@@ -20,12 +20,15 @@ pub fn show(story: Story, event: Size, edit selected: Size, edit scroll: Scroll)
   show_citations(story, citations(story, event), edit selected, edit scroll)
 }
 
+const how_to_settle = "Its clues are tied to too many conflicts to work through. "
+  + "Settle some first: cite a document with @record, or put @aside and a reason after a @clue."
+
 table explanation(date: Date) -> Str {
   :agreed(_)   => "Each remark leads on to the next, until one names a year."
   :disputed(_) => "Memories disagree, so these are the years that any side allows."
   :any_year(_) => "Memories disagree, and what one side rules out, another allows."
   :undated     => "The clues rule out no year."
-  :tangled     => "Its clues are tied to too many conflicts to work through. Settle some first."
+  :tangled     => how_to_settle
 }
 
 pub fn citations(story: Story, event: Size) -> List<Citation> {

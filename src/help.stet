@@ -12,6 +12,9 @@ const entries = [
   ("u", strong, "Go to the next undated passage"),
   ("w", strong, "See the remarks that support this date"),
   ("c", strong, "See the memories that conflict"),
+  ("s", strong, "See the settled remarks, which no longer count. They're"),
+  ("", strong, `  overruled by a document: @record EVENT WHEN "SOURCE", or`),
+  ("", strong, "  set aside: @aside REASON, on the line after the @clue"),
   ("e", strong, "List every event"),
   ("Enter", strong, "Read the selected remark or event in its place"),
   ("Esc", strong, "Go back to the transcript"),

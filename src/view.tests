@@ -459,6 +459,21 @@ test "? explains the keys" {
   expect screen_after("?").contains("Go to the next undated passage")
 }
 
+test "? and a tangled date say how to settle a remark, at 80 by 24" {
+  expect small_page("?", sample).contains(
+    each(
+      "s See the settled remarks",
+      `@record EVENT WHEN "SOURCE"`,
+      "@aside REASON",
+      "A telling of the episode that you're reading",
+    )
+  )
+  var terminal = open_hastily(sample, 0)
+  expect prose(terminal.press("jjjw").text()).contains(
+    "Settle some first: cite a document with @record, or put @aside and a reason after a @clue."
+  )
+}
+
 fn corrected_sample() -> Text {
   sample.replace("fifty-two\"\n", "fifty-two\"\n@aside She corrected this later\n")
 }
