@@ -148,6 +148,15 @@ proof fn part_fits(group: Group, clues: [Clue], event_count: Int, own_out: [Int]
   part_agrees(group, orders_in(group.clues), orders_in(clues), event_count, own_out, left_out)
 }
 
+pub proof fn own_records_fit(group: Group, clues: [Clue], event_count: Int) {
+  require group.is_part_of(clues, event_count), records_fit(clues, event_count)
+  claim records_fit(group.clues, group.events.size)
+
+  records_fit_alone(clues, every_remark(clues), event_count)
+  part_fits(group, clues, event_count, every_remark(group.clues), every_remark(clues))
+  records_fit_alone(group.clues, every_remark(group.clues), group.events.size)
+}
+
 pub proof fn whole_fits(
   group: Group,
   clues: [Clue],
@@ -198,14 +207,14 @@ proof fn part_is_reading(group: Group, clues: [Clue], event_count: Int, left_out
 
 // Returns a reading of the whole interview that has just the same of the group's clues.
 spec fn Group.whole_reading(self, own_out: [Int], clues: [Clue], event_count: Int) -> [Int] {
-  filled_out(@just(own_out, clues.size), clues, event_count)
+  filled_out(@just(own_out, clues), clues, event_count)
 }
 
-// Leaves out what `own_out` does, and all that's outside the group.
-spec fn Group.just(self, own_out: [Int], clue_count: Int) -> [Int] {
-  claim every at in 0..clue_count { result.has(at) != @keeps(at, own_out) }
+// Leaves out what `own_out` does, and every remark that's outside the group.
+spec fn Group.just(self, own_out: [Int], clues: [Clue]) -> [Int] {
+  claim every at, clue in clues { result.has(at) != (clue.is_record or @keeps(at, own_out)) }
 
-  range_list(0, clue_count).filter(at => not @keeps(at, own_out))
+  range_list(0, clues.size).filter(at => not (clues[at].is_record or @keeps(at, own_out)))
 }
 
 spec fn Group.keeps(self, clue: Int, own_out: [Int]) -> Bool {
@@ -216,14 +225,15 @@ proof fn whole_is_reading(group: Group, clues: [Clue], event_count: Size, own_ou
   spec left_out = group.whole_reading(own_out, clues, event_count)
 
   require group.is_part_of(clues, event_count), is_reading(own_out, group.clues, group.events.size)
+  require records_fit(clues, event_count)
 
   claim is_reading(left_out, clues, event_count)
     and group.drops_both(left_out, own_out, left_out, clues.size)
 
-  spec start = group.just(own_out, clues.size)
+  spec start = group.just(own_out, clues)
   prove every at, source in group.sources { group.keeps(source, own_out) != own_out.has(at) }
-  no_clues_fit(clues, event_count)
-  whole_fits(group, clues, event_count, own_out, range_list(0, clues.size), start)
+  records_fit_alone(clues, every_remark(clues), event_count)
+  whole_fits(group, clues, event_count, own_out, every_remark(clues), start)
   filling_makes_reading(start, clues, event_count)
   prove every at, source in group.sources {
     if own_out.has(at) { left_out.has(source) }
@@ -243,7 +253,7 @@ pub proof fn group_allows_the_same(
   year: Int,
 ) {
   require group.is_part_of(clues, event_count), 0 <= place < group.events.size
-  require Int.min_value() <= year <= Int.max_value()
+  require records_fit(clues, event_count), Int.min_value() <= year <= Int.max_value()
   claim some_reading_allows(group.clues, group.events.size, place, year)
     == some_reading_allows(clues, event_count, group.events[place], year)
 

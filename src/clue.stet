@@ -14,7 +14,11 @@ pub fn Clue.events(self) -> List<Size> {
 }
 
 // Returns a clue that says nothing, to stand in this one's place so that others keep theirs.
-pub fn Clue.silenced(self) -> Clue { Clue { ..self, gap: Span {} } }
+pub fn Clue.silenced(self) -> Clue {
+  claim every years: Int { result.gap.has(years) }
+
+  Clue { ..self, gap: Span {} }
+}
 
 pub fn Clue.is_silent(self) -> Bool { @gap.is_unbounded() }
 
@@ -26,7 +30,8 @@ pub fn Clue.renumbered(self, numbers: [Size]) -> Clue {
 // Returns just what the clue says about which event came first, as a gap in places and not years.
 // Two events can share a year, but each can't be before the other.
 pub fn Clue.as_order(self) -> Clue {
-  claim result.event == @event and result.anchor == @anchor
+  claim result.event == @event and result.anchor == @anchor and result.is_record == @is_record
+  claim if @is_silent() { result.is_silent() }
 
   // It takes a side just if the years can go one way, and can't go the other.
   spec can_precede = @anchor is none or @gap.admits(:first, -1)
@@ -52,6 +57,8 @@ pub fn Clue.as_order(self) -> Clue {
 
 // Returns the positions of the clues that aren't records.
 pub fn remarks_in(clues: [Clue]) -> List<Size> {
+  claim every at, clue in clues { result.has(at) != clue.is_record }
+
   List.filled_by(clues.size, at => Size(at)).filter(at => not clues[at].is_record)
 }
 

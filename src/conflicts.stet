@@ -2,7 +2,9 @@
 import ./clue { Clue, Selection, agree_without, are_within }
 import ./effort { Effort, TooTangled }
 import ./loops { Loops, Overruled, breaks_all }
-import ./meaning { are_at_odds, fit_without, is_lead, orders_in }
+import ./meaning {
+  are_at_odds, fit_without, fits_records, is_lead, orders_in, overrule, records_fit,
+}
 
 pub type Fault =
   | misses_by(Int)  // The years are this far from adding up.
@@ -14,7 +16,15 @@ pub data Conflict { clues: List<Size>, fault: Fault }
 
 // At least two are left, unless the records overrule a remark.
 pub fn Conflict.without_records(self, clues: [Clue]) -> Conflict {
+  claim result.has_remarks_of(self, clues)
+
   Conflict { ..self, clues: @clues.filter(at => not clues[at].is_record) }
+}
+
+pub spec fn Conflict.has_remarks_of(self, whole: Conflict, clues: [Clue]) -> Bool {
+  (every at in @clues {
+    whole.clues.has(at) and at < clues.size and not clues[at].is_record
+  }) and every at in whole.clues { @clues.has(at) or (at < clues.size and clues[at].is_record) }
 }
 
 // `is_complete` is false if the effort ran out, so that there may be more conflicts.
@@ -103,6 +113,16 @@ pub fn leads(event_count: Size, clues: [Clue], among: [Size], suspects: [Size]) 
 
 // Returns the remarks that can't be right given the records alone. Fails if the records clash.
 pub fn overruled(event_count: Size, clues: [Clue]) -> Overruled {
+  require every clue in clues { max(clue.event, clue.anchor else 0) < event_count }
+  claim succeeds == records_fit(clues, event_count)
+  claim if succeeds {
+    every remark, records in result { overrule(records, remark, clues, event_count) }
+  }
+
+  claim if succeeds {
+    every at, clue in clues { result.has(at) != fits_records(clue, clues, event_count) }
+  }
+
   var found = loops.overruled(event_count, clues)
   for remark, records in loops.overruled(event_count, clues.map(clue => clue.as_order())) {
     if not found.has(remark) { found[remark] = records }

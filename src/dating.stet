@@ -4,19 +4,24 @@ part dating_proof
 
 import ./chains { pin_down }
 import ./clue {
-  Clue, Life, Selection, are_true_of, are_within, is_possible_without, is_true_of, remarks_in,
+  Clue, Life, Selection, agree_without, allow_without, are_true_of, are_within, is_possible_without,
+  is_true_of, remarks_in,
 }
 import ./conflicts { Conflict, Findings, are_complete, break_all, is_real, the_rest_fit }
 import ./effort { Effort, TooTangled }
-import ./groups { Group, group_allows_the_same, whole_fits }
+import ./groups { Group, group_allows_the_same, own_records_fit, whole_fits }
 import ./meaning {
-  are_at_odds, fit_without, is_reading, no_clues_fit, orders_in, some_reading_allows,
+  are_at_odds, filled_out, filling_makes_reading, fit_without, is_reading, orders_in, records_fit,
+  records_fit_alone, some_reading_allows,
 }
-import ./ranges { Range }
-import ./reading { are_the_conflicts, settles, settling_is_reading }
+import ./ranges { Range, are_traced }
+import ./reading {
+  are_the_conflicts, are_the_rivals, remarks_are_the_rivals, settles, settling_is_reading,
+}
 import ./span { Span, any_has }
 import ./versions {
-  Search, Version, any_allows, are_from_readings, is_allowed_by, narrow_without, years_in,
+  Search, Version, any_allows, are_from_readings, are_ranges_without, is_allowed_by,
+  include_every_life, narrow_without, years_in,
 }
 
 // How long each group's two searches may go on. These come to a few seconds.
@@ -58,6 +63,7 @@ pub data Dating {
 
 // The records have to fit together, and so does each remark with them.
 pub fn date_events(event_names: [Text], clues: [Clue], patience: Patience = Patience {}) -> Dating {
+  proved require records_fit(clues, event_names.size)
   claim result.dates.size == event_names.size
   claim are_within(clues, event_names.size)
 
@@ -95,13 +101,14 @@ pub fn date_events(event_names: [Text], clues: [Clue], patience: Patience = Pati
     }
   }
 
-  prove every at in 0..clues.size { is_searched(at, parts) }
+  prove every at, clue in clues { clue.is_silent() or is_searched(at, parts) }
   dating
 }
 
 fn Dating.add_group(edit self, group: Group, patience: Patience, clues: ProofOnly<[Clue]>) {
   proved require clues.size <= Size.max_items()
     and group.is_part_of(clues, @dates.size)
+    and records_fit(clues, @dates.size)
     and @is_right(clues)
   claim @dates.size == old @dates.size and @is_right(clues)
   claim every conflict in old @conflicts { @conflicts.has(conflict) }
@@ -115,6 +122,7 @@ fn Dating.add_group(edit self, group: Group, patience: Patience, clues: ProofOnl
     @unfinished.push(group.sources)
   }
 
+  proof own_records_fit(group, clues, @dates.size)
   for place, date in dates_of(group, findings, patience.dating_steps) {
     proof date_holds_outside(date, group, place, clues, @dates.size)
     @dates[group.events[place]] = date
@@ -175,6 +183,7 @@ fn conflicts_with_sources(
 
 fn dates_of(group: Group, findings: Findings, steps: Size) -> List<Date> {
   proved require are_within(group.clues, group.events.size)
+  proved require records_fit(group.clues, group.events.size)
   proved require if findings.is_complete {
     are_the_conflicts(findings.conflicts, group.clues, group.events.size)
   }
@@ -182,15 +191,21 @@ fn dates_of(group: Group, findings: Findings, steps: Size) -> List<Date> {
   claim result.size == group.events.size
     and every place, date in result { date.is_right_in(group, place) }
 
-  on_record = ranges_without(group, remarks_in(group.clues), steps)
-    else return List.filled(group.events.size, Date.tangled)
+  remarks = remarks_in(group.clues)
+  proof records_fit_alone(group.clues, remarks, group.events.size)
+  on_record =
+    ranges_without(group, remarks, steps) else return List.filled(group.events.size, Date.tangled)
   var dates = List.filled_by(group.events.size, event => date_on_record(group, on_record, event))
+  prove every place, date in dates { date.is_right_in(group, place) } by {
+    one_year_is_exact(on_record, group.clues, remarks, place)
+  }
 
   // The others stay tangled, since any date might take sides in a conflict that wasn't found.
   if not findings.is_complete { return dates }
 
   // Only a remark can give way, so the search for readings isn't told of a conflict's records.
   rivals = findings.conflicts.map(conflict => conflict.without_records(group.clues))
+  proof remarks_are_the_rivals(rivals, findings.conflicts, group.clues, group.events.size)
   disputed = rivals.flat_map(conflict => conflict.clues)
   proof the_rest_fit(Selection { left_out: disputed }, rivals, group.clues, group.events.size)
   agreed = ranges_without(group, disputed, steps) else return dates
@@ -223,14 +238,26 @@ fn dates_of(group: Group, findings: Findings, steps: Size) -> List<Date> {
 }
 
 fn ranges_without(group: Group, left_out: [Size], steps: Size) -> List<Range>? {
+  proved require are_within(group.clues, group.events.size)
+  proved require agree_without(group.clues, left_out, group.events.size)
+  claim if result is some(found) {
+    are_ranges_without(found, group.clues, left_out, group.events.size)
+      and include_every_life(found, group.clues, left_out)
+  }
+
   var effort = Effort(steps)
   narrow_without(group.events.size, group.clues, left_out, edit effort) catch TooTangled(_) { none }
 }
 
 // An event that the records put in one year needs no search. Any other is tangled until it has one.
 fn date_on_record(group: Group, on_record: [Range], event: Size) -> Date {
-  years = on_record[event].years
-  if years.first is none or years.first != years.last { return :tangled }
+  claim result is :tangled
+    or (result is :agreed(version)
+      and on_record.get(event)?.years == version.years
+      and version.years.is_one_year()
+      and if are_traced(on_record, group.clues) { is_supported_in(version, group, event) })
+
+  if not on_record[event].years.is_one_year() { return :tangled }
   :agreed(with_sources(group, Version(on_record, group.clues, event)))
 }
 

@@ -44,9 +44,52 @@ spec fn is_copy(version: Version, own: Version, group: Group) -> Bool {
 }
 
 spec fn Date.is_right_in(self, group: Group, place: Int) -> Bool {
-  @is_exact(group.clues, group.events.size, place) and every version in @listed() {
-    any own: Version {
-      is_copy(version, own, group) and pin_down(own.support, group.clues, place, own.years)
+  @is_exact(group.clues, group.events.size, place)
+    and every version in @listed() { is_supported_in(version, group, place) }
+}
+
+spec fn is_supported_in(version: Version, group: Group, place: Int) -> Bool {
+  any own: Version {
+    is_copy(version, own, group) and pin_down(own.support, group.clues, place, own.years)
+  }
+}
+
+// There's always a reading, and it has to put the event in the one year that the records allow.
+proof fn one_year_is_exact(found: [Range], clues: [Clue], remarks: [Int], event: Int) {
+  spec event_count = found.size
+  spec years = found.get(event)?.years else Span {}
+
+  require every at, clue in clues { remarks.has(at) != clue.is_record }
+  require fit_without(clues, remarks, event_count), 0 <= event < event_count
+  require are_ranges_without(found, clues, remarks, event_count),
+    include_every_life(found, clues, remarks)
+
+  claim every year: Int {
+    if years.is_one_year() {
+      years.has(year) == some_reading_allows(clues, event_count, event, year)
+    }
+  }
+
+  spec some_reading = Selection { left_out: filled_out(remarks, clues, event_count) }
+  filling_makes_reading(remarks, clues, event_count)
+  prove every reading: Selection {
+    every life: Life {
+      if is_reading(reading.left_out, clues, event_count)
+          and allow_without(clues, reading.left_out, life) {
+        allow_without(clues, remarks, life)
+      }
+    }
+  }
+
+  prove every life: Life {
+    if life.years.size == event_count and allow_without(clues, some_reading.left_out, life) {
+      years.has(life.years[event])
+    }
+  }
+
+  prove every year: Int {
+    if years.first == year and years.last == year {
+      is_possible_without(clues, some_reading.left_out, event_count, event, year)
     }
   }
 }
@@ -58,7 +101,7 @@ proof fn versions_are_exact(
   event_count: Int,
   event: Int,
 ) {
-  require are_the_conflicts(found, clues, event_count),
+  require are_the_rivals(found, clues, event_count),
     are_from_readings(versions, clues, found, event_count, event)
   require every reading: Selection {
     every year: Int {
@@ -107,6 +150,7 @@ proof fn date_holds_outside(
   event_count: Size,
 ) {
   require group.is_part_of(clues, event_count),
+    records_fit(clues, event_count),
     0 <= place < group.events.size,
     date.is_right_in(group, place)
   claim date.is_exact(clues, event_count, group.events[place])
@@ -145,8 +189,10 @@ spec fn is_searched(clue: Int, searched: [Group]) -> Bool {
   }
 }
 
-spec fn keeps_only(selection: Selection, searched: [Group], clue_count: Int) -> Bool {
-  every at in 0..clue_count { selection.left_out.has(at) or is_searched(at, searched) }
+spec fn keeps_only(selection: Selection, searched: [Group], clues: [Clue]) -> Bool {
+  every at, clue in clues {
+    clue.is_silent() or selection.left_out.has(at) or is_searched(at, searched)
+  }
 }
 
 // Whether no conflict is missing among the clues of these groups.
@@ -157,16 +203,23 @@ spec fn are_complete_for(
   event_count: Int,
 ) -> Bool {
   every selection: Selection {
-    if break_all(selection.left_out, conflicts) and keeps_only(selection, searched, clues.size) {
+    if break_all(selection.left_out, conflicts) and keeps_only(selection, searched, clues) {
       fit_without(clues, selection.left_out, event_count)
     }
   }
 }
 
 proof fn nothing_is_searched(clues: [Clue], event_count: Size) {
+  require are_within(clues, event_count)
   claim are_complete_for([], [], clues, event_count)
 
-  no_clues_fit(clues, event_count)
+  spec life = Life { years: range_list(0, event_count) }
+  prove every selection: Selection {
+    if keeps_only(selection, [], clues) {
+      allow_without(clues, selection.left_out, life)
+        and allow_without(orders_in(clues), selection.left_out, life)
+    }
+  }
 }
 
 proof fn one_more_is_searched(
@@ -183,8 +236,7 @@ proof fn one_more_is_searched(
   claim are_complete_for(searched + [group], after, clues, event_count)
 
   prove every selection: Selection {
-    if break_all(selection.left_out, after)
-        and keeps_only(selection, searched + [group], clues.size) {
+    if break_all(selection.left_out, after) and keeps_only(selection, searched + [group], clues) {
       fit_without(clues, selection.left_out, event_count)
     }
   } by {
@@ -192,7 +244,7 @@ proof fn one_more_is_searched(
       left_out: selection.left_out + group.sources.map(source => Int(source)),
     }
 
-    prove break_all(others.left_out, before) and keeps_only(others, searched, clues.size)
+    prove break_all(others.left_out, before) and keeps_only(others, searched, clues)
     whole_fits(
       group,
       clues,

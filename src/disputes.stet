@@ -7,9 +7,9 @@ pub data Dispute { remarks: List<Size>, records: List<Size>, conflicts: List<Con
 
 pub spec fn lists_all_sides(dispute: Dispute) -> Bool {
   (every conflict in dispute.conflicts {
-    every clue in conflict.clues { dispute.remarks.has(clue) }
+    every clue in conflict.clues { dispute.remarks.has(clue) or dispute.records.has(clue) }
   })
-    and every clue in dispute.remarks {
+    and every clue in dispute.remarks + dispute.records {
       any conflict in dispute.conflicts { conflict.clues.has(clue) }
     }
 }
@@ -53,9 +53,13 @@ fn dispute_of(conflicts: [Conflict], remark_count: Size) -> Dispute {
   claim result.conflicts == conflicts and lists_all_sides(result)
 
   clues = Set.of(conflicts.flat_map(conflict => conflict.clues)).keys().sorted()
-  Dispute {
-    remarks: clues.filter(clue => clue < remark_count),
-    records: clues.filter(clue => clue >= remark_count),
-    conflicts,
+  remarks = clues.filter(clue => clue < remark_count)
+  records = clues.filter(clue => clue >= remark_count)
+  prove every conflict in conflicts {
+    every clue in conflict.clues { clues.has(clue) }
   }
+
+  prove every clue in clues { remarks.has(clue) or records.has(clue) }
+  prove every clue in remarks + records { clues.has(clue) }
+  Dispute { remarks, records, conflicts }
 }

@@ -6,8 +6,8 @@ import ./clue {
   Clue, Life, Selection, agree_without, allow_without, are_within, is_possible_without, is_true_of,
 }
 import ./meaning {
-  all_but, filled_out, filling_makes_reading, fit_without, is_reading, no_clues_fit, orders_in,
-  some_reading_allows,
+  all_but, every_remark, filled_out, filling_makes_reading, fit_without, is_reading, orders_in,
+  records_fit, records_fit_alone, some_reading_allows,
 }
 
 // `clues` refer to events by their places in `events`, and `sources` has their original positions.
@@ -56,7 +56,7 @@ pub fn split(event_names: [Text], clues: [Clue]) -> List<Group> {
   renumbered = clues.map(clue => clue.renumbered(places))
   prove are_within(clues, roots.size)
   prove every at, clue in clues {
-    is_renumbered(renumbered[at], members[roots[clue.event]], clue)
+    clue.is_silent() or is_renumbered(renumbered[at], members[roots[clue.event]], clue)
   }
 
   by_meaning = positions(clues.size).sorted_by(at => sort_key(renumbered[at]))
@@ -69,6 +69,7 @@ pub fn split(event_names: [Text], clues: [Clue]) -> List<Group> {
         and group.sources.all_distinct(source => source)
         and every place, source in group.sources {
           by_meaning[..done].has(source)
+            and not clues[source].is_silent()
             and roots[clues[source].event] == root
             and group.clues[place] == renumbered[source]
         }
@@ -95,14 +96,15 @@ fn roots_of(event_count: Size, clues: [Clue]) -> List<Size> {
   claim every clue in clues {
     if result.get(clue.event) is some(root)
         and result.get(clue.anchor else clue.event) is some(other) {
-      root == other
+      clue.is_silent() or root == other
     }
   }
 
   var ties = UnionFind.new()
   for done, clue in clues {
     invariant every tie in clues[..done] {
-      ties.smallest_in_set(tie.event) == ties.smallest_in_set(tie.anchor else tie.event)
+      tie.is_silent()
+        or ties.smallest_in_set(tie.event) == ties.smallest_in_set(tie.anchor else tie.event)
     }
 
     if not clue.is_silent() and clue.anchor is some(anchor) { _ = ties.union(clue.event, anchor) }

@@ -3,13 +3,16 @@ part of groups
 
 // Whether `own` says of places in `events` just what `clue` says of the events themselves.
 pub spec fn is_renumbered(own: Clue, events: [Size], clue: Clue) -> Bool {
-  own.gap == clue.gap and events.get(own.event) == clue.event and match own.anchor {
-    some(place) => place < events.size and clue.anchor == events[place]
-    none => clue.anchor is none
-  }
+  own.gap == clue.gap
+    and own.is_record == clue.is_record
+    and events.get(own.event) == clue.event
+    and match own.anchor {
+      some(place) => place < events.size and clue.anchor == events[place]
+      none => clue.anchor is none
+    }
 }
 
-// Whether `own` are just the clues that name any of the group's events, each once.
+// Whether `own` are just the clues that say anything of the group's events, each once.
 pub spec fn Group.has_share(self, own: [Clue], clues: [Clue], event_count: Int) -> Bool {
   @events.all_distinct(event => event)
     and @sources.all_distinct(source => source)
@@ -21,7 +24,9 @@ pub spec fn Group.has_share(self, own: [Clue], clues: [Clue], event_count: Int) 
       source < clues.size and is_renumbered(own[at], @events, clues[source])
     })
     and every at, clue in clues {
-      if @events.has(clue.event) or @events.has(clue.anchor else clue.event) { @sources.has(at) }
+      if @events.has(clue.event) or @events.has(clue.anchor else clue.event) {
+        clue.is_silent() or @sources.has(at)
+      }
     }
 }
 

@@ -14,9 +14,10 @@ pub data Passage { words: Text, events: List<Size> = [] }
 // A clue, with where it came from. `wording` is the tag's, and `quote` is a part of the passage.
 // If it's set aside, `aside` has the reason.
 pub data Remark { clue: Clue, passage: Size, wording: Text, quote: Text?, aside: Text? = none }
+  where not clue.is_record
 
 // A clue from a document, which belongs to no passage.
-pub data Record { clue: Clue, wording: Text, source: Text, line_number: Size }
+pub data Record { clue: Clue, wording: Text, source: Text, line_number: Size } where clue.is_record
 
 pub data Interview {
   title: Text? = none,

@@ -1,12 +1,15 @@
 // Finds the loops of clues that don't add up. These are the simple negative cycles of a graph whose
 // nodes are the events, with one more for the calendar.
-part leads, leads_proof, loops_proof, overruling, walk_proof
+part leads, leads_proof, loops_proof, overruling, overruling_proof, walk_proof
 
 import ./clue {
   Clue, Life, Selection, agree_without, allow_without, are_true_of, are_within, is_true_of,
 }
 import ./effort { Effort }
-import ./meaning { are_at_odds, others_agree, others_are_true }
+import ./meaning {
+  agrees_with_records, are_at_odds, others_agree, others_are_true, records_agree, records_hold,
+  refute,
+}
 import ./span { End }
 
 // The year of `to` is at most `most` after the year of `from`.
@@ -21,6 +24,8 @@ fn edges_of(event_count: Size, clues: [Clue]) -> List<Edge> {
 }
 
 fn edges_for(event_count: Size, clue: Clue, at: Size) -> List<Edge> {
+  claim are_edges_for(result, clue, at, event_count)
+
   var edges = List<Edge>()
   anchor = clue.anchor else event_count
   if clue.gap.last is some(most) {
@@ -65,6 +70,9 @@ fn Fit.keep(edit self, edge: Edge) -> Outcome {
   }
 
   claim result is :kept or every years: Years { not (years.fit_all(@kept) and years.fit(edge)) }
+  claim if result is :blocked(found) {
+    found.has(edge.from) and are_caused(found, edge, @kept, @years)
+  }
 
   moves = moves_to_fit(edge, @kept, @years)
   if moves.has(edge.from) { return :blocked(moves) }
@@ -87,10 +95,12 @@ fn moves_to_fit(added: Edge, kept: [List<Edge>], years: [Int]) -> Moves {
     every other: Years { not (other.fit_all(kept) and other.fit(added)) }
   }
 
+  claim are_caused(result, added, kept, years)
+
   var moves = Moves(), waiting = Deque<Edge>()
   waiting.push_back(added)
   while waiting.pop_front() is some(edge) {
-    invariant not moves.has(added.from)
+    invariant not moves.has(added.from) and are_caused(moves, added, kept, years)
     invariant every next in waiting {
       next == added or (is_kept(next, kept) and moves.has(next.from))
     }

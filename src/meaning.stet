@@ -11,9 +11,60 @@ pub spec fn fit_without(clues: [Clue], left_out: [Int], event_count: Int) -> Boo
     and agree_without(orders_in(clues), left_out, event_count)
 }
 
-// A reading keeps clues that fit together, until no other can be added.
+pub spec fn records_hold(clues: [Clue], life: Life) -> Bool {
+  every clue in clues { not clue.is_record or is_true_of(clue, life) }
+}
+
+pub spec fn records_agree(clues: [Clue], event_count: Int) -> Bool {
+  any life: Life { life.years.size == event_count and records_hold(clues, life) }
+}
+
+pub spec fn records_fit(clues: [Clue], event_count: Int) -> Bool {
+  records_agree(clues, event_count) and records_agree(orders_in(clues), event_count)
+}
+
+pub spec fn records_allow(clues: [Clue], event_count: Int, event: Int, year: Int) -> Bool {
+  any life: Life {
+    life.years.size == event_count and records_hold(clues, life) and life.years.get(event) == year
+  }
+}
+
+pub spec fn agrees_with_records(clue: Clue, clues: [Clue], event_count: Int) -> Bool {
+  any life: Life {
+    life.years.size == event_count and records_hold(clues, life) and is_true_of(clue, life)
+  }
+}
+
+// Whether a clue could be right, given the records alone.
+pub spec fn fits_records(clue: Clue, clues: [Clue], event_count: Int) -> Bool {
+  agrees_with_records(clue, clues, event_count)
+    and agrees_with_records(clue.as_order(), orders_in(clues), event_count)
+}
+
+// Whether these are all records, and the remark can't be true if they are.
+pub spec fn refute(records: [Size], remark: Size, clues: [Clue], event_count: Int) -> Bool {
+  (every at in records { at < clues.size and clues[at].is_record })
+    and remark < clues.size
+    and every life: Life {
+      not (life.years.size == event_count
+        and are_true_of(records, clues, life)
+        and is_true_of(clues[remark], life))
+    }
+}
+
+pub spec fn overrule(records: [Size], remark: Size, clues: [Clue], event_count: Int) -> Bool {
+  refute(records, remark, clues, event_count)
+    or refute(records, remark, orders_in(clues), event_count)
+}
+
+pub spec fn keeps_records(left_out: [Int], clues: [Clue]) -> Bool {
+  every at, clue in clues { not (clue.is_record and left_out.has(at)) }
+}
+
+// A reading keeps every record, and remarks that fit with them, until no other can be added.
 pub spec fn is_reading(left_out: [Int], clues: [Clue], event_count: Int) -> Bool {
-  fit_without(clues, left_out, event_count)
+  keeps_records(left_out, clues)
+    and fit_without(clues, left_out, event_count)
     and every clue in left_out { not fit_without(clues, all_but(left_out, clue), event_count) }
 }
 
@@ -57,12 +108,34 @@ pub spec fn is_lead(clue: Int, among: [Size], clues: [Clue], event_count: Int) -
     and others_agree(among, clue, orders_in(clues), event_count)
 }
 
-pub proof fn no_clues_fit(clues: [Clue], event_count: Size) {
-  claim fit_without(clues, range_list(0, clues.size), event_count)
+pub proof fn lead_among_fewer(
+  lead: Int,
+  fewer: [Size],
+  among: [Size],
+  clues: [Clue],
+  event_count: Int,
+) {
+  require is_lead(lead, among, clues, event_count), every at in fewer { among.has(at) }
+  claim is_lead(lead, fewer, clues, event_count)
+}
 
-  spec life = Life { years: range_list(0, event_count) }
-  prove allow_without(clues, range_list(0, clues.size), life)
-    and allow_without(orders_in(clues), range_list(0, clues.size), life)
+pub spec fn every_remark(clues: [Clue]) -> [Int] {
+  claim every at, clue in clues { result.has(at) != clue.is_record }
+
+  range_list(0, clues.size).filter(at => not clues[at].is_record)
+}
+
+pub proof fn records_fit_alone(clues: [Clue], remarks: [Int], event_count: Int) {
+  require every at, clue in clues { remarks.has(at) != clue.is_record }
+  claim fit_without(clues, remarks, event_count) == records_fit(clues, event_count)
+
+  prove every life: Life {
+    allow_without(clues, remarks, life) == records_hold(clues, life)
+  }
+
+  prove every life: Life {
+    allow_without(orders_in(clues), remarks, life) == records_hold(orders_in(clues), life)
+  }
 }
 
 // Takes clues back for as long as they fit.
@@ -75,7 +148,7 @@ pub spec fn filled_out(left_out: [Int], clues: [Clue], event_count: Int) -> [Int
 }
 
 pub proof fn filling_makes_reading(left_out: [Int], clues: [Clue], event_count: Int) {
-  require fit_without(clues, left_out, event_count)
+  require keeps_records(left_out, clues), fit_without(clues, left_out, event_count)
   decreases left_out.size
   claim is_reading(filled_out(left_out, clues, event_count), clues, event_count)
   claim every clue in filled_out(left_out, clues, event_count) { left_out.has(clue) }

@@ -5,7 +5,7 @@ part reading_proof
 import ./clue { Clue, Life, Selection, allow_without, are_true_of }
 import ./conflicts { Conflict, are_complete, break_all, is_real }
 import ./effort { Effort }
-import ./meaning { all_but, fit_without, is_reading, orders_in }
+import ./meaning { all_but, fit_without, is_reading, keeps_records, orders_in }
 
 // All of the conflicts, and for each clue, the positions of those that it's in.
 pub type Rivalries { pub readonly conflicts: [Conflict], of_clue: List<List<Size>> }

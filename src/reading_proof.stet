@@ -127,14 +127,49 @@ pub spec fn are_the_conflicts(conflicts: [Conflict], clues: [Clue], event_count:
     and every conflict in conflicts { is_real(conflict, clues, event_count) }
 }
 
+// Whether these have only remarks, and clues fit with every record just if they break them all.
+pub spec fn are_the_rivals(rivals: [Conflict], clues: [Clue], event_count: Int) -> Bool {
+  are_complete(rivals, clues, event_count)
+    and (every conflict in rivals {
+      every at in conflict.clues { at < clues.size and not clues[at].is_record }
+    })
+    and every selection: Selection {
+      if keeps_records(selection.left_out, clues)
+          and fit_without(clues, selection.left_out, event_count) {
+        break_all(selection.left_out, rivals)
+      }
+    }
+}
+
+pub proof fn remarks_are_the_rivals(
+  rivals: [Conflict],
+  found: [Conflict],
+  clues: [Clue],
+  event_count: Int,
+) {
+  require are_the_conflicts(found, clues, event_count), rivals.size == found.size
+  require every at, conflict in found { rivals[at].has_remarks_of(conflict, clues) }
+  claim are_the_rivals(rivals, clues, event_count)
+
+  prove every selection: Selection {
+    if break_all(selection.left_out, rivals) { break_all(selection.left_out, found) }
+  }
+
+  prove every selection: Selection {
+    if fit_without(clues, selection.left_out, event_count) { break_all(selection.left_out, found) }
+  }
+}
+
 proof fn fitting_breaks_all(
   left_out: [Int],
   conflicts: [Conflict],
   clues: [Clue],
   event_count: Int,
 ) {
-  require are_the_conflicts(conflicts, clues, event_count)
-  claim fit_without(clues, left_out, event_count) == break_all(left_out, conflicts)
+  require are_the_rivals(conflicts, clues, event_count)
+  claim if keeps_records(left_out, clues) {
+    fit_without(clues, left_out, event_count) == break_all(left_out, conflicts)
+  }
 }
 
 // So a search that only looks at the conflicts finds just the readings.
@@ -144,11 +179,12 @@ pub proof fn settling_is_reading(
   clues: [Clue],
   event_count: Int,
 ) {
-  require are_the_conflicts(conflicts, clues, event_count)
+  require are_the_rivals(conflicts, clues, event_count)
   claim settles(left_out, conflicts) == is_reading(left_out, clues, event_count)
 
+  fitting_breaks_all(left_out, conflicts, clues, event_count)
   prove every clue in left_out {
-    if break_all(left_out, conflicts) {
+    if keeps_records(left_out, clues) and break_all(left_out, conflicts) {
       fit_without(clues, all_but(left_out, clue), event_count)
         != any conflict in conflicts { rules_out(conflict, clue, left_out) }
     }

@@ -13,6 +13,8 @@ pub spec fn Span.has(self, year: Int) -> Bool {
 
 pub fn Span.is_unbounded(self) -> Bool { @first is none and @last is none }
 
+pub fn Span.is_one_year(self) -> Bool { @first is not none and @first == @last }
+
 pub fn Span.is_empty(self) -> Bool {
   @first is some(first) and @last is some(last) and first > last
 }

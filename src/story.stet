@@ -2,13 +2,13 @@
 part story_proof
 
 import ./clue { Clue, Selection, are_within }
-import ./conflicts { break_all, is_real }
+import ./conflicts { Conflict, break_all, is_real }
 import ./dating { Date, Patience }
 import ./disputes { Dispute, lists_all_sides }
 import ./interview { Interview, Passage, Remark }
 import ./loops
-import ./meaning { fit_without, is_lead }
-import ./settling { Settlement }
+import ./meaning { fit_without, fits_records, is_lead, lead_among_fewer, records_allow }
+import ./settling { Settlement, as_written }
 import ./versions
 
 pub type Order = told | lived
@@ -31,23 +31,32 @@ pub type Story {
   told: List<Stop>,
   lived: List<Stop>,
 }
-  // The dates that the screens show are exact and supported, for the interview's own remarks.
+  // The clues are the interview's own records, and just those of its remarks that still count.
+  claim @settlement.is_right_for(@interview)
+  // The dates that the screens show are exact and supported, for those clues.
   claim @dates.size == @interview.event_names.size
-  claim are_within(clues_in(@interview), @dates.size)
+  claim are_within(@settlement.clues, @dates.size)
   claim every event, date in @dates {
-    date.is_exact(clues_in(@interview), @dates.size, event)
-      and date.is_supported(clues_in(@interview), event)
+    date.is_exact(@settlement.clues, @dates.size, event)
+      and date.is_supported(@settlement.clues, event)
+  }
+  // No event is given a year that the records rule out.
+  claim every event, date in @dates {
+    every year: Int {
+      if date.allows(year) {
+        records_allow(as_written(@interview), @dates.size, event, year)
+      }
+    }
   }
   // Remarks that can't all be right are in a dispute, unless the story says that some may be
   // missing.
   claim if @has_every_conflict {
-    shows_every_conflict(@disputes, clues_in(@interview), @dates.size)
+    shows_every_conflict(@disputes, @settlement.clues, @dates.size)
   }
-  // A dispute lists just the remarks of its conflicts, and those really can't all be right.
+  // A dispute lists just the clues of its conflicts, and those really can't all be right.
   claim every dispute in @disputes {
-    lists_all_sides(dispute) and every conflict in dispute.conflicts {
-      is_real(conflict, clues_in(@interview), @dates.size)
-    }
+    lists_all_sides(dispute)
+      and every conflict in dispute.conflicts { is_real(conflict, @settlement.clues, @dates.size) }
   }
   // No passage is missing from either order, whether or not it has a date.
   claim reaches_all(@told, @interview.passages.size)
@@ -74,6 +83,16 @@ pub fn Story.new(take source: Interview, patience: Patience = Patience {}) -> St
 
   settlement = settling.settle(source)
   found = dating.date_events(source.event_names, settlement.clues, patience)
+  prove every event, date in found.dates {
+    every year: Int {
+      if date.allows(year) {
+        records_allow(as_written(source), found.dates.size, event, year)
+      }
+    }
+  } by {
+    settling.readings_obey_records(settlement, source, event, year)
+  }
+
   era = era_of(found.dates)
   told = stops_as_told(source.passages)
   events_as_lived = order_events(settlement.clues, found, era)
@@ -187,7 +206,16 @@ pub fn Story.is_settled(self, clue: Size) -> Bool {
 pub fn Story.is_overruled(self, clue: Size) -> Bool { @settlement.overruled.has(clue) }
 
 // Returns the remarks that no longer count, in told order.
-pub fn Story.settled(self) -> List<Size> { @remarks_where(_ => true).filter(at => @is_settled(at)) }
+pub fn Story.settled(self) -> List<Size> {
+  // A remark stops counting only by @aside or by the records, and then it's listed.
+  claim every at, remark in @interview.remarks {
+    result.has(at)
+        != (remark.aside is none and fits_records(remark.clue, as_written(@interview), @dates.size))
+      and (result.has(at) or @settlement.clues[at] == remark.clue)
+  }
+
+  List.filled_by(@interview.remarks.size, at => Size(at)).filter(at => @is_settled(at))
+}
 
 // The same, with each one that's overruled followed by the records that overrule it.
 pub fn Story.settled_with_records(self) -> List<Size> {
@@ -210,18 +238,46 @@ pub fn Story.leads(self, dispute: Dispute) -> List<Size> {
 
   // The rest really do agree without a lead, and they don't without any other remark.
   claim every lead in result {
-    is_lead(lead, dispute.remarks, clues_in(@interview), @dates.size)
+    lead < @interview.remarks.size
+      and is_lead(lead, dispute.remarks + dispute.records, @settlement.clues, @dates.size)
   }
 
   claim if @disputes.has(dispute) {
     every remark: Size {
-      result.has(remark) == is_lead(remark, at_stake, clues_in(@interview), @dates.size)
+      result.has(remark)
+        == (remark < @interview.remarks.size
+          and is_lead(remark, at_stake, @settlement.clues, @dates.size))
     }
   }
 
+  among = @clues_at_stake(dispute)
+
   // A lead is in all of the dispute's conflicts, so any one of them has every suspect.
   suspects = dispute.conflicts[0].clues.filter(clue => clue < @interview.remarks.size)
-  conflicts.leads(@dates.size, @settlement.clues, @clues_at_stake(dispute), suspects)
+  prove every remark: Size {
+    if @disputes.has(dispute) and is_lead(remark, at_stake, @settlement.clues, @dates.size) {
+      dispute.conflicts[0].clues.has(remark)
+    }
+  } by {
+    lead_among_fewer(remark, dispute.conflicts[0].clues, at_stake, @settlement.clues, @dates.size)
+    lead_is_in(dispute.conflicts[0], remark, @settlement.clues, @dates.size)
+  }
+
+  prove every remark: Size {
+    if is_lead(remark, at_stake, @settlement.clues, @dates.size) {
+      is_lead(remark, dispute.remarks + dispute.records, @settlement.clues, @dates.size)
+    }
+  } by {
+    lead_among_fewer(
+      remark,
+      dispute.remarks + dispute.records,
+      at_stake,
+      @settlement.clues,
+      @dates.size,
+    )
+  }
+
+  conflicts.leads(@dates.size, @settlement.clues, among, suspects)
 }
 
 // Whether the search for conflicts gave up in the dispute's group of events.
@@ -231,6 +287,9 @@ pub fn Story.is_unfinished(self, dispute: Dispute) -> Bool {
 
 // If the search gave up, any clue on the same group of events might belong to the dispute.
 fn Story.clues_at_stake(self, dispute: Dispute) -> List<Size> {
+  claim every clue in dispute.remarks { result.has(clue) }
+  claim every clue in dispute.records { result.has(clue) }
+
   own = dispute.remarks + dispute.records
   group = @unfinished.first_where(clues => clues.has(dispute.remarks[0])) else return own
   own + group

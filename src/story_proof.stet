@@ -1,13 +1,16 @@
 // The terms for a story's claims.
 part of story
 
-spec fn clues_in(source: Interview) -> [Clue] { source.remarks.map(remark => remark.clue) }
-
 spec fn shows_every_conflict(shown: [Dispute], clues: [Clue], event_count: Int) -> Bool {
   every selection: Selection {
     fit_without(clues, selection.left_out, event_count)
       or any dispute in shown { not break_all(selection.left_out, dispute.conflicts) }
   }
+}
+
+proof fn lead_is_in(conflict: Conflict, lead: Size, clues: [Clue], event_count: Int) {
+  require is_real(conflict, clues, event_count), is_lead(lead, conflict.clues, clues, event_count)
+  claim conflict.clues.has(lead)
 }
 
 spec fn reaches_all(stops: [Stop], passage_count: Int) -> Bool {

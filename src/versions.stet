@@ -12,7 +12,7 @@ import ./clue {
 }
 import ./conflicts { Conflict, are_complete, the_rest_fit }
 import ./effort { Effort }
-import ./ranges { Range, are_traced }
+import ./ranges { Range, are_traced, include }
 import ./reading { Rivalries, answers, settles }
 import ./span { End, Span, any_has, merged }
 
@@ -160,10 +160,14 @@ fn Search.add_bounded(edit self, edit versions: List<Version>, event: Size, edit
   }
 
   for end in @awkward_ends {
-    if versions.any(version => version.years.at(end) is not none) { continue }
+    if versions.any(known => known.years.at(end) is not none) { continue }
     left_out = @reading_with_end(event, end, edit effort) else continue
+    spec side = Selection { left_out }
+    proof the_rest_fit(side, @rivalries.conflicts, @clues, @event_count)
     found = narrow_without(@event_count, @clues, left_out, edit effort)
-    versions.push(Version(found, @clues, event))
+    version = Version(found, @clues, event)
+    prove is_range_in(version.years, side, @clues, @rivalries.conflicts, @event_count, event)
+    versions.push(version)
   }
 }
 
@@ -180,6 +184,8 @@ fn Search.find_bounding(edit self, end: End) {
 
 // Finds a reading with a chain that sets this end of an event's range, and returns what it lacks.
 fn Search.reading_with_end(self, event: Size, end: End, edit effort: Effort) -> List<Size>? {
+  claim if succeeds and result is some(left_out) { settles(left_out, @rivalries.conflicts) }
+
   // Here a question asks for a chain that has `kept`, and lacks `unwanted`.
   var questions: List<Question> = [Question {}]
   while questions.pop() is some(question) {
@@ -279,6 +285,7 @@ pub fn narrow_without(
 ) -> List<Range> {
   proved require are_within(clues, event_count) and agree_without(clues, left_out, event_count)
   claim if succeeds { are_ranges_without(result, clues, left_out, event_count) }
+  claim if succeeds { include_every_life(result, clues, left_out) }
 
   ranges.narrow(event_count, without(clues, left_out), edit effort)
 }

@@ -29,6 +29,14 @@ pub spec fn are_ranges_without(
   }
 }
 
+pub spec fn include_every_life(found: [Range], clues: [Clue], left_out: [Int]) -> Bool {
+  every life: Life {
+    if life.years.size == found.size and allow_without(clues, left_out, life) {
+      include(found, life)
+    }
+  }
+}
+
 pub spec fn is_range_in(
   years: Span,
   reading: Selection,
