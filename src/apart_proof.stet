@@ -154,7 +154,6 @@ pub proof fn own_records_fit(group: Group, clues: [Clue], event_count: Int) {
 
   records_fit_alone(clues, every_remark(clues), event_count)
   part_fits(group, clues, event_count, every_remark(group.clues), every_remark(clues))
-  records_fit_alone(group.clues, every_remark(group.clues), group.events.size)
 }
 
 pub proof fn whole_fits(

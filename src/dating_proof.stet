@@ -72,24 +72,10 @@ proof fn one_year_is_exact(found: [Range], clues: [Clue], remarks: [Int], event:
 
   spec some_reading = Selection { left_out: filled_out(remarks, clues, event_count) }
   filling_makes_reading(remarks, clues, event_count)
-  prove every reading: Selection {
-    every life: Life {
-      if is_reading(reading.left_out, clues, event_count)
-          and allow_without(clues, reading.left_out, life) {
-        allow_without(clues, remarks, life)
-      }
-    }
-  }
 
   prove every life: Life {
     if life.years.size == event_count and allow_without(clues, some_reading.left_out, life) {
       years.has(life.years[event])
-    }
-  }
-
-  prove every year: Int {
-    if years.first == year and years.last == year {
-      is_possible_without(clues, some_reading.left_out, event_count, event, year)
     }
   }
 }
@@ -115,6 +101,7 @@ proof fn versions_are_exact(
     any_allows(versions, year) == some_reading_allows(clues, event_count, event, year)
   }
 
+  // The search only sees the rivals, and this is what ties them to the readings.
   prove every reading: Selection {
     settles(reading.left_out, found) == is_reading(reading.left_out, clues, event_count)
   } by {

@@ -128,14 +128,6 @@ pub spec fn every_remark(clues: [Clue]) -> [Int] {
 pub proof fn records_fit_alone(clues: [Clue], remarks: [Int], event_count: Int) {
   require every at, clue in clues { remarks.has(at) != clue.is_record }
   claim fit_without(clues, remarks, event_count) == records_fit(clues, event_count)
-
-  prove every life: Life {
-    allow_without(clues, remarks, life) == records_hold(clues, life)
-  }
-
-  prove every life: Life {
-    allow_without(orders_in(clues), remarks, life) == records_hold(orders_in(clues), life)
-  }
 }
 
 // Takes clues back for as long as they fit.

@@ -22,8 +22,6 @@ pub fn overruled(event_count: Size, clues: [Clue]) -> Overruled {
 
   var fit = fit_records(event_count, clues), found = Overruled()
   for at, clue in clues {
-    invariant fit.has_records(clues, event_count)
-    invariant every remark, records in found { refute(records, remark, clues, event_count) }
     invariant every done, tried in clues[..at] {
       found.has(done) or agrees_with_records(tried, clues, event_count)
     }
@@ -85,10 +83,7 @@ fn Fit.keep_until_loop(edit self, edges: [Edge]) -> List<Edge>? {
     none => every edge in edges { @has(edge) }
   }
 
-  for done, added in edges {
-    invariant every edge: Edge { edges.has(edge) or @has(edge) == (old self).has(edge) }
-    invariant every edge in edges[..done] { @has(edge) }
-
+  for added in edges {
     if @keep(added) is :blocked(moves) { return @loop_behind(moves, added) }
   }
 
@@ -103,7 +98,6 @@ fn Fit.loop_behind(self, moves: Moves, added: Edge) -> List<Edge> {
 
   var links = List<Edge>(), node = added.from
   loop {
-    invariant every link in links { link == added or @has(link) }
     invariant every years: Years {
       if years.fit_each(links) {
         years.at(added.from) - years.at(node)

@@ -150,14 +150,6 @@ pub proof fn remarks_are_the_rivals(
   require are_the_conflicts(found, clues, event_count), rivals.size == found.size
   require every at, conflict in found { rivals[at].has_remarks_of(conflict, clues) }
   claim are_the_rivals(rivals, clues, event_count)
-
-  prove every selection: Selection {
-    if break_all(selection.left_out, rivals) { break_all(selection.left_out, found) }
-  }
-
-  prove every selection: Selection {
-    if fit_without(clues, selection.left_out, event_count) { break_all(selection.left_out, found) }
-  }
 }
 
 proof fn fitting_breaks_all(
@@ -182,7 +174,6 @@ pub proof fn settling_is_reading(
   require are_the_rivals(conflicts, clues, event_count)
   claim settles(left_out, conflicts) == is_reading(left_out, clues, event_count)
 
-  fitting_breaks_all(left_out, conflicts, clues, event_count)
   prove every clue in left_out {
     if keeps_records(left_out, clues) and break_all(left_out, conflicts) {
       fit_without(clues, all_but(left_out, clue), event_count)

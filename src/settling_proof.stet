@@ -35,7 +35,6 @@ proof fn only_records_matter(a: [Clue], b: [Clue], event_count: Int) {
     fits_records(clue, a, event_count) == fits_records(clue, b, event_count)
   }
 
-  prove every life: Life { records_hold(a, life) == records_hold(b, life) }
   prove every life: Life {
     records_hold(orders_in(a), life) == records_hold(orders_in(b), life)
   }
@@ -57,14 +56,5 @@ pub proof fn readings_obey_records(
   require settlement.is_right_for(source)
   claim if some_reading_allows(settlement.clues, source.event_names.size, event, year) {
     records_allow(as_written(source), source.event_names.size, event, year)
-  }
-
-  prove every reading: Selection {
-    every life: Life {
-      if keeps_records(reading.left_out, settlement.clues)
-          and allow_without(settlement.clues, reading.left_out, life) {
-        records_hold(as_written(source), life)
-      }
-    }
   }
 }

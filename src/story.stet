@@ -267,14 +267,6 @@ pub fn Story.leads(self, dispute: Dispute) -> List<Size> {
     if is_lead(remark, at_stake, @settlement.clues, @dates.size) {
       is_lead(remark, dispute.remarks + dispute.records, @settlement.clues, @dates.size)
     }
-  } by {
-    lead_among_fewer(
-      remark,
-      dispute.remarks + dispute.records,
-      at_stake,
-      @settlement.clues,
-      @dates.size,
-    )
   }
 
   conflicts.leads(@dates.size, @settlement.clues, among, suspects)
