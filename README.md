@@ -14,8 +14,9 @@ told about. It never writes to the file.
 | `o` | Switches between told order and lived order, and keeps your place |
 | `n` `p` | Goes to the next or previous return to this episode |
 | `u` | Goes to the next undated passage |
-| `w` | Shows the remarks that support this date |
+| `w` | Shows the remarks and records that support this date |
 | `c` | Shows the memories that conflict. There, `n` and `p` go to the other conflicts. |
+| `s` | Lists the settled remarks, if there are any. There, `w` explains the selected entry's event. |
 | `e` | Lists every event |
 | Enter, Esc | Reads the selected remark or event in its place, or goes back |
 | `?`, `q` | Explains the keys and the chart, or quits |
@@ -45,6 +46,9 @@ This dates the fire to 1954–1955.
 - `@about NAME…` says which events a passage tells of.
 - `@clue NAME WHEN` dates an event, and also counts as telling of it. It may end with a quote from the
   passage, which is then underlined.
+- `@aside REASON`, on the line directly after a `@clue`, sets that remark aside.
+- `@record NAME WHEN "Source"` dates an event from a document. It can stand anywhere, belongs to no
+  passage, and isn't a telling.
 - `@note …` is for the transcriber, and isn't shown.
 
 | WHEN | The years that it allows |
@@ -76,30 +80,62 @@ and the top row says if there may be conflicts that it didn't reach.
 One wrong remark can be enough, if other clues contradict it in hundreds of ways, as they often do when
 30 or more events have about three clues each. So can some 16 disputed gaps that are counted one from
 another. Press `c` to see the remarks that are involved. If there may be more conflicts, it names just
-the remarks without which all of that group's other clues agree.
+the remarks without which all of that group's other clues agree, or else says "Leaving out one remark
+isn't enough."
+
+## Settling a conflict
+Don't delete a clue, which hides the memory. Cite a document, or set the remark aside and say why:
+
+    @record flood in 1949 "County Gazette, 4 May 1949"
+
+    IDA: June of fifty-two, we were married.
+    @clue wedding in 1952
+    @aside She corrected this later
+
+Every way of keeping clues keeps all the records, so a record is never disputed, and never a lead. If the
+records can't all be right, the file is refused, with the lines of one set that clash. If records alone
+are enough for a range, they're its only support, and an event that they put in one year has that year
+even in a tangle.
+
+A remark that can't be right given the records alone is *overruled*. Remarks that each fit the records,
+but not together, are still a conflict, which lists those records after its remarks.
+
+A remark that's overruled or set aside is *settled*. It counts toward no date, support, conflict, lead or
+lived order, and can't tangle a search. Its passage still tells of its event, with the quote underlined.
+- The top row counts the settled remarks, and their passages' headings say "overruled" or "set aside".
+- `s` lists them in told order, each with its reason, or with records that are enough to overrule it.
+- `w` ends with "Not counted", which has those that name the event, or any event that its support names.
 
 ## What's proved, and what's tested
 The proofs cover interviews of any size. They start from the clues as they were read, and stop at the
 story that the screens draw from. They don't show that the program always finishes, or never panics.
 
 Proved:
-- **Years.** Unless it's too tangled to date, an event has every year that some way of keeping clues
-  allows, and no other. So those years can't depend on which memory was told first, last or more often.
-- **Conflicts.** The remarks in a conflict really can't all be right. Unless the search says that it
-  gave up, any remarks that can't all be right include a whole conflict, and all of that conflict's
-  remarks are listed together. No range is worked out from clues that conflict.
-- **Leads.** Without a lead, the rest of its conflict's remarks really do agree. Of the remarks that are
-  compared, every one without which the others agree is a lead. Choosing those to compare, which are the
-  conflict's, or the whole group's if its search gave up, is only tested.
-- **Support.** The remarks that support a range keep the event within it, with no help from any other.
+- **Years.** Unless it's too tangled to date, an event has every year that's allowed by some way of
+  keeping all the records, and then remarks that still count until no more will fit. It has no other. So
+  those years can't depend on which memory was told first, last or more often. No event is ever given a
+  year that the records rule out.
+- **Settling.** A remark stops counting just if it's set aside, or can't be right given the records
+  alone, and just those are the story's settled remarks. One that's set aside isn't also overruled. The
+  records that are cited against a remark are enough to overrule it.
+- **Conflicts.** The remarks and records in a conflict really can't all be right. Unless the search says
+  that it gave up, any that still count and can't all be right include a whole conflict, and all of that
+  conflict is listed together. No range is worked out from clues that conflict.
+- **Leads.** A lead is never a record, and without it the rest of its conflict's remarks and records
+  really do agree. Of the remarks that are compared, every one without which the others agree is a lead.
+  Choosing those to compare, which are the conflict's, or the whole group's if its search gave up, is
+  only tested.
+- **Support.** The remarks and records that support a range keep the event within it, with no help from
+  any other.
 - **Words.** If a file is accepted, its passages are its lines of speech, unchanged, once and in order.
   Each passage has just the `@clue` tags of its own paragraph, and tells of the events that they date.
 - **Reaching passages.** Every passage is in both orders, at each event that it tells of, and told order
   is the file's. An event's list of passages has all that tell of it, and no other. Going to the next or
   previous return, or to the next undated passage, skips none. Changing the order keeps the passage.
 
-Checked on every call, and not proved: that a conflict has two or more different clues, that a disputed
-date has a range, and that a passage only names events that exist.
+Checked on every call, and not proved: that a conflict has two or more different remarks, that a disputed
+date has a range, that passages and clues only name events that exist, and that a story isn't made from
+records that clash.
 
 Only tested, against brute force or a plain version on small drawn interviews:
 - That the searches finish when there are only a few conflicts. Calling every event too tangled would
@@ -108,13 +144,19 @@ Only tested, against brute force or a plain version on small drawn interviews:
 - Whether a date is labeled agreed, disputed, "any year (disputed)" or undated.
 - That a conflict has no bystander, how many years it misses by, and that conflicts which share a
   remark are shown as one.
-- That a range's support has no needless remark, and allows all of the range.
+- That a range's support has nothing needless, allows all of the range, and is just records if they're
+  enough.
+- That no record is needless among those that overrule a remark, and that a set of records which is said
+  to clash does, with none needless.
+- That a settled remark changes no more than a deleted one would, even where a search gives up.
 - Sorting into lived order, and the chart's bars and ticks at any scale.
 
 Only tested, on examples and some drawn input:
-- What a tag means, including `@about` and quotes, and which files are refused. That includes
-  refusing a line that hides a tag in speech, or speech in a tag.
-- The keys and all that's drawn, including that the words, years and leads on the screen are the
-  story's, that a long passage or conflict can be read to its end, and that your place within a passage
-  is kept.
+- What a tag means, including `@about`, `@aside`, `@record` and quotes, and which files are refused.
+  That includes refusing a line that hides a tag in speech, or speech in a tag.
+- The keys and all that's drawn, including that the words, years, leads and settled remarks on the
+  screen are the story's, that a long passage, conflict, source or reason can be read to its end, and
+  that your place within a passage is kept.
+- That sharing only a record doesn't join two conflicts, and that a tangle doesn't cost an event the one
+  year that records give it.
 - That a search which can't finish stops in time.
