@@ -1,10 +1,9 @@
 # Notes
 
 ## Open questions
-- **Should a record clear a remark of a conflict?** Take the record `flood in 1948-1950`, and the clues
-  `flood in 1949`, `wedding 3 years after flood` and `wedding in 1940`. Every reading keeps the first,
-  but the three also clash among themselves. So it's in their conflict, and the flood is "1949
-  (disputed)".
+- **What of a remark that puts an event after the interview,** such as a plan for next year? The
+  interview's year counts as a record, in all of the rules below. So it overrules that remark, and a
+  file is refused if its records put an event later.
 
 ## Rules that must always hold
 1. An event has exactly the years that the records and the remarks that still count allow, whatever
@@ -21,6 +20,9 @@
 9. No event is ever given a year that the records rule out.
 10. A remark stops counting only by records or by `@aside`, and the reader can always find it, with its
     words and the cause.
+11. No event is given a year after the interview.
+12. Unless a search says that it gave up, a remark that counts is in a conflict just if some reading
+    leaves it out.
 
 ## Other rules
 - A file with a mistaken tag isn't opened, since a skipped clue would change dates. Every mistake is
@@ -30,6 +32,9 @@
   if it has only spaces and characters that can't be seen.
 - Records that clash are refused along with the file's other mistakes, with a message for each line of
   one set that has none needless.
+- The interview's year is one fact, however many events it limits. A support, a conflict or the cause of
+  an overruling lists it once, and last, with nothing that it makes needless. It names no event, so it's
+  never among the other remarks in `w`.
 - A clue that's set aside still has to be well formed, and its quote has to be in its passage.
 - A clue's quote has to be in its passage word for word, so "at six" isn't in "at sixteen". Its first
   occurrence is underlined. In writing with no capitals, such as Chinese, it can begin or end anywhere.
@@ -57,6 +62,8 @@
   `0 years after` means the same year, and says nothing about order.
 - Sets of conflicting clues that share a remark are shown, and counted, as one conflict. Sharing only a
   record doesn't join them. The records of all of those sets are listed after the remarks.
+- A search that gives up still shows no set of remarks if fewer of them clash, given the records. If it
+  found any that clash, it shows at least one conflict.
 - A *lead* is a remark without which the rest of its conflict's remarks and records agree. If the search
   for conflicts gave up in its group of linked events, all of that group's other clues have to agree. If
   no remark does that, the screen says "Leaving out one remark isn't enough." Pairs get no lead.
@@ -72,7 +79,8 @@
 - An event is undated if no reading rules out a year. If one does, but between them they allow every
   year, it's "any year (disputed)". It then has no bar, and has no date for lived order or for `u`.
 - A side that rules out no year has no support to show. `w` then shows a side that has a first year, and
-  one that has a last, if there are any.
+  one that has a last, if there are any. Here and in the rule above, only the years up to the
+  interview's count, so a last year has to be before that.
 - Lived order goes by the middle of each range, with an open end taken as the edge of the chart, and
   then by what undisputed clues imply about which came first. Ranges that overlap may really have been
   in the other order. Events with no date come next, in the order that those clues imply, and passages
