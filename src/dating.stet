@@ -3,6 +3,7 @@
 part dating_proof
 
 import ./chains { pin_down }
+import ./clearing
 import ./clue {
   Clue, Life, Selection, agree_without, allow_without, are_true_of, are_within, is_possible_without,
   is_true_of, remarks_in,
@@ -114,7 +115,7 @@ fn Dating.add_group(edit self, group: Group, patience: Patience, clues: ProofOnl
   claim every conflict in old @conflicts { @conflicts.has(conflict) }
   claim if @has_every_conflict { old @has_every_conflict and cover(@conflicts, group) }
 
-  findings = conflicts.find(group.events.size, group.clues, Effort(patience.conflict_steps))
+  findings = clearing.find_conflicts(group.events.size, group.clues, patience.conflict_steps)
   @conflicts += conflicts_with_sources(group, findings.conflicts, clues, proof_only(@dates.size))
 
   if not findings.is_complete {

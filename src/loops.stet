@@ -49,7 +49,7 @@ pub fn rough_years(event_count: Size, clues: [Clue]) -> List<Int> {
 }
 
 // A year for each node, and the edges from each node that those years have been made to fit.
-type Fit { years: List<Int>, kept: List<List<Edge>> }
+pub type Fit { years: List<Int>, kept: List<List<Edge>> }
   claim Years { of: @years }.fit_all(@kept)
 
 fn Fit.new(event_count: Size) -> Fit {

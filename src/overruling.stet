@@ -1,4 +1,4 @@
-// Tries each remark against the records alone. That takes one loop at most, so it needs no search.
+// Tries remarks against the records alone. That takes one loop at most, so it needs no search.
 part of loops
 
 // The positions of records that can't all be right, though they can if any one is left out.
@@ -27,13 +27,14 @@ pub fn overruled(event_count: Size, clues: [Clue]) -> Overruled {
     }
 
     if clue.is_record { continue }
-    found[at] = fit.records_against(at, clues, event_count) else continue
+    against = fit.loop_with([at], clues, event_count) else continue
+    found[at] = against.clues.filter(other => other != at)
   }
 
   found
 }
 
-fn fit_records(event_count: Size, clues: [Clue]) -> Fit {
+pub fn fit_records(event_count: Size, clues: [Clue]) -> Fit {
   proved require are_within(clues, event_count)
   claim succeeds == records_agree(clues, event_count)
   claim if succeeds { result.has_records(clues, event_count) }
@@ -41,38 +42,51 @@ fn fit_records(event_count: Size, clues: [Clue]) -> Fit {
   var fit = Fit(event_count)
   edges = edges_of(event_count, clues).filter(edge => clues[edge.clue].is_record)
   if fit.keep_until_loop(edges) is some(links) {
-    records = clues_of(links)
-    proof links_are_at_odds(records, links, clues, event_count)
-    fail Clash { records }
+    fail Clash { records: loop_of(links, clues, event_count).clues }
   }
 
   proof years_give_life(Years { of: fit.years }, clues, event_count)
   fit
 }
 
-fn Fit.records_against(edit self, remark: Size, clues: [Clue], event_count: Size) -> List<Size>? {
+// Returns one loop that these remarks make with the records, unless they all add up.
+pub fn Fit.loop_with(edit self, remarks: [Size], clues: [Clue], event_count: Size) -> Loop? {
   proved require are_within(clues, event_count) and @has_records(clues, event_count)
-  proved require remark < clues.size and not clues[remark].is_record
+  proved require every at in remarks { at < clues.size and not clues[at].is_record }
   claim @has_records(clues, event_count)
   claim match result {
-    some(records) => refute(records, remark, clues, event_count)
-    none => agrees_with_records(clues[remark], clues, event_count)
+    some(found) => are_at_odds(found.clues, clues, event_count)
+      and every at in found.clues { remarks.has(at) or clues[at].is_record }
+    none => every at in remarks { agrees_with_records(clues[at], clues, event_count) }
   }
 
-  own = edges_for(event_count, clues[remark], remark)
+  own = remarks.flat_map(at => edges_for(event_count, clues[at], at))
   closed = @keep_until_loop(own)
-  prove if closed is none { agrees_with_records(clues[remark], clues, event_count) } by {
+  prove if closed is none {
+    every at in remarks { agrees_with_records(clues[at], clues, event_count) }
+  } by {
     years_give_life(Years { of: @years }, clues, event_count)
   }
 
   @drop_all(own)
-  links = try closed
-  members = clues_of(links)
-  proof links_are_at_odds(members, links, clues, event_count)
-  members.filter(other => other != remark)
+  loop_of(try closed, clues, event_count)
 }
 
-fn clues_of(links: [Edge]) -> List<Size> { links.map(link => link.clue).sorted() }
+// The positions of clues that don't add up, in order, and how many years they miss by.
+pub data Loop { clues: List<Size>, years: Int }
+
+fn loop_of(links: [Edge], clues: [Clue], event_count: Size) -> Loop {
+  proved require are_within(clues, event_count) and every years: Years { not years.fit_each(links) }
+  proved require every link in links { is_edge_of(link, clues, event_count) }
+  claim are_at_odds(result.clues, clues, event_count)
+  claim every at in result.clues {
+    any link in links { link.clue == at }
+  }
+
+  members = links.map(link => link.clue).sorted()
+  proof links_are_at_odds(members, links, clues, event_count)
+  Loop { clues: members, years: -links.sum(link => link.most) }
+}
 
 // Stops at the first edge that can't be kept, and returns a loop that it would close.
 fn Fit.keep_until_loop(edit self, edges: [Edge]) -> List<Edge>? {

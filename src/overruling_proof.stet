@@ -45,7 +45,7 @@ spec fn is_edge_of(edge: Edge, clues: [Clue], calendar: Int) -> Bool {
 }
 
 // Whether just the records' edges are kept.
-spec fn Fit.has_records(self, clues: [Clue], calendar: Int) -> Bool {
+pub spec fn Fit.has_records(self, clues: [Clue], calendar: Int) -> Bool {
   (every edge: Edge {
     if @has(edge) {
       is_edge_of(edge, clues, calendar) and clues[edge.clue].is_record
