@@ -10,9 +10,40 @@ pub fn find_conflicts(event_count: Size, clues: [Clue], steps: Size) -> Findings
   claim every conflict in result.conflicts { is_real(conflict, clues, event_count) }
 
   found = conflicts.find(event_count, clues, Effort(steps))
-  if found.is_complete or not clues.any(clue => clue.is_record) { return found }
-  smallest = pared_down(found.conflicts, event_count, clues, Effort(steps))
-  Findings { conflicts: smallest, is_complete: false }
+  if not clues.any(clue => clue.is_record) { return found }
+  if not found.is_complete {
+    pared = pared_down(found.conflicts, event_count, clues, Effort(steps))
+    return Findings { conflicts: pared, is_complete: false }
+  }
+
+  remarks = found.conflicts.map(conflict => conflict.without_records(clues))
+  Findings { conflicts: smallest(remarks).map(at => found.conflicts[at]), is_complete: true }
+}
+
+// Positions of sets. Each of `wholes` has the first `depth` clues of each of `parts`.
+data Comparison { parts: List<Size>, wholes: List<Size>, depth: Size }
+
+// Returns the positions of the sets that have no smaller one within them. There can be too many to
+// compare in pairs, so those that begin alike are compared together.
+fn smallest(sets: [Conflict]) -> List<Size> {
+  positions = List.filled_by(sets.size, at => Size(at))
+  var has_smaller = List.filled(sets.size, false)
+  var waiting: List<Comparison> = [Comparison { parts: positions, wholes: positions, depth: 0 }]
+  while waiting.pop() is some(Comparison { parts, wholes, depth }) {
+    for next, alike in parts.group_by(at => sets[at].clues.get(depth)) {
+      if next is some(clue) {
+        rest = wholes.filter(at => not has_smaller[at] and sets[at].has(clue))
+        if rest.is_empty() { continue }
+        waiting.push(Comparison { parts: alike, wholes: rest, depth: depth + 1 })
+      } else {
+        for at in wholes {
+          if sets[at].clues.size > depth { has_smaller[at] = true }
+        }
+      }
+    }
+  }
+
+  positions.filter(at => not has_smaller[at])
 }
 
 // A search that gave up may not have reached the smaller sets, so this looks inside those that it

@@ -14,6 +14,12 @@ pub type Fault =
 pub data Conflict { clues: List<Size>, fault: Fault }
   where clues.size >= 2 and every at in 1..clues.size { clues[at - 1] < clues[at] }
 
+pub fn Conflict.has(self, clue: Size) -> Bool {
+  claim result == @clues.has(clue)
+
+  @clues.get(@clues.partition_point(earlier => earlier < clue)) == clue
+}
+
 // At least two are left, unless the records overrule a remark.
 pub fn Conflict.without_records(self, clues: [Clue]) -> Conflict {
   claim result.has_remarks_of(self, clues)

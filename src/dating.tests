@@ -172,6 +172,10 @@ fn check_against_every_set(event_count: Size, clues: [Clue]) {
   (dating, sets) = (date_events(named(event_count), clues), model.sets_of(event_count, clues))
   expect dating.has_every_conflict
   expect dating.conflicts.map(conflict => conflict.clues).sorted() == sets.conflicts.sorted()
+  for at, clue in clues {
+    is_in_conflict = dating.conflicts.any(conflict => conflict.clues.has(at))
+    expect clue.is_record or is_in_conflict == sets.readings.any(kept => not kept.has(at))
+  }
 
   by_reading = sets.readings.map(kept => model.years_by_only(event_count, clues, kept))
   firm = sets.readings[0].filter(

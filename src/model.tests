@@ -81,6 +81,13 @@ pub fn sets_of(event_count: Size, clues: [Clue]) -> Sets {
     }
   }
 
+  // Remarks that clash aren't a conflict if fewer of them do, given the records.
+  records = members(fits.size - 1).filter(at => clues[at].is_record).sum(at => 1 << at)
+  sets.conflicts.retain(conflict => {
+    remarks = conflict.filter(at => not clues[at].is_record)
+    remarks.all(spared => fits[records + remarks.sum(at => 1 << at) - (1 << spared)])
+  })
+
   sets
 }
 

@@ -632,10 +632,42 @@ test "two conflicts that share only a record each list it last, and name no lead
   )
 }
 
-test "they're one conflict if their remarks also clash among themselves" {
-  screen = small_page("cG", two_quarrels(1955))
-  expect screen.contains("Conflict 1 of 1") and screen.count("! conflict 1") == 4
-  expect screen.contains("The selected record is in 2 such sets. flood, 1949 ─")
+test "they're still two if their remarks also clash among themselves" {
+  text = two_quarrels(1955)
+  (keys, listed) = each(
+    ("c", "¶1 wedding 3 years after flood ! conflict 1 Hm. ¶2 wedding in 1950 ! conflict 1 Hm."),
+    ("cn", "¶3 move 1 year after flood ! conflict 2 Hm. ¶4 move in 1955 ! conflict 2 Hm."),
+  )
+  screen = small_page(keys, text)
+  expect screen.contains(each("! 2 conflicts", "─ {listed} Record flood in 1949 Source: Deed"))
+  expect small_page("e", text).contains(
+    each("flood, 1949 No", "wedding, 1950 or 1952 (disputed)", "move, 1950 or 1955 (disputed)")
+  )
+}
+
+test "a record that's in several of a conflict's sets is listed once" {
+  text = citing(["a in 1949"]) + telling("a b", ["b in 1950", "b in 1951", "b 3 years after a"])
+  screen = small_page("cG", text)
+  expect screen.contains("Conflict 1 of 1") and screen.count("Record a in 1949") == 1
+  expect screen.contains("The selected record is in 2 such sets. a, 1949 ─")
+}
+
+test "a record clears a remark that every reading keeps" {
+  told =
+    telling("flood wedding", ["flood in 1949", "wedding 3 years after flood", "wedding in 1940"])
+  expect small_page("c", told).contains("Remarks in ¶1, ¶2, ¶3 can't all be right")
+
+  text = citing(["flood in 1948-1950"]) + told
+  screen = small_page("c", text)
+  expect screen.contains("Conflict 1 of 1") and not screen.contains(each("¶1", "rest agree"))
+  expect screen.contains(
+    "¶2 wedding 3 years after flood ! conflict 1 Hm. ¶3 wedding in 1940 ! conflict 1 Hm. "
+      + "Record flood in 1948-1950"
+  )
+  expect small_page("w", text).contains("Support for 1949 ¶1 flood in 1949 Hm.")
+  expect small_page("", text).count("! conflict 1") == 2
+  expect small_page("e", text)
+    .contains(each("flood, 1949 Told", "wedding, 1940 or 1952 (disputed)"))
 }
 
 test "a record is never a lead, though the rest would agree without it" {
