@@ -2,7 +2,19 @@
 import ./span { Span }
 
 // The event's year, less the anchor's, is within `gap`. With no anchor, `gap` has calendar years.
-pub data Clue { event: Size, anchor: Size? = none, gap: Span, is_record: Bool = false }
+pub data Clue {
+  event: Size,
+  anchor: Size? = none,
+  gap: Span,
+  is_record: Bool = false,
+  is_cutoff: Bool = false,
+} where not is_cutoff or (is_record and anchor is none)
+
+// A *cutoff* is a record that an event had happened by the end of the interview's year. Each event
+// has one, but to a reader they're all one fact.
+pub fn Clue.cutoff(event: Size, year: Int) -> Clue {
+  Clue { event, gap: Span { last: year }, is_record: true, is_cutoff: true }
+}
 
 // Returns the event that this clue relates `event` to, or none if that's the calendar.
 pub fn Clue.other_than(self, event: Size) -> Size? {

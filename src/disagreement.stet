@@ -53,7 +53,7 @@ pub fn show(
 }
 
 fn describe(story: Story, conflict: Conflict) -> Text {
-  remarks = conflict.clues.filter(clue => story.interview.record_at(clue) is none)
+  remarks = conflict.clues.filter(clue => clue < story.interview.remarks.size)
   passages = passages_of(story, remarks, ", ")
   how_many = if remarks.size == 2 { "both" } else { "all" }
   reason = match conflict.fault {

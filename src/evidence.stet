@@ -72,7 +72,7 @@ pub fn show_citations(
   move = cards.show(list.size, selected, edit scroll, (at, width) => card(story, list[at], width))
   if move is some(wanted) { selected = wanted.from(selected, list.size) }
   chosen = list[selected].clue
-  has_passage = story.interview.record_at(chosen) is none
+  has_passage = chosen < story.interview.remarks.size
   if has_passage and ui.is_pressed(:enter, help: "go to passage") { chosen } else { none }
 }
 
@@ -81,6 +81,7 @@ fn card(story: Story, citation: Citation, width: Size) -> List<Row> {
   if citation.heading is some(heading) { rows += tui.wrap([heading], width) }
   rows + match story.interview.record_at(citation.clue) {
     some(record) => record_rows(record, width)
+    none if story.interview.clue_at(citation.clue).is_cutoff => year_rows(story, width)
     none => remark_rows(story, citation, width)
   }
 }
@@ -89,6 +90,11 @@ fn card(story: Story, citation: Citation, width: Size) -> List<Row> {
 fn record_rows(record: Record, width: Size) -> List<Row> {
   tui.wrap([run("Record ", agreed), run(record.wording, strong)], width)
     + tui.wrap([run("Source: {record.source}", agreed)], width)
+}
+
+fn year_rows(story: Story, width: Size) -> List<Row> {
+  held = story.interview.held else panic("a cutoff comes from the interview's year")
+  tui.wrap([run("Interviewed in {held.year}", agreed)], width)
 }
 
 fn remark_rows(story: Story, citation: Citation, width: Size) -> List<Row> {

@@ -2,7 +2,9 @@
 // end only at LF, but an editor shows other breaks just the same.
 import unicode
 
-const keywords = ["@title", "@event", "@about", "@clue", "@aside", "@record", "@note"]
+const keywords = [
+  "@title", "@interviewed", "@event", "@about", "@clue", "@aside", "@record", "@note",
+]
 
 // Says what's hidden in the line, if anything is, and how to put it right.
 pub fn problem_in(line: Str) -> Text? {

@@ -19,8 +19,12 @@ pub data Remark { clue: Clue, passage: Size, wording: Text, quote: Text?, aside:
 // A clue from a document, which belongs to no passage.
 pub data Record { clue: Clue, wording: Text, source: Text, line_number: Size } where clue.is_record
 
+// When the interview was held.
+pub data Held { year: Int, line_number: Size }
+
 pub data Interview {
   title: Text? = none,
+  held: Held? = none,
   event_names: List<Text> = [],
   event_titles: List<Text> = [],
   passages: List<Passage> = [],
@@ -28,8 +32,21 @@ pub data Interview {
   records: List<Record> = [],
 }
 
-// Clues are known by their positions, which count the remarks and then the records.
-pub fn Interview.clue_at(self, at: Size) -> Clue { @record_at(at)?.clue else @remarks[at].clue }
+// Returns the records' clues, and then a cutoff for each event if the interview's year is given.
+pub fn Interview.facts(self) -> List<Clue> {
+  documented = @records.map(record => record.clue)
+  held = @held else return documented
+  documented + List.filled_by(@event_names.size, event => Clue.cutoff(event, held.year))
+}
+
+// Clues are known by their positions, which count the remarks and then the facts.
+pub fn Interview.clue_at(self, at: Size) -> Clue {
+  if @held is some(held) and Size.of(at - @remarks.size - @records.size) is some(event) {
+    return Clue.cutoff(event, held.year)
+  }
+
+  @record_at(at)?.clue else @remarks[at].clue
+}
 
 pub fn Interview.record_at(self, at: Size) -> read Record? { @records.get(at - @remarks.size) }
 
@@ -85,15 +102,26 @@ fn hidden_in(text: Str) -> List<Mistake> {
 
 // Returns a mistake for each of one set of records that clash, if any do.
 fn clash_in(read: Interview) -> List<Mistake> {
-  clues = read.records.map(record => record.clue)
-  _ = conflicts.overruled(read.event_names.size, clues) catch clash {
-    return clash.records.map(at => Mistake {
-      line_number: read.records[at].line_number,
-      message: "this is one of a set of records that can't all be right",
-    })
+  _ = conflicts.overruled(read.event_names.size, read.facts()) catch clash {
+    return clash.records.map(at => clashing(read, at))
   }
 
   []
+}
+
+fn clashing(read: Interview, fact: Size) -> Mistake {
+  if fact >= read.records.size and read.held is some(held) {
+    name = read.event_names[fact - read.records.size]
+    return Mistake {
+      line_number: held.line_number,
+      message: "the records put {name} after the interview",
+    }
+  }
+
+  Mistake {
+    line_number: read.records[fact].line_number,
+    message: "this is one of a set of records that can't all be right",
+  }
 }
 
 fn paragraphs_in(text: Str) -> List<Paragraph> {
@@ -103,7 +131,11 @@ fn paragraphs_in(text: Str) -> List<Paragraph> {
   paragraphs.split(lines_in(text).map(line => copy line))
 }
 
-type Parser { interview: Interview = Interview {}, events_by_name: Map<Text, Size> = Map() }
+type Parser {
+  interview: Interview = Interview {},
+  events_by_name: Map<Text, Size> = Map(),
+  has_year_tag: Bool = false,
+}
 
 fn mistake_in(tag: Tag, message: Str) -> Mistake {
   Mistake { line_number: tag.line_number, message }
@@ -186,6 +218,7 @@ fn Parser.apply(edit self, tag: Tag, paragraph: Paragraph, passage: Size?) {
     "@event" | "@note" => {}
     "@title" if @interview.title is none => @interview.title = rest
     "@title" => fail mistake_in(tag, "there's already a title")
+    "@interviewed" => @set_year(tag, rest)
     "@about" if passage is some(at) => @add_subjects(tag, rest, at)
     "@clue" if passage is some(at) => @add_remark(tag, rest, at, reason_below(tag, paragraph))
     "@about" | "@clue" =>
@@ -194,9 +227,16 @@ fn Parser.apply(edit self, tag: Tag, paragraph: Paragraph, passage: Size?) {
     "@record" => @add_record(tag, rest)
     else => fail mistake_in(
       tag,
-      "{keyword} isn't @title, @event, @about, @clue, @aside, @record or @note",
+      "{keyword} isn't @title, @interviewed, @event, @about, @clue, @aside, @record or @note",
     )
   }
+}
+
+fn Parser.set_year(edit self, tag: Tag, text: Str) {
+  if @has_year_tag { fail mistake_in(tag, "there's already an @interviewed") }
+  @has_year_tag = true
+  year = phrase.year(text) else fail mistake_in(tag, "@interviewed needs one year, such as 1985")
+  @interview.held = Held { year, line_number: tag.line_number }
 }
 
 // Returns the reason that an @aside on the next line gives, if there is one.

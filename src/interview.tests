@@ -88,6 +88,7 @@ const indents = [" ", "\t", "  \t ", "\u{a0}", "\u{3000}", "\u{2003} ", "\u{200b
 
 const tags = [
   "@title I",
+  "@interviewed 1985",
   "@event b",
   "@about\ta",
   "@clue a in 1950",
@@ -142,7 +143,10 @@ test "each kind of mistake is reported with its line" {
     ("@event flood", "there's already an event named flood"),
     ("@event 1950", "an event needs a name that isn't a number, and has no comma or quote"),
     ("@event", "an event needs a name that isn't a number, and has no comma or quote"),
-    ("@abuot flood", "@abuot isn't @title, @event, @about, @clue, @aside, @record or @note"),
+    (
+      "@abuot flood",
+      "@abuot isn't @title, @interviewed, @event, @about, @clue, @aside, @record or @note",
+    ),
     ("@about", "@about needs the name of an event"),
     ("@about fire", "no @event is named fire"),
     ("@clue flood at age 9", "no @event is named birth"),
@@ -163,6 +167,7 @@ test "each kind of mistake is reported with its line" {
 test "any tag with text after a break is one mistake, among the file's others" {
   tag = each(
     "@title Ida",
+    "@interviewed 1985",
     "@event b",
     "@about a",
     "@clue a in 1950",
@@ -283,4 +288,28 @@ test "records that put an event before itself are refused, among the file's othe
       "4: a record has to end with its source, in quotes",
       "5: this is one of a set of records that can't all be right",
     ]
+}
+
+test "@interviewed can stand anywhere, and changes no passage" {
+  var lines: List<Text> = ["@event birth", "", "Well.", "Yes.", "", "@event sale"]
+  at = each(0..=6)
+  lines.insert(at, "@interviewed\t1985 ")
+  interview = parse(lines.join("\n"))
+  expect interview.passages == [Passage { words: "Well.\nYes." }] and interview.remarks.is_empty()
+  expect interview.held == Held { year: 1985, line_number: at + 1 }
+  expect interview.facts() == [Clue.cutoff(0, 1985), Clue.cutoff(1, 1985)]
+}
+
+test "@interviewed takes just one year, and a second is a mistake even if the first is" {
+  year =
+    each("", "85", "19850", "1980s", "1985-1985", "in 1985", "1985 1986", "+985", `1985 "Tape"`)
+  expect mistakes_in("@interviewed {year}\n@interviewed 1985")
+    == ["1: @interviewed needs one year, such as 1985", "2: there's already an @interviewed"]
+}
+
+test "records that put an event after the interview are refused, with its line too" {
+  expect mistakes_in("@event sale\n@interviewed 1985\n@record sale after 1985 \"Deed\"") == [
+    "2: the records put sale after the interview",
+    "3: this is one of a set of records that can't all be right",
+  ]
 }

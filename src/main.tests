@@ -98,3 +98,15 @@ test "records that clash are refused, with just their lines" {
     and Log.lines[0].contains("line 2: ")
     and Log.lines[1].contains("line 4: ")
 }
+
+test "a mistaken @interviewed is refused, with its line" {
+  lines = each(
+    "\n@interviewed",
+    "\n@interviewed 85",
+    "\n@interviewed 1984-1985",
+    "@interviewed 1985\n@interviewed 1985",
+    "\n @interviewed 1985",
+  )
+  expect run_on(six_lines + lines) == 1
+  expect Log.lines.size == 1 and Log.lines[0].contains("line 8: ")
+}

@@ -81,7 +81,7 @@ fn range_of(word: Str, number: fn(Str) -> Int?) -> Span? {
 }
 
 // A year has four digits, so that "52" isn't taken for the first century.
-fn year(word: Str) -> Int? {
+pub fn year(word: Str) -> Int? {
   if word.size == 4 { digits(word) } else { none }
 }
 

@@ -11,7 +11,7 @@ import ./meaning {
 }
 import ./versions
 
-// `clues` are the remarks' and then the records'. A settled remark's says nothing.
+// `clues` are the remarks' and then the facts. A settled remark's says nothing.
 pub data Settlement { clues: List<Clue>, overruled: Overruled }
 
 pub fn settle(source: Interview) -> Settlement {
@@ -23,7 +23,7 @@ pub fn settle(source: Interview) -> Settlement {
     remark.clue.silenced()
   })
 
-  clues = told + source.records.map(record => record.clue)
+  clues = told + source.facts()
   overruled = conflicts.overruled(source.event_names.size, clues) catch _ {
     panic("records that clash are refused when they're read")
   }

@@ -741,3 +741,52 @@ test "a long source or reason can be read whole at 80 by 24, wherever it's liste
   seen = terminal.read_on("j")
   expect words.all(word => seen.contains(word))
 }
+
+const interviewed = "@interviewed 1985\n"
+
+fn interviewed_sample() -> Text {
+  sample.replace("kitchen table\n", "kitchen table\n{interviewed}")
+}
+
+test "the interview's year ends an open range, and is in just the support that needs it" {
+  text = interviewed_sample()
+  chart = screen_after("Gk", text)
+  expect chart.contains("Going back, 1978–1985") and not chart.contains("▶")
+  expect screen_after("Gk").contains("▶")
+
+  expect small_page("Gkw", text).contains(
+    each(
+      "Support for 1978–1985 ¶17 back at least 10 years after strike",
+      "what Mother sang. ¶2 strike in 1968",
+      "for a week. Interviewed in 1985",
+    )
+  )
+  strike = whole_page("jw", text)
+  expect strike == whole_page("jw", sample) and strike.contains("Support for 1968 ¶2")
+}
+
+test "Enter on the interview's year does nothing, and it doesn't look like speech" {
+  var terminal = open(interviewed_sample(), (80, 24))
+  before = terminal.press("GkwG")
+  expect before.text().contains("▌ Interviewed in 1985")
+  expect terminal.press("\r").text() == before.text()
+    and not before.text().contains("go to passage")
+  speech = before.runs().flat_map(row => row.filter(piece => piece.style == tui.Style {}))
+  expect not speech.any(piece => piece.text.contains("1985"))
+}
+
+test "the interview's year can be the file's last line" {
+  text = telling("shop trip farm", ["shop in 1980s", "trip after 1984", "farm before 1940"])
+    + "{each("", "\n")}{interviewed}"
+  expect small_page("e", text)
+    .contains(each("shop, 1980–1985 Told", "trip, 1985 Told", "farm, up to 1939 Told"))
+  expect small_page("Gw", text).contains("Support for up to 1939 ¶3 farm before 1940 Hm. ╰")
+  expect passages_as_lived(text) == [3, 1, 2]
+}
+
+test "the interview's year overrules a remark that puts an event after it" {
+  text = interviewed + telling("trip", ["trip in 1986", "trip after 1979"])
+  screen = small_page(each("s", "sj\r"), text)
+  expect screen.contains("no conflicts · 1 settled") and screen.contains("trip, 1980–1985")
+  expect screen.contains("¶1 trip in 1986 overruled Hm. Interviewed in 1985")
+}
