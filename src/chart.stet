@@ -5,7 +5,7 @@ import ./app { App }
 import ./dating { Date }
 import ./span { Span }
 import ./story { Era }
-import ./wording { agreed, date_run, disputed, muted, passage_label, run, strong }
+import ./wording { agreed, date_run, disputed, muted, passage_label, run, strong, undated_run }
 
 const axis_rows = 2
 const columns_per_tick = 7
@@ -64,7 +64,7 @@ fn draw(edit frame: Frame, app: App, top: Size, end: Size) {
     )
 
     event = stop.event else {
-      frame.put_row(left, row, [date_run(:undated)])
+      frame.put_row(left, row, [undated_run()])
       continue
     }
 

@@ -88,7 +88,7 @@ test "at any scale, a bar has the columns of its years and no others" (seed: u64
     + "@clue era in 1900-{1899 + year_count}"
   app = App.open(Story(interview.parse(text))) else panic("it has no passages")
   date = app.story.dates[0]
-  if date is :undated | :any_year(_) { return }
+  if date is :undated(_) | :any_year(_) { return }
 
   // The label takes four columns, and there's one at each side for an open end.
   var frame = Frame.new((width + 6, 3))

@@ -74,6 +74,11 @@ pub fn remarks_in(clues: [Clue]) -> List<Size> {
   List.filled_by(clues.size, at => Size(at)).filter(at => not clues[at].is_record)
 }
 
+// Returns the years that an event would have if nothing were said of it.
+pub fn any_time(clues: [Clue], event: Size) -> Span {
+  clues.first_where(clue => clue.is_cutoff and clue.event == event)?.gap else Span {}
+}
+
 // One way that things might have happened: a year for each event.
 pub spec data Life { years: List<Int> }
 

@@ -5,8 +5,8 @@ part dating_proof
 import ./chains { pin_down }
 import ./clearing
 import ./clue {
-  Clue, Life, Selection, agree_without, allow_without, are_true_of, are_within, is_possible_without,
-  is_true_of, remarks_in,
+  Clue, Life, Selection, agree_without, allow_without, any_time, are_true_of, are_within,
+  is_possible_without, is_true_of, remarks_in,
 }
 import ./conflicts { Conflict, Findings, are_complete, break_all, is_real, the_rest_fit }
 import ./effort { Effort, TooTangled }
@@ -32,7 +32,7 @@ pub type Date =
   | agreed(Version)     // No conflict makes any difference to its years.
   | disputed(Versions)  // Its years rest on memories that conflict.
   | any_year(Versions)  // Some side rules out a year, but between them they allow every one.
-  | undated             // No reading rules out a year.
+  | undated(Span)       // No reading rules out a year, unless it's after the interview.
   | tangled             // There were too many conflicts to work through.
 
 pub type Versions = List<Version> where it.size > 0
@@ -41,14 +41,14 @@ pub fn Date.versions(self) -> List<Version> {
   match self {
     :agreed(version) => [version]
     :disputed(versions) | :any_year(versions) => versions
-    :undated | :tangled => []
+    :undated(_) | :tangled => []
   }
 }
 
 // Returns the years, earliest first, or nothing if it could be any, or is too tangled.
 pub fn Date.years(self) -> List<Span> {
   claim every year: Int {
-    any_has(result, year) == (self is not :undated | :any_year(_) and @allows(year))
+    any_has(result, year) == (self is not :undated(_) | :any_year(_) and @allows(year))
   }
 
   if self is :any_year(_) { [] } else { years_in(@versions()) }
@@ -222,11 +222,12 @@ fn dates_of(group: Group, findings: Findings, steps: Size) -> List<Date> {
     // A hard event can have more than an equal share, but none gets less.
     share = max(steps_left / 4, steps / group.events.size)
     var effort = Effort(share)
+    all_years = any_time(group.clues, event)
     date = {
-      versions = search.versions(event, edit effort)
+      versions = search.versions(event, all_years, edit effort)
       proof versions_are_exact(versions, rivals, group.clues, group.events.size, event)
       firmest = if on_record[event].years == agreed[event].years { on_record } else { agreed }
-      date_from(group, versions, Version(firmest, group.clues, event))
+      date_from(group, versions, Version(firmest, group.clues, event), all_years)
     } catch TooTangled(_) {
       :tangled
     }
@@ -262,7 +263,7 @@ fn date_on_record(group: Group, on_record: [Range], event: Size) -> Date {
   :agreed(with_sources(group, Version(on_record, group.clues, event)))
 }
 
-fn date_from(group: Group, versions: [Version], agreed: Version) -> Date {
+fn date_from(group: Group, versions: [Version], agreed: Version, all_years: Span) -> Date {
   claim result is not :tangled
     and every year: Int { result.allows(year) == any_allows(versions, year) }
   claim every version in result.listed() {
@@ -271,8 +272,9 @@ fn date_from(group: Group, versions: [Version], agreed: Version) -> Date {
 
   years = years_in(versions)
   sides = versions.map(version => with_sources(group, version))
-  if years == [Span {}] {
-    return if sides.all(side => side.years.is_unbounded()) { :undated } else { :any_year(sides) }
+  if years == [all_years] {
+    if sides.all(side => side.years == all_years) { return :undated(all_years) }
+    return :any_year(sides)
   }
 
   if years == [agreed.years] { return :agreed(with_sources(group, agreed)) }

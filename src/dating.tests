@@ -1,8 +1,8 @@
 import random
 import ./model { is_in }
 import ./samples {
-  Drawn, dated, documented, earlier, named, random_clues, recorded, remembered, renumbered,
-  small_interview, thicket, vague_clues, years_after,
+  Drawn, dated, documented, earlier, held_in, named, random_clues, recorded, remembered, renumbered,
+  small_interview, thicket, vague_clues, with_year, years_after,
 }
 import ./span { Span, merged }
 
@@ -44,7 +44,7 @@ test "a record is never the mistaken one, and is the only support if it's enough
 test "remarks that would rule out a year don't, if the records keep them apart" {
   circle = [earlier(0, 1), earlier(1, 2), recorded(earlier(2, 0))]
   var clues = circle[..] + [Clue { event: 0, gap: Span { first: 1950 } }]
-  expect date_events(named(5), clues).dates[1..3] is [:any_year(_), :undated]
+  expect date_events(named(5), clues).dates[1..3] is [:any_year(_), :undated(_)]
 
   // This is a longer way to give event 2 a first year.
   clues += [years_after(3, 0, 4), years_after(2, 0, 3), earlier(5, 4), earlier(4, 5)]
@@ -141,7 +141,7 @@ test "the years are those that trying every life gives" (seed: u64) {
   allowed = model_years(clues)
   for event, date in date_events(named(3), clues).dates {
     for year in -checked_years..=checked_years {
-      is_shown = date is :undated or date.versions().any(version => is_in(version.years, year))
+      is_shown = date is :undated(_) or date.versions().any(version => is_in(version.years, year))
       expect is_shown == allowed.has((event, year))
     }
   }
@@ -168,10 +168,41 @@ test "with records too, all is as trying every set that keeps them gives" (seed:
   }
 }
 
+test "with the interview's year too, all is as trying every set gives" (seed: u64) {
+  Drawn { event_count, clues } = small_interview(seed)
+  for drawn in [
+    clues,
+    vague_clues(seed, 3, 7),
+    vague_clues(seed, 6, 10),
+    random_clues(seed, 4, 9),
+  ] {
+    for known in [drawn, documented(seed, event_count, drawn)] {
+      check_against_every_set(event_count, with_year(seed, event_count, known))
+    }
+  }
+}
+
+test "a side that only rules out the interview's own year is found, among 2^40 readings" {
+  var clues: List<Clue> = [dated(0, 1931), Clue { event: 41, anchor: 0, gap: Span { last: 55 } }]
+  for age in 1..=40 { clues += [years_after(age, age, 0), dated(age, 1930 + age)] }
+  clues += held_in(1985, 42)
+  expect date_events(named(42), clues).dates[41] == :undated(Span { last: 1985 })
+
+  date = date_events(named(42), clues + [years_after(40, 41, 0)]).dates[41]
+  expect date is :any_year(sides) and sides.any(side => side.years == Span { last: 1984 })
+}
+
+// Any cutoffs come last, and the model takes the first for them all.
 fn check_against_every_set(event_count: Size, clues: [Clue]) {
-  (dating, sets) = (date_events(named(event_count), clues), model.sets_of(event_count, clues))
+  cutoff = clues.count(clue => not clue.is_cutoff)
+  all_years = clues.get(cutoff)?.gap else Span {}
+  dating = date_events(named(event_count), clues)
+  sets = model.sets_of(event_count, clues.first_items(cutoff + 1))
   expect dating.has_every_conflict
-  expect dating.conflicts.map(conflict => conflict.clues).sorted() == sets.conflicts.sorted()
+  if cutoff == clues.size {
+    expect dating.conflicts.map(conflict => conflict.clues).sorted() == sets.conflicts.sorted()
+  }
+
   for at, clue in clues {
     is_in_conflict = dating.conflicts.any(conflict => conflict.clues.has(at))
     expect clue.is_record or is_in_conflict == sets.readings.any(kept => not kept.has(at))
@@ -184,16 +215,18 @@ fn check_against_every_set(event_count: Size, clues: [Clue]) {
   undisputed = model.years_by_only(event_count, clues, firm)
   for event, date in dating.dates {
     (allowed, shown) = (by_reading.map(spans => spans[event]), date.years())
-    years = model.telling_years(allowed + shown + [undisputed[event]])
+    years = model.telling_years(allowed + shown + [undisputed[event], all_years])
+      .filter(year => is_in(all_years, year))
     possible = years.filter(year => allowed.any(span => is_in(span, year)))
     sides = date.versions().map(version => version.years)
     expect sides.all(side => allowed.has(side) or date is :agreed(_))
-    expect (date is :undated) == allowed.all(span => span == Span {})
+    expect (date is :undated(_)) == allowed.all(span => span == all_years)
     if possible == years {
       // It has no bar, but if any reading has a first year, or a last, then so has a side.
-      expect shown.is_empty() and date is :any_year(_) | :undated
+      expect shown.is_empty() and date is :any_year(_) | :undated(_)
       expect sides.all(side => side.first is none) == allowed.all(span => span.first is none)
-      expect sides.all(side => side.last is none) == allowed.all(span => span.last is none)
+      expect sides.all(side => side.last == all_years.last)
+        == allowed.all(span => span.last == all_years.last)
       continue
     }
 
@@ -276,6 +309,7 @@ test "a search that runs out of steps gives each event its exact date or none" (
   _ = shortfalls_at_any_patience(4, vague_clues(seed, 4, 8))
   _ = shortfalls_at_any_patience(event_count, documented(seed, event_count, clues))
   _ = shortfalls_at_any_patience(5, documented(seed, 5, vague_clues(seed, 5, 10)))
+  _ = shortfalls_at_any_patience(5, with_year(seed, 5, vague_clues(seed, 5, 10)))
 }
 
 test "the drawn interviews do run out of steps part of the way through, in each search" {

@@ -5,11 +5,13 @@ pub spec fn Date.listed(self) -> [Version] {
   match self {
     :agreed(version) => [version]
     :disputed(versions) | :any_year(versions) => versions
-    :undated | :tangled => []
+    :undated(_) | :tangled => []
   }
 }
 
-pub spec fn Date.allows(self, year: Int) -> Bool { self is :undated or any_allows(@listed(), year) }
+pub spec fn Date.allows(self, year: Int) -> Bool {
+  if self is :undated(years) { years.has(year) } else { any_allows(@listed(), year) }
+}
 
 pub spec fn Date.is_exact(self, clues: [Clue], event_count: Int, event: Int) -> Bool {
   self is :tangled or every year: Int {

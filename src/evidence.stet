@@ -5,6 +5,7 @@ import ./cards { Row, Scroll, add_mark }
 import ./dating { Date }
 import ./episodes
 import ./interview { Record }
+import ./span { Span }
 import ./story { Story }
 import ./transcript
 import ./wording { agreed, disputed, muted, passage_label, run, settled, span_text, strong }
@@ -27,14 +28,15 @@ table explanation(date: Date) -> Str {
   :agreed(_)   => "Each remark leads on to the next, until one names a year."
   :disputed(_) => "Memories disagree, so these are the years that any side allows."
   :any_year(_) => "Memories disagree, and what one side rules out, another allows."
-  :undated     => "The clues rule out no year."
+  :undated(_)  => "The clues rule out no year."
   :tangled     => how_to_settle
 }
 
 pub fn citations(story: Story, event: Size) -> List<Citation> {
   date = story.dates[event]
   style = if date is :disputed(_) { disputed } else { agreed }
-  cited = date.versions().flat_map(
+  sides = date.versions().filter(side => side.years != Span { last: story.interview.held?.year })
+  cited = sides.flat_map(
     version => section(run("Support for {span_text(version.years)}", style), version.support)
   )
   used = Set.of(cited.map(citation => citation.clue))

@@ -1,6 +1,6 @@
 // Finds the loops of clues that don't add up. These are the simple negative cycles of a graph whose
 // nodes are the events, with one more for the calendar.
-part leads, leads_proof, loops_proof, overruling, overruling_proof, walk_proof
+part earlier, leads, leads_proof, loops_proof, overruling, overruling_proof, walk_proof
 
 import ./clue {
   Clue, Life, Selection, agree_without, allow_without, are_true_of, are_within, is_true_of,
@@ -232,6 +232,10 @@ type Walk {
   undo: List<(Size, Int)> = [],
 }
 
+fn Walk.new(node_count: Size) -> Walk {
+  Walk { place_in_path: List.filled(node_count, none), total_to_beat: List.filled(node_count, 0) }
+}
+
 fn Walk.enter(edit self, node: Size, total: Int) {
   @place_in_path[node] = @path.size
   @path.push(Visit {
@@ -358,11 +362,7 @@ fn walk_from(start: Size, edges_from: [List<Edge>], edit found: Loops, edit effo
     }
   }
 
-  var walk = Walk {
-    place_in_path: List.filled(edges_from.size, none),
-    total_to_beat: List.filled(edges_from.size, 0),
-  }
-
+  var walk = Walk(edges_from.size)
   walk.enter(start, 0)
   while walk.path.last() is some(visit) {
     invariant walk.path.size == 0 or walk.is_valid(edges_from)

@@ -11,6 +11,11 @@ pub fn years_by(event_count: Size, clues: [Clue]) -> List<Span>? {
   (calendar, size) = (event_count, event_count + 1)
   var most = List.filled(size * size, no_limit)
   for clue in clues {
+    // Here the interview's year is just one clue, which holds for every event.
+    if clue.is_cutoff and clue.gap.last is some(year) {
+      for at in calendar * size..calendar * size + event_count { most[at] = min(most[at], year) }
+    }
+
     (a, b) = (clue.anchor else calendar, clue.event)
     if clue.gap.last is some(last) { most[a * size + b] = min(most[a * size + b], last) }
     if clue.gap.first is some(first) { most[b * size + a] = min(most[b * size + a], -first) }

@@ -143,3 +143,26 @@ pub fn documented(seed: u64, event_count: Size, clues: [Clue]) -> List<Clue> {
   records = mixed.filter(clue => clue.is_record)
   mixed.filter(clue => model.fit_together(event_count, records + [clue]))
 }
+
+// Returns the cutoffs for an interview in this year.
+pub fn held_in(year: Int, event_count: Size) -> List<Clue> {
+  List.filled_by(event_count, event => Clue.cutoff(event, year))
+}
+
+// Draws a year for the interview, close enough to one that a clue names to matter.
+pub fn year_near(seed: u64, clues: [Clue]) -> Int {
+  years = clues.filter(clue => clue.anchor is none).filter_map(clue => clue.gap.first)
+  (years.max() else 0) + Int(seed / 7 % 4) - 1
+}
+
+// Ends the clues with cutoffs, and leaves out any that the interview's year and the records rule
+// out.
+pub fn with_year(seed: u64, event_count: Size, clues: [Clue]) -> List<Clue> {
+  cutoffs = held_in(year_near(seed, clues), event_count)
+  var facts = copy cutoffs[..1]
+  for clue in clues {
+    if clue.is_record and model.fit_together(event_count, facts + [clue]) { facts.push(clue) }
+  }
+
+  clues.filter(clue => model.fit_together(event_count, facts + [clue])) + cutoffs
+}

@@ -181,7 +181,7 @@ pub fn Story.tellings(self, event: Size) -> List<Size> {
 pub spec fn has_years(stop: Stop, dates: [Date]) -> Bool {
   stop.event is some(event)
     and event < dates.size
-    and dates[event] is not :any_year(_) | :undated | :tangled
+    and dates[event] is not :any_year(_) | :undated(_) | :tangled
 }
 
 pub fn Story.is_dated(self, stop: Stop) -> Bool {

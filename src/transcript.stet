@@ -5,7 +5,7 @@ import ./app { App }
 import ./cards { Row, Scroll, add_mark }
 import ./quotes
 import ./story { Story }
-import ./wording { date_run, disputed, muted, passage_label, run, settled, strong }
+import ./wording { date_run, disputed, muted, passage_label, run, settled, strong, undated_run }
 
 // In told order there's a card for each passage. In lived order there's one for each stop, so a
 // passage that tells of two events is found at both.
@@ -39,7 +39,7 @@ fn card(app: App, at: Size, width: Size) -> List<Row> {
   remarks = story.remarks_where(remark => remark.passage == passage)
 
   var heading: List<Run> = [run("{passage_label(passage)} ", muted)]
-  if events.is_empty() { heading.push(date_run(:undated)) }
+  if events.is_empty() { heading.push(undated_run()) }
   for place, event in events {
     if place > 0 { heading.push(run(" · ", muted)) }
     style = if app.stop().event == event { strong } else { muted }

@@ -12,6 +12,7 @@ import ./clue {
 }
 import ./conflicts { Conflict, are_complete, the_rest_fit }
 import ./effort { Effort }
+import ./loops
 import ./ranges { Range, are_traced, include }
 import ./reading { Rivalries, answers, settles }
 import ./span { End, Span, any_has, merged }
@@ -43,7 +44,8 @@ pub type Search {
   known: Map<List<Size>, List<Range>> = Map(),
   // The same for one or two readings, which between them give an event each end that any does.
   bounding: Map<List<Size>, List<Range>> = Map(),
-  // The ends for which records got in the way of that, so that each event needs its own reading.
+  // The ends at which records or cutoffs get in the way of that, so each event needs its own
+  // reading.
   awkward_ends: List<End> = [],
 }
   claim are_within(@clues, @event_count)
@@ -69,8 +71,13 @@ pub fn Search.new(event_count: Size, clues: [Clue], conflicts: [Conflict]) -> Se
 data Question { years: Span = Span {}, kept: List<Size> = [], unwanted: List<Size> = [] }
 
 // Returns enough versions to account for every year that any reading allows, earliest first. If any
-// reading rules out a year, so does one of these.
-pub fn Search.versions(edit self, event: Size, edit effort: Effort) -> List<Version> {
+// reading rules out one of `all_years`, which end at the interview, so does one of these.
+pub fn Search.versions(
+  edit self,
+  event: Size,
+  all_years: Span,
+  edit effort: Effort,
+) -> List<Version> {
   claim identical(self, Search {
     ..old self,
     known: @known,
@@ -87,14 +94,15 @@ pub fn Search.versions(edit self, event: Size, edit effort: Effort) -> List<Vers
   claim if succeeds {
     every reading: Selection {
       every year: Int {
-        if is_allowed_by(reading, @clues, @rivalries.conflicts, @event_count, event, year) {
+        if all_years.has(year)
+            and is_allowed_by(reading, @clues, @rivalries.conflicts, @event_count, event, year) {
           any_allows(result, year)
         }
       }
     }
   }
 
-  var versions = List<Version>(), questions: List<Question> = [Question {}]
+  var versions = List<Version>(), questions: List<Question> = [Question { years: all_years }]
   while questions.pop() is some(question) {
     invariant identical(self, Search {
       ..old self,
@@ -105,7 +113,7 @@ pub fn Search.versions(edit self, event: Size, edit effort: Effort) -> List<Vers
 
     invariant are_from_readings(versions, @clues, @rivalries.conflicts, @event_count, event)
     invariant accounts_for_all(
-      versions, questions, @clues, @rivalries.conflicts, @event_count, event,
+      versions, questions, @clues, @rivalries.conflicts, @event_count, event, all_years,
     )
 
     if is_covered(question.years, versions) { continue }
@@ -131,24 +139,32 @@ pub fn Search.versions(edit self, event: Size, edit effort: Effort) -> List<Vers
     questions += question.past(:last, found, @clues, event, @rivalries)
   }
 
-  // A version with no ends covers all of the others, but mustn't hide that memories disagree.
-  if not @rivalries.conflicts.is_empty() and versions.any(version => version.years.is_unbounded()) {
-    @add_bounded(edit versions, event, edit effort)
+  // A version with every year covers all of the others, but mustn't hide that memories disagree.
+  if not @rivalries.conflicts.is_empty() and versions.any(version => version.years == all_years) {
+    @add_bounded(edit versions, event, all_years, edit effort)
   }
 
   versions.sort_with((a, b) => b.years.starts_after(a.years))
   versions
 }
 
-// Adds a version with a first year, and one with a last, if any reading has them.
-fn Search.add_bounded(edit self, edit versions: List<Version>, event: Size, edit effort: Effort) {
+// Adds a version that starts after `all_years`, and one that ends before, if any reading has them.
+fn Search.add_bounded(
+  edit self,
+  edit versions: List<Version>,
+  event: Size,
+  all_years: Span,
+  edit effort: Effort,
+) {
   proved require are_from_readings(versions, @clues, @rivalries.conflicts, @event_count, event)
   claim identical(self, Search { ..old self, bounding: @bounding, awkward_ends: @awkward_ends })
   claim are_from_readings(versions, @clues, @rivalries.conflicts, @event_count, event)
   claim every version in old versions { versions.has(version) }
 
   if @bounding.is_empty() and @awkward_ends.is_empty() {
-    for end in End.all { @find_bounding(end) }
+    for end in End.all {
+      if all_years.at(end) is none { @find_bounding(end) } else { @awkward_ends.push(end) }
+    }
   }
 
   for left_out, found in @bounding {
@@ -160,8 +176,8 @@ fn Search.add_bounded(edit self, edit versions: List<Version>, event: Size, edit
   }
 
   for end in @awkward_ends {
-    if versions.any(known => known.years.at(end) is not none) { continue }
-    left_out = @reading_with_end(event, end, edit effort) else continue
+    if versions.any(known => known.years.at(end) != all_years.at(end)) { continue }
+    left_out = @reading_with_end(event, end, all_years, edit effort) else continue
     spec side = Selection { left_out }
     proof the_rest_fit(side, @rivalries.conflicts, @clues, @event_count)
     found = narrow_without(@event_count, @clues, left_out, edit effort)
@@ -183,7 +199,13 @@ fn Search.find_bounding(edit self, end: End) {
 }
 
 // Finds a reading with a chain that sets this end of an event's range, and returns what it lacks.
-fn Search.reading_with_end(self, event: Size, end: End, edit effort: Effort) -> List<Size>? {
+fn Search.reading_with_end(
+  self,
+  event: Size,
+  end: End,
+  all_years: Span,
+  edit effort: Effort,
+) -> List<Size>? {
   claim if succeeds and result is some(left_out) { settles(left_out, @rivalries.conflicts) }
 
   // Here a question asks for a chain that has `kept`, and lacks `unwanted`.
@@ -191,7 +213,13 @@ fn Search.reading_with_end(self, event: Size, end: End, edit effort: Effort) -> 
   while questions.pop() is some(question) {
     effort.spend(steps_to_chain_clue * (@clues.size + @rivalries.conflicts.size))
     rest = without(@clues, question.unwanted)
-    links = Set.of(chains.shortest(@event_count, rest, event, end) else continue)
+    chain = if end is :last and all_years.last is some(year) {
+      loops.chain_before(@event_count, rest, event, year, edit effort)
+    } else {
+      chains.shortest(@event_count, rest, event, end)
+    }
+
+    links = Set.of(chain else continue)
     obstacle = @rivalries.conflicts.first_where(conflict => conflict.clues.all(at => links.has(at)))
       else return reading.find(@rivalries, links.keys(), [], edit effort)
 

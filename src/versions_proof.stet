@@ -91,10 +91,12 @@ spec fn accounts_for_all(
   conflicts: [Conflict],
   event_count: Int,
   event: Int,
+  all_years: Span,
 ) -> Bool {
   every reading: Selection {
     every year: Int {
-      if is_allowed_by(reading, clues, conflicts, event_count, event, year) {
+      if all_years.has(year)
+          and is_allowed_by(reading, clues, conflicts, event_count, event, year) {
         any_allows(versions, year) or any_asks(questions, reading, year)
       }
     }

@@ -790,3 +790,35 @@ test "the interview's year overrules a remark that puts an event after it" {
   expect screen.contains("no conflicts · 1 settled") and screen.contains("trip, 1980–1985")
   expect screen.contains("¶1 trip in 1986 overruled Hm. Interviewed in 1985")
 }
+
+test "the interview's year changes no other date in the sample, and the fiddle is still undated" {
+  text = interviewed_sample()
+  expect whole_page("e", text) == whole_page("e", sample).replace("1978 onward", "1978–1985")
+  expect whole_page("c", text) == whole_page("c", sample)
+  expect screen_after("u", text).contains(
+    each("! 1 conflict", "▌ ¶8 The lost fiddle, undated", "¶8   The lost fiddle, undated")
+  )
+  expect whole_page("uw", text) == whole_page("uw", sample)
+}
+
+test "events that could be in any year up to the interview's are undated" {
+  text = interviewed
+    + telling("trip move wedding", ["trip in 1960", "trip after 1969", "move after wedding"])
+  expect small_page("e", text).contains(
+    each("! 1 conflict", "trip, 1960 or 1970–1985 (disputed)", "move, undated", "wedding, undated")
+  )
+  expect small_page("c", text)
+    .contains("─ ¶1 trip in 1960 ! conflict 1 Hm. ¶2 trip after 1969 ! conflict 1 Hm. ╰")
+  expect screen_after("u", text).contains("▌ ¶3 move, undated")
+}
+
+test "sides that allow every year up to the interview's give no date, but are still disputed" {
+  text = interviewed + telling("move barn", ["barn 2 years after move", "barn 2 years before move"])
+  screen = screen_after("u", text)
+  expect screen.contains("▌ ¶2 barn, any year (disputed)") and not screen.contains("▒")
+  why = small_page("w", text)
+  expect why.contains(
+    "Support for up to 1983 ¶2 barn 2 years before move ! conflict 1 Hm. Interviewed"
+  )
+  expect why.count("Support for") == 1
+}

@@ -23,13 +23,15 @@ pub fn span_text(span: Span) -> Text {
   }
 }
 
+pub fn undated_run() -> Run { run("undated", muted) }
+
 pub fn date_run(date: Date) -> Run {
   years = date.years().map(span_text).join(" or ")
   match date {
     :agreed(_) => run(years, agreed)
     :disputed(_) => run("{years} (disputed)", disputed)
     :any_year(_) => run("any year (disputed)", disputed)
-    :undated => run("undated", muted)
+    :undated(_) => undated_run()
     :tangled => run("too tangled to date", disputed)
   }
 }
