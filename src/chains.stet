@@ -1,7 +1,7 @@
 // Finds the clues behind a range. Each end has a chain of them, from the event to a calendar year.
 part chains_proof
 
-import ./clue { Clue, Life, are_true_of }
+import ./clue { Clue, Life, are_true_of, cutoffs_in }
 import ./ranges { Range, are_traced, gives }
 import ./span { End, Span }
 
@@ -14,7 +14,13 @@ pub fn support(found: [Range], clues: [Clue], event: Size) -> List<Size> {
 
   // A clue can only be spared if one chain could borrow more from the other.
   to_first = chain_reusing(found, clues, event, :first, chain(found, clues, event, :last))
-  to_last = chain_reusing(found, clues, event, :last, to_first)
+  var to_last = chain_reusing(found, clues, event, :last, to_first)
+
+  // To show one cutoff is to show them all, so then it can borrow any.
+  if to_last.any(at => clues[at].is_cutoff) {
+    to_last = chain_reusing(found, clues, event, :last, to_first + cutoffs_in(clues))
+  }
+
   Set.of(to_first + to_last).keys()
 }
 

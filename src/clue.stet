@@ -74,6 +74,10 @@ pub fn remarks_in(clues: [Clue]) -> List<Size> {
   List.filled_by(clues.size, at => Size(at)).filter(at => not clues[at].is_record)
 }
 
+pub fn cutoffs_in(clues: [Clue]) -> List<Size> {
+  List.filled_by(clues.size, at => Size(at)).filter(at => clues[at].is_cutoff)
+}
+
 // Returns the years that an event would have if nothing were said of it.
 pub fn any_time(clues: [Clue], event: Size) -> Span {
   clues.first_where(clue => clue.is_cutoff and clue.event == event)?.gap else Span {}

@@ -246,7 +246,8 @@ test "telling the clues in another order, or one of them twice, changes no years
 test "each version's support gives its years, and needs every one of its clues" (seed: u64) {
   lifelike = remembered(seed, 12, 30, Size(seed % 3))
   plain = [random_clues(seed, 5, 12), lifelike, vague_clues(seed, 4, 8)]
-  for clues in plain + plain.map(remarks => documented(seed, 12, remarks)) {
+  drawn = plain + plain.map(remarks => documented(seed, 12, remarks))
+  for clues in drawn + drawn.map(known => with_year(seed, 12, known)) {
     on_record = model.years_by(12, clues.filter(clue => clue.is_record)) else panic("they add up")
     for event, date in date_events(named(12), clues).dates {
       for version in date.versions() {
@@ -260,6 +261,14 @@ test "each version's support gives its years, and needs every one of its clues" 
       }
     }
   }
+}
+
+test "support has no clue that only leads to the interview's year, if the others reach it" {
+  (dated_event, other) = each((1, 2), (2, 1))
+  since = Clue { event: dated_event, gap: Span { first: 1970 } }
+  clues = [years_after(dated_event, 3, 0), since, years_after(other, 3, 0)] + held_in(1985, 3)
+  expect date_events(named(3), clues).dates[0]
+    == :agreed(Version { years: Span.between(1967, 1982), support: [0, 1, 3 + dated_event] })
 }
 
 // Returns the ways in which `hurried` fell short of `patient`, and checks that it says nothing
@@ -347,7 +356,8 @@ test "the order of telling and of declaring changes nothing, even if a search gi
   (names, remarks) = (named(18), two_groups(seed))
 
   // Some remarks say just what a record does.
-  clues = if each(false, true) { documented(seed, 18, remarks + remarks[..4]) } else { remarks }
+  known = documented(seed, 18, remarks + remarks[..4])
+  clues = each(remarks, known, with_year(seed, 18, known))
   var rng = random.new(seed), numbers = List.filled_by(18, event => Size(event))
   rng.shuffle(edit numbers)
   var redeclared = copy names, retold = clues.map(clue => renumbered(clue, numbers))

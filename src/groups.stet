@@ -115,13 +115,14 @@ fn roots_of(event_count: Size, clues: [Clue]) -> List<Size> {
 
 fn positions(count: Size) -> List<Size> { List.filled_by(count, at => Size(at)) }
 
-fn sort_key(clue: Clue) -> (Int, Int, Int, Int, Bool) {
+fn sort_key(clue: Clue) -> (Int, Int, Int, Int, Bool, Bool) {
   (
     clue.anchor else -1,
     clue.event,
     clue.gap.first else Int.min_value(),
     clue.gap.last else Int.max_value(),
     not clue.is_record,
+    clue.is_cutoff,
   )
 }
 

@@ -4,10 +4,10 @@ part of settling
 pub spec fn as_written(source: Interview) -> [Clue] {
   source.remarks.map(remark => remark.clue)
     + source.records.map(record => record.clue)
-    + cutoffs_in(source)
+    + cutoffs_of(source)
 }
 
-spec fn cutoffs_in(source: Interview) -> [Clue] {
+spec fn cutoffs_of(source: Interview) -> [Clue] {
   held = source.held else return []
   range_list(0, source.event_names.size).map(event => Clue.cutoff(event, held.year))
 }
