@@ -17,7 +17,18 @@ pub fn find_conflicts(event_count: Size, clues: [Clue], steps: Size) -> Findings
   }
 
   remarks = found.conflicts.map(conflict => conflict.without_records(clues))
-  Findings { conflicts: smallest(remarks).map(at => found.conflicts[at]), is_complete: true }
+  in_doubt = smallest(remarks).map(at => found.conflicts[at])
+
+  // A record is a bystander if it only leads from one event that's after the interview to another.
+  shown = in_doubt.map(conflict => with_cutoffs_alike(conflict, clues))
+  Findings { conflicts: smallest(shown).map(at => in_doubt[at]), is_complete: true }
+}
+
+// Gives every cutoff the same position, which is past the last clue.
+fn with_cutoffs_alike(conflict: Conflict, clues: [Clue]) -> Conflict {
+  others = conflict.clues.filter(at => not clues[at].is_cutoff)
+  if others.size == conflict.clues.size { return conflict }
+  Conflict { ..conflict, clues: others + [clues.size] }
 }
 
 // Positions of sets. Each of `wholes` has the first `depth` clues of each of `parts`.
@@ -67,8 +78,10 @@ fn pared_down(
   var pared = Set<Conflict>()
   for whole in found {
     var least = copy whole
-    for spared in whole.clues {
-      if clues[spared].is_record or not least.clues.has(spared) { continue }
+
+    // A cutoff can't be left out, but trying to finds the loop afresh, with no bystander.
+    for spared in whole.clues.filter(at => clues[at].is_cutoff or not clues[at].is_record) {
+      if not least.clues.has(spared) { continue }
       rest = least.clues.filter(at => at != spared and not clues[at].is_record)
       if in_years.loop_with(rest, clues, event_count) is some(smaller) {
         least = Conflict { clues: smaller.clues, fault: :misses_by(smaller.years) }

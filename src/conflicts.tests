@@ -2,7 +2,8 @@ import random
 import ./model
 import ./span { Span }
 import ./samples {
-  dated, earlier, random_clues, recorded, remembered, thicket, vague_clues, years_after,
+  dated, earlier, held_in, random_clues, recorded, remembered, thicket, vague_clues, year_near,
+  years_after,
 }
 
 fn all_conflicts(clues: [Clue]) -> List<Conflict> {
@@ -149,9 +150,17 @@ test "records clash, or overrule a remark, just if they must, and none is needle
   var rng = random.new(seed)
   for drawn in [random_clues(seed, 4, 12), vague_clues(seed, 5, 12), remembered(seed, 12, 50, 5)] {
     for odds in 2..=4 {
-      check_overruled(drawn.map(clue => if rng.below(odds) == 0 { recorded(clue) } else { clue }))
+      clues = drawn.map(clue => if rng.below(odds) == 0 { recorded(clue) } else { clue })
+      check_overruled(clues)
+      check_overruled(clues + held_in(year_near(seed, clues), 12))
     }
   }
+}
+
+test "a record isn't cited just for leading on from an event that's after the interview" {
+  records = [years_after(1, 0, 0), years_after(2, 3, 1), years_after(3, 1, 2)].map(recorded)
+  clues = [dated(0, 1984)] + records + held_in(1985, 4)
+  expect overruled(4, clues).get(0) == [1, 2, 6]
 }
 
 fn check_overruled(clues: [Clue]) {

@@ -199,10 +199,8 @@ fn check_against_every_set(event_count: Size, clues: [Clue]) {
   dating = date_events(named(event_count), clues)
   sets = model.sets_of(event_count, clues.first_items(cutoff + 1))
   expect dating.has_every_conflict
-  if cutoff == clues.size {
-    expect dating.conflicts.map(conflict => conflict.clues).sorted() == sets.conflicts.sorted()
-  }
-
+  expect dating.conflicts.map(conflict => conflict.clues.map(at => Size(min(at, cutoff)))).sorted()
+    == sets.conflicts.sorted()
   for at, clue in clues {
     is_in_conflict = dating.conflicts.any(conflict => conflict.clues.has(at))
     expect clue.is_record or is_in_conflict == sets.readings.any(kept => not kept.has(at))

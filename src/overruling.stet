@@ -80,12 +80,41 @@ fn loop_of(links: [Edge], clues: [Clue], event_count: Size) -> Loop {
   proved require every link in links { is_edge_of(link, clues, event_count) }
   claim are_at_odds(result.clues, clues, event_count)
   claim every at in result.clues {
-    any link in links { link.clue == at }
+    clues[at].is_record or any link in links { link.clue == at }
   }
 
-  members = links.map(link => link.clue).sorted()
-  proof links_are_at_odds(members, links, clues, event_count)
-  Loop { clues: members, years: -links.sum(link => link.most) }
+  needed = cut_short(links, clues, event_count) else copy links
+  members = needed.map(link => link.clue).sorted()
+  proof links_are_at_odds(members, needed, clues, event_count)
+  Loop { clues: members, years: -needed.sum(link => link.most) }
+}
+
+// A loop with a cutoff only needs to go as far as the first event that it puts after the interview.
+fn cut_short(links: [Edge], clues: [Clue], calendar: Size) -> List<Edge>? {
+  claim if result is some(needed) {
+    (every years: Years { not years.fit_each(needed) }) and every link in needed {
+      links.has(link) or (is_edge_of(link, clues, calendar) and clues[link.clue].is_record)
+    }
+  }
+
+  place = try links.find_where(link => clues[link.clue].is_cutoff)
+  year = links[place].most
+  var needed = List<Edge>(), node = calendar, earliest = 0
+  for link in links[place + 1..] + links[..place] {
+    invariant every years: Years {
+      if years.fit_each(needed) { years.at(node) - years.at(calendar) >= earliest }
+    }
+
+    if link.to != node { panic("a loop's links join up") }
+    needed.push(link)
+    (node, earliest) = (link.from, earliest - link.most)
+    if earliest > year {
+      cutoff = clues.find(Clue.cutoff(node, year)) else panic("every event has a cutoff")
+      return needed + [Edge { from: calendar, to: node, most: year, clue: cutoff }]
+    }
+  }
+
+  none
 }
 
 // Stops at the first edge that can't be kept, and returns a loop that it would close.
