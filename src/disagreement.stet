@@ -25,9 +25,13 @@ pub fn show(
   edit selected: Size,
   edit scroll: Scroll,
 ) -> Size? {
-  listed = dispute.remarks + dispute.records
+  var listed = dispute.remarks + dispute.records
+  listed.dedup_by(clue => story.interview.tag_of(clue))
   current = listed[selected]
-  involving = dispute.conflicts.filter(conflict => conflict.clues.has(current))
+  tag = story.interview.tag_of(current)
+  involving = dispute.conflicts.filter(
+    conflict => conflict.clues.any(clue => story.interview.tag_of(clue) == tag)
+  )
   smallest = involving.min_by(conflict => conflict.clues.size) else panic("it's in a conflict")
   var summary = describe(story, smallest)
   if involving.size > 1 {
@@ -62,9 +66,14 @@ fn describe(story: Story, conflict: Conflict) -> Text {
   }
 
   summary = "Remarks in {passages} can't {how_many} be right: {reason}."
-  records = conflict.clues.size - remarks.size
-  if records == 0 { return summary }
-  "{summary} That rests on {records.with_noun("record", "records")}."
+  records = conflict.clues.count(clue => story.interview.record_at(clue) is not none)
+  var grounds = List<Text>()
+  if records > 0 { grounds.push(records.with_noun("record", "records")) }
+  if conflict.clues.any(clue => story.interview.clue_at(clue).is_cutoff) {
+    grounds.push("the interview's year")
+  }
+
+  if grounds.is_empty() { summary } else { "{summary} That rests on {grounds.join(" and ")}." }
 }
 
 fn passages_of(story: Story, remarks: [Size], separator: Str) -> Text {

@@ -48,6 +48,9 @@ pub fn Interview.clue_at(self, at: Size) -> Clue {
   @record_at(at)?.clue else @remarks[at].clue
 }
 
+// Returns a number that two clues share just if they come from one tag, as the cutoffs do.
+pub fn Interview.tag_of(self, at: Size) -> Size { min(at, @remarks.size + @records.size) }
+
 pub fn Interview.record_at(self, at: Size) -> read Record? { @records.get(at - @remarks.size) }
 
 pub data Mistake { line_number: Size, message: Text }

@@ -1,7 +1,8 @@
 import random
 import ./model
 import ./samples {
-  dated, documented, earlier, named, recorded, remembered, small_interview, thicket, with_records,
+  dated, documented, earlier, held_in, named, recorded, remembered, small_interview, thicket,
+  with_records, year_near,
 }
 import ./span { Span }
 
@@ -216,7 +217,12 @@ test "the leads don't depend on the order of telling, even if the search gives u
 }
 
 fn clues_of(source: Interview) -> List<Clue> {
-  source.remarks.map(remark => remark.clue) + source.records.map(record => record.clue)
+  source.remarks.map(remark => remark.clue) + facts_of(source)
+}
+
+fn facts_of(source: Interview) -> List<Clue> {
+  records = source.records.map(record => record.clue)
+  if source.held is some(held) { records + held_in(held.year, 12) } else { records }
 }
 
 // Returns all that a story has worked out, with the clues themselves in place of their positions.
@@ -237,7 +243,7 @@ fn findings_in(story: Story) -> List<Text> {
   found
 }
 
-// Interviews of twelve events, with some records, and some remarks set aside.
+// Interviews of twelve events, with some remarks set aside, and perhaps records and a year.
 fn edited_interviews(seed: u64) -> List<Interview> {
   var rng = random.new(seed), found = List<Interview>()
   for clues in [
@@ -251,14 +257,15 @@ fn edited_interviews(seed: u64) -> List<Interview> {
     }
 
     found += [source, Interview { ..source, records: [] }]
+    source.held = interview.Held { year: year_near(seed, clues), line_number: 1 }
+    if model.fit_together(12, facts_of(source)) { found.push(source) }
   }
 
   found
 }
 
 fn model_counts(remark: Remark, source: Interview) -> Bool {
-  records = source.records.map(record => record.clue)
-  remark.aside is none and model.fit_together(12, records + [remark.clue])
+  remark.aside is none and model.fit_together(12, facts_of(source) + [remark.clue])
 }
 
 test "a settled remark counts as little as a deleted one, even if a search gives up" (seed: u64) {
@@ -281,7 +288,7 @@ test "just the remarks that don't count are listed, and leads agree with every r
     (story, clues) = (Story(source), clues_of(source))
     expect story.settled() == story.remarks_where(remark => not model_counts(remark, source))
 
-    records = List.filled_by(source.records.size, at => Size(source.remarks.size + at))
+    records = List.filled_by(facts_of(source).size, at => Size(source.remarks.size + at))
     for dispute in story.disputes {
       expect story.leads(dispute)
         == model_leads(12, clues, dispute.remarks + records).filter(at => not records.has(at))

@@ -150,8 +150,8 @@ test "a page goes to the furthest passage in sight, whatever each tells of" (see
 test "no keys break a screen of any size" (choices: List<u8>, columns: u8, rows: u8) {
   keys = "jkjk gGbonpuwcse?\r\x1b".char_list()
   settled = two_quarrels(1948) + "@clue flood in 1900\n@clue move in 1900\n@aside A slip"
-  var terminal =
-    open(if each(false, true) { settled[..] } else { sample }, (columns % 130, rows % 40))
+  text = each(sample, settled, "@interviewed 1949\n{settled}", too_late())
+  var terminal = open(text, (columns % 130, rows % 40))
   for choice in choices.first_items(40) { _ = terminal.press("{keys[choice % keys.size]}") }
 }
 
@@ -821,4 +821,33 @@ test "sides that allow every year up to the interview's give no date, but are st
     "Support for up to 1983 ¶2 barn 2 years before move ! conflict 1 Hm. Interviewed"
   )
   expect why.count("Support for") == 1
+}
+
+fn too_late() -> Text {
+  interviewed + telling("shop trip sale", [
+    "shop in 1984",
+    "trip 2 years after shop",
+    "sale 3 years after shop",
+  ])
+}
+
+test "a conflict lists the interview's year once, however many events it puts later" {
+  screen = small_page(each("cG", "cG\r"), too_late())
+  expect screen.contains(
+    "Remarks in ¶1, ¶3 can't both be right: they miss by 2 years. That rests on the interview's year. "
+      + "The selected record is in 2 such sets. The rest agree without one remark in ¶1."
+  )
+  expect screen.contains("¶3 sale 3 years after shop ! conflict 1 Hm. Interviewed in 1985 ╰")
+}
+
+test "a conflict can rest on a record and the interview's year" {
+  text = interviewed
+    + citing(["sale 1 year after trip", "move after sale"])
+    + telling("shop trip sale move", ["shop in 1984", "trip 1 year after shop"])
+  expect small_page("c", text).contains(
+    each(
+      "they miss by 1 year. That rests on 1 record and the interview's year. shop,",
+      "Hm. Record sale 1 year after trip Source: Deed Interviewed in 1985 ╰",
+    )
+  )
 }
