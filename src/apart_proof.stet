@@ -243,6 +243,24 @@ proof fn whole_is_reading(group: Group, clues: [Clue], event_count: Size, own_ou
   }
 }
 
+pub proof fn whole_lacks_it(group: Group, clues: [Clue], event_count: Size, at: Int) {
+  require group.is_part_of(clues, event_count), records_fit(clues, event_count)
+  require 0 <= at < group.sources.size
+  claim if some_reading_lacks(group.clues, group.events.size, at) {
+    some_reading_lacks(clues, event_count, group.sources[at])
+  }
+
+  prove every own: Selection {
+    if is_reading(own.left_out, group.clues, group.events.size) and own.left_out.has(at) {
+      some_reading_lacks(clues, event_count, group.sources[at])
+    }
+  } by {
+    spec reading = Selection { left_out: group.whole_reading(own.left_out, clues, event_count) }
+    whole_is_reading(group, clues, event_count, own.left_out)
+    prove reading.left_out.has(group.sources[at])
+  }
+}
+
 // An event has the same years in its group as in the whole interview.
 pub proof fn group_allows_the_same(
   group: Group,

@@ -1,31 +1,97 @@
 // Clears the remarks that aren't in doubt. A set of remarks that clash isn't a conflict if fewer of
 // them already clash, given the records.
-import ./clue { Clue, are_within }
-import ./conflicts { Conflict, Findings, is_real }
+part clearing_proof
+
+import ./clue { Clue, Selection, are_within }
+import ./conflicts {
+  Conflict, Findings, are_complete, are_enough, is_in_doubt, is_real, is_remark, the_rest_fit,
+}
 import ./effort { Effort, TooTangled }
 import ./loops
+import ./meaning { every_remark, filled_out, filling_makes_reading, some_reading_lacks }
 
 pub fn find_conflicts(event_count: Size, clues: [Clue], steps: Size) -> Findings {
   proved require are_within(clues, event_count)
   claim every conflict in result.conflicts { is_real(conflict, clues, event_count) }
-
-  found = conflicts.find(event_count, clues, Effort(steps))
-  if not clues.any(clue => clue.is_record) { return found }
-  if not found.is_complete {
-    pared = pared_down(found.conflicts, event_count, clues, Effort(steps))
-    return Findings { conflicts: pared, is_complete: false }
+  claim if result.is_complete {
+    are_enough(result.conflicts, clues, event_count)
+      and every conflict in result.conflicts { is_in_doubt(conflict, clues, event_count) }
   }
 
-  remarks = found.conflicts.map(conflict => conflict.without_records(clues))
-  in_doubt = smallest(remarks).map(at => found.conflicts[at])
+  found = conflicts.find(event_count, clues, Effort(steps))
+  if found.is_complete {
+    in_doubt = with_fewest_remarks(found.conflicts, clues, proof_only(event_count))
+    return Findings { conflicts: without_bystanders(in_doubt, clues), is_complete: true }
+  }
 
-  // A record is a bystander if it only leads from one event that's after the interview to another.
-  shown = in_doubt.map(conflict => with_cutoffs_alike(conflict, clues))
-  Findings { conflicts: smallest(shown).map(at => in_doubt[at]), is_complete: true }
+  if not clues.any(clue => clue.is_record) { return found }
+  pared = pared_down(found.conflicts, event_count, clues, Effort(steps))
+  Findings { conflicts: pared, is_complete: false }
+}
+
+fn with_fewest_remarks(
+  found: [Conflict],
+  clues: [Clue],
+  event_count: ProofOnly<Size>,
+) -> List<Conflict> {
+  proved require are_complete(found, clues, event_count)
+  proved require every conflict in found { is_real(conflict, clues, event_count) }
+  claim stand_for(result, found, clues)
+  claim every conflict in result { is_in_doubt(conflict, clues, event_count) }
+
+  remarks = found.map(conflict => conflict.without_records(clues))
+  chosen = smallest(remarks)
+  prove every at in chosen {
+    every remark in found[at].clues {
+      if is_remark(remark, clues) { some_reading_lacks(clues, event_count, remark) }
+    }
+  } by {
+    some_reading_lacks_it(remark, at, remarks, found, clues, event_count)
+  }
+
+  picked(chosen, found, proof_only(remarks), proof_only(clues))
+}
+
+// A record is a bystander if it only leads from one event that's after the interview to another.
+fn without_bystanders(found: [Conflict], clues: [Clue]) -> List<Conflict> {
+  claim stand_for(result, found, clues)
+
+  shown = found.map(conflict => with_cutoffs_alike(conflict, clues))
+  picked(smallest(shown), found, proof_only(shown), proof_only(clues))
+}
+
+fn picked(
+  chosen: [Size],
+  found: [Conflict],
+  sets: ProofOnly<[Conflict]>,
+  clues: ProofOnly<[Clue]>,
+) -> List<Conflict> {
+  proved require have_same_remarks(sets, found, clues) and every at in chosen { at < sets.size }
+  proved require every set in sets {
+    any at in chosen { is_within(sets[at], set) }
+  }
+
+  claim stand_for(result, found, clues)
+  claim every conflict in result {
+    any at in chosen { conflict == found[at] }
+  }
+
+  kept = chosen.map(at => found[at])
+  prove every at in chosen { kept.has(found[at]) }
+  prove every place, whole in found {
+    any at in chosen { has_only_remarks_of(found[at], whole, clues) }
+  } by {
+    prove any at in chosen { is_within(sets[at], sets[place]) }
+  }
+
+  kept
 }
 
 // Gives every cutoff the same position, which is past the last clue.
 fn with_cutoffs_alike(conflict: Conflict, clues: [Clue]) -> Conflict {
+  claim has_only_remarks_of(result, conflict, clues)
+    and has_only_remarks_of(conflict, result, clues)
+
   others = conflict.clues.filter(at => not clues[at].is_cutoff)
   if others.size == conflict.clues.size { return conflict }
   Conflict { ..conflict, clues: others + [clues.size] }
@@ -37,24 +103,90 @@ data Comparison { parts: List<Size>, wholes: List<Size>, depth: Size }
 // Returns the positions of the sets that have no smaller one within them. There can be too many to
 // compare in pairs, so those that begin alike are compared together.
 fn smallest(sets: [Conflict]) -> List<Size> {
+  claim every at in result { at < sets.size and not has_one_within(sets[at], sets) }
+  claim every set in sets {
+    any at in result { is_within(sets[at], set) }
+  }
+
   positions = List.filled_by(sets.size, at => Size(at))
   var has_smaller = List.filled(sets.size, false)
   var waiting: List<Comparison> = [Comparison { parts: positions, wholes: positions, depth: 0 }]
-  while waiting.pop() is some(Comparison { parts, wholes, depth }) {
-    for next, alike in parts.group_by(at => sets[at].clues.get(depth)) {
-      if next is some(clue) {
-        rest = wholes.filter(at => not has_smaller[at] and sets[at].has(clue))
-        if rest.is_empty() { continue }
-        waiting.push(Comparison { parts: alike, wholes: rest, depth: depth + 1 })
+  while waiting.pop() is some(comparison) {
+    invariant has_smaller.size == sets.size and every other in waiting { other.is_sound(sets) }
+    invariant every whole, set in sets {
+      if has_smaller[whole] {
+        has_one_within(set, sets)
       } else {
-        for at in wholes {
-          if sets[at].clues.size > depth { has_smaller[at] = true }
+        every part, other in sets {
+          if is_smaller(other, set) {
+            any later in waiting { later.has_pair(part, whole) }
+          }
         }
+      }
+    }
+
+    comparison.mark(edit has_smaller, sets)
+    waiting += comparison.deeper(sets, has_smaller)
+  }
+
+  prove every set in sets { has_smallest_within(set, sets) } by { one_is_smallest(set, sets) }
+  positions.filter(at => not has_smaller[at])
+}
+
+// A part that has no more clues is within all of the wholes.
+fn Comparison.mark(self, edit has_smaller: [Bool], sets: [Conflict]) {
+  proved require @is_sound(sets) and has_smaller.size == sets.size
+  claim every at, set in sets {
+    has_smaller[at] == old has_smaller[at] or (has_smaller[at] and has_one_within(set, sets))
+  }
+
+  claim every part in @parts {
+    every whole in @wholes {
+      if sets[part].clues.size == @depth and is_smaller(sets[part], sets[whole]) {
+        has_smaller[whole]
       }
     }
   }
 
-  positions.filter(at => not has_smaller[at])
+  part = @parts.first_where(at => sets[at].clues.size == @depth) else return
+  for whole in @wholes {
+    prove is_within(sets[part], sets[whole])
+    if sets[whole].clues.size > sets[part].clues.size { has_smaller[whole] = true }
+  }
+}
+
+// Splits the parts by their next clue, and leaves out the wholes that have been decided.
+fn Comparison.deeper(self, sets: [Conflict], is_decided: [Bool]) -> List<Comparison> {
+  proved require @is_sound(sets) and is_decided.size == sets.size
+  claim every next in result { next.is_sound(sets) }
+  claim every part in @parts {
+    every whole in @wholes {
+      if sets[part].clues.size > @depth and is_within(sets[part], sets[whole]) {
+        is_decided[whole] or any next in result { next.has_pair(part, whole) }
+      }
+    }
+  }
+
+  var found = List<Comparison>()
+  by_next = @parts.group_by(at => sets[at].clues.get(@depth))
+  for next, parts in by_next {
+    invariant every other in found { other.is_sound(sets) }
+    invariant every part in @parts {
+      every whole in @wholes {
+        if sets[part].clues.get(@depth) is some(own)
+            and sets[whole].clues.has(own)
+            and not _rest.has(own) {
+          is_decided[whole] or any other in found { other.has_pair(part, whole) }
+        }
+      }
+    }
+
+    clue = next else continue
+    wholes = @wholes.filter(at => not is_decided[at] and sets[at].has(clue))
+    if not wholes.is_empty() { found.push(Comparison { parts, wholes, depth: @depth + 1 }) }
+  }
+
+  found
 }
 
 // A search that gave up may not have reached the smaller sets, so this looks inside those that it

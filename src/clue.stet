@@ -80,7 +80,16 @@ pub fn cutoffs_in(clues: [Clue]) -> List<Size> {
 
 // Returns the years that an event would have if nothing were said of it.
 pub fn any_time(clues: [Clue], event: Size) -> Span {
+  claim is_on_record(result, clues, event)
+
   clues.first_where(clue => clue.is_cutoff and clue.event == event)?.gap else Span {}
+}
+
+// Whether these are all years, or a record puts the event in them.
+pub spec fn is_on_record(years: Span, clues: [Clue], event: Int) -> Bool {
+  years.is_unbounded() or any clue in clues {
+    clue.is_record and clue.event == event and clue.anchor is none and clue.gap == years
+  }
 }
 
 // One way that things might have happened: a year for each event.

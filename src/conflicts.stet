@@ -4,6 +4,7 @@ import ./effort { Effort, TooTangled }
 import ./loops { Loops, Overruled, breaks_all }
 import ./meaning {
   are_at_odds, fit_without, fits_records, is_lead, orders_in, overrule, records_fit,
+  some_reading_lacks,
 }
 
 pub type Fault =
@@ -57,6 +58,33 @@ pub spec fn are_complete(conflicts: [Conflict], clues: [Clue], event_count: Int)
     if break_all(selection.left_out, conflicts) {
       fit_without(clues, selection.left_out, event_count)
     }
+  }
+}
+
+pub spec fn is_remark(at: Int, clues: [Clue]) -> Bool {
+  clues.get(at) is some(clue) and not clue.is_record
+}
+
+// Whether a remark of each conflict is left out.
+pub spec fn break_by_remarks(left_out: [Int], conflicts: [Conflict], clues: [Clue]) -> Bool {
+  every conflict in conflicts {
+    any at in conflict.clues { is_remark(at, clues) and left_out.has(at) }
+  }
+}
+
+// Whether any clues that can't all be right have all the remarks of one of these conflicts.
+pub spec fn are_enough(conflicts: [Conflict], clues: [Clue], event_count: Int) -> Bool {
+  every selection: Selection {
+    if break_by_remarks(selection.left_out, conflicts, clues) {
+      fit_without(clues, selection.left_out, event_count)
+    }
+  }
+}
+
+// Whether each of the conflict's remarks is left out by some reading.
+pub spec fn is_in_doubt(conflict: Conflict, clues: [Clue], event_count: Int) -> Bool {
+  every at in conflict.clues {
+    if is_remark(at, clues) { some_reading_lacks(clues, event_count, at) }
   }
 }
 

@@ -6,14 +6,16 @@ import ./chains { pin_down }
 import ./clearing
 import ./clue {
   Clue, Life, Selection, agree_without, allow_without, any_time, are_true_of, are_within,
-  is_possible_without, is_true_of, remarks_in,
+  is_on_record, is_possible_without, is_true_of, remarks_in,
 }
-import ./conflicts { Conflict, Findings, are_complete, break_all, is_real, the_rest_fit }
+import ./conflicts {
+  Conflict, Findings, are_enough, break_by_remarks, is_in_doubt, is_real, is_remark, the_rest_fit,
+}
 import ./effort { Effort, TooTangled }
-import ./groups { Group, group_allows_the_same, own_records_fit, whole_fits }
+import ./groups { Group, group_allows_the_same, own_records_fit, whole_fits, whole_lacks_it }
 import ./meaning {
   are_at_odds, filled_out, filling_makes_reading, fit_without, is_reading, orders_in, records_fit,
-  records_fit_alone, some_reading_allows,
+  records_fit_alone, some_reading_allows, some_reading_lacks,
 }
 import ./ranges { Range, are_traced }
 import ./reading {
@@ -76,7 +78,12 @@ pub fn date_events(event_names: [Text], clues: [Clue], patience: Patience = Pati
 
   // A conflict's clues can't all be right. Unless it says otherwise, no conflict is missing.
   claim every conflict in result.conflicts { is_real(conflict, clues, event_names.size) }
-  claim if result.has_every_conflict { are_complete(result.conflicts, clues, event_names.size) }
+  claim if result.has_every_conflict { are_enough(result.conflicts, clues, event_names.size) }
+
+  // Nor has any of them a remark that every reading keeps.
+  claim if result.has_every_conflict {
+    every conflict in result.conflicts { is_in_doubt(conflict, clues, event_names.size) }
+  }
 
   var dating = Dating { dates: List.filled(event_names.size, Date.tangled) }
   parts = groups.split(event_names, clues)
@@ -113,7 +120,7 @@ fn Dating.add_group(edit self, group: Group, patience: Patience, clues: ProofOnl
     and @is_right(clues)
   claim @dates.size == old @dates.size and @is_right(clues)
   claim every conflict in old @conflicts { @conflicts.has(conflict) }
-  claim if @has_every_conflict { old @has_every_conflict and cover(@conflicts, group) }
+  claim if @has_every_conflict { old @has_every_conflict and cover(@conflicts, group, clues) }
 
   findings = clearing.find_conflicts(group.events.size, group.clues, patience.conflict_steps)
   @conflicts += conflicts_with_sources(group, findings.conflicts, clues, proof_only(@dates.size))
@@ -137,9 +144,13 @@ fn conflicts_with_sources(
   event_count: ProofOnly<Size>,
 ) -> List<Conflict> {
   proved require clues.size <= Size.max_items() and group.is_part_of(clues, event_count)
+  proved require records_fit(clues, event_count)
   proved require every conflict in found { is_real(conflict, group.clues, group.events.size) }
   claim every conflict in result { is_real(conflict, clues, event_count) }
-  claim if are_complete(found, group.clues, group.events.size) { cover(result, group) }
+  claim if are_enough(found, group.clues, group.events.size) { cover(result, group, clues) }
+  claim if every conflict in found { is_in_doubt(conflict, group.clues, group.events.size) } {
+    every conflict in result { is_in_doubt(conflict, clues, event_count) }
+  }
 
   var listed = List<Conflict>()
   for done, conflict in found {
@@ -162,21 +173,25 @@ fn conflicts_with_sources(
   }
 
   prove every selection: Selection {
-    if are_complete(found, group.clues, group.events.size)
-        and break_all(selection.left_out, listed) {
+    if are_enough(found, group.clues, group.events.size)
+        and break_by_remarks(selection.left_out, listed, clues) {
       fit_without(group.clues, group.own_positions(selection.left_out), group.events.size)
     }
   } by {
     prove every at, conflict in found {
-      any clue in listed[at].clues { selection.left_out.has(clue) }
+      any clue in listed[at].clues { is_remark(clue, clues) and selection.left_out.has(clue) }
     }
 
-    the_rest_fit(
-      Selection { left_out: group.own_positions(selection.left_out) },
-      found,
-      group.clues,
-      group.events.size,
-    )
+    spec own = Selection { left_out: group.own_positions(selection.left_out) }
+    prove break_by_remarks(own.left_out, found, group.clues)
+  }
+
+  prove every at, source in group.sources {
+    if some_reading_lacks(group.clues, group.events.size, at) {
+      some_reading_lacks(clues, event_count, source)
+    }
+  } by {
+    whole_lacks_it(group, clues, event_count, at)
   }
 
   listed
@@ -225,7 +240,7 @@ fn dates_of(group: Group, findings: Findings, steps: Size) -> List<Date> {
     all_years = any_time(group.clues, event)
     date = {
       versions = search.versions(event, all_years, edit effort)
-      proof versions_are_exact(versions, rivals, group.clues, group.events.size, event)
+      proof versions_are_exact(versions, rivals, group.clues, group.events.size, event, all_years)
       firmest = if on_record[event].years == agreed[event].years { on_record } else { agreed }
       date_from(group, versions, Version(firmest, group.clues, event), all_years)
     } catch TooTangled(_) {

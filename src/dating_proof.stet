@@ -28,6 +28,9 @@ pub spec fn Date.is_supported(self, clues: [Clue], event: Int) -> Bool {
 
 pub spec fn Dating.is_right(self, clues: [Clue]) -> Bool {
   (every conflict in @conflicts { is_real(conflict, clues, @dates.size) })
+    and (if @has_every_conflict {
+      every conflict in @conflicts { is_in_doubt(conflict, clues, @dates.size) }
+    })
     and every event, date in @dates {
       date.is_exact(clues, @dates.size, event) and date.is_supported(clues, event)
     }
@@ -88,12 +91,14 @@ proof fn versions_are_exact(
   clues: [Clue],
   event_count: Int,
   event: Int,
+  all_years: Span,
 ) {
+  require is_on_record(all_years, clues, event)
   require are_the_rivals(found, clues, event_count),
     are_from_readings(versions, clues, found, event_count, event)
   require every reading: Selection {
     every year: Int {
-      if is_allowed_by(reading, clues, found, event_count, event, year) {
+      if all_years.has(year) and is_allowed_by(reading, clues, found, event_count, event, year) {
         any_allows(versions, year)
       }
     }
@@ -163,10 +168,10 @@ proof fn date_holds_outside(
   }
 }
 
-// Whether breaking all of these conflicts is enough to make the group's clues fit.
-spec fn cover(conflicts: [Conflict], group: Group) -> Bool {
+// Whether leaving out a remark of each of these conflicts is enough to make the group's clues fit.
+spec fn cover(conflicts: [Conflict], group: Group, clues: [Clue]) -> Bool {
   every selection: Selection {
-    if break_all(selection.left_out, conflicts) {
+    if break_by_remarks(selection.left_out, conflicts, clues) {
       fit_without(group.clues, group.own_positions(selection.left_out), group.events.size)
     }
   }
@@ -192,7 +197,8 @@ spec fn are_complete_for(
   event_count: Int,
 ) -> Bool {
   every selection: Selection {
-    if break_all(selection.left_out, conflicts) and keeps_only(selection, searched, clues) {
+    if break_by_remarks(selection.left_out, conflicts, clues)
+        and keeps_only(selection, searched, clues) {
       fit_without(clues, selection.left_out, event_count)
     }
   }
@@ -221,11 +227,12 @@ proof fn one_more_is_searched(
 ) {
   require group.is_part_of(clues, event_count),
     are_complete_for(searched, before, clues, event_count)
-  require cover(after, group), every conflict in before { after.has(conflict) }
+  require cover(after, group, clues), every conflict in before { after.has(conflict) }
   claim are_complete_for(searched + [group], after, clues, event_count)
 
   prove every selection: Selection {
-    if break_all(selection.left_out, after) and keeps_only(selection, searched + [group], clues) {
+    if break_by_remarks(selection.left_out, after, clues)
+        and keeps_only(selection, searched + [group], clues) {
       fit_without(clues, selection.left_out, event_count)
     }
   } by {
@@ -233,7 +240,7 @@ proof fn one_more_is_searched(
       left_out: selection.left_out + group.sources.map(source => Int(source)),
     }
 
-    prove break_all(others.left_out, before) and keeps_only(others, searched, clues)
+    prove break_by_remarks(others.left_out, before, clues) and keeps_only(others, searched, clues)
     whole_fits(
       group,
       clues,

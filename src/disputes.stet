@@ -25,6 +25,10 @@ pub fn gather(conflicts: [Conflict], remark_count: Size) -> List<Dispute> {
     lists_all_sides(dispute) and every conflict in dispute.conflicts { conflicts.has(conflict) }
   }
 
+  claim every dispute in result {
+    every record in dispute.records { record >= remark_count }
+  }
+
   var overlaps = UnionFind.new(), by_root = Map<Size, List<Conflict>>()
   for conflict in conflicts {
     for clue in conflict.clues {
@@ -51,6 +55,7 @@ pub fn gather(conflicts: [Conflict], remark_count: Size) -> List<Dispute> {
 
 fn dispute_of(conflicts: [Conflict], remark_count: Size) -> Dispute {
   claim result.conflicts == conflicts and lists_all_sides(result)
+  claim every record in result.records { record >= remark_count }
 
   clues = Set.of(conflicts.flat_map(conflict => conflict.clues)).keys().sorted()
   remarks = clues.filter(clue => clue < remark_count)

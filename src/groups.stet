@@ -7,7 +7,7 @@ import ./clue {
 }
 import ./meaning {
   all_but, every_remark, filled_out, filling_makes_reading, fit_without, is_reading, orders_in,
-  records_fit, records_fit_alone, some_reading_allows,
+  records_fit, records_fit_alone, some_reading_allows, some_reading_lacks,
 }
 
 // `clues` refer to events by their places in `events`, and `sources` has their original positions.

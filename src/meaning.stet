@@ -83,6 +83,12 @@ pub spec fn some_reading_allows(clues: [Clue], event_count: Int, event: Int, yea
   }
 }
 
+pub spec fn some_reading_lacks(clues: [Clue], event_count: Int, clue: Int) -> Bool {
+  any reading: Selection {
+    is_reading(reading.left_out, clues, event_count) and reading.left_out.has(clue)
+  }
+}
+
 // Whether the clues at these positions can't all be true.
 pub spec fn are_at_odds(members: [Size], clues: [Clue], event_count: Int) -> Bool {
   (every at in members { at < clues.size }) and every life: Life {

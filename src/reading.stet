@@ -3,7 +3,7 @@
 part reading_proof
 
 import ./clue { Clue, Life, Selection, allow_without, are_true_of }
-import ./conflicts { Conflict, are_complete, break_all, is_real }
+import ./conflicts { Conflict, are_complete, are_enough, break_all, is_real }
 import ./effort { Effort }
 import ./meaning { all_but, fit_without, is_reading, keeps_records, orders_in }
 

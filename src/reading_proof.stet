@@ -123,7 +123,7 @@ spec fn covers_every_way(
 }
 
 pub spec fn are_the_conflicts(conflicts: [Conflict], clues: [Clue], event_count: Int) -> Bool {
-  are_complete(conflicts, clues, event_count)
+  are_enough(conflicts, clues, event_count)
     and every conflict in conflicts { is_real(conflict, clues, event_count) }
 }
 

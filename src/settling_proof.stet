@@ -65,3 +65,14 @@ pub proof fn readings_obey_records(
     records_allow(as_written(source), source.event_names.size, event, year)
   }
 }
+
+pub proof fn cutoffs_hold(source: Interview, event: Int, year: Int) {
+  require 0 <= event < source.event_names.size
+  require records_allow(as_written(source), source.event_names.size, event, year)
+  claim if source.held is some(held) { year <= held.year }
+
+  prove if source.held is some(held) {
+    as_written(source)[source.remarks.size + source.records.size + event]
+      == Clue.cutoff(event, held.year)
+  }
+}

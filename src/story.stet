@@ -2,12 +2,15 @@
 part story_proof
 
 import ./clue { Clue, Selection, are_within }
-import ./conflicts { Conflict, break_all, is_real }
+import ./conflicts { Conflict, are_enough, break_by_remarks, is_real }
 import ./dating { Date, Patience }
 import ./disputes { Dispute, lists_all_sides }
 import ./interview { Interview, Passage, Remark }
 import ./loops
-import ./meaning { fit_without, fits_records, is_lead, lead_among_fewer, records_allow }
+import ./meaning {
+  all_but, fit_without, fits_records, is_lead, is_reading, lead_among_fewer, records_allow,
+  some_reading_lacks,
+}
 import ./settling { Settlement, as_written }
 import ./versions
 
@@ -48,10 +51,22 @@ pub type Story {
       }
     }
   }
+  // Nor is it given one after the interview.
+  claim every date in @dates {
+    every year: Int {
+      if @interview.held is some(held) and date.allows(year) { year <= held.year }
+    }
+  }
   // Remarks that can't all be right are in a dispute, unless the story says that some may be
   // missing.
   claim if @has_every_conflict {
     shows_every_conflict(@disputes, @settlement.clues, @dates.size)
+  }
+  // Then a remark is in a dispute just if some reading leaves it out.
+  claim if @has_every_conflict {
+    every remark in 0..@interview.remarks.size {
+      is_listed(remark, @disputes) == some_reading_lacks(@settlement.clues, @dates.size, remark)
+    }
   }
   // A dispute lists just the clues of its conflicts, and those really can't all be right.
   claim every dispute in @disputes {
@@ -93,6 +108,24 @@ pub fn Story.new(take source: Interview, patience: Patience = Patience {}) -> St
     settling.readings_obey_records(settlement, source, event, year)
   }
 
+  prove every event, date in found.dates {
+    every year: Int {
+      if source.held is some(held) and date.allows(year) { year <= held.year }
+    }
+  } by {
+    settling.cutoffs_hold(source, event, year)
+  }
+
+  gathered = disputes.gather(found.conflicts, source.remarks.size)
+  prove every remark in 0..source.remarks.size {
+    if found.has_every_conflict {
+      is_listed(remark, gathered) == some_reading_lacks(settlement.clues, found.dates.size, remark)
+    }
+  } by {
+    lacked_is_in_conflict(remark, found.conflicts, settlement.clues, found.dates.size)
+    prove is_listed(remark, gathered) == is_in_any(remark, found.conflicts)
+  }
+
   era = era_of(found.dates)
   told = stops_as_told(source.passages)
   events_as_lived = order_events(settlement.clues, found, era)
@@ -104,7 +137,7 @@ pub fn Story.new(take source: Interview, patience: Patience = Patience {}) -> St
   Story {
     interview: source,
     dates: found.dates,
-    disputes: disputes.gather(found.conflicts, source.remarks.size),
+    disputes: gathered,
     has_every_conflict: found.has_every_conflict,
     era,
     events_as_lived,

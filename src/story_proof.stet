@@ -3,8 +3,38 @@ part of story
 
 spec fn shows_every_conflict(shown: [Dispute], clues: [Clue], event_count: Int) -> Bool {
   every selection: Selection {
-    fit_without(clues, selection.left_out, event_count)
-      or any dispute in shown { not break_all(selection.left_out, dispute.conflicts) }
+    fit_without(clues, selection.left_out, event_count) or any dispute in shown {
+      not break_by_remarks(selection.left_out, dispute.conflicts, clues)
+    }
+  }
+}
+
+// A reading only leaves out a remark that would complete a conflict.
+proof fn lacked_is_in_conflict(remark: Int, found: [Conflict], clues: [Clue], event_count: Int) {
+  require are_enough(found, clues, event_count)
+  require every conflict in found { is_real(conflict, clues, event_count) }
+  claim if some_reading_lacks(clues, event_count, remark) { is_in_any(remark, found) }
+
+  prove every reading: Selection {
+    if is_reading(reading.left_out, clues, event_count) and reading.left_out.has(remark) {
+      is_in_any(remark, found)
+    }
+  } by {
+    spec fuller = Selection { left_out: all_but(reading.left_out, remark) }
+    prove break_by_remarks(reading.left_out, found, clues)
+    prove not break_by_remarks(fuller.left_out, found, clues)
+  }
+}
+
+spec fn is_in_any(remark: Int, found: [Conflict]) -> Bool {
+  any conflict in found {
+    any clue in conflict.clues { clue == remark }
+  }
+}
+
+spec fn is_listed(remark: Int, shown: [Dispute]) -> Bool {
+  any dispute in shown {
+    any listed in dispute.remarks { listed == remark }
   }
 }
 
