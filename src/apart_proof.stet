@@ -255,9 +255,7 @@ pub proof fn whole_lacks_it(group: Group, clues: [Clue], event_count: Size, at: 
       some_reading_lacks(clues, event_count, group.sources[at])
     }
   } by {
-    spec reading = Selection { left_out: group.whole_reading(own.left_out, clues, event_count) }
     whole_is_reading(group, clues, event_count, own.left_out)
-    prove reading.left_out.has(group.sources[at])
   }
 }
 

@@ -10,6 +10,7 @@ import ./effort { Effort, TooTangled }
 import ./loops
 import ./meaning { every_remark, filled_out, filling_makes_reading, some_reading_lacks }
 
+// The records have to fit together, and so does each remark with them.
 pub fn find_conflicts(event_count: Size, clues: [Clue], steps: Size) -> Findings {
   proved require are_within(clues, event_count)
   claim every conflict in result.conflicts { is_real(conflict, clues, event_count) }
@@ -60,6 +61,7 @@ fn without_bystanders(found: [Conflict], clues: [Clue]) -> List<Conflict> {
   picked(smallest(shown), found, proof_only(shown), proof_only(clues))
 }
 
+// Returns the conflicts at the chosen positions.
 fn picked(
   chosen: [Size],
   found: [Conflict],
@@ -77,7 +79,6 @@ fn picked(
   }
 
   kept = chosen.map(at => found[at])
-  prove every at in chosen { kept.has(found[at]) }
   prove every place, whole in found {
     any at in chosen { has_only_remarks_of(found[at], whole, clues) }
   } by {
@@ -150,7 +151,6 @@ fn Comparison.mark(self, edit has_smaller: [Bool], sets: [Conflict]) {
 
   part = @parts.first_where(at => sets[at].clues.size == @depth) else return
   for whole in @wholes {
-    prove is_within(sets[part], sets[whole])
     if sets[whole].clues.size > sets[part].clues.size { has_smaller[whole] = true }
   }
 }

@@ -13,8 +13,6 @@ proof fn lacking_one_is_smaller(part: Conflict, whole: Conflict, clue: Size) {
   require is_within(part, whole), whole.clues.has(clue)
   claim part.clues.has(clue) or is_smaller(part, whole)
 
-  prove part.clues.strictly_sorted((a, b) => a < b)
-
   pigeonhole(part.clues, at => at, whole.clues)
 }
 
@@ -101,5 +99,4 @@ proof fn some_reading_lacks_it(
   spec reading = Selection { left_out: filled_out(start.left_out, clues, event_count) }
   prove any clue in found[at].clues { reading.left_out.has(clue) }
   prove every clue in found[at].clues { clue == remark or not start.left_out.has(clue) }
-  prove reading.left_out.has(remark)
 }

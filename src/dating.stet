@@ -178,10 +178,6 @@ fn conflicts_with_sources(
       fit_without(group.clues, group.own_positions(selection.left_out), group.events.size)
     }
   } by {
-    prove every at, conflict in found {
-      any clue in listed[at].clues { is_remark(clue, clues) and selection.left_out.has(clue) }
-    }
-
     spec own = Selection { left_out: group.own_positions(selection.left_out) }
     prove break_by_remarks(own.left_out, found, group.clues)
   }

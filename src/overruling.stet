@@ -22,10 +22,6 @@ pub fn overruled(event_count: Size, clues: [Clue]) -> Overruled {
 
   var fit = fit_records(event_count, clues), found = Overruled()
   for at, clue in clues {
-    invariant every done, tried in clues[..at] {
-      found.has(done) or agrees_with_records(tried, clues, event_count)
-    }
-
     if clue.is_record { continue }
     against = fit.loop_with([at], clues, event_count) else continue
     found[at] = against.clues.filter(other => other != at)

@@ -19,10 +19,6 @@ proof fn lacked_is_in_conflict(remark: Int, found: [Conflict], clues: [Clue], ev
     if is_reading(reading.left_out, clues, event_count) and reading.left_out.has(remark) {
       is_in_any(remark, found)
     }
-  } by {
-    spec fuller = Selection { left_out: all_but(reading.left_out, remark) }
-    prove break_by_remarks(reading.left_out, found, clues)
-    prove not break_by_remarks(fuller.left_out, found, clues)
   }
 }
 
