@@ -69,3 +69,28 @@ play("deeds.txt", 2000, guesses, records=deeds, steps=[
     ("w", "Support for 2999"),
     ("G", "e1999 in 3004 overruled"),
 ])
+
+# The interview's year ends every range in a long chain.
+play("open.txt", 2000, ["e0 after 1000"] + deeds[1:], year=4000, steps=[
+    ("", "e0, 1001–2001"),
+    ("Gkw", "Support for 3000–4000"),
+    ("G", "Interviewed in 4000"),
+])
+play("either_until.txt", 2000, ["e0 after 1950"] + either, year=1985, steps=[
+    ("", "any year (disputed)"),
+    ("uw", "Support for 1951–1985"),
+])
+
+# It overrules each remark, through all of the records from there to the last event.
+late = [f"e{a} in {1001 + a}" for a in range(2000)]
+play("late.txt", 2000, late, records=deeds[1:], year=2999, steps=[
+    ("", "no conflicts · 2000 settled"),
+    ("sG", "Interviewed in 2999"),
+])
+
+# A record clears the first remark, in a tangle too.
+play("cleared.txt", 30, agreeing + ["e29 in 1989"], records=["e0 in 1950"], year=1995, steps=[
+    ("", "too tangled to finish"),
+    ("w", "¶1 e0 in 1950 │"),
+    ("c", "The rest agree without one remark in ¶87."),
+])

@@ -20,12 +20,14 @@ def wait_for(terminal, text):
         output += os.read(terminal, 1 << 16)
 
 
-def play(name, event_count, clues, steps, records=()):
+def play(name, event_count, clues, steps, records=(), year=None):
     with open(name, "w") as file:
         file.writelines(f"@event e{event}\n" for event in range(event_count))
         file.writelines(f'@record {record} "Parish register"\n' for record in records)
         file.writelines(f"\n{'And so it went on. ' * 12}\n@clue {clue}\n" for clue in clues)
         file.write("\nThat is all.\n")
+        if year:
+            file.write(f"@interviewed {year}\n")
 
     terminal, device = pty.openpty()
     fcntl.ioctl(device, termios.TIOCSWINSZ, struct.pack("HHHH", 30, 120, 0, 0))
