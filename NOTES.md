@@ -4,6 +4,8 @@
 - **What of a remark that puts an event after the interview,** such as a plan for next year? The
   interview's year counts as a record, in all of the rules below. So it overrules that remark, and a
   file is refused if its records put an event later.
+- **Is "up to 1982" a date, if all that's said is "three years before the wedding"?** With an interview in
+  1985 it is, and has a bar, since some years are ruled out. The wedding itself stays undated.
 
 ## Rules that must always hold
 1. An event has exactly the years that the records and the remarks that still count allow, whatever

@@ -49,6 +49,7 @@ This dates the fire to 1954–1955.
 - `@aside REASON`, on the line directly after a `@clue`, sets that remark aside.
 - `@record NAME WHEN "Source"` dates an event from a document. It can stand anywhere, belongs to no
   passage, and isn't a telling.
+- `@interviewed YEAR` says when the interview was held. It can stand anywhere, once.
 - `@note …` is for the transcriber, and isn't shown.
 
 | WHEN | The years that it allows |
@@ -64,6 +65,17 @@ This dates the fire to 1954–1955.
 
 A count is a number of up to four digits, or a word from `one` to `twelve`. A decade that ends in `00s`
 is refused, since it could mean a century: write `1800-1809` or `1800-1899`.
+
+## The year of the interview
+Every event has happened by the end of the interview's year. With `@interviewed 1985`, the sample's
+"1978 onward" becomes 1978–1985, and `w` ends its support with "Interviewed in 1985". The tag takes one
+year of four digits, and belongs to no passage.
+
+An event that could be in any year up to the interview's is still undated: it has no bar, and `u` reaches
+it. One that's three years before such an event is "up to 1982".
+
+The year is a known fact, so all that's said of records below goes for it too. It overrules a remark that
+puts an event later, and a file is refused if its records do.
 
 ## When memories conflict
 No side is chosen. An event gets every year that's allowed by some way of keeping clues until no more
@@ -100,6 +112,10 @@ even in a tangle.
 A remark that can't be right given the records alone is *overruled*. Remarks that each fit the records,
 but not together, are still a conflict, which lists those records after its remarks.
 
+A record can also clear a remark. Remarks that clash aren't a conflict if fewer of them already clash,
+given the records. So a remark that every way of keeping clues keeps is in no conflict, and doesn't make
+a date disputed.
+
 A remark that's overruled or set aside is *settled*. It counts toward no date, support, conflict, lead or
 lived order, and can't tangle a search. Its passage still tells of its event, with the quote underlined.
 - The top row counts the settled remarks, and their passages' headings say "overruled" or "set aside".
@@ -114,13 +130,14 @@ Proved:
 - **Years.** Unless it's too tangled to date, an event has every year that's allowed by some way of
   keeping all the records, and then remarks that still count until no more will fit. It has no other. So
   those years can't depend on which memory was told first, last or more often. No event is ever given a
-  year that the records rule out.
+  year that the records rule out, or one after the interview.
 - **Settling.** A remark stops counting just if it's set aside, or can't be right given the records
   alone, and just those are the story's settled remarks. One that's set aside isn't also overruled. The
   records that are cited against a remark are enough to overrule it.
 - **Conflicts.** The remarks and records in a conflict really can't all be right. Unless the search says
-  that it gave up, any that still count and can't all be right include a whole conflict, and all of that
-  conflict is listed together. No range is worked out from clues that conflict.
+  that it gave up, any that still count and can't all be right include all of a conflict's remarks, and
+  a remark is listed in a conflict just if some way of keeping clues leaves it out. All of a conflict is
+  listed together. No range is worked out from clues that conflict.
 - **Leads.** A lead is never a record, and without it the rest of its conflict's remarks and records
   really do agree. Of the remarks that are compared, every one without which the others agree is a lead.
   Choosing those to compare, which are the conflict's, or the whole group's if its search gave up, is
@@ -144,6 +161,7 @@ Only tested, against brute force or a plain version on small drawn interviews:
 - Whether a date is labeled agreed, disputed, "any year (disputed)" or undated.
 - That a conflict has no bystander, how many years it misses by, and that conflicts which share a
   remark are shown as one.
+- That no fewer of a conflict's remarks clash, given the records, even where a search gives up.
 - That a range's support has nothing needless, allows all of the range, and is just records if they're
   enough.
 - That no record is needless among those that overrule a remark, and that a set of records which is said
@@ -152,8 +170,8 @@ Only tested, against brute force or a plain version on small drawn interviews:
 - Sorting into lived order, and the chart's bars and ticks at any scale.
 
 Only tested, on examples and some drawn input:
-- What a tag means, including `@about`, `@aside`, `@record` and quotes, and which files are refused.
-  That includes refusing a line that hides a tag in speech, or speech in a tag.
+- What a tag means, including `@about`, `@aside`, `@record`, `@interviewed` and quotes, and which files
+  are refused. That includes refusing a line that hides a tag in speech, or speech in a tag.
 - The keys and all that's drawn, including that the words, years, leads and settled remarks on the
   screen are the story's, that a long passage, conflict, source or reason can be read to its end, and
   that your place within a passage is kept.
