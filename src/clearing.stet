@@ -57,6 +57,7 @@ fn with_fewest_remarks(
 fn without_bystanders(found: [Conflict], clues: [Clue]) -> List<Conflict> {
   claim stand_for(result, found, clues)
 
+  if not found.any(conflict => conflict.clues.any(at => clues[at].is_cutoff)) { return found }
   shown = found.map(conflict => with_cutoffs_alike(conflict, clues))
   picked(smallest(shown), found, proof_only(shown), proof_only(clues))
 }
@@ -169,6 +170,8 @@ fn Comparison.deeper(self, sets: [Conflict], is_decided: [Bool]) -> List<Compari
 
   var found = List<Comparison>()
   by_next = @parts.group_by(at => sets[at].clues.get(@depth))
+  wanted = Set.of(by_next.filter_map((next, _) => next))
+  holders = holders_of(wanted, @wholes.filter(at => not is_decided[at]), sets)
   for next, parts in by_next {
     invariant every other in found { other.is_sound(sets) }
     invariant every part in @parts {
@@ -181,12 +184,52 @@ fn Comparison.deeper(self, sets: [Conflict], is_decided: [Bool]) -> List<Compari
       }
     }
 
-    clue = next else continue
-    wholes = @wholes.filter(at => not is_decided[at] and sets[at].has(clue))
-    if not wholes.is_empty() { found.push(Comparison { parts, wholes, depth: @depth + 1 }) }
+    wholes = holders.get(next else continue) else continue
+    found.push(Comparison { parts, wholes, depth: @depth + 1 })
   }
 
   found
+}
+
+// For some clues, the positions of sets that have them.
+type Holders = Map<Size, List<Size>>
+
+fn holders_of(wanted: Set<Size>, among: [Size], sets: [Conflict]) -> Holders {
+  proved require every at in among { at < sets.size }
+  claim really_hold(result, among, sets)
+  claim every at in among { is_listed_for(wanted, at, sets[at], result) }
+
+  var holders = Holders()
+  for done, at in among {
+    invariant really_hold(holders, among, sets)
+    invariant every earlier in among[..done] {
+      is_listed_for(wanted, earlier, sets[earlier], holders)
+    }
+
+    in_common = clues_in_both(wanted, sets[at])
+    for count, clue in in_common {
+      invariant really_hold(holders, among, sets)
+      invariant every earlier in among[..done] {
+        is_listed_for(wanted, earlier, sets[earlier], holders)
+      }
+
+      invariant every other in in_common[..count] { is_listed(at, other, holders) }
+
+      holders.get_or_insert(clue, []).push(at)
+    }
+  }
+
+  holders
+}
+
+// Either may have thousands, so this goes through the shorter.
+fn clues_in_both(wanted: Set<Size>, set: Conflict) -> List<Size> {
+  claim every clue: Size {
+    result.has(clue) == (wanted.has(clue) and set.clues.has(clue))
+  }
+
+  if wanted.size < set.clues.size { return wanted.keys().filter(clue => set.has(clue)) }
+  set.clues.filter(clue => wanted.has(clue))
 }
 
 // A search that gave up may not have reached the smaller sets, so this looks inside those that it

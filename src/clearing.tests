@@ -31,6 +31,18 @@ fn check_pared(clues: [Clue], steps: Size) {
   }
 }
 
+test "half a million sets are compared without trying each pair" {
+  var sets = List<Conflict>()
+  for later in 0..1000 {
+    for first in 0..later {
+      sets.push(Conflict { clues: [first, later], fault: :circular_order })
+    }
+  }
+
+  sets.push(Conflict { clues: [1, 500, 999], fault: :circular_order })
+  expect smallest(sets) == List.filled_by(sets.size - 1, at => Size(at))
+}
+
 test "in a tangle, a record clears the remark that says the same" {
   clues = thicket(30) + [dated(29, 1800), recorded(dated(0, 1900))]
   found = find_conflicts(30, clues, 100_000)

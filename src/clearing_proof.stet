@@ -50,6 +50,22 @@ spec fn Comparison.is_sound(self, sets: [Conflict]) -> Bool {
   }
 }
 
+spec fn is_listed(at: Size, clue: Size, holders: Holders) -> Bool {
+  holders.get(clue) is some(listed) and listed.has(at)
+}
+
+spec fn is_listed_for(wanted: Set<Size>, at: Size, set: Conflict, holders: Holders) -> Bool {
+  every clue in set.clues { is_listed(at, clue, holders) or not wanted.has(clue) }
+}
+
+spec fn really_hold(holders: Holders, among: [Size], sets: [Conflict]) -> Bool {
+  every clue, listed in holders {
+    every at in listed {
+      among.has(at) and at < sets.size and sets[at].clues.has(clue)
+    }
+  }
+}
+
 spec fn has_only_remarks_of(part: Conflict, whole: Conflict, clues: [Clue]) -> Bool {
   every at in part.clues { whole.clues.has(at) or not is_remark(at, clues) }
 }
