@@ -123,25 +123,26 @@ lived order, and can't tangle a search. Its passage still tells of its event, wi
 - `w` ends with "Not counted", which has those that name the event, or any event that its support names.
 
 ## What's proved, and what's tested
-The proofs cover interviews of any size. They start from the clues as they were read, and stop at the
-story that the screens draw from. They don't show that the program always finishes, or never panics.
+The proofs cover interviews of any size. They don't cover what a tag means or what's drawn, and they don't
+show that the program always finishes, or never panics.
+
+Here the interview's year counts as a record. Clues *clash* if their years don't add up, or if they'd put
+an event before itself. A *reading* keeps all the records, and then remarks that still count until no more
+will fit. A *conflict* is one or more sets of clues that clash, shown together.
 
 Proved:
-- **Years.** Unless it's too tangled to date, an event has every year that's allowed by some way of
-  keeping all the records, and then remarks that still count until no more will fit. It has no other. So
-  those years can't depend on which memory was told first, last or more often. No event is ever given a
-  year that the records rule out, or one after the interview.
-- **Settling.** A remark stops counting just if it's set aside, or can't be right given the records
-  alone, and just those are the story's settled remarks. One that's set aside isn't also overruled. The
-  records that are cited against a remark are enough to overrule it.
-- **Conflicts.** The remarks and records in a conflict really can't all be right. Unless the search says
-  that it gave up, any that still count and can't all be right include all of a conflict's remarks, and
-  a remark is listed in a conflict just if some way of keeping clues leaves it out. All of a conflict is
-  listed together. No range is worked out from clues that conflict.
+- **Years.** Unless it's too tangled to date, an event has just the years that some reading allows,
+  whichever memory was told first, last or more often. Repeating a clue can still make it too tangled.
+  No event is ever given a year that the records rule out, or one after the interview.
+- **Settling.** A remark stops counting just if it's set aside, or clashes with the records alone, and
+  just those are listed as settled. One that's set aside isn't also overruled. The records that are cited
+  against a remark are enough to overrule it.
+- **Conflicts.** Each set in a conflict really does clash, and all of its clues are listed there. Unless
+  the top row says "too tangled to finish", a remark is in a conflict just if some reading leaves it out,
+  and leaving out one remark from each set would end every clash.
 - **Leads.** A lead is never a record, and without it the rest of its conflict's remarks and records
-  really do agree. Of the remarks that are compared, every one without which the others agree is a lead.
-  Choosing those to compare, which are the conflict's, or the whole group's if its search gave up, is
-  only tested.
+  really do agree. No lead is missed among the clues that are compared. Choosing those, which are the
+  conflict's, or the whole group's if its search gave up, is only tested.
 - **Support.** The remarks and records that support a range keep the event within it, with no help from
   any other.
 - **Words.** If a file is accepted, its passages are its lines of speech, unchanged, once and in order.
@@ -150,18 +151,19 @@ Proved:
   is the file's. An event's list of passages has all that tell of it, and no other. Going to the next or
   previous return, or to the next undated passage, skips none. Changing the order keeps the passage.
 
-Checked on every call, and not proved: that a conflict has two or more different remarks, that a disputed
-date has a range, that passages and clues only name events that exist, and that a story isn't made from
-records that clash.
+Checked on every call, and not proved: that a set which clashes has two or more different clues, that a
+disputed date has a range, that passages and clues only name events that exist, and that no dates are
+worked out from records that clash.
 
 Only tested, against brute force or a plain version on small drawn interviews:
-- That the searches finish when there are only a few conflicts. Calling every event too tangled would
-  meet the proofs. Which events are too tangled, and which remarks are leads, doesn't depend on the
-  order of telling.
-- Whether a date is labeled agreed, disputed, "any year (disputed)" or undated.
-- That a conflict has no bystander, how many years it misses by, and that conflicts which share a
-  remark are shown as one.
-- That no fewer of a conflict's remarks clash, given the records, even where a search gives up.
+- That the searches finish when only a few sets clash, though one conflict can hold thousands. Giving up
+  on every search would meet the proofs.
+- That the order of telling doesn't change which events are too tangled, or which remarks are leads.
+- Whether a date is labeled agreed, disputed, "any year (disputed)" or undated. The last two show no
+  years, so it's only tested that they never hide a range.
+- That each set in a conflict needs all of its clues, and that no fewer of its remarks clash, given the
+  records, even where a search gives up.
+- How many years a set misses by, and that sets which share a remark are shown as one conflict.
 - That a range's support has nothing needless, allows all of the range, and is just records if they're
   enough.
 - That no record is needless among those that overrule a remark, and that a set of records which is said
@@ -177,4 +179,4 @@ Only tested, on examples and some drawn input:
   that your place within a passage is kept.
 - That sharing only a record doesn't join two conflicts, and that a tangle doesn't cost an event the one
   year that records give it.
-- That a search which can't finish stops in time.
+- That a search which can't finish stops in time. Some files still take minutes: see REVIEWS.md.
