@@ -54,3 +54,75 @@ README.md or NOTES.md allows each of these, but they could hurt a user.
 6. **A tag at the end of a line of speech is taken for speech, with no warning.** The line
    `We married. @clue a in 1950` is shown whole as the speaker's words, and dates nothing. So is an
    indented `@Clue a in 1950`.
+
+## 2027-01-08, at 9743ce3
+Four small bugs, in quotes and in moving around. None changes a year or a word, and I saw no panic. The
+review above looked at the dates, so this one looked at the rest. Its bug is still open.
+
+Tried, by typing into the built program in tmux:
+- 300 drawn interviews of 4 to 12 events, each built from a known life, with ranges, decades, ages,
+  seasons, "at least" and "at most". The screens matched a model of my own on years, lived order, the
+  chart's rows and arrows, and where each of 25 random keys or clicks led. These had no conflicts.
+- By hand: how far conflicts miss by, which one `c` opens, and quotes that overlap or end inside a word.
+- Scrolling, clicking and resizing in long passages. Persian, Hindi, Thai, Korean and combining marks.
+  Escape codes in a title and a source.
+- A file through a link or a pipe, one cut short, one replaced while open, UTF-16, a folder and odd
+  file names. Ctrl-Z and `fg`, a paste, and closing the terminal.
+- The time for a key. It was 0.01 s with 10,000 passages, under 0.4 s in a tangle's conflict, and 0.7 s
+  with 600 quotes in one passage.
+
+### Bug 1: a quote can be part of a word, and then the wrong words are underlined
+
+    @event a
+    We came in sixty-eight, but Tom came in sixty.
+    @clue a in 1960 "came in sixty"
+
+The last three words should be underlined. NOTES.md says that a quote has to be in its passage word for
+word, so "at six" isn't in "at sixteen". The program underlined the start of "came in sixty-eight", so
+the words that it marks as support for 1960 say 1968. The sample's own years are spoken this way.
+
+These should be refused for the same reason, and each was accepted:
+
+| The passage | The quote |
+|-|-|
+| `We came in sixty-eight.` | `"in sixty"` |
+| `I can't say.` | `"I can"` |
+| `It was 1,500.` | `"500"` |
+| `résumé`, with its accents as combining marks | `"sume"` |
+
+### Bug 2: at an event that's too tangled, `c` can open a conflict that has nothing to do with it
+Give each of these clues a passage: `a in 1950` and `a in 1951`; then, three times over, `e0 in 1930` and
+`e1 3 years after e0` and so on to e7; then `e7 in 1955`. End with a passage that has only `@about e4`.
+Press `G`, where it says "e4, too tangled to date", and then `c`.
+
+It should open conflict 2, which is what tangles e4. README.md says of a tangle, "Press `c` to see the
+remarks that are involved", and NOTES.md says that `c` opens a conflict that's behind the selected passage
+or event. The program opened conflict 1, about `a`. From the same place, `w` and then `c` opens conflict 2.
+
+### Bug 3: `G` doesn't go to the end of a long last passage, and from there it goes back
+At 80 by 24, open the one passage that this writes:
+
+    print(" ".join(f"w{i}" for i in range(600)))
+
+`G` should show w599, since README.md says that it moves to the end. The program stayed at w0 to w135.
+After paging down to w599, `G` jumped back to w0. Nor does it reach the end of `?` at 80 by 18.
+
+### Bug 4: resizing the window loses your place in a long passage
+In the same file, press Space twice, so that w241 to w359 are shown, and then resize the window.
+
+The text should still begin at about w241, since README.md says that your place within a passage is kept.
+At 60 columns it began at w340, about 100 words further on. At 160 columns it went back to w0. Going back
+to 80 columns, with no key between, restored the place.
+
+### For the owner to decide
+1. **Scrolling up skips most of a long passage.** Put a short passage on each side of the one above, and
+   press `G`. Two notches of the wheel go up to the first passage, and never show w136 to w506.
+2. **A click on the long passage that you're reading goes back to its start,** even if the click was only
+   meant to focus the window.
+3. **`c` goes by the passage, and not by the selected event.** Take `a in 1950` and `b in 1960` in ¶1,
+   `a in 1951` in ¶2 and `b in 1961` in ¶3. In lived order, at ¶1's "b, 1960–1961 (disputed)", `c` opens
+   the conflict about `a`.
+4. **Lived order can put an event after one that it's said to be before.** With `wedding after 1950` and
+   `birth before wedding`, the birth is undated, so it comes last. NOTES.md allows that.
+5. **A space that can't be seen refuses a true quote.** If a line ends with `We came in` and a space, and
+   the next is `sixty.`, the file is refused because the passage doesn't say "in sixty".
