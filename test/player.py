@@ -46,6 +46,7 @@ def running(name, rows):
         assert child.wait(30) == 0
     finally:
         child.kill()
+        child.wait()
     print(f"{name}: {time.monotonic() - started:.1f} s")
 
 
