@@ -25,6 +25,7 @@
 11. No event is given a year after the interview.
 12. Unless a search says that it gave up, a remark that counts is in a conflict just if some reading
     leaves it out.
+13. A search that can't finish stops in time, says so, and never shows a guess at the years.
 
 ## Other rules
 - A file with a mistaken tag isn't opened, since a skipped clue would change dates. Every mistake is
@@ -77,7 +78,7 @@
 - Above a list of remarks, a date is cut short at two rows. The transcript and the list of events have
   all of it.
 - Which events are too tangled to date doesn't depend on the order of the passages or of the `@event`
-  lines. Renaming an event can change it.
+  lines, or on the computer's speed. Renaming an event can change it.
 - An event is undated if no reading rules out a year. If one does, but between them they allow every
   year, it's "any year (disputed)". It then has no bar, and has no date for lived order or for `u`.
 - A side that rules out no year has no support to show. `w` then shows a side that has a first year, and

@@ -87,7 +87,9 @@ If some of a conflict's remarks, but not all, would each end it if left out alon
 
 The search for years can be enormous, so for each group of events that clues tie together it stops after
 five or ten seconds. The events that it hasn't finished say "too tangled to date" in place of a guess,
-and the top row says if there may be conflicts that it didn't reach.
+and the top row says if there may be conflicts that it didn't reach. It counts its work and reads no
+clock, so a faster computer gives the same dates. A chain of 4,000 or more events can be too much even
+with no conflict, and checking remarks against a chain of that many records takes extra time.
 
 One wrong remark can be enough, if other clues contradict it in hundreds of ways, as they often do when
 30 or more events have about three clues each. So can some 16 disputed gaps that are counted one from
@@ -179,4 +181,4 @@ Only tested, on examples and some drawn input:
   that your place within a passage is kept.
 - That sharing only a record doesn't join two conflicts, and that a tangle doesn't cost an event the one
   year that records give it.
-- That a search which can't finish stops in time. Some files still take minutes: see REVIEWS.md.
+- That a search which can't finish stops in time. After `stet build`, slow/tangles.py tries more shapes.

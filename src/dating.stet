@@ -11,7 +11,7 @@ import ./clue {
 import ./conflicts {
   Conflict, Findings, are_enough, break_by_remarks, is_in_doubt, is_real, is_remark, the_rest_fit,
 }
-import ./effort { Effort, TooTangled }
+import ./effort { Chore, Effort, TooTangled }
 import ./groups { Group, group_allows_the_same, own_records_fit, whole_fits, whole_lacks_it }
 import ./meaning {
   are_at_odds, filled_out, filling_makes_reading, fit_without, is_reading, orders_in, records_fit,
@@ -27,8 +27,13 @@ import ./versions {
   include_every_life, narrow_without, years_in,
 }
 
-// How long each group's two searches may go on. These come to a few seconds.
-pub data Patience { conflict_steps: Size = 20_000_000, dating_steps: Size = 1_000_000_000 }
+// How long each group's two searches may go on. The work, which is for both, comes to about six
+// seconds.
+pub data Patience {
+  conflict_steps: Size = 20_000_000,
+  dating_steps: Size = 1_000_000_000,
+  work: Size = 6_000_000_000,
+}
 
 pub type Date =
   | agreed(Version)     // No conflict makes any difference to its years.
@@ -131,7 +136,7 @@ fn Dating.add_group(edit self, group: Group, patience: Patience, clues: ProofOnl
   }
 
   proof own_records_fit(group, clues, @dates.size)
-  for place, date in dates_of(group, findings, patience.dating_steps) {
+  for place, date in dates_of(group, findings, patience) {
     proof date_holds_outside(date, group, place, clues, @dates.size)
     @dates[group.events[place]] = date
   }
@@ -193,7 +198,7 @@ fn conflicts_with_sources(
   listed
 }
 
-fn dates_of(group: Group, findings: Findings, steps: Size) -> List<Date> {
+fn dates_of(group: Group, findings: Findings, patience: Patience) -> List<Date> {
   proved require are_within(group.clues, group.events.size)
   proved require records_fit(group.clues, group.events.size)
   proved require if findings.is_complete {
@@ -203,6 +208,7 @@ fn dates_of(group: Group, findings: Findings, steps: Size) -> List<Date> {
   claim result.size == group.events.size
     and every place, date in result { date.is_right_in(group, place) }
 
+  steps = patience.dating_steps
   remarks = remarks_in(group.clues)
   proof records_fit_alone(group.clues, remarks, group.events.size)
   on_record =
@@ -223,7 +229,7 @@ fn dates_of(group: Group, findings: Findings, steps: Size) -> List<Date> {
   agreed = ranges_without(group, disputed, steps) else return dates
 
   var search = Search(group.events.size, group.clues, rivals)
-  var steps_left: Int = steps
+  var steps_left: Int = steps, work_left = patience.work - work_to_list(findings.conflicts)
   for event in 0..group.events.size {
     invariant dates.size == group.events.size
       and every place, date in dates { date.is_right_in(group, place) }
@@ -232,22 +238,31 @@ fn dates_of(group: Group, findings: Findings, steps: Size) -> List<Date> {
 
     // A hard event can have more than an equal share, but none gets less.
     share = max(steps_left / 4, steps / group.events.size)
-    var effort = Effort(share)
+
+    // It can have nearly all of the work, but a little is saved for any easy events to come.
+    allowance = work_left - patience.work / 8 / group.events.size * (group.events.size - event - 1)
+    var effort = Effort(share, allowance)
     all_years = any_time(group.clues, event)
     date = {
       versions = search.versions(event, all_years, edit effort)
       proof versions_are_exact(versions, rivals, group.clues, group.events.size, event, all_years)
       firmest = if on_record[event].years == agreed[event].years { on_record } else { agreed }
-      date_from(group, versions, Version(firmest, group.clues, event), all_years)
+      date_from(group, versions, search.cite(firmest, event, edit effort), all_years)
     } catch TooTangled(_) {
       :tangled
     }
 
     dates[event] = date
     steps_left -= share - effort.steps_left
+    work_left -= allowance - effort.work_left
   }
 
   dates
+}
+
+// Listing millions of conflicts takes seconds, which leaves less time for dating.
+fn work_to_list(found: [Conflict]) -> Int {
+  found.sum(conflict => Chore.store_conflict.work + Chore.store_clue.work * conflict.clues.size)
 }
 
 fn ranges_without(group: Group, left_out: [Size], steps: Size) -> List<Range>? {

@@ -86,6 +86,19 @@ test "an event with too many versions gets none of them" {
   expect dating.dates[2].years() == [Span.between(1902, 1904)]
 }
 
+test "hard events that use up a group's work leave some for an easy one that comes later" {
+  var clues: List<Clue> = [dated(0, 1900), years_after(9, 5, 0)]
+  for at in 0..8 {
+    clues += [1, 2, 3].map(years => years_after(at + 1, years, at))
+  }
+
+  expect not date_events(named(10), clues).dates.has(:tangled)
+
+  dates = date_events(named(10), clues, Patience { work: 500_000 }).dates
+  expect dates[2].years() == [Span.between(1902, 1906)] and dates[7..9] == [:tangled, :tangled]
+  expect dates[9].years() == [Span.exactly(1905)]
+}
+
 // The model tries every life of three events, with every year and every order within a year. Since
 // no clue reaches further than 2, no range ends beyond 6, and a life within 7 + 4 shows each year
 // to 7.
@@ -293,7 +306,11 @@ fn shortfalls_at_any_patience(event_count: Size, clues: [Clue]) -> List<Shortfal
   patient = date_events(named(event_count), clues)
   var found = List<Shortfall>(), steps = 0
   while steps < 200_000 {
-    for patience in [Patience { conflict_steps: steps }, Patience { dating_steps: steps }] {
+    for patience in [
+      Patience { conflict_steps: steps },
+      Patience { dating_steps: steps },
+      Patience { work: 2 * steps },
+    ] {
       found += shortfalls(date_events(named(event_count), clues, patience), patient)
     }
 
@@ -363,7 +380,11 @@ test "the order of telling and of declaring changes nothing, even if a search gi
   rng.shuffle(edit retold)
 
   for steps in [30, 100, 300, 1000, 3000, 10_000, 1_000_000] {
-    for patience in [Patience { conflict_steps: steps }, Patience { dating_steps: 10 * steps }] {
+    for patience in [
+      Patience { conflict_steps: steps },
+      Patience { dating_steps: 10 * steps },
+      Patience { work: 30 * steps },
+    ] {
       expect findings_by_name(redeclared, retold, patience)
         == findings_by_name(names, clues, patience)
     }

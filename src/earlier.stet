@@ -37,6 +37,7 @@ pub fn chain_before(
     match edges_from[visit.node].get(visit.edges_tried) {
       some(edge) => if walk.follow(edge, proof_only(edges_from)) is some((closed, _)) {
         effort.spend(steps_to_follow_edge * closed.size)
+        effort.count(:follow_link, closed.size)
       }
       none => walk.leave(proof_only(edges_from))
     }

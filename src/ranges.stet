@@ -109,6 +109,7 @@ pub fn narrow(event_count: Size, clues: [Clue], edit effort: Effort) -> List<Ran
     }
 
     effort.spend(steps_to_apply_clue * clues.size)
+    effort.count(:apply_clue, clues.size)
     if not sweep(edit ranges, clues) {
       prove every event in 0..event_count {
         every year: Int {

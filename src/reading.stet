@@ -8,7 +8,14 @@ import ./effort { Effort }
 import ./meaning { all_but, fit_without, is_reading, keeps_records, orders_in }
 
 // All of the conflicts, and for each clue, the positions of those that it's in.
-pub type Rivalries { pub readonly conflicts: [Conflict], of_clue: List<List<Size>> }
+pub type Rivalries {
+  pub readonly conflicts: [Conflict],
+  of_clue: List<List<Size>>,
+  // Fetching a conflict, or tallying a clue for it, takes as long as scanning this many clues. Both
+  // are slower once the conflicts outgrow the processor's caches.
+  fetch_cost: Int,
+  tally_cost: Int,
+}
   claim is_index(@of_clue, @conflicts)
 
 pub fn Rivalries.new(clue_count: Size, conflicts: [Conflict]) -> Rivalries {
@@ -29,7 +36,9 @@ pub fn Rivalries.new(clue_count: Size, conflicts: [Conflict]) -> Rivalries {
     }
   }
 
-  Rivalries { conflicts, of_clue }
+  fetch_cost = 3 + (conflicts.size / 1500).isqrt()
+  tally_cost = if of_clue.sum(listed => listed.size) < 250_000 { 1 } else { 2 }
+  Rivalries { conflicts, of_clue, fetch_cost, tally_cost }
 }
 
 pub fn Rivalries.is_disputed(self, clue: Size) -> Bool {
@@ -48,13 +57,14 @@ type Standing =
 type Draft { standings: List<Standing>, missing: List<Int> }
 
 // Returns false if the clue can't be kept.
-fn Draft.keep(edit self, clue: Size, rivalries: Rivalries) -> Bool {
+fn Draft.keep(edit self, clue: Size, rivalries: Rivalries, edit effort: Effort) -> Bool {
   proved require is_valid(self, rivalries)
   claim is_valid(self, rivalries) and clue < @standings.size
   claim result == (old @standings[clue] is :open | :kept)
   claim if result { has_kept(old @standings, @standings, clue) } else { self == old self }
 
   if @standings[clue] is not :open { return @standings[clue] is :kept }
+  effort.count(:scan_clue, rivalries.tally_cost * rivalries.of_clue[clue].size)
   @standings[clue] = :kept
   for done, conflict in rivalries.of_clue[clue] {
     invariant has_kept(old @standings, @standings, clue) and @missing.size == old @missing.size
@@ -70,6 +80,7 @@ fn Draft.keep(edit self, clue: Size, rivalries: Rivalries) -> Bool {
     spec before = @standings
     @missing[conflict] -= 1
     if @missing[conflict] > 1 { continue }
+    effort.count(:scan_clue, rivalries.fetch_cost + rivalries.conflicts[conflict].clues.size)
     rule_out_rest(edit @standings, rivalries.conflicts[conflict])
     prove every other in rivalries.conflicts {
       count_missing(@standings, other) == count_missing(before, other)
@@ -116,7 +127,13 @@ inline fn rule_out_rest(edit standings: [Standing], conflict: Conflict) {
 }
 
 // Keeps each of the clues but `except`, and returns false if it can't.
-inline fn Draft.keep_all(edit self, clues: [Size], except: Size?, rivalries: Rivalries) -> Bool {
+inline fn Draft.keep_all(
+  edit self,
+  clues: [Size],
+  except: Size?,
+  rivalries: Rivalries,
+  edit effort: Effort,
+) -> Bool {
   proved require is_valid(self, rivalries)
   claim is_valid(self, rivalries)
   claim every reading: Selection {
@@ -126,15 +143,21 @@ inline fn Draft.keep_all(edit self, clues: [Size], except: Size?, rivalries: Riv
     }
   }
 
+  effort.count(:keep_clue, clues.size)
   for clue in clues {
-    if clue != except and not @keep(clue, rivalries) { return false }
+    if clue != except and not @keep(clue, rivalries, edit effort) { return false }
   }
 
   true
 }
 
 // Returns the conflicts that might still rule out the clue.
-fn Draft.ways_to_rule_out(self, clue: Size, rivalries: Rivalries) -> List<Size> {
+fn Draft.ways_to_rule_out(
+  self,
+  clue: Size,
+  rivalries: Rivalries,
+  edit effort: Effort,
+) -> List<Size> {
   proved require is_valid(self, rivalries)
   claim every at in result { at < rivalries.conflicts.size }
   claim every reading: Selection {
@@ -143,11 +166,21 @@ fn Draft.ways_to_rule_out(self, clue: Size, rivalries: Rivalries) -> List<Size> 
     }
   }
 
-  ways = rivalries.of_clue[clue].filter(conflict => {
-    rivalries.conflicts[conflict].clues.all(
-      rival => rival == clue or @standings[rival] is :open | :kept
-    )
-  })
+  var ways = List<Size>(), scanned = 0
+  for done, conflict in rivalries.of_clue[clue] {
+    invariant every at in rivalries.of_clue[clue][..done] {
+      ways.has(at) or any rival in rivalries.conflicts[at].clues {
+        rival != clue and @standings[rival] is not :open | :kept
+      }
+    }
+
+    rivals = rivalries.conflicts[conflict].clues
+    lost = rivals.find_where(rival => rival != clue and @standings[rival] is not :open | :kept)
+    if lost is none { ways.push(conflict) }
+    scanned += rivalries.fetch_cost + (lost else rivals.size)
+  }
+
+  effort.count(:scan_clue, scanned)
 
   prove every reading: Selection {
     every at, conflict in rivalries.conflicts {
@@ -183,7 +216,7 @@ fn rule_out_unwanted(draft: Draft, rivalries: Rivalries, edit effort: Effort) ->
     }
 
     if standing is :unwanted {
-      choices.push((clue, draft.ways_to_rule_out(clue, rivalries)))
+      choices.push((clue, draft.ways_to_rule_out(clue, rivalries, edit effort)))
     }
   }
 
@@ -194,7 +227,10 @@ fn rule_out_unwanted(draft: Draft, rivalries: Rivalries, edit effort: Effort) ->
 
     effort.spend(draft.standings.size + draft.missing.size)
     var next = copy draft
-    if not next.keep_all(rivalries.conflicts[conflict].clues, clue, rivalries) { continue }
+    if not next.keep_all(rivalries.conflicts[conflict].clues, clue, rivalries, edit effort) {
+      continue
+    }
+
     if rule_out_unwanted(next, rivalries, edit effort) is some(found) { return found }
   }
 
@@ -239,16 +275,17 @@ pub fn find(
     }
   }
 
-  if not draft.keep_all(kept, none, rivalries) { return none }
+  if not draft.keep_all(kept, none, rivalries, edit effort) { return none }
   draft = try rule_out_unwanted(draft, rivalries, edit effort)
 
+  effort.count(:keep_clue, rivalries.of_clue.size)
   var left_out = List<Size>()
   for clue in 0..rivalries.of_clue.size {
     invariant is_valid(draft, rivalries) and not draft.standings.has(:unwanted)
     invariant every at in left_out { at < clue and is_ruled_out(draft.standings, at) }
     invariant every at in 0..clue { is_kept(draft.standings, at) or left_out.has(at) }
 
-    if not draft.keep(clue, rivalries) { left_out.push(clue) }
+    if not draft.keep(clue, rivalries, edit effort) { left_out.push(clue) }
   }
 
   left_out

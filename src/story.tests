@@ -276,7 +276,11 @@ test "a settled remark counts as little as a deleted one, even if a search gives
     }
 
     for steps in [0, 30, 300, 3000, 1_000_000] {
-      for patience in [Patience { conflict_steps: steps }, Patience { dating_steps: 10 * steps }] {
+      for patience in [
+        Patience { conflict_steps: steps },
+        Patience { dating_steps: 10 * steps },
+        Patience { work: 30 * steps },
+      ] {
         expect findings_in(Story(settled, patience)) == findings_in(Story(deleted, patience))
       }
     }

@@ -67,6 +67,18 @@ pub fn Search.new(event_count: Size, clues: [Clue], conflicts: [Conflict]) -> Se
   Search { event_count, clues, rivalries: Rivalries(clues.size, conflicts) }
 }
 
+pub fn Search.cite(self, found: [Range], event: Size, edit effort: Effort) -> Version {
+  claim event < found.size and result.years == found[event].years
+  claim if are_traced(found, @clues) { pin_down(result.support, @clues, event, result.years) }
+
+  version = Version(found, @clues, event)
+  effort.count(:cite_clue, version.support.size)
+
+  // A support that needs one cutoff has tried them all.
+  if version.support.any(at => @clues[at].is_cutoff) { effort.count(:index_clue, @event_count) }
+  version
+}
+
 // Asks whether any of `years` is allowed by a reading that has `kept` and lacks `unwanted`.
 data Question { years: Span = Span {}, kept: List<Size> = [], unwanted: List<Size> = [] }
 
@@ -116,6 +128,7 @@ pub fn Search.versions(
       versions, questions, @clues, @rivalries.conflicts, @event_count, event, all_years,
     )
 
+    effort.count(:sort_version, versions.size)
     if is_covered(question.years, versions) { continue }
     left_out = reading.find(@rivalries, question.kept, question.unwanted, edit effort) else continue
     if not @known.has(left_out) {
@@ -134,9 +147,11 @@ pub fn Search.versions(
       @event_count,
       event,
     )
-    if not is_covered(years, versions) { add(edit versions, Version(found, @clues, event)) }
-    questions += question.past(:first, found, @clues, event, @rivalries)
-    questions += question.past(:last, found, @clues, event, @rivalries)
+    effort.count(:sort_version, versions.size)
+    if not is_covered(years, versions) { add(edit versions, @cite(found, event, edit effort)) }
+
+    questions += question.past(:first, found, @clues, event, @rivalries, edit effort)
+    questions += question.past(:last, found, @clues, event, @rivalries, edit effort)
   }
 
   // A version with every year covers all of the others, but mustn't hide that memories disagree.
@@ -172,7 +187,7 @@ fn Search.add_bounded(
     if versions.any(version => version.years == years) { continue }
     spec side = Selection { left_out }
     prove is_range_in(years, side, @clues, @rivalries.conflicts, @event_count, event)
-    versions.push(Version(found, @clues, event))
+    versions.push(@cite(found, event, edit effort))
   }
 
   for end in @awkward_ends {
@@ -181,7 +196,7 @@ fn Search.add_bounded(
     spec side = Selection { left_out }
     proof the_rest_fit(side, @rivalries.conflicts, @clues, @event_count)
     found = narrow_without(@event_count, @clues, left_out, edit effort)
-    version = Version(found, @clues, event)
+    version = @cite(found, event, edit effort)
     prove is_range_in(version.years, side, @clues, @rivalries.conflicts, @event_count, event)
     versions.push(version)
   }
@@ -212,6 +227,7 @@ fn Search.reading_with_end(
   var questions: List<Question> = [Question {}]
   while questions.pop() is some(question) {
     effort.spend(steps_to_chain_clue * (@clues.size + @rivalries.conflicts.size))
+    effort.count(:index_clue, @clues.size)
     rest = without(@clues, question.unwanted)
     chain = if end is :last and all_years.last is some(year) {
       loops.chain_before(@event_count, rest, event, year, edit effort)
@@ -220,11 +236,15 @@ fn Search.reading_with_end(
     }
 
     links = Set.of(chain else continue)
-    obstacle = @rivalries.conflicts.first_where(conflict => conflict.clues.all(at => links.has(at)))
-      else return reading.find(@rivalries, links.keys(), [], edit effort)
+    obstacle = @rivalries.conflicts.first_where(conflict => {
+      absent = conflict.clues.find_where(at => not links.has(at))
+      effort.count(:follow_link, absent else conflict.clues.size)
+      absent is none
+    }) else return reading.find(@rivalries, links.keys(), [], edit effort)
 
     var kept = copy question.kept
     for clue in obstacle.clues {
+      effort.count(:copy_clue, kept.size + question.unwanted.size)
       if kept.has(clue) { continue }
       questions.push(Question { kept, unwanted: question.unwanted + [clue] })
       kept.push(clue)
@@ -253,6 +273,7 @@ fn Question.past(
   clues: [Clue],
   event: Size,
   rivalries: Rivalries,
+  edit effort: Effort,
 ) -> List<Question> {
   proved require are_traced(found, clues) and event < found.size
   claim every reading: Selection {
@@ -267,6 +288,7 @@ fn Question.past(
 
   further = @years.beyond(found[event].years, end) else return []
   links = chains.chain(found, clues, event, end)
+  effort.count(:follow_link, links.size)
 
   // Each question keeps the clues that those before it lack, so that none overlap.
   var questions = List<Question>(), kept = copy @kept
@@ -281,6 +303,7 @@ fn Question.past(
     }
 
     if not rivalries.is_disputed(clue) or kept.has(clue) { continue }
+    effort.count(:copy_clue, kept.size + @unwanted.size)
     questions.push(Question { years: further, kept, unwanted: @unwanted + [clue] })
     kept.push(clue)
   }
