@@ -82,6 +82,25 @@ test "a tag that would pass for speech is refused" {
   expect Log.lines.size == 1 and Log.lines[0].contains("line 7: ")
 }
 
+test "a tag within a line of speech is refused, in capitals or not" {
+  line = each(
+    "We married. @clue a in 1950",
+    "We married.@about a",
+    "We married. @note",
+    "  @Clue a in 1950",
+  )
+  expect run_on("@event a\n{line}") == 1 and Log.lines.size == 1
+  expect Log.lines[0].contains("line 2: ")
+    and Log.lines[0].contains("a tag needs a line of its own")
+}
+
+test "any other @ is speech, and a tag's own text can name a tag" {
+  speech =
+    each("Write to ida@record.example today.", "Eggs were 3 @ a dime.", "Ask @notebook about it.")
+  text = "{speech}\n@note Add a @clue here"
+  expect run_on(text) == 0 and interview.parse(text).passages[0].words == speech
+}
+
 test "any other word that begins with @ is speech after a space" {
   expect run_on(six_lines + " @notebook") == 0 and Stdout.out.contains("@notebook")
 }
