@@ -98,7 +98,7 @@ const tags = [
   "@note\u{a0}hm",
 ]
 
-const sayings = ["Yes.", " @notebook", " @ home", " @Clue", " @titles", "I wrote @note on it."]
+const sayings = ["Yes.", " @notebook", " @ home", " @Clues", " @titles", "I wrote @notes on it."]
 
 fn one_of(choices: [Str], edit rng: random.Rng) -> Text { choices[rng.below(choices.size)] }
 
@@ -136,6 +136,27 @@ test "no indentation or line break makes a tag into speech, or hides speech" (se
   }
 
   expect unclear.is_empty() and interview.passages == [Passage { words: said }]
+}
+
+test "no tag becomes speech if the line break before it is deleted, however it's typed" (
+  seed: u64,
+) {
+  var rng = random.new(seed), tag = ""
+  for c in one_of(tags, edit rng).chars {
+    tag.add(if rng.below(4) == 0 { "{c}".upper_ascii() } else { "{c}" })
+  }
+
+  said = one_of(sayings, edit rng)
+  gap = if rng.below(2) == 0 { one_of(indents, edit rng) } else { "" }
+  ending = one_of(["", " ", "\n", "\r\n", "\u{200b}\n", "\u{2028}Yes."], edit rng)
+  expect mistakes_in("@event a\n{said}{gap}{tag}{ending}") is [only]
+    and only.starts_with("2: ")
+    and only.contains("a tag needs a line of its own")
+
+  // Anything but a space after its name makes it some other word.
+  name = tag.replace("\u{a0}", " ").words().list()[0]
+  other = "{said}{gap}{name}{one_of(["s", ".org", "-", "é", ",", "\u{ad}book"], edit rng)}"
+  expect parse(other).passages == [Passage { words: other }]
 }
 
 test "each kind of mistake is reported with its line" {
