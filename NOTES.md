@@ -17,8 +17,8 @@
 6. Every passage can be reached and read to its end, in either order, whether it's dated or not.
 7. When the screen says that the rest agree without a remark, they do. Which remarks it names doesn't
    depend on the order of telling.
-8. Indentation or a line break never turns a tag into the speaker's words, or hides the speaker's words
-   in a tag.
+8. Indentation, or a line break that's odd or missing, never turns a tag into the speaker's words. Nor
+   does an odd line break hide the speaker's words in a tag.
 9. No event is ever given a year that the records rule out.
 10. A remark stops counting only by records or by `@aside`, and the reader can always find it, with its
     words and the cause.
@@ -43,6 +43,8 @@
   occurrence is underlined. In writing with no capitals, such as Chinese, it can begin or end anywhere.
 - Lines end, and are counted, at LF. A word processor's line breaks are U+000B, U+000C, U+0085, U+2028
   and U+2029. Indentation is any kind of space, or a character that can't be seen.
+- A tag's name in speech is refused before any kind of space, even with characters that can't be seen
+  between them.
 - In speech, a tab is drawn as space, a word processor's line break starts a row, and marks of text
   direction aren't drawn. Any other control character is drawn as `?`.
 - An event gets every year that some *reading* allows, where a reading keeps all the records, and then

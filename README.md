@@ -29,6 +29,9 @@ A tag has to start its line and have it to itself. A file is refused if a tag is
 lone CR or a word processor's line break separates it from other text. To begin a line of speech with
 any other word that starts with `@`, put a space before it.
 
+So speech can't hold a tag's name with its `@`, in capitals or not, before a space or the end of the
+line. `We married. @Note` is refused, but `Ask @notebook` and `ida@record.example` are speech.
+
     @title Ida Marsh
     @event move The move to Alder
     @event barn The barn fire

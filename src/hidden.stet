@@ -6,6 +6,8 @@ const keywords = [
   "@title", "@interviewed", "@event", "@about", "@clue", "@aside", "@record", "@note",
 ]
 
+const own_line = "a tag needs a line of its own"
+
 // Says what's hidden in the line, if anything is, and how to put it right.
 pub fn problem_in(line: Str) -> Text? {
   rows = unicode.split_where(line, is_break)
@@ -15,14 +17,27 @@ pub fn problem_in(line: Str) -> Text? {
       + "replace the break with an ordinary new line"
   }
 
-  at = try rows.find_where(row => keywords.has(first_visible_word(row)))
+  at = rows.find_where(row => keywords.has(first_visible_word(row)))
+    else return "{try keyword_within(line)} would be shown as speech: {own_line}"
   keyword = first_visible_word(rows[at])
   if at == 0 {
-    return "an indented {keyword} would be shown as speech: remove the space before it"
+    return "an indented {keyword} would be shown as speech: remove the space before it, since {own_line}"
   }
 
   "{keyword} after a CR or a word processor's line break would be shown as speech: "
-    + "put it at the start of an ordinary new line"
+    + "put it at the start of an ordinary new line, since {own_line}"
+}
+
+// Returns a keyword that comes before a space or the end of the line, in whatever case it's typed.
+fn keyword_within(line: Str) -> Str? {
+  if not line.has('@') { return none }
+  for word in unicode.split_where(line, c => c.is_space()) {
+    start = word.find_last('@') else continue
+    typed = unicode.split_suffix_where(word[start..], is_invisible).0
+    if keywords.any(keyword => keyword.equals_no_case_ascii(typed)) { return typed }
+  }
+
+  none
 }
 
 fn is_break(c: Char) -> Bool {

@@ -175,12 +175,17 @@ test "each kind of mistake is reported with its line" {
     ("@clue flood after flood", "flood can't be dated from itself"),
     (`@clue flood in 1952 "It`, "the quote has to end the line"),
     (`@clue flood in 1952 "It poured"`, `the passage doesn't say "It poured"`),
-    (" @note", "an indented @note would be shown as speech: remove the space before it"),
+    (
+      " @note",
+      "an indented @note would be shown as speech: remove the space before it, "
+        + "since a tag needs a line of its own",
+    ),
     (
       "Yes.\r@about flood",
       "@about after a CR or a word processor's line break would be shown as speech: "
-        + "put it at the start of an ordinary new line",
+        + "put it at the start of an ordinary new line, since a tag needs a line of its own",
     ),
+    ("Yes. @About flood", "@About would be shown as speech: a tag needs a line of its own"),
   )
   expect mistakes_in("@event flood\nIt rained.\n{tag}") == ["3: {message}"]
 }
