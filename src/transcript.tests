@@ -37,3 +37,28 @@ test "a quote is accepted just if its words were said, and is underlined there" 
 test "a quote can be anywhere in writing that has no spaces" {
   expect underlined("我们是两年后搬家的", "两年后") == "我们是[两年后]搬家的"
 }
+
+test "a quote is underlined where it's first said in whole words" {
+  expect underlined("We came in sixty-eight, but Tom came in sixty.", "came in sixty")
+    == "We came in sixty-eight, but Tom [came in sixty]."
+}
+
+test "a quote can't stop at a word's hyphen, apostrophe, comma or accent" {
+  (said, quote) = each(
+    ("We came in sixty-eight.", "in sixty"),
+    ("I can't say.", "I can"),
+    ("I can’t say.", "I can"),
+    ("It was 1,500.", "500"),
+    ("re\u{301}sume\u{301}", "sume"),
+  )
+  expect underlined(said, quote) is none
+}
+
+test "a dash or a quotation mark ends a word" {
+  said = each(
+    "It was in sixty--no, later.",
+    "It was in sixty—no, later.",
+    "She said 'in sixty', I think.",
+  )
+  expect underlined(said, "in sixty") == said.replace("in sixty", "[in sixty]")
+}
