@@ -1,4 +1,5 @@
 import random
+import unicode
 import ./interview
 
 test "a passage's rows join up to just what was said, at any width" (text: Str, width: u8) {
@@ -61,4 +62,59 @@ test "a dash or a quotation mark ends a word" {
     "She said 'in sixty', I think.",
   )
   expect underlined(said, "in sixty") == said.replace("in sixty", "[in sixty]")
+}
+
+const whole_words = [
+  "sixty",
+  "sixty-eight",
+  "six\u{2010}ty",
+  "six\u{2011}ty",
+  "six\u{ad}ty",
+  "mid-1950s",
+  "1950-53",
+  "can't",
+  "can’t",
+  "can\u{2bc}t",
+  "O‘Dea",
+  "rock'n'roll",
+  "60's",
+  "1,500",
+  "2.5",
+  "1,000.50",
+  "I",
+  "re\u{301}sume\u{301}",
+  "Rene\u{301}'s",
+  "Vie\u{323}\u{302}t",
+  "ᾍδης",
+  "по-моему",
+]
+
+const separators = [" ", ", ", ". ", "--", "—", "–", " -", "- ", " '", "’ ", "''", "\"", "...", "/"]
+
+test "a quote can begin or end anywhere but inside a word" (seed: u64) {
+  var rng = random.new(seed), said = "(", inside = List<Int>()
+  for _ in 0..4 {
+    word = whole_words[rng.below(whole_words.size)]
+    for at in 1..word.size { inside.push(said.size + at) }
+    said.add("{word}{separators[rng.below(separators.size)]}")
+  }
+
+  // With a bracket in it, each quote is only said once.
+  said.add(")")
+  for (at, _) in unicode.char_indices(said) {
+    if at == 0 { continue }
+    (before, after) = (said[..at], said[at..])
+    if inside.has(at) {
+      expect underlined(said, before) is none and underlined(said, after) is none
+    } else {
+      expect underlined(said, before) == "[{before}]{after}"
+      expect underlined(said, after) == "{before}[{after}]"
+    }
+  }
+}
+
+test "a comma or a point only joins digits, and nothing joins writing that has no capitals" {
+  (quote, rest) = each(("sixty", ",no"), ("sixty", ".5"), ("60", ",no"), ("ב", "-1950"))
+  expect underlined("{quote}{rest}", quote) == "[{quote}]{rest}"
+  expect underlined("किताब", each("क", "कि")) == "[कि]ताब"
 }
