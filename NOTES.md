@@ -26,6 +26,7 @@
 12. Unless a search says that it gave up, a remark that counts is in a conflict just if some reading
     leaves it out.
 13. A search that can't finish stops in time, says so, and never shows a guess at the years.
+14. What's underlined is the quote, in whole words.
 
 ## Other rules
 - A file with a mistaken tag isn't opened, since a skipped clue would change dates. Every mistake is
@@ -39,8 +40,12 @@
   an overruling lists it once, and last, with nothing that it makes needless. It names no event, so it's
   never among the other remarks in `w`.
 - A clue that's set aside still has to be well formed, and its quote has to be in its passage.
-- A clue's quote has to be in its passage word for word, so "at six" isn't in "at sixteen". Its first
-  occurrence is underlined. In writing with no capitals, such as Chinese, it can begin or end anywhere.
+- A clue's quote has to be in its passage just as it's typed there, and can't begin or end inside a word.
+  Its first occurrence in whole words is underlined. In writing with no capitals, such as Chinese, it can
+  begin or end anywhere.
+- One hyphen or apostrophe between letters or digits is inside a word, even a soft hyphen or an apostrophe
+  that curls the wrong way. So is a comma or a point between digits, and an accent belongs to its letter
+  however it's typed. A dash or a quotation mark ends a word.
 - Lines end, and are counted, at LF. A word processor's line breaks are U+000B, U+000C, U+0085, U+2028
   and U+2029. Indentation is any kind of space, or a character that can't be seen.
 - A tag's name in speech is refused before any kind of space, even with characters that can't be seen

@@ -48,7 +48,7 @@ This dates the fire to 1954–1955.
 - `@event NAME Title` declares an event, anywhere in the file.
 - `@about NAME…` says which events a passage tells of.
 - `@clue NAME WHEN` dates an event, and also counts as telling of it. It may end with a quote from the
-  passage, which is then underlined.
+  passage, which is then underlined. That has to be whole words, so "in sixty" isn't in "in sixty-eight".
 - `@aside REASON`, on the line directly after a `@clue`, sets that remark aside.
 - `@record NAME WHEN "Source"` dates an event from a document. It can stand anywhere, belongs to no
   passage, and isn't a telling.
