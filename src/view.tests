@@ -83,10 +83,29 @@ test "the wheel scrolls through a long passage, and back to its start" {
   words = List.filled_by(150, number => "w{number}.")
   var terminal = open(words.join(" "), (60, 14))
   start = terminal.press("").text()
-  down = terminal.read_on("\x1b[<65;10;5M")
-  up = terminal.read_on(each("\x1b[<64;10;5M", "k", "b"))
+  down = terminal.read_on(wheel_down)
+  up = terminal.read_on(each(wheel_up, "k", "b"))
   expect words.all(word => down.contains(word) and up.contains(word))
   expect terminal.press("").text() == start
+}
+
+const wheel_up = "\x1b[<64;10;5M"
+const wheel_down = "\x1b[<65;10;5M"
+
+fn six_hundred_words() -> List<Text> { List.filled_by(600, number => "w{number}") }
+
+test "going up into a long passage shows its end, and then all the rest" {
+  var terminal = open("First.\n\n{six_hundred_words().join(" ")}\n\nLast.", (80, 24))
+  key = each("k", "b", wheel_up)
+  var seen = terminal.press("G{key}").text()
+  expect terminal.viewer.app.stop().passage == 1 and seen.contains("w599")
+  while terminal.viewer.app.stop().passage == 1 {
+    seen.add(terminal.press("").text())
+    _ = terminal.press(key)
+  }
+
+  shown = Set.of(prose(seen).words().map(word => copy word))
+  expect six_hundred_words().all(word => shown.has(word))
 }
 
 test "every passage of a drawn interview can be read, in either order" (seed: u64) {
