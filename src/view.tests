@@ -123,6 +123,53 @@ test "every passage of a drawn interview can be read, in either order" (seed: u6
   for number in 0..=word_count { expect seen.contains("w{number}.") }
 }
 
+test "scrolling from either end shows every word, in either order or a list of remarks" (
+  seed: u64,
+) {
+  var rng = random.new(seed), text = "@event a\n@event b\n", word_count = 0
+  screen = ["", "o", "w", "c", "s"][rng.below(5)]
+  for passage in 0..2 + rng.below(4) {
+    text.add("\n")
+    for _ in 0..=rng.below([5, 40, 150][rng.below(3)]) {
+      text.add("w{word_count}. ")
+      word_count += 1
+    }
+
+    text.add("\n@clue a in {1950 + 2 * passage}\n")
+    if screen == "s" { text.add("@aside No\n") }
+    if rng.below(2) == 0 { text.add("@about b\n") }
+  }
+
+  var terminal = open(text, (50 + rng.below(30), 12 + rng.below(12)))
+
+  // The wheel has to be over the text, which on any screen reaches down to the border.
+  row = terminal.press("{screen}g").text().lines().find_where(line => line.starts_with("╰"))
+    else panic("it has a border")
+  for keys in [["j", " ", wheel_down], ["k", "b", wheel_up]] {
+    seen = terminal.read_on(keys[rng.below(3)].replace(";5M", ";{row}M"))
+    for number in 0..word_count { expect seen.contains("w{number}.") }
+  }
+}
+
+test "a jump up to a long passage lands at its start" {
+  long = "{six_hundred_words().join(" ")}\n@clue a before b"
+  var terminal = open("@event a\n@event b\n{long}\n\nLast.\n@about a", (80, 24))
+  _ = terminal.press(each("G", "GkG"))
+  keys = each("g", "n", "p", "u", "w\r", "e\r", "\x1b[<0;10;7M", "\x1b[<0;50;5M")
+  expect terminal.press(keys).text().contains("▌ w0 w1 ")
+}
+
+test "going up through a long passage's events stays at its start" {
+  long = "{six_hundred_words().join(" ")}\n@about a b\n\n"
+  var terminal = open("@event a\n@event b\n{long}{long}Last.", (80, 24))
+  _ = terminal.press("Gk")
+  while terminal.viewer.app.position == 3 { _ = terminal.press("k") }
+  expect terminal.press("").text().contains(each("▌ ¶2 ", "▌ w0 w1 "))
+
+  // This is a click on the chart's first row.
+  expect terminal.press("\x1b[<0;50;5M").text().contains("▌ ¶1 ")
+}
+
 // Returns the speaker's words that are on the screen, if they're w0. w1. and so on.
 fn words_in(frame: Frame) -> List<Text> {
   words = frame.text().replace("│", " ").words().map(word => copy word)
