@@ -27,6 +27,7 @@
     leaves it out.
 13. A search that can't finish stops in time, says so, and never shows a guess at the years.
 14. What's underlined is the quote, in whole words.
+15. Scrolling from either end of an interview to the other shows every word.
 
 ## Other rules
 - A file with a mistaken tag isn't opened, since a skipped clue would change dates. Every mistake is
@@ -97,4 +98,6 @@
   with no event last. If conflicts may have been missed, only records put the tangled events in order.
 - A passage that tells of several events has a row in the chart for each, and comes up at each in lived
   order.
+- Going up by a step, a page or the wheel into a passage or remark that's taller than the window shows
+  its end, and goes on up through it. A jump, as by `g`, `G`, `n`, `p`, `u` or Enter, shows its start.
 - A column of the chart may stand for several years. The exact years are in the text.

@@ -180,8 +180,8 @@ Only tested, on examples and some drawn input:
 - What a tag means, including `@about`, `@aside`, `@record`, `@interviewed` and quotes, and which files
   are refused. That includes refusing a line that hides a tag in speech, or speech in a tag.
 - The keys and all that's drawn, including that the words, years, leads and settled remarks on the
-  screen are the story's, that a long passage, conflict, source or reason can be read to its end, and
-  that your place within a passage is kept.
+  screen are the story's, that a long passage, conflict, source or reason can be read whole, going
+  down or up, and that your place within a passage is kept.
 - That sharing only a record doesn't join two conflicts, and that a tangle doesn't cost an event the one
   year that records give it.
 - That a search which can't finish stops in time. After `stet build`, slow/tangles.py tries more shapes.

@@ -26,12 +26,17 @@ pub fn show(
   var move: Move? = none
   ui.with_size((columns, rows) => {
     rows_left = if scroll.card == selected { scroll.rows_left } else { none }
-    layout = lay_out(count, selected, rows_left, rows, at => card(at, max(columns - gutter, 1)))
+    width = max(columns - gutter, 1)
+    layout = lay_out(count, selected, rows_left, rows, at => card(at, width))
     ui.canvas((edit frame) => layout.draw(edit frame))
     ui.on_event(event => {
       request = layout.request_for(event) else return false
       (move, scroll) = (request.move, Scroll { card: selected })
       if request.scroll > 0 { scroll.rows_left = layout.max_scroll - request.scroll }
+      if request.card_above is some(above) and card(above, width).size > rows {
+        scroll = Scroll { card: above, rows_left: 0 }
+      }
+
       true
     })
   })
@@ -101,7 +106,8 @@ fn Layout.draw(self, edit frame: Frame) {
   if @scroll < @max_scroll { frame.put(0, frame.rows - 1, "↓", agreed) }
 }
 
-data Request { scroll: Size = 0, move: Move? = none }
+// `card_above` is the one that the reader is scrolling up into, and so comes to at its end.
+data Request { scroll: Size = 0, move: Move? = none, card_above: Size? = none }
 
 fn Layout.request_for(self, event: tui.Event) -> Request? {
   page_rows = max(@lines.size - 1, 1)
@@ -138,5 +144,5 @@ fn Layout.down(self, rows: Size, move: Move) -> Request {
 
 fn Layout.up(self, rows: Size, move: Move) -> Request {
   if @scroll > 0 { return Request { scroll: max(@scroll - rows, 0) } }
-  Request { move }
+  Request { move, card_above: if @selected > 0 { move.from(@selected, @count) } else { none } }
 }

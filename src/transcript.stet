@@ -17,6 +17,9 @@ pub fn show(edit app: App, edit scroll: Scroll) {
     :step(stops) => app.step(stops)
     :pick(at) => if is_told { app.go_to_passage(at) } else { app.go_to(app.stops()[at]) }
   }
+
+  // A step up to another of the same passage's events doesn't reach the card above.
+  if selected_card(app) == selected and scroll.card != selected { scroll = Scroll {} }
 }
 
 fn selected_card(app: App) -> Size {
