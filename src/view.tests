@@ -471,7 +471,11 @@ fn thirty_steps() -> List<Text> {
 
 // test/large.py tries these with the program's full patience.
 fn open_hastily(text: Str, conflict_steps: Size = 10_000) -> Terminal {
-  story = Story(interview.parse(text), Patience { conflict_steps })
+  open_with(text, Patience { conflict_steps })
+}
+
+fn open_with(text: Str, patience: Patience) -> Terminal {
+  story = Story(interview.parse(text), patience)
   app = App.open(story) else panic("it has no passages")
   Terminal { viewer: Viewer(app), session: ui.Session.new((80, 24)) }
 }
@@ -484,6 +488,19 @@ test "one remark that tangles thirty events is named, though the search gives up
   last = prose(terminal.press("G").text())
   expect last.contains("such sets. The rest agree without one remark in ¶87.")
   expect last.contains("¶87 e29 in 1989 ! conflict 1 {mark}") and last.count(mark) == 1
+}
+
+test "at an event that's too tangled to date, c opens the conflict that tangles it" {
+  var row: List<Text> = ["e0 in 1930"]
+  row += List.filled_by(7, event => "e{event + 1} 3 years after e{event}")
+  var clues: List<Text> = ["a in 1950", "a in 1951"]
+  clues += row + row + row + ["e7 in 1955"]
+  text = telling("a e0 e1 e2 e3 e4 e5 e6 e7", clues) + "\nSo.\n@about e4"
+  var terminal = open_with(text, Patience { work: 50_000_000 })
+  expect terminal.press("G").text().contains("e4, too tangled to date")
+  expect terminal.press("c").text().contains("Conflict 2 of 2")
+  _ = terminal.press("\x1b")
+  expect terminal.press("gc").text().contains("Conflict 1 of 2")
 }
 
 const no_lead = "Leaving out one remark isn't enough."
