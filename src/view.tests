@@ -503,6 +503,38 @@ test "at an event that's too tangled to date, c opens the conflict that tangles 
   expect terminal.press("gc").text().contains("Conflict 1 of 2")
 }
 
+test "from any screen, c at a tangled event opens a conflict in its own group" (seed: u64) {
+  // Event n is in group n % 3. Each group's one conflict is about its first event.
+  var rng = random.new(seed), clues = List<Text>()
+  for event in 0..3 { clues += ["e{event} in 1950", "e{event} in 1951"] }
+  for event in 3..9 {
+    clues.push("e{event} after e{event % 3 + 3 * rng.below(event / 3)}")
+  }
+
+  // A remark that's set aside links nothing.
+  event = rng.below(9)
+  clues.push("e{event} after e{(event + 1) % 9}\n@aside No")
+  var terminal = open_with(telling("e0 e1 e2 e3 e4 e5 e6 e7 e8", clues), Patience { work: 0 })
+  place = terminal.viewer.app.story.events_as_lived.find(event) else panic("it's listed")
+  in_list = "geg{"j".repeat(place)}"
+  for keys in ["G", "Gw", "gs", "gsw", in_list[..], "{in_list}w", "Go"] {
+    expect terminal.press(keys).text().contains("e{event}, too tangled to date")
+    expect terminal.press("c").text().contains("Conflict {event % 3 + 1} of 3")
+    _ = terminal.press("\x1b")
+  }
+}
+
+test "at a tangled event, c prefers its passage's conflict, and then one that names the event" {
+  (last, keys, expected) =
+    each(("@about c\n@clue a in 1952", "c", 1), ("@about c", each("c", "wc"), 3))
+  text = telling("a b c", [
+    "a in 1950", "a in 1951", "b in 1960", "b in 1961", "c 1 year after b", "c 2 years after b",
+  ])
+  var terminal = open_with("{text}\nSo.\n{last}", Patience { work: 0 })
+  expect terminal.press("gjjjjjj").text().contains("▌ ¶7 c, too tangled to date")
+  expect terminal.press(keys).text().contains("Conflict {expected} of 3")
+}
+
 const no_lead = "Leaving out one remark isn't enough."
 
 test "a tangle that no one remark would end says so, and a conflict in another group doesn't" {
