@@ -80,7 +80,9 @@
   no remark does that, the screen says "Leaving out one remark isn't enough." Pairs get no lead.
 - The conflicts screen names the leads' passages and marks the leads, unless every remark is one. That
   changes no date and no list's order, and calls no remark wrong.
-- `c` opens a conflict that's behind the selected passage, remark or event, or else the first.
+- `c` opens a conflict that's behind the selected passage, remark or event, or else the first. A passage's
+  own remarks come first. For an event that's too tangled to date, it's a conflict with a remark that
+  names the event, or else any in its group of linked events.
 - A conflict's summary and its line of leads each name up to six passages, in told order, and count
   them if there are more. Both fit at 80 by 24.
 - Above a list of remarks, a date is cut short at two rows. The transcript and the list of events have

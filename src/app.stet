@@ -105,12 +105,10 @@ fn App.seek(self, direction: Direction, is_wanted: fn(Stop) -> Bool) -> Size? {
   none
 }
 
-// Returns a dispute that the current passage is in, or else one that its event's date rests on.
+// Returns a dispute that the current passage is in, or else one that's behind its event's date.
 pub fn App.nearest_dispute(self) -> Size? {
-  var remarks = @story.value.remarks_where(remark => remark.passage == @stop().passage)
-  if @stop().event is some(event) {
-    remarks += @story.dates[event].versions().flat_map(version => version.support)
-  }
-
-  remarks.filter_map(remark => @story.value.dispute_with(remark)).first()
+  story = @story.value
+  remarks = story.remarks_where(remark => remark.passage == @stop().passage)
+  remarks.filter_map(remark => story.dispute_with(remark)).first()
+    else story.dispute_behind(try @stop().event)
 }

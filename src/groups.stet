@@ -91,7 +91,7 @@ pub fn split(event_names: [Text], clues: [Clue]) -> List<Group> {
 }
 
 // Returns an event for each event, which is the same for those that clues tie together.
-fn roots_of(event_count: Size, clues: [Clue]) -> List<Size> {
+pub fn roots_of(event_count: Size, clues: [Clue]) -> List<Size> {
   claim result.size == event_count and every root in result { root < event_count }
   claim every clue in clues {
     if result.get(clue.event) is some(root)

@@ -5,6 +5,7 @@ import ./clue { Clue, Selection, are_within }
 import ./conflicts { Conflict, are_enough, break_by_remarks, is_real }
 import ./dating { Date, Patience }
 import ./disputes { Dispute, lists_all_sides }
+import ./groups
 import ./interview { Interview, Passage, Remark }
 import ./loops
 import ./meaning {
@@ -263,6 +264,22 @@ pub fn Story.settled_with_records(self) -> List<Size> {
 
 pub fn Story.dispute_with(self, remark: Size) -> Size? {
   @disputes.find_where(dispute => dispute.remarks.has(remark))
+}
+
+// Returns a dispute that an event's date rests on, or that makes it too tangled to date.
+pub fn Story.dispute_behind(self, event: Size) -> Size? {
+  clues = if @dates[event] is :tangled {
+    @remarks_where(remark => remark.clue.events().has(event)) + @remarks_linked_to(event)
+  } else {
+    @dates[event].versions().flat_map(version => version.support)
+  }
+
+  clues.filter_map(clue => @dispute_with(clue)).first()
+}
+
+fn Story.remarks_linked_to(self, event: Size) -> List<Size> {
+  roots = groups.roots_of(@dates.size, @settlement.clues)
+  @remarks_where(remark => roots[remark.clue.event] == roots[event])
 }
 
 // Returns the remarks that would each end a dispute if left out alone, in told order.

@@ -6,7 +6,7 @@ import ./chart
 import ./decisions
 import ./disagreement
 import ./episodes
-import ./evidence { Citation }
+import ./evidence
 import ./help
 import ./story { Stop }
 import ./transcript
@@ -71,18 +71,20 @@ fn Viewer.open(edit self, screen: Screen) { (@screen, @selected, @scroll) = (scr
 // Returns a dispute that's behind the selected remark or event, or else the reader's passage.
 fn Viewer.nearest_dispute(self) -> Size? {
   story = @app.story.value
-  cited: List<Citation> = match @screen {
-    :evidence(event) => {
-      listed = evidence.citations(story, event)
-      listed[@selected..] + listed[..@selected]
-    }
-    :settled => evidence.citations(story, decisions.event_at(story, @selected))
-    :events => evidence.citations(story, story.events_as_lived[@selected])
-    else => []
+  (event, selected) = match @screen {
+    :evidence(shown) => (shown, @selected)
+    :settled => (decisions.event_at(story, @selected), 0)
+    :events => (story.events_as_lived[@selected], 0)
+    else => return @app.nearest_dispute()
   }
 
-  cited.filter_map(citation => story.dispute_with(citation.clue)).first()
-    else @app.nearest_dispute()
+  listed = evidence.citations(story, event)
+  cited = listed[selected..] + listed[..selected]
+  named = cited.filter_map(citation => story.dispute_with(citation.clue)).first()
+
+  // At the event that's being read, the passage's own remarks come before the rest of its group.
+  if event == @app.stop().event { return named else @app.nearest_dispute() }
+  named else story.dispute_behind(event) else @app.nearest_dispute()
 }
 
 fn Viewer.reading_screen(edit self) {
