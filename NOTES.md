@@ -1,11 +1,8 @@
 # Notes
 
 ## Open questions
-- **What of a remark that puts an event after the interview,** such as a plan for next year? The
-  interview's year counts as a record, in all of the rules below. So it overrules that remark, and a
-  file is refused if its records put an event later.
-- **Is "up to 1982" a date, if all that's said is "three years before the wedding"?** With an interview in
-  1985 it is, and has a bar, since some years are ruled out. The wedding itself stays undated.
+- **Should `G` show the end of a last passage that's taller than the window?** It's a jump, so it shows
+  the start. A reader has to scroll down for the rest, before scrolling up through the interview.
 
 ## Rules that must always hold
 1. An event has exactly the years that the records and the remarks that still count allow, whatever
@@ -37,6 +34,7 @@
   if it has only spaces and characters that can't be seen.
 - Records that clash are refused along with the file's other mistakes, with a message for each line of
   one set that has none needless.
+- The interview's year counts as a record, in all of these rules.
 - The interview's year is one fact, however many events it limits. A support, a conflict or the cause of
   an overruling lists it once, and last, with nothing that it makes needless. It names no event, so it's
   never among the other remarks in `w`.

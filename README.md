@@ -78,7 +78,8 @@ An event that could be in any year up to the interview's is still undated: it ha
 it. One that's three years before such an event is "up to 1982".
 
 The year is a known fact, so all that's said of records below goes for it too. It overrules a remark that
-puts an event later, and a file is refused if its records do.
+puts an event later, and a file is refused if its records do. So a plan for after the interview can't be
+dated.
 
 ## When memories conflict
 No side is chosen. An event gets every year that's allowed by some way of keeping clues until no more
@@ -178,7 +179,8 @@ Only tested, against brute force or a plain version on small drawn interviews:
 
 Only tested, on examples and some drawn input:
 - What a tag means, including `@about`, `@aside`, `@record`, `@interviewed` and quotes, and which files
-  are refused. That includes refusing a line that hides a tag in speech, or speech in a tag.
+  are refused. That includes refusing a line that hides a tag in speech, or speech in a tag, and that a
+  quote is in whole words.
 - The keys and all that's drawn, including that the words, years, leads and settled remarks on the
   screen are the story's, that a long passage, conflict, source or reason can be read whole, going
   down or up, and that your place within a passage is kept.
