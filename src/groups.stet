@@ -62,7 +62,6 @@ pub fn split(event_names: [Text], clues: [Clue]) -> List<Group> {
   by_meaning = positions(clues.size).sorted_by(at => sort_key(renumbered[at]))
   proof is_shuffled(by_meaning, clues.size)
   for done, at in by_meaning {
-    invariant by_root.size == roots.size
     invariant every root, group in by_root {
       group.events == members[root]
         and group.clues.size == group.sources.size

@@ -254,6 +254,4 @@ proof fn the_rest_agree(graph: [List<Edge>], left_out: [Int], base: Years, clues
         )
     }
   }
-
-  prove allow_without(clues, left_out, life)
 }

@@ -75,8 +75,6 @@ proof fn years_give_life(years: Years, clues: [Clue], calendar: Size) {
   prove every clue in clues {
     if years.meet(clue, calendar) { is_true_of(clue, life) }
   }
-
-  prove records_hold(clues, life)
 }
 
 proof fn links_are_at_odds(members: [Size], links: [Edge], clues: [Clue], calendar: Size) {

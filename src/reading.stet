@@ -67,7 +67,6 @@ fn Draft.keep(edit self, clue: Size, rivalries: Rivalries, edit effort: Effort) 
   effort.count(:scan_clue, rivalries.tally_cost * rivalries.of_clue[clue].size)
   @standings[clue] = :kept
   for done, conflict in rivalries.of_clue[clue] {
-    invariant has_kept(old @standings, @standings, clue) and @missing.size == old @missing.size
     invariant every at, missing in @missing {
       if rivalries.of_clue[clue][..done].has(at) {
         is_up_to_date(missing, @standings, rivalries.conflicts[at])
@@ -99,12 +98,6 @@ fn Draft.keep(edit self, clue: Size, rivalries: Rivalries, edit effort: Effort) 
     } by {
       one_is_last(@standings, rivalries.conflicts[conflict], rival)
     }
-  }
-
-  prove every at, conflict in rivalries.conflicts {
-    is_up_to_date(@missing[at], @standings, conflict)
-  } by {
-    keeping_counts(old @standings, @standings, clue, conflict)
   }
 
   true

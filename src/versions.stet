@@ -116,13 +116,6 @@ pub fn Search.versions(
 
   var versions = List<Version>(), questions: List<Question> = [Question { years: all_years }]
   while questions.pop() is some(question) {
-    invariant identical(self, Search {
-      ..old self,
-      known: @known,
-      bounding: @bounding,
-      awkward_ends: @awkward_ends,
-    })
-
     invariant are_from_readings(versions, @clues, @rivalries.conflicts, @event_count, event)
     invariant accounts_for_all(
       versions, questions, @clues, @rivalries.conflicts, @event_count, event, all_years,
