@@ -1,9 +1,5 @@
 # Notes
 
-## Open questions
-- **Should `G` show the end of a last passage that's taller than the window?** It's a jump, so it shows
-  the start. A reader has to scroll down for the rest, before scrolling up through the interview.
-
 ## Rules that must always hold
 1. An event has exactly the years that the records and the remarks that still count allow, whatever
    their order in the file.

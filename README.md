@@ -21,6 +21,8 @@ told about. It never writes to the file.
 | Enter, Esc | Reads the selected remark or event in its place, or goes back |
 | `?`, `q` | Explains the keys and the chart, or quits |
 
+`G` shows the start of a last passage that's taller than the window, or of `?` in a short window.
+
 ## Tagging an interview
 The file is UTF-8 text, with a blank line between passages. A line that begins with `@` is a tag, and
 any other is speech. Line breaks are kept, so a paragraph wraps best if it's on one line.
