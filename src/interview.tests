@@ -339,3 +339,18 @@ test "records that put an event after the interview are refused, with its line t
     "3: this is one of a set of records that can't all be right",
   ]
 }
+
+test "a line break stands for a space in a quote, but no other spacing does" {
+  clue = `@clue a in 1960 "in sixty"`
+  expect mistakes_in("@event a\nWe came in\nsixty.\n{clue}").is_empty()
+  expect mistakes_in("@event a\nWe came in{each("  ", "\t", "\u{a0}", " \n")}sixty.\n{clue}")
+      is [only]
+    and only.ends_with(`: the passage doesn't say "in sixty"`)
+}
+
+test "a quote or a source is refused in curly quotation marks" {
+  expect mistakes_in("@event a\nWe came in sixty.\n@clue a in 1960 “in sixty”")
+    == ["3: expected a clue such as: flood in 1952, or: barn 3 years after flood"]
+  expect mistakes_in("@event a\n@record a in 1960 “Deed”")
+    == ["2: a record has to end with its source, in quotes"]
+}

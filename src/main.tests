@@ -129,3 +129,18 @@ test "a mistaken @interviewed is refused, with its line" {
   expect run_on(six_lines + lines) == 1
   expect Log.lines.size == 1 and Log.lines[0].contains("line 8: ")
 }
+
+test "each event with a comma or a quotation mark in its name is refused" {
+  expect run_on("@event a,b\n@event a\"b") == 1 and Log.lines.size == 2
+  for at, line in Log.lines {
+    expect line.contains(
+      "line {at + 1}: an event needs a name that isn't a number, and has no comma or quote"
+    )
+  }
+}
+
+test "a file that isn't UTF-8 is refused" {
+  Env.arguments = ["talk.txt"]
+  Fs.files["talk.txt"] = ['C', 'a', 'f', 0xe9, '.']
+  expect main() == 1 and Log.lines.any(line => line.contains("it isn't UTF-8 text"))
+}

@@ -972,3 +972,57 @@ test "a conflict can rest on a record and the interview's year" {
     )
   )
 }
+
+test "a plan that's overruled still gets years from an event that's counted from it" {
+  text = interviewed + telling("trip home", ["trip in 1990", "home 2 years after trip"])
+  expect small_page("e", text).contains(
+    each("no conflicts · 1 settled", "trip, up to 1983 Told in 1 passage: ¶1 home, undated")
+  )
+  expect small_page("w", text).contains(
+    "Support for up to 1983 ¶2 home 2 years after trip Hm. Interviewed in 1985 "
+      + "Not counted ¶1 trip in 1990 overruled Hm."
+  )
+}
+
+test "c goes by the passage in the transcript, and by the event after w" {
+  text = telling("a b", ["a in 1950\n@clue b in 1960", "a in 1951", "b in 1961"])
+  expect small_page("j", text).contains("b, 1960–1961 (disputed) Told in 2 passages: ¶1 ¶3")
+  expect small_page("jc", text).contains(each("Conflict 1 of 2", "¶2 a in 1951"))
+  expect small_page("jwc", text).contains(each("Conflict 2 of 2", "¶3 b in 1961"))
+}
+
+const down_arrow = "\x1b[B"
+const up_arrow = "\x1b[A"
+const page_down = "\x1b[6~"
+const page_up = "\x1b[5~"
+const home_key = "\x1b[H"
+const end_key = "\x1b[F"
+
+test "the arrows, Page Down, Page Up, Home and End do what j, k, Space, b, g and G do" {
+  (first, key, letter, passage) = each(
+    ("", down_arrow, "j", 2),
+    (down_arrow, up_arrow, "k", 1),
+    ("", page_down, " ", 3),
+    (end_key, page_up, "b", 15),
+    (end_key, home_key, "g", 1),
+    ("", end_key, "G", 17),
+  )
+  var by_key = open(sample, (80, 24)), by_letter = open(sample, (80, 24))
+  expect by_key.press("{first}{key}").runs() == by_letter.press("{first}{letter}").runs()
+  expect by_key.viewer.app.stop().passage + 1 == passage
+}
+
+test "G shows the start of a long last passage, even from its end" {
+  var terminal = open("First.\n\n{six_hundred_words().join(" ")}", (80, 24))
+  start = terminal.press("G").text()
+  expect six_hundred_words().filter(word => prose(start).words().has(word))
+    == six_hundred_words()[..136]
+  expect not terminal.press("    ").text().contains("w599")
+  expect terminal.press(" ").text().contains("w599")
+  expect terminal.press("G").text() == start
+}
+
+test "control characters in speech can't reach the terminal" {
+  rows = screen_after("", "One\x1b[31mtwo\x07three\u{2028}four\u{202e}five").lines()
+  expect rows[3].starts_with("│▌ One?[31mtwo?three ") and rows[4].starts_with("│▌ fourfive ")
+}
