@@ -266,7 +266,7 @@ fn pared_down(
     }
 
     pared.add(least)
-    effort.spend(whole.clues.size * clues.size) catch TooTangled(_) { break }
+    effort.spend(:refit_clue, whole.clues.size * clues.size) catch TooTangled(_) { break }
   }
 
   pared.keys()

@@ -11,7 +11,7 @@ import ./clue {
 import ./conflicts {
   Conflict, Findings, are_enough, break_by_remarks, is_in_doubt, is_real, is_remark, the_rest_fit,
 }
-import ./effort { Chore, Effort, TooTangled }
+import ./effort { Chore, Effort, Surcharges, TooTangled }
 import ./groups { Group, group_allows_the_same, own_records_fit, whole_fits, whole_lacks_it }
 import ./meaning {
   are_at_odds, filled_out, filling_makes_reading, fit_without, is_reading, orders_in, records_fit,
@@ -241,7 +241,7 @@ fn dates_of(group: Group, findings: Findings, patience: Patience) -> List<Date> 
 
     // It can have nearly all of the work, but a little is saved for any easy events to come.
     allowance = work_left - patience.work / 8 / group.events.size * (group.events.size - event - 1)
-    var effort = Effort(share, allowance)
+    var effort = Effort(share, allowance, Surcharges(rivals.size, disputed.size))
     all_years = any_time(group.clues, event)
     date = {
       versions = search.versions(event, all_years, edit effort)

@@ -2,8 +2,6 @@
 // conflict, but the walk that finds loops can, since it never goes around one.
 part of loops
 
-const steps_to_follow_edge = 10
-
 // Returns the positions of a chain's clues, if there is one.
 pub fn chain_before(
   event_count: Size,
@@ -33,11 +31,10 @@ pub fn chain_before(
       return walk.trail.map(edge => edge.clue)
     }
 
-    effort.spend(steps_to_follow_edge)
+    effort.spend(:follow_edge, 1)
     match edges_from[visit.node].get(visit.edges_tried) {
       some(edge) => if walk.follow(edge, proof_only(edges_from)) is some((closed, _)) {
-        effort.spend(steps_to_follow_edge * closed.size)
-        effort.count(:follow_link, closed.size)
+        effort.spend(:retrace_edge, closed.size)
       }
       none => walk.leave(proof_only(edges_from))
     }

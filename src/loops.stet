@@ -373,7 +373,7 @@ fn walk_from(start: Size, edges_from: [List<Edge>], edit found: Loops, edit effo
       }
     }
 
-    effort.spend(1)
+    effort.spend(:try_edge, 1)
     edge = edges_from[visit.node].get(visit.edges_tried) else {
       walk.leave(proof_only(edges_from))
       continue
@@ -381,6 +381,6 @@ fn walk_from(start: Size, edges_from: [List<Edge>], edit found: Loops, edit effo
 
     (clues, shortfall) = walk.follow(edge, proof_only(edges_from)) else continue
     found[clues] = shortfall
-    effort.spend(clues.size)
+    effort.spend(:close_loop, clues.size)
   }
 }

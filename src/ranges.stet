@@ -5,8 +5,6 @@ import ./clue { Clue, Life, agree, allow, is_possible, is_true_of }
 import ./effort { Effort }
 import ./span { End, Span }
 
-const steps_to_apply_clue = 5
-
 // An event's years, and the position of the clue that set each end.
 pub data Range { years: Span = Span {}, first_by: Size? = none, last_by: Size? = none }
 
@@ -108,8 +106,7 @@ pub fn narrow(event_count: Size, clues: [Clue], edit effort: Effort) -> List<Ran
       is_settled_in_the_end(ranges, clues, life, clue)
     }
 
-    effort.spend(steps_to_apply_clue * clues.size)
-    effort.count(:apply_clue, clues.size)
+    effort.spend(:apply_clue, clues.size)
     if not sweep(edit ranges, clues) {
       prove every event in 0..event_count {
         every year: Int {

@@ -8,14 +8,7 @@ import ./effort { Effort }
 import ./meaning { all_but, fit_without, is_reading, keeps_records, orders_in }
 
 // All of the conflicts, and for each clue, the positions of those that it's in.
-pub type Rivalries {
-  pub readonly conflicts: [Conflict],
-  of_clue: List<List<Size>>,
-  // Fetching a conflict, or tallying a clue for it, takes as long as scanning this many clues. Both
-  // are slower once the conflicts outgrow the processor's caches.
-  fetch_cost: Int,
-  tally_cost: Int,
-}
+pub type Rivalries { pub readonly conflicts: [Conflict], of_clue: List<List<Size>> }
   claim is_index(@of_clue, @conflicts)
 
 pub fn Rivalries.new(clue_count: Size, conflicts: [Conflict]) -> Rivalries {
@@ -36,9 +29,7 @@ pub fn Rivalries.new(clue_count: Size, conflicts: [Conflict]) -> Rivalries {
     }
   }
 
-  fetch_cost = 3 + (conflicts.size / 1500).isqrt()
-  tally_cost = if of_clue.sum(listed => listed.size) < 250_000 { 1 } else { 2 }
-  Rivalries { conflicts, of_clue, fetch_cost, tally_cost }
+  Rivalries { conflicts, of_clue }
 }
 
 pub fn Rivalries.is_disputed(self, clue: Size) -> Bool {
@@ -64,7 +55,7 @@ fn Draft.keep(edit self, clue: Size, rivalries: Rivalries, edit effort: Effort) 
   claim if result { has_kept(old @standings, @standings, clue) } else { self == old self }
 
   if @standings[clue] is not :open { return @standings[clue] is :kept }
-  effort.count(:scan_clue, rivalries.tally_cost * rivalries.of_clue[clue].size)
+  effort.count(:tally_clue, rivalries.of_clue[clue].size)
   @standings[clue] = :kept
   for done, conflict in rivalries.of_clue[clue] {
     invariant every at, missing in @missing {
@@ -79,7 +70,8 @@ fn Draft.keep(edit self, clue: Size, rivalries: Rivalries, edit effort: Effort) 
     spec before = @standings
     @missing[conflict] -= 1
     if @missing[conflict] > 1 { continue }
-    effort.count(:scan_clue, rivalries.fetch_cost + rivalries.conflicts[conflict].clues.size)
+    effort.count(:fetch_conflict, 1)
+    effort.count(:scan_clue, rivalries.conflicts[conflict].clues.size)
     rule_out_rest(edit @standings, rivalries.conflicts[conflict])
     prove every other in rivalries.conflicts {
       count_missing(@standings, other) == count_missing(before, other)
@@ -170,9 +162,10 @@ fn Draft.ways_to_rule_out(
     rivals = rivalries.conflicts[conflict].clues
     lost = rivals.find_where(rival => rival != clue and @standings[rival] is not :open | :kept)
     if lost is none { ways.push(conflict) }
-    scanned += rivalries.fetch_cost + (lost else rivals.size)
+    scanned += lost else rivals.size
   }
 
+  effort.count(:fetch_conflict, rivalries.of_clue[clue].size)
   effort.count(:scan_clue, scanned)
 
   prove every reading: Selection {
@@ -218,7 +211,7 @@ fn rule_out_unwanted(draft: Draft, rivalries: Rivalries, edit effort: Effort) ->
   for done, conflict in ways {
     invariant covers_every_way(clue, ways[done..], draft.standings, rivalries.conflicts)
 
-    effort.spend(draft.standings.size + draft.missing.size)
+    effort.spend(:fill_draft, draft.standings.size + draft.missing.size)
     var next = copy draft
     if not next.keep_all(rivalries.conflicts[conflict].clues, clue, rivalries, edit effort) {
       continue
@@ -244,7 +237,7 @@ pub fn find(
     }
   }
 
-  effort.spend(rivalries.of_clue.size + rivalries.conflicts.size)
+  effort.spend(:fill_draft, rivalries.of_clue.size + rivalries.conflicts.size)
   var draft = Draft {
     standings: List.filled(rivalries.of_clue.size, Standing.open),
     missing: rivalries.conflicts.map(conflict => Int(conflict.clues.size)),

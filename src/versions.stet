@@ -18,7 +18,6 @@ import ./reading { Rivalries, answers, settles }
 import ./span { End, Span, any_has, merged }
 
 const max_known_readings = 256
-const steps_to_chain_clue = 20
 
 // An event's range in one reading, and the positions of the clues that give it.
 pub data Version { years: Span, support: List<Size> }
@@ -75,7 +74,7 @@ pub fn Search.cite(self, found: [Range], event: Size, edit effort: Effort) -> Ve
   effort.count(:cite_clue, version.support.size)
 
   // A support that needs one cutoff has tried them all.
-  if version.support.any(at => @clues[at].is_cutoff) { effort.count(:index_clue, @event_count) }
+  if version.support.any(at => @clues[at].is_cutoff) { effort.count(:try_cutoff, @event_count) }
   version
 }
 
@@ -219,7 +218,7 @@ fn Search.reading_with_end(
   // Here a question asks for a chain that has `kept`, and lacks `unwanted`.
   var questions: List<Question> = [Question {}]
   while questions.pop() is some(question) {
-    effort.spend(steps_to_chain_clue * (@clues.size + @rivalries.conflicts.size))
+    effort.spend(:seek_chain, @clues.size + @rivalries.conflicts.size)
     effort.count(:index_clue, @clues.size)
     rest = without(@clues, question.unwanted)
     chain = if end is :last and all_years.last is some(year) {
