@@ -2,6 +2,7 @@
 // worked out separately, so that a tangle in one costs the others nothing.
 part dating_proof
 
+import ./budget { Budget, Patience }
 import ./chains { pin_down }
 import ./clearing
 import ./clue {
@@ -11,7 +12,7 @@ import ./clue {
 import ./conflicts {
   Conflict, Findings, are_enough, break_by_remarks, is_in_doubt, is_real, is_remark, the_rest_fit,
 }
-import ./effort { Chore, Effort, Surcharges, TooTangled }
+import ./effort { Effort, TooTangled }
 import ./groups { Group, group_allows_the_same, own_records_fit, whole_fits, whole_lacks_it }
 import ./meaning {
   are_at_odds, filled_out, filling_makes_reading, fit_without, is_reading, orders_in, records_fit,
@@ -25,14 +26,6 @@ import ./span { Span, any_has }
 import ./versions {
   Search, Version, any_allows, are_from_readings, are_ranges_without, is_allowed_by,
   include_every_life, narrow_without, years_in,
-}
-
-// How long each group's two searches may go on. The work, which is for both, comes to about six
-// seconds.
-pub data Patience {
-  conflict_steps: Size = 20_000_000,
-  dating_steps: Size = 1_000_000_000,
-  work: Size = 6_000_000_000,
 }
 
 pub type Date =
@@ -229,19 +222,14 @@ fn dates_of(group: Group, findings: Findings, patience: Patience) -> List<Date> 
   agreed = ranges_without(group, disputed, steps) else return dates
 
   var search = Search(group.events.size, group.clues, rivals)
-  var steps_left: Int = steps, work_left = patience.work - work_to_list(findings.conflicts)
+  var budget = Budget(patience, group.events.size, findings.conflicts, rivals)
   for event in 0..group.events.size {
     invariant dates.size == group.events.size
       and every place, date in dates { date.is_right_in(group, place) }
 
     if dates[event] is not :tangled { continue }
 
-    // A hard event can have more than an equal share, but none gets less.
-    share = max(steps_left / 4, steps / group.events.size)
-
-    // It can have nearly all of the work, but a little is saved for any easy events to come.
-    allowance = work_left - patience.work / 8 / group.events.size * (group.events.size - event - 1)
-    var effort = Effort(share, allowance, Surcharges(rivals.size, disputed.size))
+    var effort = budget.lend(event)
     all_years = any_time(group.clues, event)
     date = {
       versions = search.versions(event, all_years, edit effort)
@@ -253,16 +241,10 @@ fn dates_of(group: Group, findings: Findings, patience: Patience) -> List<Date> 
     }
 
     dates[event] = date
-    steps_left -= share - effort.steps_left
-    work_left -= allowance - effort.work_left
+    budget.take_back(effort)
   }
 
   dates
-}
-
-// Listing millions of conflicts takes seconds, which leaves less time for dating.
-fn work_to_list(found: [Conflict]) -> Int {
-  found.sum(conflict => Chore.store_conflict.work + Chore.store_clue.work * conflict.clues.size)
 }
 
 fn ranges_without(group: Group, left_out: [Size], steps: Size) -> List<Range>? {

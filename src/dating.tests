@@ -94,7 +94,7 @@ test "hard events that use up a group's work leave some for an easy one that com
 
   expect not date_events(named(10), clues).dates.has(:tangled)
 
-  dates = date_events(named(10), clues, Patience { work: 500_000 }).dates
+  dates = date_events(named(10), clues, Patience { dating_work: 500_000 }).dates
   expect dates[2].years() == [Span.between(1902, 1906)] and dates[7..9] == [:tangled, :tangled]
   expect dates[9].years() == [Span.exactly(1905)]
 }
@@ -309,7 +309,7 @@ fn shortfalls_at_any_patience(event_count: Size, clues: [Clue]) -> List<Shortfal
     for patience in [
       Patience { conflict_steps: steps },
       Patience { dating_steps: steps },
-      Patience { work: 2 * steps },
+      Patience { dating_work: 2 * steps },
     ] {
       found += shortfalls(date_events(named(event_count), clues, patience), patient)
     }
@@ -383,7 +383,7 @@ test "the order of telling and of declaring changes nothing, even if a search gi
     for patience in [
       Patience { conflict_steps: steps },
       Patience { dating_steps: 10 * steps },
-      Patience { work: 30 * steps },
+      Patience { dating_work: 30 * steps },
     ] {
       expect findings_by_name(redeclared, retold, patience)
         == findings_by_name(names, clues, patience)

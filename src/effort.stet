@@ -50,7 +50,7 @@ pub fn Surcharges.new(conflict_count: Size, entry_count: Int) -> Surcharges {
 // What a search has left. One that's over its limit on work has less than none, and stops at its
 // next step.
 pub unique type Effort {
-  pub readonly steps_left: Size,
+  pub readonly steps_left: Int,
   pub readonly work_left: Int,
   surcharges: Surcharges,
 }
@@ -63,6 +63,17 @@ pub fn Effort.new(
   surcharges: Surcharges = Surcharges {},
 ) -> Effort {
   Effort { steps_left: steps, work_left: work, surcharges }
+}
+
+pub fn Effort.split_off(edit self, steps: Size, work: Int) -> Effort {
+  @steps_left -= steps
+  @work_left -= work
+  Effort(steps, work, @surcharges)
+}
+
+pub fn Effort.add(edit self, take other: Effort) {
+  @steps_left += other.steps_left
+  @work_left += other.work_left
 }
 
 // Pays for a chore that takes steps, or gives up.

@@ -1,9 +1,10 @@
 // An interview with its dates worked out, and the two orders in which it can be read.
 part story_proof
 
+import ./budget { Patience }
 import ./clue { Clue, Selection, are_within }
 import ./conflicts { Conflict, are_enough, break_by_remarks, is_real }
-import ./dating { Date, Patience }
+import ./dating { Date }
 import ./disputes { Dispute, lists_all_sides }
 import ./groups
 import ./interview { Interview, Passage, Remark }

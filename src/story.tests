@@ -142,19 +142,19 @@ test "lived order doesn't depend on the order of telling, even if the search giv
 
   var retold = copy clues, rng = random.new(seed)
   rng.shuffle(edit retold)
-  patience = dating.Patience { conflict_steps: each(0, 30, 1_000_000) }
+  patience = Patience { conflict_steps: each(0, 30, 1_000_000) }
   expect lived_with(drawn.event_count, retold, patience)
     == lived_with(drawn.event_count, clues, patience)
 }
 
 test "of two events that are each said to be first, the one that's told first doesn't win" {
-  hurried = dating.Patience { conflict_steps: 0 }
+  hurried = Patience { conflict_steps: 0 }
   records = [dated(0, 1950), dated(1, 1950)].first_items(each(0, 2)).map(recorded)
   expect lived_with(2, records + [earlier(0, 1), earlier(1, 0)], hurried)
     == lived_with(2, records + [earlier(1, 0), earlier(0, 1)], hurried)
 }
 
-fn lived_with(event_count: Size, clues: [Clue], patience: dating.Patience) -> List<Size> {
+fn lived_with(event_count: Size, clues: [Clue], patience: Patience) -> List<Size> {
   found = dating.date_events(named(event_count), clues, patience)
   order_events(clues, found, era_of(found.dates))
 }
@@ -279,7 +279,7 @@ test "a settled remark counts as little as a deleted one, even if a search gives
       for patience in [
         Patience { conflict_steps: steps },
         Patience { dating_steps: 10 * steps },
-        Patience { work: 30 * steps },
+        Patience { dating_work: 30 * steps },
       ] {
         expect findings_in(Story(settled, patience)) == findings_in(Story(deleted, patience))
       }

@@ -1,7 +1,7 @@
 // A Session runs the view with no terminal.
 import random
 import extra/tui { Frame }
-import ./dating { Patience }
+import ./budget { Patience }
 import ./interview
 import ./story { Story }
 
@@ -496,7 +496,7 @@ test "at an event that's too tangled to date, c opens the conflict that tangles 
   var clues: List<Text> = ["a in 1950", "a in 1951"]
   clues += row + row + row + ["e7 in 1955"]
   text = telling("a e0 e1 e2 e3 e4 e5 e6 e7", clues) + "\nSo.\n@about e4"
-  var terminal = open_with(text, Patience { work: 25_000_000 })
+  var terminal = open_with(text, Patience { dating_work: 25_000_000 })
   expect terminal.press("G").text().contains("e4, too tangled to date")
   expect terminal.press("c").text().contains("Conflict 2 of 2")
   _ = terminal.press("\x1b")
@@ -514,7 +514,8 @@ test "from any screen, c at a tangled event opens a conflict in its own group" (
   // A remark that's set aside links nothing.
   event = rng.below(9)
   clues.push("e{event} after e{(event + 1) % 9}\n@aside No")
-  var terminal = open_with(telling("e0 e1 e2 e3 e4 e5 e6 e7 e8", clues), Patience { work: 0 })
+  var terminal =
+    open_with(telling("e0 e1 e2 e3 e4 e5 e6 e7 e8", clues), Patience { dating_work: 0 })
   place = terminal.viewer.app.story.events_as_lived.find(event) else panic("it's listed")
   in_list = "geg{"j".repeat(place)}"
   for keys in ["G", "Gw", "gs", "gsw", in_list[..], "{in_list}w", "Go"] {
@@ -530,14 +531,14 @@ test "at a tangled event, c prefers its passage's conflict, and then one that na
   text = telling("a b c", [
     "a in 1950", "a in 1951", "b in 1960", "b in 1961", "c 1 year after b", "c 2 years after b",
   ])
-  var terminal = open_with("{text}\nSo.\n{last}", Patience { work: 0 })
+  var terminal = open_with("{text}\nSo.\n{last}", Patience { dating_work: 0 })
   expect terminal.press("gjjjjjj").text().contains("▌ ¶7 c, too tangled to date")
   expect terminal.press(keys).text().contains("Conflict {expected} of 3")
 }
 
 test "a passage's own conflict comes before one that's only linked to its tangled event" {
   clues: List<Text> = ["b in 1960", "b in 1961", "a in 1950", "c after b\n@clue a in 1951"]
-  var terminal = open_with(telling("a b c", clues), Patience { work: 0 })
+  var terminal = open_with(telling("a b c", clues), Patience { dating_work: 0 })
   expect terminal.press("jjj{each("", "w")}c").text().contains("Conflict 2 of 2")
 }
 
