@@ -32,6 +32,18 @@ pub fn Clue.silenced(self) -> Clue {
   Clue { ..self, gap: Span {} }
 }
 
+// Makes some clues say nothing, which leaves the others in their positions.
+pub fn with_silenced(clues: [Clue], left_out: [Size]) -> List<Clue> {
+  claim result.size == clues.size
+  claim every at, clue in clues {
+    result[at] == if left_out.has(at) { clue.silenced() } else { clue }
+  }
+
+  var rest = copy clues
+  for at in left_out { rest[at] = rest[at].silenced() }
+  rest
+}
+
 pub fn Clue.is_silent(self) -> Bool { @gap.is_unbounded() }
 
 // Returns the same clue, for events that have been given new numbers.

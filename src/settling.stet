@@ -1,7 +1,7 @@
 // Decides which remarks still count. The others are *settled*: set aside, or overruled by records.
 part settling_proof
 
-import ./clue { Clue, Life, Selection, allow_without }
+import ./clue { Clue, Life, Selection, allow_without, with_silenced }
 import ./conflicts
 import ./interview { Interview }
 import ./loops { Overruled }
@@ -9,7 +9,6 @@ import ./meaning {
   fits_records, keeps_records, orders_in, overrule, records_allow, records_fit, records_hold,
   some_reading_allows,
 }
-import ./versions
 
 // `clues` are the remarks' and then the facts. A settled remark's says nothing.
 pub data Settlement { clues: List<Clue>, overruled: Overruled }
@@ -39,7 +38,7 @@ pub fn settle(source: Interview) -> Settlement {
     still_overrule(records, remark, clues, written, event_count)
   }
 
-  counted = versions.without(clues, overruled.keys())
+  counted = with_silenced(clues, overruled.keys())
   proof only_records_matter(clues, counted, event_count)
   Settlement { clues: counted, overruled }
 }

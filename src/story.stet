@@ -2,7 +2,7 @@
 part story_proof
 
 import ./budget { Patience }
-import ./clue { Clue, Selection, are_within }
+import ./clue { Clue, Selection, are_within, with_silenced }
 import ./conflicts { Conflict, are_enough, break_by_remarks, is_real }
 import ./dating { Date }
 import ./disputes { Dispute, lists_all_sides }
@@ -14,7 +14,6 @@ import ./meaning {
   some_reading_lacks,
 }
 import ./settling { Settlement, as_written }
-import ./versions
 
 pub type Order = told | lived
 
@@ -179,7 +178,7 @@ fn order_events(clues: [Clue], found: dating.Dating, era: Era?) -> List<Size> {
   var doubtful = found.conflicts.flat_map(conflict => conflict.clues)
   for group in found.unfinished { doubtful.extend(group) }
   doubtful.retain(at => not clues[at].is_record)
-  var undisputed = versions.without(clues, doubtful)
+  var undisputed = with_silenced(clues, doubtful)
   if not found.has_every_conflict {
     undisputed.retain(clue => clue.is_record or found.dates[clue.event] is not :tangled)
   }

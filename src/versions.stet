@@ -8,7 +8,7 @@ part versions_proof
 import ./chains { hold_end, pin_down }
 import ./clue {
   Clue, Life, Selection, agree_without, allow, allow_without, are_true_of, are_within, is_possible,
-  is_possible_without,
+  is_possible_without, with_silenced,
 }
 import ./conflicts { Conflict, are_complete, the_rest_fit }
 import ./effort { Effort }
@@ -220,7 +220,7 @@ fn Search.reading_with_end(
   while questions.pop() is some(question) {
     effort.spend(:seek_chain, @clues.size + @rivalries.conflicts.size)
     effort.count(:index_clue, @clues.size)
-    rest = without(@clues, question.unwanted)
+    rest = with_silenced(@clues, question.unwanted)
     chain = if end is :last and all_years.last is some(year) {
       loops.chain_before(@event_count, rest, event, year, edit effort)
     } else {
@@ -330,17 +330,5 @@ pub fn narrow_without(
   claim if succeeds { are_ranges_without(result, clues, left_out, event_count) }
   claim if succeeds { include_every_life(result, clues, left_out) }
 
-  ranges.narrow(event_count, without(clues, left_out), edit effort)
-}
-
-// Makes some clues say nothing, which leaves the others in their positions.
-pub fn without(clues: [Clue], left_out: [Size]) -> List<Clue> {
-  claim result.size == clues.size
-  claim every at, clue in clues {
-    result[at] == if left_out.has(at) { Clue { ..clue, gap: Span {} } } else { clue }
-  }
-
-  var rest = copy clues
-  for at in left_out { rest[at].gap = Span {} }
-  rest
+  ranges.narrow(event_count, with_silenced(clues, left_out), edit effort)
 }
