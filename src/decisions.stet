@@ -7,7 +7,9 @@ import ./story { Story }
 
 // Returns the place in the list of a passage's first settled remark.
 pub fn first_in(story: Story, passage: Size) -> Size? {
-  story.settled_with_records().find_where(at => story.interview.remarks.get(at)?.passage == passage)
+  story.settled_with_records().find_where(
+    at => story.interview.origin_of(at) is :remark(remark) and remark.passage == passage
+  )
 }
 
 pub fn event_at(story: Story, selected: Size) -> Size {

@@ -35,7 +35,7 @@ pub fn show(
   smallest = involving.min_by(conflict => conflict.clues.size) else panic("it's in a conflict")
   var summary = describe(story, smallest)
   if involving.size > 1 {
-    kind = if selected < dispute.remarks.size { "remark" } else { "record" }
+    kind = if story.interview.origin_of(current) is :remark(_) { "remark" } else { "record" }
     summary.add(" The selected {kind} is in {involving.size} such sets.")
   }
 
@@ -57,7 +57,7 @@ pub fn show(
 }
 
 fn describe(story: Story, conflict: Conflict) -> Text {
-  remarks = conflict.clues.filter(clue => clue < story.interview.remarks.size)
+  remarks = conflict.clues.filter(clue => story.interview.origin_of(clue) is :remark(_))
   passages = passages_of(story, remarks, ", ")
   how_many = if remarks.size == 2 { "both" } else { "all" }
   reason = match conflict.fault {
@@ -66,10 +66,11 @@ fn describe(story: Story, conflict: Conflict) -> Text {
   }
 
   summary = "Remarks in {passages} can't {how_many} be right: {reason}."
-  records = conflict.clues.count(clue => story.interview.record_at(clue) is not none)
+  origins = conflict.clues.map(clue => story.interview.origin_of(clue))
+  documents = origins.count(origin => origin is :record(:document(_)))
   var grounds = List<Text>()
-  if records > 0 { grounds.push(records.with_noun("record", "records")) }
-  if conflict.clues.any(clue => story.interview.clue_at(clue).is_cutoff) {
+  if documents > 0 { grounds.push(documents.with_noun("record", "records")) }
+  if origins.any(origin => origin is :record(:cutoff(_, _))) {
     grounds.push("the interview's year")
   }
 

@@ -4,7 +4,7 @@ import extra/tui { Run }
 import ./cards { Row, Scroll, add_mark }
 import ./dating { Date }
 import ./episodes
-import ./interview { Record }
+import ./interview { Document, Remark }
 import ./span { Span }
 import ./story { Story }
 import ./transcript
@@ -41,7 +41,7 @@ pub fn citations(story: Story, event: Size) -> List<Citation> {
   )
   used = Set.of(cited.map(citation => citation.clue))
   source = story.interview
-  clues = List.filled_by(source.remarks.size + source.records.size, at => Size(at))
+  clues = List.filled_by(source.remarks.size + source.documents.size, at => Size(at))
   naming = clues.filter(at => source.clue_at(at).events().has(event))
   others = naming.filter(at => not used.has(at) and not story.is_settled(at))
 
@@ -74,33 +74,27 @@ pub fn show_citations(
   move = cards.show(list.size, selected, edit scroll, (at, width) => card(story, list[at], width))
   if move is some(wanted) { selected = wanted.from(selected, list.size) }
   chosen = list[selected].clue
-  has_passage = chosen < story.interview.remarks.size
+  has_passage = story.interview.origin_of(chosen) is :remark(_)
   if has_passage and ui.is_pressed(:enter, help: "go to passage") { chosen } else { none }
 }
 
 fn card(story: Story, citation: Citation, width: Size) -> List<Row> {
   var rows = List<Row>()
   if citation.heading is some(heading) { rows += tui.wrap([heading], width) }
-  rows + match story.interview.record_at(citation.clue) {
-    some(record) => record_rows(record, width)
-    none if story.interview.clue_at(citation.clue).is_cutoff => year_rows(story, width)
-    none => remark_rows(story, citation, width)
+  rows + match story.interview.origin_of(citation.clue) {
+    :remark(remark) => remark_rows(story, remark, citation, width)
+    :record(:document(document)) => document_rows(document, width)
+    :record(:cutoff(_, held)) => tui.wrap([run("Interviewed in {held.year}", agreed)], width)
   }
 }
 
 // None of this is in the plain style, which is kept for speech.
-fn record_rows(record: Record, width: Size) -> List<Row> {
-  tui.wrap([run("Record ", agreed), run(record.wording, strong)], width)
-    + tui.wrap([run("Source: {record.source}", agreed)], width)
+fn document_rows(document: Document, width: Size) -> List<Row> {
+  tui.wrap([run("Record ", agreed), run(document.wording, strong)], width)
+    + tui.wrap([run("Source: {document.source}", agreed)], width)
 }
 
-fn year_rows(story: Story, width: Size) -> List<Row> {
-  held = story.interview.held else panic("a cutoff comes from the interview's year")
-  tui.wrap([run("Interviewed in {held.year}", agreed)], width)
-}
-
-fn remark_rows(story: Story, citation: Citation, width: Size) -> List<Row> {
-  remark = story.interview.remarks[citation.clue]
+fn remark_rows(story: Story, remark: Remark, citation: Citation, width: Size) -> List<Row> {
   label: List<Run> = [run("{passage_label(remark.passage)} ", muted), run(remark.wording, strong)]
 
   var rows = tui.wrap(label + transcript.conflict_flags(story, [citation.clue]), width)

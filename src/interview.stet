@@ -16,8 +16,9 @@ pub data Passage { words: Text, events: List<Size> = [] }
 pub data Remark { clue: Clue, passage: Size, wording: Text, quote: Text?, aside: Text? = none }
   where not clue.is_record
 
-// A clue from a document, which belongs to no passage.
-pub data Record { clue: Clue, wording: Text, source: Text, line_number: Size } where clue.is_record
+// A @record tag, which cites a source and belongs to no passage.
+pub data Document { clue: Clue, wording: Text, source: Text, line_number: Size }
+  where clue.is_record
 
 // When the interview was held.
 pub data Held { year: Int, line_number: Size }
@@ -29,29 +30,46 @@ pub data Interview {
   event_titles: List<Text> = [],
   passages: List<Passage> = [],
   remarks: List<Remark> = [],
-  records: List<Record> = [],
+  documents: List<Document> = [],
 }
 
-// Returns the records' clues, and then a cutoff for each event if the interview's year is given.
-pub fn Interview.facts(self) -> List<Clue> {
-  documented = @records.map(record => record.clue)
+// What's known for certain: a document, or that an event had happened by the interview's year.
+pub type Record = document(read Document) | cutoff(event: Size, held: Held)
+
+// Where a clue comes from.
+pub type Origin = remark(read Remark) | record(Record)
+
+// Returns the documents' clues, and then a cutoff for each event if the interview's year is given.
+pub fn Interview.records(self) -> List<Clue> {
+  documented = @documents.map(document => document.clue)
   held = @held else return documented
   documented + List.filled_by(@event_names.size, event => Clue.cutoff(event, held.year))
 }
 
-// Clues are known by their positions, which count the remarks and then the facts.
-pub fn Interview.clue_at(self, at: Size) -> Clue {
-  if @held is some(held) and Size.of(at - @remarks.size - @records.size) is some(event) {
-    return Clue.cutoff(event, held.year)
-  }
+// `at` is a position in `records`.
+fn Interview.record_at(self, at: Size) -> Record {
+  if @documents.get(at) is some(document) { return :document(document) }
+  :cutoff(at - @documents.size, @held else panic("only the interview's year gives cutoffs"))
+}
 
-  @record_at(at)?.clue else @remarks[at].clue
+// Clues are known by their positions, which count the remarks and then the records.
+pub fn Interview.origin_of(self, clue: Size) -> Origin {
+  claim (result is :remark(_)) == (clue < @remarks.size)
+
+  if @remarks.get(clue) is some(remark) { return :remark(remark) }
+  :record(@record_at(clue - @remarks.size))
+}
+
+pub fn Interview.clue_at(self, at: Size) -> Clue {
+  match @origin_of(at) {
+    :remark(remark) => remark.clue
+    :record(:document(document)) => document.clue
+    :record(:cutoff(event, held)) => Clue.cutoff(event, held.year)
+  }
 }
 
 // Returns a number that two clues share just if they come from one tag, as the cutoffs do.
-pub fn Interview.tag_of(self, at: Size) -> Size { min(at, @remarks.size + @records.size) }
-
-pub fn Interview.record_at(self, at: Size) -> read Record? { @records.get(at - @remarks.size) }
+pub fn Interview.tag_of(self, at: Size) -> Size { min(at, @remarks.size + @documents.size) }
 
 pub data Mistake { line_number: Size, message: Text }
 pub data BadTags { mistakes: List<Mistake> }
@@ -105,25 +123,23 @@ fn hidden_in(text: Str) -> List<Mistake> {
 
 // Returns a mistake for each of one set of records that clash, if any do.
 fn clash_in(read: Interview) -> List<Mistake> {
-  _ = conflicts.overruled(read.event_names.size, read.facts()) catch clash {
-    return clash.records.map(at => clashing(read, at))
+  _ = conflicts.overruled(read.event_names.size, read.records()) catch clash {
+    return clash.records.map(at => clashing(read, read.record_at(at)))
   }
 
   []
 }
 
-fn clashing(read: Interview, fact: Size) -> Mistake {
-  if fact >= read.records.size and read.held is some(held) {
-    name = read.event_names[fact - read.records.size]
-    return Mistake {
-      line_number: held.line_number,
-      message: "the records put {name} after the interview",
+fn clashing(read: Interview, record: Record) -> Mistake {
+  match record {
+    :document(document) => Mistake {
+      line_number: document.line_number,
+      message: "this is one of a set of records that can't all be right",
     }
-  }
-
-  Mistake {
-    line_number: read.records[fact].line_number,
-    message: "this is one of a set of records that can't all be right",
+    :cutoff(event, held) => Mistake {
+      line_number: held.line_number,
+      message: "the records put {read.event_names[event]} after the interview",
+    }
   }
 }
 
@@ -227,7 +243,7 @@ fn Parser.apply(edit self, tag: Tag, paragraph: Paragraph, passage: Size?) {
     "@about" | "@clue" =>
       fail mistake_in(tag, "{keyword} has to touch its passage, with no blank line between them")
     "@aside" => check_aside(tag, rest, paragraph)
-    "@record" => @add_record(tag, rest)
+    "@record" => @add_document(tag, rest)
     else => fail mistake_in(
       tag,
       "{keyword} isn't @title, @interviewed, @event, @about, @clue, @aside, @record or @note",
@@ -282,7 +298,7 @@ fn Parser.clue_from(self, wording: Str, tag: Tag) -> Clue {
   clue
 }
 
-fn Parser.add_record(edit self, tag: Tag, text: Str) {
+fn Parser.add_document(edit self, tag: Tag, text: Str) {
   (wording, quoted) = text.cut('"')
   source = (quoted else "").strip_suffix("\"") else ""
   if hidden.is_all_invisible(source) {
@@ -290,7 +306,7 @@ fn Parser.add_record(edit self, tag: Tag, text: Str) {
   }
 
   clue = Clue { ..@clue_from(wording, tag), is_record: true }
-  @interview.records.push(Record {
+  @interview.documents.push(Document {
     clue,
     wording: wording.trim(),
     source,

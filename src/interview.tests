@@ -278,8 +278,8 @@ test "a record can stand anywhere, and changes no passage" {
   lines.insert(at, `@record sale at age 14  "The "Gazette", p. 4" `)
   interview = parse(lines.join("\n"))
   expect interview.passages == [Passage { words: "Well.\nYes." }] and interview.remarks.is_empty()
-  expect interview.records == [
-    Record {
+  expect interview.documents == [
+    Document {
       clue: Clue { event: 1, anchor: 0, gap: Span.between(14, 15), is_record: true },
       wording: "sale at age 14",
       source: `The "Gazette", p. 4`,
@@ -323,7 +323,7 @@ test "@interviewed can stand anywhere, and changes no passage" {
   interview = parse(lines.join("\n"))
   expect interview.passages == [Passage { words: "Well.\nYes." }] and interview.remarks.is_empty()
   expect interview.held == Held { year: 1985, line_number: at + 1 }
-  expect interview.facts() == [Clue.cutoff(0, 1985), Clue.cutoff(1, 1985)]
+  expect interview.records() == [Clue.cutoff(0, 1985), Clue.cutoff(1, 1985)]
 }
 
 test "@interviewed takes just one year, and a second is a mistake even if the first is" {

@@ -10,7 +10,7 @@ import ./meaning {
   some_reading_allows,
 }
 
-// `clues` are the remarks' and then the facts. A settled remark's says nothing.
+// `clues` are the remarks' and then the records'. A settled remark's says nothing.
 pub data Settlement { clues: List<Clue>, overruled: Overruled }
 
 pub fn settle(source: Interview) -> Settlement {
@@ -22,7 +22,7 @@ pub fn settle(source: Interview) -> Settlement {
     remark.clue.silenced()
   })
 
-  clues = told + source.facts()
+  clues = told + source.records()
   overruled = conflicts.overruled(source.event_names.size, clues) catch _ {
     panic("records that clash are refused when they're read")
   }

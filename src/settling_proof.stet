@@ -3,7 +3,7 @@ part of settling
 
 pub spec fn as_written(source: Interview) -> [Clue] {
   source.remarks.map(remark => remark.clue)
-    + source.records.map(record => record.clue)
+    + source.documents.map(document => document.clue)
     + cutoffs_of(source)
 }
 
@@ -72,7 +72,7 @@ pub proof fn cutoffs_hold(source: Interview, event: Int, year: Int) {
   claim if source.held is some(held) { year <= held.year }
 
   prove if source.held is some(held) {
-    as_written(source)[source.remarks.size + source.records.size + event]
+    as_written(source)[source.remarks.size + source.documents.size + event]
       == Clue.cutoff(event, held.year)
   }
 }

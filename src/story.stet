@@ -303,7 +303,7 @@ pub fn Story.leads(self, dispute: Dispute) -> List<Size> {
   among = @clues_at_stake(dispute)
 
   // A lead is in all of the dispute's conflicts, so any one of them has every suspect.
-  suspects = dispute.conflicts[0].clues.filter(clue => clue < @interview.remarks.size)
+  suspects = dispute.conflicts[0].clues.filter(clue => @interview.origin_of(clue) is :remark(_))
   prove every remark: Size {
     if @disputes.has(dispute) and is_lead(remark, at_stake, @settlement.clues, @dates.size) {
       dispute.conflicts[0].clues.has(remark)

@@ -79,9 +79,9 @@ fn interview_of(event_count: Size, clues: [Clue]) -> Interview {
   for clue in remarks { text.add("\nHm.\n@clue e{clue.event} in 1950\n") }
   var parsed = interview.parse("{text}\nThat's all.")
   for at, clue in remarks { parsed.remarks[at].clue = clue }
-  parsed.records = clues
+  parsed.documents = clues
     .filter(clue => clue.is_record)
-    .map(clue => interview.Record { clue, wording: "", source: "", line_number: 1 })
+    .map(clue => interview.Document { clue, wording: "", source: "", line_number: 1 })
   parsed
 }
 
@@ -217,12 +217,12 @@ test "the leads don't depend on the order of telling, even if the search gives u
 }
 
 fn clues_of(source: Interview) -> List<Clue> {
-  source.remarks.map(remark => remark.clue) + facts_of(source)
+  source.remarks.map(remark => remark.clue) + records_of(source)
 }
 
-fn facts_of(source: Interview) -> List<Clue> {
-  records = source.records.map(record => record.clue)
-  if source.held is some(held) { records + held_in(held.year, 12) } else { records }
+fn records_of(source: Interview) -> List<Clue> {
+  cited = source.documents.map(document => document.clue)
+  if source.held is some(held) { cited + held_in(held.year, 12) } else { cited }
 }
 
 // Returns all that a story has worked out, with the clues themselves in place of their positions.
@@ -256,16 +256,16 @@ fn edited_interviews(seed: u64) -> List<Interview> {
       if rng.below(3) == 0 { remark.aside = "Misheard" }
     }
 
-    found += [source, Interview { ..source, records: [] }]
+    found += [source, Interview { ..source, documents: [] }]
     source.held = interview.Held { year: year_near(seed, clues), line_number: 1 }
-    if model.fit_together(12, facts_of(source)) { found.push(source) }
+    if model.fit_together(12, records_of(source)) { found.push(source) }
   }
 
   found
 }
 
 fn model_counts(remark: Remark, source: Interview) -> Bool {
-  remark.aside is none and model.fit_together(12, facts_of(source) + [remark.clue])
+  remark.aside is none and model.fit_together(12, records_of(source) + [remark.clue])
 }
 
 test "a settled remark counts as little as a deleted one, even if a search gives up" (seed: u64) {
@@ -292,7 +292,7 @@ test "just the remarks that don't count are listed, and leads agree with every r
     (story, clues) = (Story(source), clues_of(source))
     expect story.settled() == story.remarks_where(remark => not model_counts(remark, source))
 
-    records = List.filled_by(facts_of(source).size, at => Size(source.remarks.size + at))
+    records = List.filled_by(records_of(source).size, at => Size(source.remarks.size + at))
     for dispute in story.disputes {
       expect story.leads(dispute)
         == model_leads(12, clues, dispute.remarks + records).filter(at => not records.has(at))
