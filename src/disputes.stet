@@ -1,4 +1,5 @@
 // Gathers conflicts that share a remark, so that a reader sees all sides of a question at once.
+// The screens and README.md call a Dispute a "conflict", and each Conflict within it a "set".
 import graph { UnionFind }
 import ./conflicts { Conflict }
 

@@ -1,4 +1,5 @@
-// Sums up an event: its years, and each passage that tells of it.
+// Sums up an event, below the transcript and on the screen that e opens: its years, and each
+// passage that tells of it.
 import extra/term_ui as ui
 import extra/tui { Run, Style }
 import ./cards { Scroll }

@@ -1,4 +1,5 @@
-// Shows the remarks and records behind an event's date, each with its passage or its source.
+// The screen that w opens: the remarks and records behind an event's date, each with its passage or
+// its source. The screens for c and s list theirs in the same way.
 import extra/term_ui as ui
 import extra/tui { Run }
 import ./cards { Row, Scroll, add_mark }
@@ -97,7 +98,7 @@ fn document_rows(document: Document, width: Size) -> List<Row> {
 fn remark_rows(story: Story, remark: Remark, citation: Citation, width: Size) -> List<Row> {
   label: List<Run> = [run("{passage_label(remark.passage)} ", muted), run(remark.wording, strong)]
 
-  var rows = tui.wrap(label + transcript.conflict_flags(story, [citation.clue]), width)
+  var rows = tui.wrap(label + transcript.dispute_flags(story, [citation.clue]), width)
   if citation.is_lead {
     add_mark(edit rows, run("the rest agree without this", agreed), width)
   }

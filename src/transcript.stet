@@ -49,7 +49,7 @@ fn card(app: App, at: Size, width: Size) -> List<Row> {
     heading += [run("{story.interview.event_titles[event]}, ", style), date_run(story.dates[event])]
   }
 
-  var rows = tui.wrap(heading + conflict_flags(story, remarks), width)
+  var rows = tui.wrap(heading + dispute_flags(story, remarks), width)
   if remarks.any(remark => story.is_overruled(remark)) {
     add_mark(edit rows, run("overruled", settled), width)
   }
@@ -62,7 +62,7 @@ fn card(app: App, at: Size, width: Size) -> List<Row> {
 }
 
 // Names each dispute that any of these remarks is in.
-pub fn conflict_flags(story: Story, remarks: [Size]) -> List<Run> {
+pub fn dispute_flags(story: Story, remarks: [Size]) -> List<Run> {
   involved = Set.of(remarks.filter_map(remark => story.dispute_with(remark)))
 
   // The spaces within a flag don't break, so that it stays on one row.

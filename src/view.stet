@@ -1,21 +1,22 @@
 // The screens, and what each key does.
 import extra/term_ui as ui
+import extra/tui { Run }
 import ./app { App }
 import ./cards { Scroll }
 import ./chart
-import ./decisions
-import ./disagreement
+import ./dispute_screen
 import ./episodes
 import ./evidence
 import ./help
-import ./story { Stop }
+import ./settled_screen
+import ./story { Stop, Story }
 import ./transcript
-import ./wording { strong }
+import ./wording { disputed, muted, run, settled, strong }
 
 type Screen =
   | reading
   | evidence(event: Size)
-  | conflict(dispute: Size, leads: List<Size>)
+  | dispute(at: Size, leads: List<Size>)
   | settled
   | events
   | help
@@ -35,13 +36,13 @@ pub fn show(edit viewer: Viewer) {
   ui.row(gap: 2, padding: (1, 0), () => {
     story = viewer.app.story.value
     ui.label(story.interview.title else "Told Order, Lived Order", style: strong, width: :fill)
-    ui.styled_text(disagreement.tally(story), wraps: false)
+    ui.styled_text(tally(story), wraps: false)
   })
 
   match viewer.screen {
     :reading => viewer.reading_screen()
     :evidence(event) => viewer.evidence_screen(event)
-    :conflict(dispute, leads) => viewer.conflict_screen(dispute, leads)
+    :dispute(at, leads) => viewer.dispute_screen(at, leads)
     :settled => viewer.settled_screen()
     :events => viewer.events_screen()
     :help => page("Keys", () => help.show(edit viewer.scroll))
@@ -51,9 +52,9 @@ pub fn show(edit viewer: Viewer) {
     viewer.open(:reading)
   }
 
-  can_show_conflicts = viewer.screen is not :conflict(_, _) and viewer.app.story.disputes.size > 0
-  if can_show_conflicts and ui.is_pressed(:char('c'), help: "conflicts") {
-    viewer.open_conflict(viewer.nearest_dispute() else 0)
+  can_show_disputes = viewer.screen is not :dispute(_, _) and viewer.app.story.disputes.size > 0
+  if can_show_disputes and ui.is_pressed(:char('c'), help: "conflicts") {
+    viewer.open_dispute(viewer.nearest_dispute() else 0)
   }
 
   can_show_settled = viewer.screen is not :settled and viewer.app.story.value.settled().size > 0
@@ -66,6 +67,21 @@ pub fn show(edit viewer: Viewer) {
   ui.key_help()
 }
 
+fn tally(story: Story) -> List<Run> {
+  count = story.settled().size
+  if count == 0 { return [dispute_tally(story)] }
+  [dispute_tally(story), run(" · ", muted), run("{count} settled", settled)]
+}
+
+fn dispute_tally(story: Story) -> Run {
+  count = story.disputes.size.with_noun("conflict", "conflicts")
+  if not story.has_every_conflict {
+    return run("! at least {count}, too tangled to finish", disputed)
+  }
+
+  if story.disputes.is_empty() { run("no conflicts", muted) } else { run("! {count}", disputed) }
+}
+
 fn Viewer.open(edit self, screen: Screen) { (@screen, @selected, @scroll) = (screen, 0, Scroll {}) }
 
 // Returns a dispute that's behind the selected remark or event, or else the reader's passage.
@@ -73,7 +89,7 @@ fn Viewer.nearest_dispute(self) -> Size? {
   story = @app.story.value
   (event, selected) = match @screen {
     :evidence(shown) => (shown, @selected)
-    :settled => (decisions.event_at(story, @selected), 0)
+    :settled => (settled_screen.event_at(story, @selected), 0)
     :events => (story.events_as_lived[@selected], 0)
     else => return @app.nearest_dispute()
   }
@@ -123,35 +139,36 @@ fn Viewer.evidence_screen(edit self, event: Size) {
 }
 
 // The leads are worked out here, so that they slow neither opening the file nor each key.
-fn Viewer.open_conflict(edit self, at: Size) {
-  @open(:conflict(at, @app.story.value.leads(@app.story.disputes[at])))
+fn Viewer.open_dispute(edit self, at: Size) {
+  @open(:dispute(at, @app.story.value.leads(@app.story.disputes[at])))
 }
 
-fn Viewer.conflict_screen(edit self, at: Size, leads: [Size]) {
+fn Viewer.dispute_screen(edit self, at: Size, leads: [Size]) {
   count = @app.story.disputes.size
   page("Conflict {at + 1} of {count}", () => {
     story = @app.story.value
     @read_remark(
-      disagreement.show(story, story.disputes[at], leads, edit @selected, edit @scroll) else return
+      dispute_screen.show(story, story.disputes[at], leads, edit @selected, edit @scroll)
+        else return
     )
   })
 
   if count == 1 { return }
-  if ui.is_pressed(:char('n'), help: "next") { @open_conflict((at + 1) % count) }
-  if ui.is_pressed(:char('p')) { @open_conflict((at + count - 1) % count) }
+  if ui.is_pressed(:char('n'), help: "next") { @open_dispute((at + 1) % count) }
+  if ui.is_pressed(:char('p')) { @open_dispute((at + count - 1) % count) }
 }
 
 fn Viewer.open_settled(edit self) {
   @open(:settled)
-  @selected = decisions.first_in(@app.story.value, @app.stop().passage) else 0
+  @selected = settled_screen.first_in(@app.story.value, @app.stop().passage) else 0
 }
 
 fn Viewer.settled_screen(edit self) {
   page("Settled remarks", () => {
-    @read_remark(decisions.show(@app.story.value, edit @selected, edit @scroll) else return)
+    @read_remark(settled_screen.show(@app.story.value, edit @selected, edit @scroll) else return)
   })
 
-  @offer_evidence(decisions.event_at(@app.story.value, @selected))
+  @offer_evidence(settled_screen.event_at(@app.story.value, @selected))
 }
 
 fn Viewer.open_events(edit self) {

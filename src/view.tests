@@ -3,7 +3,6 @@ import random
 import extra/tui { Frame }
 import ./budget { Patience }
 import ./interview
-import ./story { Story }
 
 const sample: Str = embed "sample.txt"
 
@@ -215,8 +214,8 @@ test "a page goes to the furthest passage in sight, whatever each tells of" (see
 
 test "no keys break a screen of any size" (choices: List<u8>, columns: u8, rows: u8) {
   keys = "jkjk gGbonpuwcse?\r\x1b".char_list()
-  settled = two_quarrels(1948) + "@clue flood in 1900\n@clue move in 1900\n@aside A slip"
-  text = each(sample, settled, "@interviewed 1949\n{settled}", too_late())
+  quarrels = two_quarrels(1948) + "@clue flood in 1900\n@clue move in 1900\n@aside A slip"
+  text = each(sample, quarrels, "@interviewed 1949\n{quarrels}", too_late())
   var terminal = open(text, (columns % 130, rows % 40))
   for choice in choices.first_items(40) { _ = terminal.press("{keys[choice % keys.size]}") }
 }

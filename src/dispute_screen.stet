@@ -1,13 +1,12 @@
-// Shows memories that conflict, together with their passages.
+// The screen that c opens: the memories in one dispute, together with their passages.
 import extra/term_ui as ui
-import extra/tui { Run }
 import ./cards { Scroll }
 import ./conflicts { Conflict }
 import ./disputes { Dispute }
 import ./episodes
 import ./evidence { Citation }
 import ./story { Story }
-import ./wording { agreed, disputed, muted, passage_label, run, settled }
+import ./wording { agreed, disputed, passage_label }
 
 // Naming more passages than this could crowd out the reason for a conflict.
 const max_named_passages = 6
@@ -81,19 +80,4 @@ fn passages_of(story: Story, remarks: [Size], separator: Str) -> Text {
   var labels = remarks.map(at => passage_label(story.interview.remarks[at].passage))
   labels.dedup()
   if labels.size > max_named_passages { "{labels.size} passages" } else { labels.join(separator) }
-}
-
-pub fn tally(story: Story) -> List<Run> {
-  count = story.settled().size
-  if count == 0 { return [conflict_tally(story)] }
-  [conflict_tally(story), run(" · ", muted), run("{count} settled", settled)]
-}
-
-fn conflict_tally(story: Story) -> Run {
-  count = story.disputes.size.with_noun("conflict", "conflicts")
-  if not story.has_every_conflict {
-    return run("! at least {count}, too tangled to finish", disputed)
-  }
-
-  if story.disputes.is_empty() { run("no conflicts", muted) } else { run("! {count}", disputed) }
 }

@@ -1,4 +1,4 @@
-// Lists the settled remarks, each with its passage and the cause.
+// The screen that s opens: the settled remarks, each with its passage and the cause.
 import extra/term_ui as ui
 import ./cards { Scroll }
 import ./episodes
