@@ -104,11 +104,3 @@ fn App.seek(self, direction: Direction, is_wanted: fn(Stop) -> Bool) -> Size? {
 
   none
 }
-
-// Returns a dispute that the current passage is in, or else one that's behind its event's date.
-pub fn App.nearest_dispute(self) -> Size? {
-  story = @story.value
-  remarks = story.remarks_where(remark => remark.passage == @stop().passage)
-  remarks.filter_map(remark => story.dispute_with(remark)).first()
-    else story.dispute_behind(try @stop().event)
-}

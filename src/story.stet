@@ -266,18 +266,8 @@ pub fn Story.dispute_with(self, remark: Size) -> Size? {
   @disputes.find_where(dispute => dispute.remarks.has(remark))
 }
 
-// Returns a dispute that an event's date rests on, or that makes it too tangled to date.
-pub fn Story.dispute_behind(self, event: Size) -> Size? {
-  clues = if @dates[event] is :tangled {
-    @remarks_where(remark => remark.clue.events().has(event)) + @remarks_linked_to(event)
-  } else {
-    @dates[event].versions().flat_map(version => version.support)
-  }
-
-  clues.filter_map(clue => @dispute_with(clue)).first()
-}
-
-fn Story.remarks_linked_to(self, event: Size) -> List<Size> {
+// Returns the remarks on the group of events that clues tie to this one.
+pub fn Story.remarks_linked_to(self, event: Size) -> List<Size> {
   roots = groups.roots_of(@dates.size, @settlement.clues)
   @remarks_where(remark => roots[remark.clue.event] == roots[event])
 }

@@ -8,6 +8,7 @@ import ./dispute_screen
 import ./episodes
 import ./evidence
 import ./help
+import ./nearest { Focus }
 import ./settled_screen
 import ./story { Stop, Story }
 import ./transcript
@@ -54,7 +55,7 @@ pub fn show(edit viewer: Viewer) {
 
   can_show_disputes = viewer.screen is not :dispute(_, _) and viewer.app.story.disputes.size > 0
   if can_show_disputes and ui.is_pressed(:char('c'), help: "conflicts") {
-    viewer.open_dispute(viewer.nearest_dispute() else 0)
+    viewer.open_dispute(nearest.dispute(viewer.app.story.value, viewer.app.stop(), viewer.focus()))
   }
 
   can_show_settled = viewer.screen is not :settled and viewer.app.story.value.settled().size > 0
@@ -84,23 +85,13 @@ fn dispute_tally(story: Story) -> Run {
 
 fn Viewer.open(edit self, screen: Screen) { (@screen, @selected, @scroll) = (screen, 0, Scroll {}) }
 
-// Returns a dispute that's behind the selected remark or event, or else the reader's passage.
-fn Viewer.nearest_dispute(self) -> Size? {
-  story = @app.story.value
-  (event, selected) = match @screen {
-    :evidence(shown) => (shown, @selected)
-    :settled => (settled_screen.event_at(story, @selected), 0)
-    :events => (story.events_as_lived[@selected], 0)
-    else => return @app.nearest_dispute()
+fn Viewer.focus(self) -> Focus? {
+  match @screen {
+    :evidence(event) => Focus { event, citation: @selected }
+    :settled => Focus { event: settled_screen.event_at(@app.story.value, @selected) }
+    :events => Focus { event: @app.story.events_as_lived[@selected] }
+    :reading | :dispute(_, _) | :help => none
   }
-
-  listed = evidence.citations(story, event)
-  cited = listed[selected..] + listed[..selected]
-  named = cited.filter_map(citation => story.dispute_with(citation.clue)).first()
-
-  // At the event that's being read, the passage's own remarks come before the rest of its group.
-  if event == @app.stop().event { return named else @app.nearest_dispute() }
-  named else story.dispute_behind(event) else @app.nearest_dispute()
 }
 
 fn Viewer.reading_screen(edit self) {
