@@ -1,5 +1,6 @@
 import random
 import ./span { Span }
+import ./tellings { sample }
 
 fn mistakes_in(text: Str) -> List<Text> {
   _ = parse(text) catch e {
@@ -75,8 +76,6 @@ test "spacing and marks in speech are kept, in a file from Windows too" {
   interview = parse("\u{feff}@title T\r\n  Well…  \"né\"\t[sic] \r\n @home\r\n")
   expect interview.passages == [Passage { words: "  Well…  \"né\"\t[sic] \n @home" }]
 }
-
-const sample: Str = embed "sample.txt"
 
 expect parse(sample.replace("\n", "\r\n")) == parse(sample)
 

@@ -5,8 +5,7 @@ import ./samples {
   with_records, year_near,
 }
 import ./span { Span }
-
-const sample: Str = embed "sample.txt"
+import ./tellings { sample }
 
 fn titles_as_lived(text: Str) -> Text {
   story = Story(interview.parse(text))

@@ -1,38 +1,91 @@
-// A Session runs the view with no terminal.
+// The helpers that every screen's tests use to run the view, and then the tests of the whole of it.
 import random
-import extra/tui { Frame }
+import extra/tui { Frame, Style }
 import ./budget { Patience }
 import ./interview
+import ./tellings {
+  citing, corrected_sample, documented_sample, gazette, interviewed, interviewed_sample,
+  long_way_round, many_guesses, numbered_events, numbered_words, sample, telling, thirty_steps,
+  three_asides, too_late, two_quarrels, word_count,
+}
 
-const sample: Str = embed "sample.txt"
+// Sizes of terminal. A tall one has room for all of any list.
+pub const small = (80, 24)
+pub const tall = (80, 100)
+const roomy = (100, 30)
 
-type Terminal { viewer: Viewer, session: ui.Session }
+// A Session runs the view with no real terminal.
+pub type Terminal { viewer: Viewer, session: ui.Session }
 
-fn open(text: Str, size: (Int, Int) = (100, 30)) -> Terminal {
-  app = App.open(Story(interview.parse(text))) else panic("it has no passages")
+pub fn open(text: Str, size: (Int, Int) = roomy, patience: Patience = Patience {}) -> Terminal {
+  app = App.open(Story(interview.parse(text), patience)) else panic("it has no passages")
   Terminal { viewer: Viewer(app), session: ui.Session.new(size) }
 }
 
-fn Terminal.press(edit self, keys: Str) -> Frame {
+pub fn Terminal.press(edit self, keys: Str) -> Frame {
   @session.send_keys(keys, uses_alt: false)
   @session.render((edit provider) => with ui.View = edit provider { show(edit @viewer) })
 }
 
-fn screen_after(keys: Str, text: Str = sample) -> Text {
-  var terminal = open(text)
+// Returns all that was on the screen while `key` was pressed until it did no more.
+pub fn Terminal.read_on(edit self, key: Str) -> Text {
+  var seen = @press("").text()
+  loop {
+    before = @place()
+    seen.add(@press(key).text())
+    if @place() == before { return seen }
+  }
+}
+
+fn Terminal.place(self) -> (Size, Scroll, Size, Scroll) {
+  (@viewer.app.position, @viewer.transcript_scroll, @viewer.selected, @viewer.scroll)
+}
+
+pub fn Terminal.app(self) -> read App { @viewer.app }
+
+pub fn Terminal.is_reading(self) -> Bool { @viewer.screen is :reading }
+
+// What a terminal sends for the mouse. Columns and rows count from 1, and the wheel is over the
+// text.
+pub fn click(column: Int, row: Int) -> Text { "\x1b[<0;{column};{row}M" }
+pub fn wheel_up(row: Int = 5) -> Text { "\x1b[<64;10;{row}M" }
+pub fn wheel_down(row: Int = 5) -> Text { "\x1b[<65;10;{row}M" }
+
+pub const escape = "\x1b"
+
+pub fn screen_after(keys: Str, text: Str = sample, size: (Int, Int) = roomy) -> Text {
+  var terminal = open(text, size)
   terminal.press(keys).text()
 }
 
+// Returns what a page says, without its borders or the ends of its rows.
+pub fn prose(screen: Str) -> Text {
+  screen.replace("│", " ").replace("▌", " ").replace("\u{a0}", " ").words().list().join(" ")
+}
+
+pub fn prose_after(keys: Str, text: Str, size: (Int, Int)) -> Text {
+  prose(screen_after(keys, text, size))
+}
+
 // Returns the number of the passage that's selected after each of `keys`.
-fn passages_visited(first_keys: Str, keys: Str) -> List<Int> {
+pub fn passages_visited(first_keys: Str, keys: Str) -> List<Int> {
   var terminal = open(sample), visited = List<Int>()
   _ = terminal.press(first_keys)
   for key in keys.chars {
     _ = terminal.press("{key}")
-    visited.push(terminal.viewer.app.stop().passage + 1)
+    visited.push(terminal.app().stop().passage + 1)
   }
 
   visited
+}
+
+pub fn underlined_in(frame: Frame) -> List<Text> { pieces_where(frame, style => style.underline) }
+
+// Speech is what's in the plain style.
+pub fn speech_in(frame: Frame) -> List<Text> { pieces_where(frame, style => style == Style {}) }
+
+fn pieces_where(frame: Frame, is_wanted: fn(Style) -> Bool) -> List<Text> {
+  frame.runs().flat_map(row => row.filter(piece => is_wanted(piece.style))).map(piece => piece.text)
 }
 
 test "told order stops at each of a passage's events, and at both ends" {
@@ -51,17 +104,16 @@ test "changing the order keeps the place" {
 }
 
 test "the place in a long passage is kept by a change of order, and by a look at its date" {
-  words = List.filled_by(300, number => "w{number}.").join(" ")
+  words = numbered_words(300).join(" ")
   var terminal = open("@event a\nFirst.\n\n{words}\n@clue a in 1950", (100, 14))
   expect terminal.press("j   ").text().contains("w190.")
-  expect terminal.press(each("o", "w\x1b")).text().contains("w190.")
+  expect terminal.press(each("o", "w{escape}")).text().contains("w190.")
   expect terminal.press(each("w\r", "e\r")).text().contains("w0.")
 }
 
 test "the words that a clue quotes are underlined" {
   var terminal = open("@event a\nIt was in\nfifty, I think.\n@clue a in 1950 \"in fifty\"")
-  runs = terminal.press("").runs().flat_map(row => row.filter(piece => piece.style.underline))
-  expect runs.map(piece => piece.text) == ["in", "fifty"]
+  expect underlined_in(terminal.press("")) == ["in", "fifty"]
 }
 
 test "scrolling shows every word of long passages, in either order" {
@@ -79,26 +131,23 @@ test "scrolling shows every word of long passages, in either order" {
 }
 
 test "the wheel scrolls through a long passage, and back to its start" {
-  words = List.filled_by(150, number => "w{number}.")
+  words = numbered_words(150)
   var terminal = open(words.join(" "), (60, 14))
   start = terminal.press("").text()
-  down = terminal.read_on(wheel_down)
-  up = terminal.read_on(each(wheel_up, "k", "b"))
+  down = terminal.read_on(wheel_down())
+  up = terminal.read_on(each(wheel_up(), "k", "b"))
   expect words.all(word => down.contains(word) and up.contains(word))
   expect terminal.press("").text() == start
 }
 
-const wheel_up = "\x1b[<64;10;5M"
-const wheel_down = "\x1b[<65;10;5M"
-
 fn six_hundred_words() -> List<Text> { List.filled_by(600, number => "w{number}") }
 
 test "going up into a long passage shows its end, and then all the rest" {
-  var terminal = open("First.\n\n{six_hundred_words().join(" ")}\n\nLast.", (80, 24))
-  key = each("k", "b", wheel_up)
+  var terminal = open("First.\n\n{six_hundred_words().join(" ")}\n\nLast.", small)
+  key = each("k", "b", wheel_up())
   var seen = terminal.press("G{key}").text()
-  expect terminal.viewer.app.stop().passage == 1 and seen.contains("w599")
-  while terminal.viewer.app.stop().passage == 1 {
+  expect terminal.app().stop().passage == 1 and seen.contains("w599")
+  while terminal.app().stop().passage == 1 {
     seen.add(terminal.press("").text())
     _ = terminal.press(key)
   }
@@ -115,11 +164,12 @@ test "every passage of a drawn interview can be read, in either order" (seed: u6
     clues.push(if rng.below(3) == 0 { "{clue}\n@about e{b}" } else { clue })
   }
 
-  (text, word_count) = interview_with(5, clues)
-  var terminal = open("{text}\nw{word_count}.", (50 + rng.below(50), 12 + rng.below(15)))
+  text = telling(numbered_events(5), clues, :numbered)
+  var terminal =
+    open("{text}\nw{word_count(clues.size)}.", (50 + rng.below(50), 12 + rng.below(15)))
   _ = terminal.press(["", "og"][rng.below(2)])
   seen = terminal.read_on(["j", " "][rng.below(2)])
-  for number in 0..=word_count { expect seen.contains("w{number}.") }
+  for number in 0..=word_count(clues.size) { expect seen.contains("w{number}.") }
 }
 
 test "scrolling from either end shows every word, in either order or a list of remarks" (
@@ -144,29 +194,29 @@ test "scrolling from either end shows every word, in either order or a list of r
   // The wheel has to be over the text, which on any screen reaches down to the border.
   row = terminal.press("{screen}g").text().lines().find_where(line => line.starts_with("╰"))
     else panic("it has a border")
-  for keys in [["j", " ", wheel_down], ["k", "b", wheel_up]] {
-    seen = terminal.read_on(keys[rng.below(3)].replace(";5M", ";{row}M"))
+  for keys in [["j", " ", wheel_down(row)], ["k", "b", wheel_up(row)]] {
+    seen = terminal.read_on(keys[rng.below(3)])
     for number in 0..word_count { expect seen.contains("w{number}.") }
   }
 }
 
 test "a jump up to a long passage lands at its start" {
   long = "{six_hundred_words().join(" ")}\n@clue a before b"
-  var terminal = open("@event a\n@event b\n{long}\n\nLast.\n@about a", (80, 24))
+  var terminal = open("@event a\n@event b\n{long}\n\nLast.\n@about a", small)
   _ = terminal.press(each("G", "GkG"))
-  keys = each("g", "n", "p", "u", "w\r", "e\r", "\x1b[<0;10;7M", "\x1b[<0;50;5M")
+  keys = each("g", "n", "p", "u", "w\r", "e\r", click(10, 7), click(50, 5))
   expect terminal.press(keys).text().contains("▌ w0 w1 ")
 }
 
 test "going up through a long passage's events stays at its start" {
   long = "{six_hundred_words().join(" ")}\n@about a b\n\n"
-  var terminal = open("@event a\n@event b\n{long}{long}Last.", (80, 24))
+  var terminal = open("@event a\n@event b\n{long}{long}Last.", small)
   _ = terminal.press("Gk")
-  while terminal.viewer.app.position == 3 { _ = terminal.press("k") }
+  while terminal.app().position == 3 { _ = terminal.press("k") }
   expect terminal.press("").text().contains(each("▌ ¶2 ", "▌ w0 w1 "))
 
   // This is a click on the chart's first row.
-  expect terminal.press("\x1b[<0;50;5M").text().contains("▌ ¶1 ")
+  expect terminal.press(click(50, 5)).text().contains("▌ ¶1 ")
 }
 
 // Returns the speaker's words that are on the screen, if they're w0. w1. and so on.
@@ -187,7 +237,7 @@ test "wherever the reader is, looking at something else doesn't lose the place" 
   start = terminal.press("")
   for keys in ["w", "e", "c", "?", "ewc"] {
     _ = terminal.press("{keys} j")
-    expect terminal.press("\x1b").text() == start.text()
+    expect terminal.press(escape).text() == start.text()
   }
 
   // The passage's heading may be another height in the other order.
@@ -208,12 +258,12 @@ test "a page goes to the furthest passage in sight, whatever each tells of" (see
     (in_sight, is_down) = (words_in(terminal.press("")), rng.below(3) > 0)
     _ = terminal.press(if is_down { " " } else { "b" })
     furthest = if is_down { in_sight.last() } else { in_sight.first() }
-    expect furthest == "w{terminal.viewer.app.stop().passage}."
+    expect furthest == "w{terminal.app().stop().passage}."
   }
 }
 
 test "no keys break a screen of any size" (choices: List<u8>, columns: u8, rows: u8) {
-  keys = "jkjk gGbonpuwcse?\r\x1b".char_list()
+  keys = "jkjk gGbonpuwcse?\r{escape}".char_list()
   quarrels = two_quarrels(1948) + "@clue flood in 1900\n@clue move in 1900\n@aside A slip"
   text = each(sample, quarrels, "@interviewed 1949\n{quarrels}", too_late())
   var terminal = open(text, (columns % 130, rows % 40))
@@ -221,8 +271,8 @@ test "no keys break a screen of any size" (choices: List<u8>, columns: u8, rows:
 }
 
 test "a click on the chart or the transcript selects that passage" {
-  expect screen_after("\x1b[<0;70;9M").contains("▌ ¶4 The flood")
-  expect screen_after("\x1b[<0;10;7M").contains("▌ ¶2 The strike")
+  expect screen_after(click(70, 9)).contains("▌ ¶4 The flood")
+  expect screen_after(click(10, 7)).contains("▌ ¶2 The strike")
 }
 
 test "n and p go around every return to an episode, in either order" {
@@ -241,7 +291,7 @@ test "w shows the chain of remarks behind a date, and Enter goes to one" {
   expect screen.contains("Support for 1958–1960") and screen.contains("eight, ten years by then")
   expect screen.contains("¶2 strike in 1968") and screen.contains("Summer of sixty-eight")
   expect passages_visited("jjw", "j\rj") == [3, 2, 3]
-  expect screen_after("jjwj\x1b") == screen_after("jj")
+  expect screen_after("jjwj{escape}") == screen_after("jj")
 }
 
 test "each side of a disputed date has its own support" {
@@ -252,17 +302,6 @@ test "each side of a disputed date has its own support" {
 test "an undated event still shows the remarks that name it" {
   expect screen_after("uw").contains("No clue names it.")
   expect screen_after("w", "@event a\n@event b\nHm.\n@clue a before b").contains("¶1 a before b")
-}
-
-// Declares the events, and gives each clue a short passage.
-fn telling(events: Str, clues: [Text]) -> Text {
-  events.words().map(event => "@event {event}\n").join("")
-    + clues.map(clue => "\nHm.\n@clue {clue}\n").join("")
-}
-
-// Returns what a page says, without its borders or the ends of its rows.
-fn prose(screen: Str) -> Text {
-  screen.replace("│", " ").replace("▌", " ").replace("\u{a0}", " ").words().list().join(" ")
 }
 
 test "an event whose sides allow every year between them is disputed, and has no bar" {
@@ -337,67 +376,28 @@ test "from any screen, c opens the conflict behind what's selected" {
   }
 
   // In lived order they're e0 e3 e1 e4 e2 e5, and so are their conflicts.
-  var terminal = open(interview_with(6, clues).0)
+  var terminal = open(telling(numbered_events(6), clues, :numbered))
   chosen = each(0..6)
   _ = terminal.press("{each("", "G")}eg{"j".repeat(chosen)}")
   (keys, expected) = each(("", chosen), ("w", chosen), ("\r", chosen), ("wj", chosen - chosen % 2))
   expect terminal.press("{keys}c").text().contains("Conflict {expected + 1} of 6")
 }
 
-// Has a passage for each clue. The words are w0. w1. and so on, and every ninth passage is long.
-fn interview_with(event_count: Size, clues: [Text]) -> (Text, Size) {
-  var text = List.filled_by(event_count, event => "@event e{event}\n").join(""), word_count = 0
-  for at, clue in clues {
-    text.add("\n")
-    for _ in 0..if at % 9 == 8 { 150 } else { 2 } {
-      text.add("w{word_count}. ")
-      word_count += 1
-    }
-
-    text.add("\n@clue {clue}\n")
-  }
-
-  (text, word_count)
-}
-
-fn Terminal.place(self) -> (Size, Scroll, Size, Scroll) {
-  (@viewer.app.position, @viewer.transcript_scroll, @viewer.selected, @viewer.scroll)
-}
-
-// Returns all that was on the screen while `key` was pressed until it did no more.
-fn Terminal.read_on(edit self, key: Str) -> Text {
-  var seen = @press("").text()
-  loop {
-    before = @place()
-    seen.add(@press(key).text())
-    if @place() == before { return seen }
-  }
-}
-
-// One loop of 45 remarks, which misses by a year.
-fn long_way_round() -> List<Text> {
-  links = List.filled_by(43, event => "e{event + 1} 1 year after e{event}")
-  links + ["e0 in 1900", "e43 in 1944"]
-}
-
-// 45 different years for one event.
-fn many_guesses() -> List<Text> { List.filled_by(45, guess => "e0 in {1900 + 2 * guess}") }
-
 test "a conflict, or a date's support, can be read to its end though it doesn't fit" {
   clues = if each(true, false) { long_way_round() } else { many_guesses() }
-  (text, word_count) = interview_with(44, clues)
-  var terminal = open(text, each((80, 24), (60, 14)))
+  text = telling(numbered_events(44), clues, :numbered)
+  var terminal = open(text, each(small, (60, 14)))
   _ = terminal.press(each("c", "w"))
   seen = terminal.read_on(each("j", " "))
   for at, clue in clues { expect seen.contains("¶{at + 1} {clue}") }
-  for number in 0..word_count { expect seen.contains("w{number}.") }
+  for number in 0..word_count(clues.size) { expect seen.contains("w{number}.") }
 
   _ = terminal.press("\r")
-  expect terminal.viewer.screen is :reading and terminal.viewer.app.stop().passage >= 43
+  expect terminal.is_reading() and terminal.app().stop().passage >= 43
 }
 
 test "the list of events has every side of a date that's too long for a heading" {
-  var terminal = open(interview_with(1, many_guesses()).0, (60, 14))
+  var terminal = open(telling(numbered_events(1), many_guesses(), :numbered), (60, 14))
   expect terminal.press("w").text().contains("…")
   _ = terminal.press("e")
   seen = terminal.read_on("j")
@@ -405,29 +405,24 @@ test "the list of events has every side of a date that's too long for a heading"
 }
 
 test "a conflict says what's wrong, however many passages it has" {
-  var terminal = open(interview_with(44, long_way_round()).0, each((80, 24), (60, 14)))
-  words = terminal.press("c").text().replace("│", " ").words().list().join(" ")
+  var terminal =
+    open(telling(numbered_events(44), long_way_round(), :numbered), each(small, (60, 14)))
+  words = prose(terminal.press("c").text())
   expect words.contains("Remarks in 45 passages can't all be right: they miss by 1 year.")
 }
 
 const mark = "the rest agree without this"
 
-// Returns what a terminal of 80 by 24 says.
-fn small_page(keys: Str, text: Str) -> Text {
-  var terminal = open(text, (80, 24))
-  prose(terminal.press(keys).text())
-}
-
 test "the one remark that would end a conflict is named and marked, whichever is selected" {
   text = telling("flood", ["flood in 1950", "flood in 1949-1951", "flood in 1960"])
-  screen = small_page(each("c", "cj", "cjj"), text)
+  screen = prose_after(each("c", "cj", "cjj"), text, small)
   expect screen.contains("The rest agree without one remark in ¶3. flood, 1950 or 1960 (disputed)")
   expect screen.contains("¶3 flood in 1960 ! conflict 1 {mark}") and screen.count(mark) == 1
 }
 
 test "no remark is named if any would do, or if none would" {
   clues: List<Text> = ["flood in 1950", "flood in 1952", "flood in 1954"]
-  screen = small_page("c", telling("flood", clues[..each(2, 3)]))
+  screen = prose_after("c", telling("flood", clues[..each(2, 3)]), small)
   expect screen.contains("can't both be right") and not screen.contains("rest agree")
 }
 
@@ -441,12 +436,13 @@ test "each of several leads is named and marked, and each conflict has its own" 
     "flood after barn",
     "barn after flood",
   ])
-  screen = small_page(each("c", "cnn"), text)
+  screen = prose_after(each("c", "cnn"), text, small)
   expect screen.contains("The rest agree without one remark in ¶3 or ¶4.")
   expect screen.contains("¶3 barn 2 years after move ! conflict 1 {mark}")
   expect screen.contains("¶4 barn in 1960 ! conflict 1 {mark}") and screen.count(mark) == 2
-  expect small_page(each("cn", "cp"), text).contains("The rest agree without one remark in ¶6.")
-  expect not small_page("jjw", text).contains(mark)
+  expect prose_after(each("cn", "cp"), text, small)
+    .contains("The rest agree without one remark in ¶6.")
+  expect not prose_after("jjw", text, small).contains(mark)
 }
 
 test "the leads' passages are each named once, and counted if there are more than six" {
@@ -454,33 +450,16 @@ test "the leads' passages are each named once, and counted if there are more tha
   var clues: List<Text> = ["e0 in 1900", "e0 in 1900"]
   clues += List.filled_by(links, event => "e{event + 1} 1 year after e{event}")
   clues.push("e9 1 year after e{links}\n@clue e9 in 1950")
-  screen = small_page("cG", interview_with(10, clues).0)
+  screen = prose_after("cG", telling(numbered_events(10), clues, :numbered), small)
   expect screen.contains("is in 2 such sets. The rest agree without one remark in {named}.")
 }
 
-// 86 clues that agree, and put thirty events in the years from 1950 to 1979.
-fn thirty_steps() -> List<Text> {
-  var clues: List<Text> = ["e0 in 1950", "e1 in 1951"]
-  for event in 1..30 {
-    for gap in 1..=min(event, 3) { clues.push("e{event} {gap} years after e{event - gap}") }
-  }
-
-  clues
-}
-
-// test/large.py tries these with the program's full patience.
-fn open_hastily(text: Str, conflict_steps: Size = 10_000) -> Terminal {
-  open_with(text, Patience { conflict_steps })
-}
-
-fn open_with(text: Str, patience: Patience) -> Terminal {
-  story = Story(interview.parse(text), patience)
-  app = App.open(story) else panic("it has no passages")
-  Terminal { viewer: Viewer(app), session: ui.Session.new((80, 24)) }
-}
+// test/large.py tries these tangles with the program's full patience.
+const hasty = Patience { conflict_steps: 10_000 }
 
 test "one remark that tangles thirty events is named, though the search gives up" {
-  var terminal = open_hastily(interview_with(30, thirty_steps() + ["e29 in 1989"]).0)
+  var terminal =
+    open(telling(numbered_events(30), thirty_steps() + ["e29 in 1989"], :numbered), small, hasty)
   first = prose(terminal.press("c").text())
   expect first.contains("too tangled to finish") and first.contains("they miss by 10 years.")
   expect first.contains("The rest agree without one remark in ¶87.") and not first.contains(mark)
@@ -495,10 +474,10 @@ test "at an event that's too tangled to date, c opens the conflict that tangles 
   var clues: List<Text> = ["a in 1950", "a in 1951"]
   clues += row + row + row + ["e7 in 1955"]
   text = telling("a e0 e1 e2 e3 e4 e5 e6 e7", clues) + "\nSo.\n@about e4"
-  var terminal = open_with(text, Patience { dating_work: 25_000_000 })
+  var terminal = open(text, small, Patience { dating_work: 25_000_000 })
   expect terminal.press("G").text().contains("e4, too tangled to date")
   expect terminal.press("c").text().contains("Conflict 2 of 2")
-  _ = terminal.press("\x1b")
+  _ = terminal.press(escape)
   expect terminal.press("gc").text().contains("Conflict 1 of 2")
 }
 
@@ -514,13 +493,13 @@ test "from any screen, c at a tangled event opens a conflict in its own group" (
   event = rng.below(9)
   clues.push("e{event} after e{(event + 1) % 9}\n@aside No")
   var terminal =
-    open_with(telling("e0 e1 e2 e3 e4 e5 e6 e7 e8", clues), Patience { dating_work: 0 })
-  place = terminal.viewer.app.story.events_as_lived.find(event) else panic("it's listed")
+    open(telling("e0 e1 e2 e3 e4 e5 e6 e7 e8", clues), small, Patience { dating_work: 0 })
+  place = terminal.app().story.events_as_lived.find(event) else panic("it's listed")
   in_list = "geg{"j".repeat(place)}"
   for keys in ["G", "Gw", "gs", "gsw", in_list[..], "{in_list}w", "Go"] {
     expect terminal.press(keys).text().contains("e{event}, too tangled to date")
     expect terminal.press("c").text().contains("Conflict {event % 3 + 1} of 3")
-    _ = terminal.press("\x1b")
+    _ = terminal.press(escape)
   }
 }
 
@@ -530,14 +509,14 @@ test "at a tangled event, c prefers its passage's conflict, and then one that na
   text = telling("a b c", [
     "a in 1950", "a in 1951", "b in 1960", "b in 1961", "c 1 year after b", "c 2 years after b",
   ])
-  var terminal = open_with("{text}\nSo.\n{last}", Patience { dating_work: 0 })
+  var terminal = open("{text}\nSo.\n{last}", small, Patience { dating_work: 0 })
   expect terminal.press("gjjjjjj").text().contains("▌ ¶7 c, too tangled to date")
   expect terminal.press(keys).text().contains("Conflict {expected} of 3")
 }
 
 test "a passage's own conflict comes before one that's only linked to its tangled event" {
   clues: List<Text> = ["b in 1960", "b in 1961", "a in 1950", "c after b\n@clue a in 1951"]
-  var terminal = open_with(telling("a b c", clues), Patience { dating_work: 0 })
+  var terminal = open(telling("a b c", clues), small, Patience { dating_work: 0 })
   expect terminal.press("jjj{each("", "w")}c").text().contains("Conflict 2 of 2")
 }
 
@@ -546,7 +525,7 @@ const no_lead = "Leaving out one remark isn't enough."
 test "a tangle that no one remark would end says so, and a conflict in another group doesn't" {
   guesses = [1950, 1952, 1954].map(year => "e30 in {year}")
   clues = thirty_steps() + ["e29 in 1989", "e5 in 1900"] + guesses
-  var terminal = open_hastily(interview_with(31, clues).0)
+  var terminal = open(telling(numbered_events(31), clues, :numbered), small, hasty)
   tangle = prose(terminal.press("c").text())
   expect tangle.contains(no_lead) and not tangle.contains("rest agree")
   other = prose(terminal.press("p").text())
@@ -555,13 +534,14 @@ test "a tangle that no one remark would end says so, and a conflict in another g
 
 test "one remark is never said not to be enough if it is, wherever the search gives up" {
   clues: List<Text> = ["flood in 1960", "flood in 1950", "flood in 1950"]
-  var terminal = open_hastily(telling("flood", clues[..each(2, 3)]), each(0..20))
+  var terminal =
+    open(telling("flood", clues[..each(2, 3)]), small, Patience { conflict_steps: each(0..20) })
   expect not terminal.press("c").text().contains(no_lead)
 }
 
 test "a lead's mark is in one piece, however long the remark is" {
   name = "x".repeat(each(1..80))
-  var terminal = open(telling(name, [1950, 1950, 1960].map(year => "{name} in {year}")), (80, 24))
+  var terminal = open(telling(name, [1950, 1950, 1960].map(year => "{name} in {year}")), small)
   expect terminal.press("cG").text().count(mark) == 1
 }
 
@@ -581,7 +561,7 @@ test "? explains the keys" {
 }
 
 test "? and a tangled date say how to settle a remark, at 80 by 24" {
-  expect small_page("?", sample).contains(
+  expect prose_after("?", sample, small).contains(
     each(
       "s See the settled remarks",
       `@record EVENT WHEN "SOURCE"`,
@@ -589,24 +569,14 @@ test "? and a tangled date say how to settle a remark, at 80 by 24" {
       "A telling of the episode that you're reading",
     )
   )
-  var terminal = open_hastily(sample, 0)
+  var terminal = open(sample, small, Patience { conflict_steps: 0 })
   expect prose(terminal.press("jjjw").text()).contains(
     "Settle some first: cite a document with @record, or put @aside and a reason after a @clue."
   )
 }
 
-fn corrected_sample() -> Text {
-  sample.replace("fifty-two\"\n", "fifty-two\"\n@aside She corrected this later\n")
-}
-
-// Returns what a page says on a terminal that's tall enough for all of it.
-fn whole_page(keys: Str, text: Str) -> Text {
-  var terminal = open(text, (80, 100))
-  prose(terminal.press(keys).text())
-}
-
 test "setting a remark aside ends its conflict, and its passage still tells of its event" {
-  expect small_page("e", corrected_sample()).contains(
+  expect prose_after("e", corrected_sample(), small).contains(
     each(
       "no conflicts · 1 settled",
       "The flood, 1947 Told",
@@ -618,54 +588,48 @@ test "setting a remark aside ends its conflict, and its passage still tells of i
 
 test "the top row counts settled remarks beside conflicts, and only if there are any" {
   text = telling("a", ["a in 1950", "a in 1951", "a in 1952\n@aside No", "a in 1953\n@aside No"])
-  expect small_page("", text).contains("! 1 conflict · 2 settled")
+  expect prose_after("", text, small).contains("! 1 conflict · 2 settled")
   expect not screen_after("").contains("settled")
 }
 
 test "a passage's heading says that a remark is set aside, and its quote is still underlined" {
-  var terminal = open(corrected_sample(), (80, 24))
+  var terminal = open(corrected_sample(), small)
   frame = terminal.press("jjjjjn{each("", "o")}")
   expect frame.text().contains("▌ ¶13 The wedding, 1950  set aside")
   expect frame.text().count("set aside") == 1
-  underlined = frame.runs().flat_map(row => row.filter(piece => piece.style.underline))
-  expect underlined.any(piece => piece.text == "June of fifty-two")
+  expect underlined_in(frame).has("June of fifty-two")
 }
 
 test "w ends with the settled remarks that name the event, or one that its support names" {
   // These are meeting Tom, and the wedding.
-  why = whole_page(each("egjjw", "egjjjjw"), corrected_sample())
+  why = prose_after(each("egjjw", "egjjjjw"), corrected_sample(), tall)
   (counted, rest) = why.cut_text("Not counted ")
   expect rest is some(ending)
     and ending.starts_with("¶13 wedding in 1952 set aside: She corrected this later IDA: June")
     and ending.count("¶") == 1
   expect not counted.contains("¶13")
 
-  strike = whole_page("jw", corrected_sample())
+  strike = prose_after("jw", corrected_sample(), tall)
   expect strike.contains("The strike, 1968") and not strike.contains("Not counted")
 }
 
 test "an event whose only clue is set aside is undated, and u reaches its passage" {
   text = telling("move flood", ["move in 1950", "flood in 1947\n@aside Another flood"])
   expect screen_after("u", text).contains("▌ ¶2 flood, undated  set aside")
-  expect small_page("uw", text).contains("Not counted ¶2 flood in 1947 set aside: Another flood")
+  expect prose_after("uw", text, small)
+    .contains("Not counted ¶2 flood in 1947 set aside: Another flood")
 }
 
 test "s lists a remark that's set aside, with its reason and its passage" {
-  expect small_page("s", corrected_sample())
+  expect prose_after("s", corrected_sample(), small)
     .contains("¶13 wedding in 1952 set aside: She corrected this later IDA: June of fifty-two")
-  expect small_page("s\r", corrected_sample()) == small_page("jjjjjn", corrected_sample())
-  expect small_page("js\x1b", corrected_sample()) == small_page("j", corrected_sample())
+  expect prose_after("s\r", corrected_sample(), small)
+    == prose_after("jjjjjn", corrected_sample(), small)
+  expect prose_after("js{escape}", corrected_sample(), small)
+    == prose_after("j", corrected_sample(), small)
 }
 
 test "with nothing settled, s isn't offered" { expect screen_after("s") == screen_after("") }
-
-fn three_asides() -> Text {
-  telling("a b", [
-    "a in 1900\n@aside First",
-    "b in 1960\n@clue b in 1901\n@aside Second\n@clue a in 1902\n@aside Third",
-    "a in 1950\n@clue a in 1951\n@clue b in 1961",
-  ])
-}
 
 test "s opens at the passage's first settled remark, and w and c follow what's selected" {
   (keys, entry, event, conflict) = each(
@@ -680,26 +644,12 @@ test "s opens at the passage's first settled remark, and w and c follow what's s
 }
 
 test "every key that's offered fits at 80 by 24" {
-  expect small_page("", three_asides())
+  expect prose_after("", three_asides(), small)
     .ends_with("o order n returns u undated w why c conflicts s settled e events ? keys q quit")
 }
 
-const gazette = "Record flood in 1949 Source: County Gazette, 4 May 1949"
-
-fn documented_sample() -> Text {
-  sample.replace(
-    "lost fiddle\n",
-    "lost fiddle\n@record flood in 1949 \"County Gazette, 4 May 1949\"\n",
-  )
-}
-
-// Returns a line for each record, to go before an interview.
-fn citing(records: [Text]) -> Text {
-  records.map(record => "@record {record} \"Deed\"\n").join("")
-}
-
 test "a record overrules a remark, whose passage still tells of its event" {
-  events = whole_page("e", documented_sample())
+  events = prose_after("e", documented_sample(), tall)
   expect not events.contains("disputed")
     and events.contains(
       each(
@@ -714,28 +664,19 @@ test "a record overrules a remark, whose passage still tells of its event" {
 }
 
 test "w shows a record alone as support, and the remark that it overrules as not counted" {
-  why = small_page("jjjw", documented_sample())
+  why = prose_after("jjjw", documented_sample(), small)
   expect why.contains("Support for 1949 {gazette} Other remarks that name it ¶5 wedding")
   expect why.contains("Not counted ¶4 flood in 1947 overruled INTERVIEWER:") and why.count("¶") == 2
 }
 
 test "Enter on a record does nothing, and none of it looks like speech" {
-  var terminal = open(documented_sample(), (80, 24))
+  var terminal = open(documented_sample(), small)
   before = terminal.press("jjjw")
   expect terminal.press("\r").text() == before.text()
     and not before.text().contains("go to passage")
-  speech = before.runs().flat_map(row => row.filter(piece => piece.style == tui.Style {}))
-  expect speech.any(piece => piece.text.contains("On a roof?"))
-  expect not speech.any(piece => piece.text.contains("1949"))
-}
-
-fn two_quarrels(move: Int) -> Text {
-  citing(["flood in 1949"]) + telling("flood wedding move", [
-    "wedding 3 years after flood",
-    "wedding in 1950",
-    "move 1 year after flood",
-    "move in {move}",
-  ])
+  speech = speech_in(before)
+  expect speech.any(piece => piece.contains("On a roof?"))
+  expect not speech.any(piece => piece.contains("1949"))
 }
 
 test "two conflicts that share only a record each list it last, and name no lead" {
@@ -744,11 +685,11 @@ test "two conflicts that share only a record each list it last, and name no lead
     ("c", "¶1 wedding 3 years after flood ! conflict 1 Hm. ¶2 wedding in 1950 ! conflict 1 Hm."),
     ("cnG\r", "¶3 move 1 year after flood ! conflict 2 Hm. ¶4 move in 1948 ! conflict 2 Hm."),
   )
-  screen = small_page(keys, text)
+  screen = prose_after(keys, text, small)
   expect screen.contains("{listed} Record flood in 1949 Source: Deed")
   expect screen.contains("can't both be right: they miss by 2 years. That rests on 1 record.")
   expect screen.contains("! 2 conflicts") and not screen.contains(each("settled", "rest agree"))
-  expect small_page("e", text).contains(
+  expect prose_after("e", text, small).contains(
     each("flood, 1949 No", "wedding, 1950 or 1952 (disputed)", "move, 1948 or 1950 (disputed)")
   )
 }
@@ -759,16 +700,16 @@ test "they're still two if their remarks also clash among themselves" {
     ("c", "¶1 wedding 3 years after flood ! conflict 1 Hm. ¶2 wedding in 1950 ! conflict 1 Hm."),
     ("cn", "¶3 move 1 year after flood ! conflict 2 Hm. ¶4 move in 1955 ! conflict 2 Hm."),
   )
-  screen = small_page(keys, text)
+  screen = prose_after(keys, text, small)
   expect screen.contains(each("! 2 conflicts", "─ {listed} Record flood in 1949 Source: Deed"))
-  expect small_page("e", text).contains(
+  expect prose_after("e", text, small).contains(
     each("flood, 1949 No", "wedding, 1950 or 1952 (disputed)", "move, 1950 or 1955 (disputed)")
   )
 }
 
 test "a record that's in several of a conflict's sets is listed once" {
   text = citing(["a in 1949"]) + telling("a b", ["b in 1950", "b in 1951", "b 3 years after a"])
-  screen = small_page("cG", text)
+  screen = prose_after("cG", text, small)
   expect screen.contains("Conflict 1 of 1") and screen.count("Record a in 1949") == 1
   expect screen.contains("The selected record is in 2 such sets. a, 1949 ─")
 }
@@ -776,38 +717,39 @@ test "a record that's in several of a conflict's sets is listed once" {
 test "a record clears a remark that every reading keeps" {
   told =
     telling("flood wedding", ["flood in 1949", "wedding 3 years after flood", "wedding in 1940"])
-  expect small_page("c", told).contains("Remarks in ¶1, ¶2, ¶3 can't all be right")
+  expect prose_after("c", told, small).contains("Remarks in ¶1, ¶2, ¶3 can't all be right")
 
   text = citing(["flood in 1948-1950"]) + told
-  screen = small_page("c", text)
+  screen = prose_after("c", text, small)
   expect screen.contains("Conflict 1 of 1") and not screen.contains(each("¶1", "rest agree"))
   expect screen.contains(
     "¶2 wedding 3 years after flood ! conflict 1 Hm. ¶3 wedding in 1940 ! conflict 1 Hm. "
       + "Record flood in 1948-1950"
   )
-  expect small_page("w", text).contains("Support for 1949 ¶1 flood in 1949 Hm.")
-  expect small_page("", text).count("! conflict 1") == 2
-  expect small_page("e", text)
+  expect prose_after("w", text, small).contains("Support for 1949 ¶1 flood in 1949 Hm.")
+  expect prose_after("", text, small).count("! conflict 1") == 2
+  expect prose_after("e", text, small)
     .contains(each("flood, 1949 Told", "wedding, 1940 or 1952 (disputed)"))
 }
 
 test "a record is never a lead, though the rest would agree without it" {
   text = citing(["a in 1949"]) + telling("a b", ["b in 1950", "b in 1950", "b 3 years after a"])
-  screen = small_page("c", text)
+  screen = prose_after("c", text, small)
   expect screen.contains("The rest agree without one remark in ¶3.") and screen.count(mark) == 1
 }
 
 test "a record can overrule a remark about order, and date nothing" {
   text = citing(["move after wedding"]) + telling("move wedding", ["move before wedding"])
-  expect small_page("e", text)
+  expect prose_after("e", text, small)
     .contains(each("no conflicts · 1 settled", "move, undated", "wedding, undated"))
-  expect small_page("w", text).contains("Record move after wedding Source: Deed Not counted ¶1")
+  expect prose_after("w", text, small)
+    .contains("Record move after wedding Source: Deed Not counted ¶1")
 }
 
 test "settling the remark that tangles thirty events leaves nothing to search" {
   (record, aside) = each((citing(["e29 in 1979"]), ""), (citing([]), "\n@aside A slip"))
-  text = record + interview_with(30, thirty_steps() + ["e29 in 1989{aside}"]).0
-  var terminal = open_hastily(text, 0)
+  text = record + telling(numbered_events(30), thirty_steps() + ["e29 in 1989{aside}"], :numbered)
+  var terminal = open(text, small, Patience { conflict_steps: 0 })
   expect terminal.press("").text().contains("no conflicts · 1 settled")
   _ = terminal.press("e")
   seen = terminal.read_on("j")
@@ -815,7 +757,7 @@ test "settling the remark that tangles thirty events leaves nothing to search" {
 }
 
 test "s follows an overruled remark with its record, where Enter does nothing" {
-  screen = small_page(each("s", "sj\r"), documented_sample())
+  screen = prose_after(each("s", "sj\r"), documented_sample(), small)
   expect screen.contains("¶4 flood in 1947 overruled INTERVIEWER: On a roof?")
   expect screen.contains("hear the cattle. {gazette}")
 }
@@ -824,19 +766,19 @@ test "s shows just the records that are needed, and w explains the selected one'
   text = citing(["birth in 1929", "school in 1945"])
     + telling("birth school sale", ["school at age 14", "school at age 15"])
     + citing(["sale in 1970"])
-  screen = small_page("s", text)
+  screen = prose_after("s", text, small)
   expect screen.contains(
     "¶1 school at age 14 overruled Hm. Record birth in 1929 Source: Deed Record school in 1945"
   )
   expect screen.contains("1 settled") and not screen.contains(each("¶2", "sale"))
-  expect small_page("sjw", text).contains("Support for 1929 Record birth in 1929")
-  expect small_page("e", text).contains("sale, 1970 No passage tells of it.")
+  expect prose_after("sjw", text, small).contains("Support for 1929 Record birth in 1929")
+  expect prose_after("e", text, small).contains("sale, 1970 No passage tells of it.")
 }
 
 test "five remarks don't outvote a record, and one that's also set aside is just that" {
   (aside, first) = each(("", "overruled"), ("\n@aside A slip", "set aside: A slip"))
   clues = List.filled_by(5, at => "flood in 1947{if at == 0 { aside } else { "" }}")
-  screen = whole_page("s", citing(["flood in 1948-1950"]) + telling("flood", clues))
+  screen = prose_after("s", citing(["flood in 1948-1950"]) + telling("flood", clues), tall)
   expect screen.contains("no conflicts · 5 settled") and screen.contains("flood, 1948–1950 ─")
   expect screen.contains("¶1 flood in 1947 {first} Hm.") and screen.count("¶1") == 1
   expect screen.count(each("overruled", "Record")) == if aside.is_empty() { 5 } else { 4 }
@@ -851,22 +793,16 @@ test "a heading says both, wherever its passage comes up, and s opens there afte
 }
 
 test "a long source or reason can be read whole at 80 by 24, wherever it's listed" {
-  words = List.filled_by(each(8, 500), number => "w{number}.")
+  words = numbered_words(each(8, 500))
   long = words.join(each(" ", "\t"))
   (source, reason, keys) =
     each((long[..], "No", each("w", "s", "c")), ("Deed", long[..], each("w", "s")))
   text = "@record a in 1950 \"{source}\"\n"
     + telling("a b", ["a in 1900", "a in 1901\n@aside {reason}", "b after a", "b in 1940"])
-  var terminal = open(text, (80, 24))
+  var terminal = open(text, small)
   _ = terminal.press(keys)
   seen = terminal.read_on("j")
   expect words.all(word => seen.contains(word))
-}
-
-const interviewed = "@interviewed 1985\n"
-
-fn interviewed_sample() -> Text {
-  sample.replace("kitchen table\n", "kitchen table\n{interviewed}")
 }
 
 test "the interview's year ends an open range, and is in just the support that needs it" {
@@ -875,60 +811,61 @@ test "the interview's year ends an open range, and is in just the support that n
   expect chart.contains("Going back, 1978–1985") and not chart.contains("▶")
   expect screen_after("Gk").contains("▶")
 
-  expect small_page("Gkw", text).contains(
+  expect prose_after("Gkw", text, small).contains(
     each(
       "Support for 1978–1985 ¶17 back at least 10 years after strike",
       "what Mother sang. ¶2 strike in 1968",
       "for a week. Interviewed in 1985",
     )
   )
-  strike = whole_page("jw", text)
-  expect strike == whole_page("jw", sample) and strike.contains("Support for 1968 ¶2")
+  strike = prose_after("jw", text, tall)
+  expect strike == prose_after("jw", sample, tall) and strike.contains("Support for 1968 ¶2")
 }
 
 test "Enter on the interview's year does nothing, and it doesn't look like speech" {
-  var terminal = open(interviewed_sample(), (80, 24))
+  var terminal = open(interviewed_sample(), small)
   before = terminal.press("GkwG")
   expect before.text().contains("▌ Interviewed in 1985")
   expect terminal.press("\r").text() == before.text()
     and not before.text().contains("go to passage")
-  speech = before.runs().flat_map(row => row.filter(piece => piece.style == tui.Style {}))
-  expect not speech.any(piece => piece.text.contains("1985"))
+  speech = speech_in(before)
+  expect not speech.any(piece => piece.contains("1985"))
 }
 
 test "the interview's year can be the file's last line" {
   text = telling("shop trip farm", ["shop in 1980s", "trip after 1984", "farm before 1940"])
     + "{each("", "\n")}{interviewed}"
-  expect small_page("e", text)
+  expect prose_after("e", text, small)
     .contains(each("shop, 1980–1985 Told", "trip, 1985 Told", "farm, up to 1939 Told"))
-  expect small_page("Gw", text).contains("Support for up to 1939 ¶3 farm before 1940 Hm. ╰")
+  expect prose_after("Gw", text, small).contains("Support for up to 1939 ¶3 farm before 1940 Hm. ╰")
   expect passages_as_lived(text) == [3, 1, 2]
 }
 
 test "the interview's year overrules a remark that puts an event after it" {
   text = interviewed + telling("trip", ["trip in 1986", "trip after 1979"])
-  screen = small_page(each("s", "sj\r"), text)
+  screen = prose_after(each("s", "sj\r"), text, small)
   expect screen.contains("no conflicts · 1 settled") and screen.contains("trip, 1980–1985")
   expect screen.contains("¶1 trip in 1986 overruled Hm. Interviewed in 1985")
 }
 
 test "the interview's year changes no other date in the sample, and the fiddle is still undated" {
   text = interviewed_sample()
-  expect whole_page("e", text) == whole_page("e", sample).replace("1978 onward", "1978–1985")
-  expect whole_page("c", text) == whole_page("c", sample)
+  expect prose_after("e", text, tall)
+    == prose_after("e", sample, tall).replace("1978 onward", "1978–1985")
+  expect prose_after("c", text, tall) == prose_after("c", sample, tall)
   expect screen_after("u", text).contains(
     each("! 1 conflict", "▌ ¶8 The lost fiddle, undated", "¶8   The lost fiddle, undated")
   )
-  expect whole_page("uw", text) == whole_page("uw", sample)
+  expect prose_after("uw", text, tall) == prose_after("uw", sample, tall)
 }
 
 test "events that could be in any year up to the interview's are undated" {
   text = interviewed
     + telling("trip move wedding", ["trip in 1960", "trip after 1969", "move after wedding"])
-  expect small_page("e", text).contains(
+  expect prose_after("e", text, small).contains(
     each("! 1 conflict", "trip, 1960 or 1970–1985 (disputed)", "move, undated", "wedding, undated")
   )
-  expect small_page("c", text)
+  expect prose_after("c", text, small)
     .contains("─ ¶1 trip in 1960 ! conflict 1 Hm. ¶2 trip after 1969 ! conflict 1 Hm. ╰")
   expect screen_after("u", text).contains("▌ ¶3 move, undated")
 }
@@ -937,23 +874,15 @@ test "sides that allow every year up to the interview's give no date, but are st
   text = interviewed + telling("move barn", ["barn 2 years after move", "barn 2 years before move"])
   screen = screen_after("u", text)
   expect screen.contains("▌ ¶2 barn, any year (disputed)") and not screen.contains("▒")
-  why = small_page("w", text)
+  why = prose_after("w", text, small)
   expect why.contains(
     "Support for up to 1983 ¶2 barn 2 years before move ! conflict 1 Hm. Interviewed"
   )
   expect why.count("Support for") == 1
 }
 
-fn too_late() -> Text {
-  interviewed + telling("shop trip sale", [
-    "shop in 1984",
-    "trip 2 years after shop",
-    "sale 3 years after shop",
-  ])
-}
-
 test "a conflict lists the interview's year once, however many events it puts later" {
-  screen = small_page(each("cG", "cG\r"), too_late())
+  screen = prose_after(each("cG", "cG\r"), too_late(), small)
   expect screen.contains(
     "Remarks in ¶1, ¶3 can't both be right: they miss by 2 years. That rests on the interview's year. "
       + "The selected record is in 2 such sets. The rest agree without one remark in ¶1."
@@ -965,7 +894,7 @@ test "a conflict can rest on a record and the interview's year" {
   text = interviewed
     + citing(["sale 1 year after trip", "move after sale"])
     + telling("shop trip sale move", ["shop in 1984", "trip 1 year after shop"])
-  expect small_page("c", text).contains(
+  expect prose_after("c", text, small).contains(
     each(
       "they miss by 1 year. That rests on 1 record and the interview's year. shop,",
       "Hm. Record sale 1 year after trip Source: Deed Interviewed in 1985 ╰",
@@ -975,10 +904,10 @@ test "a conflict can rest on a record and the interview's year" {
 
 test "a plan that's overruled still gets years from an event that's counted from it" {
   text = interviewed + telling("trip home", ["trip in 1990", "home 2 years after trip"])
-  expect small_page("e", text).contains(
+  expect prose_after("e", text, small).contains(
     each("no conflicts · 1 settled", "trip, up to 1983 Told in 1 passage: ¶1 home, undated")
   )
-  expect small_page("w", text).contains(
+  expect prose_after("w", text, small).contains(
     "Support for up to 1983 ¶2 home 2 years after trip Hm. Interviewed in 1985 "
       + "Not counted ¶1 trip in 1990 overruled Hm."
   )
@@ -986,16 +915,21 @@ test "a plan that's overruled still gets years from an event that's counted from
 
 test "c goes by the passage in the transcript, and by the event after w" {
   text = telling("a b", ["a in 1950\n@clue b in 1960", "a in 1951", "b in 1961"])
-  expect small_page("j", text).contains("b, 1960–1961 (disputed) Told in 2 passages: ¶1 ¶3")
-  expect small_page("jc", text).contains(each("Conflict 1 of 2", "¶2 a in 1951"))
-  expect small_page("jwc", text).contains(each("Conflict 2 of 2", "¶3 b in 1961"))
+  expect prose_after("j", text, small).contains("b, 1960–1961 (disputed) Told in 2 passages: ¶1 ¶3")
+  expect prose_after("jc", text, small).contains(each("Conflict 1 of 2", "¶2 a in 1951"))
+  expect prose_after("jwc", text, small).contains(each("Conflict 2 of 2", "¶3 b in 1961"))
 }
 
 const down_arrow = "\x1b[B"
+
 const up_arrow = "\x1b[A"
+
 const page_down = "\x1b[6~"
+
 const page_up = "\x1b[5~"
+
 const home_key = "\x1b[H"
+
 const end_key = "\x1b[F"
 
 test "the arrows, Page Down, Page Up, Home and End do what j, k, Space, b, g and G do" {
@@ -1007,13 +941,13 @@ test "the arrows, Page Down, Page Up, Home and End do what j, k, Space, b, g and
     (end_key, home_key, "g", 1),
     ("", end_key, "G", 17),
   )
-  var by_key = open(sample, (80, 24)), by_letter = open(sample, (80, 24))
+  var by_key = open(sample, small), by_letter = open(sample, small)
   expect by_key.press("{first}{key}").runs() == by_letter.press("{first}{letter}").runs()
-  expect by_key.viewer.app.stop().passage + 1 == passage
+  expect by_key.app().stop().passage + 1 == passage
 }
 
 test "G shows the start of a long last passage, even from its end" {
-  var terminal = open("First.\n\n{six_hundred_words().join(" ")}", (80, 24))
+  var terminal = open("First.\n\n{six_hundred_words().join(" ")}", small)
   start = terminal.press("G").text()
   expect six_hundred_words().filter(word => prose(start).words().has(word))
     == six_hundred_words()[..136]
