@@ -1,6 +1,92 @@
 import random
 import unicode
 import ./interview
+import ./tellings { citing, corrected_sample, documented_sample, numbered_words, telling }
+import ./view {
+  click, escape, open, passages_visited, prose_after, screen_after, small, tall, underlined_in,
+}
+
+test "told order stops at each of a passage's events, and at both ends" {
+  expect passages_visited("", "kjjjjkGjg") == [1, 2, 3, 3, 4, 3, 17, 17, 1]
+  expect screen_after("j").contains("▌ ¶2 The strike, 1968")
+}
+
+test "changing the order keeps the place" {
+  expect passages_visited("j", "ogjjoj") == [2, 6, 7, 12, 12, 13]
+  expect screen_after("o").contains("In the order lived")
+}
+
+test "the place in a long passage is kept by a change of order, and by a look at its date" {
+  words = numbered_words(300).join(" ")
+  var terminal = open("@event a\nFirst.\n\n{words}\n@clue a in 1950", (100, 14))
+  expect terminal.press("j   ").text().contains("w190.")
+  expect terminal.press(each("o", "w{escape}")).text().contains("w190.")
+  expect terminal.press(each("w\r", "e\r")).text().contains("w0.")
+}
+
+test "a click on the chart or the transcript selects that passage" {
+  expect screen_after(click(70, 9)).contains("▌ ¶4 The flood")
+  expect screen_after(click(10, 7)).contains("▌ ¶2 The strike")
+}
+
+test "n and p go around every return to an episode, in either order" {
+  expect passages_visited(each("jjj", "jjjo"), "nnnpp") == [4, 17, 3, 17, 4]
+  expect screen_after("jjj").contains("Told in 3 passages: ¶3 ¶4 ¶17")
+  expect passages_visited("", "np") == [1, 1]
+}
+
+test "u goes around the passages that have no event, or an event with no date" {
+  expect passages_visited("", "uuu") == [8, 14, 1]
+  expect passages_visited("og", "uuuu") == [8, 1, 14, 8]
+}
+
+test "the words that a clue quotes are underlined" {
+  var terminal = open("@event a\nIt was in\nfifty, I think.\n@clue a in 1950 \"in fifty\"")
+  expect underlined_in(terminal.press("")) == ["in", "fifty"]
+}
+
+test "control characters in speech can't reach the terminal" {
+  rows = screen_after("", "One\x1b[31mtwo\x07three\u{2028}four\u{202e}five").lines()
+  expect rows[3].starts_with("│▌ One?[31mtwo?three ") and rows[4].starts_with("│▌ fourfive ")
+}
+
+test "a passage's heading says that a remark is set aside, and its quote is still underlined" {
+  var terminal = open(corrected_sample(), small)
+  frame = terminal.press("jjjjjn{each("", "o")}")
+  expect frame.text().contains("▌ ¶13 The wedding, 1950  set aside")
+  expect frame.text().count("set aside") == 1
+  expect underlined_in(frame).has("June of fifty-two")
+}
+
+test "an event whose only clue is set aside is undated, and u reaches its passage" {
+  text = telling("move flood", ["move in 1950", "flood in 1947\n@aside Another flood"])
+  expect screen_after("u", text).contains("▌ ¶2 flood, undated  set aside")
+  expect prose_after("uw", text, small)
+    .contains("Not counted ¶2 flood in 1947 set aside: Another flood")
+}
+
+test "a record overrules a remark, whose passage still tells of its event" {
+  events = prose_after("e", documented_sample(), tall)
+  expect not events.contains("disputed")
+    and events.contains(
+      each(
+        "no conflicts · 1 settled",
+        "The flood, 1949 Told in 3 passages: ¶3 ¶4 ¶17",
+        "The wedding, 1952 Told",
+        "The move to Alder, 1954 Told",
+      )
+    )
+  expect screen_after(each("jjjj", "jjjjo"), documented_sample())
+    .contains("▌ ¶4 The flood, 1949  overruled")
+}
+
+test "a heading says both, wherever its passage comes up, and s opens there after any records" {
+  text = citing(["a in 1950", "b in 1960"])
+    + telling("a b", ["a in 1900", "a in 1901\n@clue b in 1902\n@aside No"])
+  (keys, dates) = each(("j", "a, 1950 · b, 1960"), ("jo", "a, 1950"), ("oG", "b, 1960"))
+  expect screen_after(keys, text).contains("▌ ¶2 {dates}  overruled  set aside")
+  expect screen_after("{keys}s", text).contains("▌ ¶2 a in 1901  overruled")
+}
 
 test "a passage's rows join up to just what was said, at any width" (text: Str, width: u8) {
   said = "Well, {text.replace("\n", " ").replace("\r", " ")} né 冬\n  in fifty."

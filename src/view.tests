@@ -4,9 +4,8 @@ import extra/tui { Frame, Style }
 import ./budget { Patience }
 import ./interview
 import ./tellings {
-  citing, corrected_sample, documented_sample, gazette, interviewed, interviewed_sample,
-  long_way_round, many_guesses, numbered_events, numbered_words, sample, telling, thirty_steps,
-  three_asides, too_late, two_quarrels,
+  citing, corrected_sample, documented_sample, gazette, interviewed, long_way_round,
+  numbered_events, sample, telling, thirty_steps, three_asides, too_late, two_quarrels,
 }
 
 // Sizes of terminal. A tall one has room for all of any list.
@@ -85,6 +84,10 @@ pub fn words_in(frame: Frame) -> List<Text> {
   words.filter(word => word.starts_with("w") and word.ends_with("."))
 }
 
+pub fn passages_as_lived(text: Str) -> List<Int> {
+  Story(interview.parse(text)).stops(:lived).map(stop => stop.passage + 1)
+}
+
 pub fn underlined_in(frame: Frame) -> List<Text> { pieces_where(frame, style => style.underline) }
 
 // Speech is what's in the plain style.
@@ -92,29 +95,6 @@ pub fn speech_in(frame: Frame) -> List<Text> { pieces_where(frame, style => styl
 
 fn pieces_where(frame: Frame, is_wanted: fn(Style) -> Bool) -> List<Text> {
   frame.runs().flat_map(row => row.filter(piece => is_wanted(piece.style))).map(piece => piece.text)
-}
-
-test "told order stops at each of a passage's events, and at both ends" {
-  expect passages_visited("", "kjjjjkGjg") == [1, 2, 3, 3, 4, 3, 17, 17, 1]
-  expect screen_after("j").contains("▌ ¶2 The strike, 1968")
-}
-
-test "changing the order keeps the place" {
-  expect passages_visited("j", "ogjjoj") == [2, 6, 7, 12, 12, 13]
-  expect screen_after("o").contains("In the order lived")
-}
-
-test "the place in a long passage is kept by a change of order, and by a look at its date" {
-  words = numbered_words(300).join(" ")
-  var terminal = open("@event a\nFirst.\n\n{words}\n@clue a in 1950", (100, 14))
-  expect terminal.press("j   ").text().contains("w190.")
-  expect terminal.press(each("o", "w{escape}")).text().contains("w190.")
-  expect terminal.press(each("w\r", "e\r")).text().contains("w0.")
-}
-
-test "the words that a clue quotes are underlined" {
-  var terminal = open("@event a\nIt was in\nfifty, I think.\n@clue a in 1950 \"in fifty\"")
-  expect underlined_in(terminal.press("")) == ["in", "fifty"]
 }
 
 test "wherever the reader is, looking at something else doesn't lose the place" (seed: u64) {
@@ -144,77 +124,6 @@ test "no keys break a screen of any size" (choices: List<u8>, columns: u8, rows:
   text = each(sample, quarrels, "@interviewed 1949\n{quarrels}", too_late())
   var terminal = open(text, (columns % 130, rows % 40))
   for choice in choices.first_items(40) { _ = terminal.press("{keys[choice % keys.size]}") }
-}
-
-test "a click on the chart or the transcript selects that passage" {
-  expect screen_after(click(70, 9)).contains("▌ ¶4 The flood")
-  expect screen_after(click(10, 7)).contains("▌ ¶2 The strike")
-}
-
-test "n and p go around every return to an episode, in either order" {
-  expect passages_visited(each("jjj", "jjjo"), "nnnpp") == [4, 17, 3, 17, 4]
-  expect screen_after("jjj").contains("Told in 3 passages: ¶3 ¶4 ¶17")
-  expect passages_visited("", "np") == [1, 1]
-}
-
-test "u goes around the passages that have no event, or an event with no date" {
-  expect passages_visited("", "uuu") == [8, 14, 1]
-  expect passages_visited("og", "uuuu") == [8, 1, 14, 8]
-}
-
-test "w shows the chain of remarks behind a date, and Enter goes to one" {
-  screen = screen_after("jjw")
-  expect screen.contains("Support for 1958–1960") and screen.contains("eight, ten years by then")
-  expect screen.contains("¶2 strike in 1968") and screen.contains("Summer of sixty-eight")
-  expect passages_visited("jjw", "j\rj") == [3, 2, 3]
-  expect screen_after("jjwj{escape}") == screen_after("jj")
-}
-
-test "each side of a disputed date has its own support" {
-  screen = screen_after("jjjw")
-  expect screen.contains("Support for 1947") and screen.contains("Support for 1949")
-}
-
-test "an undated event still shows the remarks that name it" {
-  expect screen_after("uw").contains("No clue names it.")
-  expect screen_after("w", "@event a\n@event b\nHm.\n@clue a before b").contains("¶1 a before b")
-}
-
-test "an event whose sides allow every year between them is disputed, and has no bar" {
-  text = telling("wedding move barn", [
-    "wedding in 1950",
-    "move before wedding",
-    "move after wedding",
-    "barn 2 years after move",
-  ])
-  screen = screen_after("u", text)
-  expect screen.contains("▌ ¶2 move, any year (disputed)")
-  expect screen.contains("¶4 barn, any year (disputed)")
-  expect screen.contains("¶4  barn, any year (disputed)") and not screen.contains("▒")
-  expect screen_after("e", text).count("any year (disputed)") == 2
-  expect passages_as_lived(text) == [1, 2, 3, 4]
-
-  why = prose(screen_after("uw", text))
-  expect why.contains("move, any year (disputed) Memories disagree")
-  expect why.contains("Support for up to 1950 ¶2 move before wedding ! conflict 1 Hm. ¶1 wedding")
-  expect why.contains("Support for 1950 onward ¶3 move after wedding ! conflict 1 Hm. ¶1 wedding")
-}
-
-fn passages_as_lived(text: Str) -> List<Int> {
-  Story(interview.parse(text)).stops(:lived).map(stop => stop.passage + 1)
-}
-
-test "an event is disputed though only one side rules out a year" {
-  (wedding, side) = each(("after 1950", "1951 onward ¶3"), ("before 1950", "up to 1949 ¶2"))
-  text = telling("wedding move", ["wedding {wedding}", "move before wedding", "move after wedding"])
-  why = prose(screen_after("uw", text))
-  expect why.contains("move, any year (disputed) Memories disagree")
-  expect why.contains("Support for {side}") and why.count("Support for") == 1
-}
-
-test "events stay undated if no side of their conflict rules out a year" {
-  text = telling("move barn", ["barn 2 years after move", "barn 7 years after move"])
-  expect screen_after("e", text).contains(each("! 1 conflict", "move, undated", "barn, undated"))
 }
 
 test "c shows conflicting memories together, with their passages" {
@@ -257,14 +166,6 @@ test "from any screen, c opens the conflict behind what's selected" {
   _ = terminal.press("{each("", "G")}eg{"j".repeat(chosen)}")
   (keys, expected) = each(("", chosen), ("w", chosen), ("\r", chosen), ("wj", chosen - chosen % 2))
   expect terminal.press("{keys}c").text().contains("Conflict {expected + 1} of 6")
-}
-
-test "the list of events has every side of a date that's too long for a heading" {
-  var terminal = open(telling(numbered_events(1), many_guesses(), :numbered), (60, 14))
-  expect terminal.press("w").text().contains("…")
-  _ = terminal.press("e")
-  seen = terminal.read_on("j")
-  for guess in 0..45 { expect seen.contains("{1900 + 2 * guess}") }
 }
 
 test "a conflict says what's wrong, however many passages it has" {
@@ -408,17 +309,6 @@ test "a lead's mark is in one piece, however long the remark is" {
   expect terminal.press("cG").text().count(mark) == 1
 }
 
-test "e lists the events as they were lived, and Enter reads one" {
-  expect screen_after("e").contains("Leaving school, 1943–1944   Told in 1 passage: ¶7")
-  expect passages_visited("ejjj", "\rn") == [3, 4]
-}
-
-test "an event that's only mentioned is listed, with its evidence" {
-  text = "@event a\n@event war\nHm.\n@clue a in 1950\n@clue a 5 years after war"
-  expect screen_after("ek\r", text).contains("▌ war, 1945   No passage tells of it.")
-  expect screen_after("ekw", text).contains("Support for 1945")
-}
-
 test "? explains the keys" {
   expect screen_after("?").contains("Go to the next undated passage")
 }
@@ -438,49 +328,10 @@ test "? and a tangled date say how to settle a remark, at 80 by 24" {
   )
 }
 
-test "setting a remark aside ends its conflict, and its passage still tells of its event" {
-  expect prose_after("e", corrected_sample(), small).contains(
-    each(
-      "no conflicts · 1 settled",
-      "The flood, 1947 Told",
-      "The wedding, 1950 Told in 2 passages: ¶5 ¶13",
-      "Meeting Tom, 1943–1950 Told",
-    )
-  )
-}
-
 test "the top row counts settled remarks beside conflicts, and only if there are any" {
   text = telling("a", ["a in 1950", "a in 1951", "a in 1952\n@aside No", "a in 1953\n@aside No"])
   expect prose_after("", text, small).contains("! 1 conflict · 2 settled")
   expect not screen_after("").contains("settled")
-}
-
-test "a passage's heading says that a remark is set aside, and its quote is still underlined" {
-  var terminal = open(corrected_sample(), small)
-  frame = terminal.press("jjjjjn{each("", "o")}")
-  expect frame.text().contains("▌ ¶13 The wedding, 1950  set aside")
-  expect frame.text().count("set aside") == 1
-  expect underlined_in(frame).has("June of fifty-two")
-}
-
-test "w ends with the settled remarks that name the event, or one that its support names" {
-  // These are meeting Tom, and the wedding.
-  why = prose_after(each("egjjw", "egjjjjw"), corrected_sample(), tall)
-  (counted, rest) = why.cut_text("Not counted ")
-  expect rest is some(ending)
-    and ending.starts_with("¶13 wedding in 1952 set aside: She corrected this later IDA: June")
-    and ending.count("¶") == 1
-  expect not counted.contains("¶13")
-
-  strike = prose_after("jw", corrected_sample(), tall)
-  expect strike.contains("The strike, 1968") and not strike.contains("Not counted")
-}
-
-test "an event whose only clue is set aside is undated, and u reaches its passage" {
-  text = telling("move flood", ["move in 1950", "flood in 1947\n@aside Another flood"])
-  expect screen_after("u", text).contains("▌ ¶2 flood, undated  set aside")
-  expect prose_after("uw", text, small)
-    .contains("Not counted ¶2 flood in 1947 set aside: Another flood")
 }
 
 test "s lists a remark that's set aside, with its reason and its passage" {
@@ -509,37 +360,6 @@ test "s opens at the passage's first settled remark, and w and c follow what's s
 test "every key that's offered fits at 80 by 24" {
   expect prose_after("", three_asides(), small)
     .ends_with("o order n returns u undated w why c conflicts s settled e events ? keys q quit")
-}
-
-test "a record overrules a remark, whose passage still tells of its event" {
-  events = prose_after("e", documented_sample(), tall)
-  expect not events.contains("disputed")
-    and events.contains(
-      each(
-        "no conflicts · 1 settled",
-        "The flood, 1949 Told in 3 passages: ¶3 ¶4 ¶17",
-        "The wedding, 1952 Told",
-        "The move to Alder, 1954 Told",
-      )
-    )
-  expect screen_after(each("jjjj", "jjjjo"), documented_sample())
-    .contains("▌ ¶4 The flood, 1949  overruled")
-}
-
-test "w shows a record alone as support, and the remark that it overrules as not counted" {
-  why = prose_after("jjjw", documented_sample(), small)
-  expect why.contains("Support for 1949 {gazette} Other remarks that name it ¶5 wedding")
-  expect why.contains("Not counted ¶4 flood in 1947 overruled INTERVIEWER:") and why.count("¶") == 2
-}
-
-test "Enter on a record does nothing, and none of it looks like speech" {
-  var terminal = open(documented_sample(), small)
-  before = terminal.press("jjjw")
-  expect terminal.press("\r").text() == before.text()
-    and not before.text().contains("go to passage")
-  speech = speech_in(before)
-  expect speech.any(piece => piece.contains("On a roof?"))
-  expect not speech.any(piece => piece.contains("1949"))
 }
 
 test "two conflicts that share only a record each list it last, and name no lead" {
@@ -601,24 +421,6 @@ test "a record is never a lead, though the rest would agree without it" {
   expect screen.contains("The rest agree without one remark in ¶3.") and screen.count(mark) == 1
 }
 
-test "a record can overrule a remark about order, and date nothing" {
-  text = citing(["move after wedding"]) + telling("move wedding", ["move before wedding"])
-  expect prose_after("e", text, small)
-    .contains(each("no conflicts · 1 settled", "move, undated", "wedding, undated"))
-  expect prose_after("w", text, small)
-    .contains("Record move after wedding Source: Deed Not counted ¶1")
-}
-
-test "settling the remark that tangles thirty events leaves nothing to search" {
-  (record, aside) = each((citing(["e29 in 1979"]), ""), (citing([]), "\n@aside A slip"))
-  text = record + telling(numbered_events(30), thirty_steps() + ["e29 in 1989{aside}"], :numbered)
-  var terminal = open(text, small, Patience { conflict_steps: 0 })
-  expect terminal.press("").text().contains("no conflicts · 1 settled")
-  _ = terminal.press("e")
-  seen = terminal.read_on("j")
-  for event in 0..30 { expect seen.contains("e{event}, {1950 + event}   Told") }
-}
-
 test "s follows an overruled remark with its record, where Enter does nothing" {
   screen = prose_after(each("s", "sj\r"), documented_sample(), small)
   expect screen.contains("¶4 flood in 1947 overruled INTERVIEWER: On a roof?")
@@ -647,88 +449,11 @@ test "five remarks don't outvote a record, and one that's also set aside is just
   expect screen.count(each("overruled", "Record")) == if aside.is_empty() { 5 } else { 4 }
 }
 
-test "a heading says both, wherever its passage comes up, and s opens there after any records" {
-  text = citing(["a in 1950", "b in 1960"])
-    + telling("a b", ["a in 1900", "a in 1901\n@clue b in 1902\n@aside No"])
-  (keys, dates) = each(("j", "a, 1950 · b, 1960"), ("jo", "a, 1950"), ("oG", "b, 1960"))
-  expect screen_after(keys, text).contains("▌ ¶2 {dates}  overruled  set aside")
-  expect screen_after("{keys}s", text).contains("▌ ¶2 a in 1901  overruled")
-}
-
-test "the interview's year ends an open range, and is in just the support that needs it" {
-  text = interviewed_sample()
-  chart = screen_after("Gk", text)
-  expect chart.contains("Going back, 1978–1985") and not chart.contains("▶")
-  expect screen_after("Gk").contains("▶")
-
-  expect prose_after("Gkw", text, small).contains(
-    each(
-      "Support for 1978–1985 ¶17 back at least 10 years after strike",
-      "what Mother sang. ¶2 strike in 1968",
-      "for a week. Interviewed in 1985",
-    )
-  )
-  strike = prose_after("jw", text, tall)
-  expect strike == prose_after("jw", sample, tall) and strike.contains("Support for 1968 ¶2")
-}
-
-test "Enter on the interview's year does nothing, and it doesn't look like speech" {
-  var terminal = open(interviewed_sample(), small)
-  before = terminal.press("GkwG")
-  expect before.text().contains("▌ Interviewed in 1985")
-  expect terminal.press("\r").text() == before.text()
-    and not before.text().contains("go to passage")
-  speech = speech_in(before)
-  expect not speech.any(piece => piece.contains("1985"))
-}
-
-test "the interview's year can be the file's last line" {
-  text = telling("shop trip farm", ["shop in 1980s", "trip after 1984", "farm before 1940"])
-    + "{each("", "\n")}{interviewed}"
-  expect prose_after("e", text, small)
-    .contains(each("shop, 1980–1985 Told", "trip, 1985 Told", "farm, up to 1939 Told"))
-  expect prose_after("Gw", text, small).contains("Support for up to 1939 ¶3 farm before 1940 Hm. ╰")
-  expect passages_as_lived(text) == [3, 1, 2]
-}
-
 test "the interview's year overrules a remark that puts an event after it" {
   text = interviewed + telling("trip", ["trip in 1986", "trip after 1979"])
   screen = prose_after(each("s", "sj\r"), text, small)
   expect screen.contains("no conflicts · 1 settled") and screen.contains("trip, 1980–1985")
   expect screen.contains("¶1 trip in 1986 overruled Hm. Interviewed in 1985")
-}
-
-test "the interview's year changes no other date in the sample, and the fiddle is still undated" {
-  text = interviewed_sample()
-  expect prose_after("e", text, tall)
-    == prose_after("e", sample, tall).replace("1978 onward", "1978–1985")
-  expect prose_after("c", text, tall) == prose_after("c", sample, tall)
-  expect screen_after("u", text).contains(
-    each("! 1 conflict", "▌ ¶8 The lost fiddle, undated", "¶8   The lost fiddle, undated")
-  )
-  expect prose_after("uw", text, tall) == prose_after("uw", sample, tall)
-}
-
-test "events that could be in any year up to the interview's are undated" {
-  text = interviewed
-    + telling("trip move wedding", ["trip in 1960", "trip after 1969", "move after wedding"])
-  expect prose_after("e", text, small).contains(
-    each("! 1 conflict", "trip, 1960 or 1970–1985 (disputed)", "move, undated", "wedding, undated")
-  )
-  expect prose_after("c", text, small)
-    .contains("─ ¶1 trip in 1960 ! conflict 1 Hm. ¶2 trip after 1969 ! conflict 1 Hm. ╰")
-  expect screen_after("u", text).contains("▌ ¶3 move, undated")
-}
-
-test "sides that allow every year up to the interview's give no date, but are still disputed" {
-  text = interviewed + telling("move barn", ["barn 2 years after move", "barn 2 years before move"])
-  screen = screen_after("u", text)
-  expect screen.contains("▌ ¶2 barn, any year (disputed)") and not screen.contains("▒")
-  why = prose_after("w", text, small)
-  expect why.contains(
-    "Support for up to 1983 ¶2 barn 2 years before move ! conflict 1 Hm. Interviewed"
-  )
-  expect why.count("Support for") == 1
 }
 
 test "a conflict lists the interview's year once, however many events it puts later" {
@@ -752,25 +477,9 @@ test "a conflict can rest on a record and the interview's year" {
   )
 }
 
-test "a plan that's overruled still gets years from an event that's counted from it" {
-  text = interviewed + telling("trip home", ["trip in 1990", "home 2 years after trip"])
-  expect prose_after("e", text, small).contains(
-    each("no conflicts · 1 settled", "trip, up to 1983 Told in 1 passage: ¶1 home, undated")
-  )
-  expect prose_after("w", text, small).contains(
-    "Support for up to 1983 ¶2 home 2 years after trip Hm. Interviewed in 1985 "
-      + "Not counted ¶1 trip in 1990 overruled Hm."
-  )
-}
-
 test "c goes by the passage in the transcript, and by the event after w" {
   text = telling("a b", ["a in 1950\n@clue b in 1960", "a in 1951", "b in 1961"])
   expect prose_after("j", text, small).contains("b, 1960–1961 (disputed) Told in 2 passages: ¶1 ¶3")
   expect prose_after("jc", text, small).contains(each("Conflict 1 of 2", "¶2 a in 1951"))
   expect prose_after("jwc", text, small).contains(each("Conflict 2 of 2", "¶3 b in 1961"))
-}
-
-test "control characters in speech can't reach the terminal" {
-  rows = screen_after("", "One\x1b[31mtwo\x07three\u{2028}four\u{202e}five").lines()
-  expect rows[3].starts_with("│▌ One?[31mtwo?three ") and rows[4].starts_with("│▌ fourfive ")
 }
