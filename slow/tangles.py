@@ -12,11 +12,7 @@ import tempfile
 project = pathlib.Path(__file__).resolve().parent.parent
 os.environ.setdefault("PROGRAM", str(project / "tmp/main"))
 sys.path.insert(0, str(project / "test"))
-from player import in_time, play
-
-
-def in_a_row(events, gap="1 year"):
-    return [f"{later} {gap} after {earlier}" for earlier, later in zip(events, events[1:])]
+from player import in_a_row, in_time, play
 
 
 def long_conflicts(events, rng):

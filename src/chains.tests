@@ -1,17 +1,6 @@
 import ./effort { Effort }
-import ./samples { dated, years_after }
+import ./samples { dated, flood, life, move, wedding, years_after }
 import ./span { Span }
-
-const flood = 0
-const move = 1
-const wedding = 2
-
-const life: List<Clue> = [
-  Clue { event: move, anchor: wedding, gap: Span { last: 0 } },
-  Clue { event: wedding, anchor: flood, gap: Span.exactly(3) },
-  Clue { event: flood, gap: Span.between(1950, 1959) },
-  Clue { event: move, gap: Span { first: 1960 } },
-]
 
 fn support_in(clues: [Clue], event: Size) -> List<Size> {
   var effort = Effort(1000)

@@ -1,13 +1,4 @@
-const flood = 0
-const move = 1
-const wedding = 2
-
-const life: List<Clue> = [
-  Clue { event: move, anchor: wedding, gap: Span { last: 0 } },
-  Clue { event: wedding, anchor: flood, gap: Span.exactly(3) },
-  Clue { event: flood, gap: Span.between(1950, 1959) },
-  Clue { event: move, gap: Span { first: 1960 } },
-]
+import ./samples { life }
 
 fn narrowed(event_count: Size, clues: [Clue]) -> List<Range> {
   var effort = Effort(100_000)

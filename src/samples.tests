@@ -16,6 +16,17 @@ pub fn earlier(event: Size, anchor: Size) -> Clue { Clue { event, anchor, gap: S
 
 pub fn recorded(clue: Clue) -> Clue { Clue { ..clue, is_record: true } }
 
+pub const flood = 0
+pub const move = 1
+pub const wedding = 2
+
+pub const life: List<Clue> = [
+  Clue { event: move, anchor: wedding, gap: Span { last: 0 } },
+  Clue { event: wedding, anchor: flood, gap: Span.exactly(3) },
+  Clue { event: flood, gap: Span.between(1950, 1959) },
+  Clue { event: move, gap: Span { first: 1960 } },
+]
+
 // Years and gaps are all from -2 to 2, so that clues often overlap, tie and conflict.
 pub fn random_clues(seed: u64, event_count: Size, max_clues: Size) -> List<Clue> {
   var rng = random.new(seed), clues = List<Clue>()
@@ -76,12 +87,12 @@ pub fn thicket(event_count: Size) -> List<Clue> {
 // Returns clues of every kind about a made-up life. The last `slip_count` are a few years out.
 pub fn remembered(seed: u64, event_count: Size, clue_count: Size, slip_count: Size) -> List<Clue> {
   var rng = random.new(seed), clues = List<Clue>()
-  life = List.filled_by(event_count, _ => 1930 + rng.below(min(2 * event_count, 60)))
+  truth = List.filled_by(event_count, _ => 1930 + rng.below(min(2 * event_count, 60)))
   for at in 0..clue_count {
     (event, other) = (rng.below(event_count), rng.below(event_count))
     anchor: Size? = if other == event or rng.below(4) == 0 { none } else { other }
     slip = if at < clue_count - slip_count { 0 } else { [-4, -3, -2, 2, 3, 4][rng.below(6)] }
-    years = life[event] - (anchor.map(known => life[known]) else 0) + slip
+    years = truth[event] - (anchor.map(known => truth[known]) else 0) + slip
     gap = match rng.below(6) {
       0 => Span.exactly(years)
       1 => Span { first: years - rng.below(3) }

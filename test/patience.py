@@ -2,7 +2,7 @@
 """Checks that the built program stops searching in time, on interviews that would take minutes."""
 import random
 
-from player import play
+from player import in_a_row, in_time, play
 
 
 def shuffled_events(count, seed):
@@ -10,13 +10,10 @@ def shuffled_events(count, seed):
     return random.Random(seed).sample([f"e{event}" for event in range(count)], count)
 
 
-def in_a_row(events, gap):
-    return [f"{later} {gap} after {earlier}" for earlier, later in zip(events, events[1:])]
-
-
 events = shuffled_events(500, 1)
 chain = [f"{events[0]} in 1000"] + in_a_row(events, "2 years") + in_a_row(events[:17], "4 years")
-play("chain.txt", 500, chain, [("", "16 conflicts"), ("jw", "Support for 1004")])
+with in_time():
+    play("chain.txt", 500, chain, [("", "16 conflicts"), ("jw", "Support for 1004")])
 
 
 def drawn_tangle(seed):
@@ -33,4 +30,5 @@ def drawn_tangle(seed):
 
 # Whichever part of the search an interview makes slow, it has to stop in time and show something.
 for seed in range(2):
-    play(f"drawn{seed}.txt", *drawn_tangle(seed), [("", "In the order told")])
+    with in_time():
+        play(f"drawn{seed}.txt", *drawn_tangle(seed), [("", "In the order told")])

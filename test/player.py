@@ -22,6 +22,11 @@ def wait_for(terminal, text):
     return ESCAPE.sub(b"", output).decode(errors="replace").replace(" ", "")
 
 
+def in_a_row(events, gap="1 year"):
+    """Returns clues that count each event from the one before."""
+    return [f"{later} {gap} after {earlier}" for earlier, later in zip(events, events[1:])]
+
+
 def write(name, event_count, clues, records, year):
     with open(name, "w") as file:
         file.writelines(f"@event e{event}\n" for event in range(event_count))
@@ -72,7 +77,7 @@ def list_events(name, event_count, clues, tally, year=None):
 
 @contextlib.contextmanager
 def in_time():
-    """Allows twice the promised ten seconds, for a slow machine, and counts only processor time."""
+    """Allows a search 20 seconds, for a slow machine, and counts only processor time."""
     before = os.times()
     yield
     after = os.times()
