@@ -18,9 +18,10 @@ pub fn App.stops(self) -> [Stop] { @story.value.stops(@order) }
 
 pub fn App.stop(self) -> Stop { @stops()[@position] }
 
-// Moves through the current order, as far as its first or last stop.
-pub fn App.step(edit self, stops: Int) {
-  @position = (@position + stops).clamp(0, @stops().size - 1)
+pub fn App.go_to_position(edit self, position: Size) {
+  require position < @stops().size
+
+  @position = position
 }
 
 pub fn App.go_to(edit self, stop: Stop) {

@@ -6,42 +6,71 @@ import ./wording { agreed, run }
 
 pub type Row = List<Run>
 
-pub type Move = step(Int) | pick(Size)
+pub type Move = previous | next | first | last | pick(Size)
 
 // How many rows of a tall card are still below the bottom, once it has been scrolled. They're
-// counted from that end since its heading can change. Any other card is shown from its start.
+// counted from that end since its heading can change.
 pub data Scroll { card: Size = 0, rows_left: Size? = none }
 
-const gutter = 2
-const to_the_end = 1 << 48
+// Returns none for a card that's shown from its start, as any is but the one that was scrolled.
+fn Scroll.rows_left_in(self, card: Size) -> Size? {
+  if @card == card { @rows_left } else { none }
+}
 
-// Draws the cards, and returns the move that the reader asks for, if any. `card` is given a
-// position and a width.
+// Returns the same place, for a card that has moved to another position.
+pub fn Scroll.renumbered(self, before: Size, after: Size) -> Scroll {
+  Scroll { card: after, rows_left: @rows_left_in(before) }
+}
+
+const gutter = 2
+
+// Draws the cards, and follows the reader's keys. `card` is given a position and a width. `select`
+// makes a move, and returns the card that's then selected, which may be the same one.
 pub fn show(
   count: Size,
   selected: Size,
   edit scroll: Scroll,
   card: fn(Size, Size) -> List<Row>,
-) -> Move? {
-  var move: Move? = none
+  select: fn(Move) -> Size,
+) {
   ui.with_size((columns, rows) => {
-    rows_left = if scroll.card == selected { scroll.rows_left } else { none }
     width = max(columns - gutter, 1)
-    layout = lay_out(count, selected, rows_left, rows, at => card(at, width))
+    layout = lay_out(count, selected, scroll.rows_left_in(selected), rows, at => card(at, width))
     ui.canvas((edit frame) => layout.draw(edit frame))
     ui.on_event(event => {
-      request = layout.request_for(event) else return false
-      (move, scroll) = (request.move, Scroll { card: selected })
-      if request.scroll > 0 { scroll.rows_left = layout.max_scroll - request.scroll }
-      if request.card_above is some(above) and card(above, width).size > rows {
-        scroll = Scroll { card: above, rows_left: 0 }
+      match layout.request_for(event) else return false {
+        :scroll_to(rows_left) => scroll = layout.scrolled_to(rows_left)
+        :go_down(move) => {
+          _ = select(move)
+          scroll = layout.scrolled_to(0)
+        }
+        :go_up(move) => {
+          reached = select(move)
+          enters_tall_card = reached != selected and card(reached, width).size > rows
+          scroll = if enters_tall_card { Scroll { card: reached, rows_left: 0 } } else { Scroll {} }
+        }
+        :jump(move) => {
+          _ = select(move)
+          scroll = Scroll {}
+        }
       }
 
       true
     })
   })
+}
 
-  move
+// The same, for a list in which each step is a whole card.
+pub fn show_list(
+  count: Size,
+  edit selected: Size,
+  edit scroll: Scroll,
+  card: fn(Size, Size) -> List<Row>,
+) {
+  show(count, selected, edit scroll, card, move => {
+    selected = move.from(selected, count)
+    selected
+  })
 }
 
 // The mark ends the last row if all of it fits there, and otherwise starts a new one.
@@ -54,23 +83,27 @@ pub fn add_mark(edit rows: List<Row>, mark: Run, width: Size) {
   }
 }
 
-// Returns the card that's selected after a move.
-pub fn Move.from(self, selected: Size, count: Size) -> Size {
+// Returns the position that a move leads to, among `count`.
+pub fn Move.from(self, position: Size, count: Size) -> Size {
   match self {
-    :step(cards) => (selected + cards).clamp(0, count - 1)
-    :pick(card) => card
+    :previous => max(position - 1, 0)
+    :next => min(position + 1, count - 1)
+    :first => 0
+    :last => count - 1
+    :pick(picked) => picked
   }
 }
 
 data Line { card: Size?, runs: Row = [] }
 
-data Layout { lines: List<Line>, count: Size, selected: Size, scroll: Size, max_scroll: Size }
+// The selected card has `overflow` rows that don't fit, of which `rows_left` are below the bottom.
+data Layout { lines: List<Line>, count: Size, selected: Size, overflow: Size, rows_left: Size }
 
 // Centers the selected card, and fills the rest of the height with its neighbors.
 fn lay_out(
   count: Size,
   selected: Size,
-  rows_left: Size?,
+  scrolled: Size?,
   height: Size,
   card: fn(Size) -> List<Row>,
 ) -> Layout {
@@ -88,10 +121,10 @@ fn lay_out(
     below.append(lines_of(at, card(at)))
   }
 
-  max_scroll = max(own.size - height, 0)
-  scroll = max(max_scroll - (rows_left else max_scroll), 0)
-  lines = above.last_items(max(spare / 2, spare - below.size)) + own[scroll..] + below
-  Layout { lines: lines.first_items(height), count, selected, scroll, max_scroll }
+  overflow = max(own.size - height, 0)
+  rows_left = min(scrolled else overflow, overflow)
+  lines = above.last_items(max(spare / 2, spare - below.size)) + own[overflow - rows_left..] + below
+  Layout { lines: lines.first_items(height), count, selected, overflow, rows_left }
 }
 
 fn lines_of(card: Size, rows: [Row]) -> List<Line> { rows.map(runs => Line { card, runs }) }
@@ -102,47 +135,54 @@ fn Layout.draw(self, edit frame: Frame) {
     frame.put_row(gutter, row, line.runs)
   }
 
-  if @scroll > 0 { frame.put(0, 0, "↑", agreed) }
-  if @scroll < @max_scroll { frame.put(0, frame.rows - 1, "↓", agreed) }
+  if @rows_left < @overflow { frame.put(0, 0, "↑", agreed) }
+  if @rows_left > 0 { frame.put(0, frame.rows - 1, "↓", agreed) }
 }
 
-// `card_above` is the one that the reader is scrolling up into, and so comes to at its end.
-data Request { scroll: Size = 0, move: Move? = none, card_above: Size? = none }
+// The reader goes down or up from a card only once there's no more of it to scroll through.
+type Request = scroll_to(rows_left: Size) | go_down(Move) | go_up(Move) | jump(Move)
 
 fn Layout.request_for(self, event: tui.Event) -> Request? {
   page_rows = max(@lines.size - 1, 1)
-
-  // A page goes only as far as the furthest card in sight, so that none is skipped.
-  in_sight = @lines.filter_map(line => line.card)
-  (first, last) = (in_sight.first() else @selected, in_sight.last() else @selected)
   match event {
-    :key(:down | :char('j'), :plain) => @down(1, :step(1))
-    :key(:up | :char('k'), :plain) => @up(1, :step(-1))
-    :key(:page_down | :char(' '), :plain) => @down(page_rows, @move_to(max(last, @selected + 1)))
-    :key(:page_up | :char('b'), :plain) => @up(page_rows, @move_to(min(first, @selected - 1)))
-    :key(:home | :char('g'), :plain) => Request { move: :step(-to_the_end) }
-    :key(:end | :char('G'), :plain) => Request { move: :step(to_the_end) }
+    :key(:down | :char('j'), :plain) => @down(1, :next)
+    :key(:up | :char('k'), :plain) => @up(1, :previous)
+    :key(:page_down | :char(' '), :plain) => @down(page_rows, @next_page())
+    :key(:page_up | :char('b'), :plain) => @up(page_rows, @previous_page())
+    :key(:home | :char('g'), :plain) => :jump(:first)
+    :key(:end | :char('G'), :plain) => :jump(:last)
     :mouse(mouse) => match mouse.act {
-      :scroll_down => @down(1, :step(1))
-      :scroll_up => @up(1, :step(-1))
-      :press(:left) => Request { move: :pick(try @lines.get(mouse.row)?.card) }
+      :scroll_down => @down(1, :next)
+      :scroll_up => @up(1, :previous)
+      :press(:left) => :jump(:pick(try @lines.get(mouse.row)?.card))
       else => none
     }
     else => none
   }
 }
 
-// A step may be less than a card, so it's only used past either end.
-fn Layout.move_to(self, card: Int) -> Move {
-  if 0 <= card < @count { :pick(card) } else { :step(card - @selected) }
-}
-
 fn Layout.down(self, rows: Size, move: Move) -> Request {
-  if @scroll < @max_scroll { return Request { scroll: min(@scroll + rows, @max_scroll) } }
-  Request { scroll: @scroll, move }
+  if @rows_left > 0 { :scroll_to(max(@rows_left - rows, 0)) } else { :go_down(move) }
 }
 
 fn Layout.up(self, rows: Size, move: Move) -> Request {
-  if @scroll > 0 { return Request { scroll: max(@scroll - rows, 0) } }
-  Request { move, card_above: if @selected > 0 { move.from(@selected, @count) } else { none } }
+  if @rows_left < @overflow { :scroll_to(@rows_left + rows) } else { :go_up(move) }
+}
+
+// A page goes only as far as the furthest card in sight, so that none is skipped. A step may be
+// less than a card, so it's only used at either end.
+fn Layout.next_page(self) -> Move {
+  if @selected == @count - 1 { return :next }
+  :pick(max(@cards_in_sight().last() else @selected, @selected + 1))
+}
+
+fn Layout.previous_page(self) -> Move {
+  if @selected == 0 { return :previous }
+  :pick(min(@cards_in_sight().first() else @selected, @selected - 1))
+}
+
+fn Layout.cards_in_sight(self) -> List<Size> { @lines.filter_map(line => line.card) }
+
+fn Layout.scrolled_to(self, rows_left: Size) -> Scroll {
+  if rows_left < @overflow { Scroll { card: @selected, rows_left } } else { Scroll {} }
 }

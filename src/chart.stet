@@ -21,7 +21,7 @@ pub fn show(edit app: App) {
       :mouse(mouse) = event else return false
       position = top + mouse.row - axis_rows
       is_on_stop = mouse.act is :press(:left) and top <= position < end
-      if is_on_stop { app.go_to(app.stops()[position]) }
+      if is_on_stop { app.go_to_position(position) }
       is_on_stop
     })
   })

@@ -29,11 +29,9 @@ pub fn show_current(story: Story, stop: Stop) {
 // Lists every event in lived order, including those that are only mentioned.
 pub fn show_all(story: Story, edit selected: Size, edit scroll: Scroll) {
   events = story.events_as_lived
-  move = cards.show(events.size, selected, edit scroll, (at, width) => {
+  cards.show_list(events.size, edit selected, edit scroll, (at, width) => {
     tui.wrap(heading(story, events[at]) + [run("   ")] + tellings(story, events[at], none), width)
   })
-
-  if move is some(wanted) { selected = wanted.from(selected, events.size) }
 }
 
 fn tellings(story: Story, event: Size, current: Size?) -> List<Run> {

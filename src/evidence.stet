@@ -72,8 +72,12 @@ pub fn show_citations(
     return none
   }
 
-  move = cards.show(list.size, selected, edit scroll, (at, width) => card(story, list[at], width))
-  if move is some(wanted) { selected = wanted.from(selected, list.size) }
+  cards.show_list(
+    list.size,
+    edit selected,
+    edit scroll,
+    (at, width) => card(story, list[at], width),
+  )
   chosen = list[selected].clue
   has_passage = story.interview.origin_of(chosen) is :remark(_)
   if has_passage and ui.is_pressed(:enter, help: "go to passage") { chosen } else { none }

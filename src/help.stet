@@ -31,5 +31,5 @@ pub fn show(edit scroll: Scroll) {
     runs += [run(mark.pad_end(11), style), run("{meaning}\n")]
   }
 
-  _ = cards.show(1, 0, edit scroll, (_, width) => tui.wrap(runs, width))
+  cards.show(1, 0, edit scroll, (_, width) => tui.wrap(runs, width), _ => 0)
 }

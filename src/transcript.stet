@@ -2,7 +2,7 @@
 // them.
 import extra/tui { Run, Style, StyledRange }
 import ./app { App }
-import ./cards { Row, Scroll, add_mark }
+import ./cards { Move, Row, Scroll, add_mark }
 import ./quotes
 import ./story { Story }
 import ./wording { date_run, disputed, muted, passage_label, run, settled, strong, undated_run }
@@ -10,16 +10,26 @@ import ./wording { date_run, disputed, muted, passage_label, run, settled, stron
 // In told order there's a card for each passage. In lived order there's one for each stop, so a
 // passage that tells of two events is found at both.
 pub fn show(edit app: App, edit scroll: Scroll) {
-  is_told = app.order is :told
-  count = if is_told { app.story.interview.passages.size } else { app.stops().size }
-  selected = selected_card(app)
-  match cards.show(count, selected, edit scroll, (at, width) => card(app, at, width)) else return {
-    :step(stops) => app.step(stops)
-    :pick(at) => if is_told { app.go_to_passage(at) } else { app.go_to(app.stops()[at]) }
-  }
+  count = if app.order is :told { app.story.interview.passages.size } else { app.stops().size }
+  shown = app  // Only one of the closures can have the app itself.
+  cards.show(
+    count,
+    selected_card(app),
+    edit scroll,
+    (at, width) => card(shown, at, width),
+    move => {
+      follow(edit app, move)
+      selected_card(app)
+    },
+  )
+}
 
-  // A step up to another of the same passage's events doesn't reach the card above.
-  if selected_card(app) == selected and scroll.card != selected { scroll = Scroll {} }
+// A pick names a card, but any other move goes by stops, even within one passage.
+fn follow(edit app: App, move: Move) {
+  match move {
+    :pick(passage) if app.order is :told => app.go_to_passage(passage)
+    else => app.go_to_position(move.from(app.position, app.stops().size))
+  }
 }
 
 fn selected_card(app: App) -> Size {
@@ -28,9 +38,9 @@ fn selected_card(app: App) -> Size {
 
 // Changes the order, and stays as far through the passage as the reader was.
 pub fn switch_order(edit app: App, edit scroll: Scroll) {
-  rows_left = if scroll.card == selected_card(app) { scroll.rows_left } else { none }
+  before = selected_card(app)
   app.switch_order()
-  scroll = Scroll { card: selected_card(app), rows_left }
+  scroll = scroll.renumbered(before, selected_card(app))
 }
 
 fn card(app: App, at: Size, width: Size) -> List<Row> {
