@@ -1,10 +1,7 @@
 // Finds tags that would pass for speech, and speech that would vanish into a tag. A file's lines
 // end only at LF, but an editor shows other breaks just the same.
 import unicode
-
-const keywords = [
-  "@title", "@interviewed", "@event", "@about", "@clue", "@aside", "@record", "@note",
-]
+import ./tags
 
 const own_line = "a tag needs a line of its own"
 
@@ -17,7 +14,7 @@ pub fn problem_in(line: Str) -> Text? {
       + "replace the break with an ordinary new line"
   }
 
-  at = rows.find_where(row => keywords.has(first_visible_word(row)))
+  at = rows.find_where(row => tags.keyword_named(first_visible_word(row)) is not none)
     else return "{try keyword_within(line)} would be shown as speech: {own_line}"
   keyword = first_visible_word(rows[at])
   if at == 0 {
@@ -34,7 +31,7 @@ fn keyword_within(line: Str) -> Str? {
   for word in unicode.split_where(line, c => c.is_space()) {
     start = word.find_last('@') else continue
     typed = unicode.split_suffix_where(word[start..], is_invisible).0
-    if keywords.any(keyword => keyword.equals_no_case_ascii(typed)) { return typed }
+    if tags.keyword_named(typed.lower_ascii()) is not none { return typed }
   }
 
   none

@@ -4,9 +4,10 @@ part interview_proof
 import ./clue { Clue }
 import ./conflicts
 import ./hidden
-import ./paragraphs { Paragraph, Tag, are_made_of, blocks_in, speech_of, spoken }
+import ./paragraphs { Paragraph, are_made_of, blocks_in, speech_of, spoken }
 import ./phrase
 import ./quotes
+import ./tags { Tag, first_word }
 
 // `events` are the ones that it tells of, without repeats.
 pub data Passage { words: Text, events: List<Size> = [] }
@@ -86,9 +87,11 @@ pub fn parse(text: Str) -> Interview {
   var parser = Parser {}, mistakes = hidden_in(text)
 
   // Events are read first, so that a clue can name one that's declared further down.
-  for tag in found.flat_map(paragraph => paragraph.tags) {
-    if first_word(tag.text).0 == "@event" {
-      parser.declare(tag) catch e { mistakes.push(e) }
+  for paragraph in found {
+    for tag in paragraph.tags {
+      if tag.keyword == :event {
+        parser.declare(tag) catch e { mistakes.push(e) }
+      }
     }
   }
 
@@ -160,14 +163,8 @@ fn mistake_in(tag: Tag, message: Str) -> Mistake {
   Mistake { line_number: tag.line_number, message }
 }
 
-// Returns the first word and the rest.
-fn first_word(text: Str) -> (Str, Str) {
-  word = text.words().first() else ""
-  (word, text.trim().trim_prefix(word).trim())
-}
-
 fn Parser.declare(edit self, tag: Tag) {
-  (name, title) = first_word(first_word(tag.text).1)
+  (name, title) = first_word(tag.rest)
   if name.bytes.all(byte => byte.is_digit()) or name.has('"') or name.has(',') {
     fail mistake_in(tag, "an event needs a name that isn't a number, and has no comma or quote")
   }
@@ -223,61 +220,58 @@ fn Parser.add_passage(edit self, paragraph: Paragraph) -> Size? {
 fn Parser.apply(edit self, tag: Tag, paragraph: Paragraph, passage: Size?) {
   claim words_of(@interview) == words_of(old @interview)
   claim if has_remarks_in_place(old @interview) { has_remarks_in_place(@interview) }
-  claim if succeeds and first_word(tag.text).0 == "@clue" {
+  claim if succeeds and tag.keyword == :clue {
     @interview.remarks.last() is some(added)
       and @interview.remarks == old @interview.remarks + [added]
       and added.passage == passage
-      and added.wording == first_word(tag.text).1.cut('"').0.trim()
+      and added.wording == tag.rest.cut('"').0.trim()
   } else {
     @interview.remarks == old @interview.remarks
   }
 
-  (keyword, rest) = first_word(tag.text)
+  keyword = tag.keyword else fail mistake_in(tag, "{tag.name} isn't {tags.every_name()}")
   match keyword {
-    "@event" | "@note" => {}
-    "@title" if @interview.title is none => @interview.title = rest
-    "@title" => fail mistake_in(tag, "there's already a title")
-    "@interviewed" => @set_year(tag, rest)
-    "@about" if passage is some(at) => @add_subjects(tag, rest, at)
-    "@clue" if passage is some(at) => @add_remark(tag, rest, at, reason_below(tag, paragraph))
-    "@about" | "@clue" =>
-      fail mistake_in(tag, "{keyword} has to touch its passage, with no blank line between them")
-    "@aside" => check_aside(tag, rest, paragraph)
-    "@record" => @add_document(tag, rest)
-    else => fail mistake_in(
-      tag,
-      "{keyword} isn't @title, @interviewed, @event, @about, @clue, @aside, @record or @note",
-    )
+    :event | :note => {}
+    :title if @interview.title is none => @interview.title = tag.rest
+    :title => fail mistake_in(tag, "there's already a title")
+    :interviewed => @set_year(tag)
+    :about if passage is some(at) => @add_subjects(tag, at)
+    :clue if passage is some(at) => @add_remark(tag, at, reason_below(tag, paragraph))
+    :about | :clue =>
+      fail mistake_in(tag, "{tag.name} has to touch its passage, with no blank line between them")
+    :aside => check_aside(tag, paragraph)
+    :record => @add_document(tag)
   }
 }
 
-fn Parser.set_year(edit self, tag: Tag, text: Str) {
+fn Parser.set_year(edit self, tag: Tag) {
   if @has_year_tag { fail mistake_in(tag, "there's already an @interviewed") }
   @has_year_tag = true
-  year = phrase.year(text) else fail mistake_in(tag, "@interviewed needs one year, such as 1985")
+  year =
+    phrase.year(tag.rest) else fail mistake_in(tag, "@interviewed needs one year, such as 1985")
   @interview.held = Held { year, line_number: tag.line_number }
 }
 
 // Returns the reason that an @aside on the next line gives, if there is one.
 fn reason_below(tag: Tag, paragraph: Paragraph) -> Text? {
-  (keyword, reason) = first_word(try paragraph.tag_on(tag.line_number + 1))
-  if keyword == "@aside" { reason } else { none }
+  below = try paragraph.tag_on(tag.line_number + 1)
+  if below.keyword == :aside { below.rest } else { none }
 }
 
-fn check_aside(tag: Tag, reason: Str, paragraph: Paragraph) {
-  if not (paragraph.tag_on(tag.line_number - 1) is some(above) and first_word(above).0 == "@clue") {
+fn check_aside(tag: Tag, paragraph: Paragraph) {
+  if paragraph.tag_on(tag.line_number - 1)?.keyword != :clue {
     fail mistake_in(tag, "@aside has to be on the line directly after a @clue")
   }
 
-  if hidden.is_all_invisible(reason) { fail mistake_in(tag, "@aside needs a reason") }
+  if hidden.is_all_invisible(tag.rest) { fail mistake_in(tag, "@aside needs a reason") }
 }
 
 fn Parser.event_named(self, name: Str, tag: Tag) -> Size {
   @events_by_name.get(name) else fail mistake_in(tag, "no @event is named {name}")
 }
 
-fn Parser.add_subjects(edit self, tag: Tag, text: Str, passage: Size) {
-  names = text.replace(",", " ")
+fn Parser.add_subjects(edit self, tag: Tag, passage: Size) {
+  names = tag.rest.replace(",", " ")
   if names.is_blank() { fail mistake_in(tag, "@about needs the name of an event") }
   for name in names.words() {
     @interview.passages[passage].events.push_unique(@event_named(name, tag))
@@ -298,8 +292,8 @@ fn Parser.clue_from(self, wording: Str, tag: Tag) -> Clue {
   clue
 }
 
-fn Parser.add_document(edit self, tag: Tag, text: Str) {
-  (wording, quoted) = text.cut('"')
+fn Parser.add_document(edit self, tag: Tag) {
+  (wording, quoted) = tag.rest.cut('"')
   source = (quoted else "").strip_suffix("\"") else ""
   if hidden.is_all_invisible(source) {
     fail mistake_in(tag, "a record has to end with its source, in quotes")
@@ -314,8 +308,8 @@ fn Parser.add_document(edit self, tag: Tag, text: Str) {
   })
 }
 
-fn Parser.add_remark(edit self, tag: Tag, text: Str, passage: Size, take aside: Text?) {
-  (wording, quoted) = text.cut('"')
+fn Parser.add_remark(edit self, tag: Tag, passage: Size, take aside: Text?) {
+  (wording, quoted) = tag.rest.cut('"')
   clue = @clue_from(wording, tag)
   words = @interview.passages[passage].words
   quote: Text? = if quoted is some(after_mark) { quote_from(words, after_mark, tag) } else { none }

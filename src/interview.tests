@@ -85,7 +85,7 @@ type Row = tag | speech | blank
 const breaks = ["\r", "\u{b}", "\u{c}", "\u{85}", "\u{2028}", "\u{2029}"]
 const indents = [" ", "\t", "  \t ", "\u{a0}", "\u{3000}", "\u{2003} ", "\u{200b}", "\u{feff}"]
 
-const tags = [
+const tag_lines = [
   "@title I",
   "@interviewed 1985",
   "@event b",
@@ -104,7 +104,7 @@ fn one_of(choices: [Str], edit rng: random.Rng) -> Text { choices[rng.below(choi
 fn Row.drawn(self, is_indented: Bool, edit rng: random.Rng) -> Text {
   indent = if is_indented { one_of(indents, edit rng) } else { "" }
   match self {
-    :tag => indent + one_of(tags, edit rng)
+    :tag => indent + one_of(tag_lines, edit rng)
     :speech => indent + one_of(sayings, edit rng)
     :blank => indent
   }
@@ -141,7 +141,7 @@ test "no tag becomes speech if the line break before it is deleted, however it's
   seed: u64,
 ) {
   var rng = random.new(seed), tag = ""
-  for c in one_of(tags, edit rng).chars {
+  for c in one_of(tag_lines, edit rng).chars {
     tag.add(if rng.below(4) == 0 { "{c}".upper_ascii() } else { "{c}" })
   }
 

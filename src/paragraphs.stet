@@ -1,13 +1,12 @@
 // Splits a file at its blank lines, and tells the speaker's words from the transcriber's tags.
-
-pub data Tag { line_number: Size, text: Text }
+import ./tags { Tag }
 
 pub data Paragraph { speech: List<Text> = [], tags: List<Tag> = [] }
 
-// Returns the text of the tag on this line of the file, if the paragraph has one there.
-pub fn Paragraph.tag_on(self, line_number: Int) -> Str? {
+// Returns the tag on this line of the file, if the paragraph has one there.
+pub fn Paragraph.tag_on(self, line_number: Int) -> read Tag? {
   tag = try @tags.get(@tags.partition_point(earlier => earlier.line_number < line_number))
-  if tag.line_number == line_number { tag.text } else { none }
+  if tag.line_number == line_number { tag } else { none }
 }
 
 pub fn split(lines: [Text]) -> List<Paragraph> {
@@ -27,7 +26,7 @@ pub fn split(lines: [Text]) -> List<Paragraph> {
     if line.is_blank() {
       paragraphs.push(replace(edit current, Paragraph {}))
     } else if line.starts_with("@") {
-      current.tags.push(Tag { line_number: at + 1, text: line })
+      current.tags.push(Tag(at + 1, line))
     } else {
       current.speech.push(line)
     }
