@@ -158,6 +158,15 @@ test "no tag becomes speech if the line break before it is deleted, however it's
   expect parse(other).passages == [Passage { words: other }]
 }
 
+test "of several tags in a line of speech, one that seems to start a line is reported first" {
+  (line, start) = each(
+    ("Yes. @Note @about a", "1: @Note would"),
+    ("Yes. @note\r@about a", "1: @about after a CR"),
+    (" @note\u{200b}hm\r@about a", "1: an indented @note"),
+  )
+  expect mistakes_in(line) is [only] and only.starts_with(start)
+}
+
 test "each kind of mistake is reported with its line" {
   (tag, message) = each(
     ("@event flood", "there's already an event named flood"),
