@@ -37,7 +37,7 @@ pub table Chore  | steps: Int | work: Int {
 }
 
 // The extra work of two chores, which slow down as the conflicts outgrow the processor's caches.
-pub data Surcharges { fetch_conflict: Int = 0, tally_clue: Int = 0 }
+pub data Surcharges { fetch_conflict: Size = 0, tally_clue: Size = 0 }
 
 // `entry_count` is the sum of the conflicts' sizes.
 pub fn Surcharges.new(conflict_count: Size, entry_count: Int) -> Surcharges {
@@ -83,7 +83,7 @@ pub inline fn Effort.spend(edit self, chore: Chore, times: Size) {
 }
 
 // This never gives up, so a chore that takes no steps can be counted once its size is known.
-pub inline fn Effort.count(edit self, chore: Chore, times: Int) {
+pub inline fn Effort.count(edit self, chore: Chore, times: Size) {
   surcharge = match chore {
     :fetch_conflict => @surcharges.fetch_conflict
     :tally_clue => @surcharges.tally_clue
