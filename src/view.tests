@@ -94,6 +94,27 @@ fn pieces_where(frame: Frame, is_wanted: fn(Style) -> Bool) -> List<Text> {
   frame.runs().flat_map(row => row.filter(piece => is_wanted(piece.style))).map(piece => piece.text)
 }
 
+test "README.md's first interview shows what that page says" {
+  text = """
+    @title Ida Marsh
+    @event move The move to Alder
+    @event barn The barn fire
+
+    IDA: The barn burned two winters after we moved.
+    @clue barn two winters after move "two winters after we moved"
+
+    IDA: We came to Alder in fifty-three.
+    @clue move in 1953 "in fifty-three"
+    """
+  expect screen_after("", text, small).contains(
+    each("no conflicts", "▌ ¶1 The barn fire, 1954–1955", " ¶2  ■■■■■■■■■■ The move to Alder")
+  )
+  expect prose_after("w", text, small)
+    .contains(each("Support for 1954–1955 ¶1 barn two winters after move", "¶2 move in 1953"))
+  lived = screen_after("w{escape}o", text, small).lines()
+  expect lived[1].contains("In the order lived") and lived[2].contains("¶2 The move to Alder, 1953")
+}
+
 test "wherever the reader is, looking at something else doesn't lose the place" (seed: u64) {
   var rng = random.new(seed), text = "@event a {"long title ".repeat(rng.below(9))}\n@event b\n"
   for number in 0..600 {
