@@ -170,10 +170,10 @@ pub fn year_near(seed: u64, clues: [Clue]) -> Int {
 // out.
 pub fn with_year(seed: u64, event_count: Size, clues: [Clue]) -> List<Clue> {
   cutoffs = held_in(year_near(seed, clues), event_count)
-  var facts = copy cutoffs[..1]
+  var records = copy cutoffs[..1]
   for clue in clues {
-    if clue.is_record and model.fit_together(event_count, facts + [clue]) { facts.push(clue) }
+    if clue.is_record and model.fit_together(event_count, records + [clue]) { records.push(clue) }
   }
 
-  clues.filter(clue => model.fit_together(event_count, facts + [clue])) + cutoffs
+  clues.filter(clue => model.fit_together(event_count, records + [clue])) + cutoffs
 }
